@@ -1,0 +1,191 @@
+// Turns UBL 2 files into documents.
+import unicode
+import ./documents {
+  Adjustment, Bill, Client, Item, Kind, Line, Price, PriceDiscount, TaxCategory, TaxGroup,
+  TaxedAdjustment, Totals,
+}
+import ./fields {
+  Unreadable, amount, find, optional_amount, optional_date, optional_number, optional_text,
+  read_each, required, text, unreadable,
+}
+import ./number { Number, Positive }
+import ./period { Period }
+import ./xml { Element, Xml }
+
+// Nothing that's read here lies deeper.
+const depth: u8 = 6
+
+pub fn parse(source: [u8]) -> Bill {
+  root = Xml.parse(source, depth) catch e { fail Unreadable { reason: e.message } }
+  if root.namespace != "{fields.namespace_prefix}{root.name}-2" {
+    fail unreadable(root, "isn't in its UBL 2 namespace")
+  }
+
+  match root.name {
+    "Invoice" => read_bill(root, :invoice)
+    "CreditNote" => read_bill(root, :credit_note)
+    else => fail unreadable(root, "isn't an Invoice or a CreditNote")
+  }
+}
+
+fn read_bill(root: Element, kind: Kind) -> Bill {
+  if optional_text(root, "InvoiceTypeCode") == "381" {
+    fail unreadable(root, "has a credit note's type code, 381, so it should be a CreditNote")
+  }
+
+  currency = text(root, "DocumentCurrencyCode")
+  lines = read_each(root, kind.line_tag, line => read_line(line, kind, currency))
+  check_line_ids(root, lines.map(line => line.id))
+  tax_total = find_tax_total(root, currency)
+  Bill {
+    kind,
+    id: text(root, "ID"),
+    issued: optional_date(root, "IssueDate") else fail unreadable(root, "has no IssueDate"),
+    client: read_client(required(root, "AccountingCustomerParty")),
+    currency,
+    periods: read_periods(root),
+    lines,
+    adjustments: read_each(root, "AllowanceCharge", element => TaxedAdjustment {
+      adjustment: read_adjustment(element, currency),
+      category: read_category(required(element, "TaxCategory")),
+    }),
+    tax_groups: read_each(tax_total, "TaxSubtotal", element => TaxGroup {
+      category: read_category(required(element, "TaxCategory")),
+      taxable: amount(element, "TaxableAmount", currency),
+      tax: amount(element, "TaxAmount", currency),
+    }),
+    totals: read_totals(required(root, "LegalMonetaryTotal"), tax_total, currency),
+  }
+}
+
+fn check_line_ids(root: Element, ids: [Text]) {
+  if ids.is_empty() { fail unreadable(root, "has no lines") }
+  var seen = Set<Text>()
+  for id in ids {
+    if not seen.add(id) { fail unreadable(root, "has two lines numbered {id}") }
+  }
+}
+
+// A second TaxTotal may restate the tax in the tax office's currency.
+fn find_tax_total(root: Element, currency: Str) -> read Element {
+  var found = List<Int>()
+  for at, child in root.children {
+    if not fields.is_named(child, "TaxTotal") { continue }
+    if required(child, "TaxAmount").attribute("currencyID") == currency { found.push(at) }
+  }
+
+  [only] = found else fail unreadable(root, "needs exactly one TaxTotal in {currency}")
+  root.children[only]
+}
+
+fn read_totals(totals: Element, tax_total: Element, currency: Str) -> Totals {
+  Totals {
+    lines: amount(totals, "LineExtensionAmount", currency),
+    discounts: optional_amount(totals, "AllowanceTotalAmount", currency) else Number(0),
+    charges: optional_amount(totals, "ChargeTotalAmount", currency) else Number(0),
+    before_tax: amount(totals, "TaxExclusiveAmount", currency),
+    tax: amount(tax_total, "TaxAmount", currency),
+    with_tax: amount(totals, "TaxInclusiveAmount", currency),
+    prepaid: optional_amount(totals, "PrepaidAmount", currency) else Number(0),
+    rounding: optional_amount(totals, "PayableRoundingAmount", currency) else Number(0),
+    payable: amount(totals, "PayableAmount", currency),
+  }
+}
+
+fn read_line(line: Element, kind: Kind, currency: Str) -> Line {
+  quantity = required(line, kind.quantity_tag)
+  Line {
+    id: text(line, "ID"),
+    item: read_item(required(line, "Item")),
+    quantity: fields.as_number(quantity),
+    unit: quantity.attribute("unitCode"),
+    price: read_price(required(line, "Price"), quantity.attribute("unitCode"), currency),
+    adjustments: read_each(line, "AllowanceCharge", element => read_adjustment(element, currency)),
+    amount: amount(line, "LineExtensionAmount", currency),
+    category: read_category(required(line, "Item/ClassifiedTaxCategory")),
+    tax: optional_amount(line, "TaxTotal/TaxAmount", currency),
+    periods: read_periods(line),
+  }
+}
+
+const client_identifiers: List<Text> = [
+  "SupplierAssignedAccountID",
+  "Party/EndpointID",
+  "Party/PartyIdentification/ID",
+  "Party/PartyName/Name",
+  "Party/PartyTaxScheme/CompanyID",
+  "Party/PartyLegalEntity/RegistrationName",
+  "Party/PartyLegalEntity/CompanyID",
+]
+
+fn read_client(party: Element) -> Client {
+  identifiers = client_identifiers.flat_map(path => fields.all_texts(party, path))
+  if identifiers.is_empty() { fail unreadable(party, "has no name or identifier") }
+  Client { keys: identifiers.map(identifier => unicode.name_key(identifier)) }
+}
+
+fn read_item(item: Element) -> Item {
+  id = optional_text(item, "SellersItemIdentification/ID")
+  name = optional_text(item, "Name") else id else text(item, "Description")
+  Item { id, name, name_key: unicode.name_key(name.words().list().join(" ")) }
+}
+
+fn read_price(price: Element, unit: Text?, currency: Str) -> Price {
+  if find(price, "BaseQuantity")?.attribute("unitCode") is some(priced)
+      and unit is some(counted)
+      and priced != counted {
+    fail unreadable(price, "is per {priced}, but the quantity is in {counted}")
+  }
+
+  per = Positive.of(optional_number(price, "BaseQuantity") else Number(1))
+    else fail unreadable(price, "has a BaseQuantity that isn't above 0")
+  Price {
+    amount: amount(price, "PriceAmount", currency),
+    per,
+    discount: read_price_discount(price, currency),
+  }
+}
+
+fn read_price_discount(price: Element, currency: Str) -> PriceDiscount? {
+  stated = read_adjustment(try find(price, "AllowanceCharge"), currency)
+  PriceDiscount {
+    list_price: try stated.base,
+    amount: if stated.is_charge { Number(0).minus(stated.amount) } else { stated.amount },
+  }
+}
+
+fn read_adjustment(element: Element, currency: Str) -> Adjustment {
+  is_charge = match text(element, "ChargeIndicator") {
+    "true" | "1" => true
+    "false" | "0" => false
+    else => fail unreadable(element, "has a ChargeIndicator that isn't true or false")
+  }
+
+  Adjustment {
+    is_charge,
+    amount: amount(element, "Amount", currency),
+    percent: optional_number(element, "MultiplierFactorNumeric"),
+    base: optional_amount(element, "BaseAmount", currency),
+  }
+}
+
+fn read_category(category: Element) -> TaxCategory {
+  TaxCategory {
+    scheme: text(category, "TaxScheme/ID"),
+    code: text(category, "ID"),
+    percent: optional_number(category, "Percent") else Number(0),  // "Outside the scope" has none.
+  }
+}
+
+fn read_periods(parent: Element) -> List<Period> {
+  read_each(parent, "InvoicePeriod", read_period).filter_map(found => found)
+}
+
+// An InvoicePeriod without dates only says when tax falls due.
+fn read_period(element: Element) -> Period? {
+  start = optional_date(element, "StartDate")
+  end = optional_date(element, "EndDate")
+  first = try (start else end)
+  days = Period.of(first, end else first) else fail unreadable(element, "ends before it starts")
+  days
+}

@@ -1,0 +1,38 @@
+const discounted: Str = embed "../testdata/discounted.xml"
+
+test "an invoice is read" {
+  bill = parse(discounted)
+  expect bill.title() == "invoice INV-1" and bill.currency == "EUR"
+  expect bill.client.keys == ["7300010000001", "acme"]
+  expect "{bill.periods[0]}" == "2027-01-01 to 2027-01-31"
+  expect bill.lines.map(line => "{line.quantity}") == ["7.5", "2.333333333333333", "5"]
+  expect bill.tax_groups.map(group => "{group.category}") == ["VAT S 19%", "VAT S 7%"]
+  expect "{bill.totals.tax} {bill.totals.payable}" == "176.04 1043.43"
+}
+
+fn refusal(written: Str, instead: Str) -> Text {
+  _ = parse(discounted.replace(written, instead)) catch e { return e.reason }
+  "accepted"
+}
+
+test refusal {
+  "xsd:Invoice-2", "xsd:Order-2"   => "Invoice at XML line 3 isn't in its UBL 2 namespace"
+  "CommonBasicComponents", "Other" => "Invoice at XML line 3 has no DocumentCurrencyCode"
+  "INV-1", ""                      => "Invoice at XML line 3 has no ID"
+  "INV-1", "1</cbc:ID><cbc:ID>2"   => "Invoice at XML line 3 has more than one ID"
+  "cac:InvoiceLine", "cac:Other"   => "Invoice at XML line 3 has no lines"
+  "ID>3<", "ID>1<"                 => "Invoice at XML line 3 has two lines numbered 1"
+  "SEK", "EUR"                     => "Invoice at XML line 3 needs exactly one TaxTotal in EUR"
+  `EUR">1043`, `USD">1043`         => "PayableAmount at XML line 57 is in USD, not EUR"
+  "2027-02-01", "2027-02-30"       => "IssueDate at XML line 7 isn't a date"
+  "2027-02-01", "2027-02-011"      => "IssueDate at XML line 7 isn't a date"
+  "2027-01-01", "2027-03-01"       => "InvoicePeriod at XML line 11 ends before it starts"
+}
+
+test "a value that could be misread is refused" {
+  expect refusal("1043.43", each("1043,43", "", "10<x/>43.43")).contains("isn't a decimal number")
+  expect refusal(">8<", ">0<").ends_with("has a BaseQuantity that isn't above 0")
+  expect refusal(`HUR">8<`, `DAY">1<`).ends_with("is per DAY, but the quantity is in HUR")
+  expect refusal(">true<", ">yes<").ends_with("isn't true or false")
+  expect refusal(">380<", ">381<").ends_with("should be a CreditNote")
+}
