@@ -1,0 +1,24 @@
+const supplied = """
+  [
+    \{"client": "ACME", "currency": "EUR", "mode": "half_even", "step": 0.01, "tax": "per_line"},
+    \{"currency": "JPY", "mode": "down", "step": "1", "tax": "per_group"},
+    \{"currency": "EUR", "mode": "half_up", "step": 0.01, "tax": "per_group"}
+  ]
+  """
+
+fn chosen(client: Str, currency: Str) -> Text? {
+  rule = try rule_for(parse(supplied), Client { keys: ["123", client] }, currency)
+  "{rule.mode} {rule.step}"
+}
+
+test chosen {
+  "acme", "EUR"  => "half_even 0.01"
+  "acme", "JPY"  => "down 1"
+  "other", "EUR" => "half_up 0.01"
+  "acme", "USD"  => none
+}
+
+test "a mistake in the rules is refused" {
+  (right, wrong) = each(("client", "cleint"), ("0.01", "0"), ("0.01", "-1"), ("down", "near"))
+  expect parse(supplied.replace(right, wrong)) fails json.Error { .. }
+}
