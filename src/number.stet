@@ -54,12 +54,6 @@ pub fn Number.is_positive(self) -> Bool {
   @units.sign() > 0
 }
 
-pub fn total<T>(items: [T], amount: fn(T) -> Number) -> Number {
-  var sum = Number(0)
-  for item in items { sum = sum.plus(amount(item)) }
-  sum
-}
-
 // Rounds to a multiple of `step`, such as 0.01.
 pub data Rounding { step: Positive, mode: Round }
 

@@ -1,0 +1,71 @@
+import ./ubl
+
+const discounted: Str = embed "../testdata/discounted.xml"
+const in_cents = `"mode": "half_up", "step": 0.01, "tax": "per_group"`
+
+fn verdict(source: Str, rule: Str = in_cents) -> Text {
+  bill = ubl.parse(source)
+  supplied = rules.parse("[\{{rule}}]")
+  check_figures(bill, supplied[0]) catch reason { return "{reason}" }
+  "right"
+}
+
+fn with_change(written: Str, instead: Str) -> Text { verdict(discounted.replace(written, instead)) }
+
+expect verdict(discounted) == "right"
+
+// Each figure in turn is a cent off.
+test with_change {
+  "100.03", "100.04"   => "line 1 price: is 100.04, should be 100.03"
+  "75.02", "75.03"     => "line 1 discount 1: is 75.03, should be 75.02"
+  "675.21", "675.20"   => "line 1 amount: is 675.20, should be 675.21"
+  "128.29", "128.28"   => "line 1 tax: is 128.28, should be 128.29"
+  "245.87", "245.88"   => "line 2 amount: is 245.88, should be 245.87"
+  "4.80", "4.81"       => "line 3 amount: is 54.75, should be 54.76"
+  "18.42<", "18.43<"   => "discount 1: is 18.43, should be 18.42"
+  "10.00", "10.01"     => "charge 1: is 10.01, should be 10.00"
+  "902.66", "902.67"   => "VAT S 19% taxable amount: is 902.67, should be 902.66"
+  "4.53", "4.54"       => "VAT S 7% tax: is 4.54, should be 4.53"
+  "975.83", "975.84"   => "total of lines: is 975.84, should be 975.83"
+  "18.420", "18.41"    => "total of discounts: is 18.41, should be 18.42"
+  "10.0<", "9.99<"     => "total of charges: is 9.99, should be 10.00"
+  "967.41", "967.40"   => "total before tax: is 967.40, should be 967.41"
+  "176.04", "176.05"   => "total tax: is 176.05, should be 176.04"
+  "1143.45", "1143.46" => "total with tax: is 1143.46, should be 1143.45"
+  ">0.00", ">-0.01"    => "rounding amount: is -0.01, should be 0.00"
+  "1043.43", "1043.42" => "amount payable: is 1043.42, should be 1043.43"
+}
+
+test "a fraction of a cent is reported" {
+  expect with_change("4.80", "4.801") == "line 3 charge 1: is 4.801, should be 4.80"
+  expect with_change("100.02", "100.025") == "prepaid amount: is 100.025, should be 100.03"
+}
+
+test "each tax category needs exactly one subtotal" {
+  expect with_change(">7.00<", ">5<") == "VAT S 7% subtotal: is missing"
+  expect with_change(">7.00<", ">19<") == "VAT S 19% subtotal: is given 2 times"
+}
+
+test "of two mistakes, the one that feeds the other is reported" {
+  source = discounted.replace("975.83", "975.84").replace("245.87", "245.88")
+  expect verdict(source).starts_with("line 2 amount")
+}
+
+test "the rule decides what's right" {
+  expect verdict(discounted, in_cents.replace("half_up", "half_even"))
+    == "line 1 amount: is 675.21, should be 675.20"
+  expect verdict(discounted, in_cents.replace("0.01", "1"))
+    == "line 1 discount 1: is 75.02, should be 75.00"
+
+  cash = in_cents + `, "payable_step": 0.05`
+  expect verdict(discounted, cash) == "rounding amount: is 0.00, should be 0.02"
+  expect verdict(discounted.replace(">0.00", ">0.02").replace("1043.43", "1043.45"), cash)
+    == "right"
+}
+
+test "tax can be rounded on each line" {
+  // At 7.05%, 54.75 and 10.00 give 3.86 and 0.71, but their sum gives 4.56.
+  source = discounted.replace(">7<", ">7.05<").replace(">7.00<", ">7.05<")
+  expect verdict(source).ends_with("should be 4.56")
+  expect verdict(source, in_cents.replace("per_group", "per_line")).ends_with("should be 4.57")
+}
