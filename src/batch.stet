@@ -1,0 +1,78 @@
+// Decides which drafts to send, and writes the list.
+import printf
+import unicode
+import ./arithmetic
+import ./documents { Bill }
+import ./files { Source }
+import ./hold { Hold }
+import ./rules { Rule }
+
+pub data Verdict { file: Text, title: Text = "-", payable: Text = "-", hold: Hold? }
+
+data Draft { file: Text, bill: Bill }
+
+fn judge(bill: Bill, supplied: [Rule]) -> Hold? {
+  rule = rules.rule_for(supplied, bill.client, bill.currency) else return Hold {
+    figure: "rounding",
+    problem: "no rule covers this client in {bill.currency}",
+  }
+
+  arithmetic.check_figures(bill, rule) catch reason { return reason }
+  none
+}
+
+pub fn review(take sources: List<Source>, supplied: [Rule]) -> List<Verdict> {
+  claim result.size == (old sources).size
+
+  var verdicts = List<Verdict>(), drafts = List<Draft>()
+  for source in take sources {
+    Source { name: file, contents } = take source
+    match take contents {
+      :document(bill) => drafts.push(Draft { file, bill })
+      :unreadable(problem) =>
+        verdicts.push(Verdict { file, hold: Hold { figure: "unreadable", problem } })
+    }
+  }
+
+  // Credit notes go first, since invoices may need what they free. The size puts 9 before 10.
+  drafts.sort_by(
+    draft => (
+      draft.bill.kind is :invoice,
+      draft.bill.issued,
+      draft.bill.id.size,
+      draft.bill.id[..],
+      draft.file[..],
+    )
+  )
+  for draft in drafts {
+    bill = draft.bill
+    payable = "{bill.totals.payable.as_money()} {bill.currency}"
+    verdicts.push(Verdict {
+      file: draft.file,
+      title: bill.title(),
+      payable,
+      hold: judge(bill, supplied),
+    })
+  }
+
+  verdicts
+}
+
+fn Verdict.cells(self) -> List<Text> {
+  action = if @hold is none { "SEND" } else { "HOLD" }
+  [action, @title, @payable, @file]
+}
+
+pub fn report(verdicts: [Verdict]) -> Text {
+  rows = unicode.format_table(verdicts.map(verdict => verdict.cells()), [:left, :left, :right])
+  var list = ""
+  for at, row in rows.lines() {
+    list.add("{row}\n")
+    if verdicts[at].hold is some(reason) {
+      list.add("      {printf.replace_control_chars("{reason}")}\n")
+    }
+  }
+
+  held = verdicts.count(verdict => verdict.hold is not none)
+  list + "{verdicts.size - held} to send, {held} to hold\n"
+}
