@@ -30,12 +30,6 @@ fn percent_of(base: Number, percent: Number, rule: Rule) -> Number {
   base.scaled(percent, Number(100), rule.rounding())
 }
 
-fn signed_amount(adjustment: Adjustment) -> Number {
-  claim result.value() == formulas.signed(adjustment)
-
-  if adjustment.is_charge { adjustment.amount } else { Number(0).minus(adjustment.amount) }
-}
-
 // Discounts and charges are numbered separately, as in "discount 2".
 fn adjustment_name(adjustments: [Adjustment], at: Int) -> Text {
   is_charge = adjustments[at].is_charge
@@ -73,7 +67,7 @@ fn check_line(line: Line, rule: Rule) {
       gross,
       rule,
     )
-    net = net.plus(signed_amount(adjustment))
+    net = net.plus(adjustment.signed_amount())
   }
 
   compare("line {line.id} amount", line.amount, net)
@@ -133,7 +127,7 @@ fn taxable_in(bill: Bill, category: TaxCategory) -> Number {
 
   var sum = lines_in(bill, category)
   for taxed in bill.adjustments {
-    if taxed.category == category { sum = sum.plus(signed_amount(taxed.adjustment)) }
+    if taxed.category == category { sum = sum.plus(taxed.adjustment.signed_amount()) }
   }
 
   sum
@@ -151,7 +145,7 @@ fn tax_by_line(bill: Bill, category: TaxCategory, rule: Rule) -> Number {
 
   for taxed in bill.adjustments {
     if taxed.category == category {
-      sum = sum.plus(percent_of(signed_amount(taxed.adjustment), category.percent, rule))
+      sum = sum.plus(percent_of(taxed.adjustment.signed_amount(), category.percent, rule))
     }
   }
 

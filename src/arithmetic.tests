@@ -1,10 +1,10 @@
-import ./ubl
+import ./samples
 
 const discounted: Str = embed "../testdata/discounted.xml"
 const in_cents = `"mode": "half_up", "step": 0.01, "tax": "per_group"`
 
 fn verdict(source: Str, rule: Str = in_cents) -> Text {
-  bill = ubl.parse(source)
+  bill = samples.as_bill(source)
   supplied = rules.parse("[\{{rule}}]")
   check_figures(bill, supplied[0]) catch reason { return "{reason}" }
   "right"

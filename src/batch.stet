@@ -28,7 +28,11 @@ pub fn review(take sources: List<Source>, supplied: [Rule]) -> List<Verdict> {
   for source in take sources {
     Source { name: file, contents } = take source
     match take contents {
-      :document(bill) => drafts.push(Draft { file, bill })
+      :document(:bill(bill)) => drafts.push(Draft { file, bill })
+      :document(:order(order)) => {
+        reason = Hold { figure: "document", problem: "an order belongs with the records" }
+        verdicts.push(Verdict { file, title: "order {order.id}", hold: reason })
+      }
       :unreadable(problem) =>
         verdicts.push(Verdict { file, hold: Hold { figure: "unreadable", problem } })
     }

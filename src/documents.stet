@@ -7,7 +7,22 @@ import ./period { Period }
 // by every one that a document gives, including its name.
 pub data Client { keys: List<Text> }
 
+pub fn Client.is_same(self, other: Client) -> Bool { @keys.any(key => other.keys.has(key)) }
+
+// `id` is the seller's, and `name_key` is the name without differences of case or spacing.
 pub data Item { id: Text?, name: Text, name_key: Text }
+
+pub fn Item.has_other_id(self, other: Item) -> Bool {
+  @id is some(ours) and other.id is some(theirs) and ours != theirs
+}
+
+pub fn Item.is_same(self, other: Item) -> Bool {
+  if @id is some(ours) and other.id is some(theirs) {
+    ours == theirs
+  } else {
+    @name_key == other.name_key
+  }
+}
 
 // The price of `per` units.
 pub data Price { amount: Number, per: Positive, discount: PriceDiscount? }
@@ -21,6 +36,10 @@ pub TaxCategory is Shown {
 
 // A discount or a charge.
 pub data Adjustment { is_charge: Bool, amount: Number, percent: Number?, base: Number? }
+
+pub fn Adjustment.signed_amount(self) -> Number {
+  if @is_charge { @amount } else { Number(0).minus(@amount) }
+}
 
 // An adjustment to the whole document.
 pub data TaxedAdjustment { adjustment: Adjustment, category: TaxCategory }
@@ -36,6 +55,7 @@ pub data Line {
   category: TaxCategory,
   tax: Number?,
   periods: List<Period>,  // Only those that the line itself states.
+  order_line: Text?,
 }
 
 pub data TaxGroup { category: TaxCategory, taxable: Number, tax: Number }
@@ -64,6 +84,7 @@ pub data Bill {
   issued: Date,
   client: Client,
   currency: Text,
+  order: Text?,
   periods: List<Period>,
   lines: List<Line>,
   adjustments: List<TaxedAdjustment>,
@@ -72,3 +93,18 @@ pub data Bill {
 }
 
 pub fn Bill.title(self) -> Text { "{@kind.title} {@id}" }
+
+// An order needn't fix all of these. A line for expenses may have just an amount.
+pub data OrderLine {
+  id: Text,
+  item: Item,
+  quantity: Number?,
+  unit: Text?,
+  price: Price?,
+  amount: Number?,
+}
+
+// `value` is before tax.
+pub data Order { id: Text, client: Client, currency: Text, lines: List<OrderLine>, value: Number? }
+
+pub type Document = bill(Bill) | order(Order)

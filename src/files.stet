@@ -1,11 +1,11 @@
 // Finds and reads the documents that the command line names.
 import cli
 import io
-import ./documents { Bill }
+import ./documents { Document }
 import ./fields { Unreadable }
 import ./ubl
 
-pub type Contents = document(Bill) | unreadable(reason: Text)
+pub type Contents = document(Document) | unreadable(reason: Text)
 pub data Source { name: Text, contents: Contents }
 
 fn load(path: Path) -> Contents {

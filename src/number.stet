@@ -57,6 +57,11 @@ pub fn Number.is_positive(self) -> Bool {
 // Rounds to a multiple of `step`, such as 0.01.
 pub data Rounding { step: Positive, mode: Round }
 
+// Drops only the digits that a Number can't hold.
+pub fn Rounding.finest() -> Rounding {
+  Rounding { step: Number { units: big.Integer.from_int(1) }, mode: :down }
+}
+
 // What each mode means. `divisor` is positive.
 spec fn rounded_quotient(dividend: Int, divisor: Int, mode: Round) -> Int {
   if divisor <= 0 { return 0 }

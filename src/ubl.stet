@@ -1,30 +1,31 @@
 // Turns UBL 2 files into documents.
 import unicode
 import ./documents {
-  Adjustment, Bill, Client, Item, Kind, Line, Price, PriceDiscount, TaxCategory, TaxGroup,
-  TaxedAdjustment, Totals,
+  Adjustment, Bill, Client, Document, Item, Kind, Line, Order, OrderLine, Price, PriceDiscount,
+  TaxCategory, TaxGroup, TaxedAdjustment, Totals,
 }
 import ./fields {
   Unreadable, amount, find, optional_amount, optional_date, optional_number, optional_text,
   read_each, required, text, unreadable,
 }
-import ./number { Number, Positive }
+import ./number { Number, Positive, Rounding }
 import ./period { Period }
 import ./xml { Element, Xml }
 
 // Nothing that's read here lies deeper.
 const depth: u8 = 6
 
-pub fn parse(source: [u8]) -> Bill {
+pub fn parse(source: [u8]) -> Document {
   root = Xml.parse(source, depth) catch e { fail Unreadable { reason: e.message } }
   if root.namespace != "{fields.namespace_prefix}{root.name}-2" {
     fail unreadable(root, "isn't in its UBL 2 namespace")
   }
 
   match root.name {
-    "Invoice" => read_bill(root, :invoice)
-    "CreditNote" => read_bill(root, :credit_note)
-    else => fail unreadable(root, "isn't an Invoice or a CreditNote")
+    "Invoice" => :bill(read_bill(root, :invoice))
+    "CreditNote" => :bill(read_bill(root, :credit_note))
+    "Order" => :order(read_order(root))
+    else => fail unreadable(root, "isn't an Invoice, a CreditNote or an Order")
   }
 }
 
@@ -43,6 +44,7 @@ fn read_bill(root: Element, kind: Kind) -> Bill {
     issued: optional_date(root, "IssueDate") else fail unreadable(root, "has no IssueDate"),
     client: read_client(required(root, "AccountingCustomerParty")),
     currency,
+    order: if kind is :invoice { read_order_number(root) } else { none },
     periods: read_periods(root),
     lines,
     adjustments: read_each(root, "AllowanceCharge", element => TaxedAdjustment {
@@ -55,6 +57,78 @@ fn read_bill(root: Element, kind: Kind) -> Bill {
       tax: amount(element, "TaxAmount", currency),
     }),
     totals: read_totals(required(root, "LegalMonetaryTotal"), tax_total, currency),
+  }
+}
+
+fn read_order_number(invoice: Element) -> Text? {
+  named = fields.all_texts(invoice, "OrderReference/ID")
+    + fields.all_texts(invoice, "InvoiceLine/OrderLineReference/OrderReference/ID")
+  first = try named.first()
+  if named.any(other => other != first) { fail unreadable(invoice, "names more than one order") }
+  first
+}
+
+fn read_order(root: Element) -> Order {
+  currency = text(root, "DocumentCurrencyCode")
+  lines =
+    read_each(root, "OrderLine", line => read_order_line(required(line, "LineItem"), currency))
+  check_line_ids(root, lines.map(line => line.id))
+  value = read_order_value(root, lines, currency)
+  Order {
+    id: text(root, "ID"),
+    client: read_client(required(root, "BuyerCustomerParty")),
+    currency,
+    lines,
+    value,
+  }
+}
+
+fn read_order_value(root: Element, lines: [OrderLine], currency: Str) -> Number? {
+  if optional_amount(root, "AnticipatedMonetaryTotal/TaxExclusiveAmount", currency)
+      is some(stated) {
+    return stated
+  }
+
+  stated_lines = optional_amount(root, "AnticipatedMonetaryTotal/LineExtensionAmount", currency)
+  with_adjustments(try (stated_lines else total_of(lines)), root, currency)
+}
+
+fn total_of(lines: [OrderLine]) -> Number? {
+  var sum = Number(0)
+  for line in lines { sum = sum.plus(try line.amount) }
+  sum
+}
+
+fn with_adjustments(gross: Number, parent: Element, currency: Str) -> Number {
+  var net = gross
+  for adjustment in read_each(
+    parent,
+    "AllowanceCharge",
+    element => read_adjustment(element, currency),
+  ) {
+    net = net.plus(adjustment.signed_amount())
+  }
+
+  net
+}
+
+fn read_order_line(line: Element, currency: Str) -> OrderLine {
+  quantity = optional_number(line, "Quantity")
+  unit = find(line, "Quantity")?.attribute("unitCode")
+    else find(line, "Price/BaseQuantity")?.attribute("unitCode")
+  price = find(line, "Price").map(element => read_price(element, unit, currency))
+  var value = optional_amount(line, "LineExtensionAmount", currency)
+  if value is none and quantity is some(count) and price is some(rate) {
+    value = with_adjustments(count.scaled(rate.amount, rate.per, Rounding.finest()), line, currency)
+  }
+
+  OrderLine {
+    id: text(line, "ID"),
+    item: read_item(required(line, "Item")),
+    quantity,
+    unit,
+    price,
+    amount: value,
   }
 }
 
@@ -105,6 +179,7 @@ fn read_line(line: Element, kind: Kind, currency: Str) -> Line {
     category: read_category(required(line, "Item/ClassifiedTaxCategory")),
     tax: optional_amount(line, "TaxTotal/TaxAmount", currency),
     periods: read_periods(line),
+    order_line: optional_text(line, "OrderLineReference/LineID"),
   }
 }
 
@@ -148,10 +223,7 @@ fn read_price(price: Element, unit: Text?, currency: Str) -> Price {
 
 fn read_price_discount(price: Element, currency: Str) -> PriceDiscount? {
   stated = read_adjustment(try find(price, "AllowanceCharge"), currency)
-  PriceDiscount {
-    list_price: try stated.base,
-    amount: if stated.is_charge { Number(0).minus(stated.amount) } else { stated.amount },
-  }
+  PriceDiscount { list_price: try stated.base, amount: Number(0).minus(stated.signed_amount()) }
 }
 
 fn read_adjustment(element: Element, currency: Str) -> Adjustment {

@@ -1,7 +1,9 @@
+import ./samples { Row }
+
 const discounted: Str = embed "../testdata/discounted.xml"
 
 test "an invoice is read" {
-  bill = parse(discounted)
+  bill = samples.as_bill(discounted)
   expect bill.title() == "invoice INV-1" and bill.currency == "EUR"
   expect bill.client.keys == ["7300010000001", "acme"]
   expect "{bill.periods[0]}" == "2027-01-01 to 2027-01-31"
@@ -35,4 +37,20 @@ test "a value that could be misread is refused" {
   expect refusal(`HUR">8<`, `DAY">1<`).ends_with("is per DAY, but the quantity is in HUR")
   expect refusal(">true<", ">yes<").ends_with("isn't true or false")
   expect refusal(">380<", ">381<").ends_with("should be a CreditNote")
+}
+
+test "an order's value is worked out from what it states" {
+  var source = samples.order("PO-1", [Row {}, Row { id: "2", hours: 3 }], discount: 50)
+  for left_out in ["TaxExclusiveAmount", "AnticipatedMonetaryTotal", "LineExtensionAmount"] {
+    source = source.replace(left_out, "Other")
+    expect samples.as_order(source).value?.text() == "1250"
+  }
+
+  expect samples.as_order(source.replace("Quantity", "Other")).value is none
+}
+
+test "an invoice is for one order" {
+  other = "<cac:OrderLineReference><cac:OrderReference><cbc:ID>PO-2</cbc:ID></cac:OrderReference>"
+  expect refusal("<cac:Item>", "{other}</cac:OrderLineReference><cac:Item>")
+    .ends_with("names more than one order")
 }

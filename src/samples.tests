@@ -1,0 +1,104 @@
+// Writes small UBL documents for tests. They're in whole euros without tax, and they add up.
+import ./documents { Bill, Order }
+import ./ubl
+
+pub const euro_rules = `[{"currency": "EUR", "mode": "half_up", "step": 0.01, "tax": "per_group"}]`
+
+// A line. `extra` is more XML to put in it.
+pub data Row {
+  id: Text = "1",
+  item: Text = "Advice",
+  hours: Int = 10,
+  rate: Int = 100,
+  extra: Text = "",
+}
+
+fn cac(name: Str, inside: Str) -> Text { "<cac:{name}>{inside}</cac:{name}>" }
+fn cbc(name: Str, value: Str) -> Text { "<cbc:{name}>{value}</cbc:{name}>" }
+fn euros(name: Str, amount: Int) -> Text { "<cbc:{name} currencyID='EUR'>{amount}</cbc:{name}>" }
+
+// A period in January 2027.
+pub fn days(first: Int, last: Int) -> Text {
+  cac(
+    "InvoicePeriod",
+    cbc("StartDate", "2027-01-{first.zero_pad(2)}") + cbc("EndDate", "2027-01-{last.zero_pad(2)}"),
+  )
+}
+
+pub fn for_order_line(id: Str) -> Text { cac("OrderLineReference", cbc("LineID", id)) }
+
+pub fn with_item_id(source: Str, id: Str) -> Text {
+  source.replace("</cac:Item>", cac("SellersItemIdentification", cbc("ID", id)) + "</cac:Item>")
+}
+
+fn untaxed(tag: Str) -> Text {
+  cac(tag, cbc("ID", "O") + cac("TaxScheme", cbc("ID", "VAT")))
+}
+
+fn Row.xml(self, quantity_tag: Str) -> Text {
+  cbc("ID", @id)
+    + "<cbc:{quantity_tag} unitCode='HUR'>{@hours}</cbc:{quantity_tag}>"
+    + euros("LineExtensionAmount", @hours * @rate)
+    + @extra
+    + cac("Item", cbc("Name", @item) + untaxed("ClassifiedTaxCategory"))
+    + cac("Price", euros("PriceAmount", @rate))
+}
+
+fn document(root: Str, id: Str, party_tag: Str, discount: Int, body: Str) -> Text {
+  prefix = "urn:oasis:names:specification:ubl:schema:xsd:"
+  allowance = cbc("ChargeIndicator", "false") + euros("Amount", discount) + untaxed("TaxCategory")
+  "<{root} xmlns='{prefix}{root}-2' xmlns:cac='{prefix}CommonAggregateComponents-2'"
+    + " xmlns:cbc='{prefix}CommonBasicComponents-2'>"
+    + cbc("ID", id)
+    + cbc("IssueDate", "2027-02-01")
+    + cbc("DocumentCurrencyCode", "EUR")
+    + cac(party_tag, cac("Party", cac("PartyName", cbc("Name", "Acme"))))
+    + (if discount == 0 { "" } else { cac("AllowanceCharge", allowance) })
+    + "{body}</{root}>"
+}
+
+fn totals(rows: [Row], discount: Int) -> Text {
+  lines = rows.sum(row => row.hours * row.rate)
+  euros("LineExtensionAmount", lines)
+    + euros("AllowanceTotalAmount", discount)
+    + ["TaxExclusiveAmount", "TaxInclusiveAmount", "PayableAmount"]
+      .map(name => euros(name, lines - discount))
+      .join("")
+}
+
+pub fn order(id: Str, rows: [Row], discount: Int = 0) -> Text {
+  lines = rows.map(row => cac("OrderLine", cac("LineItem", row.xml("Quantity"))))
+  body = cac("AnticipatedMonetaryTotal", totals(rows, discount)) + lines.join("")
+  document("Order", id, "BuyerCustomerParty", discount, body)
+}
+
+fn bill_body(root: Str, quantity_tag: Str, rows: [Row], discount: Int) -> Text {
+  taxable = euros("TaxableAmount", rows.sum(row => row.hours * row.rate) - discount)
+  no_tax = euros("TaxAmount", 0)
+  cac("TaxTotal", no_tax + cac("TaxSubtotal", taxable + no_tax + untaxed("TaxCategory")))
+    + cac("LegalMonetaryTotal", totals(rows, discount))
+    + rows.map(row => cac("{root}Line", row.xml(quantity_tag))).join("")
+}
+
+pub fn invoice(
+  id: Str,
+  rows: [Row],
+  order_id: Str = "PO-1",
+  discount: Int = 0,
+  extra: Str = "",
+) -> Text {
+  body = extra
+    + cac("OrderReference", cbc("ID", order_id))
+    + bill_body("Invoice", "InvoicedQuantity", rows, discount)
+  document("Invoice", id, "AccountingCustomerParty", discount, body)
+}
+
+pub fn as_bill(source: Str) -> Bill {
+  :bill(bill) = ubl.parse(source) else panic("the sample is a bill")
+  bill
+}
+
+pub fn as_order(source: Str) -> Order {
+  :order(found) = ubl.parse(source) else panic("the sample is an order")
+  found
+}
