@@ -28,6 +28,16 @@ pub fn Item.is_same(self, other: Item) -> Bool {
 pub data Price { amount: Number, per: Positive, discount: PriceDiscount? }
 pub data PriceDiscount { list_price: Number, amount: Number }
 
+pub fn Price.is_same(self, other: Price) -> Bool {
+  number.is_same_ratio(@amount, @per, other.amount, other.per)
+}
+
+pub Price is Shown {
+  fn text(self) -> Text {
+    if @per.equals(Number(1)) { @amount.as_money() } else { "{@amount.as_money()} per {@per}" }
+  }
+}
+
 pub data TaxCategory { scheme: Text, code: Text, percent: Number }
 
 pub TaxCategory is Shown {

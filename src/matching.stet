@@ -1,0 +1,76 @@
+// Matches an invoice and its lines to an order.
+import ./documents { Bill, Line, Order, OrderLine }
+import ./hold { Hold }
+
+// Two clients may use the same order number.
+pub fn find_order(orders: [Order], invoice: Bill) -> Int {
+  claim if succeeds {
+    0 <= result < orders.size
+      and invoice.order == orders[result].id
+      and orders[result].client.is_same(invoice.client)
+      and orders[result].currency == invoice.currency
+  }
+
+  id = invoice.order else fail Hold { figure: "order", problem: "none is named" }
+  figure = "order {id}"
+  at = orders.find_where(order => order.id == id and order.client.is_same(invoice.client)) else {
+    if orders.any(order => order.id == id) { fail Hold { figure, problem: "is another client's" } }
+    fail Hold { figure, problem: "isn't in the records" }
+  }
+
+  if orders[at].currency != invoice.currency {
+    fail Hold { figure, problem: "is in {orders[at].currency}, not {invoice.currency}" }
+  }
+
+  at
+}
+
+// A line that doesn't name its order line gets the only one for its item.
+pub fn find_order_line(order: Order, line: Line) -> Int {
+  figure = "line {line.id}"
+  if line.order_line is some(id) {
+    return order.lines.find_where(ordered => ordered.id == id)
+      else fail Hold { figure, problem: "order {order.id} has no line {id}" }
+  }
+
+  at = order.lines.find_where(ordered => ordered.item.is_same(line.item))
+    else fail Hold { figure, problem: "order {order.id} has no line for {line.item.name}" }
+  if order.lines[at + 1..].any(ordered => ordered.item.is_same(line.item)) {
+    fail Hold {
+      figure,
+      problem: "order {order.id} has several lines for {line.item.name}, so name one",
+    }
+  }
+
+  at
+}
+
+fn check_terms(line: Line, ordered: OrderLine) {
+  source = "order line {ordered.id}"
+  if line.item.id is some(stated) and ordered.item.id is some(agreed) and stated != agreed {
+    fail Hold { figure: "line {line.id} item", problem: "is {stated}, but {source} says {agreed}" }
+  }
+
+  if line.unit is some(stated) and ordered.unit is some(agreed) and stated != agreed {
+    fail Hold { figure: "line {line.id} unit", problem: "is {stated}, but {source} says {agreed}" }
+  }
+
+  if ordered.price is some(agreed) and not line.price.is_same(agreed) {
+    fail Hold {
+      figure: "line {line.id} price",
+      problem: "is {line.price}, but {source} says {agreed}",
+    }
+  }
+}
+
+// Returns the position in the order of each of the invoice's lines.
+pub fn match_lines(order: Order, invoice: Bill) -> List<Int> {
+  var positions = List<Int>()
+  for line in invoice.lines {
+    at = find_order_line(order, line)
+    check_terms(line, order.lines[at])
+    positions.push(at)
+  }
+
+  positions
+}

@@ -1,0 +1,50 @@
+import ./samples { Row, for_order_line, invoice, with_item_id }
+
+fn matched(source: Str) -> Text {
+  rows = [Row { id: "A", item: "Audit" }, Row { id: "B" }, Row { id: "C", item: "Audit" }]
+  orders = [
+    samples.as_order(samples.order("PO-1", [Row {}]).replace("Acme", "Bolt")),
+    samples.as_order(samples.order("PO-1", rows)),
+    samples.as_order(with_item_id(samples.order("PO-2", [Row {}]), "ADV")),
+  ]
+  bill = samples.as_bill(source)
+  at = find_order(orders, bill) catch reason { return "{reason}" }
+  positions = match_lines(orders[at], bill) catch reason { return "{reason}" }
+  positions.map(position => orders[at].lines[position].id).join(" ")
+}
+
+fn matched_row(row: Row) -> Text { matched(invoice("1", [row])) }
+
+test matched_row {
+  Row { item: " ADVICE" }                           => "B"
+  Row { item: "Audit", extra: for_order_line("C") } => "C"
+  Row { item: "Audit" }                             => "line 1: order PO-1 has several lines for Audit, so name one"
+  Row { item: "Lunch" }                             => "line 1: order PO-1 has no line for Lunch"
+  Row { extra: for_order_line("D") }                => "line 1: order PO-1 has no line D"
+  Row { rate: 99 }                                  => "line 1 price: is 99.00, but order line B says 100.00"
+}
+
+test "the order has to be this client's, in this currency" {
+  source = invoice("1", [Row {}])
+  expect matched(source.replace("Acme", "bolt")) == "1"
+  expect matched(source.replace("Acme", "Cog")) == "order PO-1: is another client's"
+  expect matched(source.replace("EUR", "USD")) == "order PO-1: is in EUR, not USD"
+  expect matched(source.replace("PO-1", "PO-3")) == "order PO-3: isn't in the records"
+  expect matched(source.replace("PO-1", "")) == "order: none is named"
+}
+
+test "the seller's item number outranks the name" {
+  renamed = invoice("1", [Row { item: "Counsel" }], "PO-2")
+  expect matched(with_item_id(renamed, "ADV")) == "1"
+  named = invoice("1", [Row { extra: for_order_line("1") }], "PO-2")
+  expect matched(with_item_id(named, "TAX")) == "line 1 item: is TAX, but order line 1 says ADV"
+}
+
+test "prices are compared for one unit" {
+  for_eight = "<cbc:BaseQuantity>8</cbc:BaseQuantity></cac:Price>"
+  source = invoice("1", [Row { rate: 800 }]).replace("</cac:Price>", for_eight)
+  expect matched(source) == "B"
+  expect matched(source.replace(">800<", ">800.01<"))
+    == "line 1 price: is 800.01 per 8, but order line B says 100.00"
+  expect matched(source.replace("HUR", "DAY")) == "line 1 unit: is DAY, but order line B says HUR"
+}
