@@ -25,7 +25,9 @@ pub fn review(take sources: List<Source>, supplied: [Rule]) -> List<Verdict> {
   claim result.size == (old sources).size
 
   var verdicts = List<Verdict>(), drafts = List<Draft>()
-  for source in take sources {
+  for at, source in take sources {
+    invariant verdicts.size + drafts.size == at
+
     Source { name: file, contents } = take source
     match take contents {
       :document(:bill(bill)) => drafts.push(Draft { file, bill })
@@ -48,7 +50,9 @@ pub fn review(take sources: List<Source>, supplied: [Rule]) -> List<Verdict> {
       draft.file[..],
     )
   )
-  for draft in drafts {
+  for at, draft in drafts {
+    invariant verdicts.size + drafts.size == (old sources).size + at
+
     bill = draft.bill
     payable = "{bill.totals.payable.as_money()} {bill.currency}"
     verdicts.push(Verdict {
