@@ -1,0 +1,124 @@
+// The orders, and what has been sent against them.
+import ./arithmetic
+import ./documents { Bill, Kind, Line, Order }
+import ./formulas
+import ./hold { Hold }
+import ./ledger { Account, Entry, Ledger, OrderLineRef, sum_for }
+import ./limits
+import ./matching
+import ./rules { Rule }
+
+pub type Books {
+  pub readonly orders: List<Order>,
+  ledger: Ledger = Ledger(),
+  numbers: Set<(Kind, Text)> = Set(),
+}
+
+pub fn Books.new(take orders: List<Order>) -> Books { Books { orders } }
+
+// Books a draft as sent, or fails with the reason to hold it.
+pub fn Books.send(edit self, bill: Bill, rule: Rule) {
+  claim if succeeds { formulas.adds_up(bill, rule) }
+  claim if fails { identical(self, old self) }
+
+  if @numbers.has((bill.kind, bill.id)) {
+    fail Hold { figure: "number", problem: "{bill.id} has already been used" }
+  }
+
+  arithmetic.check_figures(bill, rule)
+  if bill.kind is :invoice { @send_invoice(bill) }
+}
+
+fn Books.send_invoice(edit self, invoice: Bill) {
+  claim if fails { identical(self, old self) }
+
+  // The whole invoice counts against the client's order that it names, and fits in it.
+  claim if succeeds {
+    any at, order in @orders {
+      used = sum_for(@ledger.entries, :total(at))
+      invoice.order == order.id
+        and order.client.is_same(invoice.client)
+        and used == sum_for(old @ledger.entries, :total(at)) + invoice.totals.before_tax.value()
+        and order.value is some(limit)
+        and used <= limit.value()
+    }
+  }
+
+  // No amount or quantity that it changes ends up above what was ordered.
+  claim identical(@orders, old @orders)
+  claim every account: Account {
+    sum_for(@ledger.entries, account) == sum_for(old @ledger.entries, account)
+      or limits.is_within_limit(@orders, @ledger.entries, account)
+  }
+
+  order = matching.find_order(@orders, invoice)
+  if @orders[order].value is none {
+    fail Hold { figure: "order {@orders[order].id}", problem: "states no value before tax" }
+  }
+
+  targets: List<OrderLineRef?> =
+    matching.match_lines(@orders[order], invoice).map(line => some(OrderLineRef { order, line }))
+  entries = entries_for(@orders, invoice, :total(order), targets)
+  limits.check_room(@orders, @ledger, entries)
+  @post_invoice(invoice, entries)
+}
+
+// Books an invoice that has already gone out, right or wrong, at the figures that it states.
+// Returns the reason for each line that can only count toward the order's total.
+pub fn Books.record_invoice(edit self, invoice: Bill, order: Int?) -> List<Hold> {
+  var targets = List<OrderLineRef?>.filled(invoice.lines.size, none), doubts = List<Hold>()
+  var total = Account.unordered
+  if order is some(known) {
+    total = :total(known)
+    for at, line in invoice.lines {
+      ordered = matching.find_order_line(@orders[known], line) catch doubt {
+        doubts.push(doubt)
+        continue
+      }
+
+      targets[at] = OrderLineRef { order: known, line: ordered }
+    }
+  }
+
+  @post_invoice(invoice, entries_for(@orders, invoice, total, targets))
+  doubts
+}
+
+fn Books.post_invoice(edit self, invoice: Bill, entries: [Entry]) {
+  claim @ledger.entries == old @ledger.entries + entries and identical(@orders, old @orders)
+
+  _ = @numbers.add((:invoice, invoice.id))
+  @ledger.post_all(entries)
+}
+
+// An amount and a quantity for each line, and then the total.
+fn entries_for(
+  orders: [Order],
+  invoice: Bill,
+  total: Account,
+  targets: [OrderLineRef?],
+) -> List<Entry> {
+  claim if total is :total(_) { sum_for(result, total) == invoice.totals.before_tax.value() }
+  claim result.last()?.account == total
+
+  var entries = List<Entry>()
+  for at, line in invoice.lines {
+    invariant if total is :total(_) { sum_for(entries, total) == 0 }
+
+    (amount, quantity) = accounts_for(orders, line, targets[at])
+    entries.push(Entry { account: amount, amount: line.amount })
+    entries.push(Entry { account: quantity, amount: line.quantity })
+  }
+
+  entries.push(Entry { account: total, amount: invoice.totals.before_tax })
+  entries
+}
+
+fn accounts_for(orders: [Order], line: Line, target: OrderLineRef?) -> (Account, Account) {
+  at = target else return (:unordered, :unordered)
+  ordered = orders[at.order].lines[at.line]
+
+  // An earlier bill's days can't be added to an order's hours.
+  has_other_unit = line.unit is some(ours) and ordered.unit is some(theirs) and ours != theirs
+  (:amount(at), if has_other_unit { :unordered } else { :quantity(at) })
+}

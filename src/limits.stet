@@ -1,0 +1,54 @@
+// Whether the orders have room for an invoice.
+import ./documents { Order }
+import ./hold { Hold }
+import ./ledger { Account, Entry, Ledger, sum_for }
+import ./number { Number }
+
+pub fn limit_of(orders: [Order], account: Account) -> Number? {
+  match account {
+    :total(order) => orders.get(order)?.value
+    :amount(at) => orders.get(at.order)?.lines.get(at.line)?.amount
+    :quantity(at) => orders.get(at.order)?.lines.get(at.line)?.quantity
+    :unordered => none
+  }
+}
+
+pub spec fn is_within_limit(orders: [Order], entries: [Entry], account: Account) -> Bool {
+  if limit_of(orders, account) is some(limit) { sum_for(entries, account) <= limit.value() }
+}
+
+fn account_name(orders: [Order], account: Account) -> Text {
+  match account {
+    :total(order) => "order {orders[order].id} total"
+    :amount(at) => "order {orders[at.order].id} line {orders[at.order].lines[at.line].id} amount"
+    :quantity(at) =>
+      "order {orders[at.order].id} line {orders[at.order].lines[at.line].id} quantity"
+    :unordered => "no order"
+  }
+}
+
+fn shortfall(account: Account, needed: Number, left: Number, limit: Number) -> Text {
+  places: u8 = if account is :quantity(_) { 0 } else { 2 }
+  "needs {needed.with_places(places)}, but {left.with_places(places)} of {limit.with_places(places)} is left"
+}
+
+pub fn check_room(orders: [Order], billed: Ledger, entries: [Entry]) {
+  claim succeeds == every entry in entries {
+    is_within_limit(orders, billed.entries + entries, entry.account)
+  }
+
+  // Several lines may draw on the same order line.
+  var wanted = Ledger()
+  wanted.post_all(entries)
+  for entry in entries {
+    limit = limit_of(orders, entry.account) else continue
+    needed = wanted.used(entry.account)
+    left = limit.minus(billed.used(entry.account))
+    if needed.exceeds(left) {
+      fail Hold {
+        figure: account_name(orders, entry.account),
+        problem: shortfall(entry.account, needed, left, limit),
+      }
+    }
+  }
+}
