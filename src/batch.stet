@@ -1,7 +1,7 @@
 // Decides which drafts to send, and writes the list.
 import printf
 import unicode
-import ./arithmetic
+import ./books { Books }
 import ./documents { Bill }
 import ./files { Source }
 import ./hold { Hold }
@@ -11,17 +11,17 @@ pub data Verdict { file: Text, title: Text = "-", payable: Text = "-", hold: Hol
 
 data Draft { file: Text, bill: Bill }
 
-fn judge(bill: Bill, supplied: [Rule]) -> Hold? {
+fn judge(edit desk: Books, bill: Bill, supplied: [Rule]) -> Hold? {
   rule = rules.rule_for(supplied, bill.client, bill.currency) else return Hold {
     figure: "rounding",
     problem: "no rule covers this client in {bill.currency}",
   }
 
-  arithmetic.check_figures(bill, rule) catch reason { return reason }
+  desk.send(bill, rule) catch reason { return reason }
   none
 }
 
-pub fn review(take sources: List<Source>, supplied: [Rule]) -> List<Verdict> {
+pub fn review(edit desk: Books, take sources: List<Source>, supplied: [Rule]) -> List<Verdict> {
   claim result.size == (old sources).size
 
   var verdicts = List<Verdict>(), drafts = List<Draft>()
@@ -59,7 +59,7 @@ pub fn review(take sources: List<Source>, supplied: [Rule]) -> List<Verdict> {
       file: draft.file,
       title: bill.title(),
       payable,
-      hold: judge(bill, supplied),
+      hold: judge(edit desk, bill, supplied),
     })
   }
 

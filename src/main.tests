@@ -1,22 +1,29 @@
 import server/scenarios { CommandResult, run_command, write_file }
+import ./samples { Row, euro_rules, invoice }
 
 const discounted: Str = embed "../testdata/discounted.xml"
-const euro_rules = `[{"currency": "EUR", "mode": "half_up", "step": 0.01, "tax": "per_group"}]`
-const arguments = "--rules rules.json drafts"
+const arguments = "--rules rules.json --records records drafts"
 
+// Starts with an order for 10 hours, and a draft for 6 of them.
 fn with_desk(scene: fn()) {
+  order = samples.order("PO-1", [Row {}])
+  draft = invoice("INV-1", [Row { hours: 6 }])
   scenarios.run(
     main,
     autostart: false,
-    files: [("rules.json", euro_rules), ("drafts/a.xml", discounted)],
+    files: [("rules.json", euro_rules), ("records/order.xml", order), ("drafts/a.xml", draft)],
     scene,
   )
+}
+
+fn stopped(message: Str) -> CommandResult {
+  CommandResult { exit_code: 2, stderr: "preflight: {message}\n" }
 }
 
 test "a right invoice is sent" with scenarios {
   with_desk(() => {
     expect run_command(arguments) == CommandResult {
-      stdout: "SEND  invoice INV-1  1043.43 EUR  drafts/a.xml\n1 to send, 0 to hold\n",
+      stdout: "SEND  invoice INV-1  600.00 EUR  drafts/a.xml\n1 to send, 0 to hold\n",
     }
   })
 }
@@ -26,16 +33,24 @@ test "every draft is listed, with its first wrong figure" with scenarios {
     write_file("drafts/b.XML", discounted.replace("INV-1", "INV-10").replace("171.51", "171.50"))
     write_file("drafts/us/c.xml", discounted.replace("INV-1", "INV-9").replace("EUR", "USD"))
     write_file("drafts/d.xml", "<Invoice>")
+    write_file("drafts/e.xml", invoice("INV-2", [Row { hours: 5 }]))
+    write_file("drafts/f.xml", invoice("INV-3", [Row { hours: 4 }]))
+    write_file("drafts/g.xml", samples.order("PO-2", [Row {}]))
     write_file("drafts/timesheet.pdf", "%PDF")
     stdout = """
       HOLD  -                         -  drafts/d.xml
             unreadable: XML syntax error on line 1: unexpected EOF
-      SEND  invoice INV-1   1043.43 EUR  drafts/a.xml
+      HOLD  order PO-2                -  drafts/g.xml
+            document: an order belongs with the records
+      SEND  invoice INV-1    600.00 EUR  drafts/a.xml
+      HOLD  invoice INV-2    500.00 EUR  drafts/e.xml
+            order PO-1 line 1 amount: needs 500.00, but 400.00 of 1000.00 is left
+      SEND  invoice INV-3    400.00 EUR  drafts/f.xml
       HOLD  invoice INV-9   1043.43 USD  drafts/us/c.xml
             rounding: no rule covers this client in USD
       HOLD  invoice INV-10  1043.43 EUR  drafts/b.XML
             VAT S 19% tax: is 171.50, should be 171.51
-      1 to send, 3 to hold
+      2 to send, 5 to hold
 
       """
     expect run_command(arguments) == CommandResult { exit_code: 1, stdout }
@@ -51,13 +66,45 @@ test "a document's text can't add a row to the list" with scenarios {
 
 test "without its inputs there's no list" with scenarios {
   with_desk(() => {
-    expect run_command("--rules rules.json").exit_code == 2
-    expect run_command(arguments + " gone")
-      == CommandResult { exit_code: 2, stderr: "preflight: \"gone\": no such file or folder\n" }
+    expect run_command("--rules rules.json --records records").exit_code == 2
+    expect run_command("--rules rules.json drafts").exit_code == 2
+    expect run_command(arguments + " gone") == stopped(`"gone": no such file or folder`)
     write_file("rules.json", euro_rules.replace("0.01", "0"))
-    expect run_command(arguments) == CommandResult {
-      exit_code: 2,
-      stderr: "preflight: rules.json: \"[0].step\": must be above 0\n",
-    }
+    expect run_command(arguments) == stopped(`rules.json: "[0].step": must be above 0`)
+  })
+}
+
+test "a record that's filed twice counts once" with scenarios {
+  with_desk(() => {
+    write_file("records/copy.xml", samples.order("PO-1", [Row {}]))
+    write_file("records/x.xml", invoice("INV-0", [Row { hours: 5 }]))
+    write_file("records/y.xml", invoice("INV-0", [Row { hours: 5 }]))
+    expect run_command(arguments).stdout.contains("needs 600.00, but 500.00 of 1000.00 is left")
+  })
+}
+
+test "a record that leaves a balance in doubt stops the run" with scenarios {
+  (record, problem) = each(
+    (Text(), "there's no XML in it"),
+    (
+      samples.order("PO-1", [Row { hours: 20 }]),
+      "records/order.xml has the same number, but differs",
+    ),
+    (invoice("INV-0", [Row {}]).replace("EUR", "USD"), "order PO-1: is in EUR, not USD"),
+    (invoice("INV-0", [Row {}]).replace("Acme", "Acme Ltd"), "order PO-1: is another client's"),
+  )
+  with_desk(() => {
+    write_file("records/x.xml", record)
+    expect run_command(arguments) == stopped("records/x.xml: {problem}")
+  })
+}
+
+test "an earlier bill for an unknown order gets a warning" with scenarios {
+  with_desk(() => {
+    write_file("records/x.xml", invoice("INV-0", [Row {}], "PO-0"))
+    outcome = run_command(arguments)
+    expect outcome.exit_code == 0
+    expect outcome.stderr
+      == "warning: records/x.xml: order PO-0: isn't in the records, so it counts against no order\n"
   })
 }

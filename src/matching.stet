@@ -36,10 +36,7 @@ pub fn find_order_line(order: Order, line: Line) -> Int {
   at = order.lines.find_where(ordered => ordered.item.is_same(line.item))
     else fail Hold { figure, problem: "order {order.id} has no line for {line.item.name}" }
   if order.lines[at + 1..].any(ordered => ordered.item.is_same(line.item)) {
-    fail Hold {
-      figure,
-      problem: "order {order.id} has several lines for {line.item.name}, so name one",
-    }
+    fail Hold { figure, problem: "order {order.id} has several lines for {line.item.name}" }
   }
 
   at

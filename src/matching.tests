@@ -18,7 +18,7 @@ fn matched_row(row: Row) -> Text { matched(invoice("1", [row])) }
 test matched_row {
   Row { item: " ADVICE" }                           => "B"
   Row { item: "Audit", extra: for_order_line("C") } => "C"
-  Row { item: "Audit" }                             => "line 1: order PO-1 has several lines for Audit, so name one"
+  Row { item: "Audit" }                             => "line 1: order PO-1 has several lines for Audit"
   Row { item: "Lunch" }                             => "line 1: order PO-1 has no line for Lunch"
   Row { extra: for_order_line("D") }                => "line 1: order PO-1 has no line D"
   Row { rate: 99 }                                  => "line 1 price: is 99.00, but order line B says 100.00"

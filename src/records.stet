@@ -1,0 +1,70 @@
+// Opens the books from the orders and the bills that have already been sent.
+import ./books { Books }
+import ./documents { Bill, Kind, Order }
+import ./files { Source }
+import ./matching
+
+// Without this record no balance could be trusted, so it stops the run.
+pub data BadRecord { file: Text, problem: Text }
+
+data Filed<T> { file: Text, document: T }
+
+data Records {
+  orders: Map<Text, List<Filed<Order>>> = Map(),
+  bills: Map<(Kind, Text), Filed<Bill>> = Map(),
+}
+
+// A second copy counts once, but nothing says which of two versions is right.
+fn check_is_copy<T: Equal>(earlier: Filed<T>, file: Str, document: T) {
+  if earlier.document != document {
+    fail BadRecord { file, problem: "{earlier.file} has the same number, but differs" }
+  }
+}
+
+fn Records.add(edit self, take source: Source) {
+  Source { name: file, contents } = take source
+  match take contents {
+    :unreadable(problem) => fail BadRecord { file, problem }
+    :document(:order(order)) => {
+      edit namesakes = @orders.get_or_insert(order.id, [])
+      if namesakes.first_where(filed => filed.document.client.is_same(order.client))
+          is some(earlier) {
+        return check_is_copy(earlier, file, order)
+      }
+
+      namesakes.push(Filed { file, document: order })
+    }
+    :document(:bill(bill)) => {
+      key: (Kind, Text) = (bill.kind, bill.id)
+      if @bills.get(key) is some(earlier) { return check_is_copy(earlier, file, bill) }
+      @bills[key] = Filed { file, document: bill }
+    }
+  }
+}
+
+// Also returns a warning for each thing that couldn't be counted in full.
+pub fn open_books(take sources: List<Source>) -> (Books, List<Text>) {
+  var records = Records {}, warnings = List<Text>()
+  for source in take sources { records.add(source) }
+
+  var opened =
+    Books(records.orders.values().flat_map(namesakes => namesakes.map(filed => filed.document)))
+  for (kind, _), Filed { file, document: invoice } in records.bills {
+    if kind is not :invoice { continue }
+    order: Int? = matching.find_order(opened.orders, invoice) catch doubt {
+      // It may well have drawn on that order, so leaving it out could overstate what's left.
+      if invoice.order is some(id) and records.orders.has(id) {
+        fail BadRecord { file, problem: "{doubt}" }
+      }
+
+      warnings.push("{file}: {doubt}, so it counts against no order")
+      none
+    }
+
+    for doubt in opened.record_invoice(invoice, order) {
+      warnings.push("{file}: {doubt}, so it counts only against the order's total")
+    }
+  }
+
+  (opened, warnings)
+}
