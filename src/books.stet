@@ -7,10 +7,12 @@ import ./ledger { Account, Entry, Ledger, OrderLineRef, sum_for }
 import ./limits
 import ./matching
 import ./rules { Rule }
+import ./services { Billed }
 
 pub type Books {
   pub readonly orders: List<Order>,
   ledger: Ledger = Ledger(),
+  invoices: List<Billed> = [],
   numbers: Set<(Kind, Text)> = Set(),
 }
 
@@ -51,6 +53,13 @@ fn Books.send_invoice(edit self, invoice: Bill) {
       or limits.is_within_limit(@orders, @ledger.entries, account)
   }
 
+  // It charges for no day of a service that the client is still billed for.
+  claim if succeeds {
+    @invoices.last() is some(sent)
+      and sent.invoice == invoice
+      and services.repeats_nothing(sent, old @invoices)
+  }
+
   order = matching.find_order(@orders, invoice)
   if @orders[order].value is none {
     fail Hold { figure: "order {@orders[order].id}", problem: "states no value before tax" }
@@ -58,9 +67,15 @@ fn Books.send_invoice(edit self, invoice: Bill) {
 
   targets: List<OrderLineRef?> =
     matching.match_lines(@orders[order], invoice).map(line => some(OrderLineRef { order, line }))
+
+  // A repeat often exhausts the order too, and then it's the cause.
+  draft = Billed(invoice, targets)
+  services.check_against_sent(draft, @invoices)
+  services.check_own_lines(invoice)
+
   entries = entries_for(@orders, invoice, :total(order), targets)
   limits.check_room(@orders, @ledger, entries)
-  @post_invoice(invoice, entries)
+  @post_invoice(draft, entries)
 }
 
 // Books an invoice that has already gone out, right or wrong, at the figures that it states.
@@ -80,14 +95,16 @@ pub fn Books.record_invoice(edit self, invoice: Bill, order: Int?) -> List<Hold>
     }
   }
 
-  @post_invoice(invoice, entries_for(@orders, invoice, total, targets))
+  @post_invoice(Billed(invoice, targets), entries_for(@orders, invoice, total, targets))
   doubts
 }
 
-fn Books.post_invoice(edit self, invoice: Bill, entries: [Entry]) {
+fn Books.post_invoice(edit self, take billed: Billed, entries: [Entry]) {
   claim @ledger.entries == old @ledger.entries + entries and identical(@orders, old @orders)
+  claim @invoices == old @invoices + [old billed]
 
-  _ = @numbers.add((:invoice, invoice.id))
+  _ = @numbers.add((:invoice, billed.invoice.id))
+  @invoices.push(billed)
   @ledger.post_all(entries)
 }
 

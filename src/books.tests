@@ -44,3 +44,11 @@ test "a number is used once" {
   expect books.offer(invoice("A", [Row { hours: 1 }])) == "sent"
   expect books.offer(invoice("A", [Row { hours: 1 }])) == "number: A has already been used"
 }
+
+test "a new order doesn't make old days billable" {
+  var books = books_with_order()
+  rows = [Row { extra: samples.days(4, 4) }]
+  expect books.offer(invoice("A", rows)) == "sent"
+  expect books.offer(invoice("B", rows, each("PO-1", "PO-2")))
+    == "line 1 period: 2027-01-04 is already billed on invoice A line 1"
+}

@@ -1,0 +1,45 @@
+import ./samples { Row, days, invoice, with_item_id }
+
+// Each line is for the order line that its item's name starts with.
+fn billed(source: Str) -> Billed {
+  bill = samples.as_bill(source)
+  targets = bill.lines.map(line => some(OrderLineRef { order: 0, line: line.item.name[0] }))
+  Billed(bill, targets)
+}
+
+// Advice has been billed for January 10 to 20.
+fn clash(source: Str) -> Text? {
+  earlier = billed(with_item_id(invoice("A", [Row {}], extra: days(10, 20)), "ADV"))
+  draft = billed(source)
+  check_against_sent(draft, [earlier]) catch reason { return reason.problem }
+  check_own_lines(draft.invoice) catch reason { return reason.problem }
+  none
+}
+
+test "a period includes both of its ends" {
+  expect clash(invoice("B", [Row { extra: each(days(1, 9), days(21, 31)) }])) is none
+  expect clash(invoice("B", [Row { extra: days(20, 31) }]))
+    == "2027-01-20 is already billed on invoice A line 1"
+  expect clash(invoice("B", [Row { extra: days(1, 2) + days(5, 12) }]))
+    == "2027-01-10 to 2027-01-12 is already billed on invoice A line 1"
+}
+
+test "a line's own period outranks the invoice's" {
+  expect clash(invoice("B", [Row { extra: days(1, 9) }], extra: days(1, 31))) is none
+  expect clash(invoice("B", [Row {}], extra: days(1, 31))) is not none
+}
+
+test "only the same service for the same client is a repeat" {
+  repeat = invoice("B", [Row {}], extra: days(10, 20))
+  expect clash(repeat.replace("Advice", "Advice in January")) is not none
+  expect clash(repeat.replace("Advice", "Training")) is none
+  expect clash(repeat.replace("Acme", "Bolt")) is none
+  expect clash(with_item_id(repeat, "ADV-2")) is none
+  expect clash(invoice("B", [Row { hours: -1 }], extra: days(10, 20))) is none
+}
+
+test "an invoice can repeat itself, but a timesheet's rows don't" {
+  rows = [Row { extra: days(1, 5) }, Row { id: "2", extra: days(5, 9) }]
+  expect clash(invoice("B", rows)) == "2027-01-05 is already billed on line 1"
+  expect clash(invoice("B", [Row {}, Row { id: "2" }], extra: days(1, 9))) is none
+}
