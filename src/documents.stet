@@ -54,6 +54,9 @@ pub fn Adjustment.signed_amount(self) -> Number {
 // An adjustment to the whole document.
 pub data TaxedAdjustment { adjustment: Adjustment, category: TaxCategory }
 
+// What a credit note, or one of its lines, says that it credits.
+pub data Reference { invoice: Text?, lines: List<Text> }
+
 pub data Line {
   id: Text,
   item: Item,
@@ -66,6 +69,7 @@ pub data Line {
   tax: Number?,
   periods: List<Period>,  // Only those that the line itself states.
   order_line: Text?,
+  references: List<Reference>,
 }
 
 pub data TaxGroup { category: TaxCategory, taxable: Number, tax: Number }
@@ -95,6 +99,7 @@ pub data Bill {
   client: Client,
   currency: Text,
   order: Text?,
+  references: List<Reference>,
   periods: List<Period>,
   lines: List<Line>,
   adjustments: List<TaxedAdjustment>,

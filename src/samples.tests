@@ -93,6 +93,19 @@ pub fn invoice(
   document("Invoice", id, "AccountingCustomerParty", discount, body)
 }
 
+pub fn crediting(invoice_id: Str, line: Str = "") -> Text {
+  cac(
+    "BillingReference",
+    cac("InvoiceDocumentReference", cbc("ID", invoice_id))
+      + cac("BillingReferenceLine", cbc("ID", line)),
+  )
+}
+
+pub fn credit_note(id: Str, invoice_id: Str, rows: [Row], discount: Int = 0) -> Text {
+  body = crediting(invoice_id) + bill_body("CreditNote", "CreditedQuantity", rows, discount)
+  document("CreditNote", id, "AccountingCustomerParty", discount, body)
+}
+
 pub fn as_bill(source: Str) -> Bill {
   :bill(bill) = ubl.parse(source) else panic("the sample is a bill")
   bill

@@ -2,7 +2,7 @@
 import unicode
 import ./documents {
   Adjustment, Bill, Client, Document, Item, Kind, Line, Order, OrderLine, Price, PriceDiscount,
-  TaxCategory, TaxGroup, TaxedAdjustment, Totals,
+  Reference, TaxCategory, TaxGroup, TaxedAdjustment, Totals,
 }
 import ./fields {
   Unreadable, amount, find, optional_amount, optional_date, optional_number, optional_text,
@@ -45,6 +45,7 @@ fn read_bill(root: Element, kind: Kind) -> Bill {
     client: read_client(required(root, "AccountingCustomerParty")),
     currency,
     order: if kind is :invoice { read_order_number(root) } else { none },
+    references: read_each(root, "BillingReference", read_reference),
     periods: read_periods(root),
     lines,
     adjustments: read_each(root, "AllowanceCharge", element => TaxedAdjustment {
@@ -180,6 +181,14 @@ fn read_line(line: Element, kind: Kind, currency: Str) -> Line {
     tax: optional_amount(line, "TaxTotal/TaxAmount", currency),
     periods: read_periods(line),
     order_line: optional_text(line, "OrderLineReference/LineID"),
+    references: read_each(line, "BillingReference", read_reference),
+  }
+}
+
+fn read_reference(reference: Element) -> Reference {
+  Reference {
+    invoice: optional_text(reference, "InvoiceDocumentReference/ID"),
+    lines: fields.all_texts(reference, "BillingReferenceLine/ID"),
   }
 }
 

@@ -1,0 +1,42 @@
+import ./samples { Row, credit_note, crediting, days, for_order_line }
+
+fn placed(source: Str) -> Text {
+  rows = [
+    Row { extra: days(1, 9) },
+    Row { id: "2", extra: days(10, 19) },
+    Row { id: "3", item: "Audit", extra: for_order_line("X") },
+  ]
+  sent = [Billed(samples.as_bill(samples.invoice("A", rows)), [none, none, none])]
+  note = samples.as_bill(source)
+  target = find_target(sent, Map.of_pairs([("A", 0)]), note, note.lines[0]) catch reason {
+    return reason.problem
+  }
+
+  rows[target.line].id
+}
+
+fn placed_row(row: Row) -> Text { placed(credit_note("C", "A", [row])) }
+
+test placed_row {
+  Row { item: "Audit" }              => "3"
+  Row { extra: days(12, 13) }        => "2"
+  Row { item: "Refund", extra: crediting("A", "1") } => "1"
+  Row { extra: crediting("", "2") }  => "2"
+  Row {}                             => "could credit any of 2 invoice lines"
+  Row { item: "Goodwill" }           => "matches no invoice line"
+  Row { extra: crediting("A", "4") } => "matches no invoice line"
+  Row { extra: crediting("A", "1") + days(20, 21) } => "matches no invoice line"
+  Row { item: "Audit", extra: for_order_line("Y") } => "matches no invoice line"
+  Row { extra: crediting("B", "1") } => "invoice B isn't in the records"
+}
+
+test "the invoice has to be this client's, in this currency" {
+  source = credit_note("C", "A", [Row { item: "Audit" }])
+  expect placed(source.replace("Acme", "Bolt")) == "invoice A is another client's"
+  expect placed(source.replace("EUR", "USD")) == "invoice A is in EUR, not USD"
+  expect placed(credit_note("C", "", [Row {}])) == "names no invoice"
+}
+
+test "lines that the note itself lists narrow the choice" {
+  expect placed(credit_note("C", "A", [Row {}]).replace(crediting("A"), crediting("A", "2"))) == "2"
+}
