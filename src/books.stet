@@ -1,11 +1,15 @@
 // The orders, and what has been sent against them.
+part crediting
+
 import ./arithmetic
+import ./credits { Target }
 import ./documents { Bill, Kind, Line, Order }
 import ./formulas
 import ./hold { Hold }
 import ./ledger { Account, Entry, Ledger, OrderLineRef, sum_for }
 import ./limits
 import ./matching
+import ./number { Number }
 import ./rules { Rule }
 import ./services { Billed }
 
@@ -13,6 +17,8 @@ pub type Books {
   pub readonly orders: List<Order>,
   ledger: Ledger = Ledger(),
   invoices: List<Billed> = [],
+  first_entries: List<Int> = [],      // Where each invoice starts in the ledger.
+  positions: Map<Text, Int> = Map(),  // Where each number is in `invoices`.
   numbers: Set<(Kind, Text)> = Set(),
 }
 
@@ -28,7 +34,13 @@ pub fn Books.send(edit self, bill: Bill, rule: Rule) {
   }
 
   arithmetic.check_figures(bill, rule)
-  if bill.kind is :invoice { @send_invoice(bill) }
+  match bill.kind {
+    :invoice => @send_invoice(bill)
+    :credit_note => {
+      @check_credit_note(bill)
+      _ = @record_credit_note(bill)  // One that passes the check raises no doubts.
+    }
+  }
 }
 
 fn Books.send_invoice(edit self, invoice: Bill) {
@@ -104,6 +116,8 @@ fn Books.post_invoice(edit self, take billed: Billed, entries: [Entry]) {
   claim @invoices == old @invoices + [old billed]
 
   _ = @numbers.add((:invoice, billed.invoice.id))
+  @positions[billed.invoice.id] = @invoices.size
+  @first_entries.push(@ledger.entries.size)
   @invoices.push(billed)
   @ledger.post_all(entries)
 }

@@ -1,4 +1,4 @@
-import ./samples { Row, for_order_line, invoice }
+import ./samples { Row, credit_note, crediting, days, for_order_line, invoice }
 
 // 10 hours of advice and 10 of audit at 100.00, less a discount.
 fn books_with_order(discount: Int = 0) -> Books {
@@ -47,8 +47,116 @@ test "a number is used once" {
 
 test "a new order doesn't make old days billable" {
   var books = books_with_order()
-  rows = [Row { extra: samples.days(4, 4) }]
+  rows = [Row { extra: days(4, 4) }]
   expect books.offer(invoice("A", rows)) == "sent"
   expect books.offer(invoice("B", rows, each("PO-1", "PO-2")))
     == "line 1 period: 2027-01-04 is already billed on invoice A line 1"
+}
+
+// Invoice A has used up PO-1, for January 1 to 10.
+fn exhausted_books(discount: Int = 0) -> Books {
+  var books = books_with_order(discount)
+  rows = [Row {}, Row { id: "2", item: "Audit" }]
+  expect books.offer(invoice("A", rows, discount: discount, extra: days(1, 10))) == "sent"
+  books
+}
+
+// PO-1's total, and its first line's amount and quantity.
+fn Books.used(self) -> Text {
+  first = OrderLineRef { order: 0, line: 0 }
+  "{@ledger.used(:total(0))} {@ledger.used(:amount(first))} {@ledger.used(:quantity(first))}"
+}
+
+test "a full credit frees its own line, and no other" {
+  var books = exhausted_books()
+  expect books.offer(credit_note("C", "A", [each(Row {}, Row { hours: 1, rate: 1000 })])) == "sent"
+  expect books.used() == "1000 0 0"
+  audit = [Row { item: "Audit", hours: 1 }]
+  expect books.offer(invoice("B", audit)).starts_with("order PO-1 line 2 amount")
+  expect books.offer(invoice("B", audit, "PO-2", extra: days(1, 1))).starts_with("line 1 period")
+  expect books.offer(invoice("B", [Row {}], extra: days(1, 10))) == "sent"
+}
+
+test "a partial credit frees its hours and the days that it names" {
+  var books = exhausted_books()
+  expect books.offer(credit_note("C", "A", [Row { hours: 3, extra: days(4, 6) }])) == "sent"
+  expect books.offer(invoice("B", [Row { hours: 3, extra: days(4, 7) }]))
+    .contains("2027-01-07 is already")
+  expect books.offer(invoice("B", [Row { hours: 4, extra: days(4, 6) }]))
+    .contains("300.00 of 1000.00 is left")
+  expect books.offer(invoice("B", [Row { hours: 3, extra: days(4, 6) }])) == "sent"
+}
+
+test "a price correction frees money, but no hours" {
+  var books = exhausted_books()
+  expect books.offer(credit_note("C", "A", [Row { rate: 10 }])) == "sent"
+  expect books.used() == "1900 900 10"
+}
+
+test "a small credit doesn't open the period again" {
+  var books = exhausted_books()
+  rows: List<Row> = each(
+    [Row { hours: 1 }],
+    [Row { hours: 1, extra: days(1, 10) }],
+    [Row { rate: 1, extra: days(9, 10) }],
+    [Row { hours: 0, extra: days(9, 10) }],
+    [Row { hours: 1, extra: days(1, 5) }, Row { id: "2", hours: 1, extra: days(6, 10) }],
+    [Row {}, Row { id: "2", hours: -9 }],
+  )
+  expect books.offer(credit_note("C", "A", rows)) == "sent"
+  expect books.offer(invoice("B", [Row { extra: days(10, 10) }], "PO-2"))
+    .starts_with("line 1 period")
+}
+
+test "nothing can be credited twice" {
+  var books = exhausted_books()
+  rows = [Row { hours: 6 }]
+  expect books.offer(credit_note("C", "A", rows)) == "sent"
+  expect books.offer(credit_note("C", "A", rows)) == "number: C has already been used"
+  expect books.offer(credit_note("D", "A", rows))
+    == "invoice A line 1 amount: credits 600.00, but 400.00 is left to credit"
+  expect books.offer(credit_note("D", "A", [Row { hours: -1 }])).contains("credits -100.00")
+}
+
+test "a credit has to give back the invoice's discount" {
+  var books = exhausted_books(discount: 200)
+  rows = [Row {}, Row { id: "2", item: "Audit" }]
+  expect books.offer(credit_note("C", "A", rows))
+    == "invoice A total: credits 2000.00, but 1800.00 is left to credit"
+  expect books.offer(credit_note("C", "A", [Row {}], discount: 100)) == "sent"
+  expect books.used() == "900 0 0"
+}
+
+test "an invoice with a rebate can be credited in full" {
+  var books = books_with_order()
+  rows = [Row {}, Row { id: "2", hours: -2 }]
+  expect books.offer(invoice("A", rows)) == "sent" and books.used() == "800 800 8"
+  reversed = rows.map(row => Row { ..row, extra: crediting("A", row.id) })
+  expect books.offer(credit_note("C", "A", reversed)) == "sent" and books.used() == "0 0 0"
+}
+
+test "a note for two invoices frees each one's own order" {
+  var books = exhausted_books()
+  expect books.offer(invoice("B", [Row {}], "PO-2")) == "sent"
+  rows = [Row { hours: 1 }, Row { id: "2", hours: 4, extra: crediting("B") }]
+  expect books.offer(credit_note("C", "A", rows, discount: 50)).starts_with("discounts and charges")
+  expect books.offer(credit_note("C", "A", rows)) == "sent"
+  expect books.used() == "1900 900 9" and books.ledger.used(:total(1)).text() == "600"
+
+  doubts = books.record_credit_note(samples.as_bill(credit_note("D", "A", rows, discount: 50)))
+  expect doubts.size == 1 and books.used() == "1850 800 8"
+}
+
+// What's used after a credit note that went out unchecked, and how many doubts it raises.
+fn after_sent_credit(rows: [Row]) -> (Text, Int) {
+  var books = exhausted_books()
+  doubts = books.record_credit_note(samples.as_bill(credit_note("C", "A", rows)))
+  (books.used(), doubts.size)
+}
+
+test after_sent_credit {
+  [Row { hours: 15 }]                                         => ("1000 0 0", 1)
+  [Row { item: "Goodwill" }]                                  => ("2000 1000 10", 1)
+  [Row { hours: 2 }, Row { id: "2", item: "Goodwill" }]       => ("1800 800 8", 1)
+  [Row { hours: 2 }, Row { id: "2", item: "Fee", hours: -1 }] => ("1900 800 8", 1)
 }

@@ -66,5 +66,17 @@ pub fn open_books(take sources: List<Source>) -> (Books, List<Text>) {
     }
   }
 
+  notes = records.bills.filter_map(((kind, _), filed) => if kind is :credit_note {
+    some(filed)
+  } else {
+    none
+  })
+
+  for Filed { file, document: note } in notes.sorted_by(filed => filed.document.issued) {
+    for doubt in opened.record_credit_note(note) {
+      warnings.push("{file}: {doubt}, so the note frees only what's certain")
+    }
+  }
+
   (opened, warnings)
 }
