@@ -1,0 +1,53 @@
+#!/usr/bin/env python3
+"""Has Python work out random invoices under every rounding rule. Each has to be sent, and a copy
+with one figure a cent off has to be held for that figure."""
+import itertools
+import json
+import os
+import random
+import re
+import subprocess
+from decimal import Decimal
+
+from writer import Line, bill, order, save
+
+MODES = ["half_up", "half_down", "half_even", "up", "down", "ceiling", "floor"]
+STEPS = [("0.01", "0.01"), ("0.01", "0.05"), ("1", "1"), ("0.001", "0.01")]
+rng = random.Random(1)
+
+
+def random_line(n):
+    # Short numbers make ties, and long ones would defeat a float.
+    quantity = rng.choice([Decimal(rng.randint(-8, 400)) / 4,
+                           Decimal(rng.randrange(10**22)).scaleb(-20)])
+    price = Decimal(rng.randrange(10**rng.choice([4, 5, 20]))).scaleb(-rng.choice([0, 2, 4]))
+    return Line(f"Item {n}", quantity, price, per=rng.choice([1, 1, 3, 8]),
+                discount=Decimal(rng.choice(["0", "2.5", "10", "50"])),
+                rate=Decimal(rng.choice(["0", "8.1", "19", "25"])))
+
+
+rules, expected = [], {}
+for n, (mode, (step, payable_step), tax, _) in enumerate(
+        itertools.product(MODES, STEPS, ["per_group", "per_line"], range(20))):
+    client = f"Client {n}"
+    rule = {"client": client, "mode": mode, "step": step, "payable_step": payable_step, "tax": tax}
+    rules.append(rule)
+    lines = [random_line(at) for at in range(rng.randint(1, 6))]
+    save(f"records/{n}.xml", order("PO-1", client, lines, 10**30))
+
+    terms = (client, "PO-1", lines, rule, rng.choice([0, 5]))
+    right, figures = bill("Invoice", f"R{n}", *terms)
+    name, error = rng.choice(list(figures)), Decimal(rng.choice(["0.01", "-0.01"]))
+    save(f"drafts/R{n}.xml", right)
+    save(f"drafts/W{n}.xml", bill("Invoice", f"W{n}", *terms, errors={name: error})[0])
+    expected[f"W{n}"] = (name, figures[name] + error, figures[name])
+
+save("rules.json", json.dumps(rules))
+command = [os.environ["PROGRAM"], "--rules", "rules.json", "--records", "records", "drafts"]
+run = subprocess.run(command, capture_output=True, text=True)
+assert (run.returncode, run.stderr) == (1, ""), run.stderr
+holds = re.findall(r"HOLD  invoice (\S+) .*\n +(.*): is (.*), should be (.*)", run.stdout)
+for number, name, stated, right in holds:
+    assert expected.get(number) == (name, Decimal(stated), Decimal(right)), (number, name)
+assert len(holds) == len(rules)
+assert run.stdout.endswith(f"\n{len(rules)} to send, {len(rules)} to hold\n")
