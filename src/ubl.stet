@@ -91,7 +91,11 @@ fn read_order_value(root: Element, lines: [OrderLine], currency: Str) -> Number?
   }
 
   stated_lines = optional_amount(root, "AnticipatedMonetaryTotal/LineExtensionAmount", currency)
-  with_adjustments(try (stated_lines else total_of(lines)), root, currency)
+  gross = try (stated_lines else total_of(lines))
+  discounts = optional_amount(root, "AnticipatedMonetaryTotal/AllowanceTotalAmount", currency)
+  charges = optional_amount(root, "AnticipatedMonetaryTotal/ChargeTotalAmount", currency)
+  if discounts is none and charges is none { return with_adjustments(gross, root, currency) }
+  gross.minus(discounts else Number(0)).plus(charges else Number(0))
 }
 
 fn total_of(lines: [OrderLine]) -> Number? {

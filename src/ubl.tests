@@ -54,3 +54,36 @@ test "an invoice is for one order" {
   expect refusal("<cac:Item>", "{other}</cac:OrderLineReference><cac:Item>")
     .ends_with("names more than one order")
 }
+
+test "nothing that a check needs is assumed" {
+  name = each("IssueDate", "LegalMonetaryTotal", "PayableAmount", "PriceAmount", "InvoicedQuantity")
+  expect refusal(name, "Other").ends_with("has no {name}")
+  expect refusal(` currencyID="EUR">1043`, ">1043").ends_with("has no currencyID")
+  expect refusal("cac:Party>", "cac:Other>").ends_with("has no name or identifier")
+  expect refusal("Invoice", "Reminder").ends_with("isn't an Invoice, a CreditNote or an Order")
+}
+
+test "a period with one date is that day" {
+  (left_out, day) = each(("StartDate", "2027-01-31"), ("EndDate", "2027-01-01"))
+  expect "{samples.as_bill(discounted.replace(left_out, "Other")).periods[0]}" == day
+}
+
+test "an order's discount counts when only its totals show it" {
+  source = samples.order("PO-1", [Row {}], discount: 50)
+    .replace("TaxExclusiveAmount", "Other")
+    .replace("AllowanceCharge", "Other")
+  expect samples.as_order(source).value?.text() == "950"
+}
+
+test "a damaged file is read or refused" (position: u16, new_byte: u8) {
+  var source = copy discounted.bytes
+  source[Int(position) % discounted.size] = new_byte
+  reason = {
+    _ = parse(source)
+    Text("read")
+  } catch e {
+    e.reason
+  }
+
+  expect not reason.is_empty()
+}

@@ -33,3 +33,8 @@ test "an entity can't bring in a file" {
   source = "<!DOCTYPE a [<!ENTITY x SYSTEM 'secret.txt'>]><a>&x;</a>"
   expect refusal(source).contains("invalid character entity &x;")
 }
+
+test "bytes that aren't UTF-8 are refused" {
+  (before, after) = each(("<a", "/>"), ("<a>", "</a>"), ("<a b='", "'/>"), ("<a>&", ";</a>"))
+  expect refusal(concat([before, [0xff], after])).starts_with("XML syntax error")
+}
