@@ -81,7 +81,7 @@ fn Books.send_invoice(edit self, invoice: Bill) {
     matching.match_lines(@orders[order], invoice).map(line => some(OrderLineRef { order, line }))
 
   // A repeat often exhausts the order too, and then it's the cause.
-  draft = Billed(invoice, targets)
+  draft = Billed(invoice, @orders[order], targets)
   services.check_against_sent(draft, @invoices)
   services.check_own_lines(invoice)
 
@@ -107,7 +107,8 @@ pub fn Books.record_invoice(edit self, invoice: Bill, order: Int?) -> List<Hold>
     }
   }
 
-  @post_invoice(Billed(invoice, targets), entries_for(@orders, invoice, total, targets))
+  billed = Billed(invoice, if order is some(known) { @orders[known] } else { none }, targets)
+  @post_invoice(billed, entries_for(@orders, invoice, total, targets))
   doubts
 }
 

@@ -160,3 +160,23 @@ test after_sent_credit {
   [Row { hours: 2 }, Row { id: "2", item: "Goodwill" }]       => ("1800 800 8", 1)
   [Row { hours: 2 }, Row { id: "2", item: "Fee", hours: -1 }] => ("1900 800 8", 1)
 }
+
+// Gives Acme a second name.
+fn also_called(source: Str, name: Str) -> Text {
+  source.replace("Acme", "Acme</cbc:Name></cac:PartyName><cac:PartyName><cbc:Name>{name}")
+}
+
+test "an order links two names for one client" {
+  var books = Books([samples.as_order(also_called(samples.order("PO-1", [Row {}]), "ACM"))])
+  rows = [Row { hours: 1, extra: days(4, 4) }]
+  expect books.offer(invoice("A", rows)) == "sent"
+  expect books.offer(invoice("B", rows).replace("Acme", "ACM")).starts_with("line 1 period")
+  expect books.offer(credit_note("C", "A", rows).replace("Acme", "ACM")) == "sent"
+}
+
+test "an invoice that fits two clients' orders is held" {
+  source = samples.order("PO-1", [Row {}])
+  var books = Books([samples.as_order(source), samples.as_order(source.replace("Acme", "Bolt"))])
+  expect books.offer(also_called(invoice("A", [Row {}]), "Bolt"))
+    == "order PO-1: fits more than one order in the records"
+}

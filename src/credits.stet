@@ -51,7 +51,7 @@ pub fn find_target(sent: [Billed], positions: Map<Text, Int>, note: Bill, credit
   for id in named {
     at = positions.get(id) else fail Hold { figure, problem: "invoice {id} isn't in the records" }
     invoice = sent[at].invoice
-    if not invoice.client.is_same(note.client) {
+    if not sent[at].client.is_same(note.client) {
       fail Hold { figure, problem: "invoice {id} is another client's" }
     }
 

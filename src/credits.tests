@@ -6,7 +6,7 @@ fn placed(source: Str) -> Text {
     Row { id: "2", extra: days(10, 19) },
     Row { id: "3", item: "Audit", extra: for_order_line("X") },
   ]
-  sent = [Billed(samples.as_bill(samples.invoice("A", rows)), [none, none, none])]
+  sent = [Billed(samples.as_bill(samples.invoice("A", rows)), none, [none, none, none])]
   note = samples.as_bill(source)
   target = find_target(sent, Map.of_pairs([("A", 0)]), note, note.lines[0]) catch reason {
     return reason.problem

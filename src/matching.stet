@@ -18,6 +18,10 @@ pub fn find_order(orders: [Order], invoice: Bill) -> Int {
     fail Hold { figure, problem: "isn't in the records" }
   }
 
+  if orders[at + 1..].any(order => order.id == id and order.client.is_same(invoice.client)) {
+    fail Hold { figure, problem: "fits more than one order in the records" }
+  }
+
   if orders[at].currency != invoice.currency {
     fail Hold { figure, problem: "is in {orders[at].currency}, not {invoice.currency}" }
   }

@@ -1,5 +1,5 @@
 // Looks for a service period that's billed twice.
-import ./documents { Bill, Item, Line }
+import ./documents { Bill, Client, Item, Line, Order }
 import ./hold { Hold }
 import ./ledger { OrderLineRef }
 import ./period { Period, covers }
@@ -7,17 +7,19 @@ import ./period { Period, covers }
 // What a line bills, and for which days.
 pub data Service { line: Text, item: Item, order_line: OrderLineRef?, days: List<Period> }
 
-// An invoice, with a service for each of its lines.
-pub data Billed { invoice: Bill, services: List<Service> }
+// An invoice, with a service for each of its lines. `client` has the order's identifiers too.
+pub data Billed { invoice: Bill, client: Client, services: List<Service> }
 
-pub fn Billed.new(take invoice: Bill, targets: [OrderLineRef?]) -> Billed {
+pub fn Billed.new(take invoice: Bill, order: read Order?, targets: [OrderLineRef?]) -> Billed {
   var services = List<Service>()
   for at, line in invoice.lines {
     days = days_billed(invoice, line)
     services.push(Service { line: line.id, item: line.item, order_line: targets[at], days })
   }
 
-  Billed { invoice, services }
+  var client = copy invoice.client
+  if order is some(known) { client.keys.extend(known.client.keys) }
+  Billed { invoice, client, services }
 }
 
 pub fn days_billed(invoice: Bill, line: Line) -> List<Period> {
@@ -56,7 +58,7 @@ fn check_service(service: Service, earlier: Billed) {
 pub spec fn repeats_nothing(draft: Billed, sent: [Billed]) -> Bool {
   every service in draft.services {
     every earlier in sent {
-      if earlier.invoice.client.is_same(draft.invoice.client) { is_unbilled(service, earlier) }
+      if earlier.client.is_same(draft.client) { is_unbilled(service, earlier) }
     }
   }
 }
@@ -64,7 +66,7 @@ pub spec fn repeats_nothing(draft: Billed, sent: [Billed]) -> Bool {
 pub fn check_against_sent(draft: Billed, sent: [Billed]) {
   claim if succeeds { repeats_nothing(draft, sent) }
 
-  is_for_client = sent.map(earlier => earlier.invoice.client.is_same(draft.invoice.client))
+  is_for_client = sent.map(earlier => earlier.client.is_same(draft.client))
   for service in draft.services {
     for at, earlier in sent {
       if is_for_client[at] { check_service(service, earlier) }

@@ -4,7 +4,7 @@ import ./samples { Row, days, invoice, with_item_id }
 fn billed(source: Str) -> Billed {
   bill = samples.as_bill(source)
   targets = bill.lines.map(line => some(OrderLineRef { order: 0, line: line.item.name[0] }))
-  Billed(bill, targets)
+  Billed(bill, none, targets)
 }
 
 // Advice has been billed for January 10 to 20.
