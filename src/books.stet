@@ -69,6 +69,7 @@ fn Books.send_invoice(edit self, invoice: Bill) {
   claim if succeeds {
     @invoices.last() is some(sent)
       and sent.invoice == invoice
+      and sent.lists_every_line()
       and services.repeats_nothing(sent, old @invoices)
   }
 

@@ -180,3 +180,19 @@ test "an invoice that fits two clients' orders is held" {
   expect books.offer(also_called(invoice("A", [Row {}]), "Bolt"))
     == "order PO-1: fits more than one order in the records"
 }
+
+test "an order without a value has no room" {
+  source = samples.order("PO-1", [Row {}])
+    .replace("Total", "Sum")
+    .replace("LineExtension", "Other")
+    .replace("Quantity", "Other")
+  var books = Books([samples.as_order(source)])
+  expect books.offer(invoice("A", [Row {}])) == "order PO-1: states no value before tax"
+}
+
+test "an earlier bill in another unit counts by its amount" {
+  var books = books_with_order()
+  source = invoice("A", [Row { hours: 1, rate: 800 }]).replace("HUR", "DAY")
+  expect books.record_invoice(samples.as_bill(source), order: 0).is_empty()
+  expect books.used() == "800 800 0"
+}

@@ -108,3 +108,13 @@ test "an earlier bill for an unknown order gets a warning" with scenarios {
       == "warning: records/x.xml: order PO-0: isn't in the records, so it counts against no order\n"
   })
 }
+
+test "a sent credit that fits no line frees nothing, and gets a warning" with scenarios {
+  with_desk(() => {
+    write_file("records/x.xml", invoice("INV-0", [Row {}]))
+    write_file("records/c.xml", samples.credit_note("CN-1", "INV-0", [Row { item: "Goodwill" }]))
+    outcome = run_command(arguments + "/a.xml")
+    expect outcome.stdout.contains("needs 600.00, but 0.00 of 1000.00 is left")
+    expect outcome.stderr.starts_with("warning: records/c.xml: line 1: matches no invoice line")
+  })
+}

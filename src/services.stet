@@ -10,7 +10,22 @@ pub data Service { line: Text, item: Item, order_line: OrderLineRef?, days: List
 // An invoice, with a service for each of its lines. `client` has the order's identifiers too.
 pub data Billed { invoice: Bill, client: Client, services: List<Service> }
 
+// Every line that charges for something is there, with all of its days.
+pub spec fn Billed.lists_every_line(self) -> Bool {
+  @services.size == @invoice.lines.size
+    and every at, line in @invoice.lines { stands_for(@services[at], @invoice, line) }
+}
+
+spec fn stands_for(service: Service, invoice: Bill, line: Line) -> Bool {
+  service.item == line.item
+    and if line.amount.value() > 0 {
+      service.days == if line.periods.size > 0 { line.periods } else { invoice.periods }
+    }
+}
+
 pub fn Billed.new(take invoice: Bill, order: read Order?, targets: [OrderLineRef?]) -> Billed {
+  claim result.invoice == old invoice and result.lists_every_line()
+
   var services = List<Service>()
   for at, line in invoice.lines {
     days = days_billed(invoice, line)
