@@ -1,5 +1,13 @@
 # Notes
 
+## Open questions
+- Can a client buy the same service for the same days twice, as on two projects? For now that's held
+  even across orders. Distinct seller's item numbers tell two consultants or projects apart.
+- Do any clients accept an invoice without an order, or a price below the order's? Both are held.
+- Does any billing system write `MultiplierFactorNumeric` as a fraction? It's read as a percentage,
+  as in EN 16931, so a draft that writes 0.1 for 10% is held.
+- Are any orders' limits meant to include tax? They're all compared before tax.
+
 ## Rules that must always hold
 1. Nothing is sent with a figure that's off, even by a cent, from what exact decimal arithmetic and
    the supplied rounding rule give.
@@ -10,3 +18,53 @@
 5. A draft that's held uses up nothing and frees nothing.
 6. Every draft is on the list once, and one that's held shows the first figure that goes wrong.
    What can't be read is never taken to be fine.
+
+## Other rules
+The list:
+- Unreadable files and stray orders come first, then credit notes, then invoices, each by date and
+  number. A credit note for an invoice that's still a draft is held.
+- An invoice's checks run in this order: its rounding rule, a number that's already been sent, its
+  lines, its discounts and charges, tax groups, totals, the order and its lines' terms, periods, and
+  what's left of each order line and of the order.
+
+Figures:
+- Quantity times price is rounded once, and then each discount or charge is rounded by itself.
+- A stated `BaseAmount` is taken as given. Without one, a percentage is of the line before its
+  discounts, or for the whole document, of the lines in the same tax category.
+- A second `TaxTotal` in the tax office's currency isn't checked.
+- A number can be of any size, with up to 30 decimal places. One with more is unreadable.
+
+Orders:
+- Two documents are for the same client if they share a name or an identifier, ignoring case. An
+  invoice is also known by its order's.
+- An invoice is for one order. A line goes to the order line that it names, or else to the only one
+  for its item. Items compare by the seller's item number if both have one, and otherwise by name.
+- A line's item number, unit and price have to be its order line's, where both give them.
+- An order's value is its `TaxExclusiveAmount`, or else is worked out from its totals or its lines.
+  If it can't be, its invoices are held.
+- A negative invoice line is netted against its order line and order, but frees no days.
+
+Periods:
+- A period includes both ends, and one with a single date is that day. A line without a period has
+  the invoice's. With neither, or with no positive amount, it bills no days.
+- Two invoices' lines are the same service if they have the same item, or the same order line and no
+  differing item numbers. Within one invoice, only lines with the same item and periods of their own
+  are compared, so a timesheet's rows don't clash.
+
+Credit notes:
+- A line credits the invoice line that its `BillingReference` names, or else the only one for its
+  item on the invoices named. Its own period, order line and item number mustn't contradict that.
+- Crediting all that's left of a line frees its quantity and all of its days.
+- A partial credit frees quantity and days only if it's at the billed price and unit. It frees just
+  the days in its line's own period, and none if that would leave no day billed.
+- A draft is held if a line fits no invoice line or several, if it credits more than is left of a
+  line or an invoice, or if it spans invoices and has a discount or charge for the whole document.
+
+Records:
+- What has been sent counts at the figures that it states, right or wrong. A copy counts once.
+- The run stops at a record that's unreadable, at two versions of one document, and at a sent invoice
+  whose order number is on file but whose client or currency doesn't fit exactly one such order.
+- There's a warning for a sent invoice without a known order, for a line that fits no order line
+  (it counts against the order's total), and for any part of a credit that can't be placed or is more
+  than was billed (that part frees nothing).
+- A symbolic link inside a folder is read as a document, so one to a folder is unreadable.
