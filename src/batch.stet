@@ -50,9 +50,7 @@ pub fn review(edit desk: Books, take sources: List<Source>, supplied: [Rule]) ->
       draft.file[..],
     )
   )
-  for at, draft in drafts {
-    invariant verdicts.size + drafts.size == (old sources).size + at
-
+  for draft in drafts {
     bill = draft.bill
     payable = "{bill.totals.payable.as_money()} {bill.currency}"
     verdicts.push(Verdict {

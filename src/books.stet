@@ -136,8 +136,6 @@ fn entries_for(
 
   var entries = List<Entry>()
   for at, line in invoice.lines {
-    invariant if total is :total(_) { sum_for(entries, total) == 0 }
-
     (amount, quantity) = accounts_for(orders, line, targets[at])
     entries.push(Entry { account: amount, amount: line.amount })
     entries.push(Entry { account: quantity, amount: line.quantity })

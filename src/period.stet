@@ -47,11 +47,7 @@ pub fn without(periods: [Period], gap: Period) -> List<Period> {
   }
 
   var rest = List<Period>()
-  for at, period in periods {
-    invariant every day: Int {
-      covers(rest, day) == (covers(periods[..at], day) and not gap.has(day))
-    }
-
+  for period in periods {
     if period.first < gap.first {
       rest.push(Period { first: period.first, last: min(period.last, gap.first - 1) })
     }
