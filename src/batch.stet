@@ -12,6 +12,8 @@ pub data Verdict { file: Text, title: Text = "-", payable: Text = "-", hold: Hol
 data Draft { file: Text, bill: Bill }
 
 fn judge(edit desk: Books, bill: Bill, supplied: [Rule]) -> Hold? {
+  claim if result is none { Books.send(bill: bill) returned _ }
+
   rule = rules.rule_for(supplied, bill.client, bill.currency) else return Hold {
     figure: "rounding",
     problem: "no rule covers this client in {bill.currency}",

@@ -27,6 +27,7 @@ pub fn Books.new(take orders: List<Order>) -> Books { Books { orders } }
 // Books a draft as sent, or fails with the reason to hold it.
 pub fn Books.send(edit self, bill: Bill, rule: Rule) {
   claim if succeeds { formulas.adds_up(bill, rule) }
+  claim if succeeds and bill.kind is :invoice { Books.send_invoice(invoice: bill) returned _ }
   claim if fails { identical(self, old self) }
 
   if @numbers.has((bill.kind, bill.id)) {
