@@ -2,6 +2,7 @@
 part crediting
 
 import ./arithmetic
+import ./billing { Billed, Service }
 import ./credits { Target }
 import ./documents { Bill, Kind, Line, Order }
 import ./formulas
@@ -11,16 +12,19 @@ import ./limits
 import ./matching
 import ./number { Number }
 import ./rules { Rule }
-import ./services { Billed }
+import ./services
 
 pub type Books {
   pub readonly orders: List<Order>,
   ledger: Ledger = Ledger(),
   invoices: List<Billed> = [],
-  first_entries: List<Int> = [],      // Where each invoice starts in the ledger.
   positions: Map<Text, Int> = Map(),  // Where each number is in `invoices`.
   numbers: Set<(Kind, Text)> = Set(),
 }
+  // What's used of an order is just what's still billed on the invoices that have been sent.
+  claim every account: Account {
+    sum_for(@ledger.entries, account) == @invoices.sum(billed => billed.drawn(account))
+  }
 
 pub fn Books.new(take orders: List<Order>) -> Books { Books { orders } }
 
@@ -83,11 +87,11 @@ fn Books.send_invoice(edit self, invoice: Bill) {
     matching.match_lines(@orders[order], invoice).map(line => some(OrderLineRef { order, line }))
 
   // A repeat often exhausts the order too, and then it's the cause.
-  draft = Billed(invoice, @orders[order], targets)
+  draft = Billed(invoice, @orders[order], targets, :total(order))
   services.check_against_sent(draft, @invoices)
   services.check_own_lines(invoice)
 
-  entries = entries_for(@orders, invoice, :total(order), targets)
+  entries = draft.entries()
   limits.check_room(@orders, @ledger, entries)
   @post_invoice(draft, entries)
 }
@@ -109,48 +113,19 @@ pub fn Books.record_invoice(edit self, invoice: Bill, order: Int?) -> List<Hold>
     }
   }
 
-  billed = Billed(invoice, if order is some(known) { @orders[known] } else { none }, targets)
-  @post_invoice(billed, entries_for(@orders, invoice, total, targets))
+  billed = Billed(invoice, if order is some(known) { @orders[known] } else { none }, targets, total)
+  entries = billed.entries()
+  @post_invoice(billed, entries)
   doubts
 }
 
 fn Books.post_invoice(edit self, take billed: Billed, entries: [Entry]) {
+  proved require every account: Account { sum_for(entries, account) == billed.drawn(account) }
   claim @ledger.entries == old @ledger.entries + entries and identical(@orders, old @orders)
   claim @invoices == old @invoices + [old billed]
 
   _ = @numbers.add((:invoice, billed.invoice.id))
   @positions[billed.invoice.id] = @invoices.size
-  @first_entries.push(@ledger.entries.size)
   @invoices.push(billed)
   @ledger.post_all(entries)
-}
-
-// An amount and a quantity for each line, and then the total.
-fn entries_for(
-  orders: [Order],
-  invoice: Bill,
-  total: Account,
-  targets: [OrderLineRef?],
-) -> List<Entry> {
-  claim if total is :total(_) { sum_for(result, total) == invoice.totals.before_tax.value() }
-  claim result.last()?.account == total
-
-  var entries = List<Entry>()
-  for at, line in invoice.lines {
-    (amount, quantity) = accounts_for(orders, line, targets[at])
-    entries.push(Entry { account: amount, amount: line.amount })
-    entries.push(Entry { account: quantity, amount: line.quantity })
-  }
-
-  entries.push(Entry { account: total, amount: invoice.totals.before_tax })
-  entries
-}
-
-fn accounts_for(orders: [Order], line: Line, target: OrderLineRef?) -> (Account, Account) {
-  at = target else return (:unordered, :unordered)
-  ordered = orders[at.order].lines[at.line]
-
-  // An earlier bill's days can't be added to an order's hours.
-  has_other_unit = line.unit is some(ours) and ordered.unit is some(theirs) and ours != theirs
-  (:amount(at), if has_other_unit { :unordered } else { :quantity(at) })
 }

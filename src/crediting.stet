@@ -1,17 +1,6 @@
 // How credit notes change the books.
 part of books
 
-// These follow the order in which `entries_for` lists an invoice's entries.
-fn Books.amount_entry(self, target: Target) -> Int {
-  @first_entries[target.invoice] + 2 * target.line
-}
-
-fn Books.quantity_entry(self, target: Target) -> Int { @amount_entry(target) + 1 }
-
-fn Books.total_entry(self, invoice: Int) -> Int {
-  @first_entries[invoice] + 2 * @invoices[invoice].invoice.lines.size
-}
-
 // `left` is negative for a rebate, and then so is its credit.
 fn check_is_part(figure: Str, credited: Number, left: Number) {
   claim succeeds == (0 <= credited.value() <= left.value() or left.value() <= credited.value() <= 0)
@@ -36,18 +25,14 @@ fn Books.check_credit_note(self, note: Bill) {
 
   for target, credited in by_line {
     invoice = @invoices[target.invoice].invoice
-    left = @ledger.entries[@amount_entry(target)].amount
+    left = @invoices[target.invoice].services[target.line].amount.figure
     check_is_part("{invoice.title()} line {invoice.lines[target.line].id} amount", credited, left)
   }
 
   if by_invoice.size > 1 and not note.adjustments.is_empty() { fail unshared_adjustments() }
   for at, of_lines in by_invoice {
     credited = if by_invoice.size == 1 { note.totals.before_tax } else { of_lines }
-    check_is_part(
-      "{@invoices[at].invoice.title()} total",
-      credited,
-      @ledger.entries[@total_entry(at)].amount,
-    )
+    check_is_part("{@invoices[at].invoice.title()} total", credited, @invoices[at].total.figure)
   }
 }
 
@@ -60,6 +45,7 @@ fn unshared_adjustments() -> Hold {
 pub fn Books.record_credit_note(edit self, note: Bill) -> List<Hold> {
   _ = @numbers.add((:credit_note, note.id))
   var doubts = List<Hold>(), by_invoice = Map<Int, Number>()
+  var revised = Map<Int, Billed>()
 
   // What belongs to no invoice line, such as a discount.
   var off_lines = copy note.totals.before_tax
@@ -72,7 +58,9 @@ pub fn Books.record_credit_note(edit self, note: Bill) -> List<Hold> {
       continue
     }
 
-    freed = @credit_line(target, credit)
+    edit billed = revised.get_or_insert_by(target.invoice, () => @invoices[target.invoice])
+    line = billed.invoice.lines[target.line]
+    freed = credit_line(edit billed.services[target.line], billed.invoice, line, credit)
     if credit.amount.exceeds(freed) {
       doubts.push(Hold { figure: "line {credit.id}", problem: "credits more than is still billed" })
     }
@@ -87,41 +75,39 @@ pub fn Books.record_credit_note(edit self, note: Bill) -> List<Hold> {
     if off_lines.is_positive() { off_lines = Number(0) }
   }
 
-  for at, freed in by_invoice { _ = @ledger.release(@total_entry(at), freed.plus(off_lines)) }
+  for at, freed in by_invoice {
+    var billed = copy revised[at]
+    _ = billed.total.release(freed.plus(off_lines))
+    @revise(at, billed)
+  }
+
   doubts
 }
 
+fn Books.revise(edit self, at: Int, take after: Billed) {
+  @ledger.post_all(billing.changes(@invoices[at], after))
+  @invoices[at] = after
+}
+
 // Returns the amount that it freed.
-fn Books.credit_line(edit self, target: Target, credit: Line) -> Number {
-  spec entry = (old @amount_entry(target))
-  claim result.value()
-    == min(credit.amount.value(), max((old @ledger.entries)[entry].amount.value(), 0))
-  claim @ledger.entries.size == (old @ledger.entries).size
-  claim @ledger.entries[entry].amount.value()
-    == (old @ledger.entries)[entry].amount.value() - result.value()
+fn credit_line(edit service: Service, invoice: Bill, line: Line, credit: Line) -> Number {
+  spec left = (old service).amount.value()
+  claim result.value() == min(credit.amount.value(), max(left, 0))
+  claim service.amount.value() == left - result.value()
 
-  // No other line's amount or quantity changes.
-  claim every other in 0..@ledger.entries.size {
-    other == entry or other == entry + 1 or @ledger.entries[other] == (old @ledger.entries)[other]
-  }
-
-  (amount, quantity) = (@amount_entry(target), @quantity_entry(target))
-  freed = @ledger.release(amount, credit.amount)
-  edit billed = @invoices[target.invoice]
-  line = billed.invoice.lines[target.line]
-  edit days = billed.services[target.line].days
-  if not freed.is_zero() and @ledger.entries[amount].amount.is_zero() {
-    _ = @ledger.release(quantity, @ledger.entries[quantity].amount)
-    days = []
+  freed = service.amount.release(credit.amount)
+  if not freed.is_zero() and service.amount.figure.is_zero() {
+    service.quantity.figure = Number(0)
+    service.days = []
     return freed
   }
 
-  if credits.takes_back_work(credit, line) { _ = @ledger.release(quantity, credit.quantity) }
+  if credits.takes_back_work(credit, line) { _ = service.quantity.release(credit.quantity) }
   is_billed_again = Number(0).exceeds(freed)
-  days = if is_billed_again {
-    services.days_billed(billed.invoice, line)
+  service.days = if is_billed_again {
+    billing.days_billed(invoice, line)
   } else {
-    credits.days_left(days, credit, line)
+    credits.days_left(service.days, credit, line)
   }
 
   freed

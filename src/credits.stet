@@ -1,8 +1,8 @@
 // Works out which invoice line a credit note's line credits, and which days that frees.
+import ./billing { Billed }
 import ./documents { Bill, Line }
 import ./hold { Hold }
 import ./period { Period, covers }
-import ./services { Billed }
 
 // Positions in the list of sent invoices, and in that invoice's lines.
 pub data Target { invoice: Int, line: Int }
@@ -35,7 +35,7 @@ fn contradicts(credit: Line, invoice: Bill, billed: Line) -> Bool {
     return true
   }
 
-  days = services.days_billed(invoice, billed)
+  days = billing.days_billed(invoice, billed)
   not credit.periods.is_empty()
     and not days.is_empty()
     and period.shared_days(credit.periods, days) is none

@@ -7,11 +7,34 @@ pub data OrderLineRef { order: Int, line: Int }
 // Something that an order may limit. `unordered` takes what was billed without a known order.
 pub type Account = total(order: Int) | amount(OrderLineRef) | quantity(OrderLineRef) | unordered
 
-// One figure of an invoice, less what has been credited of it.
-pub data Entry { account: Account, amount: Number }
+// One figure of an invoice, or a change that a credit note makes to it.
+pub data Entry { account: Account, figure: Number }
+
+pub spec fn Entry.value(self) -> Int { @figure.value() }
+
+pub spec fn Entry.drawn(self, account: Account) -> Int {
+  if @account == account { @value() } else { 0 }
+}
+
+pub fn Entry.reversed(self) -> Entry {
+  Entry { account: @account, figure: Number(0).minus(@figure) }
+}
+
+// Takes a credit off, and returns how much that freed. A negative credit is a further charge, so it
+// always counts in full.
+pub fn Entry.release(edit self, credited: Number) -> Number {
+  // It frees what was credited, but no more than is still billed.
+  claim result.value() == min(credited.value(), max((old self).value(), 0))
+  claim @value() == (old self).value() - result.value() and @account == old @account
+
+  most = if @figure.is_positive() { @figure } else { Number(0) }
+  freed = if credited.exceeds(most) { most } else { credited }
+  @figure = @figure.minus(freed)
+  freed
+}
 
 pub spec fn sum_for(entries: [Entry], account: Account) -> Int {
-  entries.sum(entry => if entry.account == account { entry.amount.value() } else { 0 })
+  entries.sum(entry => entry.drawn(account))
 }
 
 spec fn balance(balances: Map<Account, Number>, account: Account) -> Int {
@@ -36,7 +59,7 @@ pub fn Ledger.used(self, account: Account) -> Number {
 fn Ledger.post(edit self, entry: Entry) {
   claim @entries == old @entries + [entry]
 
-  @balances[entry.account] = @used(entry.account).plus(entry.amount)
+  @balances[entry.account] = @used(entry.account).plus(entry.figure)
   @entries.push(entry)
 }
 
@@ -44,29 +67,4 @@ pub fn Ledger.post_all(edit self, entries: [Entry]) {
   claim @entries == old @entries + entries
 
   for entry in entries { @post(entry) }
-}
-
-// Takes a credit off one entry, and returns how much that freed. A negative credit is a further
-// charge, so it always counts in full.
-pub fn Ledger.release(edit self, at: Int, credited: Number) -> Number {
-  require 0 <= at < @entries.size
-
-  // It frees what was credited, but no more than is still billed.
-  claim result.value() == min(credited.value(), max((old @entries)[at].amount.value(), 0))
-  claim @entries.size == (old @entries).size
-  claim @entries[at].amount.value() == (old @entries)[at].amount.value() - result.value()
-
-  // No other line or order gains anything.
-  claim every other in 0..@entries.size { other == at or @entries[other] == (old @entries)[other] }
-  claim every account: Account {
-    freed = if account == (old @entries)[at].account { result.value() } else { 0 }
-    sum_for(@entries, account) == sum_for(old @entries, account) - freed
-  }
-
-  entry = @entries[at]
-  most = if entry.amount.is_positive() { entry.amount } else { Number(0) }
-  freed = if credited.exceeds(most) { most } else { credited }
-  @balances[entry.account] = @used(entry.account).minus(freed)
-  @entries[at] = Entry { account: entry.account, amount: entry.amount.minus(freed) }
-  freed
 }

@@ -1,3 +1,4 @@
+import ./ledger { OrderLineRef }
 import ./samples { Row, days, invoice, with_item_id }
 
 // Each line is for the order line that its item's name starts with.

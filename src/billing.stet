@@ -1,0 +1,140 @@
+// What's still billed on an invoice, after any credit notes.
+import ./documents { Bill, Client, Item, Line, Order }
+import ./ledger { Account, Entry, OrderLineRef, sum_for }
+import ./period { Period }
+
+// What a line bills, and for which days.
+pub data Service {
+  line: Text,
+  item: Item,
+  order_line: OrderLineRef?,
+  amount: Entry,
+  quantity: Entry,
+  days: List<Period>,
+}
+
+// Rewording a line doesn't make it new work, so sharing an order line is enough.
+pub fn Service.is_same(self, other: Service) -> Bool {
+  shares_order_line = @order_line is not none and @order_line == other.order_line
+  @item.is_same(other.item) or shares_order_line and not @item.has_other_id(other.item)
+}
+
+// An invoice, with a service for each of its lines. `client` has the order's identifiers too.
+pub data Billed { invoice: Bill, client: Client, services: List<Service>, total: Entry }
+
+// Every line is there at its stated figures, and one that charges for something has all its days.
+pub spec fn Billed.lists_every_line(self) -> Bool {
+  @services.size == @invoice.lines.size
+    and every at, line in @invoice.lines { stands_for(@services[at], @invoice, line) }
+}
+
+spec fn stands_for(service: Service, invoice: Bill, line: Line) -> Bool {
+  service.item == line.item
+    and service.amount.value() == line.amount.value()
+    and service.quantity.value() == line.quantity.value()
+    and if line.amount.value() > 0 {
+      service.days == if line.periods.size > 0 { line.periods } else { invoice.periods }
+    }
+}
+
+pub fn Billed.new(
+  take invoice: Bill,
+  order: read Order?,
+  targets: [OrderLineRef?],
+  account: Account = :unordered,
+) -> Billed {
+  claim result.invoice == old invoice and result.lists_every_line()
+  claim if account is :total(_) {
+    result.drawn(account) == (old invoice).totals.before_tax.value()
+  }
+
+  claim result.total.account == account
+
+  var services = List<Service>()
+  for at, line in invoice.lines {
+    (amount, quantity) = accounts_for(order, line, targets[at])
+    services.push(Service {
+      line: line.id,
+      item: line.item,
+      order_line: targets[at],
+      amount: Entry { account: amount, figure: line.amount },
+      quantity: Entry { account: quantity, figure: line.quantity },
+      days: days_billed(invoice, line),
+    })
+  }
+
+  var client = copy invoice.client
+  if order is some(known) { client.keys.extend(known.client.keys) }
+  total = Entry { account, figure: invoice.totals.before_tax }
+  Billed { invoice, client, services, total }
+}
+
+fn accounts_for(order: read Order?, line: Line, target: OrderLineRef?) -> (Account, Account) {
+  at = target else return (:unordered, :unordered)
+
+  // An earlier bill's days can't be added to an order's hours.
+  has_other_unit =
+    line.unit is some(ours) and order?.lines[at.line].unit is some(theirs) and ours != theirs
+  (:amount(at), if has_other_unit { :unordered } else { :quantity(at) })
+}
+
+pub fn days_billed(invoice: Bill, line: Line) -> List<Period> {
+  if not line.amount.is_positive() { return [] }  // A rebate or free work charges for no day.
+  if line.periods.is_empty() { invoice.periods } else { line.periods }
+}
+
+pub spec fn Service.drawn(self, account: Account) -> Int {
+  @amount.drawn(account) + @quantity.drawn(account)
+}
+
+// How much of an order's total, or of an order line's amount or quantity, the invoice uses up.
+pub spec fn Billed.drawn(self, account: Account) -> Int {
+  @services.sum(service => service.drawn(account)) + @total.drawn(account)
+}
+
+// An amount and a quantity for each line, and then the total.
+pub fn Billed.entries(self) -> List<Entry> {
+  claim every account: Account { sum_for(result, account) == @drawn(account) }
+  claim result.last() == @total
+
+  var entries = List<Entry>()
+  for at, service in @services {
+    invariant every account: Account {
+      sum_for(entries, account) == @services[..at].sum(done => done.drawn(account))
+    }
+
+    entries.push(service.amount)
+    entries.push(service.quantity)
+  }
+
+  entries.push(@total)
+  entries
+}
+
+// The entries that take the ledger from `before` to `after`.
+pub fn changes(before: Billed, after: Billed) -> List<Entry> {
+  require before.services.size == after.services.size
+  claim every account: Account {
+    sum_for(result, account) == after.drawn(account) - before.drawn(account)
+  }
+
+  var entries = List<Entry>()
+  for at, service in before.services {
+    add_change(edit entries, service.amount, after.services[at].amount)
+    add_change(edit entries, service.quantity, after.services[at].quantity)
+  }
+
+  add_change(edit entries, before.total, after.total)
+  entries
+}
+
+fn add_change(edit entries: List<Entry>, before: Entry, after: Entry) {
+  claim every account: Account {
+    sum_for(entries, account)
+      == sum_for(old entries, account) + after.drawn(account) - before.drawn(account)
+  }
+
+  if before.account == after.account and before.figure.equals(after.figure) { return }
+  entries.push(before.reversed())
+  entries.push(after)
+}
