@@ -54,6 +54,7 @@ Periods:
 Credit notes:
 - A line credits the invoice line that its `BillingReference` names, or else the only one for its
   item on the invoices named. Its own period, order line and item number mustn't contradict that.
+- A note's lines for the same invoice line are netted. The days that a negative one names stay billed.
 - Crediting all that's left of a line frees its quantity and all of its days.
 - A partial credit frees quantity and days only if it's at the billed price and unit. It frees just
   the days in its line's own period, and none if that would leave no day billed.
@@ -67,4 +68,5 @@ Records:
 - There's a warning for a sent invoice without a known order, for a line that fits no order line
   (it counts against the order's total), and for any part of a credit that can't be placed or is more
   than was billed (that part frees nothing).
+- A sent note whose net credit on a line is negative charges for it again, with all of its days.
 - A symbolic link inside a folder is read as a document, so one to a folder is unreadable.

@@ -22,6 +22,12 @@ pub fn Service.is_same(self, other: Service) -> Bool {
 // An invoice, with a service for each of its lines. `client` has the order's identifiers too.
 pub data Billed { invoice: Bill, client: Client, services: List<Service>, total: Entry }
 
+pub fn Billed.line_figure(self, at: Int) -> Text {
+  "{@invoice.title()} line {@services[at].line} amount"
+}
+
+pub fn Billed.total_figure(self) -> Text { "{@invoice.title()} total" }
+
 // Every line is there at its stated figures, and one that charges for something has all its days.
 pub spec fn Billed.lists_every_line(self) -> Bool {
   @services.size == @invoice.lines.size

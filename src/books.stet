@@ -2,15 +2,16 @@
 part crediting
 
 import ./arithmetic
-import ./billing { Billed, Service }
-import ./credits { Target }
-import ./documents { Bill, Kind, Line, Order }
+import ./billing { Billed }
+import ./credits
+import ./documents { Bill, Kind, Order }
 import ./formulas
 import ./hold { Hold }
 import ./ledger { Account, Entry, Ledger, OrderLineRef, sum_for }
 import ./limits
 import ./matching
 import ./number { Number }
+import ./refunds { Outcome, Refund }
 import ./rules { Rule }
 import ./services
 
@@ -41,10 +42,7 @@ pub fn Books.send(edit self, bill: Bill, rule: Rule) {
   arithmetic.check_figures(bill, rule)
   match bill.kind {
     :invoice => @send_invoice(bill)
-    :credit_note => {
-      @check_credit_note(bill)
-      _ = @record_credit_note(bill)  // One that passes the check raises no doubts.
-    }
+    :credit_note => @send_credit_note(bill)
   }
 }
 

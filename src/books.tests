@@ -161,6 +161,55 @@ test after_sent_credit {
   [Row { hours: 2 }, Row { id: "2", item: "Fee", hours: -1 }] => ("1900 800 8", 1)
 }
 
+test "a note's lines for one invoice line are netted, as a draft and as a record" {
+  rows = [Row {}, Row { id: "2", hours: -2 }]
+  both = [
+    Row { hours: -1, extra: crediting("A", "2") },
+    Row { id: "2", hours: 1, extra: crediting("A", "2") },
+  ]
+  note = credit_note("C", "A", each(both, both.reversed()))
+  var books = books_with_order()
+  expect books.offer(invoice("A", rows)) == "sent"
+  var filed = copy books
+  expect books.offer(note) == "sent" and books.used() == "800 800 8"
+  expect filed.record_credit_note(samples.as_bill(note)).is_empty() and filed.used() == "800 800 8"
+}
+
+test "a negative line doesn't bring back days that an earlier note freed" {
+  var books = exhausted_books()
+  expect books.offer(credit_note("C", "A", [Row { hours: 3, extra: days(4, 6) }])) == "sent"
+  expect books.offer(credit_note("D", "A", [Row { hours: 2 }, Row { id: "2", hours: -1 }]))
+    == "sent"
+  expect books.offer(invoice("B", [Row { hours: 3, extra: days(4, 6) }])) == "sent"
+}
+
+test "the days that a negative line names stay billed" {
+  var books = exhausted_books()
+  rows = [Row { extra: days(1, 10) }, Row { id: "2", hours: -7, extra: days(1, 7) }]
+  expect books.offer(credit_note("C", "A", rows)) == "sent" and books.used() == "1700 700 7"
+  expect books.offer(invoice("B", [Row { hours: 3, extra: days(7, 10) }]))
+    .contains("2027-01-07 is already")
+  expect books.offer(invoice("B", [Row { hours: 3, extra: days(8, 10) }])) == "sent"
+}
+
+test "a sent note that charges for a line again bills its days again" {
+  var books = exhausted_books()
+  expect books.offer(credit_note("C", "A", [Row {}])) == "sent"
+  expect books.record_credit_note(samples.as_bill(credit_note("D", "A", [Row { hours: -1 }])))
+    .is_empty()
+  expect books.used() == "1100 100 1"
+  expect books.offer(invoice("B", [Row { hours: 1, extra: days(3, 3) }]))
+    .starts_with("line 1 period")
+}
+
+test "a sent note that gives back more than its invoice's total gets a warning" {
+  var books = exhausted_books(discount: 200)
+  note = credit_note("C", "A", [Row {}, Row { id: "2", item: "Audit" }])
+  expect books.record_credit_note(samples.as_bill(note)).map(doubt => "{doubt}")
+    == ["invoice A total: credits more than is still billed"]
+  expect books.used() == "0 0 0"
+}
+
 // Gives Acme a second name.
 fn also_called(source: Str, name: Str) -> Text {
   source.replace("Acme", "Acme</cbc:Name></cac:PartyName><cac:PartyName><cbc:Name>{name}")

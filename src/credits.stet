@@ -1,8 +1,9 @@
-// Works out which invoice line a credit note's line credits, and which days that frees.
+// Works out which invoice line a credit note's line credits.
 import ./billing { Billed }
 import ./documents { Bill, Line }
 import ./hold { Hold }
-import ./period { Period, covers }
+import ./number { Number }
+import ./period
 
 // Positions in the list of sent invoices, and in that invoice's lines.
 pub data Target { invoice: Int, line: Int }
@@ -73,23 +74,27 @@ pub fn find_target(sent: [Billed], positions: Map<Text, Int>, note: Bill, credit
   }
 }
 
-// A credit at another price is a correction or goodwill, and the work stays billed.
-pub fn takes_back_work(credit: Line, billed: Line) -> Bool {
-  credit.price.is_same(billed.price) and credit.unit == billed.unit
-}
+// A credit note's line, and the invoice line that it credits.
+pub data Placed { target: Target, line: Line }
 
-// The days that stay billed after a credit that leaves some of the line's amount.
-pub fn days_left(days: [Period], credit: Line, billed: Line) -> List<Period> {
-  // A day is freed only if the credit names it.
-  claim every day: Int {
-    if covers(days, day) and not covers(credit.periods, day) { covers(result, day) }
+// `off_lines` is the part of the note's total that belongs to no invoice line, such as a discount.
+// There's a doubt for each line that couldn't be placed.
+pub data Placement { lines: List<Placed>, off_lines: Number, doubts: List<Hold> }
+
+pub fn place(sent: [Billed], positions: Map<Text, Int>, note: Bill) -> Placement {
+  var lines = List<Placed>(), doubts = List<Hold>(), off_lines = copy note.totals.before_tax
+  for line in note.lines {
+    target = find_target(sent, positions, note, line) catch doubt {
+      doubts.push(doubt)
+
+      // What it credits can't be freed, but what it charges still comes off the rest.
+      if line.amount.is_positive() { off_lines = off_lines.minus(line.amount) }
+      continue
+    }
+
+    lines.push(Placed { target, line })
+    off_lines = off_lines.minus(line.amount)
   }
 
-  if not credit.amount.is_positive() or not takes_back_work(credit, billed) { return days }
-
-  var rest: List<Period> = days
-  for gap in credit.periods { rest = period.without(rest, gap) }
-
-  // The client still pays for some of these days, and the credit doesn't say which.
-  if rest.is_empty() { days } else { rest }
+  Placement { lines, off_lines, doubts }
 }

@@ -20,6 +20,10 @@ pub fn Entry.reversed(self) -> Entry {
   Entry { account: @account, figure: Number(0).minus(@figure) }
 }
 
+pub fn Entry.creditable(self) -> Number {
+  if @figure.is_positive() { @figure } else { Number(0) }
+}
+
 // Takes a credit off, and returns how much that freed. A negative credit is a further charge, so it
 // always counts in full.
 pub fn Entry.release(edit self, credited: Number) -> Number {
@@ -27,7 +31,7 @@ pub fn Entry.release(edit self, credited: Number) -> Number {
   claim result.value() == min(credited.value(), max((old self).value(), 0))
   claim @value() == (old self).value() - result.value() and @account == old @account
 
-  most = if @figure.is_positive() { @figure } else { Number(0) }
+  most = @creditable()
   freed = if credited.exceeds(most) { most } else { credited }
   @figure = @figure.minus(freed)
   freed

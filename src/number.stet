@@ -54,6 +54,22 @@ pub fn Number.is_positive(self) -> Bool {
   @units.sign() > 0
 }
 
+pub fn Number.is_negative(self) -> Bool {
+  claim result == (@value() < 0)
+
+  @units.sign() < 0
+}
+
+pub spec fn sum_of(numbers: [Number]) -> Int { numbers.sum(each => each.value()) }
+
+pub fn total(numbers: [Number]) -> Number {
+  claim result.value() == sum_of(numbers)
+
+  var sum = Number(0)
+  for each in numbers { sum = sum.plus(each) }
+  sum
+}
+
 // Rounds to a multiple of `step`, such as 0.01.
 pub data Rounding { step: Positive, mode: Round }
 

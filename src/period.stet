@@ -59,3 +59,13 @@ pub fn without(periods: [Period], gap: Period) -> List<Period> {
 
   rest
 }
+
+pub fn without_all(periods: [Period], gaps: [Period]) -> List<Period> {
+  claim every day: Int {
+    covers(result, day) == (covers(periods, day) and not covers(gaps, day))
+  }
+
+  var rest: List<Period> = periods
+  for gap in gaps { rest = without(rest, gap) }
+  rest
+}

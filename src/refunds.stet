@@ -1,0 +1,135 @@
+// Works out what a credit note frees on one invoice.
+import ./billing { Billed, Service }
+import ./credits { Placed, Placement }
+import ./documents { Bill, Line }
+import ./hold { Hold }
+import ./number { Number }
+import ./period { Period, covers }
+
+// The part of a credit note that's for one invoice. `off_lines` is what it adds to or takes off the
+// sum of those lines, as a discount does.
+pub data Refund { invoice: Int, lines: List<Placed>, off_lines: Number }
+
+// Makes a refund for each invoice that the note credits.
+pub fn split(placement: Placement) -> List<Refund> {
+  var invoices = List<Int>()
+  for placed in placement.lines { invoices.push_unique(placed.target.invoice) }
+
+  // Whichever invoice a discount belongs to, taking it off each one never frees too much.
+  is_stray_charge = invoices.size > 1 and placement.off_lines.is_positive()
+  invoices.map(invoice => Refund {
+    invoice,
+    lines: placement.lines.filter(placed => placed.target.invoice == invoice),
+    off_lines: if is_stray_charge { Number(0) } else { placement.off_lines },
+  })
+}
+
+// What it says that it credits of one invoice line. Several of its lines may be for the same one.
+pub spec fn Refund.stated_for(self, at: Int) -> Int {
+  @lines.sum(placed => if placed.target.line == at { placed.line.amount.value() } else { 0 })
+}
+
+// What it says that it gives back in all, before tax.
+pub spec fn Refund.stated_total(self) -> Int {
+  @lines.sum(placed => placed.line.amount.value()) + @off_lines.value()
+}
+
+pub fn Refund.amounts(self, billed: Billed) -> List<Number> {
+  claim result.size == billed.services.size
+  claim every at, amount in result { amount.value() == @stated_for(at) }
+  claim number.sum_of(result) + @off_lines.value() == @stated_total()
+
+  var amounts = List.filled(billed.services.size, Number(0))
+  for done, Placed { target, line } in @lines {
+    invariant every at, amount in amounts {
+      amount.value() == @lines[..done].sum(placed => if placed.target.line == at {
+        placed.line.amount.value()
+      } else {
+        0
+      })
+    }
+
+    invariant number.sum_of(amounts) == @lines[..done].sum(placed => placed.line.amount.value())
+
+    amounts[target.line] = amounts[target.line].plus(line.amount)
+  }
+
+  amounts
+}
+
+fn Refund.lines_for(self, at: Int) -> List<Line> {
+  @lines.filter(placed => placed.target.line == at).map(placed => placed.line)
+}
+
+// The invoice after a refund, and the reason for each part that frees less than it says.
+pub data Outcome { after: Billed, doubts: List<Hold> }
+
+pub fn Refund.outcome(self, before: Billed) -> Outcome {
+  var after = copy before, doubts = List<Hold>(), amounts = @amounts(before)
+  for at, service in before.services {
+    if amounts[at].exceeds(service.amount.creditable()) {
+      doubts.push(too_much(before.line_figure(at)))
+      amounts[at] = service.amount.creditable()
+    }
+  }
+
+  worth = number.total(amounts).plus(@off_lines)
+  if worth.exceeds(after.total.release(worth)) { doubts.push(too_much(before.total_figure())) }
+
+  for at, line in before.invoice.lines {
+    credit_line(edit after.services[at], before.invoice, line, @lines_for(at), amounts[at])
+  }
+
+  Outcome { after, doubts }
+}
+
+fn too_much(figure: Str) -> Hold {
+  Hold { figure, problem: "credits more than is still billed" }
+}
+
+// Takes `amount` off one invoice line, with any of the quantity and days in `lines` that go with
+// it.
+fn credit_line(edit service: Service, invoice: Bill, billed: Line, lines: [Line], amount: Number) {
+  spec left = (old service).amount.value()
+  claim service.amount.value() == left - min(amount.value(), max(left, 0))
+
+  freed = service.amount.release(amount)
+  if not freed.is_zero() and service.amount.figure.is_zero() {
+    service.quantity.figure = Number(0)
+    service.days = []
+    return
+  }
+
+  work = lines.filter(credit => takes_back_work(credit, billed))
+  quantity = service.quantity.release(number.total(work.map(credit => credit.quantity)))
+  if freed.is_positive() and quantity.is_positive() {
+    service.days = days_left(service.days, days_named(lines, work))
+  } else if freed.is_negative() and service.amount.figure.is_positive() {
+    service.days = billing.days_billed(invoice, billed)
+  }
+}
+
+// A credit at another price is a correction or goodwill, and the work stays billed.
+fn takes_back_work(credit: Line, billed: Line) -> Bool {
+  credit.price.is_same(billed.price) and credit.unit == billed.unit
+}
+
+// The days of the work that's taken back, less any that a negative line charges for again.
+fn days_named(lines: [Line], work: [Line]) -> List<Period> {
+  named = work.filter(credit => credit.amount.is_positive()).flat_map(credit => credit.periods)
+  charged = lines.filter(credit => credit.amount.is_negative()).flat_map(credit => credit.periods)
+  period.without_all(named, charged)
+}
+
+// The days that stay billed after a credit that leaves some of the line's amount.
+fn days_left(days: [Period], named: [Period]) -> List<Period> {
+  // A day is freed only if the credit names it.
+  claim every day: Int {
+    if covers(days, day) and not covers(named, day) { covers(result, day) }
+  }
+
+  rest = period.without_all(days, named)
+
+  // The client still pays for some of these days, and the credit doesn't say which.
+  if rest.is_empty() { days } else { rest }
+}
