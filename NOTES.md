@@ -11,7 +11,7 @@
 ## Rules that must always hold
 1. Nothing is sent with a figure that's off, even by a cent, from what exact decimal arithmetic and
    the supplied rounding rule give.
-2. No invoice is sent that would take its order, or a line of it, past what was ordered, counting
+2. No draft is sent that would take its order, or a line of it, past what was ordered, counting
    earlier bills, credit notes and the drafts ahead of it in the list.
 3. A credit note frees only the lines and amounts that it credits, and never more than was billed.
 4. No client is billed twice for the same service on the same day.
@@ -60,6 +60,8 @@ Credit notes:
   the days in its line's own period, and none if that would leave no day billed.
 - A draft is held if a line fits no invoice line or several, if it credits more than is left of a
   line or an invoice, or if it spans invoices and has a discount or charge for the whole document.
+- A draft that raises what's used of an order or its line, as by crediting a rebate, is held unless
+  that fits. One that only lowers it is sent even if the order stays overdrawn.
 
 Records:
 - What has been sent counts at the figures that it states, right or wrong. A copy counts once.

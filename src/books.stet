@@ -29,11 +29,20 @@ pub type Books {
 
 pub fn Books.new(take orders: List<Order>) -> Books { Books { orders } }
 
+// No total, amount or quantity has risen to above what was ordered.
+spec fn overdraws_nothing(before: Books, after: Books) -> Bool {
+  identical(after.orders, before.orders) and every account: Account {
+    sum_for(after.ledger.entries, account) <= sum_for(before.ledger.entries, account)
+      or limits.is_within_limit(after.orders, after.ledger.entries, account)
+  }
+}
+
 // Books a draft as sent, or fails with the reason to hold it.
 pub fn Books.send(edit self, bill: Bill, rule: Rule) {
   claim if succeeds { formulas.adds_up(bill, rule) }
   claim if succeeds and bill.kind is :invoice { Books.send_invoice(invoice: bill) returned _ }
   claim if fails { identical(self, old self) }
+  claim overdraws_nothing(old self, self)
 
   if @numbers.has((bill.kind, bill.id)) {
     fail Hold { figure: "number", problem: "{bill.id} has already been used" }

@@ -135,6 +135,42 @@ test "an invoice with a rebate can be credited in full" {
   expect books.offer(credit_note("C", "A", reversed)) == "sent" and books.used() == "0 0 0"
 }
 
+test "crediting a rebate can't overdraw its order line" {
+  var books = books_with_order()
+  rows = [Row {}, Row { id: "2", hours: -2 }, Row { id: "3", item: "Audit", hours: 5 }]
+  expect books.offer(invoice("A", rows)) == "sent"
+  note = credit_note("C", "A", rows[1..].map(row => Row { ..row, extra: crediting("A", row.id) }))
+  var with_room = copy books
+  expect with_room.offer(note) == "sent" and with_room.used() == "1000 1000 10"
+
+  expect books.offer(invoice("B", [Row { hours: 2 }])) == "sent"
+  expect books.offer(note) == "order PO-1 line 1 amount: needs 200.00, but 0.00 of 1000.00 is left"
+  expect books.used() == "1500 1000 10"
+}
+
+test "crediting a rebate can't overdraw its order" {
+  var books = books_with_order(discount: 1200)
+  rebate = [Row { item: "Audit", hours: -2 }]
+  expect books.offer(invoice("A", rebate)) == "sent"
+    and books.offer(invoice("B", [Row {}])) == "sent"
+  expect books.offer(credit_note("C", "A", rebate))
+    == "order PO-1 total: needs 200.00, but 0.00 of 800.00 is left"
+}
+
+test "a note that charges for an hour again needs room for it" {
+  var books = exhausted_books()
+  expect books.offer(credit_note("C", "A", [Row { hours: -1 }, Row { id: "2", rate: 20 }]))
+    == "order PO-1 line 1 quantity: needs 1, but 0 of 10 is left"
+}
+
+test "an order that's overdrawn can be credited" {
+  var books = books_with_order()
+  expect books.record_invoice(samples.as_bill(invoice("A", [Row { hours: 30 }])), order: 0)
+    .is_empty()
+  expect books.offer(credit_note("C", "A", [Row { hours: 1 }])) == "sent"
+  expect books.used() == "2900 2900 29"
+}
+
 test "a note for two invoices frees each one's own order" {
   var books = exhausted_books()
   expect books.offer(invoice("B", [Row {}], "PO-2")) == "sent"

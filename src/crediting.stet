@@ -22,6 +22,7 @@ fn unshared_adjustments() -> Hold {
 // Drafts and records are booked by the same code, so a draft that's sent raises no doubts later.
 fn Books.send_credit_note(edit self, note: Bill) {
   claim if fails { identical(self, old self) }
+  claim overdraws_nothing(old self, self)
 
   placement = credits.place(@invoices, @positions, note)
   if placement.doubts.first() is some(doubt) { fail doubt }
@@ -36,7 +37,9 @@ fn Books.send_credit_note(edit self, note: Bill) {
     if outcome.doubts.first() is some(doubt) { fail doubt }
   }
 
-  @post_credit_note(note, parts, outcomes)
+  changes = @changes_for(outcomes)
+  limits.check_rises(@orders, @ledger, changes)
+  @post_credit_note(note, outcomes, changes)
 }
 
 fn check_lines(refund: Refund, billed: Billed) {
@@ -56,19 +59,78 @@ pub fn Books.record_credit_note(edit self, note: Bill) -> List<Hold> {
   placement = credits.place(@invoices, @positions, note)
   parts = refunds.split(placement)
   outcomes = parts.map(refund => refund.outcome(@invoices[refund.invoice]))
-  @post_credit_note(note, parts, outcomes)
+  @post_credit_note(note, outcomes, @changes_for(outcomes))
 
   var doubts = placement.doubts + outcomes.flat_map(outcome => outcome.doubts)
   if parts.size > 1 and not placement.off_lines.is_zero() { doubts.push(unshared_adjustments()) }
   doubts
 }
 
-fn Books.post_credit_note(edit self, note: Bill, parts: [Refund], outcomes: [Outcome]) {
-  _ = @numbers.add((:credit_note, note.id))
-  for at, refund in parts { @revise(refund.invoice, outcomes[at].after) }
+spec fn net_change(invoices: [Billed], outcomes: [Outcome], account: Account) -> Int {
+  outcomes.sum(outcome => if invoices.get(outcome.invoice) is some(before) {
+    outcome.after.drawn(account) - before.drawn(account)
+  } else {
+    0
+  })
 }
 
-fn Books.revise(edit self, at: Int, take after: Billed) {
-  @ledger.post_all(billing.changes(@invoices[at], after))
-  @invoices[at] = after
+fn Books.changes_for(self, outcomes: [Outcome]) -> List<Entry> {
+  claim every account: Account {
+    sum_for(result, account) == net_change(@invoices, outcomes, account)
+  }
+
+  var changes = List<Entry>()
+  for at, outcome in outcomes {
+    invariant every account: Account {
+      sum_for(changes, account) == net_change(@invoices, outcomes[..at], account)
+    }
+
+    changes.append(billing.changes(@invoices[outcome.invoice], outcome.after))
+  }
+
+  changes
+}
+
+fn Books.post_credit_note(edit self, note: Bill, outcomes: [Outcome], changes: [Entry]) {
+  proved require every at, outcome in outcomes {
+    every other in outcomes[..at] { other.invoice != outcome.invoice }
+  }
+
+  proved require every account: Account {
+    sum_for(changes, account) == net_change(@invoices, outcomes, account)
+  }
+
+  claim @ledger.entries == old @ledger.entries + changes and identical(@orders, old @orders)
+
+  _ = @numbers.add((:credit_note, note.id))
+  @ledger.post_all(changes)
+  replace_invoices(edit @invoices, outcomes)
+}
+
+fn replace_invoices(edit invoices: List<Billed>, outcomes: [Outcome]) {
+  proved require every at, outcome in outcomes {
+    every other in outcomes[..at] { other.invoice != outcome.invoice }
+  }
+
+  claim every account: Account {
+    invoices.sum(billed => billed.drawn(account))
+      == (old invoices).sum(billed => billed.drawn(account))
+        + net_change(old invoices, outcomes, account)
+  }
+
+  for at, outcome in outcomes {
+    invariant invoices.size == (old invoices).size
+    invariant every other in 0..invoices.size {
+      invoices[other] == (old invoices)[other]
+        or any done in outcomes[..at] { done.invoice == other }
+    }
+
+    invariant every account: Account {
+      invoices.sum(billed => billed.drawn(account))
+        == (old invoices).sum(billed => billed.drawn(account))
+          + net_change(old invoices, outcomes[..at], account)
+    }
+
+    invoices[outcome.invoice] = outcome.after
+  }
 }

@@ -41,14 +41,33 @@ pub fn check_room(orders: [Order], billed: Ledger, entries: [Entry]) {
   var wanted = Ledger()
   wanted.post_all(entries)
   for entry in entries {
-    limit = limit_of(orders, entry.account) else continue
-    needed = wanted.used(entry.account)
-    left = limit.minus(billed.used(entry.account))
-    if needed.exceeds(left) {
-      fail Hold {
-        figure: account_name(orders, entry.account),
-        problem: shortfall(entry.account, needed, left, limit),
-      }
+    check_account(orders, billed, entry.account, wanted.used(entry.account))
+  }
+}
+
+// Crediting a rebate uses more of an order. What a note lowers or leaves alone can't hold it, or an
+// order that's already overdrawn couldn't be put right.
+pub fn check_rises(orders: [Order], billed: Ledger, changes: [Entry]) {
+  claim succeeds == every entry in changes {
+    sum_for(changes, entry.account) <= 0
+      or is_within_limit(orders, billed.entries + changes, entry.account)
+  }
+
+  var net = Ledger()
+  net.post_all(changes)
+  for entry in changes {
+    rise = net.used(entry.account)
+    if rise.is_positive() { check_account(orders, billed, entry.account, rise) }
+  }
+}
+
+fn check_account(orders: [Order], billed: Ledger, account: Account, needed: Number) {
+  limit = limit_of(orders, account) else return
+  left = limit.minus(billed.used(account))
+  if needed.exceeds(left) {
+    fail Hold {
+      figure: account_name(orders, account),
+      problem: shortfall(account, needed, left, limit),
     }
   }
 }

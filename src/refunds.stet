@@ -12,6 +12,10 @@ pub data Refund { invoice: Int, lines: List<Placed>, off_lines: Number }
 
 // Makes a refund for each invoice that the note credits.
 pub fn split(placement: Placement) -> List<Refund> {
+  claim every at, refund in result {
+    every other in result[..at] { other.invoice != refund.invoice }
+  }
+
   var invoices = List<Int>()
   for placed in placement.lines { invoices.push_unique(placed.target.invoice) }
 
@@ -61,10 +65,12 @@ fn Refund.lines_for(self, at: Int) -> List<Line> {
   @lines.filter(placed => placed.target.line == at).map(placed => placed.line)
 }
 
-// The invoice after a refund, and the reason for each part that frees less than it says.
-pub data Outcome { after: Billed, doubts: List<Hold> }
+// An invoice after a refund, and the reason for each part that frees less than it says.
+pub data Outcome { invoice: Int, after: Billed, doubts: List<Hold> }
 
 pub fn Refund.outcome(self, before: Billed) -> Outcome {
+  claim result.invoice == @invoice
+
   var after = copy before, doubts = List<Hold>(), amounts = @amounts(before)
   for at, service in before.services {
     if amounts[at].exceeds(service.amount.creditable()) {
@@ -80,7 +86,7 @@ pub fn Refund.outcome(self, before: Billed) -> Outcome {
     credit_line(edit after.services[at], before.invoice, line, @lines_for(at), amounts[at])
   }
 
-  Outcome { after, doubts }
+  Outcome { invoice: @invoice, after, doubts }
 }
 
 fn too_much(figure: Str) -> Hold {
