@@ -56,8 +56,12 @@ Credit notes:
   item on the invoices named. Its own period, order line and item number mustn't contradict that.
 - A note's lines for the same invoice line are netted. The days that a negative one names stay billed.
 - Crediting all that's left of a line frees its quantity and all of its days.
-- A partial credit frees quantity and days only if it's at the billed price and unit. It frees just
-  the days in its line's own period, and none if that would leave no day billed.
+- A partial credit frees quantity only if it's at the billed price and unit, and gives back that
+  price less at most its share of the line's discounts. Otherwise it's a price correction, and frees
+  only money. With the quantity, it frees just the days in its line's own period, and none if that
+  would leave no day billed.
+- To allow for rounding, quantity times price is rounded down, and a share of a discount is rounded up
+  with one step to spare. A sent note gets the step of today's rule, or no allowance without one.
 - A draft is held if a line fits no invoice line or several, if it credits more than is left of a
   line or an invoice, or if it spans invoices and has a discount or charge for the whole document.
 - A draft that raises what's used of an order or its line, as by crediting a rebate, is held unless

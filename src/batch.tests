@@ -94,8 +94,9 @@ test "runs agree with a model, as what's sent moves into the records" (runs: Run
     }
 
     // The order of the files mustn't matter.
-    var (desk, warnings) = records.open_books(filed.reversed())
-    verdicts = review(edit desk, drafts.reversed(), rules.parse(samples.euro_rules))
+    supplied = rules.parse(samples.euro_rules)
+    var (desk, warnings) = records.open_books(filed.reversed(), supplied)
+    verdicts = review(edit desk, drafts.reversed(), supplied)
     expect warnings.is_empty()
     expect verdicts.map(verdict => (verdict.file, verdict.hold is none)) == expected
     for at, draft in drafts {

@@ -10,7 +10,7 @@ import ./hold { Hold }
 import ./ledger { Account, Entry, Ledger, OrderLineRef, sum_for }
 import ./limits
 import ./matching
-import ./number { Number }
+import ./number { Number, Positive }
 import ./refunds { Outcome, Refund }
 import ./rules { Rule }
 import ./services
@@ -51,7 +51,7 @@ pub fn Books.send(edit self, bill: Bill, rule: Rule) {
   arithmetic.check_figures(bill, rule)
   match bill.kind {
     :invoice => @send_invoice(bill)
-    :credit_note => @send_credit_note(bill)
+    :credit_note => @send_credit_note(bill, rule.step)
   }
 }
 

@@ -13,6 +13,11 @@ fn Books.offer(edit self, source: Str) -> Text {
   "sent"
 }
 
+// Books a credit note that went out unchecked.
+fn Books.file(edit self, source: Str) -> List<Hold> {
+  @record_credit_note(samples.as_bill(source), rules.parse(samples.euro_rules)[0].step)
+}
+
 test "an order can be used up exactly, but not by a cent more" {
   var books = books_with_order(discount: 500)
   expect books.offer(invoice("A", [Row {}])) == "sent"
@@ -93,12 +98,50 @@ test "a price correction frees money, but no hours" {
   expect books.used() == "1900 900 10"
 }
 
+// What's used after a credit for 10 hours that were billed with a discount. It has to be the same
+// for a draft and a record.
+fn after_credit(discount: Int, rows: [Row]) -> Text {
+  var books = books_with_order()
+  expect books.record_invoice(samples.as_bill(invoice("A", [Row { discount }])), order: 0)
+    .is_empty()
+  var filed = copy books
+  note = credit_note("C", "A", rows)
+  expect books.offer(note) == "sent"
+    and filed.file(note).is_empty()
+    and filed.used() == books.used()
+  books.used()
+}
+
+// Hours are freed only with the money that they were billed at.
+test after_credit {
+  0, [Row { discount: 990 }]                         => "990 990 10"
+  0, [Row { hours: 5, discount: 1 }]                 => "501 501 10"
+  0, [Row { hours: 5, discount: -1 }]                => "499 499 5"
+  100, [Row { hours: 5, discount: 50 }]              => "450 450 5"
+  100, [Row { hours: 5, discount: 51 }]              => "451 451 10"
+  100, [Row { hours: 5 }]                            => "400 400 5"
+  -50, [Row {}]                                      => "50 50 0"
+  1000, [Row { discount: 1000 }]                     => "0 0 0"
+  0, [Row {}, Row { id: "2", rate: 90, hours: -10 }] => "900 900 10"
+  0, [Row {}, Row { id: "2", hours: -1, discount: 890 }] => "990 990 10"
+  100, [Row { discount: 100 }, Row { id: "2", hours: -9, discount: -90 }] => "810 810 9"
+  100, [Row { discount: 100 }, Row { id: "2", hours: -9 }] => "900 900 10"
+  0, [Row { hours: 2 }, Row { id: "2", hours: 8, discount: 792 }] => "792 792 8"
+}
+
+test "a sent credit is judged by its stated amount" {
+  var books = exhausted_books()
+  expect books.file(credit_note("C", "A", [Row {}]).replace(">1000<", ">10<")).is_empty()
+  expect books.used() == "1990 990 10"
+}
+
 test "a small credit doesn't open the period again" {
   var books = exhausted_books()
   rows: List<Row> = each(
     [Row { hours: 1 }],
     [Row { hours: 1, extra: days(1, 10) }],
     [Row { rate: 1, extra: days(9, 10) }],
+    [Row { hours: 2, discount: 198, extra: days(9, 10) }],
     [Row { hours: 0, extra: days(9, 10) }],
     [Row { hours: 1, extra: days(1, 5) }, Row { id: "2", hours: 1, extra: days(6, 10) }],
     [Row {}, Row { id: "2", hours: -9 }],
@@ -179,14 +222,14 @@ test "a note for two invoices frees each one's own order" {
   expect books.offer(credit_note("C", "A", rows)) == "sent"
   expect books.used() == "1900 900 9" and books.ledger.used(:total(1)).text() == "600"
 
-  doubts = books.record_credit_note(samples.as_bill(credit_note("D", "A", rows, discount: 50)))
+  doubts = books.file(credit_note("D", "A", rows, discount: 50))
   expect doubts.size == 1 and books.used() == "1850 800 8"
 }
 
 // What's used after a credit note that went out unchecked, and how many doubts it raises.
 fn after_sent_credit(rows: [Row]) -> (Text, Int) {
   var books = exhausted_books()
-  doubts = books.record_credit_note(samples.as_bill(credit_note("C", "A", rows)))
+  doubts = books.file(credit_note("C", "A", rows))
   (books.used(), doubts.size)
 }
 
@@ -208,7 +251,7 @@ test "a note's lines for one invoice line are netted, as a draft and as a record
   expect books.offer(invoice("A", rows)) == "sent"
   var filed = copy books
   expect books.offer(note) == "sent" and books.used() == "800 800 8"
-  expect filed.record_credit_note(samples.as_bill(note)).is_empty() and filed.used() == "800 800 8"
+  expect filed.file(note).is_empty() and filed.used() == "800 800 8"
 }
 
 test "a negative line doesn't bring back days that an earlier note freed" {
@@ -231,8 +274,7 @@ test "the days that a negative line names stay billed" {
 test "a sent note that charges for a line again bills its days again" {
   var books = exhausted_books()
   expect books.offer(credit_note("C", "A", [Row {}])) == "sent"
-  expect books.record_credit_note(samples.as_bill(credit_note("D", "A", [Row { hours: -1 }])))
-    .is_empty()
+  expect books.file(credit_note("D", "A", [Row { hours: -1 }])).is_empty()
   expect books.used() == "1100 100 1"
   expect books.offer(invoice("B", [Row { hours: 1, extra: days(3, 3) }]))
     .starts_with("line 1 period")
@@ -241,7 +283,7 @@ test "a sent note that charges for a line again bills its days again" {
 test "a sent note that gives back more than its invoice's total gets a warning" {
   var books = exhausted_books(discount: 200)
   note = credit_note("C", "A", [Row {}, Row { id: "2", item: "Audit" }])
-  expect books.record_credit_note(samples.as_bill(note)).map(doubt => "{doubt}")
+  expect books.file(note).map(doubt => "{doubt}")
     == ["invoice A total: credits more than is still billed"]
   expect books.used() == "0 0 0"
 }

@@ -20,14 +20,14 @@ fn unshared_adjustments() -> Hold {
 }
 
 // Drafts and records are booked by the same code, so a draft that's sent raises no doubts later.
-fn Books.send_credit_note(edit self, note: Bill) {
+fn Books.send_credit_note(edit self, note: Bill, step: Positive) {
   claim if fails { identical(self, old self) }
   claim overdraws_nothing(old self, self)
 
   placement = credits.place(@invoices, @positions, note)
   if placement.doubts.first() is some(doubt) { fail doubt }
 
-  parts = refunds.split(placement)
+  parts = refunds.split(placement, step)
   for refund in parts { check_lines(refund, @invoices[refund.invoice]) }
   if parts.size > 1 and not note.adjustments.is_empty() { fail unshared_adjustments() }
   for refund in parts { check_total(refund, @invoices[refund.invoice]) }
@@ -55,9 +55,9 @@ fn check_total(refund: Refund, billed: Billed) {
 
 // Books a credit note that has gone out. Returns the reason for each part that frees less than it
 // says.
-pub fn Books.record_credit_note(edit self, note: Bill) -> List<Hold> {
+pub fn Books.record_credit_note(edit self, note: Bill, step: Positive) -> List<Hold> {
   placement = credits.place(@invoices, @positions, note)
-  parts = refunds.split(placement)
+  parts = refunds.split(placement, step)
   outcomes = parts.map(refund => refund.outcome(@invoices[refund.invoice]))
   @post_credit_note(note, outcomes, @changes_for(outcomes))
 

@@ -26,7 +26,7 @@ fn run(options: Options) -> u8 {
     fail Stopped { message: "{options.rules.text()}: {e}" }
   }
 
-  var (desk, warnings) = records.open_books(files.load_all(options.records))
+  var (desk, warnings) = records.open_books(files.load_all(options.records), supplied)
   for warning in warnings { Log.line("warning: {system.unquoted_line(warning)}") }
 
   verdicts = batch.review(edit desk, files.load_all(options.drafts), supplied)

@@ -102,6 +102,21 @@ pub spec fn Rounding.of_fraction(self, dividend: Int, divisor: Int) -> Int {
   rounded_quotient(dividend, divisor * @step.value(), @mode) * @step.value()
 }
 
+// Whatever the mode, rounding moves a figure by less than one step.
+pub proof fn rounds_within_a_step(rounding: Rounding, dividend: Int, divisor: Int) {
+  require divisor > 0
+
+  spec error = rounding.of_fraction(dividend, divisor) * divisor - dividend
+  claim -rounding.step.value() * divisor < error < rounding.step.value() * divisor
+
+  spec whole = divisor * rounding.step.value()
+  spec steps = rounded_quotient(dividend, whole, rounding.mode)
+  prove whole > 0
+  prove -whole < steps * whole - dividend < whole
+  prove rounding.of_fraction(dividend, divisor) == steps * rounding.step.value()
+  prove rounding.of_fraction(dividend, divisor) * divisor == steps * whole
+}
+
 // Returns `self * factor / divisor`. Only the final result is rounded.
 pub fn Number.scaled(self, factor: Number, divisor: Positive, rounding: Rounding) -> Number {
   claim result.value() == rounding.of_fraction(@value() * factor.value(), divisor.value())
@@ -126,7 +141,9 @@ fn rounded_fraction(dividend: big.Integer, divisor: big.Integer, rounding: Round
 
 // Whether `a / b` is exactly `c / d`.
 pub fn is_same_ratio(a: Number, b: Positive, c: Number, d: Positive) -> Bool {
-  a.units.mul(d.units) == c.units.mul(b.units)
+  claim result == (a.value() * d.value() == c.value() * b.value())
+
+  a.units.mul(d.units).compare(c.units.mul(b.units)) == 0
 }
 
 // Writes every digit that matters, and pads the fraction with zeros to `min_places`.

@@ -3,6 +3,8 @@ import ./books { Books }
 import ./documents { Bill, Kind, Order }
 import ./files { Source }
 import ./matching
+import ./number { Rounding }
+import ./rules { Rule }
 
 // Without this record no balance could be trusted, so it stops the run.
 pub data BadRecord { file: Text, problem: Text }
@@ -43,7 +45,7 @@ fn Records.add(edit self, take source: Source) {
 }
 
 // Also returns a warning for each thing that couldn't be counted in full.
-pub fn open_books(take sources: List<Source>) -> (Books, List<Text>) {
+pub fn open_books(take sources: List<Source>, supplied: [Rule]) -> (Books, List<Text>) {
   var records = Records {}, warnings = List<Text>()
   for source in take sources { records.add(source) }
 
@@ -73,7 +75,9 @@ pub fn open_books(take sources: List<Source>) -> (Books, List<Text>) {
   })
 
   for Filed { file, document: note } in notes.sorted_by(filed => filed.document.issued) {
-    for doubt in opened.record_credit_note(note) {
+    // Without a rule, no shortfall is put down to rounding.
+    step = rules.rule_for(supplied, note.client, note.currency)?.step else Rounding.finest().step
+    for doubt in opened.record_credit_note(note, step) {
       warnings.push("{file}: {doubt}, so the note frees only what's certain")
     }
   }

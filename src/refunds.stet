@@ -1,17 +1,19 @@
 // Works out what a credit note frees on one invoice.
 import ./billing { Billed, Service }
+import ./credit_formulas { cost_of, is_work, quantity_of }
 import ./credits { Placed, Placement }
+import ./discounts
 import ./documents { Bill, Line }
 import ./hold { Hold }
-import ./number { Number }
+import ./number { Number, Positive }
 import ./period { Period, covers }
 
 // The part of a credit note that's for one invoice. `off_lines` is what it adds to or takes off the
-// sum of those lines, as a discount does.
-pub data Refund { invoice: Int, lines: List<Placed>, off_lines: Number }
+// sum of those lines, as a discount does. `step` is what the client's amounts are rounded to.
+pub data Refund { invoice: Int, lines: List<Placed>, off_lines: Number, step: Positive }
 
 // Makes a refund for each invoice that the note credits.
-pub fn split(placement: Placement) -> List<Refund> {
+pub fn split(placement: Placement, step: Positive) -> List<Refund> {
   claim every at, refund in result {
     every other in result[..at] { other.invoice != refund.invoice }
   }
@@ -25,6 +27,7 @@ pub fn split(placement: Placement) -> List<Refund> {
     invoice,
     lines: placement.lines.filter(placed => placed.target.invoice == invoice),
     off_lines: if is_stray_charge { Number(0) } else { placement.off_lines },
+    step,
   })
 }
 
@@ -83,7 +86,7 @@ pub fn Refund.outcome(self, before: Billed) -> Outcome {
   if worth.exceeds(after.total.release(worth)) { doubts.push(too_much(before.total_figure())) }
 
   for at, line in before.invoice.lines {
-    credit_line(edit after.services[at], before.invoice, line, @lines_for(at), amounts[at])
+    credit_line(edit after.services[at], before.invoice, line, @lines_for(at), amounts[at], @step)
   }
 
   Outcome { invoice: @invoice, after, doubts }
@@ -95,9 +98,22 @@ fn too_much(figure: Str) -> Hold {
 
 // Takes `amount` off one invoice line, with any of the quantity and days in `lines` that go with
 // it.
-fn credit_line(edit service: Service, invoice: Bill, billed: Line, lines: [Line], amount: Number) {
+fn credit_line(
+  edit service: Service,
+  invoice: Bill,
+  billed: Line,
+  lines: [Line],
+  amount: Number,
+  step: Positive,
+) {
   spec left = (old service).amount.value()
   claim service.amount.value() == left - min(amount.value(), max(left, 0))
+
+  // Unless the line is cleared, it frees only the work that it names and gives the money back for.
+  claim service.quantity.value() >= (old service).quantity.value()
+    or left != 0 and service.amount.value() == 0
+    or (old service).quantity.value() - service.quantity.value() <= quantity_of(lines, billed, step)
+      and left - service.amount.value() >= cost_of(lines, billed, step)
 
   freed = service.amount.release(amount)
   if not freed.is_zero() and service.amount.figure.is_zero() {
@@ -106,18 +122,43 @@ fn credit_line(edit service: Service, invoice: Bill, billed: Line, lines: [Line]
     return
   }
 
-  work = lines.filter(credit => takes_back_work(credit, billed))
-  quantity = service.quantity.release(number.total(work.map(credit => credit.quantity)))
+  quantity = service.quantity.release(quantity_paid_for(freed, lines, billed, step))
   if freed.is_positive() and quantity.is_positive() {
+    work = lines.filter(credit => takes_back_work(credit, billed, step))
     service.days = days_left(service.days, days_named(lines, work))
   } else if freed.is_negative() and service.amount.figure.is_positive() {
     service.days = billing.days_billed(invoice, billed)
   }
 }
 
-// A credit at another price is a correction or goodwill, and the work stays billed.
-fn takes_back_work(credit: Line, billed: Line) -> Bool {
-  credit.price.is_same(billed.price) and credit.unit == billed.unit
+// A credit at another price, or with a deeper discount, is a correction or goodwill, and the work
+// stays billed.
+fn takes_back_work(credit: Line, billed: Line, step: Positive) -> Bool {
+  claim result == is_work(credit, billed, step)
+
+  if not credit.price.is_same(billed.price) or credit.unit != billed.unit { return false }
+  not credit.quantity.is_positive()
+    or not discounts.least_cost(credit.quantity, billed, step).exceeds(credit.amount)
+}
+
+// The rest of the note may take the money for the work away again, and then it frees none of it.
+fn quantity_paid_for(freed: Number, lines: [Line], billed: Line, step: Positive) -> Number {
+  spec named = quantity_of(lines, billed, step)
+  claim result.value()
+    == if named > 0 and freed.value() < cost_of(lines, billed, step) { 0 } else { named }
+
+  var quantity = Number(0), cost = Number(0)
+  for at, credit in lines {
+    invariant quantity.value() == quantity_of(lines[..at], billed, step)
+    invariant cost.value() == cost_of(lines[..at], billed, step)
+
+    if takes_back_work(credit, billed, step) {
+      quantity = quantity.plus(credit.quantity)
+      cost = cost.plus(discounts.least_cost(credit.quantity, billed, step))
+    }
+  }
+
+  if quantity.is_positive() and cost.exceeds(freed) { Number(0) } else { quantity }
 }
 
 // The days of the work that's taken back, less any that a negative line charges for again.

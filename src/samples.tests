@@ -10,8 +10,11 @@ pub data Row {
   item: Text = "Advice",
   hours: Int = 10,
   rate: Int = 100,
+  discount: Int = 0,  // A charge if it's negative.
   extra: Text = "",
 }
+
+pub fn Row.amount(self) -> Int { @hours * @rate - @discount }
 
 fn cac(name: Str, inside: Str) -> Text { "<cac:{name}>{inside}</cac:{name}>" }
 fn cbc(name: Str, value: Str) -> Text { "<cbc:{name}>{value}</cbc:{name}>" }
@@ -35,10 +38,20 @@ fn untaxed(tag: Str) -> Text {
   cac(tag, cbc("ID", "O") + cac("TaxScheme", cbc("ID", "VAT")))
 }
 
+fn adjustment(discount: Int, category: Str = "") -> Text {
+  if discount == 0 { return "" }
+  is_charge = discount < 0
+  cac(
+    "AllowanceCharge",
+    cbc("ChargeIndicator", "{is_charge}") + euros("Amount", discount.abs()) + category,
+  )
+}
+
 fn Row.xml(self, quantity_tag: Str) -> Text {
   cbc("ID", @id)
     + "<cbc:{quantity_tag} unitCode='HUR'>{@hours}</cbc:{quantity_tag}>"
-    + euros("LineExtensionAmount", @hours * @rate)
+    + euros("LineExtensionAmount", @amount())
+    + adjustment(@discount)
     + @extra
     + cac("Item", cbc("Name", @item) + untaxed("ClassifiedTaxCategory"))
     + cac("Price", euros("PriceAmount", @rate))
@@ -46,21 +59,20 @@ fn Row.xml(self, quantity_tag: Str) -> Text {
 
 fn document(root: Str, id: Str, party_tag: Str, discount: Int, body: Str) -> Text {
   prefix = "urn:oasis:names:specification:ubl:schema:xsd:"
-  allowance = cbc("ChargeIndicator", "false") + euros("Amount", discount) + untaxed("TaxCategory")
   "<{root} xmlns='{prefix}{root}-2' xmlns:cac='{prefix}CommonAggregateComponents-2'"
     + " xmlns:cbc='{prefix}CommonBasicComponents-2'>"
     + cbc("ID", id)
     + cbc("IssueDate", "2027-02-01")
     + cbc("DocumentCurrencyCode", "EUR")
     + cac(party_tag, cac("Party", cac("PartyName", cbc("Name", "Acme"))))
-    + (if discount == 0 { "" } else { cac("AllowanceCharge", allowance) })
+    + adjustment(discount, untaxed("TaxCategory"))
     + "{body}</{root}>"
 }
 
 fn totals(rows: [Row], discount: Int) -> Text {
-  lines = rows.sum(row => row.hours * row.rate)
+  lines = rows.sum(row => row.amount())
   euros("LineExtensionAmount", lines)
-    + euros("AllowanceTotalAmount", discount)
+    + euros(if discount < 0 { "ChargeTotalAmount" } else { "AllowanceTotalAmount" }, discount.abs())
     + ["TaxExclusiveAmount", "TaxInclusiveAmount", "PayableAmount"]
       .map(name => euros(name, lines - discount))
       .join("")
@@ -73,7 +85,7 @@ pub fn order(id: Str, rows: [Row], discount: Int = 0) -> Text {
 }
 
 fn bill_body(root: Str, quantity_tag: Str, rows: [Row], discount: Int) -> Text {
-  taxable = euros("TaxableAmount", rows.sum(row => row.hours * row.rate) - discount)
+  taxable = euros("TaxableAmount", rows.sum(row => row.amount()) - discount)
   no_tax = euros("TaxAmount", 0)
   cac("TaxTotal", no_tax + cac("TaxSubtotal", taxable + no_tax + untaxed("TaxCategory")))
     + cac("LegalMonetaryTotal", totals(rows, discount))

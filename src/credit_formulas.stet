@@ -1,0 +1,44 @@
+// What a credit has to give back for what it frees, in unbounded integers. None of this runs:
+// discounts.stet and refunds.stet are proved against it, so they must stay separate.
+import ./documents { Line }
+import ./formulas { signed }
+import ./number { Positive, Rounding }
+
+// The most of a discount on `whole` that can belong to `part`. The invoice and the credit were each
+// rounded, so it's rounded up and has a step to spare.
+pub spec fn share_of(discount: Int, part: Int, whole: Int, step: Positive) -> Int {
+  if discount <= 0 or part == 0 or whole <= 0 { return 0 }
+  rounded_up = Rounding { step, mode: :ceiling }.of_fraction(discount * part, whole)
+  min(discount, rounded_up + step.value())
+}
+
+// The least that `quantity` of an invoice line can have cost, after that line's own discounts.
+pub spec fn least_cost(quantity: Int, billed: Line, step: Positive) -> Int {
+  gross = Rounding { step, mode: :floor }.of_fraction(
+    quantity * billed.price.amount.value(),
+    billed.price.per.value(),
+  )
+  gross
+    - billed.adjustments.sum(off => share_of(-signed(off), quantity, billed.quantity.value(), step))
+}
+
+// Whether a credit note's line is on the terms that were billed.
+pub spec fn is_work(credit: Line, billed: Line, step: Positive) -> Bool {
+  quantity = credit.quantity.value()
+  credit.unit == billed.unit
+    and credit.price.amount.value() * billed.price.per.value()
+      == billed.price.amount.value() * credit.price.per.value()
+    and (quantity <= 0 or credit.amount.value() >= least_cost(quantity, billed, step))
+}
+
+pub spec fn quantity_of(lines: [Line], billed: Line, step: Positive) -> Int {
+  lines.sum(credit => if is_work(credit, billed, step) { credit.quantity.value() } else { 0 })
+}
+
+pub spec fn cost_of(lines: [Line], billed: Line, step: Positive) -> Int {
+  lines.sum(credit => if is_work(credit, billed, step) {
+    least_cost(credit.quantity.value(), billed, step)
+  } else {
+    0
+  })
+}

@@ -1,0 +1,31 @@
+// How much of an invoice's discounts a credit note can keep back, and still undo what it credits.
+import ./credit_formulas
+import ./documents { Adjustment, Line }
+import ./formulas
+import ./number { Number, Positive, Rounding }
+
+fn share_of(adjustment: Adjustment, part: Number, whole: Number, step: Positive) -> Number {
+  spec off = -formulas.signed(adjustment)
+  claim result.value() == credit_formulas.share_of(off, part.value(), whole.value(), step)
+
+  // It's less than two steps above the exact share.
+  claim if off > 0 and whole.value() > 0 {
+    (result.value() - 2 * step.value()) * whole.value() < off * part.value()
+  }
+
+  discount = Number(0).minus(adjustment.signed_amount())
+  if not discount.is_positive() or part.is_zero() or not whole.is_positive() { return Number(0) }
+  upward = Rounding { step, mode: :ceiling }
+  proof number.rounds_within_a_step(upward, off * part.value(), whole.value())
+  share = discount.scaled(part, whole, upward).plus(step)
+  if share.exceeds(discount) { discount } else { share }
+}
+
+pub fn least_cost(quantity: Number, billed: Line, step: Positive) -> Number {
+  claim result.value() == credit_formulas.least_cost(quantity.value(), billed, step)
+
+  gross = quantity.scaled(billed.price.amount, billed.price.per, Rounding { step, mode: :floor })
+  shares =
+    billed.adjustments.map(adjustment => share_of(adjustment, quantity, billed.quantity, step))
+  gross.minus(number.total(shares))
+}
