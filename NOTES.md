@@ -1,6 +1,9 @@
 # Notes
 
 ## Open questions
+- May a credit note keep back a fee, as a discount on the whole document that its invoice didn't
+  have? For now it's held, since nothing says which lines stay billed. As a discount on a line it's
+  sent, and frees its money but no hours or days.
 - Can a client buy the same service for the same days twice, as on two projects? For now that's held
   even across orders. Distinct seller's item numbers tell two consultants or projects apart.
 - Do any clients accept an invoice without an order, or a price below the order's? Both are held.
@@ -60,6 +63,10 @@ Credit notes:
   price less at most its share of the line's discounts. Otherwise it's a price correction, and frees
   only money. With the quantity, it frees just the days in its line's own period, and none if that
   would leave no day billed.
+- A note's discount on the whole document, less its charges, can't exceed its lines' share of the
+  invoice's, which is spread over the lines in its tax category. The exception is a note that clears
+  every line and the total. Otherwise a draft is held, and a sent note gets a warning and has the
+  whole discount taken off each line. A negative line that can't be placed counts as such a discount.
 - To allow for rounding, quantity times price is rounded down, and a share of a discount is rounded up
   with one step to spare. A sent note gets the step of today's rule, or no allowance without one.
 - A draft is held if a line fits no invoice line or several, if it credits more than is left of a

@@ -76,7 +76,7 @@ fn check_line(line: Line, rule: Rule) {
   }
 }
 
-fn lines_in(bill: Bill, category: TaxCategory) -> Number {
+pub fn lines_in(bill: Bill, category: TaxCategory) -> Number {
   claim result.value() == formulas.lines_in(bill, category)
 
   var sum = Number(0)

@@ -170,6 +170,64 @@ test "a credit has to give back the invoice's discount" {
   expect books.used() == "900 0 0"
 }
 
+test "a note that's worth nothing frees nothing" {
+  var books = books_with_order()
+  expect books.offer(invoice("A", [Row {}], extra: days(1, 31))) == "sent"
+  note = credit_note("C", "A", [Row {}], discount: 1000)
+  expect books.offer(note)
+    == "discounts: take off 1000.00, but these lines had at most 0.00 off on invoice A"
+  expect books.file(note).size == 1 and books.used() == "1000 1000 10"
+  expect books.offer(invoice("B", [Row {}], each("PO-1", "PO-2"), extra: days(1, 31)))
+    .starts_with("line 1 period")
+}
+
+// Whether a note for the advice is sent, and what's used if it's filed anyway.
+fn with_discounts(on_invoice: Int, on_note: Int) -> (Bool, Text) {
+  var books = exhausted_books(on_invoice), filed = exhausted_books(on_invoice)
+  note = credit_note("C", "A", [Row {}], on_note)
+  is_sent = books.offer(note) == "sent"
+  expect filed.file(note).is_empty() == is_sent
+  (is_sent, filed.used())
+}
+
+test with_discounts {
+  0, 1       => (false, "1001 1 10")
+  0, -1      => (true, "999 0 0")
+  200, 0     => (true, "800 0 0")
+  200, 100   => (true, "900 0 0")
+  200, 101   => (false, "901 101 10")
+  1000, 1000 => (false, "1000 1000 10")
+  2000, 1000 => (true, "0 0 0")
+}
+
+test "the last note for an invoice carries the rest of its discount" {
+  var books = exhausted_books(discount: 200)
+  expect books.offer(credit_note("C", "A", [Row { item: "Audit" }])) == "sent"
+  expect books.offer(credit_note("D", "A", [Row {}], discount: 201)).starts_with("discounts")
+  expect books.offer(credit_note("D", "A", [Row { hours: 9 }], discount: 100))
+    .starts_with("discounts")
+  expect books.offer(credit_note("D", "A", [Row {}], discount: 200)) == "sent"
+  expect books.used() == "0 0 0"
+}
+
+test "a rebate can't be passed off as a discount, and stay on the order" {
+  var books = books_with_order()
+  expect books.offer(invoice("A", [Row {}, Row { id: "2", hours: -2 }])) == "sent"
+  note = credit_note("C", "A", [Row { extra: crediting("A", "1") }], discount: 200)
+  expect books.offer(note).starts_with("discounts")
+}
+
+test "a discount belongs to the lines in its tax category" {
+  var books = books_with_order()
+  source = invoice("A", [Row {}, Row { id: "2", item: "Audit" }], discount: 100)
+  category = "Audit</cbc:Name><cac:ClassifiedTaxCategory><cbc:ID>"
+  bill = samples.as_bill(source.replace(category + "O", category + "E"))
+  expect books.record_invoice(bill, order: 0).is_empty()
+  expect books.offer(credit_note("C", "A", [Row { item: "Audit" }], discount: 1))
+    .starts_with("discounts")
+  expect books.offer(credit_note("C", "A", [Row {}], discount: 100)) == "sent"
+}
+
 test "an invoice with a rebate can be credited in full" {
   var books = books_with_order()
   rows = [Row {}, Row { id: "2", hours: -2 }]
@@ -223,7 +281,8 @@ test "a note for two invoices frees each one's own order" {
   expect books.used() == "1900 900 9" and books.ledger.used(:total(1)).text() == "600"
 
   doubts = books.file(credit_note("D", "A", rows, discount: 50))
-  expect doubts.size == 1 and books.used() == "1850 800 8"
+  expect doubts.map(doubt => doubt.figure) == ["discounts", "discounts", "discounts and charges"]
+  expect books.used() == "1850 850 9" and books.ledger.used(:total(1)).text() == "250"
 }
 
 // What's used after a credit note that went out unchecked, and how many doubts it raises.
@@ -237,7 +296,7 @@ test after_sent_credit {
   [Row { hours: 15 }]                                         => ("1000 0 0", 1)
   [Row { item: "Goodwill" }]                                  => ("2000 1000 10", 1)
   [Row { hours: 2 }, Row { id: "2", item: "Goodwill" }]       => ("1800 800 8", 1)
-  [Row { hours: 2 }, Row { id: "2", item: "Fee", hours: -1 }] => ("1900 800 8", 1)
+  [Row { hours: 2 }, Row { id: "2", item: "Fee", hours: -1 }] => ("1900 900 10", 2)
 }
 
 test "a note's lines for one invoice line are netted, as a draft and as a record" {

@@ -1,7 +1,7 @@
 // What a credit has to give back for what it frees, in unbounded integers. None of this runs:
 // discounts.stet and refunds.stet are proved against it, so they must stay separate.
-import ./documents { Line }
-import ./formulas { signed }
+import ./documents { Bill, Line, TaxCategory }
+import ./formulas { lines_in, signed }
 import ./number { Positive, Rounding }
 
 // The most of a discount on `whole` that can belong to `part`. The invoice and the credit were each
@@ -41,4 +41,21 @@ pub spec fn cost_of(lines: [Line], billed: Line, step: Positive) -> Int {
   } else {
     0
   })
+}
+
+// `amounts` has what's credited of each of the invoice's lines.
+pub spec fn credited_in(invoice: Bill, amounts: [Int], category: TaxCategory) -> Int {
+  range_list(0, amounts.size)
+    .sum(at => if invoice.lines.get(at)?.category == category { amounts.get(at) else 0 } else { 0 })
+}
+
+// The most of an invoice's discounts on the whole document that can belong to `amounts`. Each one
+// is spread over the lines in its tax category.
+pub spec fn discount_on(invoice: Bill, amounts: [Int], step: Positive) -> Int {
+  shares = invoice.adjustments.sum(taxed => {
+    part = credited_in(invoice, amounts, taxed.category)
+    share_of(-signed(taxed.adjustment), part, lines_in(invoice, taxed.category), step)
+  })
+
+  max(shares, 0)
 }

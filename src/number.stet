@@ -60,6 +60,7 @@ pub fn Number.is_negative(self) -> Bool {
   @units.sign() < 0
 }
 
+pub spec fn values(numbers: [Number]) -> [Int] { numbers.map(each => each.value()) }
 pub spec fn sum_of(numbers: [Number]) -> Int { numbers.sum(each => each.value()) }
 
 pub fn total(numbers: [Number]) -> Number {

@@ -85,6 +85,17 @@ pub fn Refund.outcome(self, before: Billed) -> Outcome {
   worth = number.total(amounts).plus(@off_lines)
   if worth.exceeds(after.total.release(worth)) { doubts.push(too_much(before.total_figure())) }
 
+  discount = Number(0).minus(@off_lines)
+  share = discounts.discount_on(before.invoice, amounts, @step)
+  if discount.exceeds(share) and not clears(before, amounts, worth) {
+    doubts.push(Hold {
+      figure: "discounts",
+      problem: "take off {discount.as_money()}, but these lines had at most {share.as_money()} off on {before.invoice.title()}",
+    })
+
+    amounts = less_discount(amounts, discount)
+  }
+
   for at, line in before.invoice.lines {
     credit_line(edit after.services[at], before.invoice, line, @lines_for(at), amounts[at], @step)
   }
@@ -94,6 +105,23 @@ pub fn Refund.outcome(self, before: Billed) -> Outcome {
 
 fn too_much(figure: Str) -> Hold {
   Hold { figure, problem: "credits more than is still billed" }
+}
+
+// The last note for an invoice has to carry whatever discount the earlier ones left.
+fn clears(billed: Billed, amounts: [Number], worth: Number) -> Bool {
+  not billed.total.figure.exceeds(worth)
+    and every at, service in billed.services { amounts[at].equals(service.amount.figure) }
+}
+
+// Whichever line a discount belongs to, taking it off each one never frees too much.
+fn less_discount(amounts: [Number], discount: Number) -> List<Number> {
+  amounts.map(amount => if amount.exceeds(discount) {
+    amount.minus(discount)
+  } else if amount.is_positive() {
+    Number(0)
+  } else {
+    amount
+  })
 }
 
 // Takes `amount` off one invoice line, with any of the quantity and days in `lines` that go with
