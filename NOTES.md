@@ -73,8 +73,11 @@ Credit notes:
   line or an invoice, or if it spans invoices and has a discount or charge for the whole document.
 - A draft that raises what's used of an order or its line, as by crediting a rebate, is held unless
   that fits. One that only lowers it is sent even if the order stays overdrawn.
+- A draft that's dated ahead of a sent note for the same invoice is held if the order of the two
+  changes what's freed.
 
 Records:
+- Credit notes are booked by date and number.
 - What has been sent counts at the figures that it states, right or wrong. A copy counts once.
 - The run stops at a record that's unreadable, at two versions of one document, and at a sent invoice
   whose order number is on file but whose client or currency doesn't fit exactly one such order.

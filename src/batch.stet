@@ -42,16 +42,8 @@ pub fn review(edit desk: Books, take sources: List<Source>, supplied: [Rule]) ->
     }
   }
 
-  // Credit notes go first, since invoices may need what they free. The size puts 9 before 10.
-  drafts.sort_by(
-    draft => (
-      draft.bill.kind is :invoice,
-      draft.bill.issued,
-      draft.bill.id.size,
-      draft.bill.id[..],
-      draft.file[..],
-    )
-  )
+  // Credit notes go first, since invoices may need what they free.
+  drafts.sort_by(draft => (draft.bill.kind is :invoice, draft.bill.rank(), draft.file[..]))
   for draft in drafts {
     bill = draft.bill
     payable = "{bill.totals.payable.as_money()} {bill.currency}"

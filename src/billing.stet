@@ -75,6 +75,20 @@ pub fn Billed.new(
   Billed { invoice, client, services, total }
 }
 
+// The invoice as it was before any credit note.
+pub fn Billed.uncredited(self) -> Billed {
+  var whole = copy self
+  whole.total.figure = @invoice.totals.before_tax
+  for at, line in @invoice.lines {
+    edit service = whole.services[at]
+    service.amount.figure = line.amount
+    service.quantity.figure = line.quantity
+    service.days = days_billed(@invoice, line)
+  }
+
+  whole
+}
+
 fn accounts_for(order: read Order?, line: Line, target: OrderLineRef?) -> (Account, Account) {
   at = target else return (:unordered, :unordered)
 

@@ -19,7 +19,8 @@ pub type Books {
   pub readonly orders: List<Order>,
   ledger: Ledger = Ledger(),
   invoices: List<Billed> = [],
-  positions: Map<Text, Int> = Map(),  // Where each number is in `invoices`.
+  positions: Map<Text, Int> = Map(),        // Where each number is in `invoices`.
+  history: Map<Int, List<Refund>> = Map(),  // The credits on each invoice, as they were booked.
   numbers: Set<(Kind, Text)> = Set(),
 }
   // What's used of an order is just what's still billed on the invoices that have been sent.

@@ -210,6 +210,42 @@ test "the last note for an invoice carries the rest of its discount" {
   expect books.used() == "0 0 0"
 }
 
+fn dated(source: Str, day: Str) -> Text { source.replace("2027-02-01", day) }
+
+test "a note can't be dated ahead of one that decides what it frees" {
+  (discount, first, second) = each(
+    (
+      200,
+      credit_note("C", "A", [Row { item: "Audit" }]),
+      credit_note("D", "A", [Row {}], discount: 200),
+    ),
+    (
+      0,
+      credit_note("C", "A", [Row { hours: 1, extra: days(1, 5) }]),
+      credit_note("D", "A", [Row { hours: 1, extra: days(6, 10) }]),
+    ),
+  )
+  var books = exhausted_books(discount)
+  expect books.offer(first) == "sent"
+  expect books.offer(dated(second, "2027-01-31"))
+    == "date: has to follow credit note C of 2027-02-01, since their order decides what they free"
+  expect books.offer(second) == "sent"
+}
+
+test "a note can't be dated ahead of the charge that it credits" {
+  var books = exhausted_books()
+  expect books.file(credit_note("C", "A", [Row { hours: -1 }])).is_empty()
+  note = credit_note("D", "A", [Row { hours: 11 }])
+  expect books.offer(dated(note, "2027-01-31")).starts_with("date") and books.offer(note) == "sent"
+}
+
+test "a note can be dated ahead of one that makes no difference to it" {
+  var books = exhausted_books()
+  expect books.offer(credit_note("C", "A", [Row { hours: 1, extra: days(1, 5) }])) == "sent"
+  expect books.offer(dated(credit_note("D", "A", [Row { hours: 9 }]), "2027-01-31")) == "sent"
+  expect books.used() == "1000 0 0"
+}
+
 test "a rebate can't be passed off as a discount, and stay on the order" {
   var books = books_with_order()
   expect books.offer(invoice("A", [Row {}, Row { id: "2", hours: -2 }])) == "sent"

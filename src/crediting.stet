@@ -27,7 +27,7 @@ fn Books.send_credit_note(edit self, note: Bill, step: Positive) {
   placement = credits.place(@invoices, @positions, note)
   if placement.doubts.first() is some(doubt) { fail doubt }
 
-  parts = refunds.split(placement, step)
+  parts = refunds.split(note, placement, step)
   for refund in parts { check_lines(refund, @invoices[refund.invoice]) }
   if parts.size > 1 and not note.adjustments.is_empty() { fail unshared_adjustments() }
   for refund in parts { check_total(refund, @invoices[refund.invoice]) }
@@ -37,9 +37,15 @@ fn Books.send_credit_note(edit self, note: Bill, step: Positive) {
     if outcome.doubts.first() is some(doubt) { fail doubt }
   }
 
+  for refund in parts {
+    if @history.get(refund.invoice) is some(sent) {
+      refunds.check_date(refund, sent, @invoices[refund.invoice])
+    }
+  }
+
   changes = @changes_for(outcomes)
   limits.check_rises(@orders, @ledger, changes)
-  @post_credit_note(note, outcomes, changes)
+  @post_credit_note(note, parts, outcomes, changes)
 }
 
 fn check_lines(refund: Refund, billed: Billed) {
@@ -57,9 +63,9 @@ fn check_total(refund: Refund, billed: Billed) {
 // says.
 pub fn Books.record_credit_note(edit self, note: Bill, step: Positive) -> List<Hold> {
   placement = credits.place(@invoices, @positions, note)
-  parts = refunds.split(placement, step)
+  parts = refunds.split(note, placement, step)
   outcomes = parts.map(refund => refund.outcome(@invoices[refund.invoice]))
-  @post_credit_note(note, outcomes, @changes_for(outcomes))
+  @post_credit_note(note, parts, outcomes, @changes_for(outcomes))
 
   var doubts = placement.doubts + outcomes.flat_map(outcome => outcome.doubts)
   if parts.size > 1 and not placement.off_lines.is_zero() { doubts.push(unshared_adjustments()) }
@@ -91,7 +97,13 @@ fn Books.changes_for(self, outcomes: [Outcome]) -> List<Entry> {
   changes
 }
 
-fn Books.post_credit_note(edit self, note: Bill, outcomes: [Outcome], changes: [Entry]) {
+fn Books.post_credit_note(
+  edit self,
+  note: Bill,
+  parts: [Refund],
+  outcomes: [Outcome],
+  changes: [Entry],
+) {
   proved require every at, outcome in outcomes {
     every other in outcomes[..at] { other.invoice != outcome.invoice }
   }
@@ -103,6 +115,7 @@ fn Books.post_credit_note(edit self, note: Bill, outcomes: [Outcome], changes: [
   claim @ledger.entries == old @ledger.entries + changes and identical(@orders, old @orders)
 
   _ = @numbers.add((:credit_note, note.id))
+  for refund in parts { @history.get_or_insert(refund.invoice, []).push(refund) }
   @ledger.post_all(changes)
   replace_invoices(edit @invoices, outcomes)
 }

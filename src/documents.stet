@@ -109,6 +109,13 @@ pub data Bill {
 
 pub fn Bill.title(self) -> Text { "{@kind.title} {@id}" }
 
+// Drafts are sent, and sent credit notes are booked, in this order. The size puts 9 before 10.
+pub data Rank { issued: Date, size: Int, id: Text }
+
+pub Rank is Ordered
+
+pub fn Bill.rank(self) -> Rank { Rank { issued: @issued, size: @id.size, id: @id } }
+
 // An order needn't fix all of these. A line for expenses may have just an amount.
 pub data OrderLine {
   id: Text,

@@ -118,3 +118,14 @@ test "a sent credit that fits no line frees nothing, and gets a warning" with sc
     expect outcome.stderr.starts_with("warning: records/c.xml: line 1: matches no invoice line")
   })
 }
+
+test "sent notes of one day are booked by number, whatever their files are called" with scenarios {
+  (first, second) = each(("records/c.xml", "records/d.xml"), ("records/d.xml", "records/c.xml"))
+  with_desk(() => {
+    write_file("records/x.xml", invoice("INV-0", [Row {}], discount: 100))
+    write_file(first, samples.credit_note("CN-9", "INV-0", [Row { hours: 5 }]))
+    write_file(second, samples.credit_note("CN-10", "INV-0", [Row { hours: 5 }], discount: 100))
+    outcome = run_command(arguments)
+    expect outcome.exit_code == 0 and outcome.stderr == ""
+  })
+}

@@ -74,7 +74,7 @@ pub fn open_books(take sources: List<Source>, supplied: [Rule]) -> (Books, List<
     none
   })
 
-  for Filed { file, document: note } in notes.sorted_by(filed => filed.document.issued) {
+  for Filed { file, document: note } in notes.sorted_by(filed => filed.document.rank()) {
     // Without a rule, no shortfall is put down to rounding.
     step = rules.rule_for(supplied, note.client, note.currency)?.step else Rounding.finest().step
     for doubt in opened.record_credit_note(note, step) {

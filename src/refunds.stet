@@ -3,17 +3,17 @@ import ./billing { Billed, Service }
 import ./credit_formulas { cost_of, is_work, quantity_of }
 import ./credits { Placed, Placement }
 import ./discounts
-import ./documents { Bill, Line }
+import ./documents { Bill, Line, Rank }
 import ./hold { Hold }
 import ./number { Number, Positive }
 import ./period { Period, covers }
 
 // The part of a credit note that's for one invoice. `off_lines` is what it adds to or takes off the
 // sum of those lines, as a discount does. `step` is what the client's amounts are rounded to.
-pub data Refund { invoice: Int, lines: List<Placed>, off_lines: Number, step: Positive }
+pub data Refund { note: Rank, invoice: Int, lines: List<Placed>, off_lines: Number, step: Positive }
 
 // Makes a refund for each invoice that the note credits.
-pub fn split(placement: Placement, step: Positive) -> List<Refund> {
+pub fn split(note: Bill, placement: Placement, step: Positive) -> List<Refund> {
   claim every at, refund in result {
     every other in result[..at] { other.invoice != refund.invoice }
   }
@@ -24,6 +24,7 @@ pub fn split(placement: Placement, step: Positive) -> List<Refund> {
   // Whichever invoice a discount belongs to, taking it off each one never frees too much.
   is_stray_charge = invoices.size > 1 and placement.off_lines.is_positive()
   invoices.map(invoice => Refund {
+    note: note.rank(),
     invoice,
     lines: placement.lines.filter(placed => placed.target.invoice == invoice),
     off_lines: if is_stray_charge { Number(0) } else { placement.off_lines },
@@ -105,6 +106,31 @@ pub fn Refund.outcome(self, before: Billed) -> Outcome {
 
 fn too_much(figure: Str) -> Hold {
   Hold { figure, problem: "credits more than is still billed" }
+}
+
+// The records don't say in which order notes went out, so they're booked by date. A draft that
+// would go ahead of one that's been sent mustn't come to free anything else once it's filed.
+pub fn check_date(draft: Refund, sent: [Refund], billed: Billed) {
+  later = sent.first_where(refund => refund.note > draft.note) else return
+  as_sent = sent + [draft]
+  if replay(billed, as_sent) != replay(billed, as_sent.sorted_by(refund => refund.note)) {
+    fail Hold {
+      figure: "date",
+      problem: "has to follow credit note {later.note.id} of {later.note.issued}, since their order decides what they free",
+    }
+  }
+}
+
+// Also returns the numbers of the notes that raise doubts.
+fn replay(billed: Billed, history: [Refund]) -> (Billed, Set<Text>) {
+  var current = billed.uncredited(), doubted = Set<Text>()
+  for refund in history {
+    Outcome { after, doubts, .. } = refund.outcome(current)
+    if not doubts.is_empty() { _ = doubted.add(refund.note.id) }
+    current = after
+  }
+
+  (current, doubted)
 }
 
 // The last note for an invoice has to carry whatever discount the earlier ones left.
