@@ -127,6 +127,8 @@ test after_credit {
   100, [Row { discount: 100 }, Row { id: "2", hours: -9, discount: -90 }] => "810 810 9"
   100, [Row { discount: 100 }, Row { id: "2", hours: -9 }] => "900 900 10"
   0, [Row { hours: 2 }, Row { id: "2", hours: 8, discount: 792 }] => "792 792 8"
+  0, [Row { hours: 5, discount: 10 }, Row { id: "2", hours: -4 }] => "910 910 10"
+  100, [Row { hours: 12, discount: 120 }, Row { id: "2", hours: -9, discount: -90 }] => "630 630 7"
 }
 
 test "a sent credit is judged by its stated amount" {

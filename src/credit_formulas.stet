@@ -8,8 +8,8 @@ import ./number { Positive, Rounding }
 // rounded, so it's rounded up and has a step to spare.
 pub spec fn share_of(discount: Int, part: Int, whole: Int, step: Positive) -> Int {
   if discount <= 0 or part == 0 or whole <= 0 { return 0 }
-  rounded_up = Rounding { step, mode: :ceiling }.of_fraction(discount * part, whole)
-  min(discount, rounded_up + step.value())
+  if part == whole { return discount }
+  Rounding { step, mode: :ceiling }.of_fraction(discount * part, whole) + step.value()
 }
 
 // The least that `quantity` of an invoice line can have cost, after that line's own discounts.

@@ -16,10 +16,11 @@ fn share_of(adjustment: Adjustment, part: Number, whole: Number, step: Positive)
 
   discount = Number(0).minus(adjustment.signed_amount())
   if not discount.is_positive() or part.is_zero() or not whole.is_positive() { return Number(0) }
+  if part.equals(whole) { return discount }
+
   upward = Rounding { step, mode: :ceiling }
   proof number.rounds_within_a_step(upward, off * part.value(), whole.value())
-  share = discount.scaled(part, whole, upward).plus(step)
-  if share.exceeds(discount) { discount } else { share }
+  discount.scaled(part, whole, upward).plus(step)
 }
 
 pub fn least_cost(quantity: Number, billed: Line, step: Positive) -> Number {

@@ -185,12 +185,16 @@ fn credit_line(
   }
 }
 
+fn has_same_rate(credit: Line, billed: Line) -> Bool {
+  credit.price.is_same(billed.price) and credit.unit == billed.unit
+}
+
 // A credit at another price, or with a deeper discount, is a correction or goodwill, and the work
 // stays billed.
 fn takes_back_work(credit: Line, billed: Line, step: Positive) -> Bool {
   claim result == is_work(credit, billed, step)
 
-  if not credit.price.is_same(billed.price) or credit.unit != billed.unit { return false }
+  if not has_same_rate(credit, billed) { return false }
   not credit.quantity.is_positive()
     or not discounts.least_cost(credit.quantity, billed, step).exceeds(credit.amount)
 }
@@ -198,8 +202,11 @@ fn takes_back_work(credit: Line, billed: Line, step: Positive) -> Bool {
 // The rest of the note may take the money for the work away again, and then it frees none of it.
 fn quantity_paid_for(freed: Number, lines: [Line], billed: Line, step: Positive) -> Number {
   spec named = quantity_of(lines, billed, step)
-  claim result.value()
-    == if named > 0 and freed.value() < cost_of(lines, billed, step) { 0 } else { named }
+  claim if named > 0 {
+    result.value() == if freed.value() >= cost_of(lines, billed, step) { named } else { 0 }
+  } else {
+    result.value() <= 0
+  }
 
   var quantity = Number(0), cost = Number(0)
   for at, credit in lines {
@@ -212,7 +219,15 @@ fn quantity_paid_for(freed: Number, lines: [Line], billed: Line, step: Positive)
     }
   }
 
-  if quantity.is_positive() and cost.exceeds(freed) { Number(0) } else { quantity }
+  if quantity.is_positive() {
+    return if cost.exceeds(freed) { Number(0) } else { quantity }
+  }
+
+  // Hours that a correction credits and a negative line charges for again aren't extra hours.
+  net = number.total(
+    lines.filter(credit => has_same_rate(credit, billed)).map(credit => credit.quantity)
+  )
+  if net.is_negative() { net } else { Number(0) }
 }
 
 // The days of the work that's taken back, less any that a negative line charges for again.
