@@ -1,106 +1,289 @@
-// Compares whole runs with a model that keeps one plain row for each line that's billed.
+// Compares whole runs with the model in model.tests.
+import random
+import time { Date }
+import ./ledger { OrderLineRef }
+import ./model { Credit, Invoice, Line, Model, Refusal, rates }
 import ./records
 import ./samples { Row }
 import ./ubl
 
 // There are few of everything, so that documents often meet.
 type Pick = Int where 0 <= it <= 1
-type Hours = Int where 1 <= it <= 4
-type Day = Int where 1 <= it <= 8
-data Work { item: Pick, hours: Hours, first_day: Day, more_days: Pick }
+type Halves = Int where -4 <= it <= 8
+type Day = Int where 1 <= it <= 16
+
+table Off | percent: Int {
+  nothing | 0
+  tenth   | 10
+  half    | 50
+}
+
+data Work { item: Pick, halves: Halves, off: Off, first_day: Day, more_days: Pick }
+
+// How a credit note's line is priced. `rest` credits all that's left, as one unit.
+type Terms = as_billed | less(Off) | correction | rest
+
+data Refund { is_for_next_invoice: Bool, line: u8, halves: Halves, terms: Terms, day: Pick? }
+
+// A credit note's discount on the whole document. `rest` leaves nothing of the invoice's total.
+type Discount = as_billed | less(Off) | everything | rest
+
+type Works = List<Work> where 1 <= it.size <= 3
+type Refunds = List<Refund> where 1 <= it.size <= 3
 
 type Step =
-  | bill(order: Pick, first: Work, second: Work?)
-  | credit(row: u8, hours: Hours, names_a_day: Bool)
+  | bill(client: Pick, order: Pick, works: Works, off: Off)
+  | credit(invoice: u8, refunds: Refunds, discount: Discount)
 
 type Steps = List<Step> where it.size <= 6
 type Runs = List<Steps> where it.size <= 4
 
-data ModelRow {
-  invoice: Text,
-  order: Pick,
-  item: Pick,
-  hours: Int,
-  first_day: Int,
-  days: List<Int>,
-}
+// Both clients use the same order numbers.
+fn for_client(text: Str, client: Int) -> Text { text.replace("Acme", "Client {client}") }
 
-data Model { rows: List<ModelRow> = [] }
-
-// Each order allows 6 hours of each item, but its discount leaves money for only 10 in all.
-fn Model.is_sound(self) -> Bool {
-  @rows.all(row => {
-    same_order = @rows.filter(other => other.order == row.order)
-    same_order.sum(other => other.hours) <= 10
-      and same_order.filter(other => other.item == row.item).sum(other => other.hours) <= 6
-      and row.days.all(
-        day => @rows.count(other => other.item == row.item and other.days.has(day)) == 1
-      )
-  })
-}
-
-fn row_for(item: Pick, hours: Int, extra: Str = "") -> Row {
-  Row { id: "{item}", item: "Item {item}", hours, extra }
-}
-
-// These two return the draft, and whether to send it.
-fn Model.bill(edit self, id: Str, order: Pick, works: [Work]) -> (Text, Bool) {
-  var after = copy self, rows = List<Row>()
-  for Work { item, hours, first_day, more_days } in works {
-    days = List.filled_by(more_days + 1, later => first_day + later)
-    after.rows.push(ModelRow { invoice: id, order, item, hours, first_day, days })
-    rows.push(row_for(item, hours, samples.days(first_day, first_day + more_days)))
+fn row_for(at: Int, line: Line, extra: Str = "") -> Row {
+  period = if line.days.first() is some(first) {
+    samples.days(first, first + line.days.size - 1)
+  } else {
+    ""
   }
 
-  is_sent = after.is_sound()
-  if is_sent { self = after }
-  (samples.invoice(id, rows, "PO-{order}"), is_sent)
+  Row {
+    id: "{at}",
+    item: "Item {line.item}",
+    hours: 0,
+    halves: line.halves,
+    rate: line.rate,
+    discount: line.gross() - line.amount(),
+    extra: period + extra,
+  }
 }
 
-fn ModelRow.credit(edit self, id: Str, hours: Int, names_a_day: Bool) -> (Text, Bool) {
-  period = if names_a_day { samples.days(@first_day, @first_day) } else { "" }
-  draft = samples.credit_note(id, @invoice, [row_for(@item, hours, period)])
-  if hours > @hours { return (draft, false) }
+// These two return the draft, and the model's reason to hold it.
+fn bill(
+  edit desk: Model,
+  id: Str,
+  client: Pick,
+  order: Pick,
+  works: [Work],
+  off: Off,
+) -> (Text, Refusal?) {
+  lines = works.map(work => Line {
+    item: work.item,
+    halves: work.halves,
+    rate: rates[work.item],
+    percent_off: work.off.percent,
+    days: List.filled_by(work.more_days + 1, later => work.first_day + later),
+  })
 
-  @hours -= hours
-  if @hours == 0 { @days = [] }
-  if names_a_day and @days.size == 2 { @days = [@first_day + 1] }
-  (draft, true)
+  gross = lines.sum(line => line.amount())
+  invoice = Invoice(id, client, order, lines, if gross > 0 { off.percent } else { 0 })
+  rows = List.filled_by(lines.size, at => row_for(at, lines[at]))
+  text = samples.invoice(id, rows, "PO-{order}", gross - invoice.total)
+  (for_client(text, client), desk.bill(invoice))
+}
+
+fn credit(
+  edit desk: Model,
+  id: Str,
+  chosen: Int,
+  refunds: [Refund],
+  discount: Discount,
+) -> (Text, Refusal?) {
+  credits = refunds.map(refund => credit_for(desk, chosen, refund))
+  rows = List.filled_by(credits.size, at => {
+    Credit { invoice, at: line_at, line } = credits[at]
+    row_for(at, line, samples.crediting(desk.invoices[invoice].id, "{line_at}"))
+  })
+
+  first = desk.invoices[chosen]
+  credited = credits.sum(credit => credit.line.amount())
+  off = match discount {
+    :as_billed => credited * first.percent_off / 100
+    :less(share) => credited * share.percent / 100
+    :everything => credited
+    :rest => credited - first.total
+  }
+
+  text = for_client(samples.credit_note(id, first.id, rows, off), first.client)
+  (text, desk.credit(first.client, credits, off))
+}
+
+fn credit_for(desk: Model, chosen: Int, refund: Refund) -> Credit {
+  invoice = if refund.is_for_next_invoice { (chosen + 1) % desk.invoices.size } else { chosen }
+  at = Int(refund.line) % desk.invoices[invoice].lines.size
+  open = desk.invoices[invoice].lines[at]
+  days: List<Int> = if refund.day is some(day) {
+    [open.line.days[day % open.line.days.size]]
+  } else {
+    []
+  }
+
+  billed = Line { ..open.line, halves: refund.halves, days }
+  line = match refund.terms {
+    :as_billed => billed
+    :less(off) => Line { ..billed, percent_off: off.percent }
+    :correction => Line { ..billed, rate: 200, percent_off: 0 }
+    :rest => Line { ..billed, halves: 2, rate: open.amount, percent_off: 0 }
+  }
+
+  Credit { invoice, at, line }
 }
 
 fn source(name: Str, text: Str) -> Source { Source { name, contents: :document(ubl.parse(text)) } }
 
-test "runs agree with a model, as what's sent moves into the records" (runs: Runs) {
-  ordered = [row_for(0, 6), row_for(1, 6)]
-  var filed = ["PO-0", "PO-1"].map(id => source(id, samples.order(id, ordered, discount: 200)))
-  var model = Model {}
+fn expect_same_balances(books: Books, desk: Model) {
+  for position, order in books.orders {
+    client = if order.client.keys.has("client 0") { 0 } else { 1 }
+    number = if order.id == "PO-0" { 0 } else { 1 }
+    expect "{books.ledger.used(:total(position))}" == "{desk.total_used(client, number)}"
+    for item in 0..rates.size {
+      lines = desk.lines_on(client, number, item)
+      at = OrderLineRef { order: position, line: item }
+      expect "{books.ledger.used(:amount(at))}" == "{lines.sum(open => open.amount)}"
+      expect "{books.ledger.used(:quantity(at))}" == "{F64(lines.sum(open => open.halves)) / 2.0}"
+    }
+  }
+
+  for invoice in desk.invoices {
+    billed = books.invoices.first_where(billed => billed.invoice.id == invoice.id)
+      else panic("it was sent")
+    for at, open in invoice.lines {
+      days = billed.services[at].days.flat_map(
+        period => List.filled_by(
+          period.last - period.first + 1,
+          later => Int(Date.from_day_number(period.first + later).day),
+        )
+      )
+      expect days == open.days
+    }
+  }
+}
+
+fn kind_of(step: Step, desk: Model) -> Text {
+  :credit(_, refunds, _) = step else return "invoice"
+  named = Set.of(refunds.map(refund => refund.is_for_next_invoice))
+  if min(named.size, desk.invoices.size) == 2 { "note for two" } else { "note" }
+}
+
+// Returns each draft's kind, and the model's reason to hold it.
+fn compare_with_model(runs: [Steps]) -> List<(Text, Refusal?)> {
+  supplied = rules.parse(samples.euro_rules)
+  ordered = [0, 1].map(item => row_for(item, Line {
+    item,
+    halves: model.ordered_halves,
+    rate: rates[item],
+  }))
+
+  var filed = List<Source>(), desk = Model {}, seen = List<(Text, Refusal?)>()
+  for client in 0..2 {
+    for id in ["PO-0", "PO-1"] {
+      filed.push(source(id, for_client(samples.order(id, ordered, model.order_discount), client)))
+    }
+  }
+
   for run, steps in runs {
     var drafts = List<Source>(), expected = List<(Text, Bool)>()
-    for at, step in steps.sorted_by(step => step is :bill(_, _, _)) {
+    for at, step in steps.sorted_by(step => step is :bill(_, _, _, _)) {
       id = "{run}-{at}"
-      (text, is_sent) = match step {
-        :bill(order, first, none) => model.bill(id, order, [first])
-        :bill(order, first, some(second)) =>
-          model.bill(id, order, [first, Work { ..second, item: 1 - first.item }])
-        :credit(row, hours, names_a_day) => {
-          if model.rows.is_empty() { continue }
-          chosen = Int(row) % model.rows.size
-          model.rows[chosen].credit(id, hours, names_a_day)
+      (text, refusal) = match step {
+        :bill(client, order, works, off) => bill(edit desk, id, client, order, works, off)
+        :credit(invoice, refunds, discount) => {
+          if desk.invoices.is_empty() { continue }
+          credit(edit desk, id, Int(invoice) % desk.invoices.size, refunds, discount)
         }
       }
 
       drafts.push(source(id, text))
-      expected.push((id, is_sent))
+      expected.push((id, refusal is none))
+      seen.push((kind_of(step, desk), refusal))
+      expect desk.invoices.all(invoice => invoice.is_fair())
     }
 
     // The order of the files mustn't matter.
-    supplied = rules.parse(samples.euro_rules)
-    var (desk, warnings) = records.open_books(filed.reversed(), supplied)
-    verdicts = review(edit desk, drafts.reversed(), supplied)
-    expect warnings.is_empty()
+    var (books, _) = records.open_books(filed.reversed(), supplied)
+    verdicts = review(edit books, drafts.reversed(), supplied)
     expect verdicts.map(verdict => (verdict.file, verdict.hold is none)) == expected
+    expect_same_balances(books, desk)
+
+    // What's been sent counts the same from the records.
     for at, draft in drafts {
       if expected[at].1 { filed.push(draft) }
     }
+
+    (reopened, warnings) = records.open_books(filed.reversed(), supplied)
+    expect warnings.is_empty()
+    expect_same_balances(reopened, desk)
   }
+
+  seen
+}
+
+test "runs agree with a model, as what's sent moves into the records" (runs: Runs) {
+  _ = compare_with_model(runs)
+}
+
+// Generated steps are mostly held. These lean toward ordinary bills, so that runs get further.
+fn likely_bill(edit rng: random.Rng) -> Step {
+  works = List.filled_by(1 + rng.below(3), _ => Work {
+    item: rng.below(2),
+    halves: if rng.chance(0.3) { -rng.below(5) } else { 1 + rng.below(6) },
+    off: likely_off(edit rng),
+    first_day: 1 + rng.below(16),
+    more_days: rng.below(2),
+  })
+
+  :bill(rng.below(4) / 3, rng.below(4) / 3, works, likely_off(edit rng))
+}
+
+fn likely_credit(edit rng: random.Rng) -> Step {
+  is_cancellation = rng.chance(0.3)
+  refunds = List.filled_by(1 + rng.below(3), _ => Refund {
+    is_for_next_invoice: rng.chance(0.15),
+    line: u8(rng.below(6)),
+    halves: if rng.chance(0.2) { -rng.below(3) } else { 1 + rng.below(3) },
+    terms: match if is_cancellation { 0 } else { rng.below(6) } {
+      0 => :rest
+      1 => :correction
+      2 => :less(likely_off(edit rng))
+      else => :as_billed
+    },
+    day: if rng.chance(0.4) { rng.below(2) } else { none },
+  })
+
+  discount: Discount = match rng.below(10) {
+    0 => :rest
+    1 => :everything
+    2..=5 => :less(likely_off(edit rng))
+    else => :as_billed
+  }
+
+  :credit(u8(rng.below(256)), refunds, discount)
+}
+
+fn likely_off(edit rng: random.Rng) -> Off {
+  if rng.chance(0.6) { :nothing } else { Off.all[1 + rng.below(2)] }
+}
+
+fn likely_runs(edit rng: random.Rng) -> List<Steps> {
+  List.filled_by(8, _ => List.filled_by(6, _ => if rng.chance(0.5) {
+    likely_bill(edit rng)
+  } else {
+    likely_credit(edit rng)
+  }))
+}
+
+test "longer runs agree with the model, and meet each of its reasons to hold" {
+  set_time_limit(120s)
+  var rng = random.new(1), seen = Set<(Text, Refusal?)>()
+  for _ in 0..150 { seen.extend(compare_with_model(likely_runs(edit rng))) }
+
+  for kind in ["invoice", "note", "note for two"] { expect seen.has((kind, none)) }
+  for refusal in Refusal.all { expect seen.any(outcome => outcome.1 == refusal) }
+  for limit in [Refusal.over_amount, :over_hours] { expect seen.has(("note", limit)) }
+}
+
+test "longer runs agree with the model, from any seed" (seed: u32) {
+  var rng = random.new(seed)
+  _ = compare_with_model(likely_runs(edit rng))
 }

@@ -17,8 +17,8 @@ import ./services
 
 pub type Books {
   pub readonly orders: List<Order>,
-  ledger: Ledger = Ledger(),
-  invoices: List<Billed> = [],
+  pub readonly ledger: Ledger = Ledger(),
+  pub readonly invoices: List<Billed> = [],
   positions: Map<Text, Int> = Map(),        // Where each number is in `invoices`.
   history: Map<Int, List<Refund>> = Map(),  // The credits on each invoice, as they were booked.
   numbers: Set<(Kind, Text)> = Set(),

@@ -9,12 +9,13 @@ pub data Row {
   id: Text = "1",
   item: Text = "Advice",
   hours: Int = 10,
+  halves: Int = 0,  // Half hours, on top of the whole ones.
   rate: Int = 100,
   discount: Int = 0,  // A charge if it's negative.
   extra: Text = "",
 }
 
-pub fn Row.amount(self) -> Int { @hours * @rate - @discount }
+pub fn Row.amount(self) -> Int { @hours * @rate + @halves * @rate / 2 - @discount }
 
 fn cac(name: Str, inside: Str) -> Text { "<cac:{name}>{inside}</cac:{name}>" }
 fn cbc(name: Str, value: Str) -> Text { "<cbc:{name}>{value}</cbc:{name}>" }
@@ -49,7 +50,7 @@ fn adjustment(discount: Int, category: Str = "") -> Text {
 
 fn Row.xml(self, quantity_tag: Str) -> Text {
   cbc("ID", @id)
-    + "<cbc:{quantity_tag} unitCode='HUR'>{@hours}</cbc:{quantity_tag}>"
+    + "<cbc:{quantity_tag} unitCode='HUR'>{F64(2 * @hours + @halves) / 2.0}</cbc:{quantity_tag}>"
     + euros("LineExtensionAmount", @amount())
     + adjustment(@discount)
     + @extra

@@ -1,0 +1,171 @@
+// A plain model of the billing desk, written from NOTES.md. It counts in whole euros and half
+// hours, which the rates and percentages in batch.tests keep exact, and uses none of the program's
+// code.
+
+// Each order allows 4 hours of each item, but its discount leaves too little money for them all.
+pub const rates: List<Int> = [2000, 3000]
+pub const ordered_halves = 8
+pub const order_discount = 7000
+
+pub data Line { item: Int, halves: Int, rate: Int, percent_off: Int = 0, days: List<Int> = [] }
+
+pub fn Line.gross(self) -> Int { @halves * @rate / 2 }
+pub fn Line.amount(self) -> Int { @gross() * (100 - @percent_off) / 100 }
+
+// What's still billed of a line.
+pub data Open { line: Line, amount: Int, halves: Int, days: List<Int> }
+
+pub data Invoice {
+  id: Text,
+  client: Int,
+  order: Int,
+  percent_off: Int,
+  lines: List<Open>,
+  total: Int,
+}
+
+pub fn Invoice.new(id: Str, client: Int, order: Int, lines: [Line], percent_off: Int) -> Invoice {
+  Invoice {
+    id,
+    client,
+    order,
+    percent_off,
+    lines: lines.map(line => Open {
+      line,
+      amount: line.amount(),
+      halves: line.halves,
+      days: if line.amount() > 0 { line.days } else { [] },
+    }),
+    total: lines.sum(line => line.amount()) * (100 - percent_off) / 100,
+  }
+}
+
+// A credit note's line, for line `at` of the invoice at position `invoice`.
+pub data Credit { invoice: Int, at: Int, line: Line }
+
+// Why the model holds a draft.
+pub type Refusal =
+  | over_total
+  | over_amount
+  | over_hours
+  | repeat
+  | other_client
+  | over_credit
+  | shared_discount
+  | deep_discount
+
+pub data Model { invoices: List<Invoice> = [] }
+
+pub fn Model.total_used(self, client: Int, order: Int) -> Int {
+  @invoices.sum(invoice => if (invoice.client, invoice.order) == (client, order) {
+    invoice.total
+  } else {
+    0
+  })
+}
+
+pub fn Model.lines_on(self, client: Int, order: Int, item: Int) -> List<Open> {
+  @invoices
+    .filter(invoice => (invoice.client, invoice.order) == (client, order))
+    .flat_map(invoice => invoice.lines.filter(open => open.line.item == item))
+}
+
+// Takes the state on if it breaks no limit, and bills no day twice.
+fn Model.adopt(edit self, take after: Model) -> Refusal? {
+  for client in 0..2 {
+    for item, rate in rates {
+      both = after.lines_on(client, 0, item) + after.lines_on(client, 1, item)
+      days = both.flat_map(open => open.days)
+      if Set.of(days).size < days.size { return :repeat }
+      for order in 0..2 {
+        lines = after.lines_on(client, order, item)
+        if lines.sum(open => open.amount) > ordered_halves * rate / 2 { return :over_amount }
+        if lines.sum(open => open.halves) > ordered_halves { return :over_hours }
+      }
+    }
+
+    most = rates.sum() * ordered_halves / 2 - order_discount
+    if [0, 1].any(order => after.total_used(client, order) > most) { return :over_total }
+  }
+
+  self = after
+  none
+}
+
+pub fn Model.bill(edit self, take invoice: Invoice) -> Refusal? {
+  @adopt(Model { invoices: @invoices + [invoice] })
+}
+
+fn is_part(credited: Int, left: Int) -> Bool { min(left, 0) <= credited <= max(left, 0) }
+
+pub fn Model.credit(edit self, client: Int, credits: [Credit], discount: Int) -> Refusal? {
+  named = Set.of(credits.map(credit => credit.invoice))
+  if named.any(at => @invoices[at].client != client) { return :other_client }
+  if named.size > 1 and discount != 0 { return :shared_discount }
+
+  var after = copy self
+  for position in named {
+    edit invoice = after.invoices[position]
+    own = credits.filter(credit => credit.invoice == position)
+    credited = own.sum(credit => credit.line.amount())
+    if not is_part(credited - discount, invoice.total) { return :over_credit }
+    invoice.total -= credited - discount
+
+    for at in 0..invoice.lines.size {
+      lines = own.filter(credit => credit.at == at).map(credit => credit.line)
+      if not is_part(lines.sum(line => line.amount()), invoice.lines[at].amount) {
+        return :over_credit
+      }
+
+      invoice.lines[at].credit(lines)
+    }
+
+    is_cleared = invoice.total <= 0 and invoice.lines.all(open => open.amount == 0)
+    if discount * 100 > max(credited * invoice.percent_off, 0) and not is_cleared {
+      return :deep_discount
+    }
+  }
+
+  @adopt(after)
+}
+
+fn Open.credit(edit self, lines: [Line]) {
+  amount = lines.sum(line => line.amount())
+  @amount -= amount
+  if amount != 0 and @amount == 0 {
+    @halves = 0
+    @days = []
+    return
+  }
+
+  at_rate = lines.filter(line => line.rate == @line.rate)
+  work = at_rate.filter(line => line.halves <= 0 or line.percent_off <= @line.percent_off)
+  halves = work.sum(line => line.halves)
+  if halves <= 0 {
+    @halves -= min(at_rate.sum(line => line.halves), 0)
+    return
+  }
+
+  // A rebate's discount doesn't make hours cheaper.
+  percent_off = if @line.halves > 0 { @line.percent_off } else { 0 }
+  if amount < Line { ..@line, halves, percent_off }.amount() or @halves <= 0 { return }
+  @halves = max(@halves - halves, 0)
+
+  named = work.filter(line => line.amount() > 0).flat_map(line => line.days)
+  charged = lines.filter(line => line.amount() < 0).flat_map(line => line.days)
+  rest = @days.filter(day => not named.has(day) or charged.has(day))
+  if not rest.is_empty() { @days = rest }
+}
+
+// Whatever the rules above say, the client has had its money back for all that can be billed again.
+pub fn Invoice.is_fair(self) -> Bool {
+  billed = @lines.sum(open => open.line.amount())
+  paid_back = billed * (100 - @percent_off) / 100 - @total
+  freed = billed - @lines.sum(open => open.amount)
+  freed * (100 - @percent_off) <= paid_back * 100 and @lines.all(open => {
+    hours_freed = Line { ..open.line, halves: open.line.halves - open.halves }
+    open.line.halves <= 0
+      or hours_freed.amount() <= open.line.amount() - open.amount
+        and (open.amount == 0 or not open.days.is_empty())
+  })
+}
