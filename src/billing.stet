@@ -21,6 +21,7 @@ pub fn Service.is_same(self, other: Service) -> Bool {
 
 // An invoice, with a service for each of its lines. `client` has the order's identifiers too.
 pub data Billed { invoice: Bill, client: Client, services: List<Service>, total: Entry }
+  where services.size == invoice.lines.size
 
 pub fn Billed.line_figure(self, at: Int) -> Text {
   "{@invoice.title()} line {@services[at].line} amount"
@@ -38,9 +39,13 @@ spec fn stands_for(service: Service, invoice: Bill, line: Line) -> Bool {
   service.item == line.item
     and service.amount.value() == line.amount.value()
     and service.quantity.value() == line.quantity.value()
-    and if line.amount.value() > 0 {
-      service.days == if line.periods.size > 0 { line.periods } else { invoice.periods }
-    }
+    and service.has_all_days(invoice, line)
+}
+
+pub spec fn Service.has_all_days(self, invoice: Bill, line: Line) -> Bool {
+  if line.amount.value() > 0 {
+    @days == if line.periods.size > 0 { line.periods } else { invoice.periods }
+  }
 }
 
 pub fn Billed.new(

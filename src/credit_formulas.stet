@@ -3,6 +3,7 @@
 import ./documents { Bill, Line, TaxCategory }
 import ./formulas { lines_in, signed }
 import ./number { Positive, Rounding }
+import ./period { covers }
 
 // The most of a discount on `whole` that can belong to `part`. The invoice and the credit were each
 // rounded, so it's rounded up and has a step to spare.
@@ -29,6 +30,12 @@ pub spec fn is_work(credit: Line, billed: Line, step: Positive) -> Bool {
     and credit.price.amount.value() * billed.price.per.value()
       == billed.price.amount.value() * credit.price.per.value()
     and (quantity <= 0 or credit.amount.value() >= least_cost(quantity, billed, step))
+}
+
+pub spec fn names_day(lines: [Line], billed: Line, step: Positive, day: Int) -> Bool {
+  any credit in lines {
+    is_work(credit, billed, step) and covers(credit.periods, day)
+  }
 }
 
 pub spec fn quantity_of(lines: [Line], billed: Line, step: Positive) -> Int {

@@ -1,9 +1,10 @@
 // Works out what a credit note frees on one invoice.
 import ./billing { Billed, Service }
-import ./credit_formulas { cost_of, is_work, quantity_of }
+import ./credit_formulas { cost_of, is_work, names_day, quantity_of }
 import ./credits { Placed, Placement }
 import ./discounts
 import ./documents { Bill, Line, Rank }
+import ./freeing
 import ./hold { Hold }
 import ./number { Number, Positive }
 import ./period { Period, covers }
@@ -37,6 +38,10 @@ pub spec fn Refund.stated_for(self, at: Int) -> Int {
   @lines.sum(placed => if placed.target.line == at { placed.line.amount.value() } else { 0 })
 }
 
+pub spec fn Refund.stated_lines(self, at: Int) -> [Line] {
+  @lines.filter(placed => placed.target.line == at).map(placed => placed.line)
+}
+
 // What it says that it gives back in all, before tax.
 pub spec fn Refund.stated_total(self) -> Int {
   @lines.sum(placed => placed.line.amount.value()) + @off_lines.value()
@@ -66,6 +71,8 @@ pub fn Refund.amounts(self, billed: Billed) -> List<Number> {
 }
 
 fn Refund.lines_for(self, at: Int) -> List<Line> {
+  claim result == @stated_lines(at)
+
   @lines.filter(placed => placed.target.line == at).map(placed => placed.line)
 }
 
@@ -74,21 +81,18 @@ pub data Outcome { invoice: Int, after: Billed, doubts: List<Hold> }
 
 pub fn Refund.outcome(self, before: Billed) -> Outcome {
   claim result.invoice == @invoice
+  claim freeing.frees_only_what_it_credits(self, before, result.after)
+  claim if result.doubts.is_empty() { freeing.is_booked_in_full(self, before, result.after) }
 
-  var after = copy before, doubts = List<Hold>(), amounts = @amounts(before)
-  for at, service in before.services {
-    if amounts[at].exceeds(service.amount.creditable()) {
-      doubts.push(too_much(before.line_figure(at)))
-      amounts[at] = service.amount.creditable()
-    }
-  }
-
+  var after = copy before
+  var (amounts, doubts) = @amounts_within(before)
   worth = number.total(amounts).plus(@off_lines)
   if worth.exceeds(after.total.release(worth)) { doubts.push(too_much(before.total_figure())) }
 
   discount = Number(0).minus(@off_lines)
   share = discounts.discount_on(before.invoice, amounts, @step)
-  if discount.exceeds(share) and not clears(before, amounts, worth) {
+  is_cleared = clears(before, amounts, worth)
+  if discount.exceeds(share) and not is_cleared {
     doubts.push(Hold {
       figure: "discounts",
       problem: "take off {discount.as_money()}, but these lines had at most {share.as_money()} off on {before.invoice.title()}",
@@ -97,15 +101,77 @@ pub fn Refund.outcome(self, before: Billed) -> Outcome {
     amounts = less_discount(amounts, discount)
   }
 
-  for at, line in before.invoice.lines {
-    credit_line(edit after.services[at], before.invoice, line, @lines_for(at), amounts[at], @step)
+  after.services = @credit_lines(before, amounts)
+  prove freeing.amounts_freed(before, after) == number.values(amounts)
+  prove number.values(amounts).sum() == number.sum_of(amounts)
+  prove if is_cleared {
+    every service in after.services { service.amount.value() == 0 }
   }
 
+  prove if is_cleared { after.total.value() <= 0 }
+  prove if not discount.exceeds(share) { number.sum_of(amounts) <= @stated_total() + share.value() }
+  prove if not discount.exceeds(share) {
+    share.value()
+      == credit_formulas.discount_on(before.invoice, freeing.amounts_freed(before, after), @step)
+  }
+
+  prove freeing.pays_for_its_lines(self, before, after)
   Outcome { invoice: @invoice, after, doubts }
 }
 
 fn too_much(figure: Str) -> Hold {
   Hold { figure, problem: "credits more than is still billed" }
+}
+
+// Cuts each line's amount down to what's still billed, with a doubt for each that it has to cut.
+fn Refund.amounts_within(self, billed: Billed) -> (List<Number>, List<Hold>) {
+  claim result.0.size == billed.services.size
+  claim every at, amount in result.0 {
+    amount.value() == min(@stated_for(at), max(billed.services[at].amount.value(), 0))
+      and (amount.value() == @stated_for(at) or not result.1.is_empty())
+  }
+
+  claim number.sum_of(result.0) + @off_lines.value() <= @stated_total()
+  claim if result.1.is_empty() {
+    number.sum_of(result.0) + @off_lines.value() == @stated_total()
+  }
+
+  var amounts = @amounts(billed), doubts = List<Hold>()
+  for at, service in billed.services {
+    if amounts[at].exceeds(service.amount.creditable()) {
+      doubts.push(too_much(billed.line_figure(at)))
+      amounts[at] = service.amount.creditable()
+    }
+  }
+
+  (amounts, doubts)
+}
+
+fn Refund.credit_lines(self, before: Billed, amounts: [Number]) -> List<Service> {
+  claim result.size == before.services.size
+  claim every at, now in result {
+    service = before.services[at]
+    freeing.is_same_line(service, now)
+      and freeing.amount_freed(service, now)
+        == min(amounts[at].value(), max(service.amount.value(), 0))
+      and freeing.frees_only_paid_work(
+        service,
+        now,
+        before.invoice,
+        before.invoice.lines[at],
+        @stated_lines(at),
+        @step,
+      )
+  }
+
+  var services = List<Service>()
+  for at, line in before.invoice.lines {
+    var service = copy before.services[at]
+    credit_line(edit service, before.invoice, line, @lines_for(at), amounts[at], @step)
+    services.push(service)
+  }
+
+  services
 }
 
 // The records don't say in which order notes went out, so they're booked by date. A draft that
@@ -141,6 +207,13 @@ fn clears(billed: Billed, amounts: [Number], worth: Number) -> Bool {
 
 // Whichever line a discount belongs to, taking it off each one never frees too much.
 fn less_discount(amounts: [Number], discount: Number) -> List<Number> {
+  claim result.size == amounts.size
+  claim if discount.value() > 0 {
+    (every at, amount in result { amount.value() <= amounts[at].value() })
+      and (number.sum_of(result) <= number.sum_of(amounts) - discount.value()
+        or every amount in result { amount.value() <= 0 })
+  }
+
   amounts.map(amount => if amount.exceeds(discount) {
     amount.minus(discount)
   } else if amount.is_positive() {
@@ -162,12 +235,8 @@ fn credit_line(
 ) {
   spec left = (old service).amount.value()
   claim service.amount.value() == left - min(amount.value(), max(left, 0))
-
-  // Unless the line is cleared, it frees only the work that it names and gives the money back for.
-  claim service.quantity.value() >= (old service).quantity.value()
-    or left != 0 and service.amount.value() == 0
-    or (old service).quantity.value() - service.quantity.value() <= quantity_of(lines, billed, step)
-      and left - service.amount.value() >= cost_of(lines, billed, step)
+  claim freeing.is_same_line(old service, service)
+  claim freeing.frees_only_paid_work(old service, service, invoice, billed, lines, step)
 
   freed = service.amount.release(amount)
   if not freed.is_zero() and service.amount.figure.is_zero() {
@@ -178,8 +247,7 @@ fn credit_line(
 
   quantity = service.quantity.release(quantity_paid_for(freed, lines, billed, step))
   if freed.is_positive() and quantity.is_positive() {
-    work = lines.filter(credit => takes_back_work(credit, billed, step))
-    service.days = days_left(service.days, days_named(lines, work))
+    service.days = days_left(service.days, days_named(lines, billed, step))
   } else if freed.is_negative() and service.amount.figure.is_positive() {
     service.days = billing.days_billed(invoice, billed)
   }
@@ -231,9 +299,20 @@ fn quantity_paid_for(freed: Number, lines: [Line], billed: Line, step: Positive)
 }
 
 // The days of the work that's taken back, less any that a negative line charges for again.
-fn days_named(lines: [Line], work: [Line]) -> List<Period> {
-  named = work.filter(credit => credit.amount.is_positive()).flat_map(credit => credit.periods)
-  charged = lines.filter(credit => credit.amount.is_negative()).flat_map(credit => credit.periods)
+fn days_named(lines: [Line], billed: Line, step: Positive) -> List<Period> {
+  claim every day: Int {
+    if covers(result, day) { names_day(lines, billed, step, day) }
+  }
+
+  var named = List<Period>(), charged = List<Period>()
+  for credit in lines {
+    if credit.amount.is_negative() {
+      charged.extend(credit.periods)
+    } else if credit.amount.is_positive() and takes_back_work(credit, billed, step) {
+      named.extend(credit.periods)
+    }
+  }
+
   period.without_all(named, charged)
 }
 
@@ -243,6 +322,12 @@ fn days_left(days: [Period], named: [Period]) -> List<Period> {
   claim every day: Int {
     if covers(days, day) and not covers(named, day) { covers(result, day) }
   }
+
+  claim every day: Int {
+    if covers(result, day) { covers(days, day) }
+  }
+
+  claim days.is_empty() or not result.is_empty()
 
   rest = period.without_all(days, named)
 
