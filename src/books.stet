@@ -6,6 +6,7 @@ import ./billing { Billed }
 import ./credits
 import ./documents { Bill, Kind, Order }
 import ./formulas
+import ./freeing
 import ./hold { Hold }
 import ./ledger { Account, Entry, Ledger, OrderLineRef, sum_for }
 import ./limits
@@ -27,6 +28,7 @@ pub type Books {
   claim every account: Account {
     sum_for(@ledger.entries, account) == @invoices.sum(billed => billed.drawn(account))
   }
+  claim credits.is_index_of(@positions, @invoices)
 
 pub fn Books.new(take orders: List<Order>) -> Books { Books { orders } }
 
@@ -42,6 +44,10 @@ spec fn overdraws_nothing(before: Books, after: Books) -> Bool {
 pub fn Books.send(edit self, bill: Bill, rule: Rule) {
   claim if succeeds { formulas.adds_up(bill, rule) }
   claim if succeeds and bill.kind is :invoice { Books.send_invoice(invoice: bill) returned _ }
+  claim if succeeds and bill.kind is :credit_note {
+    Books.send_credit_note(note: bill, step: rule.step) returned _
+  }
+
   claim if fails { identical(self, old self) }
   claim overdraws_nothing(old self, self)
 

@@ -19,28 +19,50 @@ fn unshared_adjustments() -> Hold {
   Hold { figure: "discounts and charges", problem: "could belong to any of several invoices" }
 }
 
+// Each refund frees only what it credits, and no other invoice changes.
+spec fn is_credited(before: [Billed], after: [Billed], parts: [Refund]) -> Bool {
+  after.size == before.size
+    and (every refund in parts {
+      0 <= refund.invoice < before.size
+        and freeing.frees_only_what_it_credits(
+          refund,
+          before[refund.invoice],
+          after[refund.invoice],
+        )
+    })
+    and every at, billed in before {
+      after[at] == billed or any refund in parts { refund.invoice == at }
+    }
+}
+
 // Drafts and records are booked by the same code, so a draft that's sent raises no doubts later.
 fn Books.send_credit_note(edit self, note: Bill, step: Positive) {
   claim if fails { identical(self, old self) }
   claim overdraws_nothing(old self, self)
 
+  spec placed = credits.place(old @invoices, old @positions, note)
+  spec refunded = refunds.split(note, placed, step)
+  claim if succeeds { is_credited(old @invoices, @invoices, refunded) }
+
+  // Every line is placed and booked in full.
+  claim if succeeds {
+    placed.doubts.is_empty()
+      and (refunded.size <= 1 or note.adjustments.is_empty())
+      and every refund in refunded {
+        is_plain_credit(refund, (old @invoices)[refund.invoice], @invoices[refund.invoice])
+      }
+  }
+
   placement = credits.place(@invoices, @positions, note)
   if placement.doubts.first() is some(doubt) { fail doubt }
 
   parts = refunds.split(note, placement, step)
-  for refund in parts { check_lines(refund, @invoices[refund.invoice]) }
   if parts.size > 1 and not note.adjustments.is_empty() { fail unshared_adjustments() }
-  for refund in parts { check_total(refund, @invoices[refund.invoice]) }
 
-  outcomes = parts.map(refund => refund.outcome(@invoices[refund.invoice]))
-  for outcome in outcomes {
-    if outcome.doubts.first() is some(doubt) { fail doubt }
-  }
-
+  outcomes = parts.map(refund => checked_outcome(refund, @invoices[refund.invoice]))
   for refund in parts {
-    if @history.get(refund.invoice) is some(sent) {
-      refunds.check_date(refund, sent, @invoices[refund.invoice])
-    }
+    sent = @history.get(refund.invoice) else continue
+    refunds.check_date(refund, sent, @invoices[refund.invoice])
   }
 
   changes = @changes_for(outcomes)
@@ -48,20 +70,41 @@ fn Books.send_credit_note(edit self, note: Bill, step: Positive) {
   @post_credit_note(note, parts, outcomes, changes)
 }
 
-fn check_lines(refund: Refund, billed: Billed) {
-  for at, amount in refund.amounts(billed) {
-    check_is_part(billed.line_figure(at), amount, billed.services[at].amount.figure)
+spec fn is_plain_credit(refund: Refund, before: Billed, after: Billed) -> Bool {
+  freeing.is_booked_in_full(refund, before, after) and every at, service in before.services {
+    not freeing.is_charged_again(service, after.services[at])
   }
 }
 
-fn check_total(refund: Refund, billed: Billed) {
-  worth = number.total(refund.amounts(billed)).plus(refund.off_lines)
-  check_is_part(billed.total_figure(), worth, billed.total.figure)
+fn checked_outcome(refund: Refund, billed: Billed) -> Outcome {
+  claim if succeeds {
+    result.invoice == refund.invoice
+      and freeing.frees_only_what_it_credits(refund, billed, result.after)
+      and is_plain_credit(refund, billed, result.after)
+  }
+
+  amounts = refund.amounts(billed)
+  for at, amount in amounts {
+    check_is_part(billed.line_figure(at), amount, billed.services[at].amount.figure)
+  }
+
+  check_is_part(
+    billed.total_figure(),
+    number.total(amounts).plus(refund.off_lines),
+    billed.total.figure,
+  )
+
+  outcome = refund.outcome(billed)
+  if outcome.doubts.first() is some(doubt) { fail doubt }
+  outcome
 }
 
 // Books a credit note that has gone out. Returns the reason for each part that frees less than it
 // says.
 pub fn Books.record_credit_note(edit self, note: Bill, step: Positive) -> List<Hold> {
+  spec placed = credits.place(old @invoices, old @positions, note)
+  claim is_credited(old @invoices, @invoices, refunds.split(note, placed, step))
+
   placement = credits.place(@invoices, @positions, note)
   parts = refunds.split(note, placement, step)
   outcomes = parts.map(refund => refund.outcome(@invoices[refund.invoice]))
@@ -112,7 +155,12 @@ fn Books.post_credit_note(
     sum_for(changes, account) == net_change(@invoices, outcomes, account)
   }
 
+  proved require every outcome in outcomes {
+    @invoices.get(outcome.invoice)?.invoice.id == outcome.after.invoice.id
+  }
+
   claim @ledger.entries == old @ledger.entries + changes and identical(@orders, old @orders)
+  claim is_replaced(old @invoices, @invoices, outcomes)
 
   _ = @numbers.add((:credit_note, note.id))
   for refund in parts { @history.get_or_insert(refund.invoice, []).push(refund) }
@@ -120,11 +168,20 @@ fn Books.post_credit_note(
   replace_invoices(edit @invoices, outcomes)
 }
 
+spec fn is_replaced(before: [Billed], after: [Billed], outcomes: [Outcome]) -> Bool {
+  after.size == before.size
+    and (every outcome in outcomes { after.get(outcome.invoice) == outcome.after })
+    and every at, billed in before {
+      after[at] == billed or any outcome in outcomes { outcome.invoice == at }
+    }
+}
+
 fn replace_invoices(edit invoices: List<Billed>, outcomes: [Outcome]) {
   proved require every at, outcome in outcomes {
     every other in outcomes[..at] { other.invoice != outcome.invoice }
   }
 
+  claim is_replaced(old invoices, invoices, outcomes)
   claim every account: Account {
     invoices.sum(billed => billed.drawn(account))
       == (old invoices).sum(billed => billed.drawn(account))
@@ -132,12 +189,7 @@ fn replace_invoices(edit invoices: List<Billed>, outcomes: [Outcome]) {
   }
 
   for at, outcome in outcomes {
-    invariant invoices.size == (old invoices).size
-    invariant every other in 0..invoices.size {
-      invoices[other] == (old invoices)[other]
-        or any done in outcomes[..at] { done.invoice == other }
-    }
-
+    invariant is_replaced(old invoices, invoices, outcomes[..at])
     invariant every account: Account {
       invoices.sum(billed => billed.drawn(account))
         == (old invoices).sum(billed => billed.drawn(account))

@@ -9,6 +9,11 @@ import ./period
 pub data Target { invoice: Int, line: Int }
 
 fn invoices_named(note: Bill, credit: Line) -> Set<Text> {
+  claim every id in result {
+    (any reference in credit.references { reference.invoice == id })
+      or any reference in note.references { reference.invoice == id }
+  }
+
   own = credit.references.filter_map(reference => reference.invoice)
   Set.of(
     if own.is_empty() { note.references.filter_map(reference => reference.invoice) } else { own }
@@ -42,8 +47,30 @@ fn contradicts(credit: Line, invoice: Bill, billed: Line) -> Bool {
     and period.shared_days(credit.periods, days) is none
 }
 
+pub spec fn is_index_of(positions: Map<Text, Int>, sent: [Billed]) -> Bool {
+  every id, at in positions { 0 <= at < sent.size and sent[at].invoice.id == id }
+}
+
+// The target is on an invoice that the note names, for its client and in its currency. The credit
+// gives that line's number or its item, and no other item number.
+pub spec fn can_credit(note: Bill, credit: Line, sent: [Billed], target: Target) -> Bool {
+  billed = sent.get(target.invoice) else return false
+  line = billed.invoice.lines.get(target.line) else return false
+  names_invoice = (any reference in credit.references { reference.invoice == billed.invoice.id })
+    or any reference in note.references { reference.invoice == billed.invoice.id }
+  names_line = any reference in credit.references { reference.lines.has(line.id) }
+  names_invoice
+    and billed.client.is_same(note.client)
+    and billed.invoice.currency == note.currency
+    and (names_line or credit.item.is_same(line.item))
+    and not credit.item.has_other_id(line.item)
+}
+
 // Fails unless just one line fits. `positions` finds an invoice in `sent` by its number.
 pub fn find_target(sent: [Billed], positions: Map<Text, Int>, note: Bill, credit: Line) -> Target {
+  proved require is_index_of(positions, sent)
+  claim if succeeds { can_credit(note, credit, sent, result) }
+
   figure = "line {credit.id}"
   named = invoices_named(note, credit)
   if named.is_empty() { fail Hold { figure, problem: "names no invoice" } }
@@ -81,7 +108,22 @@ pub data Placed { target: Target, line: Line }
 // There's a doubt for each line that couldn't be placed.
 pub data Placement { lines: List<Placed>, off_lines: Number, doubts: List<Hold> }
 
+pub spec fn Placement.stated_total(self) -> Int {
+  @lines.sum(placed => placed.line.amount.value()) + @off_lines.value()
+}
+
 pub fn place(sent: [Billed], positions: Map<Text, Int>, note: Bill) -> Placement {
+  proved require is_index_of(positions, sent)
+  claim every placed in result.lines {
+    note.lines.has(placed.line) and can_credit(note, placed.line, sent, placed.target)
+  }
+
+  claim result.stated_total() <= note.totals.before_tax.value()
+  claim if result.doubts.is_empty() {
+    result.lines.map(placed => placed.line) == note.lines
+      and result.stated_total() == note.totals.before_tax.value()
+  }
+
   var lines = List<Placed>(), doubts = List<Hold>(), off_lines = copy note.totals.before_tax
   for line in note.lines {
     target = find_target(sent, positions, note, line) catch doubt {

@@ -19,6 +19,24 @@ pub fn split(note: Bill, placement: Placement, step: Positive) -> List<Refund> {
     every other in result[..at] { other.invoice != refund.invoice }
   }
 
+  claim every placed in placement.lines {
+    any refund in result { refund.invoice == placed.target.invoice }
+  }
+
+  claim every refund in result {
+    refund.lines == placement.lines.filter(placed => placed.target.invoice == refund.invoice)
+      and refund.lines.size > 0
+      and refund.step == step
+      and refund.off_lines.value()
+        == if result.size == 1 {
+          placement.off_lines.value()
+        } else {
+          min(placement.off_lines.value(), 0)
+        }
+  }
+
+  claim if result is [only] { only.stated_total() == placement.stated_total() }
+
   var invoices = List<Int>()
   for placed in placement.lines { invoices.push_unique(placed.target.invoice) }
 
