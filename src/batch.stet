@@ -13,6 +13,7 @@ data Draft { file: Text, bill: Bill }
 
 fn judge(edit desk: Books, bill: Bill, supplied: [Rule]) -> Hold? {
   claim if result is none { Books.send(bill: bill) returned _ }
+  claim if result is not none { identical(desk, old desk) }
 
   rule = rules.rule_for(supplied, bill.client, bill.currency) else return Hold {
     figure: "rounding",
@@ -25,10 +26,25 @@ fn judge(edit desk: Books, bill: Bill, supplied: [Rule]) -> Hold? {
 
 pub fn review(edit desk: Books, take sources: List<Source>, supplied: [Rule]) -> List<Verdict> {
   claim result.size == (old sources).size
+  claim every name: Text {
+    result.count(verdict => verdict.file == name)
+      == (old sources).count(source => source.name == name)
+  }
+
+  // What can't be read as a bill is never sent.
+  claim every verdict in result {
+    verdict.hold is not none or any source in old sources {
+      source.name == verdict.file and source.contents is :document(:bill(_))
+    }
+  }
 
   var verdicts = List<Verdict>(), drafts = List<Draft>()
   for at, source in take sources {
     invariant verdicts.size + drafts.size == at
+    invariant every name: Text {
+      verdicts.count(verdict => verdict.file == name) + drafts.count(draft => draft.file == name)
+        == (old sources)[..at].count(source => source.name == name)
+    }
 
     Source { name: file, contents } = take source
     match take contents {
@@ -44,7 +60,14 @@ pub fn review(edit desk: Books, take sources: List<Source>, supplied: [Rule]) ->
 
   // Credit notes go first, since invoices may need what they free.
   drafts.sort_by(draft => (draft.bill.kind is :invoice, draft.bill.rank(), draft.file[..]))
-  for draft in drafts {
+  for at, draft in drafts {
+    invariant verdicts.size + drafts.size - at == (old sources).size
+    invariant every name: Text {
+      verdicts.count(verdict => verdict.file == name)
+          + drafts[at..].count(rest => rest.file == name)
+        == (old sources).count(source => source.name == name)
+    }
+
     bill = draft.bill
     payable = "{bill.totals.payable.as_money()} {bill.currency}"
     verdicts.push(Verdict {

@@ -48,6 +48,16 @@ pub spec fn Service.has_all_days(self, invoice: Bill, line: Line) -> Bool {
   }
 }
 
+// Its quantity counts too, unless it's in another unit than the order line's.
+pub spec fn Service.counts_against_its_line(self, line: Line, order: Order?) -> Bool {
+  at = @order_line else return true
+  unit = order?.lines.get(at.line)?.unit
+  @amount.account == :amount(at)
+    and if line.unit is none or unit is none or line.unit == unit {
+      @quantity.account == :quantity(at)
+    }
+}
+
 pub fn Billed.new(
   take invoice: Bill,
   order: read Order?,
@@ -60,6 +70,12 @@ pub fn Billed.new(
   }
 
   claim result.total.account == account
+    and result.total.value() == (old invoice).totals.before_tax.value()
+  claim every key in (old invoice).client.keys { result.client.keys.has(key) }
+  claim every at, service in result.services {
+    service.order_line == targets[at]
+      and service.counts_against_its_line((old invoice).lines[at], order)
+  }
 
   var services = List<Service>()
   for at, line in invoice.lines {

@@ -62,6 +62,21 @@ pub fn Books.send(edit self, bill: Bill, rule: Rule) {
   }
 }
 
+// Each line's amount and quantity count against the order line that it belongs to, on its terms.
+spec fn draws_on(sent: Billed, orders: [Order]) -> Bool {
+  :total(position) = sent.total.account else return false
+  order = orders.get(position) else return false
+  sent.invoice.order == order.id and every at, service in sent.services {
+    line = sent.invoice.lines[at]
+    service.order_line is some(target)
+      and target.order == position
+      and matching.belongs_to(line, order, target.line)
+      and matching.keeps_terms(line, order.lines[target.line])
+      and service.amount.account == :amount(target)
+      and service.quantity.account == :quantity(target)
+  }
+}
+
 fn Books.send_invoice(edit self, invoice: Bill) {
   claim if fails { identical(self, old self) }
 
@@ -90,6 +105,13 @@ fn Books.send_invoice(edit self, invoice: Bill) {
       and sent.invoice == invoice
       and sent.lists_every_line()
       and services.repeats_nothing(sent, old @invoices)
+      and services.has_no_own_repeat(invoice)
+  }
+
+  claim if succeeds {
+    @invoices.last() is some(sent)
+      and @invoices == old @invoices + [sent]
+      and draws_on(sent, @orders)
   }
 
   order = matching.find_order(@orders, invoice)
@@ -113,6 +135,13 @@ fn Books.send_invoice(edit self, invoice: Bill) {
 // Books an invoice that has already gone out, right or wrong, at the figures that it states.
 // Returns the reason for each line that can only count toward the order's total.
 pub fn Books.record_invoice(edit self, invoice: Bill, order: Int?) -> List<Hold> {
+  claim @invoices.last() is some(sent)
+    and @invoices == old @invoices + [sent]
+    and sent.invoice == invoice
+    and sent.lists_every_line()
+    and sent.total.value() == invoice.totals.before_tax.value()
+    and if order is some(known) { sent.total.account == :total(known) }
+
   var targets = List<OrderLineRef?>.filled(invoice.lines.size, none), doubts = List<Hold>()
   var total = Account.unordered
   if order is some(known) {

@@ -4,7 +4,7 @@ import ./hold { Hold }
 import ./ledger { Account, Entry, Ledger, sum_for }
 import ./number { Number }
 
-pub fn limit_of(orders: [Order], account: Account) -> Number? {
+fn limit_of(orders: [Order], account: Account) -> Number? {
   match account {
     :total(order) => orders.get(order)?.value
     :amount(at) => orders.get(at.order)?.lines.get(at.line)?.amount
@@ -13,8 +13,19 @@ pub fn limit_of(orders: [Order], account: Account) -> Number? {
   }
 }
 
+// This doesn't call `limit_of`, so that a slip there can't hide from the claims.
 pub spec fn is_within_limit(orders: [Order], entries: [Entry], account: Account) -> Bool {
-  if limit_of(orders, account) is some(limit) { sum_for(entries, account) <= limit.value() }
+  used = sum_for(entries, account)
+  match account {
+    :total(at) => if orders.get(at)?.value is some(value) { used <= value.value() }
+    :amount(at) => if orders.get(at.order)?.lines.get(at.line)?.amount is some(amount) {
+      used <= amount.value()
+    }
+    :quantity(at) => if orders.get(at.order)?.lines.get(at.line)?.quantity is some(quantity) {
+      used <= quantity.value()
+    }
+    :unordered => true
+  }
 }
 
 fn account_name(orders: [Order], account: Account) -> Text {

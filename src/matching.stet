@@ -30,7 +30,24 @@ pub fn find_order(orders: [Order], invoice: Bill) -> Int {
 }
 
 // A line that doesn't name its order line gets the only one for its item.
+pub spec fn belongs_to(line: Line, order: Order, at: Int) -> Bool {
+  ordered = order.lines.get(at) else return false
+  if line.order_line is some(id) { return ordered.id == id }
+  every other, candidate in order.lines { candidate.item.is_same(line.item) == (other == at) }
+}
+
+pub spec fn keeps_terms(line: Line, ordered: OrderLine) -> Bool {
+  (line.item.id is none or ordered.item.id is none or line.item.id == ordered.item.id)
+    and (line.unit is none or ordered.unit is none or line.unit == ordered.unit)
+    and if ordered.price is some(agreed) {
+      line.price.amount.value() * agreed.per.value()
+        == agreed.amount.value() * line.price.per.value()
+    }
+}
+
 pub fn find_order_line(order: Order, line: Line) -> Int {
+  claim if succeeds { belongs_to(line, order, result) }
+
   figure = "line {line.id}"
   if line.order_line is some(id) {
     return order.lines.find_where(ordered => ordered.id == id)
@@ -47,6 +64,8 @@ pub fn find_order_line(order: Order, line: Line) -> Int {
 }
 
 fn check_terms(line: Line, ordered: OrderLine) {
+  claim succeeds == keeps_terms(line, ordered)
+
   source = "order line {ordered.id}"
   if line.item.id is some(stated) and ordered.item.id is some(agreed) and stated != agreed {
     fail Hold { figure: "line {line.id} item", problem: "is {stated}, but {source} says {agreed}" }
@@ -66,6 +85,12 @@ fn check_terms(line: Line, ordered: OrderLine) {
 
 // Returns the position in the order of each of the invoice's lines.
 pub fn match_lines(order: Order, invoice: Bill) -> List<Int> {
+  claim if succeeds {
+    result.size == invoice.lines.size and every at, line in invoice.lines {
+      belongs_to(line, order, result[at]) and keeps_terms(line, order.lines[result[at]])
+    }
+  }
+
   var positions = List<Int>()
   for line in invoice.lines {
     at = find_order_line(order, line)

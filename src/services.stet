@@ -1,6 +1,6 @@
 // Looks for a service period that's billed twice.
 import ./billing { Billed, Service }
-import ./documents { Bill }
+import ./documents { Bill, Line }
 import ./hold { Hold }
 import ./period { Period, covers }
 
@@ -46,7 +46,23 @@ pub fn check_against_sent(draft: Billed, sent: [Billed]) {
 }
 
 // Lines that only share the invoice's period are rows of a timesheet, so they aren't compared.
+pub spec fn has_no_own_repeat(invoice: Bill) -> Bool {
+  every at, line in invoice.lines {
+    every other in invoice.lines[..at] { are_apart(line, other) }
+  }
+}
+
+spec fn are_apart(line: Line, other: Line) -> Bool {
+  if line.amount.value() > 0 and other.amount.value() > 0 and line.item.is_same(other.item) {
+    every day: Int {
+      not (covers(line.periods, day) and covers(other.periods, day))
+    }
+  }
+}
+
 pub fn check_own_lines(invoice: Bill) {
+  claim if succeeds { has_no_own_repeat(invoice) }
+
   for at, line in invoice.lines {
     if line.periods.is_empty() or not line.amount.is_positive() { continue }
     for other in invoice.lines[..at] {
