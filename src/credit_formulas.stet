@@ -50,6 +50,30 @@ pub spec fn cost_of(lines: [Line], billed: Line, step: Positive) -> Int {
   })
 }
 
+// The harm to rule out is hours that are freed for less than they were billed at. On a line without
+// discounts, the money is short of hours times price by at most a step for each line of the note.
+pub proof fn hours_cost_their_price(lines: [Line], billed: Line, step: Positive) {
+  require billed.adjustments.is_empty()
+
+  spec per = billed.price.per.value()
+  spec price = billed.price.amount.value()
+  claim (cost_of(lines, billed, step) + lines.size * step.value()) * per
+    >= quantity_of(lines, billed, step) * price
+
+  if lines.last() is some(last) {
+    rest = lines[..lines.size - 1]
+    quantity = last.quantity.value()
+    hours_cost_their_price(rest, billed, step)
+    number.rounds_within_a_step(Rounding { step, mode: :floor }, quantity * price, per)
+    prove (least_cost(quantity, billed, step) + step.value()) * per >= quantity * price
+    prove cost_of(lines, billed, step)
+      == cost_of(rest, billed, step)
+        + if is_work(last, billed, step) { least_cost(quantity, billed, step) } else { 0 }
+    prove quantity_of(lines, billed, step)
+      == quantity_of(rest, billed, step) + if is_work(last, billed, step) { quantity } else { 0 }
+  }
+}
+
 // `amounts` has what's credited of each of the invoice's lines.
 pub spec fn credited_in(invoice: Bill, amounts: [Int], category: TaxCategory) -> Int {
   range_list(0, amounts.size)

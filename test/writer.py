@@ -58,9 +58,15 @@ def document(root, number, *parts):
             + cbc("DocumentCurrencyCode", "EUR") + "".join(parts) + f"</{root}>")
 
 
-def order(number, client, lines, value):
-    """An order that fixes each line's price, and the total."""
-    items = [cac("LineItem", cbc("ID", n), price(line), cac("Item", cbc("Name", line.item)))
+def order(number, client, lines, value, limits_hours=False):
+    """An order that fixes each line's price, and the total. With `limits_hours`, it fixes each line's
+    quantity too, and leaves the line all the money that the order has."""
+    def limits(line):
+        quantity = cbc("Quantity", line.quantity, ' unitCode="HUR"')
+        return quantity + euros("LineExtensionAmount", value) if limits_hours else ""
+
+    items = [cac("LineItem", cbc("ID", n), limits(line), price(line),
+                 cac("Item", cbc("Name", line.item)))
              for n, line in enumerate(lines, 1)]
     return document("Order", number, party("BuyerCustomerParty", client),
                     cac("AnticipatedMonetaryTotal", euros("TaxExclusiveAmount", value)),
