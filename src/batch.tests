@@ -166,8 +166,10 @@ fn kind_of(step: Step, desk: Model) -> Text {
   if min(named.size, desk.invoices.size) == 2 { "note for two" } else { "note" }
 }
 
-// Returns each draft's kind, and the model's reason to hold it.
-fn compare_with_model(runs: [Steps]) -> List<(Text, Refusal?)> {
+// Returns each draft's kind, and the model's reason to hold it. With `backdates`, each run has one
+// draft, dated ahead of all the others. The model knows no dates, so it forgets one that's held for
+// its date, but any other has to count the same from the records.
+fn compare_with_model(runs: [Steps], backdates: Bool = false) -> List<(Text, Refusal?)> {
   supplied = rules.parse(samples.euro_rules)
   ordered = [0, 1].map(item => row_for(item, Line {
     item,
@@ -184,6 +186,8 @@ fn compare_with_model(runs: [Steps]) -> List<(Text, Refusal?)> {
 
   for run, steps in runs {
     var drafts = List<Source>(), expected = List<(Text, Bool)>()
+    before = copy desk
+    year = if backdates { 2027 - run } else { 2027 }
     for at, step in steps.sorted_by(step => step is :bill(_, _, _, _)) {
       id = "{run}-{at}"
       (text, refusal) = match step {
@@ -194,7 +198,7 @@ fn compare_with_model(runs: [Steps]) -> List<(Text, Refusal?)> {
         }
       }
 
-      drafts.push(source(id, text))
+      drafts.push(source(id, text.replace("2027-02-01", "{year}-02-01")))
       expected.push((id, refusal is none))
       seen.push((kind_of(step, desk), refusal))
       expect desk.invoices.all(invoice => invoice.is_fair())
@@ -203,6 +207,11 @@ fn compare_with_model(runs: [Steps]) -> List<(Text, Refusal?)> {
     // The order of the files mustn't matter.
     var (books, _) = records.open_books(filed.reversed(), supplied)
     verdicts = review(edit books, drafts.reversed(), supplied)
+    if backdates and verdicts.first()?.hold?.figure == "date" {
+      desk = before
+      continue
+    }
+
     expect verdicts.map(verdict => (verdict.file, verdict.hold is none)) == expected
     expect_same_balances(books, desk)
 
@@ -286,4 +295,12 @@ test "longer runs agree with the model, and meet each of its reasons to hold" {
 test "longer runs agree with the model, from any seed" (seed: u32) {
   var rng = random.new(seed)
   _ = compare_with_model(likely_runs(edit rng))
+}
+
+test "a backdated note that's sent counts the same from the records" (seed: u32) {
+  var rng = random.new(seed)
+  bills = List.filled_by(3, _ => likely_bill(edit rng))
+  steps = bills + List.filled_by(20, _ => likely_credit(edit rng))
+  runs: List<Steps> = steps.map(step => [step])
+  _ = compare_with_model(runs, backdates: true)
 }

@@ -195,7 +195,8 @@ fn Refund.credit_lines(self, before: Billed, amounts: [Number]) -> List<Service>
 // The records don't say in which order notes went out, so they're booked by date. A draft that
 // would go ahead of one that's been sent mustn't come to free anything else once it's filed.
 pub fn check_date(draft: Refund, sent: [Refund], billed: Billed) {
-  later = sent.first_where(refund => refund.note > draft.note) else return
+  later =
+    sent.first_where(refund => refund.note > draft.note and may_interact(refund, draft)) else return
   as_sent = sent + [draft]
   if replay(billed, as_sent) != replay(billed, as_sent.sorted_by(refund => refund.note)) {
     fail Hold {
@@ -203,6 +204,17 @@ pub fn check_date(draft: Refund, sent: [Refund], billed: Billed) {
       problem: "has to follow credit note {later.note.id} of {later.note.issued}, since their order decides what they free",
     }
   }
+}
+
+// Notes for different lines that only give money back can go in any order, and need no replay.
+fn may_interact(ours: Refund, theirs: Refund) -> Bool {
+  ours.takes_money_off()
+    or theirs.takes_money_off()
+    or ours.lines.any(our => theirs.lines.any(their => our.target == their.target))
+}
+
+fn Refund.takes_money_off(self) -> Bool {
+  @off_lines.is_negative() or @lines.any(placed => placed.line.amount.is_negative())
 }
 
 // Also returns the numbers of the notes that raise doubts.
