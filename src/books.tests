@@ -420,3 +420,12 @@ test "an earlier bill in another unit counts by its amount" {
   expect books.record_invoice(samples.as_bill(source), order: 0).is_empty()
   expect books.used() == "800 800 0"
 }
+
+test "an order line without limits leaves only the order's total" {
+  source = samples.order("PO-1", [Row {}, Row { id: "2", item: "Audit" }])
+    .replace("LineExtension", "Other")
+    .replace("Quantity", "Other")
+  var books = Books([samples.as_order(source)])
+  expect books.offer(invoice("A", [Row { hours: 21 }])).starts_with("order PO-1 total")
+  expect books.offer(invoice("A", [Row { hours: 20 }])) == "sent"
+}

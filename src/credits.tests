@@ -1,4 +1,4 @@
-import ./samples { Row, credit_note, crediting, days, for_order_line }
+import ./samples { Row, credit_note, crediting, days, for_order_line, with_item_id }
 
 fn placed(source: Str) -> Text {
   rows = [
@@ -39,4 +39,14 @@ test "the invoice has to be this client's, in this currency" {
 
 test "lines that the note itself lists narrow the choice" {
   expect placed(credit_note("C", "A", [Row {}]).replace(crediting("A"), crediting("A", "2"))) == "2"
+}
+
+test "a credit for another item number isn't for that line" {
+  sent = [
+    Billed(samples.as_bill(with_item_id(samples.invoice("A", [Row {}]), "ADV")), none, [none]),
+  ]
+  source = credit_note("C", "A", [Row { extra: crediting("A", "1") }])
+  id = each("ADV", "TAX")
+  placement = place(sent, Map.of_pairs([("A", 0)]), samples.as_bill(with_item_id(source, id)))
+  expect placement.doubts.is_empty() == (id == "ADV")
 }

@@ -129,3 +129,39 @@ test "sent notes of one day are booked by number, whatever their files are calle
     expect outcome.exit_code == 0 and outcome.stderr == ""
   })
 }
+
+test "an earlier line that fits no order line counts against the total, with a warning"
+    with scenarios {
+  with_desk(() => {
+    write_file("records/x.xml", invoice("INV-0", [Row { item: "Lunch", hours: 5 }]))
+    outcome = run_command(arguments)
+    expect outcome.stdout.contains("order PO-1 total: needs 600.00, but 500.00 of 1000.00 is left")
+    expect outcome.stderr.ends_with(
+      "has no line for Lunch, so it counts only against the order's total\n"
+    )
+  })
+}
+
+test "a sent note that's worth nothing doesn't let its period be billed again" with scenarios {
+  with_desk(() => {
+    write_file("records/x.xml", invoice("INV-0", [Row {}], extra: samples.days(1, 31)))
+    write_file("records/c.xml", samples.credit_note("CN-1", "INV-0", [Row {}], discount: 1000))
+    write_file("drafts/a.xml", invoice("INV-1", [Row {}], extra: samples.days(1, 31)))
+    outcome = run_command(arguments)
+    expect outcome.stdout.contains("is already billed on invoice INV-0 line 1")
+    expect outcome.stderr.starts_with("warning: records/c.xml: discounts: take off 1000.00")
+  })
+}
+
+test "records that no rule covers are still booked" with scenarios {
+  with_desk(() => {
+    sent = [
+      samples.order("PO-2", [Row {}]),
+      invoice("INV-0", [Row {}], "PO-2", discount: 100),
+      samples.credit_note("CN-1", "INV-0", [Row { hours: 5 }], discount: 50),
+    ]
+    for at, source in sent { write_file("records/{at}.xml", source.replace("EUR", "USD")) }
+    outcome = run_command(arguments)
+    expect outcome.exit_code == 0 and outcome.stderr == ""
+  })
+}

@@ -75,6 +75,20 @@ test "an order's discount counts when only its totals show it" {
   expect samples.as_order(source).value?.text() == "950"
 }
 
+test "so does its charge" {
+  source = samples.order("PO-1", [Row {}], discount: -50)
+    .replace("TaxExclusiveAmount", "Other")
+    .replace("AllowanceCharge", "Other")
+  expect samples.as_order(source).value?.text() == "1050"
+}
+
+test "an item without a name goes by its number, or else its description" {
+  source = samples.invoice("A", [Row {}])
+    .replace("<cbc:Name>Advice</cbc:Name>", "<cbc:Description>Talks</cbc:Description>")
+  expect samples.as_bill(source).lines[0].item.name == "Talks"
+  expect samples.as_bill(samples.with_item_id(source, "ADV")).lines[0].item.name == "ADV"
+}
+
 test "a damaged file is read or refused" (position: u16, new_byte: u8) {
   var source = copy discounted.bytes
   source[Int(position) % discounted.size] = new_byte
