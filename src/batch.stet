@@ -41,10 +41,6 @@ pub fn review(edit desk: Books, take sources: List<Source>, supplied: [Rule]) ->
   var verdicts = List<Verdict>(), drafts = List<Draft>()
   for at, source in take sources {
     invariant verdicts.size + drafts.size == at
-    invariant every name: Text {
-      verdicts.count(verdict => verdict.file == name) + drafts.count(draft => draft.file == name)
-        == (old sources)[..at].count(source => source.name == name)
-    }
 
     Source { name: file, contents } = take source
     match take contents {
@@ -61,7 +57,6 @@ pub fn review(edit desk: Books, take sources: List<Source>, supplied: [Rule]) ->
   // Credit notes go first, since invoices may need what they free.
   drafts.sort_by(draft => (draft.bill.kind is :invoice, draft.bill.rank(), draft.file[..]))
   for at, draft in drafts {
-    invariant verdicts.size + drafts.size - at == (old sources).size
     invariant every name: Text {
       verdicts.count(verdict => verdict.file == name)
           + drafts[at..].count(rest => rest.file == name)

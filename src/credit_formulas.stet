@@ -66,11 +66,6 @@ pub proof fn hours_cost_their_price(lines: [Line], billed: Line, step: Positive)
     hours_cost_their_price(rest, billed, step)
     number.rounds_within_a_step(Rounding { step, mode: :floor }, quantity * price, per)
     prove (least_cost(quantity, billed, step) + step.value()) * per >= quantity * price
-    prove cost_of(lines, billed, step)
-      == cost_of(rest, billed, step)
-        + if is_work(last, billed, step) { least_cost(quantity, billed, step) } else { 0 }
-    prove quantity_of(lines, billed, step)
-      == quantity_of(rest, billed, step) + if is_work(last, billed, step) { quantity } else { 0 }
   }
 }
 

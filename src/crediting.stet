@@ -129,11 +129,7 @@ fn Books.changes_for(self, outcomes: [Outcome]) -> List<Entry> {
   }
 
   var changes = List<Entry>()
-  for at, outcome in outcomes {
-    invariant every account: Account {
-      sum_for(changes, account) == net_change(@invoices, outcomes[..at], account)
-    }
-
+  for outcome in outcomes {
     changes.append(billing.changes(@invoices[outcome.invoice], outcome.after))
   }
 

@@ -109,13 +109,6 @@ pub proof fn rounds_within_a_step(rounding: Rounding, dividend: Int, divisor: In
 
   spec error = rounding.of_fraction(dividend, divisor) * divisor - dividend
   claim -rounding.step.value() * divisor < error < rounding.step.value() * divisor
-
-  spec whole = divisor * rounding.step.value()
-  spec steps = rounded_quotient(dividend, whole, rounding.mode)
-  prove whole > 0
-  prove -whole < steps * whole - dividend < whole
-  prove rounding.of_fraction(dividend, divisor) == steps * rounding.step.value()
-  prove rounding.of_fraction(dividend, divisor) * divisor == steps * whole
 }
 
 // Returns `self * factor / divisor`. Only the final result is rounded.

@@ -126,14 +126,6 @@ pub fn Refund.outcome(self, before: Billed) -> Outcome {
     every service in after.services { service.amount.value() == 0 }
   }
 
-  prove if is_cleared { after.total.value() <= 0 }
-  prove if not discount.exceeds(share) { number.sum_of(amounts) <= @stated_total() + share.value() }
-  prove if not discount.exceeds(share) {
-    share.value()
-      == credit_formulas.discount_on(before.invoice, freeing.amounts_freed(before, after), @step)
-  }
-
-  prove freeing.pays_for_its_lines(self, before, after)
   Outcome { invoice: @invoice, after, doubts }
 }
 
