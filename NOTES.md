@@ -4,6 +4,10 @@
 - May a credit note keep back a fee, as a discount on the whole document that its invoice didn't
   have? For now it's held, since nothing says which lines stay billed. As a discount on a line it's
   sent, and frees its money but no hours or days.
+- Should a partial credit's days be in proportion to its hours? Nothing says how the hours fell, so
+  one hour that's paid back can free all but one of a line's days, if it names them.
+- Should a negative invoice line free hours without their money? It's netted as it stands, even with
+  a charge that cancels most of it. The order line's amount and the order's total still limit that.
 - Can a client buy the same service for the same days twice, as on two projects? For now that's held
   even across orders. Distinct seller's item numbers tell two consultants or projects apart.
 - Do any clients accept an invoice without an order, or a price below the order's? Both are held.
@@ -17,6 +21,8 @@
 2. No draft is sent that would take its order, or a line of it, past what was ordered, counting
    earlier bills, credit notes and the drafts ahead of it in the list.
 3. A credit note frees only the lines and amounts that it credits, and never more than was billed.
+   It frees lines, hours and days only with the money that it gives back for them. One that's sent
+   is booked in full, and counts the same once it's in the records.
 4. No client is billed twice for the same service on the same day.
 5. A draft that's held uses up nothing and frees nothing.
 6. Every draft is on the list once, and one that's held shows the first figure that goes wrong.
@@ -57,7 +63,7 @@ Periods:
 Credit notes:
 - A line credits the invoice line that its `BillingReference` names, or else the only one for its
   item on the invoices named. Its own period, order line and item number mustn't contradict that.
-- A note's lines for the same invoice line are netted. The days that a negative one names stay billed.
+- A note's lines for the same invoice line are netted, and a negative one's days stay billed.
 - Crediting all that's left of a line frees its quantity and all of its days.
 - A partial credit frees quantity only if it's at the billed price and unit, and gives back that
   price less at most its share of the line's discounts. Otherwise it's a price correction, and frees
@@ -67,8 +73,8 @@ Credit notes:
   invoice's, which is spread over the lines in its tax category. The exception is a note that clears
   every line and the total. Otherwise a draft is held, and a sent note gets a warning and has the
   whole discount taken off each line. A negative line that can't be placed counts as such a discount.
-- To allow for rounding, quantity times price is rounded down, and a share of a discount is rounded up
-  with one step to spare. A sent note gets the step of today's rule, or no allowance without one.
+- To allow for rounding, quantity times price is rounded down, and a share of a discount is rounded
+  up with one step to spare. A sent note gets the step of today's rule, or no allowance without one.
 - A draft is held if a line fits no invoice line or several, if it credits more than is left of a
   line or an invoice, or if it spans invoices and has a discount or charge for the whole document.
 - A draft that raises what's used of an order or its line, as by crediting a rebate, is held unless
