@@ -72,7 +72,8 @@ Credit notes:
 - A note's discount on the whole document, less its charges, can't exceed its lines' share of the
   invoice's, which is spread over the lines in its tax category. The exception is a note that clears
   every line and the total. Otherwise a draft is held, and a sent note gets a warning and has the
-  whole discount taken off each line. A negative line that can't be placed counts as such a discount.
+  whole discount taken off each line. A negative line that can't be placed counts as such a
+  discount.
 - To allow for rounding, quantity times price is rounded down, and a share of a discount is rounded
   up with one step to spare. A sent note gets the step of today's rule, or no allowance without one.
 - A draft is held if a line fits no invoice line or several, if it credits more than is left of a
@@ -85,10 +86,11 @@ Credit notes:
 Records:
 - Credit notes are booked by date and number.
 - What has been sent counts at the figures that it states, right or wrong. A copy counts once.
-- The run stops at a record that's unreadable, at two versions of one document, and at a sent invoice
-  whose order number is on file but whose client or currency doesn't fit exactly one such order.
-- There's a warning for a sent invoice without a known order, for a line that fits no order line
-  (it counts against the order's total), and for any part of a credit that can't be placed or is more
+- The run stops at a record that's unreadable, at two versions of one document, and at a sent
+  invoice whose order number is on file but whose client or currency doesn't fit exactly one such
+  order.
+- There's a warning for a sent invoice without a known order, for a line that fits no order line (it
+  counts against the order's total), and for any part of a credit that can't be placed or is more
   than was billed (that part frees nothing).
 - A sent note whose net credit on a line is negative charges for it again, with all of its days.
 - A symbolic link inside a folder is read as a document, so one to a folder is unreadable.
