@@ -92,6 +92,18 @@ test "a partial credit frees its hours and the days that it names" {
   expect books.offer(invoice("B", [Row { hours: 3, extra: days(4, 6) }])) == "sent"
 }
 
+test "the days that a partial credit frees have room for just its hours" {
+  var books = exhausted_books()
+  expect books.offer(credit_note("C", "A", [Row { hours: 2, extra: days(1, 9) }])) == "sent"
+  expect books.offer(invoice("B", [Row { hours: 9, extra: days(1, 9) }], "PO-2"))
+    == "line 1 period: needs 9 on days of invoice A line 1, but its credits leave room for 2"
+
+  expect books.offer(invoice("B", [Row { hours: 1, extra: days(1, 4) }], "PO-2")) == "sent"
+  expect books.offer(invoice("D", [Row { hours: 2, extra: days(5, 9) }], "PO-2"))
+    .ends_with("room for 1")
+  expect books.offer(invoice("D", [Row { hours: 1, extra: days(5, 9) }], "PO-2")) == "sent"
+}
+
 test "a price correction frees money, but no hours" {
   var books = exhausted_books()
   expect books.offer(credit_note("C", "A", [Row { rate: 10 }])) == "sent"
