@@ -12,6 +12,7 @@ import ./ledger { Account, Entry, Ledger, OrderLineRef, sum_for }
 import ./limits
 import ./matching
 import ./number { Number, Positive }
+import ./rebilling
 import ./refunds { Outcome, Refund }
 import ./rules { Rule }
 import ./services
@@ -106,6 +107,11 @@ fn Books.send_invoice(edit self, invoice: Bill) {
       and sent.lists_every_line()
       and services.repeats_nothing(sent, old @invoices)
       and services.has_no_own_repeat(invoice)
+  }
+
+  // On the days that a partial credit freed, it bills no more than that gave back.
+  claim if succeeds {
+    @invoices.last() is some(sent) and rebilling.keeps_to_credits(sent, old @invoices)
   }
 
   claim if succeeds {

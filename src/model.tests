@@ -15,6 +15,11 @@ pub fn Line.amount(self) -> Int { @gross() * (100 - @percent_off) / 100 }
 // What's still billed of a line.
 pub data Open { line: Line, amount: Int, halves: Int, days: List<Int> }
 
+fn Open.new(line: Line) -> Open {
+  days: List<Int> = if line.amount() > 0 { line.days } else { [] }
+  Open { line, amount: line.amount(), halves: line.halves, days }
+}
+
 pub data Invoice {
   id: Text,
   client: Int,
@@ -30,12 +35,7 @@ pub fn Invoice.new(id: Str, client: Int, order: Int, lines: [Line], percent_off:
     client,
     order,
     percent_off,
-    lines: lines.map(line => Open {
-      line,
-      amount: line.amount(),
-      halves: line.halves,
-      days: if line.amount() > 0 { line.days } else { [] },
-    }),
+    lines: lines.map(line => Open(line)),
     total: lines.sum(line => line.amount()) * (100 - percent_off) / 100,
   }
 }
@@ -49,6 +49,7 @@ pub type Refusal =
   | over_amount
   | over_hours
   | repeat
+  | over_rebill
   | other_client
   | over_credit
   | shared_discount
@@ -93,7 +94,25 @@ fn Model.adopt(edit self, take after: Model) -> Refusal? {
 }
 
 pub fn Model.bill(edit self, take invoice: Invoice) -> Refusal? {
+  earlier = @invoices.filter(sent => sent.client == invoice.client)
+  for sent in earlier {
+    for open in sent.lines {
+      is_partly_credited = 0 < open.amount < open.line.amount()
+      again = halves_within(invoice.lines, open.line)
+      now = again + earlier.sum(other => halves_within(other.lines, open.line))
+      at_first = halves_within(sent.lines.map(other => Open(other.line)), open.line)
+      if is_partly_credited and again > 0 and now > at_first { return :over_rebill }
+    }
+  }
+
   @adopt(Model { invoices: @invoices + [invoice] })
+}
+
+// What `lines` bill for the same item as `work`, on none but its days.
+fn halves_within(lines: [Open], work: Line) -> Int {
+  lines
+    .filter(open => open.line.item == work.item and not open.days.is_empty())
+    .sum(open => if open.days.all(day => work.days.has(day)) { max(open.halves, 0) } else { 0 })
 }
 
 fn is_part(credited: Int, left: Int) -> Bool { min(left, 0) <= credited <= max(left, 0) }

@@ -21,6 +21,13 @@ pub spec fn covers(periods: [Period], day: Int) -> Bool {
   any period in periods { period.has(day) }
 }
 
+// There's at least one day, and none outside `bounds`.
+pub spec fn lies_within(periods: [Period], bounds: [Period]) -> Bool {
+  periods.size > 0 and every day: Int {
+    if covers(periods, day) { covers(bounds, day) }
+  }
+}
+
 // Returns the first run of days that's in both lists.
 pub fn shared_days(ours: [Period], theirs: [Period]) -> Period? {
   claim every day: Int {
