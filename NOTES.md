@@ -4,8 +4,10 @@
 - May a credit note keep back a fee, as a discount on the whole document that its invoice didn't
   have? For now it's held, since nothing says which lines stay billed. As a discount on a line it's
   sent, and frees its money but no hours or days.
-- Should a partial credit's days be in proportion to its hours? Nothing says how the hours fell, so
-  one hour that's paid back can free all but one of a line's days, if it names them.
+- May a line bill days that a partial credit freed together with new ones, as INV-102 does in the
+  example? It's sent whatever its hours, since nothing says how they fell. So after an hour is
+  credited for January 1 to 15, they can all be billed again on a line for the whole month. The
+  alternative is to hold it until it's split in two.
 - Should a negative invoice line free hours without their money? It's netted as it stands, even with
   a charge that cancels most of it. The order line's amount and the order's total still limit that.
 - Can a client buy the same service for the same days twice, as on two projects? For now that's held
@@ -59,6 +61,8 @@ Periods:
 - Two invoices' lines are the same service if they have the same item, or the same order line and no
   differing item numbers. Within one invoice, only lines with the same item and periods of their own
   are compared, so a timesheet's rows don't clash.
+- Lines that keep within the days of a partly credited line have to be in its unit, and together
+  can't come to more than the quantity that was credited. To bill more, credit all of that line.
 
 Credit notes:
 - A line credits the invoice line that its `BillingReference` names, or else the only one for its

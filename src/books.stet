@@ -132,6 +132,7 @@ fn Books.send_invoice(edit self, invoice: Bill) {
   draft = Billed(invoice, @orders[order], targets, :total(order))
   services.check_against_sent(draft, @invoices)
   services.check_own_lines(invoice)
+  rebilling.check_against_credits(draft, @invoices)
 
   entries = draft.entries()
   limits.check_room(@orders, @ledger, entries)

@@ -87,8 +87,8 @@ test "a partial credit frees its hours and the days that it names" {
   expect books.offer(credit_note("C", "A", [Row { hours: 3, extra: days(4, 6) }])) == "sent"
   expect books.offer(invoice("B", [Row { hours: 3, extra: days(4, 7) }]))
     .contains("2027-01-07 is already")
-  expect books.offer(invoice("B", [Row { hours: 4, extra: days(4, 6) }]))
-    .contains("300.00 of 1000.00 is left")
+  expect books.offer(invoice("B", [Row { hours: 4, extra: days(4, 6) }])).ends_with("room for 3")
+  expect books.offer(invoice("B", [Row { hours: 4 }])).contains("300.00 of 1000.00 is left")
   expect books.offer(invoice("B", [Row { hours: 3, extra: days(4, 6) }])) == "sent"
 }
 
@@ -102,6 +102,27 @@ test "the days that a partial credit frees have room for just its hours" {
   expect books.offer(invoice("D", [Row { hours: 2, extra: days(5, 9) }], "PO-2"))
     .ends_with("room for 1")
   expect books.offer(invoice("D", [Row { hours: 1, extra: days(5, 9) }], "PO-2")) == "sent"
+}
+
+test "hours that were credited can't be billed again as days" {
+  var books =
+    Books([samples.as_order(samples.order("PO-1", [Row {}]).replace("unitCode", "other"))])
+  rows = [Row { hours: 2, extra: days(1, 9) }]
+  expect books.offer(invoice("A", [Row { extra: days(1, 10) }])) == "sent"
+  expect books.offer(credit_note("C", "A", rows)) == "sent"
+  expect books.offer(invoice("B", rows).replace("HUR", "DAY"))
+    == "line 1 unit: has to be that of invoice A line 1, whose days it bills again"
+}
+
+test "a timesheet's rows make room together" {
+  var books = books_with_order()
+  rows = [Row { hours: 5 }, Row { id: "2", hours: 5 }]
+  expect books.offer(invoice("A", rows, extra: days(1, 10))) == "sent"
+  credited = rows.map(row => Row { ..row, hours: 2, extra: days(1, 2) + crediting("A", row.id) })
+  expect books.offer(credit_note("C", "A", credited)) == "sent"
+  expect books.offer(invoice("B", [Row { hours: 5 }], "PO-2", extra: days(1, 2)))
+    .ends_with("room for 4")
+  expect books.offer(invoice("B", [Row { hours: 4 }], "PO-2", extra: days(1, 2))) == "sent"
 }
 
 test "a price correction frees money, but no hours" {

@@ -76,3 +76,11 @@ pub fn without_all(periods: [Period], gaps: [Period]) -> List<Period> {
   for gap in gaps { rest = without(rest, gap) }
   rest
 }
+
+pub fn is_within(periods: [Period], bounds: [Period]) -> Bool {
+  claim result == lies_within(periods, bounds)
+
+  outside = without_all(periods, bounds)
+  prove if outside.first() is some(run) { covers(outside, run.first) }
+  not periods.is_empty() and outside.is_empty()
+}

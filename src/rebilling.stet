@@ -2,6 +2,8 @@
 // work. So they have room for just the hours that it gave back.
 import ./billing { Billed, Service }
 import ./documents { Bill, Line }
+import ./hold { Hold }
+import ./number { Number }
 import ./period { Period, lies_within }
 
 spec fn days_of(invoice: Bill, line: Line) -> [Period] {
@@ -64,4 +66,88 @@ pub spec fn keeps_to_credits(draft: Billed, sent: [Billed]) -> Bool {
       every at in 0..earlier.services.size { adds_nothing_to(draft, sent, earlier, at) }
     }
   }
+}
+
+pub fn check_against_credits(draft: Billed, sent: [Billed]) {
+  claim if succeeds { keeps_to_credits(draft, sent) }
+
+  for earlier in sent {
+    if not earlier.client.is_same(draft.client) { continue }
+    for at in 0..earlier.services.size { check_room(draft, sent, earlier, at) }
+  }
+}
+
+fn check_room(draft: Billed, sent: [Billed], earlier: Billed, at: Int) {
+  claim if succeeds { adds_nothing_to(draft, sent, earlier, at) }
+
+  work = earlier.services[at]
+  line = earlier.invoice.lines[at]
+  if work.days.is_empty() or not line.amount.exceeds(work.amount.figure) { return }
+
+  days = billing.days_billed(earlier.invoice, line)
+  first = draft.services.first_where(service => bills_again(service, work, days)) else return
+  place = "{earlier.invoice.title()} line {line.id}"
+  for own, service in draft.services {
+    if bills_again(service, work, days) and draft.invoice.lines[own].unit != line.unit {
+      fail Hold {
+        figure: "line {service.line} unit",
+        problem: "has to be that of {place}, whose days it bills again",
+      }
+    }
+  }
+
+  needed = quantity_now(draft, work, days)
+  room = quantity_at_first(earlier, work, days).minus(client_quantity(draft, sent, work, days))
+  if needed.exceeds(room) {
+    fail Hold {
+      figure: "line {first.line} period",
+      problem: "needs {needed} on days of {place}, but its credits leave room for {room}",
+    }
+  }
+}
+
+fn bills_again(service: Service, work: Service, days: [Period]) -> Bool {
+  claim result == is_for(service, work, days)
+
+  service.is_same(work) and period.is_within(service.days, days)
+}
+
+fn quantity_now(billed: Billed, work: Service, days: [Period]) -> Number {
+  claim result.value() == still_billed(billed, work, days)
+
+  var sum = Number(0)
+  for service in billed.services {
+    if bills_again(service, work, days) { sum = sum.plus(service.quantity.creditable()) }
+  }
+
+  sum
+}
+
+fn quantity_at_first(billed: Billed, work: Service, days: [Period]) -> Number {
+  claim result.value() == first_billed(billed, work, days)
+
+  var sum = Number(0)
+  for at, line in billed.invoice.lines {
+    invariant sum.value()
+      == range_list(0, at).sum(done => first_billed_on(billed, done, work, days))
+
+    if billed.services[at].is_same(work)
+        and line.quantity.is_positive()
+        and period.is_within(billing.days_billed(billed.invoice, line), days) {
+      sum = sum.plus(line.quantity)
+    }
+  }
+
+  sum
+}
+
+fn client_quantity(draft: Billed, sent: [Billed], work: Service, days: [Period]) -> Number {
+  claim result.value() == billed_to_client(draft, sent, work, days)
+
+  var sum = Number(0)
+  for other in sent {
+    if other.client.is_same(draft.client) { sum = sum.plus(quantity_now(other, work, days)) }
+  }
+
+  sum
 }
