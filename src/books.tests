@@ -370,6 +370,15 @@ test after_sent_credit {
   [Row { hours: 2 }, Row { id: "2", item: "Fee", hours: -1 }] => ("1900 900 10", 2)
 }
 
+test "what a sent note gave back can't be credited again, even if it freed nothing" {
+  var books = exhausted_books()
+  rows: List<Row> = each([Row { item: "Goodwill", hours: 15 }], [Row { hours: 15 }])
+  expect books.file(credit_note("C", "A", rows)).size == 1
+  expect books.offer(credit_note("D", "A", [Row { item: "Audit" }]))
+    == "invoice A total: credits 1000.00, but 500.00 is left to credit"
+  expect books.offer(credit_note("D", "A", [Row { item: "Audit", hours: 5 }])) == "sent"
+}
+
 test "a note's lines for one invoice line are netted, as a draft and as a record" {
   rows = [Row {}, Row { id: "2", hours: -2 }]
   both = [
