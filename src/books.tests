@@ -471,3 +471,56 @@ test "an order line without limits leaves only the order's total" {
   expect books.offer(invoice("A", [Row { hours: 21 }])).starts_with("order PO-1 total")
   expect books.offer(invoice("A", [Row { hours: 20 }])) == "sent"
 }
+
+// Notes that went out unchecked can say anything. Each of these names invoice A or B, or both.
+type Hours = Int where -12 <= it <= 12
+type Hundreds = Int where -6 <= it <= 6
+type Wording = advice | audit | goodwill
+
+data SentRow { wording: Wording, hours: Hours, is_for_b: Bool }
+type SentRows = List<SentRow> where 1 <= it.size <= 3
+
+data SentNote { rows: SentRows, discount: Hundreds }
+type SentNotes = List<SentNote> where it.size <= 3
+
+// The least and the most that it can have given back for an invoice. Nothing says which of two a
+// discount is for, so it may be for neither.
+fn SentNote.given_back(self, is_for_b: Bool) -> (Int, Int) {
+  own = @rows.filter(row => row.is_for_b == is_for_b)
+  lines = own.sum(row => row.hours * 100)
+  whole = lines - @discount * 100
+  if own.is_empty() { return (0, 0) }
+  if own.size == @rows.size { (whole, whole) } else { (min(lines, whole), max(lines, whole)) }
+}
+
+// Invoices A and B have used up PO-1 and PO-2, and then the notes were sent.
+fn books_after(notes: [SentNote]) -> Books {
+  var books = exhausted_books()
+  expect books.offer(invoice("B", [Row {}, Row { id: "2", item: "Audit" }], "PO-2")) == "sent"
+  for number, note in notes {
+    rows = List.filled_by(note.rows.size, at => Row {
+      id: "{at}",
+      item: note.rows[at].wording.name,
+      hours: note.rows[at].hours,
+      extra: crediting(if note.rows[at].is_for_b { "B" } else { "A" }),
+    })
+
+    _ = books.file(credit_note("C{number}", "A", rows, note.discount * 100))
+  }
+
+  books
+}
+
+test "no draft gives back more than is left of an invoice" (notes: SentNotes) {
+  var books = books_after(notes)
+  left = 2000 - notes.sum(note => note.given_back(is_for_b: false).1)
+
+  // A charge on the whole note gives money back without needing room on a line.
+  draft = credit_note("D", "A", [Row { hours: 0 }], discount: -max(left, 0) - 1)
+  expect books.offer(draft).starts_with("invoice A total")
+
+  if left > 0 and notes.all(note => note.rows.all(row => not row.is_for_b and row.hours >= 0)) {
+    expect notes.any(note => note.discount > 0)
+      or books.offer(credit_note("D", "A", [Row { hours: 0 }], discount: -left)) == "sent"
+  }
+}
