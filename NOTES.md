@@ -95,6 +95,7 @@ Records:
   order.
 - There's a warning for a sent invoice without a known order, for a line that fits no order line (it
   counts against the order's total), and for any part of a credit that can't be placed or is more
-  than was billed (that part frees nothing).
+  than was billed. That part frees nothing, but it has been paid back, so a draft can't credit it
+  again on any invoice that it may be for.
 - A sent note whose net credit on a line is negative charges for it again, with all of its days.
 - A symbolic link inside a folder is read as a document, so one to a folder is unreadable.

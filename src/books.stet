@@ -23,6 +23,7 @@ pub type Books {
   pub readonly invoices: List<Billed> = [],
   positions: Map<Text, Int> = Map(),        // Where each number is in `invoices`.
   history: Map<Int, List<Refund>> = Map(),  // The credits on each invoice, as they were booked.
+  given_back: Map<Int, Number> = Map(),     // For each invoice, even by credits that freed nothing.
   numbers: Set<(Kind, Text)> = Set(),
 }
   // What's used of an order is just what's still billed on the invoices that have been sent.

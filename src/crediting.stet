@@ -60,6 +60,9 @@ fn Books.send_credit_note(edit self, note: Bill, step: Positive) {
   if parts.size > 1 and not note.adjustments.is_empty() { fail unshared_adjustments() }
 
   outcomes = parts.map(refund => checked_outcome(refund, @invoices[refund.invoice]))
+  given_back = placement.given_back(note)
+  for invoice, amount in given_back { @check_is_owed(invoice, amount) }
+
   for refund in parts {
     sent = @history.get(refund.invoice) else continue
     refunds.check_date(refund, sent, @invoices[refund.invoice])
@@ -68,6 +71,20 @@ fn Books.send_credit_note(edit self, note: Bill, step: Positive) {
   changes = @changes_for(outcomes)
   limits.check_rises(@orders, @ledger, changes)
   @post_credit_note(note, parts, outcomes, changes)
+  add_given_back(edit @given_back, given_back)
+}
+
+// A sent note may have given back more than it freed, and that can't be given back again.
+fn Books.check_is_owed(self, invoice: Int, amount: Number) {
+  billed = @invoices[invoice]
+  left = billed.invoice.totals.before_tax.minus(@given_back.get(invoice) else Number(0))
+  if amount.is_positive() { check_is_part(billed.total_figure(), amount, left) }
+}
+
+fn add_given_back(edit totals: Map<Int, Number>, amounts: Map<Int, Number>) {
+  for invoice, amount in amounts {
+    totals[invoice] = (totals.get(invoice) else Number(0)).plus(amount)
+  }
 }
 
 spec fn is_plain_credit(refund: Refund, before: Billed, after: Billed) -> Bool {
@@ -109,6 +126,7 @@ pub fn Books.record_credit_note(edit self, note: Bill, step: Positive) -> List<H
   parts = refunds.split(note, placement, step)
   outcomes = parts.map(refund => refund.outcome(@invoices[refund.invoice]))
   @post_credit_note(note, parts, outcomes, @changes_for(outcomes))
+  add_given_back(edit @given_back, placement.given_back(note))
 
   var doubts = placement.doubts + outcomes.flat_map(outcome => outcome.doubts)
   if parts.size > 1 and not placement.off_lines.is_zero() { doubts.push(unshared_adjustments()) }

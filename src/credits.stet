@@ -105,8 +105,14 @@ pub fn find_target(sent: [Billed], positions: Map<Text, Int>, note: Bill, credit
 pub data Placed { target: Target, line: Line }
 
 // `off_lines` is the part of the note's total that belongs to no invoice line, such as a discount.
-// There's a doubt for each line that couldn't be placed.
-pub data Placement { lines: List<Placed>, off_lines: Number, doubts: List<Hold> }
+// There's a doubt for each line that couldn't be placed. `candidates` has the invoices that each of
+// the note's lines may be for, placed or not.
+pub data Placement {
+  lines: List<Placed>,
+  off_lines: Number,
+  doubts: List<Hold>,
+  candidates: List<List<Int>>,
+}
 
 pub spec fn Placement.stated_total(self) -> Int {
   @lines.sum(placed => placed.line.amount.value()) + @off_lines.value()
@@ -125,9 +131,11 @@ pub fn place(sent: [Billed], positions: Map<Text, Int>, note: Bill) -> Placement
   }
 
   var lines = List<Placed>(), doubts = List<Hold>(), off_lines = copy note.totals.before_tax
+  var candidates = List<List<Int>>()
   for line in note.lines {
     target = find_target(sent, positions, note, line) catch doubt {
       doubts.push(doubt)
+      candidates.push(invoices_named(note, line).filter_map(id => positions.get(id)))
 
       // What it credits can't be freed, but what it charges still comes off the rest.
       if line.amount.is_positive() { off_lines = off_lines.minus(line.amount) }
@@ -135,8 +143,27 @@ pub fn place(sent: [Billed], positions: Map<Text, Int>, note: Bill) -> Placement
     }
 
     lines.push(Placed { target, line })
+    candidates.push([target.invoice])
     off_lines = off_lines.minus(line.amount)
   }
 
-  Placement { lines, off_lines, doubts }
+  Placement { lines, off_lines, doubts, candidates }
+}
+
+// The most that the note can have given back for each invoice, whether or not that frees anything.
+pub fn Placement.given_back(self, note: Bill) -> Map<Int, Number> {
+  var amounts = Map<Int, Number>()
+  for at, line in note.lines { add_to_each(edit amounts, @candidates[at], line.amount) }
+
+  rest = note.totals.before_tax.minus(number.total(note.lines.map(line => line.amount)))
+  add_to_each(edit amounts, amounts.keys(), rest)
+  amounts
+}
+
+// Where it could be for any of several, a credit counts for them all, and a charge for none.
+fn add_to_each(edit amounts: Map<Int, Number>, invoices: [Int], amount: Number) {
+  share = if invoices.size > 1 and amount.is_negative() { Number(0) } else { amount }
+  for invoice in invoices {
+    amounts[invoice] = (amounts.get(invoice) else Number(0)).plus(share)
+  }
 }
