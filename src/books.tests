@@ -379,6 +379,15 @@ test "what a sent note gave back can't be credited again, even if it freed nothi
   expect books.offer(credit_note("D", "A", [Row { item: "Audit", hours: 5 }])) == "sent"
 }
 
+test "a sent note's charge uses up the order, even if it fits no line" {
+  var books = exhausted_books()
+  expect books.offer(credit_note("C", "A", [Row {}])) == "sent"
+  expect not books.file(credit_note("D", "A", [Row { item: "Reversal of C", hours: -10 }]))
+    .is_empty()
+  expect books.offer(invoice("B", [Row {}]))
+    == "order PO-1 total: needs 1000.00, but 0.00 of 2000.00 is left"
+}
+
 test "a note's lines for one invoice line are netted, as a draft and as a record" {
   rows = [Row {}, Row { id: "2", hours: -2 }]
   both = [
