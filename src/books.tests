@@ -492,14 +492,13 @@ type SentRows = List<SentRow> where 1 <= it.size <= 3
 data SentNote { rows: SentRows, discount: Hundreds }
 type SentNotes = List<SentNote> where it.size <= 3
 
-// The least and the most that it can have given back for an invoice. Nothing says which of two a
-// discount is for, so it may be for neither.
-fn SentNote.given_back(self, is_for_b: Bool) -> (Int, Int) {
+// The most that it can have given back for an invoice. Nothing says which of two a discount is for.
+fn SentNote.given_back(self, is_for_b: Bool) -> Int {
   own = @rows.filter(row => row.is_for_b == is_for_b)
   lines = own.sum(row => row.hours * 100)
   whole = lines - @discount * 100
-  if own.is_empty() { return (0, 0) }
-  if own.size == @rows.size { (whole, whole) } else { (min(lines, whole), max(lines, whole)) }
+  if own.is_empty() { return 0 }
+  if own.size == @rows.size { whole } else { max(lines, whole) }
 }
 
 // Invoices A and B have used up PO-1 and PO-2, and then the notes were sent.
@@ -522,14 +521,21 @@ fn books_after(notes: [SentNote]) -> Books {
 
 test "no draft gives back more than is left of an invoice" (notes: SentNotes) {
   var books = books_after(notes)
-  left = 2000 - notes.sum(note => note.given_back(is_for_b: false).1)
+  left = 2000 - notes.sum(note => note.given_back(is_for_b: false))
 
   // A charge on the whole note gives money back without needing room on a line.
   draft = credit_note("D", "A", [Row { hours: 0 }], discount: -max(left, 0) - 1)
   expect books.offer(draft).starts_with("invoice A total")
 
-  if left > 0 and notes.all(note => note.rows.all(row => not row.is_for_b and row.hours >= 0)) {
-    expect notes.any(note => note.discount > 0)
-      or books.offer(credit_note("D", "A", [Row { hours: 0 }], discount: -left)) == "sent"
+  if left > 0 and notes.all(note => note.rows.all(row => not row.is_for_b)) {
+    expect books.offer(credit_note("D", "A", [Row { hours: 0 }], discount: -left)) == "sent"
+  }
+}
+
+test "an order never has more room than its notes gave back" (notes: SentNotes) {
+  books = books_after(notes)
+  for order in 0..2 {
+    used = books.ledger.used(:total(order)).text().to_int() else panic("it's in whole euros")
+    expect used >= 2000 - notes.sum(note => note.given_back(is_for_b: order == 1))
   }
 }
