@@ -97,5 +97,6 @@ Records:
   counts against the order's total), and for any part of a credit that can't be placed or is more
   than was billed. That part frees nothing, but it has been paid back, so a draft can't credit it
   again on any invoice that it may be for.
-- A sent note whose net credit on a line is negative charges for it again, with all of its days.
+- A sent note whose net credit on a line is negative charges for it again, with all of its days. A
+  charge that fits no line counts against the order's total, for each invoice that it may be for.
 - A symbolic link inside a folder is read as a document, so one to a folder is unreadable.

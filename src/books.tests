@@ -388,6 +388,12 @@ test "a sent note's charge uses up the order, even if it fits no line" {
     == "order PO-1 total: needs 1000.00, but 0.00 of 2000.00 is left"
 }
 
+test "a sent note's charge isn't put on another client's invoice" {
+  var books = exhausted_books()
+  note = credit_note("C", "A", [Row { hours: -1 }]).replace("Acme", "Bolt")
+  expect books.file(note).size == 1 and books.used() == "2000 1000 10"
+}
+
 test "a note's lines for one invoice line are netted, as a draft and as a record" {
   rows = [Row {}, Row { id: "2", hours: -2 }]
   both = [

@@ -51,17 +51,19 @@ pub spec fn is_index_of(positions: Map<Text, Int>, sent: [Billed]) -> Bool {
   every id, at in positions { 0 <= at < sent.size and sent[at].invoice.id == id }
 }
 
-// The target is on an invoice that the note names, for its client and in its currency. The credit
-// gives that line's number or its item, and no other item number.
+// The note names the invoice, and is for its client and in its currency.
+spec fn is_for(note: Bill, credit: Line, billed: Billed) -> Bool {
+  names_invoice = (any reference in credit.references { reference.invoice == billed.invoice.id })
+    or any reference in note.references { reference.invoice == billed.invoice.id }
+  names_invoice and billed.client.is_same(note.client) and billed.invoice.currency == note.currency
+}
+
+// The credit gives the line's number or its item, and no other item number.
 pub spec fn can_credit(note: Bill, credit: Line, sent: [Billed], target: Target) -> Bool {
   billed = sent.get(target.invoice) else return false
   line = billed.invoice.lines.get(target.line) else return false
-  names_invoice = (any reference in credit.references { reference.invoice == billed.invoice.id })
-    or any reference in note.references { reference.invoice == billed.invoice.id }
   names_line = any reference in credit.references { reference.lines.has(line.id) }
-  names_invoice
-    and billed.client.is_same(note.client)
-    and billed.invoice.currency == note.currency
+  is_for(note, credit, billed)
     and (names_line or credit.item.is_same(line.item))
     and not credit.item.has_other_id(line.item)
 }
@@ -106,12 +108,14 @@ pub data Placed { target: Target, line: Line }
 
 // `off_lines` is the part of the note's total that belongs to no invoice line, such as a discount.
 // There's a doubt for each line that couldn't be placed. `candidates` has the invoices that each of
-// the note's lines may be for, placed or not.
+// the note's lines may be for, placed or not. `charged` has those that it may charge for something,
+// with no line to put that on.
 pub data Placement {
   lines: List<Placed>,
   off_lines: Number,
   doubts: List<Hold>,
   candidates: List<List<Int>>,
+  charged: List<Int>,
 }
 
 pub spec fn Placement.stated_total(self) -> Int {
@@ -124,18 +128,26 @@ pub fn place(sent: [Billed], positions: Map<Text, Int>, note: Bill) -> Placement
     note.lines.has(placed.line) and can_credit(note, placed.line, sent, placed.target)
   }
 
+  claim every at in result.charged {
+    0 <= at < sent.size and any credit in note.lines { is_for(note, credit, sent[at]) }
+  }
+
   claim result.stated_total() <= note.totals.before_tax.value()
   claim if result.doubts.is_empty() {
     result.lines.map(placed => placed.line) == note.lines
       and result.stated_total() == note.totals.before_tax.value()
+      and result.charged.is_empty()
   }
 
   var lines = List<Placed>(), doubts = List<Hold>(), off_lines = copy note.totals.before_tax
-  var candidates = List<List<Int>>()
+  var candidates = List<List<Int>>(), charged = List<Int>()
   for line in note.lines {
     target = find_target(sent, positions, note, line) catch doubt {
       doubts.push(doubt)
       candidates.push(invoices_named(note, line).filter_map(id => positions.get(id)))
+      if line.amount.is_negative() or note.totals.before_tax.is_negative() {
+        charged.append(own_invoices(sent, positions, note, line))
+      }
 
       // What it credits can't be freed, but what it charges still comes off the rest.
       if line.amount.is_positive() { off_lines = off_lines.minus(line.amount) }
@@ -147,7 +159,23 @@ pub fn place(sent: [Billed], positions: Map<Text, Int>, note: Bill) -> Placement
     off_lines = off_lines.minus(line.amount)
   }
 
-  Placement { lines, off_lines, doubts, candidates }
+  if not off_lines.is_negative() { charged.clear() }
+  Placement { lines, off_lines, doubts, candidates, charged }
+}
+
+fn own_invoices(sent: [Billed], positions: Map<Text, Int>, note: Bill, credit: Line) -> List<Int> {
+  proved require is_index_of(positions, sent)
+  claim every at in result { 0 <= at < sent.size and is_for(note, credit, sent[at]) }
+
+  var found = List<Int>()
+  for id in invoices_named(note, credit) {
+    at = positions.get(id) else continue
+    if sent[at].client.is_same(note.client) and sent[at].invoice.currency == note.currency {
+      found.push(at)
+    }
+  }
+
+  found
 }
 
 // The most that the note can have given back for each invoice, whether or not that frees anything.

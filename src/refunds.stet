@@ -13,7 +13,7 @@ import ./period { Period, covers }
 // sum of those lines, as a discount does. `step` is what the client's amounts are rounded to.
 pub data Refund { note: Rank, invoice: Int, lines: List<Placed>, off_lines: Number, step: Positive }
 
-// Makes a refund for each invoice that the note credits.
+// Makes a refund for each invoice that the note credits, or may charge.
 pub fn split(note: Bill, placement: Placement, step: Positive) -> List<Refund> {
   claim every at, refund in result {
     every other in result[..at] { other.invoice != refund.invoice }
@@ -23,9 +23,13 @@ pub fn split(note: Bill, placement: Placement, step: Positive) -> List<Refund> {
     any refund in result { refund.invoice == placed.target.invoice }
   }
 
+  claim every at in placement.charged {
+    any refund in result { refund.invoice == at }
+  }
+
   claim every refund in result {
     refund.lines == placement.lines.filter(placed => placed.target.invoice == refund.invoice)
-      and refund.lines.size > 0
+      and (refund.lines.size > 0 or placement.charged.has(refund.invoice))
       and refund.step == step
       and refund.off_lines.value()
         == if result.size == 1 {
@@ -37,8 +41,7 @@ pub fn split(note: Bill, placement: Placement, step: Positive) -> List<Refund> {
 
   claim if result is [only] { only.stated_total() == placement.stated_total() }
 
-  var invoices = List<Int>()
-  for placed in placement.lines { invoices.push_unique(placed.target.invoice) }
+  invoices = invoices_in(placement)
 
   // Whichever invoice a discount belongs to, taking it off each one never frees too much.
   is_stray_charge = invoices.size > 1 and placement.off_lines.is_positive()
@@ -49,6 +52,21 @@ pub fn split(note: Bill, placement: Placement, step: Positive) -> List<Refund> {
     off_lines: if is_stray_charge { Number(0) } else { placement.off_lines },
     step,
   })
+}
+
+fn invoices_in(placement: Placement) -> List<Int> {
+  claim every at, invoice in result { not result[..at].has(invoice) }
+  claim every placed in placement.lines { result.has(placed.target.invoice) }
+  claim every invoice in placement.charged { result.has(invoice) }
+  claim every invoice in result {
+    placement.charged.has(invoice)
+      or any placed in placement.lines { placed.target.invoice == invoice }
+  }
+
+  var invoices = List<Int>()
+  for placed in placement.lines { invoices.push_unique(placed.target.invoice) }
+  for invoice in placement.charged { invoices.push_unique(invoice) }
+  invoices
 }
 
 // What it says that it credits of one invoice line. Several of its lines may be for the same one.
