@@ -1,4 +1,4 @@
-import ./samples { Row, credit_note, crediting, days, for_order_line, invoice }
+import ./samples { Row, credit_note, crediting, days, for_order, for_order_line, invoice }
 
 // 10 hours of advice and 10 of audit at 100.00, less a discount.
 fn books_with_order(discount: Int = 0) -> Books {
@@ -80,6 +80,18 @@ test "a full credit frees its own line, and no other" {
   expect books.offer(invoice("B", audit)).starts_with("order PO-1 line 2 amount")
   expect books.offer(invoice("B", audit, "PO-2", extra: days(1, 1))).starts_with("line 1 period")
   expect books.offer(invoice("B", [Row {}], extra: days(1, 10))) == "sent"
+}
+
+test "a credit that says it's for something else doesn't free the advice" {
+  var books = exhausted_books()
+  of_debit_note = crediting("DN-1", "1").replace("InvoiceDocument", "DebitNoteDocument")
+  note = each(
+    credit_note("C", "A", [Row { extra: for_order_line("2") }]),
+    credit_note("C", "A", [Row {}]).replace(crediting("A"), for_order("PO-2") + crediting("A")),
+    credit_note("C", "A", [Row { item: "Late fee", extra: of_debit_note }]),
+  )
+  expect books.offer(note) == "line 1: matches no invoice line"
+  expect books.file(note).size == 1 and books.used() == "2000 1000 10"
 }
 
 test "a partial credit frees its hours and the days that it names" {

@@ -31,6 +31,8 @@ pub fn days(first: Int, last: Int) -> Text {
 
 pub fn for_order_line(id: Str) -> Text { cac("OrderLineReference", cbc("LineID", id)) }
 
+pub fn for_order(id: Str) -> Text { cac("OrderReference", cbc("ID", id)) }
+
 pub fn with_item_id(source: Str, id: Str) -> Text {
   source.replace("</cac:Item>", cac("SellersItemIdentification", cbc("ID", id)) + "</cac:Item>")
 }
@@ -100,9 +102,7 @@ pub fn invoice(
   discount: Int = 0,
   extra: Str = "",
 ) -> Text {
-  body = extra
-    + cac("OrderReference", cbc("ID", order_id))
-    + bill_body("Invoice", "InvoicedQuantity", rows, discount)
+  body = extra + for_order(order_id) + bill_body("Invoice", "InvoicedQuantity", rows, discount)
   document("Invoice", id, "AccountingCustomerParty", discount, body)
 }
 
