@@ -8,6 +8,7 @@ pub data Service {
   line: Text,
   item: Item,
   order_line: OrderLineRef?,
+  order_line_id: Text?,  // Whether the line names it, or was matched to it by its item.
   amount: Entry,
   quantity: Entry,
   days: List<Period>,
@@ -58,6 +59,12 @@ pub spec fn Service.counts_against_its_line(self, line: Line, order: Order?) -> 
     }
 }
 
+spec fn Service.knows_its_order_line(self, line: Line, order: Order?) -> Bool {
+  if line.order_line is not none { return @order_line_id == line.order_line }
+  at = @order_line else return true
+  @order_line_id == order?.lines.get(at.line)?.id
+}
+
 pub fn Billed.new(
   take invoice: Bill,
   order: read Order?,
@@ -77,6 +84,10 @@ pub fn Billed.new(
       and service.counts_against_its_line((old invoice).lines[at], order)
   }
 
+  claim every at, service in result.services {
+    service.knows_its_order_line((old invoice).lines[at], order)
+  }
+
   var services = List<Service>()
   for at, line in invoice.lines {
     (amount, quantity) = accounts_for(order, line, targets[at])
@@ -84,6 +95,7 @@ pub fn Billed.new(
       line: line.id,
       item: line.item,
       order_line: targets[at],
+      order_line_id: line.order_line else id_of(order, targets[at]),
       amount: Entry { account: amount, figure: line.amount },
       quantity: Entry { account: quantity, figure: line.quantity },
       days: days_billed(invoice, line),
@@ -108,6 +120,10 @@ pub fn Billed.uncredited(self) -> Billed {
   }
 
   whole
+}
+
+fn id_of(order: read Order?, target: OrderLineRef?) -> Text? {
+  order?.lines.get((try target).line)?.id
 }
 
 fn accounts_for(order: read Order?, line: Line, target: OrderLineRef?) -> (Account, Account) {

@@ -58,7 +58,11 @@ spec fn is_for(note: Bill, credit: Line, billed: Billed) -> Bool {
   names_invoice and billed.client.is_same(note.client) and billed.invoice.currency == note.currency
 }
 
-// The credit gives the line's number or its item, and no other item number.
+spec fn agrees(ours: Text?, theirs: Text?) -> Bool {
+  ours is none or theirs is none or ours == theirs
+}
+
+// The credit gives the line's number or its item, and no other item number, order or order line.
 pub spec fn can_credit(note: Bill, credit: Line, sent: [Billed], target: Target) -> Bool {
   billed = sent.get(target.invoice) else return false
   line = billed.invoice.lines.get(target.line) else return false
@@ -66,6 +70,8 @@ pub spec fn can_credit(note: Bill, credit: Line, sent: [Billed], target: Target)
   is_for(note, credit, billed)
     and (names_line or credit.item.is_same(line.item))
     and not credit.item.has_other_id(line.item)
+    and agrees(credit.order else note.order, billed.invoice.order)
+    and agrees(credit.order_line, billed.services[target.line].order_line_id)
 }
 
 // Fails unless just one line fits. `positions` finds an invoice in `sent` by its number.

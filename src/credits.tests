@@ -50,3 +50,10 @@ test "a credit for another item number isn't for that line" {
   placement = place(sent, Map.of_pairs([("A", 0)]), samples.as_bill(with_item_id(source, id)))
   expect placement.doubts.is_empty() == (id == "ADV")
 }
+
+test "another document's line number isn't an invoice's" {
+  kind = each("CreditNote", "DebitNote", "Reminder", "SelfBilledCreditNote", "SelfBilledInvoice")
+  extra = crediting("X", "1").replace("InvoiceDocument", "{kind}Document")
+  expect placed_row(Row { item: "Late fee", extra }) == "matches no invoice line"
+  expect placed_row(Row { item: "Audit", extra }) == "3"
+}

@@ -68,6 +68,7 @@ pub data Line {
   category: TaxCategory,
   tax: Number?,
   periods: List<Period>,  // Only those that the line itself states.
+  order: Text?,           // Likewise.
   order_line: Text?,
   references: List<Reference>,
 }

@@ -44,7 +44,7 @@ fn read_bill(root: Element, kind: Kind) -> Bill {
     issued: optional_date(root, "IssueDate") else fail unreadable(root, "has no IssueDate"),
     client: read_client(required(root, "AccountingCustomerParty")),
     currency,
-    order: if kind is :invoice { read_order_number(root) } else { none },
+    order: if kind is :invoice { read_order_number(root) } else { read_own_order(root) },
     references: read_each(root, "BillingReference", read_reference),
     periods: read_periods(root),
     lines,
@@ -67,6 +67,12 @@ fn read_order_number(invoice: Element) -> Text? {
   first = try named.first()
   if named.any(other => other != first) { fail unreadable(invoice, "names more than one order") }
   first
+}
+
+// Peppol writes NA where it needs an order number and there's none.
+fn read_own_order(parent: Element, below: Str = "") -> Text? {
+  id = try optional_text(parent, "{below}OrderReference/ID")
+  if id == "NA" { none } else { id }
 }
 
 fn read_order(root: Element) -> Order {
@@ -184,6 +190,7 @@ fn read_line(line: Element, kind: Kind, currency: Str) -> Line {
     category: read_category(required(line, "Item/ClassifiedTaxCategory")),
     tax: optional_amount(line, "TaxTotal/TaxAmount", currency),
     periods: read_periods(line),
+    order: read_own_order(line, "OrderLineReference/"),
     order_line: optional_text(line, "OrderLineReference/LineID"),
     references: read_each(line, "BillingReference", read_reference),
   }
