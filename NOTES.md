@@ -66,7 +66,8 @@ Periods:
 
 Credit notes:
 - A line credits the invoice line that its `BillingReference` names, or else the only one for its
-  item on the invoices named. Its own period, order line and item number mustn't contradict that.
+  item on the invoices named. Its own period, order line and item number mustn't contradict that,
+  and nor must its order, or else the note's. An order numbered NA is none.
 - A note's lines for the same invoice line are netted, and a negative one's days stay billed.
 - Crediting all that's left of a line frees its quantity and all of its days.
 - A partial credit frees quantity only if it's at the billed price and unit, and gives back that

@@ -35,13 +35,19 @@ fn may_mean(note: Bill, credit: Line, invoice: Bill, billed: Line) -> Bool {
   credit.item.is_same(billed.item) and (listed.is_empty() or listed.has(billed.id))
 }
 
-fn contradicts(credit: Line, invoice: Bill, billed: Line) -> Bool {
-  if credit.item.has_other_id(billed.item) { return true }
-  if credit.order_line is some(ours) and billed.order_line is some(theirs) and ours != theirs {
+fn differs(ours: Text?, theirs: Text?) -> Bool {
+  ours is not none and theirs is not none and ours != theirs
+}
+
+fn contradicts(note: Bill, credit: Line, sent: Billed, at: Int) -> Bool {
+  billed = sent.invoice.lines[at]
+  if credit.item.has_other_id(billed.item)
+      or differs(credit.order else note.order, sent.invoice.order)
+      or differs(credit.order_line, sent.services[at].order_line_id) {
     return true
   }
 
-  days = billing.days_billed(invoice, billed)
+  days = billing.days_billed(sent.invoice, billed)
   not credit.periods.is_empty()
     and not days.is_empty()
     and period.shared_days(credit.periods, days) is none
@@ -96,7 +102,7 @@ pub fn find_target(sent: [Billed], positions: Map<Text, Int>, note: Bill, credit
     }
 
     for line, billed in invoice.lines {
-      if may_mean(note, credit, invoice, billed) and not contradicts(credit, invoice, billed) {
+      if may_mean(note, credit, invoice, billed) and not contradicts(note, credit, sent[at], line) {
         found.push(Target { invoice: at, line })
       }
     }

@@ -1,4 +1,4 @@
-import ./samples { Row, credit_note, crediting, days, for_order_line, with_item_id }
+import ./samples { Row, credit_note, crediting, days, for_order, for_order_line, with_item_id }
 
 fn placed(source: Str) -> Text {
   rows = [
@@ -56,4 +56,16 @@ test "another document's line number isn't an invoice's" {
   extra = crediting("X", "1").replace("InvoiceDocument", "{kind}Document")
   expect placed_row(Row { item: "Late fee", extra }) == "matches no invoice line"
   expect placed_row(Row { item: "Audit", extra }) == "3"
+}
+
+test "a line's own order outranks the note's, and NA is no order" {
+  (on_note, on_line, expected) = each(
+    ("PO-1", "", "3"),
+    ("NA", "", "3"),
+    ("PO-2", "PO-1", "3"),
+    ("PO-1", "PO-2", "matches no invoice line"),
+  )
+  extra = "<cac:OrderLineReference>{for_order(on_line)}</cac:OrderLineReference>"
+  source = credit_note("C", "A", [Row { item: "Audit", extra }])
+  expect placed(source.replace(crediting("A"), for_order(on_note) + crediting("A"))) == expected
 }

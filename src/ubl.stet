@@ -196,11 +196,19 @@ fn read_line(line: Element, kind: Kind, currency: Str) -> Line {
   }
 }
 
+const other_bills: List<Text> = [
+  "CreditNote", "DebitNote", "Reminder", "SelfBilledCreditNote", "SelfBilledInvoice",
+]
+
+// Another kind of document's line numbers say nothing about an invoice's.
 fn read_reference(reference: Element) -> Reference {
-  Reference {
-    invoice: optional_text(reference, "InvoiceDocumentReference/ID"),
-    lines: fields.all_texts(reference, "BillingReferenceLine/ID"),
-  }
+  invoice = optional_text(reference, "InvoiceDocumentReference/ID")
+  is_for_other = invoice is none
+    and other_bills.any(
+      kind => reference.children.any(child => fields.is_named(child, "{kind}DocumentReference"))
+    )
+  if is_for_other { return Reference { invoice, lines: [] } }
+  Reference { invoice, lines: fields.all_texts(reference, "BillingReferenceLine/ID") }
 }
 
 const client_identifiers: List<Text> = [
