@@ -217,6 +217,15 @@ test "a credit has to give back the invoice's discount" {
   expect books.used() == "900 0 0"
 }
 
+test "a credit has to give back the tax that was charged" {
+  var books = exhausted_books(discount: 200)
+  note = credit_note("C", "A", [Row {}], discount: 100)
+  exempt = note.replace("<cbc:ID>O<", "<cbc:ID>E<")
+  expect books.offer(exempt)
+    == "line 1 tax category: is VAT E 0%, but invoice A line 1 says VAT O 0%"
+  expect books.offer(note) == "sent"
+}
+
 test "a note that's worth nothing frees nothing" {
   var books = books_with_order()
   expect books.offer(invoice("A", [Row {}], extra: days(1, 31))) == "sent"
