@@ -53,6 +53,12 @@ fn Books.send_credit_note(edit self, note: Bill, step: Positive) {
       }
   }
 
+  claim if succeeds {
+    every refund in refunded {
+      freeing.keeps_its_tax(note, refund, (old @invoices)[refund.invoice].invoice)
+    }
+  }
+
   placement = credits.place(@invoices, @positions, note)
   if placement.doubts.first() is some(doubt) { fail doubt }
 

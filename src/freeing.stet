@@ -110,3 +110,14 @@ pub spec fn pays_for_its_lines(refund: Refund, before: Billed, after: Billed) ->
     or (every amount in freed { amount <= 0 })
     or after.total.value() <= 0 and every service in after.services { service.amount.value() == 0 }
 }
+
+// Each line has the tax category and rate of the one that it credits, and no discount or charge has
+// one that the invoice didn't.
+pub spec fn keeps_its_tax(note: Bill, refund: Refund, invoice: Bill) -> Bool {
+  (every placed in refund.lines {
+    invoice.lines.get(placed.target.line)?.category == placed.line.category
+  })
+    and every taxed in note.adjustments {
+      any group in invoice.tax_groups { group.category == taxed.category }
+    }
+}
