@@ -8,6 +8,8 @@
   example? It's sent whatever its hours, since nothing says how they fell. So after an hour is
   credited for January 1 to 15, they can all be billed again on a line for the whole month. The
   alternative is to hold it until it's split in two.
+- May a credit note correct a tax rate, or leave the tax out? It's held, so the way to correct one is
+  to credit the line as it was billed, and bill it again.
 - Should a negative invoice line free hours without their money? It's netted as it stands, even with
   a charge that cancels most of it. The order line's amount and the order's total still limit that.
 - Can a client buy the same service for the same days twice, as on two projects? For now that's held
@@ -83,6 +85,8 @@ Credit notes:
   up with one step to spare. A sent note gets the step of today's rule, or no allowance without one.
 - A draft is held if a line fits no invoice line or several, if it credits more than is left of a
   line or an invoice, or if it spans invoices and has a discount or charge for the whole document.
+- A draft is held if a line's tax category or rate isn't its invoice line's, or if a discount or
+  charge has one that the invoice didn't. A sent note counts whatever its tax.
 - A draft that raises what's used of an order or its line, as by crediting a rebate, is held unless
   that fits. One that only lowers it is sent even if the order stays overdrawn.
 - A draft that's dated ahead of a sent note for the same invoice is held if the order of the two

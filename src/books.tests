@@ -226,6 +226,16 @@ test "a credit has to give back the tax that was charged" {
   expect books.offer(note) == "sent"
 }
 
+test "so does a charge on the whole note" {
+  var books = exhausted_books()
+  var note = samples.as_bill(credit_note("C", "A", [Row { hours: 0 }], discount: -100))
+  note.adjustments[0].category.code = "E"
+  expect books.send_credit_note(note, Number(1)) fails Hold {
+    figure: "VAT E 0% subtotal",
+    problem: "isn't on invoice A",
+  }
+}
+
 test "a note that's worth nothing frees nothing" {
   var books = books_with_order()
   expect books.offer(invoice("A", [Row {}], extra: days(1, 31))) == "sent"

@@ -66,6 +66,8 @@ fn Books.send_credit_note(edit self, note: Bill, step: Positive) {
   if parts.size > 1 and not note.adjustments.is_empty() { fail unshared_adjustments() }
 
   outcomes = parts.map(refund => checked_outcome(refund, @invoices[refund.invoice]))
+  for refund in parts { check_tax(note, refund, @invoices[refund.invoice].invoice) }
+
   given_back = placement.given_back(note)
   for invoice, amount in given_back { @check_is_owed(invoice, amount) }
 
@@ -78,6 +80,26 @@ fn Books.send_credit_note(edit self, note: Bill, step: Positive) {
   limits.check_rises(@orders, @ledger, changes)
   @post_credit_note(note, parts, outcomes, changes)
   add_given_back(edit @given_back, given_back)
+}
+
+fn check_tax(note: Bill, refund: Refund, invoice: Bill) {
+  claim succeeds == freeing.keeps_its_tax(note, refund, invoice)
+
+  for placed in refund.lines {
+    billed = invoice.lines[placed.target.line]
+    if placed.line.category != billed.category {
+      fail Hold {
+        figure: "line {placed.line.id} tax category",
+        problem: "is {placed.line.category}, but {invoice.title()} line {billed.id} says {billed.category}",
+      }
+    }
+  }
+
+  for taxed in note.adjustments {
+    if not invoice.tax_groups.any(group => group.category == taxed.category) {
+      fail Hold { figure: "{taxed.category} subtotal", problem: "isn't on {invoice.title()}" }
+    }
+  }
 }
 
 // A sent note may have given back more than it freed, and that can't be given back again.
