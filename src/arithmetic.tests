@@ -41,6 +41,24 @@ test "a fraction of a cent is reported" {
   expect with_change("100.02", "100.025") == "prepaid amount: is 100.025, should be 100.03"
 }
 
+// Line 1's price is 19.97 off 120.00.
+fn with_price_discount(percent: Str, has_base: Bool) -> Text {
+  amount = `<cbc:Amount currencyID="EUR">19.97`
+  source = discounted.replace(
+    amount,
+    "<cbc:MultiplierFactorNumeric>{percent}</cbc:MultiplierFactorNumeric>{amount}",
+  )
+  base = `<cbc:BaseAmount currencyID="EUR">120.00</cbc:BaseAmount>`
+  verdict(if has_base { source } else { source.replace(base, "") })
+}
+
+test "a discount on the price is recomputed too" {
+  has_base = each(true, false)
+  expect with_price_discount("16.64", has_base) == "right"
+  expect with_price_discount("16.65", has_base)
+    == "line 1 price discount: is 19.97, should be 19.98"
+}
+
 test "each tax category needs exactly one subtotal" {
   expect with_change(">7.00<", ">5<") == "VAT S 7% subtotal: is missing"
   expect with_change(">7.00<", ">19<") == "VAT S 19% subtotal: is given 2 times"
