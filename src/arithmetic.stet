@@ -51,8 +51,8 @@ fn check_adjustment(figure: Str, adjustment: Adjustment, usual_base: Number, rul
 fn check_line(line: Line, rule: Rule) {
   claim succeeds == formulas.line_adds_up(line, rule)
 
-  if line.price.discount is some(discount) {
-    compare("line {line.id} price", line.price.amount, discount.list_price.minus(discount.amount))
+  if line.price.adjustment is some(adjustment) and adjustment.base is some(list_price) {
+    compare("line {line.id} price", line.price.amount, list_price.plus(adjustment.signed_amount()))
   }
 
   gross = line.quantity.scaled(line.price.amount, line.price.per, rule.rounding())

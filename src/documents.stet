@@ -24,9 +24,8 @@ pub fn Item.is_same(self, other: Item) -> Bool {
   }
 }
 
-// The price of `per` units.
-pub data Price { amount: Number, per: Positive, discount: PriceDiscount? }
-pub data PriceDiscount { list_price: Number, amount: Number }
+// The price of `per` units, after its adjustment. That one's base is the list price.
+pub data Price { amount: Number, per: Positive, adjustment: Adjustment? }
 
 pub fn Price.is_same(self, other: Price) -> Bool {
   number.is_same_ratio(@amount, @per, other.amount, other.per)

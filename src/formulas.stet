@@ -1,6 +1,6 @@
 // What it means for a bill to add up, in unbounded integers. None of this runs: arithmetic.stet is
 // proved against it, so the two must stay separate.
-import ./documents { Adjustment, Bill, Line, TaxCategory, TaxGroup }
+import ./documents { Adjustment, Bill, Line, Price, TaxCategory, TaxGroup }
 import ./number { Number, value_of }
 import ./rules { Rule }
 
@@ -30,10 +30,21 @@ pub spec fn adjustment_adds_up(adjustment: Adjustment, usual_base: Int, rule: Ru
   adjustment.amount.value() == percent_of(base, percent, rule)
 }
 
+// A price may have more places than an amount, so its discount is compared after rounding.
+pub spec fn price_adds_up(price: Price, rule: Rule) -> Bool {
+  adjustment = price.adjustment else return true
+  list_price = price.amount.value() - signed(adjustment)
+  (if adjustment.base is some(stated) { stated.value() == list_price })
+    and if adjustment.percent is some(percent) {
+      rule.rounding().of_fraction(adjustment.amount.value(), 1)
+        == percent_of(list_price, percent, rule)
+    }
+}
+
 pub spec fn line_adds_up(line: Line, rule: Rule) -> Bool {
   price = line.price.amount.value()
   gross = rule.rounding().of_fraction(line.quantity.value() * price, line.price.per.value())
-  (if line.price.discount is some(off) { price == off.list_price.value() - off.amount.value() })
+  price_adds_up(line.price, rule)
     and (every adjustment in line.adjustments { adjustment_adds_up(adjustment, gross, rule) })
     and line.amount.value() == gross + line.adjustments.sum(adjustment => signed(adjustment))
     and (if line.tax is some(tax) {

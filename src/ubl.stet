@@ -1,8 +1,8 @@
 // Turns UBL 2 files into documents.
 import unicode
 import ./documents {
-  Adjustment, Bill, Client, Document, Item, Kind, Line, Order, OrderLine, Price, PriceDiscount,
-  Reference, TaxCategory, TaxGroup, TaxedAdjustment, Totals,
+  Adjustment, Bill, Client, Document, Item, Kind, Line, Order, OrderLine, Price, Reference,
+  TaxCategory, TaxGroup, TaxedAdjustment, Totals,
 }
 import ./fields {
   Unreadable, amount, find, optional_amount, optional_date, optional_number, optional_text,
@@ -245,13 +245,8 @@ fn read_price(price: Element, unit: Text?, currency: Str) -> Price {
   Price {
     amount: amount(price, "PriceAmount", currency),
     per,
-    discount: read_price_discount(price, currency),
+    adjustment: find(price, "AllowanceCharge").map(element => read_adjustment(element, currency)),
   }
-}
-
-fn read_price_discount(price: Element, currency: Str) -> PriceDiscount? {
-  stated = read_adjustment(try find(price, "AllowanceCharge"), currency)
-  PriceDiscount { list_price: try stated.base, amount: Number(0).minus(stated.signed_amount()) }
 }
 
 fn read_adjustment(element: Element, currency: Str) -> Adjustment {
