@@ -44,6 +44,8 @@ Figures:
 - Quantity times price is rounded once, and then each discount or charge is rounded by itself.
 - A stated `BaseAmount` is taken as given. Without one, a percentage is of the line before its
   discounts, or for the whole document, of the lines in the same tax category.
+- A percentage off a price is of the list price. Since a price may have more places, the stated
+  discount only has to round to the same amount.
 - A second `TaxTotal` in the tax office's currency isn't checked.
 - A number can be of any size, with up to 30 decimal places. One with more is unreadable.
 

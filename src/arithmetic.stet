@@ -1,6 +1,6 @@
 // Recomputes a bill. Each figure is checked after those that it's made from, so the one that's
 // reported is the cause, and not a total that inherited the mistake.
-import ./documents { Adjustment, Bill, Line, TaxCategory, TaxGroup }
+import ./documents { Adjustment, Bill, Line, Price, TaxCategory, TaxGroup }
 import ./formulas
 import ./hold { Hold }
 import ./number { Number }
@@ -48,13 +48,26 @@ fn check_adjustment(figure: Str, adjustment: Adjustment, usual_base: Number, rul
   compare(figure, adjustment.amount, expected)
 }
 
+fn check_price(figure: Str, price: Price, rule: Rule) {
+  claim succeeds == formulas.price_adds_up(price, rule)
+
+  adjustment = price.adjustment else return
+  list_price = adjustment.base else price.amount.minus(adjustment.signed_amount())
+  if adjustment.percent is some(percent) {
+    compare(
+      if adjustment.is_charge { "{figure} charge" } else { "{figure} discount" },
+      adjustment.amount.rounded(rule.rounding()),
+      percent_of(list_price, percent, rule),
+    )
+  }
+
+  compare(figure, price.amount, list_price.plus(adjustment.signed_amount()))
+}
+
 fn check_line(line: Line, rule: Rule) {
   claim succeeds == formulas.line_adds_up(line, rule)
 
-  if line.price.adjustment is some(adjustment) and adjustment.base is some(list_price) {
-    compare("line {line.id} price", line.price.amount, list_price.plus(adjustment.signed_amount()))
-  }
-
+  check_price("line {line.id} price", line.price, rule)
   gross = line.quantity.scaled(line.price.amount, line.price.per, rule.rounding())
   var net = copy gross
   for at, adjustment in line.adjustments {
