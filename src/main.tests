@@ -165,3 +165,19 @@ test "records that no rule covers are still booked" with scenarios {
     expect outcome.exit_code == 0 and outcome.stderr == ""
   })
 }
+
+test "what was ordered can be billed, though the order leaves its amounts to be worked out"
+    with scenarios {
+  with_desk(() => {
+    order = samples.order("PO-1", [Row { hours: 7, halves: 1 }])
+      .replace(">100<", ">100.03<")
+      .replace("LineExtensionAmount", "Other")
+      .replace("TaxExclusiveAmount", "Other")
+    draft = invoice("INV-1", [Row { hours: 7, halves: 1 }])
+      .replace(">100<", ">100.03<")
+      .replace(">750<", ">750.23<")
+    write_file("records/order.xml", order)
+    write_file("drafts/a.xml", draft)
+    expect run_command(arguments).stdout.starts_with("SEND  invoice INV-1  750.23 EUR")
+  })
+}
