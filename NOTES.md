@@ -56,7 +56,8 @@ Orders:
   for its item. Items compare by the seller's item number if both have one, and otherwise by name.
 - A line's item number, unit and price have to be its order line's, where both give them.
 - An order's value is its `TaxExclusiveAmount`, or else is worked out from its totals or its lines.
-  If it can't be, its invoices are held.
+  If it can't be, its invoices are held. A line without an amount gets its quantity times its price,
+  rounded by the first rule that fits the order.
 - A negative invoice line is netted against its order line and order, but frees no days.
 
 Periods:

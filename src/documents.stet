@@ -124,9 +124,17 @@ pub data OrderLine {
   unit: Text?,
   price: Price?,
   amount: Number?,
+  adjustments: Number,  // Its charges less its discounts, for working out a missing amount.
 }
 
-// `value` is before tax.
-pub data Order { id: Text, client: Client, currency: Text, lines: List<OrderLine>, value: Number? }
+// `value` is before tax. `adjustments` is for working out a missing one, as on a line.
+pub data Order {
+  id: Text,
+  client: Client,
+  currency: Text,
+  lines: List<OrderLine>,
+  value: Number?,
+  adjustments: Number,
+}
 
 pub type Document = bill(Bill) | order(Order)

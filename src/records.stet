@@ -1,9 +1,10 @@
 // Opens the books from the orders and the bills that have already been sent.
 import ./books { Books }
-import ./documents { Bill, Kind, Order }
+import ./documents { Bill, Client, Kind, Order }
 import ./files { Source }
 import ./matching
 import ./number { Rounding }
+import ./orders
 import ./rules { Rule }
 
 // Without this record no balance could be trusted, so it stops the run.
@@ -44,13 +45,22 @@ fn Records.add(edit self, take source: Source) {
   }
 }
 
+// Without a rule, nothing is put down to rounding.
+fn rounding_for(supplied: [Rule], client: Client, currency: Str) -> Rounding {
+  rules.rule_for(supplied, client, currency)?.rounding() else Rounding.finest()
+}
+
 // Also returns a warning for each thing that couldn't be counted in full.
 pub fn open_books(take sources: List<Source>, supplied: [Rule]) -> (Books, List<Text>) {
   var records = Records {}, warnings = List<Text>()
   for source in take sources { records.add(source) }
 
-  var opened =
-    Books(records.orders.values().flat_map(namesakes => namesakes.map(filed => filed.document)))
+  stated = records.orders.values().flat_map(namesakes => namesakes.map(filed => filed.document))
+  var opened = Books(
+    stated.map(
+      order => orders.completed(order, rounding_for(supplied, order.client, order.currency))
+    )
+  )
   for (kind, _), Filed { file, document: invoice } in records.bills {
     if kind is not :invoice { continue }
     order: Int? = matching.find_order(opened.orders, invoice) catch doubt {
@@ -75,8 +85,7 @@ pub fn open_books(take sources: List<Source>, supplied: [Rule]) -> (Books, List<
   })
 
   for Filed { file, document: note } in notes.sorted_by(filed => filed.document.rank()) {
-    // Without a rule, no shortfall is put down to rounding.
-    step = rules.rule_for(supplied, note.client, note.currency)?.step else Rounding.finest().step
+    step = rounding_for(supplied, note.client, note.currency).step
     for doubt in opened.record_credit_note(note, step) {
       warnings.push("{file}: {doubt}, so the note frees only what's certain")
     }

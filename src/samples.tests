@@ -1,5 +1,7 @@
 // Writes small UBL documents for tests. They're in whole euros without tax, and they add up.
 import ./documents { Bill, Order }
+import ./number { Rounding }
+import ./orders
 import ./ubl
 
 pub const euro_rules = `[{"currency": "EUR", "mode": "half_up", "step": 0.01, "tax": "per_group"}]`
@@ -126,5 +128,5 @@ pub fn as_bill(source: Str) -> Bill {
 
 pub fn as_order(source: Str) -> Order {
   :order(found) = ubl.parse(source) else panic("the sample is an order")
-  found
+  orders.completed(found, Rounding.finest())
 }

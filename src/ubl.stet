@@ -8,7 +8,7 @@ import ./fields {
   Unreadable, amount, find, optional_amount, optional_date, optional_number, optional_text,
   read_each, required, text, unreadable,
 }
-import ./number { Number, Positive, Rounding }
+import ./number { Number, Positive }
 import ./period { Period }
 import ./xml { Element, Xml }
 
@@ -80,66 +80,56 @@ fn read_order(root: Element) -> Order {
   lines =
     read_each(root, "OrderLine", line => read_order_line(required(line, "LineItem"), currency))
   check_line_ids(root, lines.map(line => line.id))
-  value = read_order_value(root, lines, currency)
+
+  var value = order_total(root, "TaxExclusiveAmount", currency), adjustments = Number(0)
+  if value is none {
+    adjustments = read_order_adjustments(root, currency)
+    value = order_total(root, "LineExtensionAmount", currency)?.plus(adjustments)
+  }
+
   Order {
     id: text(root, "ID"),
     client: read_client(required(root, "BuyerCustomerParty")),
     currency,
     lines,
     value,
+    adjustments,
   }
 }
 
-fn read_order_value(root: Element, lines: [OrderLine], currency: Str) -> Number? {
-  if optional_amount(root, "AnticipatedMonetaryTotal/TaxExclusiveAmount", currency)
-      is some(stated) {
-    return stated
-  }
-
-  stated_lines = optional_amount(root, "AnticipatedMonetaryTotal/LineExtensionAmount", currency)
-  gross = try (stated_lines else total_of(lines))
-  discounts = optional_amount(root, "AnticipatedMonetaryTotal/AllowanceTotalAmount", currency)
-  charges = optional_amount(root, "AnticipatedMonetaryTotal/ChargeTotalAmount", currency)
-  if discounts is none and charges is none { return with_adjustments(gross, root, currency) }
-  gross.minus(discounts else Number(0)).plus(charges else Number(0))
+fn order_total(root: Element, name: Str, currency: Str) -> Number? {
+  optional_amount(root, "AnticipatedMonetaryTotal/{name}", currency)
 }
 
-fn total_of(lines: [OrderLine]) -> Number? {
-  var sum = Number(0)
-  for line in lines { sum = sum.plus(try line.amount) }
-  sum
+fn read_order_adjustments(root: Element, currency: Str) -> Number {
+  discounts = order_total(root, "AllowanceTotalAmount", currency)
+  charges = order_total(root, "ChargeTotalAmount", currency)
+  if discounts is none and charges is none { return net_adjustments(root, currency) }
+  (charges else Number(0)).minus(discounts else Number(0))
 }
 
-fn with_adjustments(gross: Number, parent: Element, currency: Str) -> Number {
-  var net = gross
-  for adjustment in read_each(
-    parent,
-    "AllowanceCharge",
-    element => read_adjustment(element, currency),
-  ) {
-    net = net.plus(adjustment.signed_amount())
-  }
-
-  net
+fn net_adjustments(parent: Element, currency: Str) -> Number {
+  number.total(
+    read_each(
+      parent,
+      "AllowanceCharge",
+      element => read_adjustment(element, currency).signed_amount(),
+    )
+  )
 }
 
 fn read_order_line(line: Element, currency: Str) -> OrderLine {
-  quantity = optional_number(line, "Quantity")
   unit = find(line, "Quantity")?.attribute("unitCode")
     else find(line, "Price/BaseQuantity")?.attribute("unitCode")
-  price = find(line, "Price").map(element => read_price(element, unit, currency))
-  var value = optional_amount(line, "LineExtensionAmount", currency)
-  if value is none and quantity is some(count) and price is some(rate) {
-    value = with_adjustments(count.scaled(rate.amount, rate.per, Rounding.finest()), line, currency)
-  }
-
+  stated = optional_amount(line, "LineExtensionAmount", currency)
   OrderLine {
     id: text(line, "ID"),
     item: read_item(required(line, "Item")),
-    quantity,
+    quantity: optional_number(line, "Quantity"),
     unit,
-    price,
-    amount: value,
+    price: find(line, "Price").map(element => read_price(element, unit, currency)),
+    amount: stated,
+    adjustments: if stated is none { net_adjustments(line, currency) } else { Number(0) },
   }
 }
 
