@@ -82,6 +82,21 @@ test "so does its charge" {
   expect samples.as_order(source).value?.text() == "1050"
 }
 
+// An order for 1000 with a discount of 200 and a charge of 50. It has no TaxExclusiveAmount.
+fn value_without(left_out: [Text]) -> Text? {
+  charge = "<cac:AllowanceCharge><cbc:ChargeIndicator>true</cbc:ChargeIndicator>"
+    + "<cbc:Amount currencyID='EUR'>50</cbc:Amount></cac:AllowanceCharge>"
+  total = "<cbc:ChargeTotalAmount currencyID='EUR'>50</cbc:ChargeTotalAmount>"
+  end = "</cac:AnticipatedMonetaryTotal>"
+  var source = samples.order("PO-1", [Row {}], discount: 200)
+    .replace(end, total + end + charge)
+    .replace("TaxExclusiveAmount", "Other")
+  for name in left_out { source = source.replace(name, "Other") }
+  samples.as_order(source).value?.text()
+}
+
+expect value_without(["AllowanceTotalAmount"]) == "850"
+
 test "an item without a name goes by its number, or else its description" {
   source = samples.invoice("A", [Row {}])
     .replace("<cbc:Name>Advice</cbc:Name>", "<cbc:Description>Talks</cbc:Description>")
