@@ -97,6 +97,15 @@ fn value_without(left_out: [Text]) -> Text? {
 
 expect value_without(["AllowanceTotalAmount"]) == "850"
 
+test "an order is worth the same whichever totals it leaves out" {
+  left_out: List<Text> = [
+    each("AllowanceTotalAmount", "Nothing"),
+    each("ChargeTotalAmount", "Nothing"),
+    each("LineExtensionAmount", "Nothing"),
+  ]
+  expect value_without(left_out) == "850"
+}
+
 test "an item without a name goes by its number, or else its description" {
   source = samples.invoice("A", [Row {}])
     .replace("<cbc:Name>Advice</cbc:Name>", "<cbc:Description>Talks</cbc:Description>")
