@@ -102,20 +102,21 @@ fn order_total(root: Element, name: Str, currency: Str) -> Number? {
 }
 
 fn read_order_adjustments(root: Element, currency: Str) -> Number {
+  charges =
+    order_total(root, "ChargeTotalAmount", currency) else listed(root, currency, of_charges: true)
   discounts = order_total(root, "AllowanceTotalAmount", currency)
-  charges = order_total(root, "ChargeTotalAmount", currency)
-  if discounts is none and charges is none { return net_adjustments(root, currency) }
-  (charges else Number(0)).minus(discounts else Number(0))
+    else listed(root, currency, of_charges: false)
+  charges.minus(discounts)
 }
 
-fn net_adjustments(parent: Element, currency: Str) -> Number {
-  number.total(
-    read_each(
-      parent,
-      "AllowanceCharge",
-      element => read_adjustment(element, currency).signed_amount(),
-    )
-  )
+fn read_line_adjustments(line: Element, currency: Str) -> Number {
+  listed(line, currency, of_charges: true).minus(listed(line, currency, of_charges: false))
+}
+
+// The sum of an element's own charges, or of its discounts.
+fn listed(parent: Element, currency: Str, of_charges: Bool) -> Number {
+  all = read_each(parent, "AllowanceCharge", element => read_adjustment(element, currency))
+  number.total(all.filter(one => one.is_charge == of_charges).map(one => one.amount))
 }
 
 fn read_order_line(line: Element, currency: Str) -> OrderLine {
@@ -129,7 +130,7 @@ fn read_order_line(line: Element, currency: Str) -> OrderLine {
     unit,
     price: find(line, "Price").map(element => read_price(element, unit, currency)),
     amount: stated,
-    adjustments: if stated is none { net_adjustments(line, currency) } else { Number(0) },
+    adjustments: if stated is none { read_line_adjustments(line, currency) } else { Number(0) },
   }
 }
 

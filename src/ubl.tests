@@ -106,6 +106,11 @@ test "an order is worth the same whichever totals it leaves out" {
   expect value_without(left_out) == "850"
 }
 
+test "an order line without an amount has its discount taken off" {
+  source = samples.order("PO-1", [Row { discount: 30 }]).replace("LineExtensionAmount", "Other")
+  expect samples.as_order(source).lines[0].amount?.text() == "970"
+}
+
 test "an item without a name goes by its number, or else its description" {
   source = samples.invoice("A", [Row {}])
     .replace("<cbc:Name>Advice</cbc:Name>", "<cbc:Description>Talks</cbc:Description>")
