@@ -57,6 +57,12 @@ test "every draft is listed, with its first wrong figure" with scenarios {
   })
 }
 
+test "a draft that's named twice has one verdict" with scenarios {
+  with_desk(() => {
+    expect run_command(arguments + " drafts/a.xml") == run_command(arguments)
+  })
+}
+
 test "a document's text can't add a row to the list" with scenarios {
   with_desk(() => {
     write_file("drafts/a.xml", discounted.replace("EUR", "X&#10;SEND"))
