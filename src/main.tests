@@ -63,6 +63,26 @@ test "a draft that's named twice has one verdict" with scenarios {
   })
 }
 
+type Naming = file | folder | dotted | slashed | other_file
+type Namings = List<Naming> where 1 <= it.size <= 4
+
+test "each file is listed once, however it's named" (namings: Namings) with scenarios {
+  operands = namings.map(naming => match naming {
+    :file => Text("drafts/a.xml")
+    :folder => "drafts"
+    :dotted => "./drafts/a.xml"
+    :slashed => "drafts/"
+    :other_file => "copy.xml"
+  })
+
+  with_desk(() => {
+    write_file("copy.xml", invoice("INV-1", [Row { hours: 6 }]))
+    list = run_command("--rules rules.json --records records {operands.join(" ")}").stdout
+    expect list.count("a.xml") == if namings.any(naming => naming != :other_file) { 1 } else { 0 }
+    expect list.count("copy.xml") == if namings.has(:other_file) { 1 } else { 0 }
+  })
+}
+
 test "a document's text can't add a row to the list" with scenarios {
   with_desk(() => {
     write_file("drafts/a.xml", discounted.replace("EUR", "X&#10;SEND"))

@@ -1,5 +1,6 @@
 #!/bin/sh
-# The list in README.md is what the program prints, and a linked folder isn't passed over.
+# The list in README.md is what the program prints, even with a link to one of the drafts, and a
+# linked folder isn't passed over.
 set -e
 project=$(dirname "$0")/..
 cp -r "$project/example" .
@@ -13,6 +14,10 @@ run() {
 
 run
 test $status = 1
+diff expected list
+
+ln -s INV-102.xml example/drafts/latest
+run
 diff expected list
 
 mkdir archive
