@@ -36,6 +36,8 @@
 The list:
 - Unreadable files and stray orders come first, then credit notes, then invoices, each by date and
   number. A credit note for an invoice that's still a draft is held.
+- A file that's named or linked twice is listed once. Of two drafts with one number, only the first
+  that passes is sent.
 - An invoice's checks run in this order: its rounding rule, a number that's already been sent, its
   lines, its discounts and charges, tax groups, totals, the order and its lines' terms, periods, and
   what's left of each order line and of the order.
@@ -107,4 +109,5 @@ Records:
   again on any invoice that it may be for.
 - A sent note whose net credit on a line is negative charges for it again, with all of its days. A
   charge that fits no line counts against the order's total, for each invoice that it may be for.
-- A symbolic link inside a folder is read as a document, so one to a folder is unreadable.
+- A symbolic link inside a folder is read as a document, so one to a folder is unreadable. So is one
+  that leads out of the folder.
