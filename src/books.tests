@@ -486,6 +486,18 @@ test "an order links two names for one client" {
   expect books.offer(credit_note("C", "A", rows).replace("Acme", "ACM")) == "sent"
 }
 
+test "a line break in a client's name doesn't make it a new client" {
+  wrapped = "Acme\n    Ltd"
+  var books = Books([
+    samples.as_order(samples.order("PO-1", [Row {}]).replace("Acme", "Acme Ltd")),
+    samples.as_order(samples.order("PO-2", [Row {}]).replace("Acme", wrapped)),
+  ])
+  rows = [Row { extra: days(4, 4) }]
+  expect books.offer(invoice("A", rows).replace("Acme", "Acme Ltd")) == "sent"
+  expect books.offer(invoice("B", rows, "PO-2").replace("Acme", wrapped))
+    .starts_with("line 1 period")
+}
+
 test "an invoice that fits two clients' orders is held" {
   source = samples.order("PO-1", [Row {}])
   var books = Books([samples.as_order(source), samples.as_order(source.replace("Acme", "Bolt"))])
