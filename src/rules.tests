@@ -1,3 +1,5 @@
+import ./samples { Row }
+
 const supplied = """
   [
     \{"client": "ACME", "currency": "EUR", "mode": "half_even", "step": 0.01, "tax": "per_line"},
@@ -21,4 +23,15 @@ test chosen {
 test "a mistake in the rules is refused" {
   (right, wrong) = each(("client", "cleint"), ("0.01", "0"), ("0.01", "-1"), ("down", "near"))
   expect parse(supplied.replace(right, wrong)) fails json.Error { .. }
+}
+
+test "spacing and case change no client, item or rule" {
+  name = "ACME" + each(" ", "  ", "\t", "\n    ", "\u{a0}", " \u{202f}") + "ltd"
+  plain =
+    samples.as_bill(samples.invoice("A", [Row { item: "Acme Ltd" }]).replace("Acme<", "Acme Ltd<"))
+  spaced = samples.as_bill(samples.invoice("A", [Row { item: name }]).replace("Acme<", "{name}<"))
+  expect spaced.client.is_same(plain.client) and spaced.lines[0].item.is_same(plain.lines[0].item)
+
+  rule = Rule { ..parse(supplied)[0], client: name }
+  expect rule_for([rule], plain.client, "EUR") is not none
 }
