@@ -52,8 +52,8 @@ Figures:
 - A number can be of any size, with up to 30 decimal places. One with more is unreadable.
 
 Orders:
-- Two documents are for the same client if they share a name or an identifier, ignoring case. An
-  invoice is also known by its order's.
+- Two documents are for the same client if they share a name or an identifier, ignoring case and how
+  words are spaced. An invoice is also known by its order's.
 - An invoice is for one order. A line goes to the order line that it names, or else to the only one
   for its item. Items compare by the seller's item number if both have one, and otherwise by name.
 - A line's item number, unit and price have to be its order line's, where both give them.

@@ -1,7 +1,11 @@
 // What the documents state. None of their figures has been checked yet.
 import time { Date }
+import unicode
 import ./number { Number, Positive }
 import ./period { Period }
+
+// A name without its differences of case or spacing.
+pub fn name_key(name: Str) -> Text { unicode.name_key(unicode.words(name).join(" ")) }
 
 // A client's orders and our invoices seldom carry the same set of identifiers, so a client is known
 // by every one that a document gives, including its name.
@@ -9,7 +13,7 @@ pub data Client { keys: List<Text> }
 
 pub fn Client.is_same(self, other: Client) -> Bool { @keys.any(key => other.keys.has(key)) }
 
-// `id` is the seller's, and `name_key` is the name without differences of case or spacing.
+// `id` is the seller's.
 pub data Item { id: Text?, name: Text, name_key: Text }
 
 pub fn Item.has_other_id(self, other: Item) -> Bool {

@@ -1,6 +1,5 @@
 // The rounding rules that the billing desk supplies.
 import json { Json }
-import unicode
 import ./documents { Client }
 import ./number { Positive, Rounding }
 
@@ -29,7 +28,7 @@ pub fn parse(source: [u8]) -> List<Rule> { json.decode_strict<List<Rule>>(source
 
 fn Rule.applies_to(self, client: Client, currency: Str) -> Bool {
   if @currency is some(only) and only != currency { return false }
-  client.keys.has(unicode.name_key(@client else return true))
+  client.keys.has(documents.name_key(@client else return true))
 }
 
 pub fn rule_for(rules: [Rule], client: Client, currency: Str) -> Rule? {

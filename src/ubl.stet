@@ -1,5 +1,4 @@
 // Turns UBL 2 files into documents.
-import unicode
 import ./documents {
   Adjustment, Bill, Client, Document, Item, Kind, Line, Order, OrderLine, Price, Reference,
   TaxCategory, TaxGroup, TaxedAdjustment, Totals,
@@ -215,13 +214,13 @@ const client_identifiers: List<Text> = [
 fn read_client(party: Element) -> Client {
   identifiers = client_identifiers.flat_map(path => fields.all_texts(party, path))
   if identifiers.is_empty() { fail unreadable(party, "has no name or identifier") }
-  Client { keys: identifiers.map(identifier => unicode.name_key(identifier)) }
+  Client { keys: identifiers.map(identifier => documents.name_key(identifier)) }
 }
 
 fn read_item(item: Element) -> Item {
   id = optional_text(item, "SellersItemIdentification/ID")
   name = optional_text(item, "Name") else id else text(item, "Description")
-  Item { id, name, name_key: unicode.name_key(name.words().list().join(" ")) }
+  Item { id, name, name_key: documents.name_key(name) }
 }
 
 fn read_price(price: Element, unit: Text?, currency: Str) -> Price {
