@@ -25,6 +25,8 @@ test "a mistake in the rules is refused" {
   expect parse(supplied.replace(right, wrong)) fails json.Error { .. }
 }
 
+expect parse(supplied.replace("JPY", "jpy")) fails json.Error { .. }
+
 test "spacing and case change no client, item or rule" {
   name = "ACME" + each(" ", "  ", "\t", "\n    ", "\u{a0}", " \u{202f}") + "ltd"
   plain =
