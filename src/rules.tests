@@ -27,6 +27,18 @@ test "a mistake in the rules is refused" {
 
 expect parse(supplied.replace("JPY", "jpy")) fails json.Error { .. }
 
+test "a rule's currency has to look like one" (currency: Text) {
+  written = supplied.replace(`"JPY"`, json.encode(currency))
+  is_read = {
+    _ = parse(written)
+    true
+  } catch _ {
+    false
+  }
+
+  expect is_read == (currency.size == 3 and currency.bytes.all(letter => 'A' <= letter <= 'Z'))
+}
+
 test "spacing and case change no client, item or rule" {
   name = "ACME" + each(" ", "  ", "\t", "\n    ", "\u{a0}", " \u{202f}") + "ltd"
   plain =
