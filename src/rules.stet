@@ -6,9 +6,14 @@ import ./number { Positive, Rounding }
 // Whether tax is rounded once for each tax group, or on each line, discount and charge in it.
 pub type TaxRounding = per_group | per_line
 
+// A rule for any other text would never apply, and its drafts would get a later one.
+pub type Currency = Text
+  where it.size == 3 and it.bytes.all(letter => 'A' <= letter <= 'Z'),
+    "must be three capitals, such as EUR"
+
 pub data Rule {
   client: Text?,
-  currency: Text?,
+  currency: Currency?,
   mode: Round,
   step: Positive,
   tax: TaxRounding,
