@@ -39,6 +39,21 @@ test "a value that could be misread is refused" {
   expect refusal(">380<", ">381<").ends_with("should be a CreditNote")
 }
 
+// A credit note with a type code.
+fn is_read_as_note(code: Str) -> Bool {
+  source = samples.credit_note("C", "A", [Row {}]).replace(
+    "<cbc:IssueDate>",
+    "<cbc:CreditNoteTypeCode>{code}</cbc:CreditNoteTypeCode><cbc:IssueDate>",
+  )
+  _ = parse(source) catch _ { return false }
+  true
+}
+
+test "a debit note isn't taken for a credit, nor a factored credit note for an invoice" {
+  expect not is_read_as_note("383")
+  expect refusal(">380<", ">396<").ends_with("should be a CreditNote")
+}
+
 test "an order's value is worked out from what it states" {
   var source = samples.order("PO-1", [Row {}, Row { id: "2", hours: 3 }], discount: 50)
   for left_out in ["TaxExclusiveAmount", "AnticipatedMonetaryTotal", "LineExtensionAmount"] {
