@@ -54,6 +54,18 @@ test "a debit note isn't taken for a credit, nor a factored credit note for an i
   expect refusal(">380<", ">396<").ends_with("should be a CreditNote")
 }
 
+test "no type code is read both as a charge and as a credit" {
+  for code in 1..1000 {
+    is_invoice = refusal(">380<", ">{code}<") == "accepted"
+    is_note = is_read_as_note("{code}")
+
+    // EN 16931 lists 81 for both.
+    expect if code == 81 { is_invoice and is_note } else { is_invoice != is_note }
+    if code is 83 | 381 | 396 | 532 { expect is_note }
+    if code is 380 | 383 | 384 | 386 { expect is_invoice }
+  }
+}
+
 test "an order's value is worked out from what it states" {
   var source = samples.order("PO-1", [Row {}, Row { id: "2", hours: 3 }], discount: 50)
   for left_out in ["TaxExclusiveAmount", "AnticipatedMonetaryTotal", "LineExtensionAmount"] {
