@@ -38,6 +38,7 @@ The list:
   number. A credit note for an invoice that's still a draft is held.
 - A file that's named or linked twice is listed once. Of two drafts with one number, only the first
   that passes is sent.
+- An Invoice with a credit note's type code is unreadable, and so is a CreditNote with any other.
 - An invoice's checks run in this order: its rounding rule, a number that's already been sent, its
   lines, its discounts and charges, tax groups, totals, the order and its lines' terms, periods, and
   what's left of each order line and of the order.

@@ -28,11 +28,26 @@ pub fn parse(source: [u8]) -> Document {
   }
 }
 
-fn read_bill(root: Element, kind: Kind) -> Bill {
-  if optional_text(root, "InvoiceTypeCode") == "381" {
-    fail unreadable(root, "has a credit note's type code, 381, so it should be a CreditNote")
+// The type codes that EN 16931 has for a credit note. It allows 81 on an invoice too.
+const credit_codes: List<Text> = [
+  "81", "83", "261", "262", "296", "308", "381", "396", "420", "458", "532",
+]
+
+// If the code and the root disagree, nothing says whether the client pays or is paid.
+fn check_type_code(root: Element) {
+  if optional_text(root, "InvoiceTypeCode") is some(code)
+      and code != "81"
+      and credit_codes.has(code) {
+    fail unreadable(root, "has a credit note's type code, {code}, so it should be a CreditNote")
   }
 
+  if optional_text(root, "CreditNoteTypeCode") is some(code) and not credit_codes.has(code) {
+    fail unreadable(root, "has type code {code}, which isn't a credit note's")
+  }
+}
+
+fn read_bill(root: Element, kind: Kind) -> Bill {
+  check_type_code(root)
   currency = text(root, "DocumentCurrencyCode")
   lines = read_each(root, kind.line_tag, line => read_line(line, kind, currency))
   check_line_ids(root, lines.map(line => line.id))
