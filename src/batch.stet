@@ -38,9 +38,24 @@ pub fn review(edit desk: Books, take sources: List<Source>, supplied: [Rule]) ->
     }
   }
 
+  // A file is listed to send only if a bill of its own passed the checks.
+  claim every verdict in result {
+    verdict.hold is not none or any source in old sources {
+      source.name == verdict.file
+        and source.contents is :document(:bill(own))
+        and judge(bill: own) returned none
+    }
+  }
+
   var verdicts = List<Verdict>(), drafts = List<Draft>()
   for at, source in take sources {
     invariant verdicts.size + drafts.size == at
+    invariant every verdict in verdicts { verdict.hold is not none }
+    invariant every draft in drafts {
+      any known in old sources {
+        known.name == draft.file and known.contents is :document(:bill(own)) and own == draft.bill
+      }
+    }
 
     Source { name: file, contents } = take source
     match take contents {
@@ -61,6 +76,12 @@ pub fn review(edit desk: Books, take sources: List<Source>, supplied: [Rule]) ->
       verdicts.count(verdict => verdict.file == name)
           + drafts[at..].count(rest => rest.file == name)
         == (old sources).count(source => source.name == name)
+    }
+
+    invariant every verdict in verdicts {
+      verdict.hold is not none or any done in drafts[..at] {
+        done.file == verdict.file and judge(bill: done.bill) returned none
+      }
     }
 
     bill = draft.bill
