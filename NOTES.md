@@ -8,16 +8,24 @@
   example? It's sent whatever its hours, since nothing says how they fell. So after an hour is
   credited for January 1 to 15, they can all be billed again on a line for the whole month. The
   alternative is to hold it until it's split in two.
-- May a credit note correct a tax rate, or leave the tax out? It's held, so the way to correct one is
-  to credit the line as it was billed, and bill it again.
-- Should a negative invoice line free hours without their money? It's netted as it stands, even with
-  a charge that cancels most of it. The order line's amount and the order's total still limit that.
+- May a credit note correct a tax rate, or leave the tax out? It's held, so the way to correct one
+  is to credit the line as it was billed, and bill it again.
+- Should a negative invoice line be held to a credit note's rules? It's netted as it stands. So it
+  frees hours even if a charge cancels their money, and what it gives back can be credited again by
+  a note. With a charge on the whole invoice, it frees its order line's amount too. The order's
+  total still limits what the client pays.
+- Should more count as billing twice? These are sent: two rows of one invoice for the same days, if
+  they're worded differently or one has just the invoice's period; a line that's reworded and put on
+  another order; and work that's dated only by `ActualDeliveryDate`.
+- Should two drafts with one number both be held? For now the first that passes is sent.
 - Can a client buy the same service for the same days twice, as on two projects? For now that's held
   even across orders. Distinct seller's item numbers tell two consultants or projects apart.
 - Do any clients accept an invoice without an order, or a price below the order's? Both are held.
 - Does any billing system write `MultiplierFactorNumeric` as a fraction? It's read as a percentage,
   as in EN 16931, so a draft that writes 0.1 for 10% is held.
-- Are any orders' limits meant to include tax? They're all compared before tax.
+- Are any orders' limits meant to include tax? They're all compared before tax, and an order's
+  `PayableAmount` isn't read. Nor are its validity dates, and a draft needn't repeat its discounts.
+- Should a draft's tax codes be checked against their rates? Category S with no rate is sent at 0%.
 
 ## Rules that must always hold
 1. Nothing is sent with a figure that's off, even by a cent, from what exact decimal arithmetic and
