@@ -417,6 +417,11 @@ test "a sent note's charge uses up the order, even if it fits no line" {
     .is_empty()
   expect books.offer(invoice("B", [Row {}]))
     == "order PO-1 total: needs 1000.00, but 0.00 of 2000.00 is left"
+
+  // A later note can give the charge back, but not an earlier one.
+  refund = credit_note("E", "A", [Row { hours: 0 }], discount: -2000)
+  expect books.offer(dated(refund, "2027-01-31")).starts_with("date")
+  expect books.offer(refund) == "sent"
 }
 
 test "a sent note's charge isn't put on another client's invoice" {
@@ -572,12 +577,13 @@ test "no draft gives back more than is left of an invoice" (notes: SentNotes) {
   var books = books_after(notes)
   left = 2000 - notes.sum(note => note.given_back(is_for_b: false))
 
-  // A charge on the whole note gives money back without needing room on a line.
-  draft = credit_note("D", "A", [Row { hours: 0 }], discount: -max(left, 0) - 1)
+  // A charge on the whole note gives money back without needing room on a line. The draft's number
+  // puts it after the sent notes.
+  draft = credit_note("C9", "A", [Row { hours: 0 }], discount: -max(left, 0) - 1)
   expect books.offer(draft).starts_with("invoice A total")
 
   if left > 0 and notes.all(note => note.rows.all(row => not row.is_for_b)) {
-    expect books.offer(credit_note("D", "A", [Row { hours: 0 }], discount: -left)) == "sent"
+    expect books.offer(credit_note("C9", "A", [Row { hours: 0 }], discount: -left)) == "sent"
   }
 }
 
