@@ -1,4 +1,4 @@
-import ./samples { Row, credit_note, crediting, days, for_order, for_order_line, invoice }
+import ./samples { Row, between, credit_note, crediting, days, for_order, for_order_line, invoice }
 
 // 10 hours of advice and 10 of audit at 100.00, less a discount.
 fn books_with_order(discount: Int = 0) -> Books {
@@ -114,6 +114,49 @@ test "the days that a partial credit frees have room for just its hours" {
   expect books.offer(invoice("D", [Row { hours: 2, extra: days(5, 9) }], "PO-2"))
     .ends_with("room for 1")
   expect books.offer(invoice("D", [Row { hours: 1, extra: days(5, 9) }], "PO-2")) == "sent"
+}
+
+// Invoice I1 has billed 150 hours of advice and 20 of audit, for January 1 to February 15. A note
+// has credited `rows`.
+fn books_after_credit(rows: [Row]) -> Books {
+  ordered = [Row { hours: 400 }, Row { id: "2", item: "Audit", hours: 100 }]
+  var books = Books([samples.as_order(samples.order("PO-1", ordered))])
+  billed = [Row { hours: 150 }, Row { id: "2", item: "Audit", hours: 20 }]
+  expect books.offer(invoice("I1", billed, extra: between("01-01", "02-15"))) == "sent"
+  expect books.offer(credit_note("C1", "I1", rows)) == "sent"
+  books
+}
+
+test "a line that bills freed days together with new ones has to be split" {
+  hour = Row { hours: 1, extra: between("02-01", "02-15") }
+  var books = books_after_credit([hour])
+  period = each(
+    between("02-01", "02-28"),
+    between("02-15", "02-16"),
+    between("02-03", "02-03") + between("03-01", "03-05"),
+  )
+  expect books.offer(invoice("I2", [Row { hours: each(100, 1) }], extra: period))
+    == "line 1 period: is only partly within invoice I1 line 1, so split it"
+
+  rest = Row { id: "2", hours: 50, extra: between("02-16", "02-28") }
+  expect books.offer(invoice("I3", [hour, rest])) == "sent"
+}
+
+test "a day that's still billed is shown ahead of a split, and a full credit needs none" {
+  audit = Row { id: "2", item: "Audit", hours: 20 }
+  var books = books_after_credit([Row { hours: 1, extra: between("02-01", "02-15") }, audit])
+  expect books.offer(invoice("I2", [Row { hours: 1, extra: between("01-31", "02-28") }]))
+    == "line 1 period: 2027-01-31 is already billed on invoice I1 line 1"
+  expect books.offer(invoice("I3", [Row { ..audit, hours: 30, extra: between("02-01", "02-28") }]))
+    == "sent"
+}
+
+test "of two lines that have to be split, the first is shown" {
+  freed = between("02-01", "02-15")
+  rows = [Row { hours: 1, extra: freed }, Row { id: "2", item: "Audit", hours: 1, extra: freed }]
+  var books = books_after_credit(rows)
+  draft = invoice("I2", [Row { item: "Audit" }, Row { id: "2" }], extra: between("02-01", "02-28"))
+  expect books.offer(draft) == "line 1 period: is only partly within invoice I1 line 2, so split it"
 }
 
 test "hours that were credited can't be billed again as days" {

@@ -23,12 +23,14 @@ fn cac(name: Str, inside: Str) -> Text { "<cac:{name}>{inside}</cac:{name}>" }
 fn cbc(name: Str, value: Str) -> Text { "<cbc:{name}>{value}</cbc:{name}>" }
 fn euros(name: Str, amount: Int) -> Text { "<cbc:{name} currencyID='EUR'>{amount}</cbc:{name}>" }
 
+// A period in 2027, between two days such as "01-31".
+pub fn between(first: Str, last: Str) -> Text {
+  cac("InvoicePeriod", cbc("StartDate", "2027-{first}") + cbc("EndDate", "2027-{last}"))
+}
+
 // A period in January 2027.
 pub fn days(first: Int, last: Int) -> Text {
-  cac(
-    "InvoicePeriod",
-    cbc("StartDate", "2027-01-{first.zero_pad(2)}") + cbc("EndDate", "2027-01-{last.zero_pad(2)}"),
-  )
+  between("01-{first.zero_pad(2)}", "01-{last.zero_pad(2)}")
 }
 
 pub fn for_order_line(id: Str) -> Text { cac("OrderLineReference", cbc("LineID", id)) }
