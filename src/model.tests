@@ -50,6 +50,7 @@ pub type Refusal =
   | over_hours
   | repeat
   | over_rebill
+  | not_split
   | other_client
   | over_credit
   | shared_discount
@@ -102,10 +103,20 @@ pub fn Model.bill(edit self, take invoice: Invoice) -> Refusal? {
       now = again + earlier.sum(other => halves_within(other.lines, open.line))
       at_first = halves_within(sent.lines.map(other => Open(other.line)), open.line)
       if is_partly_credited and again > 0 and now > at_first { return :over_rebill }
+      if is_partly_credited and invoice.lines.any(new => runs_beyond(new, open)) {
+        return :not_split
+      }
     }
   }
 
   @adopt(Model { invoices: @invoices + [invoice] })
+}
+
+// It bills a day that was freed of `work`, and one that `work` never had.
+fn runs_beyond(new: Open, work: Open) -> Bool {
+  new.line.item == work.line.item
+    and new.days.any(day => work.line.days.has(day) and not work.days.has(day))
+    and new.days.any(day => not work.line.days.has(day))
 }
 
 // What `lines` bill for the same item as `work`, on none but its days.

@@ -4,7 +4,7 @@ import ./billing { Billed, Service }
 import ./documents { Bill, Line }
 import ./hold { Hold }
 import ./number { Number }
-import ./period { Period, lies_within }
+import ./period { Period, covers, lies_within }
 
 spec fn days_of(invoice: Bill, line: Line) -> [Period] {
   if line.amount.value() <= 0 { return [] }
@@ -44,14 +44,30 @@ spec fn billed_to_client(draft: Billed, sent: [Billed], work: Service, days: [Pe
   })
 }
 
+spec fn is_partly_credited(work: Service, line: Line) -> Bool {
+  work.days.size > 0 and work.amount.value() < line.amount.value()
+}
+
+// A line that bills any day of partly credited work has all of its hours counted against the credit.
+spec fn escapes_no_credit(service: Service, earlier: Billed) -> Bool {
+  every at, work in earlier.services {
+    line = earlier.invoice.lines[at]
+    days = days_of(earlier.invoice, line)
+    if is_partly_credited(work, line) and service.is_same(work) {
+      is_for(service, work, days) or every day: Int {
+        not (covers(service.days, day) and covers(days, day))
+      }
+    }
+  }
+}
+
 // With the draft, the client pays for no more of the work in a line's period than it was first
 // billed for.
 spec fn adds_nothing_to(draft: Billed, sent: [Billed], earlier: Billed, at: Int) -> Bool {
   work = earlier.services.get(at) else return true
   line = earlier.invoice.lines.get(at) else return true
   days = days_of(earlier.invoice, line)
-  is_partly_credited = work.days.size > 0 and work.amount.value() < line.amount.value()
-  if is_partly_credited and any service in draft.services { is_for(service, work, days) } {
+  if is_partly_credited(work, line) and any service in draft.services { is_for(service, work, days) } {
     (every own, service in draft.services {
       if is_for(service, work, days) { draft.invoice.lines[own].unit == line.unit }
     })
@@ -63,7 +79,8 @@ spec fn adds_nothing_to(draft: Billed, sent: [Billed], earlier: Billed, at: Int)
 pub spec fn keeps_to_credits(draft: Billed, sent: [Billed]) -> Bool {
   every earlier in sent {
     if earlier.client.is_same(draft.client) {
-      every at in 0..earlier.services.size { adds_nothing_to(draft, sent, earlier, at) }
+      (every service in draft.services { escapes_no_credit(service, earlier) })
+        and every at in 0..earlier.services.size { adds_nothing_to(draft, sent, earlier, at) }
     }
   }
 }
