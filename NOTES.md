@@ -4,10 +4,6 @@
 - May a credit note keep back a fee, as a discount on the whole document that its invoice didn't
   have? For now it's held, since nothing says which lines stay billed. As a discount on a line it's
   sent, and frees its money but no hours or days.
-- May a line bill days that a partial credit freed together with new ones, as INV-102 does in the
-  example? It's sent whatever its hours, since nothing says how they fell. So after an hour is
-  credited for January 1 to 15, they can all be billed again on a line for the whole month. The
-  alternative is to hold it until it's split in two.
 - May a credit note correct a tax rate, or leave the tax out? It's held, so the way to correct one
   is to credit the line as it was billed, and bill it again.
 - Should a negative invoice line be held to a credit note's rules? It's netted as it stands. So it
@@ -39,6 +35,7 @@
 5. A draft that's held uses up nothing and frees nothing.
 6. Every draft is on the list once, and one that's held shows the first figure that goes wrong.
    What can't be read is never taken to be fine.
+7. No line that's sent bills days that a partial credit freed for more hours than were credited.
 
 ## Other rules
 The list:
@@ -77,6 +74,8 @@ Periods:
 - Two invoices' lines are the same service if they have the same item, or the same order line and no
   differing item numbers. Within one invoice, only lines with the same item and periods of their own
   are compared, so a timesheet's rows don't clash.
+- A line with days both inside and outside a partly credited line's period, for the same client and
+  service, is held until it's split. A day that's already billed is shown ahead of that.
 - Lines that keep within the days of a partly credited line have to be in its unit, and together
   can't come to more than the quantity that was credited. To bill more, credit all of that line.
 

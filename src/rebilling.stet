@@ -48,15 +48,15 @@ spec fn is_partly_credited(work: Service, line: Line) -> Bool {
   work.days.size > 0 and work.amount.value() < line.amount.value()
 }
 
-// A line that bills any day of partly credited work has all of its hours counted against the credit.
+// A line that bills any day of partly credited work has all of its hours counted against the
+// credit.
 spec fn escapes_no_credit(service: Service, earlier: Billed) -> Bool {
   every at, work in earlier.services {
     line = earlier.invoice.lines[at]
     days = days_of(earlier.invoice, line)
     if is_partly_credited(work, line) and service.is_same(work) {
-      is_for(service, work, days) or every day: Int {
-        not (covers(service.days, day) and covers(days, day))
-      }
+      is_for(service, work, days)
+        or every day: Int { not (covers(service.days, day) and covers(days, day)) }
     }
   }
 }
@@ -67,7 +67,8 @@ spec fn adds_nothing_to(draft: Billed, sent: [Billed], earlier: Billed, at: Int)
   work = earlier.services.get(at) else return true
   line = earlier.invoice.lines.get(at) else return true
   days = days_of(earlier.invoice, line)
-  if is_partly_credited(work, line) and any service in draft.services { is_for(service, work, days) } {
+  if is_partly_credited(work, line)
+      and any service in draft.services { is_for(service, work, days) } {
     (every own, service in draft.services {
       if is_for(service, work, days) { draft.invoice.lines[own].unit == line.unit }
     })
@@ -76,11 +77,18 @@ spec fn adds_nothing_to(draft: Billed, sent: [Billed], earlier: Billed, at: Int)
   }
 }
 
+spec fn escapes_none(draft: Billed, sent: [Billed]) -> Bool {
+  every service in draft.services {
+    every earlier in sent {
+      if earlier.client.is_same(draft.client) { escapes_no_credit(service, earlier) }
+    }
+  }
+}
+
 pub spec fn keeps_to_credits(draft: Billed, sent: [Billed]) -> Bool {
-  every earlier in sent {
+  escapes_none(draft, sent) and every earlier in sent {
     if earlier.client.is_same(draft.client) {
-      (every service in draft.services { escapes_no_credit(service, earlier) })
-        and every at in 0..earlier.services.size { adds_nothing_to(draft, sent, earlier, at) }
+      every at in 0..earlier.services.size { adds_nothing_to(draft, sent, earlier, at) }
     }
   }
 }
@@ -88,9 +96,41 @@ pub spec fn keeps_to_credits(draft: Billed, sent: [Billed]) -> Bool {
 pub fn check_against_credits(draft: Billed, sent: [Billed]) {
   claim if succeeds { keeps_to_credits(draft, sent) }
 
-  for earlier in sent {
-    if not earlier.client.is_same(draft.client) { continue }
+  is_for_client = sent.map(earlier => earlier.client.is_same(draft.client))
+  for service in draft.services {
+    for position, earlier in sent {
+      if is_for_client[position] { check_is_split(service, earlier) }
+    }
+  }
+
+  for position, earlier in sent {
+    if not is_for_client[position] { continue }
     for at in 0..earlier.services.size { check_room(draft, sent, earlier, at) }
+  }
+}
+
+fn has_partial_credit(work: Service, line: Line) -> Bool {
+  claim result == is_partly_credited(work, line)
+
+  not work.days.is_empty() and line.amount.exceeds(work.amount.figure)
+}
+
+// Nothing says how many of a line's hours fell on the freed days, unless they all did.
+fn check_is_split(service: Service, earlier: Billed) {
+  claim succeeds == escapes_no_credit(service, earlier)
+
+  for at, work in earlier.services {
+    line = earlier.invoice.lines[at]
+    if not has_partial_credit(work, line) or not service.is_same(work) { continue }
+    days = billing.days_billed(earlier.invoice, line)
+    shared = period.shared_days(service.days, days) else continue
+    prove shared.has(shared.first)
+    if not period.is_within(service.days, days) {
+      fail Hold {
+        figure: "line {service.line} period",
+        problem: "is only partly within {earlier.invoice.title()} line {line.id}, so split it",
+      }
+    }
   }
 }
 
@@ -99,7 +139,7 @@ fn check_room(draft: Billed, sent: [Billed], earlier: Billed, at: Int) {
 
   work = earlier.services[at]
   line = earlier.invoice.lines[at]
-  if work.days.is_empty() or not line.amount.exceeds(work.amount.figure) { return }
+  if not has_partial_credit(work, line) { return }
 
   days = billing.days_billed(earlier.invoice, line)
   first = draft.services.first_where(service => bills_again(service, work, days)) else return

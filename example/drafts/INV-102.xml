@@ -39,10 +39,33 @@
   </cac:LegalMonetaryTotal>
   <cac:InvoiceLine>
     <cbc:ID>1</cbc:ID>
-    <cbc:InvoicedQuantity unitCode="HUR">44</cbc:InvoicedQuantity>
-    <cbc:LineExtensionAmount currencyID="EUR">6270.00</cbc:LineExtensionAmount>
+    <cbc:InvoicedQuantity unitCode="HUR">8</cbc:InvoicedQuantity>
+    <cbc:LineExtensionAmount currencyID="EUR">1140.00</cbc:LineExtensionAmount>
     <cac:InvoicePeriod>
       <cbc:StartDate>2026-11-30</cbc:StartDate>
+      <cbc:EndDate>2026-11-30</cbc:EndDate>
+    </cac:InvoicePeriod>
+    <cac:Item>
+      <cbc:Name>Advice</cbc:Name>
+      <cac:ClassifiedTaxCategory>
+        <cbc:ID>S</cbc:ID>
+        <cbc:Percent>19</cbc:Percent>
+        <cac:TaxScheme>
+          <cbc:ID>VAT</cbc:ID>
+        </cac:TaxScheme>
+      </cac:ClassifiedTaxCategory>
+    </cac:Item>
+    <cac:Price>
+      <cbc:PriceAmount currencyID="EUR">142.50</cbc:PriceAmount>
+      <cbc:BaseQuantity>1</cbc:BaseQuantity>
+    </cac:Price>
+  </cac:InvoiceLine>
+  <cac:InvoiceLine>
+    <cbc:ID>2</cbc:ID>
+    <cbc:InvoicedQuantity unitCode="HUR">36</cbc:InvoicedQuantity>
+    <cbc:LineExtensionAmount currencyID="EUR">5130.00</cbc:LineExtensionAmount>
+    <cac:InvoicePeriod>
+      <cbc:StartDate>2026-12-01</cbc:StartDate>
       <cbc:EndDate>2026-12-11</cbc:EndDate>
     </cac:InvoicePeriod>
     <cac:Item>
