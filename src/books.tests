@@ -169,6 +169,31 @@ test "hours that were credited can't be billed again as days" {
     == "line 1 unit: has to be that of invoice A line 1, whose days it bills again"
 }
 
+// An invoice has billed 10 hours for January 1 to 10, and 50 of `unit` for the last day. Of those,
+// 2 hours have been credited with January 1 to 5, and `credited` of the other line.
+fn books_with_unit(unit: Str, credited: Int) -> Books {
+  ordered = samples.order("PO-1", [Row { hours: 400 }]).replace("unitCode", "other")
+  var books = Books([samples.as_order(ordered)])
+  rows = [Row {}, Row { id: "2", hours: 50, extra: days(10, 10) }]
+  var bill = samples.as_bill(invoice("A", rows, extra: days(1, 10)))
+  credits = [
+    Row { hours: 2, extra: days(1, 5) + crediting("A", "1") },
+    Row { id: "2", hours: credited, extra: crediting("A", "2") },
+  ]
+  var note = samples.as_bill(credit_note("C", "A", credits))
+  bill.lines[1].unit = unit
+  note.lines[1].unit = unit
+  expect books.record_invoice(bill, order: 0).is_empty()
+  expect books.record_credit_note(note, Number(1)).is_empty()
+  books
+}
+
+test "kilometres that were credited make no room for hours" {
+  var books = books_with_unit("KMT", credited: 50)
+  expect books.offer(invoice("B", [Row { hours: 52, extra: days(1, 5) }]))
+    == "line 1 period: needs 52 on days of invoice A line 1, but its credits leave room for 2"
+}
+
 test "a timesheet's rows make room together" {
   var books = books_with_order()
   rows = [Row { hours: 5 }, Row { id: "2", hours: 5 }]
