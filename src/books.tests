@@ -194,6 +194,17 @@ test "kilometres that were credited make no room for hours" {
     == "line 1 period: needs 52 on days of invoice A line 1, but its credits leave room for 2"
 }
 
+type Credited = Int where 0 <= it <= 50
+
+test "freed days have room for just the hours credited, whatever else was" (credited: Credited) {
+  unit = each("HUR", "DAY", "KMT")
+  var books = books_with_unit(unit, credited)
+  hours = if unit == "HUR" { 2 + credited } else { 2 }
+  expect books.offer(invoice("B", [Row { hours, halves: 1, extra: days(1, 5) }]))
+    .ends_with("room for {hours}")
+  expect books.offer(invoice("B", [Row { hours, extra: days(1, 5) }])) == "sent"
+}
+
 test "a timesheet's rows make room together" {
   var books = books_with_order()
   rows = [Row { hours: 5 }, Row { id: "2", hours: 5 }]
