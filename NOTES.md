@@ -77,7 +77,8 @@ Periods:
 - A line with days both inside and outside a partly credited line's period, for the same client and
   service, is held until it's split. A day that's already billed is shown ahead of that.
 - Lines that keep within the days of a partly credited line have to be in its unit, and together
-  can't come to more than the quantity that was credited. To bill more, credit all of that line.
+  can't come to more than the quantity that was credited in that unit. To bill more, credit all of
+  that line.
 
 Credit notes:
 - A line credits the invoice line that its `BillingReference` names, or else the only one for its

@@ -24,14 +24,24 @@ spec fn still_billed(billed: Billed, work: Service, days: [Period]) -> Int {
   })
 }
 
-// The same before any credit note.
-spec fn first_billed(billed: Billed, work: Service, days: [Period]) -> Int {
-  range_list(0, billed.services.size).sum(at => first_billed_on(billed, at, work, days))
+// The same before any credit in `unit`. One in another unit makes no room.
+spec fn first_billed(billed: Billed, work: Service, days: [Period], unit: Text?) -> Int {
+  range_list(0, billed.services.size).sum(at => first_billed_on(billed, at, work, days, unit))
 }
 
-spec fn first_billed_on(billed: Billed, at: Int, work: Service, days: [Period]) -> Int {
+spec fn first_billed_on(
+  billed: Billed,
+  at: Int,
+  work: Service,
+  days: [Period],
+  unit: Text?,
+) -> Int {
   service = billed.services.get(at) else return 0
   line = billed.invoice.lines.get(at) else return 0
+  if line.unit != unit {
+    return if is_for(service, work, days) { max(service.quantity.value(), 0) } else { 0 }
+  }
+
   is_counted = service.is_same(work) and lies_within(days_of(billed.invoice, line), days)
   if is_counted { max(line.quantity.value(), 0) } else { 0 }
 }
@@ -73,7 +83,7 @@ spec fn adds_nothing_to(draft: Billed, sent: [Billed], earlier: Billed, at: Int)
       if is_for(service, work, days) { draft.invoice.lines[own].unit == line.unit }
     })
       and still_billed(draft, work, days) + billed_to_client(draft, sent, work, days)
-        <= first_billed(earlier, work, days)
+        <= first_billed(earlier, work, days, line.unit)
   }
 }
 
@@ -154,7 +164,8 @@ fn check_room(draft: Billed, sent: [Billed], earlier: Billed, at: Int) {
   }
 
   needed = quantity_now(draft, work, days)
-  room = quantity_at_first(earlier, work, days).minus(client_quantity(draft, sent, work, days))
+  room = quantity_at_first(earlier, work, days, line.unit)
+    .minus(client_quantity(draft, sent, work, days))
   if needed.exceeds(room) {
     fail Hold {
       figure: "line {first.line} period",
@@ -180,15 +191,18 @@ fn quantity_now(billed: Billed, work: Service, days: [Period]) -> Number {
   sum
 }
 
-fn quantity_at_first(billed: Billed, work: Service, days: [Period]) -> Number {
-  claim result.value() == first_billed(billed, work, days)
+fn quantity_at_first(billed: Billed, work: Service, days: [Period], unit: Text?) -> Number {
+  claim result.value() == first_billed(billed, work, days, unit)
 
   var sum = Number(0)
   for at, line in billed.invoice.lines {
     invariant sum.value()
-      == range_list(0, at).sum(done => first_billed_on(billed, done, work, days))
+      == range_list(0, at).sum(done => first_billed_on(billed, done, work, days, unit))
 
-    if billed.services[at].is_same(work)
+    service = billed.services[at]
+    if line.unit != unit {
+      if bills_again(service, work, days) { sum = sum.plus(service.quantity.creditable()) }
+    } else if service.is_same(work)
         and line.quantity.is_positive()
         and period.is_within(billing.days_billed(billed.invoice, line), days) {
       sum = sum.plus(line.quantity)
