@@ -33,6 +33,46 @@ test "an order line can't borrow from another" {
     == "order PO-1 line 1 amount: needs 1100.00, but 1000.00 of 1000.00 is left"
 }
 
+test "a negative line can't free hours or money, even where the order sets no limit" {
+  source = samples.order("PO-1", [Row {}], discount: -4000)
+    .replace("LineExtension", "Other")
+    .replace("cac:Price>", "cac:Other>")
+  var books = Books([samples.as_order(source)])
+  expect books.offer(invoice("I1", [Row {}])) == "sent"
+  expect books.offer(invoice("I2", [Row { hours: -10, discount: -1000 }]))
+    == "order PO-1 line 1 quantity: would fall by 10, which takes a credit note"
+  expect books.offer(invoice("I3", [Row { hours: -2 }]))
+    == "order PO-1 line 1 amount: would fall by 200.00, which takes a credit note"
+  expect books.offer(invoice("I4", [Row {}]))
+    == "order PO-1 line 1 quantity: needs 10, but 0 of 10 is left"
+}
+
+test "a rebate that was ordered is sent, but no total below zero is" {
+  rebate = Row { id: "2", item: "Rebate", hours: -1, rate: 200 }
+  var books = Books([samples.as_order(samples.order("PO-1", [Row {}, rebate]))])
+  expect books.offer(invoice("I1", [rebate]))
+    == "order PO-1 total: would fall by 200.00, which takes a credit note"
+  expect books.offer(invoice("I1", [Row { hours: 8 }, Row { id: "3", hours: -2 }, rebate]))
+    == "sent"
+  expect books.offer(invoice("I2", [Row { hours: 1 }], discount: 500))
+    == "order PO-1 total: would fall by 400.00, which takes a credit note"
+  expect books.offer(invoice("I3", [Row { hours: 1 }, Row { id: "2", hours: -1 }])) == "sent"
+}
+
+test "a figure's fall is checked just ahead of what's left of it" {
+  var books = books_with_order()
+  falls = Row { hours: -1 }
+  too_much = Row { id: "2", item: "Audit", hours: 11 }
+  expect books.offer(invoice("A", [falls, too_much])).starts_with("order PO-1 line 1 amount: would")
+  expect books.offer(invoice("A", [too_much, falls])).starts_with("order PO-1 line 2 amount: needs")
+  expect books.offer(invoice("A", [Row { ..falls, discount: -1200 }]))
+    .starts_with("order PO-1 line 1 amount: needs")
+
+  expect books.record_invoice(samples.as_bill(invoice("A", [Row { hours: 30 }])), order: 0)
+    .is_empty()
+  expect books.offer(invoice("B", [falls])).starts_with("order PO-1 line 1 amount: would")
+}
+
 test "an earlier bill counts even if it was wrong" {
   var books = books_with_order()
   rows = [Row { rate: 10 }, Row { id: "2", extra: for_order_line("9") }]
