@@ -42,6 +42,14 @@ spec fn overdraws_nothing(before: Books, after: Books) -> Bool {
   }
 }
 
+// No total, amount or quantity has fallen, except by a rebate that was ordered.
+spec fn frees_nothing(before: Books, after: Books) -> Bool {
+  every account: Account {
+    sum_for(after.ledger.entries, account) >= sum_for(before.ledger.entries, account)
+      or limits.is_ordered_rebate(before.orders, account)
+  }
+}
+
 // Books a draft as sent, or fails with the reason to hold it.
 pub fn Books.send(edit self, bill: Bill, rule: Rule) {
   claim if succeeds { formulas.adds_up(bill, rule) }
@@ -52,6 +60,7 @@ pub fn Books.send(edit self, bill: Bill, rule: Rule) {
 
   claim if fails { identical(self, old self) }
   claim overdraws_nothing(old self, self)
+  claim if bill.kind is :invoice { frees_nothing(old self, self) }
 
   if @numbers.has((bill.kind, bill.id)) {
     fail Hold { figure: "number", problem: "{bill.id} has already been used" }
@@ -100,6 +109,8 @@ fn Books.send_invoice(edit self, invoice: Bill) {
     sum_for(@ledger.entries, account) == sum_for(old @ledger.entries, account)
       or limits.is_within_limit(@orders, @ledger.entries, account)
   }
+
+  claim frees_nothing(old self, self)
 
   // It charges for no day of a service that the client is still billed for.
   claim if succeeds {

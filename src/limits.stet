@@ -28,6 +28,15 @@ pub spec fn is_within_limit(orders: [Order], entries: [Entry], account: Account)
   }
 }
 
+// The order itself has a negative amount for this line.
+pub spec fn is_ordered_rebate(orders: [Order], account: Account) -> Bool {
+  match account {
+    :amount(at) | :quantity(at) =>
+      orders.get(at.order)?.lines.get(at.line)?.amount is some(amount) and amount.value() < 0
+    :total(_) | :unordered => false
+  }
+}
+
 fn account_name(orders: [Order], account: Account) -> Text {
   match account {
     :total(order) => "order {orders[order].id} total"

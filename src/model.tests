@@ -48,6 +48,7 @@ pub type Refusal =
   | over_total
   | over_amount
   | over_hours
+  | frees_order
   | repeat
   | over_rebill
   | not_split
@@ -95,6 +96,14 @@ fn Model.adopt(edit self, take after: Model) -> Refusal? {
 }
 
 pub fn Model.bill(edit self, take invoice: Invoice) -> Refusal? {
+  if invoice.total < 0 { return :frees_order }
+  for item in 0..rates.size {
+    lines = invoice.lines.filter(open => open.line.item == item)
+    if lines.sum(open => open.amount) < 0 or lines.sum(open => open.halves) < 0 {
+      return :frees_order
+    }
+  }
+
   earlier = @invoices.filter(sent => sent.client == invoice.client)
   for sent in earlier {
     for open in sent.lines {
