@@ -6,10 +6,6 @@
   sent, and frees its money but no hours or days.
 - May a credit note correct a tax rate, or leave the tax out? It's held, so the way to correct one
   is to credit the line as it was billed, and bill it again.
-- Should a negative invoice line be held to a credit note's rules? It's netted as it stands. So it
-  frees hours even if a charge cancels their money, and what it gives back can be credited again by
-  a note. With a charge on the whole invoice, it frees its order line's amount too. The order's
-  total still limits what the client pays.
 - Should more count as billing twice? These are sent: two rows of one invoice for the same days, if
   they're worded differently or one has just the invoice's period; a line that's reworded and put on
   another order; and work that's dated only by `ActualDeliveryDate`.
@@ -36,6 +32,7 @@
 6. Every draft is on the list once, and one that's held shows the first figure that goes wrong.
    What can't be read is never taken to be fine.
 7. No line that's sent bills days that a partial credit freed for more hours than were credited.
+8. No invoice that's sent frees any of an order, except for a rebate that was ordered.
 
 ## Other rules
 The list:
@@ -67,6 +64,10 @@ Orders:
   If it can't be, its invoices are held. A line without an amount gets its quantity times its price,
   rounded by the first rule that fits the order.
 - A negative invoice line is netted against its order line and order, but frees no days.
+- A draft invoice is held if its lines for one order line add up to a negative amount or quantity,
+  or if its total before tax is negative, whether or not the order limits that figure. Each is
+  checked just ahead of what's left of it. An order line whose amount, stated or worked out, is
+  negative is exempt, but the total never is.
 
 Periods:
 - A period includes both ends, and one with a single date is that day. A line without a period has

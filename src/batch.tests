@@ -31,9 +31,10 @@ type Discount = as_billed | less(Off) | everything | rest
 type Works = List<Work> where 1 <= it.size <= 3
 type Refunds = List<Refund> where 1 <= it.size <= 3
 
-type Step =
-  | bill(client: Pick, order: Pick, works: Works, off: Off)
-  | credit(invoice: u8, refunds: Refunds, discount: Discount)
+data Job { client: Pick, order: Pick, works: Works, off: Off }
+
+// A `record` is an invoice that went out unchecked.
+type Step = record(Job) | bill(Job) | credit(invoice: u8, refunds: Refunds, discount: Discount)
 
 type Steps = List<Step> where it.size <= 6
 type Runs = List<Steps> where it.size <= 4
@@ -59,15 +60,9 @@ fn row_for(at: Int, line: Line, extra: Str = "") -> Row {
   }
 }
 
-// These two return the draft, and the model's reason to hold it.
-fn bill(
-  edit desk: Model,
-  id: Str,
-  client: Pick,
-  order: Pick,
-  works: [Work],
-  off: Off,
-) -> (Text, Refusal?) {
+// These two return the document, and the model's reason to hold it.
+fn bill(edit desk: Model, id: Str, job: Job, is_draft: Bool) -> (Text, Refusal?) {
+  Job { client, order, works, off } = job
   lines = works.map(work => Line {
     item: work.item,
     halves: work.halves,
@@ -80,7 +75,7 @@ fn bill(
   invoice = Invoice(id, client, order, lines, if gross > 0 { off.percent } else { 0 })
   rows = List.filled_by(lines.size, at => row_for(at, lines[at]))
   text = samples.invoice(id, rows, "PO-{order}", gross - invoice.total)
-  (for_client(text, client), desk.bill(invoice))
+  (for_client(text, client), if is_draft { desk.bill(invoice) } else { desk.record(invoice) })
 }
 
 fn credit(
@@ -188,10 +183,15 @@ fn compare_with_model(runs: [Steps], backdates: Bool = false) -> List<(Text, Ref
     var drafts = List<Source>(), expected = List<(Text, Bool)>()
     before = copy desk
     year = if backdates { 2027 - run } else { 2027 }
-    for at, step in steps.sorted_by(step => step is :bill(_, _, _, _)) {
+    for at, step in steps.sorted_by(step => (step is not :record(_), step is :bill(_))) {
       id = "{run}-{at}"
       (text, refusal) = match step {
-        :bill(client, order, works, off) => bill(edit desk, id, client, order, works, off)
+        :record(job) => {
+          (sent, misfit) = bill(edit desk, id, job, is_draft: false)
+          if misfit is none { filed.push(source(id, sent)) }
+          continue
+        }
+        :bill(job) => bill(edit desk, id, job, is_draft: true)
         :credit(invoice, refunds, discount) => {
           if desk.invoices.is_empty() { continue }
           credit(edit desk, id, Int(invoice) % desk.invoices.size, refunds, discount)
@@ -233,16 +233,23 @@ test "runs agree with a model, as what's sent moves into the records" (runs: Run
 }
 
 // Generated steps are mostly held. These lean toward ordinary bills, so that runs get further.
+// Negative lines are likelier in a record, since a draft is often held for one.
 fn likely_bill(edit rng: random.Rng) -> Step {
+  is_record = rng.chance(0.25)
   works = List.filled_by(1 + rng.below(3), _ => Work {
     item: rng.below(2),
-    halves: if rng.chance(0.3) { -rng.below(5) } else { 1 + rng.below(6) },
+    halves: if rng.chance(if is_record { 0.6 } else { 0.3 }) {
+      -rng.below(5)
+    } else {
+      1 + rng.below(6)
+    },
     off: likely_off(edit rng),
     first_day: 1 + rng.below(16),
     more_days: rng.below(2),
   })
 
-  :bill(rng.below(4) / 3, rng.below(4) / 3, works, likely_off(edit rng))
+  job = Job { client: rng.below(4) / 3, order: rng.below(4) / 3, works, off: likely_off(edit rng) }
+  if is_record { :record(job) } else { :bill(job) }
 }
 
 fn likely_credit(edit rng: random.Rng) -> Step {
@@ -274,8 +281,34 @@ fn likely_off(edit rng: random.Rng) -> Off {
   if rng.chance(0.6) { :nothing } else { Off.all[1 + rng.below(2)] }
 }
 
+fn plain_job(halves: Halves, first_day: Day) -> Job {
+  work = Work { item: 0, halves, off: :nothing, first_day, more_days: 1 }
+  Job { client: 0, order: 0, works: [work], off: :nothing }
+}
+
+// Runs that chance seldom finds. One bills around a day that was freed, and the other credits a
+// negative record after its room has been used.
+fn opening(edit rng: random.Rng) -> List<Steps> {
+  refund = Refund { is_for_next_invoice: false, line: 0, halves: 1, terms: :as_billed, day: none }
+  if rng.chance(0.5) {
+    return [
+      [:bill(plain_job(4, 2))],
+      [
+        :credit(0, [Refund { ..refund, day: rng.below(2) }], :as_billed),
+        :bill(plain_job(1, 1 + rng.below(4))),
+      ],
+    ]
+  }
+
+  [
+    [:record(plain_job(-2, 1)), :bill(plain_job(6, 1)), :bill(plain_job(1 + rng.below(4), 3))],
+    [:credit(0, [Refund { ..refund, halves: -1 - rng.below(2) }], :as_billed)],
+  ]
+}
+
 fn likely_runs(edit rng: random.Rng) -> List<Steps> {
-  List.filled_by(8, _ => List.filled_by(6, _ => if rng.chance(0.5) {
+  first: List<Steps> = if rng.chance(0.3) { opening(edit rng) } else { [] }
+  first + List.filled_by(8, _ => List.filled_by(6, _ => if rng.chance(0.5) {
     likely_bill(edit rng)
   } else {
     likely_credit(edit rng)

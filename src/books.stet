@@ -147,7 +147,7 @@ fn Books.send_invoice(edit self, invoice: Bill) {
   rebilling.check_against_credits(draft, @invoices)
 
   entries = draft.entries()
-  limits.check_room(@orders, @ledger, entries)
+  limits.check_invoice(@orders, @ledger, entries)
   @post_invoice(draft, entries)
 }
 

@@ -473,7 +473,7 @@ test "crediting a rebate can't overdraw its order line" {
 test "crediting a rebate can't overdraw its order" {
   var books = books_with_order(discount: 1200)
   rebate = [Row { item: "Audit", hours: -2 }]
-  expect books.offer(invoice("A", rebate)) == "sent"
+  expect books.record_invoice(samples.as_bill(invoice("A", rebate)), order: 0).is_empty()
     and books.offer(invoice("B", [Row {}])) == "sent"
   expect books.offer(credit_note("C", "A", rebate))
     == "order PO-1 total: needs 200.00, but 0.00 of 800.00 is left"

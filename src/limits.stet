@@ -1,4 +1,4 @@
-// Whether the orders have room for an invoice.
+// Whether a bill may change what's used of the orders as it does.
 import ./documents { Order }
 import ./hold { Hold }
 import ./ledger { Account, Entry, Ledger, sum_for }
@@ -47,21 +47,42 @@ fn account_name(orders: [Order], account: Account) -> Text {
   }
 }
 
-fn shortfall(account: Account, needed: Number, left: Number, limit: Number) -> Text {
-  places: u8 = if account is :quantity(_) { 0 } else { 2 }
-  "needs {needed.with_places(places)}, but {left.with_places(places)} of {limit.with_places(places)} is left"
+fn shown(account: Account, figure: Number) -> Text {
+  if account is :quantity(_) { figure.text() } else { figure.as_money() }
 }
 
-pub fn check_room(orders: [Order], billed: Ledger, entries: [Entry]) {
+fn shortfall(account: Account, needed: Number, left: Number, limit: Number) -> Text {
+  "needs {shown(account, needed)}, but {shown(account, left)} of {shown(account, limit)} is left"
+}
+
+pub fn check_invoice(orders: [Order], billed: Ledger, entries: [Entry]) {
   claim succeeds == every entry in entries {
-    is_within_limit(orders, billed.entries + entries, entry.account)
+    (sum_for(entries, entry.account) >= 0 or is_ordered_rebate(orders, entry.account))
+      and is_within_limit(orders, billed.entries + entries, entry.account)
   }
 
   // Several lines may draw on the same order line.
   var wanted = Ledger()
   wanted.post_all(entries)
   for entry in entries {
-    check_account(orders, billed, entry.account, wanted.used(entry.account))
+    needed = wanted.used(entry.account)
+    check_frees_nothing(orders, entry.account, needed)
+    check_account(orders, billed, entry.account, needed)
+  }
+}
+
+// Only a credit note may free an order, since only a note is held to the rules for credits.
+fn check_frees_nothing(orders: [Order], account: Account, needed: Number) {
+  if not needed.is_negative() { return }
+  if account is :amount(at) | :quantity(at)
+      and limit_of(orders, :amount(at)) is some(ordered)
+      and ordered.is_negative() {
+    return
+  }
+
+  fail Hold {
+    figure: account_name(orders, account),
+    problem: "would fall by {shown(account, Number(0).minus(needed))}, which takes a credit note",
   }
 }
 

@@ -118,6 +118,11 @@ pub fn Model.bill(edit self, take invoice: Invoice) -> Refusal? {
     }
   }
 
+  @record(invoice)
+}
+
+// An invoice that has already gone out counts even if it's negative.
+pub fn Model.record(edit self, take invoice: Invoice) -> Refusal? {
   @adopt(Model { invoices: @invoices + [invoice] })
 }
 
