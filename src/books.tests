@@ -18,6 +18,11 @@ fn Books.file(edit self, source: Str) -> List<Hold> {
   @record_credit_note(samples.as_bill(source), rules.parse(samples.euro_rules)[0].step)
 }
 
+// Books an invoice that went out unchecked.
+fn Books.file_invoice(edit self, id: Str, rows: [Row], order: Int = 0) {
+  _ = @record_invoice(samples.as_bill(invoice(id, rows, @orders[order].id)), order)
+}
+
 test "an order can be used up exactly, but not by a cent more" {
   var books = books_with_order(discount: 500)
   expect books.offer(invoice("A", [Row {}])) == "sent"
@@ -68,8 +73,7 @@ test "a figure's fall is checked just ahead of what's left of it" {
   expect books.offer(invoice("A", [Row { ..falls, discount: -1200 }]))
     .starts_with("order PO-1 line 1 amount: needs")
 
-  expect books.record_invoice(samples.as_bill(invoice("A", [Row { hours: 30 }])), order: 0)
-    .is_empty()
+  books.file_invoice("A", [Row { hours: 30 }])
   expect books.offer(invoice("B", [falls])).starts_with("order PO-1 line 1 amount: would")
 }
 
@@ -473,8 +477,8 @@ test "crediting a rebate can't overdraw its order line" {
 test "crediting a rebate can't overdraw its order" {
   var books = books_with_order(discount: 1200)
   rebate = [Row { item: "Audit", hours: -2 }]
-  expect books.record_invoice(samples.as_bill(invoice("A", rebate)), order: 0).is_empty()
-    and books.offer(invoice("B", [Row {}])) == "sent"
+  books.file_invoice("A", rebate)
+  expect books.offer(invoice("B", [Row {}])) == "sent"
   expect books.offer(credit_note("C", "A", rebate))
     == "order PO-1 total: needs 200.00, but 0.00 of 800.00 is left"
 }
@@ -491,6 +495,51 @@ test "an order that's overdrawn can be credited" {
     .is_empty()
   expect books.offer(credit_note("C", "A", [Row { hours: 1 }])) == "sent"
   expect books.used() == "2900 2900 29"
+}
+
+test "work that a negative invoice paid back can't be credited as well" {
+  var books = books_with_order()
+  books.file_invoice("I1", [Row {}])
+  books.file_invoice("I2", [Row { hours: -10 }])
+  expect books.offer(credit_note("C1", "I1", [Row {}]))
+    == "order PO-1 line 1 amount: gives back 1000.00, but 0.00 is billed"
+
+  books.file_invoice("I3", [Row {}], order: 1)
+  books.file_invoice("I4", [Row { hours: -2 }], order: 1)
+  expect books.offer(credit_note("C2", "I3", [Row { hours: 8 }])) == "sent"
+  expect books.offer(credit_note("C3", "I3", [Row { hours: 1 }]))
+    == "order PO-2 line 1 amount: gives back 100.00, but 0.00 is billed"
+}
+
+test "nor can what it paid back on no order line, though any line is shown first" {
+  var books = books_with_order()
+  books.file_invoice("I1", [Row {}])
+  books.file_invoice("I2", [Row { item: "Goodwill on I1", hours: -3 }])
+  expect books.offer(credit_note("C1", "I1", [Row {}]))
+    == "order PO-1 total: gives back 1000.00, but 700.00 is billed"
+
+  books.file_invoice("I3", [Row {}, Row { id: "2", item: "Audit" }], order: 1)
+  books.file_invoice("I4", [Row { hours: -11 }], order: 1)
+  expect books.offer(credit_note("C1", "I1", [Row {}, Row { id: "2", extra: crediting("I3") }]))
+    == "order PO-2 line 1 amount: gives back 1000.00, but -100.00 is billed"
+}
+
+test "a note isn't held for what it leaves alone or raises, for hours, or without an order" {
+  var books = books_with_order()
+  books.file_invoice("A", [Row {}, Row { id: "2", item: "Audit", hours: -2 }])
+  books.file_invoice("B", [Row { hours: -10, rate: 10 }])
+  expect books.offer(credit_note("C", "A", [Row { hours: 1 }])) == "sent"
+  expect books.offer(credit_note("D", "B", [Row { hours: -1, rate: 10 }])) == "sent"
+  expect books.offer(credit_note("E", "A", [
+    Row { hours: 2 },
+    Row { id: "2", item: "Audit", hours: -1 },
+  ])) == "sent"
+
+  for (id, hours) in [("X", 10), ("Y", -20)] {
+    _ = books.record_invoice(samples.as_bill(invoice(id, [Row { hours }], "PO-0")), none)
+  }
+
+  expect books.offer(credit_note("F", "X", [Row {}])) == "sent"
 }
 
 test "a note for two invoices frees each one's own order" {
