@@ -61,6 +61,7 @@ pub fn Books.send(edit self, bill: Bill, rule: Rule) {
   claim if fails { identical(self, old self) }
   claim overdraws_nothing(old self, self)
   claim if bill.kind is :invoice { frees_nothing(old self, self) }
+  claim if bill.kind is :credit_note { gives_back_only_what_is_billed(old self, self) }
 
   if @numbers.has((bill.kind, bill.id)) {
     fail Hold { figure: "number", problem: "{bill.id} has already been used" }

@@ -35,10 +35,20 @@ spec fn is_credited(before: [Billed], after: [Billed], parts: [Refund]) -> Bool 
     }
 }
 
+// No order's total, and no order line's amount, has fallen to below zero.
+spec fn gives_back_only_what_is_billed(before: Books, after: Books) -> Bool {
+  every account: Account {
+    if account is :total(_) | :amount(_) {
+      sum_for(after.ledger.entries, account) >= min(sum_for(before.ledger.entries, account), 0)
+    }
+  }
+}
+
 // Drafts and records are booked by the same code, so a draft that's sent raises no doubts later.
 fn Books.send_credit_note(edit self, note: Bill, step: Positive) {
   claim if fails { identical(self, old self) }
   claim overdraws_nothing(old self, self)
+  claim gives_back_only_what_is_billed(old self, self)
 
   spec placed = credits.place(old @invoices, old @positions, note)
   spec refunded = refunds.split(note, placed, step)

@@ -56,6 +56,8 @@ pub type Refusal =
   | over_credit
   | shared_discount
   | deep_discount
+  | line_below_zero
+  | total_below_zero
 
 pub data Model { invoices: List<Invoice> = [] }
 
@@ -168,6 +170,17 @@ pub fn Model.credit(edit self, client: Int, credits: [Credit], discount: Int) ->
     if discount * 100 > max(credited * invoice.percent_off, 0) and not is_cleared {
       return :deep_discount
     }
+  }
+
+  for order in 0..2 {
+    for item in 0..rates.size {
+      was = @lines_on(client, order, item).sum(open => open.amount)
+      now = after.lines_on(client, order, item).sum(open => open.amount)
+      if now < was and now < 0 { return :line_below_zero }
+    }
+
+    total = after.total_used(client, order)
+    if total < @total_used(client, order) and total < 0 { return :total_below_zero }
   }
 
   @adopt(after)
