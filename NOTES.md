@@ -33,6 +33,7 @@
    What can't be read is never taken to be fine.
 7. No line that's sent bills days that a partial credit freed for more hours than were credited.
 8. No invoice that's sent frees any of an order, except for a rebate that was ordered.
+9. No credit note is sent that takes the amount billed on an order, or a line of it, below zero.
 
 ## Other rules
 The list:
@@ -106,6 +107,8 @@ Credit notes:
   that fits. One that only lowers it is sent even if the order stays overdrawn.
 - A draft that's dated ahead of a sent note for the same invoice is held if the order of the two
   changes what's freed.
+- Last, a draft is held if it lowers the amount billed on an order line, or else on an order's
+  total, to below zero. A rebate's order line isn't exempt, and quantities aren't checked for this.
 
 Records:
 - Credit notes are booked by date and number.

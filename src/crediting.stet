@@ -88,6 +88,7 @@ fn Books.send_credit_note(edit self, note: Bill, step: Positive) {
 
   changes = @changes_for(outcomes)
   limits.check_rises(@orders, @ledger, changes)
+  limits.check_falls(@orders, @ledger, changes)
   @post_credit_note(note, parts, outcomes, changes)
   add_given_back(edit @given_back, given_back)
 }

@@ -102,6 +102,39 @@ pub fn check_rises(orders: [Order], billed: Ledger, changes: [Entry]) {
   }
 }
 
+// A negative invoice may already have paid back what a note credits, though it names no invoice.
+pub fn check_falls(orders: [Order], billed: Ledger, changes: [Entry]) {
+  claim succeeds == every entry in changes {
+    if entry.account is :total(_) | :amount(_) {
+      sum_for(changes, entry.account) >= 0 or sum_for(billed.entries + changes, entry.account) >= 0
+    }
+  }
+
+  var net = Ledger()
+  net.post_all(changes)
+  for entry in changes {
+    if entry.account is :amount(_) { check_is_billed(orders, billed, net, entry.account) }
+  }
+
+  for entry in changes {
+    if entry.account is :total(_) { check_is_billed(orders, billed, net, entry.account) }
+  }
+}
+
+fn check_is_billed(orders: [Order], billed: Ledger, net: Ledger, account: Account) {
+  spec change = sum_for(net.entries, account)
+  claim succeeds == (change >= 0 or sum_for(billed.entries, account) + change >= 0)
+
+  given_back = Number(0).minus(net.used(account))
+  used = billed.used(account)
+  if given_back.is_positive() and given_back.exceeds(used) {
+    fail Hold {
+      figure: account_name(orders, account),
+      problem: "gives back {given_back.as_money()}, but {used.as_money()} is billed",
+    }
+  }
+}
+
 fn check_account(orders: [Order], billed: Ledger, account: Account, needed: Number) {
   limit = limit_of(orders, account) else return
   left = limit.minus(billed.used(account))
