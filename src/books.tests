@@ -1,4 +1,6 @@
-import ./samples { Row, between, credit_note, crediting, days, for_order, for_order_line, invoice }
+import ./samples {
+  Row, between, credit_note, crediting, days, delivered, for_order, for_order_line, invoice,
+}
 
 // 10 hours of advice and 10 of audit at 100.00, less a discount.
 fn books_with_order(discount: Int = 0) -> Books {
@@ -100,6 +102,21 @@ test "a new order doesn't make old days billable" {
   expect books.offer(invoice("A", rows)) == "sent"
   expect books.offer(invoice("B", rows, each("PO-1", "PO-2")))
     == "line 1 period: 2027-01-04 is already billed on invoice A line 1"
+}
+
+test "work that's dated only by its delivery is billed once" {
+  var books = books_with_order()
+  rows = [Row { hours: 1 }]
+  sent = samples.as_bill(invoice("I1", rows, extra: delivered(20)))
+  expect books.record_invoice(sent, order: 0).is_empty()
+  expect books.offer(invoice("I2", rows, extra: delivered(20)))
+    == "line 1 period: 2027-01-20 is already billed on invoice I1 line 1"
+  expect books.offer(invoice("I3", rows, extra: delivered(21))) == "sent"
+  expect books.offer(invoice("I4", rows, extra: days(1, 2) + delivered(20))) == "sent"
+  expect books.offer(invoice("I5", [Row { hours: 1, extra: days(9, 9) }], extra: delivered(20)))
+    == "sent"
+  expect books.offer(invoice("I6", rows, extra: days(21, 25)))
+    == "line 1 period: 2027-01-21 is already billed on invoice I3 line 1"
 }
 
 // Invoice A has used up PO-1, for January 1 to 10.

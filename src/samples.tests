@@ -33,6 +33,11 @@ pub fn days(first: Int, last: Int) -> Text {
   between("01-{first.zero_pad(2)}", "01-{last.zero_pad(2)}")
 }
 
+// A delivery in January 2027.
+pub fn delivered(day: Int) -> Text {
+  cac("Delivery", cbc("ActualDeliveryDate", "2027-01-{day.zero_pad(2)}"))
+}
+
 pub fn for_order_line(id: Str) -> Text { cac("OrderLineReference", cbc("LineID", id)) }
 
 pub fn for_order(id: Str) -> Text { cac("OrderReference", cbc("ID", id)) }
