@@ -1,5 +1,5 @@
 import ./ledger { OrderLineRef }
-import ./samples { Row, days, invoice, with_item_id }
+import ./samples { Row, days, delivered, invoice, with_item_id }
 
 // Each line is for the order line that its item's name starts with.
 fn billed(source: Str) -> Billed {
@@ -43,4 +43,27 @@ test "an invoice can repeat itself, but a timesheet's rows don't" {
   rows = [Row { extra: days(1, 5) }, Row { id: "2", extra: days(5, 9) }]
   expect clash(invoice("B", rows)) == "2027-01-05 is already billed on line 1"
   expect clash(invoice("B", [Row {}, Row { id: "2" }], extra: days(1, 9))) is none
+}
+
+// Days that are before, on and after the first that has been billed.
+type Day = Int where 9 <= it <= 11
+type Deliveries = List<Day> where it.size <= 2
+
+data Dates { line: Day?, line_delivery: Day?, invoice: Day?, deliveries: Deliveries }
+
+fn period_on(day: Day?) -> Text {
+  if day is some(known) { days(known, known) } else { "<cac:InvoicePeriod/>" }
+}
+
+test "work is a repeat on just the days that date it, however they're written" (dates: Dates) {
+  on_line = period_on(dates.line) + (dates.line_delivery.map(day => delivered(day)) else "")
+  on_invoice = period_on(dates.invoice) + dates.deliveries.map(day => delivered(day)).join("")
+  worked: List<Day> = if (dates.line else dates.invoice) is some(day) {
+    [day]
+  } else {
+    dates.deliveries
+  }
+
+  source = invoice("B", [Row { extra: on_line }], extra: on_invoice)
+  expect (clash(source) is not none) == worked.any(day => day >= 10)
 }
