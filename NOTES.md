@@ -7,8 +7,8 @@
 - May a credit note correct a tax rate, or leave the tax out? It's held, so the way to correct one
   is to credit the line as it was billed, and bill it again.
 - Should more count as billing twice? These are sent: two rows of one invoice for the same days, if
-  they're worded differently or one has just the invoice's period; a line that's reworded and put on
-  another order; and work that's dated only by `ActualDeliveryDate`.
+  they're worded differently or one has just the invoice's period; and a line that's reworded and put
+  on another order.
 - Should two drafts with one number both be held? For now the first that passes is sent.
 - Can a client buy the same service for the same days twice, as on two projects? For now that's held
   even across orders. Distinct seller's item numbers tell two consultants or projects apart.
@@ -73,6 +73,9 @@ Orders:
 Periods:
 - A period includes both ends, and one with a single date is that day. A line without a period has
   the invoice's. With neither, or with no positive amount, it bills no days.
+- An invoice without a period, draft or sent, has the `ActualDeliveryDate` of each of its `Delivery`
+  elements as its period, and is unreadable if one isn't a date. A credit's own period then has to
+  include such a day. The date isn't read on a line or a credit note.
 - Two invoices' lines are the same service if they have the same item, or the same order line and no
   differing item numbers. Within one invoice, only lines with the same item and periods of their own
   are compared, so a timesheet's rows don't clash.

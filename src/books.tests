@@ -119,6 +119,15 @@ test "work that's dated only by its delivery is billed once" {
     == "line 1 period: 2027-01-21 is already billed on invoice I3 line 1"
 }
 
+test "a credit frees the day of a delivery, unless it names other days" {
+  var books = books_with_order()
+  expect books.offer(invoice("A", [Row {}], extra: delivered(20))) == "sent"
+  expect books.offer(credit_note("C", "A", [Row { extra: days(18, 19) }]))
+    == "line 1: matches no invoice line"
+  expect books.offer(credit_note("C", "A", [Row {}])) == "sent"
+  expect books.offer(invoice("B", [Row {}], extra: delivered(20))) == "sent"
+}
+
 // Invoice A has used up PO-1, for January 1 to 10.
 fn exhausted_books(discount: Int = 0) -> Books {
   var books = books_with_order(discount)

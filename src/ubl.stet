@@ -60,7 +60,7 @@ fn read_bill(root: Element, kind: Kind) -> Bill {
     currency,
     order: if kind is :invoice { read_order_number(root) } else { read_own_order(root) },
     references: read_each(root, "BillingReference", read_reference),
-    periods: read_periods(root),
+    periods: if kind is :invoice { read_invoice_periods(root) } else { read_periods(root) },
     lines,
     adjustments: read_each(root, "AllowanceCharge", element => TaxedAdjustment {
       adjustment: read_adjustment(element, currency),
@@ -279,6 +279,14 @@ fn read_category(category: Element) -> TaxCategory {
 
 fn read_periods(parent: Element) -> List<Period> {
   read_each(parent, "InvoicePeriod", read_period).filter_map(found => found)
+}
+
+// Without a period, an invoice is for the day of its delivery. UBL lets it have several.
+fn read_invoice_periods(invoice: Element) -> List<Period> {
+  stated = read_periods(invoice)
+  if not stated.is_empty() { return stated }
+  read_each(invoice, "Delivery", delivery => optional_date(delivery, "ActualDeliveryDate"))
+    .filter_map(day => Period.of(try day, try day))
 }
 
 // An InvoicePeriod without dates only says when tax falls due.

@@ -95,6 +95,21 @@ test "a period with one date is that day" {
   expect "{samples.as_bill(discounted.replace(left_out, "Other")).periods[0]}" == day
 }
 
+test "a delivery date is read only where it's an invoice's period" {
+  no_date = samples.delivered(32)
+  expect parse(samples.invoice("A", [Row {}], extra: no_date)) fails Unreadable {
+    reason: "ActualDeliveryDate at XML line 1 isn't a date",
+  }
+
+  expect parse(samples.invoice("A", [Row {}], extra: samples.days(1, 2) + no_date)) succeeds
+  note = samples.credit_note("C", "A", [Row {}])
+  source = each(
+    samples.invoice("A", [Row { extra: no_date }], extra: "<cac:Delivery/>"),
+    note.replace("</CreditNote>", no_date + "</CreditNote>"),
+  )
+  expect samples.as_bill(source).periods.is_empty()
+}
+
 test "an order's discount counts when only its totals show it" {
   source = samples.order("PO-1", [Row {}], discount: 50)
     .replace("TaxExclusiveAmount", "Other")
