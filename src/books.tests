@@ -366,6 +366,19 @@ test "a credit has to give back the invoice's discount" {
   expect books.used() == "900 0 0"
 }
 
+test "an invoice whose tax code contradicts its rate is held, but can be credited" {
+  var books = books_with_order()
+  rows = [Row { hours: 1 }]
+  sent = samples.as_bill(samples.with_tax(invoice("I1", rows), "AE", 19))
+  expect books.record_invoice(sent, order: 0).is_empty()
+  expect books.offer(samples.with_tax(credit_note("C1", "I1", rows), "AE", 19)) == "sent"
+  expect books.offer(samples.with_tax(invoice("I2", rows), "S", none))
+    == "VAT S 0% rate: should be above 0%"
+  expect books.offer(samples.with_tax(invoice("I3", rows), "AE", 19))
+    == "VAT AE 19% rate: should be 0%"
+  expect books.offer(samples.with_tax(invoice("I4", rows), "AE", 0)) == "sent"
+}
+
 test "a credit has to give back the tax that was charged" {
   var books = exhausted_books(discount: 200)
   note = credit_note("C", "A", [Row {}], discount: 100)

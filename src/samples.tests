@@ -128,6 +128,17 @@ pub fn credit_note(id: Str, invoice_id: Str, rows: [Row], discount: Int = 0) -> 
   document("CreditNote", id, "AccountingCustomerParty", discount, body)
 }
 
+// Puts a bill for 100 euros in another tax category.
+pub fn with_tax(source: Str, code: Str, percent: Int?) -> Text {
+  tax = percent else 0
+  rate = if percent is none { "" } else { cbc("Percent", "{tax}") }
+  source
+    .replace(cbc("ID", "O"), cbc("ID", code) + rate)
+    .replace(euros("TaxAmount", 0), euros("TaxAmount", tax))
+    .replace(euros("TaxInclusiveAmount", 100), euros("TaxInclusiveAmount", 100 + tax))
+    .replace(euros("PayableAmount", 100), euros("PayableAmount", 100 + tax))
+}
+
 pub fn as_bill(source: Str) -> Bill {
   :bill(bill) = ubl.parse(source) else panic("the sample is a bill")
   bill
