@@ -1,4 +1,4 @@
-import ./samples
+import ./samples { Row }
 
 const discounted: Str = embed "../testdata/discounted.xml"
 const in_cents = `"mode": "half_up", "step": 0.01, "tax": "per_group"`
@@ -62,6 +62,34 @@ test "a discount on the price is recomputed too" {
 test "each tax category needs exactly one subtotal" {
   expect with_change(">7.00<", ">5<") == "VAT S 7% subtotal: is missing"
   expect with_change(">7.00<", ">19<") == "VAT S 19% subtotal: is given 2 times"
+}
+
+test "an invoice has VAT only under a code that charges it" {
+  code = each("S", "Z", "E", "AE", "K", "G", "O", "L", "AA")
+  percent: Int? = each(none, some(0), some(19), some(-5))
+  rate = percent else 0
+  rows = [Row { hours: 1 }]
+  source = samples.with_tax(samples.invoice("A", rows), code, percent)
+  expect verdict(source) == match code {
+    "S" if rate <= 0 => "VAT S {rate}% rate: should be above 0%"
+    "S" | "L" | "AA" => "right"
+    else => if rate == 0 { "right" } else { "VAT {code} {rate}% rate: should be 0%" }
+  }
+
+  expect verdict(source.replace("VAT", "GST")) == "right"
+  expect verdict(samples.with_tax(samples.credit_note("C", "A", rows), code, percent)) == "right"
+}
+
+test "a group's rate is checked just ahead of its taxable amount" {
+  var bill = samples.as_bill(discounted)
+  rule = rules.parse(samples.euro_rules)[0]
+  bill.lines[2].category.code = "E"
+  bill.adjustments[1].category.code = "E"
+  bill.tax_groups[1].category.code = "E"
+  bill.tax_groups[1].taxable = Number(0)
+  expect check_figures(bill, rule) fails Hold { figure: "VAT E 7% rate", .. }
+  bill.tax_groups[0].tax = Number(0)
+  expect check_figures(bill, rule) fails Hold { figure: "VAT S 19% tax", .. }
 }
 
 test "of two mistakes, the one that feeds the other is reported" {

@@ -96,6 +96,14 @@ pub spec fn tax_by_line(bill: Bill, category: TaxCategory, rule: Rule) -> Int {
   on_lines + on_adjustments
 }
 
+pub spec fn rate_fits_code(category: TaxCategory) -> Bool {
+  if category.scheme == "VAT" {
+    (if category.code == "S" { category.percent.value() > 0 })
+      and if category.code is "Z" | "E" | "AE" | "K" | "G" | "O" { category.percent.value() == 0 }
+  }
+}
+
+// A credit note may have any rate, so that an invoice with a wrong one can still be credited.
 pub spec fn group_adds_up(bill: Bill, group: TaxGroup, rule: Rule) -> Bool {
   taxable = taxable_in(bill, group.category)
   tax = match rule.tax {
@@ -103,7 +111,8 @@ pub spec fn group_adds_up(bill: Bill, group: TaxGroup, rule: Rule) -> Bool {
     :per_line => tax_by_line(bill, group.category, rule)
   }
 
-  group.taxable.value() == taxable and group.tax.value() == tax
+  (bill.kind is :credit_note or rate_fits_code(group.category))
+    and group.taxable.value() == taxable and group.tax.value() == tax
 }
 
 pub spec fn adjustments_total(bill: Bill, of_charges: Bool) -> Int {
