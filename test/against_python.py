@@ -1,6 +1,7 @@
 #!/usr/bin/env python3
-"""Has Python work out random invoices under every rounding rule. Each has to be sent, and a copy
-with one figure a cent off has to be held for that figure."""
+"""Has Python work out random invoices under every rounding rule. Each has to be sent, unless a
+negative line would free the order, and a copy with one figure a cent off has to be held for that
+figure."""
 import itertools
 import json
 import os
@@ -26,7 +27,7 @@ def random_line(n):
                 rate=Decimal(rng.choice(["0", "8.1", "19", "25"])))
 
 
-rules, expected = [], {}
+rules, expected, falls = [], {}, {}
 for n, (mode, (step, payable_step), tax, _) in enumerate(
         itertools.product(MODES, STEPS, ["per_group", "per_line"], range(20))):
     client = f"Client {n}"
@@ -41,6 +42,10 @@ for n, (mode, (step, payable_step), tax, _) in enumerate(
     save(f"drafts/R{n}.xml", right)
     save(f"drafts/W{n}.xml", bill("Invoice", f"W{n}", *terms, errors={name: error})[0])
     expected[f"W{n}"] = (name, figures[name] + error, figures[name])
+    for at, line in enumerate(lines, 1):
+        for kind, value in [("amount", figures[f"line {at} amount"]), ("quantity", line.quantity)]:
+            if value < 0:
+                falls.setdefault(f"R{n}", (f"line {at} {kind}", -value))
 
 save("rules.json", json.dumps(rules))
 command = [os.environ["PROGRAM"], "--rules", "rules.json", "--records", "records", "drafts"]
@@ -50,4 +55,6 @@ holds = re.findall(r"HOLD  invoice (\S+) .*\n +(.*): is (.*), should be (.*)", r
 for number, name, stated, right in holds:
     assert expected.get(number) == (name, Decimal(stated), Decimal(right)), (number, name)
 assert len(holds) == len(rules)
-assert run.stdout.endswith(f"\n{len(rules)} to send, {len(rules)} to hold\n")
+fallen = re.findall(r"HOLD  invoice (\S+) .*\n +order PO-1 (.*): would fall by (.*),", run.stdout)
+assert {number: (name, Decimal(by)) for number, name, by in fallen} == falls
+assert run.stdout.endswith(f"\n{len(rules) - len(falls)} to send, {len(rules) + len(falls)} to hold\n")
