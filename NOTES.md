@@ -17,7 +17,6 @@
   as in EN 16931, so a draft that writes 0.1 for 10% is held.
 - Are any orders' limits meant to include tax? They're all compared before tax, and an order's
   `PayableAmount` isn't read. Nor are its validity dates, and a draft needn't repeat its discounts.
-- Should a draft's tax codes be checked against their rates? Category S with no rate is sent at 0%.
 
 ## Rules that must always hold
 1. Nothing is sent with a figure that's off, even by a cent, from what exact decimal arithmetic and
@@ -52,6 +51,9 @@ Figures:
   discounts, or for the whole document, of the lines in the same tax category.
 - A percentage off a price is of the list price. Since a price may have more places, the stated
   discount only has to round to the same amount.
+- On a draft invoice, VAT category S needs a rate above 0, and Z, E, AE, K, G and O need 0 or none.
+  That's checked just ahead of each group's taxable amount. Other codes and schemes, even these in
+  small letters, are left alone, and so are credit notes.
 - A second `TaxTotal` in the tax office's currency isn't checked.
 - A number can be of any size, with up to 30 decimal places. One with more is unreadable.
 

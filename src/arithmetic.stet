@@ -165,9 +165,23 @@ fn tax_by_line(bill: Bill, category: TaxCategory, rule: Rule) -> Number {
   sum
 }
 
+fn check_rate(category: TaxCategory) {
+  claim succeeds == formulas.rate_fits_code(category)
+
+  if category.scheme != "VAT" { return }
+  needed = match category.code {
+    "S" if not category.percent.is_positive() => "above 0%"
+    "Z" | "E" | "AE" | "K" | "G" | "O" if not category.percent.is_zero() => "0%"
+    else => return
+  }
+
+  fail Hold { figure: "{category} rate", problem: "should be {needed}" }
+}
+
 fn check_group(bill: Bill, group: TaxGroup, rule: Rule) {
   claim succeeds == formulas.group_adds_up(bill, group, rule)
 
+  if bill.kind is :invoice { check_rate(group.category) }
   compare("{group.category} taxable amount", group.taxable, taxable_in(bill, group.category))
   tax = match rule.tax {
     :per_group => percent_of(group.taxable, group.category.percent, rule)

@@ -112,7 +112,8 @@ pub spec fn group_adds_up(bill: Bill, group: TaxGroup, rule: Rule) -> Bool {
   }
 
   (bill.kind is :credit_note or rate_fits_code(group.category))
-    and group.taxable.value() == taxable and group.tax.value() == tax
+    and group.taxable.value() == taxable
+    and group.tax.value() == tax
 }
 
 pub spec fn adjustments_total(bill: Bill, of_charges: Bool) -> Int {

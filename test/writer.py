@@ -34,8 +34,13 @@ def euros(name, value):
     return cbc(name, value, ' currencyID="EUR"')
 
 
+def tax_code(rate):
+    return "S" if rate else "Z"
+
+
 def category(tag, rate):
-    return cac(tag, cbc("ID", "S"), cbc("Percent", rate), cac("TaxScheme", cbc("ID", "VAT")))
+    return cac(tag, cbc("ID", tax_code(rate)), cbc("Percent", rate),
+               cac("TaxScheme", cbc("ID", "VAT")))
 
 
 def party(tag, client):
@@ -109,9 +114,10 @@ def bill(root, number, client, refers_to, lines, rule=CENTS, percent_off=0, erro
         taxable = sum(amounts) - off
         taxed = amounts + [-off] if rule["tax"] == "per_line" else [taxable]
         tax = sum(rounded(amount * rate / 100) for amount in taxed)
+        group = f"VAT {tax_code(rate)} {rate}%"
         subtotals.append(cac("TaxSubtotal",
-                             figure(f"VAT S {rate}% taxable amount", "TaxableAmount", taxable),
-                             figure(f"VAT S {rate}% tax", "TaxAmount", tax),
+                             figure(f"{group} taxable amount", "TaxableAmount", taxable),
+                             figure(f"{group} tax", "TaxAmount", tax),
                              category("TaxCategory", rate)))
         all_off, all_tax = all_off + off, all_tax + tax
 
