@@ -57,4 +57,5 @@ for number, name, stated, right in holds:
 assert len(holds) == len(rules)
 fallen = re.findall(r"HOLD  invoice (\S+) .*\n +order PO-1 (.*): would fall by (.*),", run.stdout)
 assert {number: (name, Decimal(by)) for number, name, by in fallen} == falls
-assert run.stdout.endswith(f"\n{len(rules) - len(falls)} to send, {len(rules) + len(falls)} to hold\n")
+to_send = len(rules) - len(falls)
+assert run.stdout.endswith(f"\n{to_send} to send, {2 * len(rules) - to_send} to hold\n")
