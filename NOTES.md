@@ -1,22 +1,12 @@
 # Notes
 
 ## Open questions
-- May a credit note keep back a fee, as a discount on the whole document that its invoice didn't
-  have? For now it's held, since nothing says which lines stay billed. As a discount on a line it's
-  sent, and frees its money but no hours or days.
-- May a credit note correct a tax rate, or leave the tax out? It's held, so the way to correct one
-  is to credit the line as it was billed, and bill it again.
-- Should more count as billing twice? These are sent: two rows of one invoice for the same days, if
-  they're worded differently or one has just the invoice's period; and a line that's reworded and put
-  on another order.
-- Should two drafts with one number both be held? For now the first that passes is sent.
-- Can a client buy the same service for the same days twice, as on two projects? For now that's held
-  even across orders. Distinct seller's item numbers tell two consultants or projects apart.
-- Do any clients accept an invoice without an order, or a price below the order's? Both are held.
-- Does any billing system write `MultiplierFactorNumeric` as a fraction? It's read as a percentage,
-  as in EN 16931, so a draft that writes 0.1 for 10% is held.
-- Are any orders' limits meant to include tax? They're all compared before tax, and an order's
-  `PayableAmount` isn't read. Nor are its validity dates, and a draft needn't repeat its discounts.
+- Should a rebate be limited to what was ordered? Its order line is exempt from the check on
+  negative lines, so a larger rebate is sent, and so is the same one again.
+- May an invoice bill just an ordered rebate? It's held, since its total is negative.
+- May a credit for an invoice that's dated only by its delivery name other days, such as those of
+  the work? That contradicts the invoice's period, so a draft is held, and a sent note gets a
+  warning and frees nothing.
 
 ## Rules that must always hold
 1. Nothing is sent with a figure that's off, even by a cent, from what exact decimal arithmetic and
@@ -49,6 +39,8 @@ Figures:
 - Quantity times price is rounded once, and then each discount or charge is rounded by itself.
 - A stated `BaseAmount` is taken as given. Without one, a percentage is of the line before its
   discounts, or for the whole document, of the lines in the same tax category.
+- `MultiplierFactorNumeric` is a percentage, as in EN 16931, so a draft that writes 0.1 for 10% is
+  held.
 - A percentage off a price is of the list price. Since a price may have more places, the stated
   discount only has to round to the same amount.
 - On a draft invoice, VAT category S needs a rate above 0, and Z, E, AE, K, G and O need 0 or none.
@@ -60,9 +52,11 @@ Figures:
 Orders:
 - Two documents are for the same client if they share a name or an identifier, ignoring case and how
   words are spaced. An invoice is also known by its order's.
-- An invoice is for one order. A line goes to the order line that it names, or else to the only one
-  for its item. Items compare by the seller's item number if both have one, and otherwise by name.
-- A line's item number, unit and price have to be its order line's, where both give them.
+- An invoice is for one order, and is held without one. A line goes to the order line that it names,
+  or else to the only one for its item. Items compare by the seller's item number if both have one,
+  and otherwise by name.
+- A line's item number, unit and price have to be its order line's, where both give them. A lower
+  price is held too.
 - An order's value is its `TaxExclusiveAmount`, or else is worked out from its totals or its lines.
   If it can't be, its invoices are held. A line without an amount gets its quantity times its price,
   rounded by the first rule that fits the order.
@@ -81,6 +75,8 @@ Periods:
 - Two invoices' lines are the same service if they have the same item, or the same order line and no
   differing item numbers. Within one invoice, only lines with the same item and periods of their own
   are compared, so a timesheet's rows don't clash.
+- The same service on the same days is held even on another order. Distinct seller's item numbers
+  tell two consultants or projects apart.
 - A line with days both inside and outside a partly credited line's period, for the same client and
   service, is held until it's split. A day that's already billed is shown ahead of that.
 - Lines that keep within the days of a partly credited line have to be in its unit, and together
@@ -102,12 +98,15 @@ Credit notes:
   every line and the total. Otherwise a draft is held, and a sent note gets a warning and has the
   whole discount taken off each line. A negative line that can't be placed counts as such a
   discount.
+- So a fee that's kept back as a discount on the whole note is held. As a discount on a line it's
+  sent, and the note frees its money but no hours or days.
 - To allow for rounding, quantity times price is rounded down, and a share of a discount is rounded
   up with one step to spare. A sent note gets the step of today's rule, or no allowance without one.
 - A draft is held if a line fits no invoice line or several, if it credits more than is left of a
   line or an invoice, or if it spans invoices and has a discount or charge for the whole document.
 - A draft is held if a line's tax category or rate isn't its invoice line's, or if a discount or
-  charge has one that the invoice didn't. A sent note counts whatever its tax.
+  charge has one that the invoice didn't. A sent note counts whatever its tax. To correct a rate,
+  credit the line as it was billed, and bill it again.
 - A draft that raises what's used of an order or its line, as by crediting a rebate, is held unless
   that fits. One that only lowers it is sent even if the order stays overdrawn.
 - A draft that's dated ahead of a sent note for the same invoice is held if the order of the two
