@@ -1,12 +1,13 @@
 # Notes
 
 ## Open questions
-- Should a rebate be limited to what was ordered? Its order line is exempt from the check on
-  negative lines, so a larger rebate is sent, and so is the same one again.
-- May an invoice bill just an ordered rebate? It's held, since its total is negative.
-- May a credit for an invoice that's dated only by its delivery name other days, such as those of
-  the work? That contradicts the invoice's period, so a draft is held, and a sent note gets a
-  warning and frees nothing.
+- Does an order line without a unit take the one that a change gives it? It does, so drafts and later
+  changes have to keep to it. Sent bills in any unit still count against that line's quantity.
+- What does it mean to close a line that the order never had? It's added as closed and worth
+  nothing, since it has no old figures.
+- Should a change's discount or charge on the whole order count if its totals give no value? It
+  doesn't: a value from the lines keeps the first order's.
+- May one cancellation name several orders, as UBL allows? It's unreadable, so it stops the run.
 
 ## Rules that must always hold
 1. Nothing is sent with a figure that's off, even by a cent, from what exact decimal arithmetic and
@@ -23,17 +24,24 @@
 7. No line that's sent bills days that a partial credit freed for more hours than were credited.
 8. No invoice that's sent frees any of an order, except for a rebate that was ordered.
 9. No credit note is sent that takes the amount billed on an order, or a line of it, below zero.
+10. No invoice is sent that goes past its order as last changed, or that bills a cancelled order, a
+    closed line or a day outside the order's dates.
+11. No change or cancellation lowers what counts as billed on an order line or an order, or frees a
+    billed day.
+12. The list is the same however the records' files are named or ordered.
 
 ## Other rules
 The list:
 - Unreadable files and stray orders come first, then credit notes, then invoices, each by date and
   number. A credit note for an invoice that's still a draft is held.
+- A change or a cancellation among the drafts is held as a stray order, under the order's number.
 - A file that's named or linked twice is listed once. Of two drafts with one number, only the first
   that passes is sent.
 - An Invoice with a credit note's type code is unreadable, and so is a CreditNote with any other.
 - An invoice's checks run in this order: its rounding rule, a number that's already been sent, its
-  lines, its discounts and charges, tax groups, totals, the order and its lines' terms, periods, and
-  what's left of each order line and of the order.
+  lines, its discounts and charges, tax groups, totals, finding the order, its cancellation, its
+  changes, its value, each line's order line, whether that's closed and its terms, the order's
+  dates, periods, and what's left of each order line and of the order.
 
 Figures:
 - Quantity times price is rounded once, and then each discount or charge is rounded by itself.
@@ -65,6 +73,32 @@ Orders:
   or if its total before tax is negative, whether or not the order limits that figure. Each is
   checked just ahead of what's left of it. An order line whose amount, stated or worked out, is
   negative is exempt, but the total never is.
+- Every day that a draft invoice bills has to be in a `ValidityPeriod` of its order, if that has any.
+  The hold shows the line's earliest day outside. A period without both dates is ignored. One with
+  both is unreadable if either isn't a date, or if it ends before it starts.
+
+Changes and cancellations:
+- Each names its order by `OrderReference/ID` and `BuyerCustomerParty`. If the number isn't on file
+  there's a warning. If it is, the run stops unless the client fits exactly one such order.
+- Changes apply by `SequenceNumberID`, a whole number from 1 in digits, without which one is
+  unreadable. Their own `ID` and date aren't read. A copy counts once, and two that differ with one
+  sequence number stop the run. Every draft, whatever its date, meets the order as last changed.
+- A change may have no lines. Without a `DocumentCurrencyCode`, it's in the currency of its amounts.
+- A change's line is read as an order's. It replaces the quantity, price and amount of the line with
+  its `ID`, even those that it leaves out. That line keeps its item and any unit. A new `ID` adds a
+  line, and unlisted lines stay.
+- A `LineStatusCode` of `2` or `Cancelled` instead closes the line at its old figures, until a later
+  change lists it without that code. The code isn't read on an `Order`.
+- A value that a change's totals give, as an order's would, is the whole order's. Otherwise a value
+  from earlier totals stays, and one from the lines is worked out again, closed lines included.
+- A draft invoice is held if its order is cancelled, which is final. Otherwise it's held for the
+  first change that's missing, or that contradicts the order's currency or a line's unit or item
+  number, even in closing it. That change and later ones aren't applied.
+- Earlier bills keep counting, even past a lowered limit. A sent line that names no order line is
+  matched in the earliest version of the order that has any line for its item. A draft's is matched
+  among all of today's lines, open or closed.
+- A credit note isn't held for a cancellation, a change, a closed line or the order's dates. It meets
+  the changed limits, even of a cancelled order, and frees hours at the price that was billed.
 
 Periods:
 - A period includes both ends, and one with a single date is that day. A line without a period has
@@ -115,7 +149,8 @@ Credit notes:
   total, to below zero. A rebate's order line isn't exempt, and quantities aren't checked for this.
 
 Records:
-- Credit notes are booked by date and number.
+- Invoices, and then credit notes, are booked by date and number. A line that repeats several sent
+  invoices is shown with the first of them.
 - What has been sent counts at the figures that it states, right or wrong. A copy counts once.
 - The run stops at a record that's unreadable, at two versions of one document, and at a sent
   invoice whose order number is on file but whose client or currency doesn't fit exactly one such
