@@ -113,7 +113,7 @@ pub data Bill {
 
 pub fn Bill.title(self) -> Text { "{@kind.title} {@id}" }
 
-// Drafts are sent, and sent credit notes are booked, in this order. The size puts 9 before 10.
+// Drafts are sent, and sent bills are booked, in this order. The size puts 9 before 10.
 pub data Rank { issued: Date, size: Int, id: Text }
 
 pub Rank is Ordered

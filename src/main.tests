@@ -207,3 +207,14 @@ test "what was ordered can be billed, though the order leaves its amounts to be 
     expect run_command(arguments).stdout.starts_with("SEND  invoice INV-1  750.23 EUR")
   })
 }
+
+test "a repeat is shown with the earliest invoice, whatever the files are called" with scenarios {
+  (first, second) = each(("records/x.xml", "records/y.xml"), ("records/y.xml", "records/x.xml"))
+  with_desk(() => {
+    rows = [Row { hours: 1 }]
+    write_file(first, invoice("INV-9", rows, extra: samples.days(5, 5)))
+    write_file(second, invoice("INV-10", rows, extra: samples.days(4, 4)))
+    write_file("drafts/a.xml", invoice("INV-11", rows, extra: samples.days(1, 31)))
+    expect run_command(arguments).stdout.contains("2027-01-05 is already billed on invoice INV-9")
+  })
+}

@@ -45,6 +45,17 @@ fn Records.add(edit self, take source: Source) {
   }
 }
 
+// By date and number, so that nothing depends on what the files are called.
+fn Records.numbers_of(self, kind: Kind) -> List<Text> {
+  ranks = @bills.filter_map((_, filed) => if filed.document.kind == kind {
+    some(filed.document.rank())
+  } else {
+    none
+  })
+
+  ranks.sorted().map(rank => rank.id)
+}
+
 // Without a rule, nothing is put down to rounding.
 fn rounding_for(supplied: [Rule], client: Client, currency: Str) -> Rounding {
   rules.rule_for(supplied, client, currency)?.rounding() else Rounding.finest()
@@ -61,8 +72,8 @@ pub fn open_books(take sources: List<Source>, supplied: [Rule]) -> (Books, List<
       order => orders.completed(order, rounding_for(supplied, order.client, order.currency))
     )
   )
-  for (kind, _), Filed { file, document: invoice } in records.bills {
-    if kind is not :invoice { continue }
+  for sent in records.numbers_of(:invoice) {
+    Filed { file, document: invoice } = records.bills[(:invoice, sent)]
     order: Int? = matching.find_order(opened.orders, invoice) catch doubt {
       // It may well have drawn on that order, so leaving it out could overstate what's left.
       if invoice.order is some(id) and records.orders.has(id) {
@@ -78,13 +89,8 @@ pub fn open_books(take sources: List<Source>, supplied: [Rule]) -> (Books, List<
     }
   }
 
-  notes = records.bills.filter_map(((kind, _), filed) => if kind is :credit_note {
-    some(filed)
-  } else {
-    none
-  })
-
-  for Filed { file, document: note } in notes.sorted_by(filed => filed.document.rank()) {
+  for sent in records.numbers_of(:credit_note) {
+    Filed { file, document: note } = records.bills[(:credit_note, sent)]
     step = rounding_for(supplied, note.client, note.currency).step
     for doubt in opened.record_credit_note(note, step) {
       warnings.push("{file}: {doubt}, so the note frees only what's certain")
