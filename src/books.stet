@@ -74,19 +74,22 @@ pub fn Books.send(edit self, bill: Bill, rule: Rule) {
   }
 }
 
-// Each line's amount and quantity count against the order line that it belongs to, on its terms.
+// Each line's amount and quantity count against the order line that it belongs to, on its terms,
+// and its days are within the order's dates.
 spec fn draws_on(sent: Billed, orders: [Order]) -> Bool {
   :total(position) = sent.total.account else return false
   order = orders.get(position) else return false
-  sent.invoice.order == order.id and every at, service in sent.services {
-    line = sent.invoice.lines[at]
-    service.order_line is some(target)
-      and target.order == position
-      and matching.belongs_to(line, order, target.line)
-      and matching.keeps_terms(line, order.lines[target.line])
-      and service.amount.account == :amount(target)
-      and service.quantity.account == :quantity(target)
-  }
+  sent.invoice.order == order.id
+    and matching.keeps_to_dates(sent.invoice, order)
+    and every at, service in sent.services {
+      line = sent.invoice.lines[at]
+      service.order_line is some(target)
+        and target.order == position
+        and matching.belongs_to(line, order, target.line)
+        and matching.keeps_terms(line, order.lines[target.line])
+        and service.amount.account == :amount(target)
+        and service.quantity.account == :quantity(target)
+    }
 }
 
 fn Books.send_invoice(edit self, invoice: Bill) {
@@ -140,6 +143,7 @@ fn Books.send_invoice(edit self, invoice: Bill) {
 
   targets: List<OrderLineRef?> =
     matching.match_lines(@orders[order], invoice).map(line => some(OrderLineRef { order, line }))
+  matching.check_dates(@orders[order], invoice)
 
   // A repeat often exhausts the order too, and then it's the cause.
   draft = Billed(invoice, @orders[order], targets, :total(order))

@@ -131,7 +131,8 @@ pub data OrderLine {
   adjustments: Number,  // Its charges less its discounts, for working out a missing amount.
 }
 
-// `value` is before tax. `adjustments` is for working out a missing one, as on a line.
+// `value` is before tax. `adjustments` is for working out a missing one, as on a line. An order
+// without `dates` is good for any day.
 pub data Order {
   id: Text,
   client: Client,
@@ -139,6 +140,7 @@ pub data Order {
   lines: List<OrderLine>,
   value: Number?,
   adjustments: Number,
+  dates: List<Period>,
 }
 
 pub type Document = bill(Bill) | order(Order)

@@ -1,6 +1,9 @@
 // Matches an invoice and its lines to an order.
+import time { Date }
+import ./billing
 import ./documents { Bill, Line, Order, OrderLine }
 import ./hold { Hold }
+import ./period { covers }
 
 // Two clients may use the same order number.
 pub fn find_order(orders: [Order], invoice: Bill) -> Int {
@@ -99,4 +102,26 @@ pub fn match_lines(order: Order, invoice: Bill) -> List<Int> {
   }
 
   positions
+}
+
+pub spec fn keeps_to_dates(invoice: Bill, order: Order) -> Bool {
+  order.dates.is_empty() or every line in invoice.lines {
+    days = if line.periods.size > 0 { line.periods } else { invoice.periods }
+    every day: Int {
+      if line.amount.value() > 0 and covers(days, day) { covers(order.dates, day) }
+    }
+  }
+}
+
+pub fn check_dates(order: Order, invoice: Bill) {
+  claim succeeds == keeps_to_dates(invoice, order)
+
+  if order.dates.is_empty() { return }
+  for line in invoice.lines {
+    day = period.first_day_outside(billing.days_billed(invoice, line), order.dates) else continue
+    fail Hold {
+      figure: "line {line.id} period",
+      problem: "{Date.from_day_number(day)} is outside the dates of order {order.id}",
+    }
+  }
 }

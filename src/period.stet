@@ -84,3 +84,12 @@ pub fn is_within(periods: [Period], bounds: [Period]) -> Bool {
   prove if outside.first() is some(run) { covers(outside, run.first) }
   not periods.is_empty() and outside.is_empty()
 }
+
+pub fn first_day_outside(periods: [Period], bounds: [Period]) -> DayNumber? {
+  claim if result is some(first) { covers(periods, first) and not covers(bounds, first) }
+  claim every day: Int {
+    if covers(periods, day) and not covers(bounds, day) { result is some(first) and first <= day }
+  }
+
+  without_all(periods, bounds).map(run => run.first).min()
+}

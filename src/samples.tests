@@ -33,6 +33,11 @@ pub fn days(first: Int, last: Int) -> Text {
   between("01-{first.zero_pad(2)}", "01-{last.zero_pad(2)}")
 }
 
+// An order's dates in January 2027.
+pub fn valid(first: Int, last: Int) -> Text {
+  days(first, last).replace("InvoicePeriod", "ValidityPeriod")
+}
+
 // A delivery in January 2027.
 pub fn delivered(day: Int) -> Text {
   cac("Delivery", cbc("ActualDeliveryDate", "2027-01-{day.zero_pad(2)}"))
@@ -90,9 +95,9 @@ fn totals(rows: [Row], discount: Int) -> Text {
       .join("")
 }
 
-pub fn order(id: Str, rows: [Row], discount: Int = 0) -> Text {
+pub fn order(id: Str, rows: [Row], discount: Int = 0, extra: Str = "") -> Text {
   lines = rows.map(row => cac("OrderLine", cac("LineItem", row.xml("Quantity"))))
-  body = cac("AnticipatedMonetaryTotal", totals(rows, discount)) + lines.join("")
+  body = extra + cac("AnticipatedMonetaryTotal", totals(rows, discount)) + lines.join("")
   document("Order", id, "BuyerCustomerParty", discount, body)
 }
 

@@ -108,7 +108,17 @@ fn read_order(root: Element) -> Order {
     lines,
     value,
     adjustments,
+    dates: read_order_dates(root),
   }
+}
+
+// A period with only one date may be just a deadline for accepting the order.
+fn read_order_dates(root: Element) -> List<Period> {
+  read_each(root, "ValidityPeriod", element => {
+    has_both = optional_text(element, "StartDate") is not none
+      and optional_text(element, "EndDate") is not none
+    if has_both { read_period(element) } else { none }
+  }).filter_map(found => found)
 }
 
 fn order_total(root: Element, name: Str, currency: Str) -> Number? {
