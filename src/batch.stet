@@ -24,6 +24,11 @@ fn judge(edit desk: Books, bill: Bill, supplied: [Rule]) -> Hold? {
   none
 }
 
+fn stray_order(file: Str, id: Str) -> Verdict {
+  reason = Hold { figure: "document", problem: "an order belongs with the records" }
+  Verdict { file, title: "order {id}", hold: reason }
+}
+
 pub fn review(edit desk: Books, take sources: List<Source>, supplied: [Rule]) -> List<Verdict> {
   claim result.size == (old sources).size
   claim every name: Text {
@@ -60,10 +65,8 @@ pub fn review(edit desk: Books, take sources: List<Source>, supplied: [Rule]) ->
     Source { name: file, contents } = take source
     match take contents {
       :document(:bill(bill)) => drafts.push(Draft { file, bill })
-      :document(:order(order)) => {
-        reason = Hold { figure: "document", problem: "an order belongs with the records" }
-        verdicts.push(Verdict { file, title: "order {order.id}", hold: reason })
-      }
+      :document(:order(order)) => verdicts.push(stray_order(file, order.id))
+      :document(:cancellation(order)) => verdicts.push(stray_order(file, order.id))
       :unreadable(problem) =>
         verdicts.push(Verdict { file, hold: Hold { figure: "unreadable", problem } })
     }

@@ -80,6 +80,7 @@ spec fn draws_on(sent: Billed, orders: [Order]) -> Bool {
   :total(position) = sent.total.account else return false
   order = orders.get(position) else return false
   sent.invoice.order == order.id
+    and matching.can_be_billed(order)
     and matching.keeps_to_dates(sent.invoice, order)
     and every at, service in sent.services {
       line = sent.invoice.lines[at]
@@ -137,9 +138,7 @@ fn Books.send_invoice(edit self, invoice: Bill) {
   }
 
   order = matching.find_order(@orders, invoice)
-  if @orders[order].value is none {
-    fail Hold { figure: "order {@orders[order].id}", problem: "states no value before tax" }
-  }
+  matching.check_can_be_billed(@orders[order])
 
   targets: List<OrderLineRef?> =
     matching.match_lines(@orders[order], invoice).map(line => some(OrderLineRef { order, line }))

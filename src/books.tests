@@ -1,5 +1,6 @@
 import ./samples {
-  Row, between, credit_note, crediting, days, delivered, for_order, for_order_line, invoice,
+  Row, also_called, between, credit_note, crediting, days, delivered, for_order, for_order_line,
+  invoice,
 }
 
 // 10 hours of advice and 10 of audit at 100.00, less a discount.
@@ -683,11 +684,6 @@ test "a sent note that gives back more than its invoice's total gets a warning" 
   expect books.file(note).map(doubt => "{doubt}")
     == ["invoice A total: credits more than is still billed"]
   expect books.used() == "0 0 0"
-}
-
-// Gives Acme a second name.
-fn also_called(source: Str, name: Str) -> Text {
-  source.replace("Acme", "Acme</cbc:Name></cac:PartyName><cac:PartyName><cbc:Name>{name}")
 }
 
 test "an order links two names for one client" {

@@ -141,6 +141,10 @@ pub data Order {
   value: Number?,
   adjustments: Number,
   dates: List<Period>,
+  is_cancelled: Bool = false,
 }
 
-pub type Document = bill(Bill) | order(Order)
+// Two clients may use the same order number.
+pub data OrderReference { id: Text, client: Client }
+
+pub type Document = bill(Bill) | order(Order) | cancellation(OrderReference)

@@ -218,3 +218,20 @@ test "a repeat is shown with the earliest invoice, whatever the files are called
     expect run_command(arguments).stdout.contains("2027-01-05 is already billed on invoice INV-9")
   })
 }
+
+test "word of an unknown order gets a warning, and among the drafts it's a stray" with scenarios {
+  source = samples.cancellation("PO-9")
+  with_desk(() => {
+    write_file("records/x.xml", source)
+    write_file("drafts/b.xml", source)
+    stdout = """
+      HOLD  order PO-9              -  drafts/b.xml
+            document: an order belongs with the records
+      SEND  invoice INV-1  600.00 EUR  drafts/a.xml
+      1 to send, 1 to hold
+
+      """
+    stderr = "warning: records/x.xml: order PO-9: isn't in the records, so this changes nothing\n"
+    expect run_command(arguments) == CommandResult { exit_code: 1, stdout, stderr }
+  })
+}

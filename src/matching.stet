@@ -1,11 +1,29 @@
 // Matches an invoice and its lines to an order.
 import time { Date }
 import ./billing
-import ./documents { Bill, Line, Order, OrderLine }
+import ./documents { Bill, Client, Line, Order, OrderLine }
 import ./hold { Hold }
 import ./period { covers }
 
 // Two clients may use the same order number.
+pub fn find_clients_order(orders: [Order], id: Str, client: Client) -> Int {
+  claim if succeeds {
+    0 <= result < orders.size and orders[result].id == id and orders[result].client.is_same(client)
+  }
+
+  figure = "order {id}"
+  at = orders.find_where(order => order.id == id and order.client.is_same(client)) else {
+    if orders.any(order => order.id == id) { fail Hold { figure, problem: "is another client's" } }
+    fail Hold { figure, problem: "isn't in the records" }
+  }
+
+  if orders[at + 1..].any(order => order.id == id and order.client.is_same(client)) {
+    fail Hold { figure, problem: "fits more than one order in the records" }
+  }
+
+  at
+}
+
 pub fn find_order(orders: [Order], invoice: Bill) -> Int {
   claim if succeeds {
     0 <= result < orders.size
@@ -15,21 +33,27 @@ pub fn find_order(orders: [Order], invoice: Bill) -> Int {
   }
 
   id = invoice.order else fail Hold { figure: "order", problem: "none is named" }
-  figure = "order {id}"
-  at = orders.find_where(order => order.id == id and order.client.is_same(invoice.client)) else {
-    if orders.any(order => order.id == id) { fail Hold { figure, problem: "is another client's" } }
-    fail Hold { figure, problem: "isn't in the records" }
-  }
-
-  if orders[at + 1..].any(order => order.id == id and order.client.is_same(invoice.client)) {
-    fail Hold { figure, problem: "fits more than one order in the records" }
-  }
-
+  at = find_clients_order(orders, id, invoice.client)
   if orders[at].currency != invoice.currency {
-    fail Hold { figure, problem: "is in {orders[at].currency}, not {invoice.currency}" }
+    fail Hold {
+      figure: "order {id}",
+      problem: "is in {orders[at].currency}, not {invoice.currency}",
+    }
   }
 
   at
+}
+
+pub spec fn can_be_billed(order: Order) -> Bool {
+  not order.is_cancelled and order.value is not none
+}
+
+pub fn check_can_be_billed(order: Order) {
+  claim succeeds == can_be_billed(order)
+
+  figure = "order {order.id}"
+  if order.is_cancelled { fail Hold { figure, problem: "is cancelled" } }
+  if order.value is none { fail Hold { figure, problem: "states no value before tax" } }
 }
 
 // A line that doesn't name its order line gets the only one for its item.

@@ -2,9 +2,9 @@
 import ./batch
 import ./fields { Unreadable }
 import ./files { Source }
-import ./records
+import ./records { BadRecord }
 import ./rules
-import ./samples { Row, credit_note, days, delivered, invoice, valid }
+import ./samples { Row, also_called, cancellation, credit_note, days, delivered, invoice, valid }
 import ./ubl
 
 fn sources(texts: [Text]) -> List<Source> {
@@ -72,4 +72,33 @@ test "free work and credits can be outside the order's dates" {
   early = Row { hours: 1, extra: days(1, 1) }
   drafts = [credit_note("C1", "I1", [early]), invoice("I2", [Row { ..early, discount: 100 }])]
   expect listed(filed, drafts) == ["sent", "sent"]
+}
+
+// An order that leaves its value to be worked out from its lines.
+fn order_of(rows: [Row], extra: Str = "") -> Text {
+  samples.order("PO-1", rows, extra: extra).replace("AnticipatedMonetaryTotal", "Other")
+}
+
+test "a cancelled order can be credited, but not billed" {
+  filed = [cancellation(), order_of([Row {}]), invoice("I1", [Row { hours: 5 }]), cancellation()]
+  expect listed(filed, [credit_note("C1", "I1", [Row { hours: 2 }]), hour("I2")])
+    == ["sent", "order PO-1: is cancelled"]
+}
+
+fn for_bolt(source: Str) -> Text { source.replace("Acme", "Bolt") }
+
+test "a client alters only its own order" {
+  filed = [order_of([Row {}]), for_bolt(order_of([Row {}])), for_bolt(cancellation())]
+  expect listed(filed, [hour("I1"), for_bolt(hour("I2"))]) == ["sent", "order PO-1: is cancelled"]
+}
+
+test "the run stops unless the client fits exactly one order with that number" {
+  filed = [order_of([Row {}]), for_bolt(order_of([Row {}]))]
+  source = cancellation()
+  (misfit, problem) = each(
+    (source.replace("Acme", "Cog"), "is another client's"),
+    (also_called(source, "Bolt"), "fits more than one order in the records"),
+  )
+  outcome = listed(filed + [misfit], []).join("") catch BadRecord(e) { "{e.file}: {e.problem}" }
+  expect outcome == "2.xml: order PO-1: {problem}"
 }

@@ -1,6 +1,6 @@
 // Opens the books from the orders and the bills that have already been sent.
 import ./books { Books }
-import ./documents { Bill, Client, Kind, Order }
+import ./documents { Bill, Client, Kind, Order, OrderReference }
 import ./files { Source }
 import ./matching
 import ./number { Rounding }
@@ -14,6 +14,7 @@ data Filed<T> { file: Text, document: T }
 
 data Records {
   orders: Map<Text, List<Filed<Order>>> = Map(),
+  cancellations: List<Filed<OrderReference>> = [],
   bills: Map<(Kind, Text), Filed<Bill>> = Map(),
 }
 
@@ -37,6 +38,7 @@ fn Records.add(edit self, take source: Source) {
 
       namesakes.push(Filed { file, document: order })
     }
+    :document(:cancellation(order)) => @cancellations.push(Filed { file, document: order })
     :document(:bill(bill)) => {
       key: (Kind, Text) = (bill.kind, bill.id)
       if @bills.get(key) is some(earlier) { return check_is_copy(earlier, file, bill) }
@@ -61,17 +63,36 @@ fn rounding_for(supplied: [Rule], client: Client, currency: Str) -> Rounding {
   rules.rule_for(supplied, client, currency)?.rounding() else Rounding.finest()
 }
 
+// Returns the position of the order that a record is for, unless its number isn't on file.
+fn find_named(
+  stated: [Order],
+  file: Str,
+  named: OrderReference,
+  edit warnings: List<Text>,
+) -> Int? {
+  matching.find_clients_order(stated, named.id, named.client) catch doubt {
+    if stated.any(order => order.id == named.id) { fail BadRecord { file, problem: "{doubt}" } }
+    warnings.push("{file}: {doubt}, so this changes nothing")
+    none
+  }
+}
+
+fn Records.current_orders(self, supplied: [Rule], edit warnings: List<Text>) -> List<Order> {
+  var stated = @orders.values().flat_map(namesakes => namesakes.map(filed => filed.document))
+  for Filed { file, document: named } in @cancellations {
+    at = find_named(stated, file, named, edit warnings) else continue
+    stated[at].is_cancelled = true
+  }
+
+  stated.map(order => orders.completed(order, rounding_for(supplied, order.client, order.currency)))
+}
+
 // Also returns a warning for each thing that couldn't be counted in full.
 pub fn open_books(take sources: List<Source>, supplied: [Rule]) -> (Books, List<Text>) {
   var records = Records {}, warnings = List<Text>()
   for source in take sources { records.add(source) }
 
-  stated = records.orders.values().flat_map(namesakes => namesakes.map(filed => filed.document))
-  var opened = Books(
-    stated.map(
-      order => orders.completed(order, rounding_for(supplied, order.client, order.currency))
-    )
-  )
+  var opened = Books(records.current_orders(supplied, edit warnings))
   for sent in records.numbers_of(:invoice) {
     Filed { file, document: invoice } = records.bills[(:invoice, sent)]
     order: Int? = matching.find_order(opened.orders, invoice) catch doubt {

@@ -101,6 +101,16 @@ pub fn order(id: Str, rows: [Row], discount: Int = 0, extra: Str = "") -> Text {
   document("Order", id, "BuyerCustomerParty", discount, body)
 }
 
+pub fn cancellation(order_id: Str = "PO-1") -> Text {
+  document("OrderCancellation", "END", "BuyerCustomerParty", 0, for_order(order_id))
+    .replace(cbc("DocumentCurrencyCode", "EUR"), "")
+}
+
+// Gives Acme a second name.
+pub fn also_called(source: Str, name: Str) -> Text {
+  source.replace("Acme", "Acme</cbc:Name></cac:PartyName><cac:PartyName><cbc:Name>{name}")
+}
+
 fn bill_body(root: Str, quantity_tag: Str, rows: [Row], discount: Int) -> Text {
   taxable = euros("TaxableAmount", rows.sum(row => row.amount()) - discount)
   no_tax = euros("TaxAmount", 0)

@@ -1,7 +1,7 @@
 // Turns UBL 2 files into documents.
 import ./documents {
-  Adjustment, Bill, Client, Document, Item, Kind, Line, Order, OrderLine, Price, Reference,
-  TaxCategory, TaxGroup, TaxedAdjustment, Totals,
+  Adjustment, Bill, Client, Document, Item, Kind, Line, Order, OrderLine, OrderReference, Price,
+  Reference, TaxCategory, TaxGroup, TaxedAdjustment, Totals,
 }
 import ./fields {
   Unreadable, amount, find, optional_amount, optional_date, optional_number, optional_text,
@@ -24,6 +24,7 @@ pub fn parse(source: [u8]) -> Document {
     "Invoice" => :bill(read_bill(root, :invoice))
     "CreditNote" => :bill(read_bill(root, :credit_note))
     "Order" => :order(read_order(root))
+    "OrderCancellation" => :cancellation(read_order_reference(root))
     else => fail unreadable(root, "isn't an Invoice, a CreditNote or an Order")
   }
 }
@@ -109,6 +110,13 @@ fn read_order(root: Element) -> Order {
     value,
     adjustments,
     dates: read_order_dates(root),
+  }
+}
+
+fn read_order_reference(root: Element) -> OrderReference {
+  OrderReference {
+    id: text(root, "OrderReference/ID"),
+    client: read_client(required(root, "BuyerCustomerParty")),
   }
 }
 
