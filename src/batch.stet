@@ -66,6 +66,7 @@ pub fn review(edit desk: Books, take sources: List<Source>, supplied: [Rule]) ->
     match take contents {
       :document(:bill(bill)) => drafts.push(Draft { file, bill })
       :document(:order(order)) => verdicts.push(stray_order(file, order.id))
+      :document(:change(change)) => verdicts.push(stray_order(file, change.order.id))
       :document(:cancellation(order)) => verdicts.push(stray_order(file, order.id))
       :unreadable(problem) =>
         verdicts.push(Verdict { file, hold: Hold { figure: "unreadable", problem } })

@@ -1,4 +1,5 @@
 // What the documents state. None of their figures has been checked yet.
+import big
 import time { Date }
 import unicode
 import ./number { Number, Positive }
@@ -131,6 +132,12 @@ pub data OrderLine {
   adjustments: Number,  // Its charges less its discounts, for working out a missing amount.
 }
 
+// Why an order's next change, and any after it, haven't been applied.
+pub table Obstacle | problem: Str {
+  missing          | "isn't in the records"
+  contradiction    | "alters a currency, unit or item number"
+}
+
 // `value` is before tax. `adjustments` is for working out a missing one, as on a line. An order
 // without `dates` is good for any day.
 pub data Order {
@@ -141,10 +148,23 @@ pub data Order {
   value: Number?,
   adjustments: Number,
   dates: List<Period>,
+  version: Int = 0,  // The number of the last change that's been applied.
+  obstacle: Obstacle? = none,
   is_cancelled: Bool = false,
 }
 
 // Two clients may use the same order number.
 pub data OrderReference { id: Text, client: Client }
 
-pub type Document = bill(Bill) | order(Order) | cancellation(OrderReference)
+// An OrderChange. Its lines, value and dates are read as an order's, but it may have none of them.
+pub data Change {
+  order: OrderReference,
+  sequence: big.Nat,
+  currency: Text?,
+  lines: List<OrderLine>,
+  value: Number?,
+  adjustments: Number,  // Without a value, these only tell two versions apart.
+  dates: List<Period>,
+}
+
+pub type Document = bill(Bill) | order(Order) | change(Change) | cancellation(OrderReference)

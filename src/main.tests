@@ -220,7 +220,7 @@ test "a repeat is shown with the earliest invoice, whatever the files are called
 }
 
 test "word of an unknown order gets a warning, and among the drafts it's a stray" with scenarios {
-  source = samples.cancellation("PO-9")
+  source = each(samples.cancellation("PO-9"), samples.change(1, [Row {}], order_id: "PO-9"))
   with_desk(() => {
     write_file("records/x.xml", source)
     write_file("drafts/b.xml", source)

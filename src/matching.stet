@@ -45,7 +45,7 @@ pub fn find_order(orders: [Order], invoice: Bill) -> Int {
 }
 
 pub spec fn can_be_billed(order: Order) -> Bool {
-  not order.is_cancelled and order.value is not none
+  not order.is_cancelled and order.obstacle is none and order.value is not none
 }
 
 pub fn check_can_be_billed(order: Order) {
@@ -53,6 +53,10 @@ pub fn check_can_be_billed(order: Order) {
 
   figure = "order {order.id}"
   if order.is_cancelled { fail Hold { figure, problem: "is cancelled" } }
+  if order.obstacle is some(obstacle) {
+    fail Hold { figure, problem: "change {order.version + 1} {obstacle.problem}" }
+  }
+
   if order.value is none { fail Hold { figure, problem: "states no value before tax" } }
 }
 

@@ -1,6 +1,40 @@
-// Works out the amounts that an order leaves unstated.
-import ./documents { Order, OrderLine }
+// Applies an order's changes, and works out the amounts that it leaves unstated.
+import ./documents { Change, Obstacle, Order, OrderLine }
 import ./number { Number, Rounding }
+
+// The order mustn't have been completed yet, or a value from its lines would pass for a stated one.
+pub fn apply(edit order: Order, change: Change) {
+  if order.obstacle is none { order.obstacle = obstacle_to(change, order) }
+  if order.obstacle is not none { return }
+
+  order.version += 1
+  for listed in change.lines { put_line(edit order.lines, listed) }
+  if change.value is not none { order.value = change.value }
+  if not change.dates.is_empty() { order.dates = change.dates }
+}
+
+fn obstacle_to(change: Change, order: Order) -> Obstacle? {
+  if change.sequence.to_u64() != u64(order.version + 1) { return :missing }
+  if change.currency is some(currency) and currency != order.currency { return :contradiction }
+  for listed in change.lines {
+    if order.lines.any(line => line.id == listed.id and contradicts(listed, line)) {
+      return :contradiction
+    }
+  }
+
+  none
+}
+
+fn contradicts(listed: OrderLine, line: OrderLine) -> Bool {
+  listed.item.has_other_id(line.item)
+    or listed.unit is some(new) and line.unit is some(agreed) and new != agreed
+}
+
+// New lines go last, so that a line has the same position in every version.
+fn put_line(edit lines: List<OrderLine>, listed: OrderLine) {
+  at = lines.find_where(line => line.id == listed.id) else return lines.push(listed)
+  lines[at] = OrderLine { ..listed, item: lines[at].item, unit: lines[at].unit else listed.unit }
+}
 
 // Lines are rounded as the client's invoices are, so one for just what was ordered fits exactly.
 pub fn completed(take order: Order, rounding: Rounding) -> Order {

@@ -4,7 +4,10 @@ import ./fields { Unreadable }
 import ./files { Source }
 import ./records { BadRecord }
 import ./rules
-import ./samples { Row, also_called, cancellation, credit_note, days, delivered, invoice, valid }
+import ./samples {
+  Row, also_called, cancellation, change, credit_note, days, delivered, invoice, valid,
+  with_item_id, worth,
+}
 import ./ubl
 
 fn sources(texts: [Text]) -> List<Source> {
@@ -88,17 +91,156 @@ test "a cancelled order can be credited, but not billed" {
 fn for_bolt(source: Str) -> Text { source.replace("Acme", "Bolt") }
 
 test "a client alters only its own order" {
-  filed = [order_of([Row {}]), for_bolt(order_of([Row {}])), for_bolt(cancellation())]
+  filed = [
+    order_of([Row {}]),
+    for_bolt(order_of([Row {}])),
+    for_bolt(cancellation()),
+    change(1, []),
+    for_bolt(change(1, [Row { hours: 0 }])),
+  ]
   expect listed(filed, [hour("I1"), for_bolt(hour("I2"))]) == ["sent", "order PO-1: is cancelled"]
+}
+
+fn stop_for(filed: [Text]) -> Text? {
+  _ = listed(filed, []) catch BadRecord(record) { return "{record.file}: {record.problem}" }
+  none
 }
 
 test "the run stops unless the client fits exactly one order with that number" {
   filed = [order_of([Row {}]), for_bolt(order_of([Row {}]))]
-  source = cancellation()
+  source = each(cancellation(), change(1, []))
   (misfit, problem) = each(
     (source.replace("Acme", "Cog"), "is another client's"),
     (also_called(source, "Bolt"), "fits more than one order in the records"),
   )
-  outcome = listed(filed + [misfit], []).join("") catch BadRecord(e) { "{e.file}: {e.problem}" }
-  expect outcome == "2.xml: order PO-1: {problem}"
+  expect stop_for(filed + [misfit]) == "2.xml: order PO-1: {problem}"
+}
+
+test "changes apply by sequence, whatever their own numbers and dates, and a copy counts once" {
+  last = change(2, [Row { hours: 20 }])
+  redated = last.replace("2027-02-01", each("2020-01-01", "2030-01-01", "")).replace("CHANGE", "")
+  filed = [
+    redated,
+    order_of([Row {}]),
+    invoice("I1", [Row {}]),
+    change(1, [Row { hours: 30 }]),
+    last,
+  ]
+  expect listed(filed, [invoice("I2", [Row {}]), hour("I3")])
+    == ["sent", "order PO-1 line 1 amount: needs 100.00, but 0.00 of 2000.00 is left"]
+}
+
+test "two versions of a change stop the run, even if neither would be applied" {
+  sequence = each(1, 3)
+  other = each(change(sequence, [Row { hours: 30 }]), change(sequence, [Row {}], valid(1, 2)))
+  expect stop_for([order_of([Row {}]), change(sequence, [Row {}]), other, cancellation()])
+    == "2.xml: 1.xml has the same number, but differs"
+}
+
+fn numbered(sequence: Str) -> Text {
+  source = change(1, []).replace("NumberID>1<", "NumberID>{sequence}<")
+  listed([order_of([Row {}]), source], [hour("I1")])[0] catch Unreadable(_) { "unreadable" }
+}
+
+test numbered {
+  "001"                  => "sent"
+  "2"                    => "order PO-1: change 1 isn't in the records"
+  "18446744073709551617" => "order PO-1: change 1 isn't in the records"
+}
+
+expect numbered(each("", "0", "-1", "1.5", "1_0", "one")) == "unreadable"
+
+test "an order is held for its first change that's missing or contradicts it" {
+  row = Row { hours: 20 }
+  filed = [with_item_id(order_of([Row {}]), "ADV"), change(1, [row]), change(4, [row])]
+  contradiction = each(
+    change(2, [row]).replace("EUR", "USD"),
+    change(2, [row]).replace("EUR", "USD").replace("DocumentCurrencyCode", "Other"),
+    change(2, [row]).replace("HUR", "DAY"),
+    with_item_id(change(2, [row]), "TAX"),
+  )
+  expect listed(filed + [contradiction], [hour("I1")])
+    == ["order PO-1: change 2 alters a currency, unit or item number"]
+  expect listed(filed + [contradiction.replace("NumberID>2", "NumberID>3")], [hour("I1")])
+    == ["order PO-1: change 2 isn't in the records"]
+  expect listed(filed + [contradiction, cancellation()], [hour("I1")])
+    == ["order PO-1: is cancelled"]
+}
+
+test "a credit meets the limits of just the changes that were applied" {
+  rebate = Row { hours: -2 }
+  filed = [
+    order_of([Row {}]),
+    invoice("I0", [Row {}]),
+    invoice("I1", [rebate]),
+    change(1, [], worth(900)),
+  ]
+  note = credit_note("C1", "I1", [rebate])
+  top_up = change(2, [Row {}], worth(1000))
+  expect listed(filed + [top_up, cancellation()], [note]) == ["sent"]
+  unapplied: List<Text> = each([], [top_up.replace("HUR", "DAY")])
+  expect listed(filed + unapplied + [change(3, [], worth(1000))], [note])
+    == ["order PO-1 total: needs 200.00, but 100.00 of 900.00 is left"]
+}
+
+test "hours are freed at the billed price, and billed again at the new one" {
+  filed = [order_of([Row {}]), invoice("I1", [Row {}]), change(1, [Row { hours: 8, rate: 110 }])]
+  drafts = [
+    credit_note("C1", "I1", [Row { hours: 4 }]),
+    hour("I2"),
+    invoice("I3", [Row { hours: 2, halves: 1, rate: 110 }]),
+    invoice("I4", [Row { hours: 2, rate: 110 }]),
+  ]
+  expect listed(filed, drafts) == [
+    "sent",
+    "line 1 price: is 100.00, but order line 1 says 110.00",
+    "order PO-1 line 1 quantity: needs 2.5, but 2 of 8 is left",
+    "sent",
+  ]
+}
+
+fn current(filed: [Text]) -> Order {
+  (desk, _) = records.open_books(sources(filed), rules.parse(samples.euro_rules))
+  desk.orders[0]
+}
+
+test "a changed line keeps its item and unit, but none of its figures" {
+  bare = change(1, [Row { item: "Counsel", hours: 20 }])
+    .replace("Quantity", "Other")
+    .replace("cac:Price>", "cac:Other>")
+  line = current([order_of([Row {}]), with_item_id(bare, "ADV")]).lines[0]
+  expect line.item.name == "Advice" and line.item.id is none and line.unit == "HUR"
+  expect line.quantity is none and line.price is none and line.amount?.text() == "2000"
+}
+
+fn value_of(filed: [Text]) -> Text? { current(filed).value?.text() }
+
+test "a value from totals stays until other totals replace it" {
+  top_up = [Row { hours: 20 }]
+  stated = samples.order("PO-1", [Row {}])
+  expect value_of([stated, change(1, top_up)]) == "1000"
+
+  first = each(stated, order_of([Row {}]))
+  expect value_of([first, change(1, [Row { hours: 15 }], worth(1500)), change(2, top_up)]) == "1500"
+  of_lines = worth(1500).replace("TaxExclusive", "LineExtension")
+  expect value_of([first, change(1, top_up, of_lines, discount: 50)]) == "1450"
+}
+
+test "a value from the lines is worked out again" {
+  first = samples.order("PO-1", [Row {}, Row { id: "2", item: "Audit" }], discount: 50)
+    .replace("AnticipatedMonetaryTotal", "Other")
+  cut = change(1, [Row { hours: 5, discount: 7 }, Row { id: "3", item: "Tax", hours: 1 }])
+    .replace("LineExtensionAmount", "Other")
+  expect value_of([first, cut]) == "1543"
+  expect value_of([first, cut.replace("Quantity", "Other")]) is none
+}
+
+test "a change's dates replace the order's, if it has any" {
+  filed = [
+    order_of([Row {}], valid(1, 10)),
+    change(1, [], valid(5, 20)).replace("DocumentCurrencyCode", "Other"),
+    change(2, [Row { hours: 50 }], each("", valid(1, 31).replace("StartDate", "Other"))),
+  ]
+  drafts = [hour("I1", days(4, 5)), hour("I2", days(18, 25)), hour("I3", days(5, 20))]
+  expect listed(filed, drafts) == [outside(4), outside(21), "sent"]
 }

@@ -1,6 +1,7 @@
 // Opens the books from the orders and the bills that have already been sent.
+import big
 import ./books { Books }
-import ./documents { Bill, Client, Kind, Order, OrderReference }
+import ./documents { Bill, Change, Client, Kind, Order, OrderReference }
 import ./files { Source }
 import ./matching
 import ./number { Rounding }
@@ -14,6 +15,7 @@ data Filed<T> { file: Text, document: T }
 
 data Records {
   orders: Map<Text, List<Filed<Order>>> = Map(),
+  changes: List<Filed<Change>> = [],
   cancellations: List<Filed<OrderReference>> = [],
   bills: Map<(Kind, Text), Filed<Bill>> = Map(),
 }
@@ -38,6 +40,7 @@ fn Records.add(edit self, take source: Source) {
 
       namesakes.push(Filed { file, document: order })
     }
+    :document(:change(change)) => @changes.push(Filed { file, document: change })
     :document(:cancellation(order)) => @cancellations.push(Filed { file, document: order })
     :document(:bill(bill)) => {
       key: (Kind, Text) = (bill.kind, bill.id)
@@ -77,8 +80,24 @@ fn find_named(
   }
 }
 
+fn apply_changes(edit stated: List<Order>, changes: [Filed<Change>], edit warnings: List<Text>) {
+  // For each order's position and sequence number, where its first copy is in `changes`.
+  var distinct = Map<(Int, big.Nat), Int>()
+  for position, Filed { file, document: change } in changes {
+    at = find_named(stated, file, change.order, edit warnings) else continue
+    check_is_copy(changes[distinct.get_or_insert((at, change.sequence), position)], file, change)
+  }
+
+  var in_sequence = distinct.keys()
+  in_sequence.sort_with((ours, theirs) => ours.1.compare(theirs.1) < 0)
+  for key in in_sequence {
+    orders.apply(edit stated[key.0], changes[distinct[key]].document)
+  }
+}
+
 fn Records.current_orders(self, supplied: [Rule], edit warnings: List<Text>) -> List<Order> {
   var stated = @orders.values().flat_map(namesakes => namesakes.map(filed => filed.document))
+  apply_changes(edit stated, @changes, edit warnings)
   for Filed { file, document: named } in @cancellations {
     at = find_named(stated, file, named, edit warnings) else continue
     stated[at].is_cancelled = true

@@ -95,10 +95,29 @@ fn totals(rows: [Row], discount: Int) -> Text {
       .join("")
 }
 
+fn order_lines(rows: [Row]) -> Text {
+  rows.map(row => cac("OrderLine", cac("LineItem", row.xml("Quantity")))).join("")
+}
+
 pub fn order(id: Str, rows: [Row], discount: Int = 0, extra: Str = "") -> Text {
-  lines = rows.map(row => cac("OrderLine", cac("LineItem", row.xml("Quantity"))))
-  body = extra + cac("AnticipatedMonetaryTotal", totals(rows, discount)) + lines.join("")
+  body = extra + cac("AnticipatedMonetaryTotal", totals(rows, discount)) + order_lines(rows)
   document("Order", id, "BuyerCustomerParty", discount, body)
+}
+
+// Totals that give an order's value.
+pub fn worth(value: Int) -> Text {
+  cac("AnticipatedMonetaryTotal", euros("TaxExclusiveAmount", value))
+}
+
+pub fn change(
+  sequence: Int,
+  rows: [Row],
+  extra: Str = "",
+  order_id: Str = "PO-1",
+  discount: Int = 0,
+) -> Text {
+  body = cbc("SequenceNumberID", "{sequence}") + extra + for_order(order_id) + order_lines(rows)
+  document("OrderChange", "CHANGE", "BuyerCustomerParty", discount, body)
 }
 
 pub fn cancellation(order_id: Str = "PO-1") -> Text {

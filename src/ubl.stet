@@ -1,7 +1,8 @@
 // Turns UBL 2 files into documents.
+import big
 import ./documents {
-  Adjustment, Bill, Client, Document, Item, Kind, Line, Order, OrderLine, OrderReference, Price,
-  Reference, TaxCategory, TaxGroup, TaxedAdjustment, Totals,
+  Adjustment, Bill, Change, Client, Document, Item, Kind, Line, Order, OrderLine, OrderReference,
+  Price, Reference, TaxCategory, TaxGroup, TaxedAdjustment, Totals,
 }
 import ./fields {
   Unreadable, amount, find, optional_amount, optional_date, optional_number, optional_text,
@@ -24,6 +25,7 @@ pub fn parse(source: [u8]) -> Document {
     "Invoice" => :bill(read_bill(root, :invoice))
     "CreditNote" => :bill(read_bill(root, :credit_note))
     "Order" => :order(read_order(root))
+    "OrderChange" => :change(read_change(root))
     "OrderCancellation" => :cancellation(read_order_reference(root))
     else => fail unreadable(root, "isn't an Invoice, a CreditNote or an Order")
   }
@@ -95,13 +97,7 @@ fn read_order(root: Element) -> Order {
   lines =
     read_each(root, "OrderLine", line => read_order_line(required(line, "LineItem"), currency))
   check_line_ids(root, lines.map(line => line.id))
-
-  var value = order_total(root, "TaxExclusiveAmount", currency), adjustments = Number(0)
-  if value is none {
-    adjustments = read_order_adjustments(root, currency)
-    value = order_total(root, "LineExtensionAmount", currency)?.plus(adjustments)
-  }
-
+  (value, adjustments) = read_order_value(root, currency)
   Order {
     id: text(root, "ID"),
     client: read_client(required(root, "BuyerCustomerParty")),
@@ -111,6 +107,38 @@ fn read_order(root: Element) -> Order {
     adjustments,
     dates: read_order_dates(root),
   }
+}
+
+fn read_change(root: Element) -> Change {
+  named = optional_text(root, "DocumentCurrencyCode") else first_currency(root)
+  currency = named else ""  // Then it has no amounts to read.
+  lines =
+    read_each(root, "OrderLine", line => read_order_line(required(line, "LineItem"), currency))
+  if not lines.is_empty() { check_line_ids(root, lines.map(line => line.id)) }
+  (value, adjustments) = read_order_value(root, currency)
+  Change {
+    order: read_order_reference(root),
+    sequence: read_sequence(root),
+    currency: named,
+    lines,
+    value,
+    adjustments,
+    dates: read_order_dates(root),
+  }
+}
+
+fn first_currency(element: Element) -> Text? {
+  element.attribute("currencyID") else element.children.filter_map(first_currency).first()
+}
+
+fn read_sequence(change: Element) -> big.Nat {
+  digits = text(change, "SequenceNumberID")
+  if big.Nat.parse_decimal(digits, max_digits: digits.size) is some(sequence)
+      and not sequence.is_zero() {
+    return sequence
+  }
+
+  fail unreadable(change, "has a SequenceNumberID that isn't a whole number from 1")
 }
 
 fn read_order_reference(root: Element) -> OrderReference {
@@ -127,6 +155,13 @@ fn read_order_dates(root: Element) -> List<Period> {
       and optional_text(element, "EndDate") is not none
     if has_both { read_period(element) } else { none }
   }).filter_map(found => found)
+}
+
+// Returns the value that the totals give, and the adjustments for working one out.
+fn read_order_value(root: Element, currency: Str) -> (Number?, Number) {
+  if order_total(root, "TaxExclusiveAmount", currency) is some(value) { return (value, Number(0)) }
+  adjustments = read_order_adjustments(root, currency)
+  (order_total(root, "LineExtensionAmount", currency)?.plus(adjustments), adjustments)
 }
 
 fn order_total(root: Element, name: Str, currency: Str) -> Number? {
