@@ -74,8 +74,8 @@ pub fn Books.send(edit self, bill: Bill, rule: Rule) {
   }
 }
 
-// Each line's amount and quantity count against the order line that it belongs to, on its terms,
-// and its days are within the order's dates.
+// Each line's amount and quantity count against the open order line that it belongs to, on its
+// terms, and its days are within the order's dates.
 spec fn draws_on(sent: Billed, orders: [Order]) -> Bool {
   :total(position) = sent.total.account else return false
   order = orders.get(position) else return false
@@ -87,6 +87,7 @@ spec fn draws_on(sent: Billed, orders: [Order]) -> Bool {
       service.order_line is some(target)
         and target.order == position
         and matching.belongs_to(line, order, target.line)
+        and not order.lines[target.line].is_closed
         and matching.keeps_terms(line, order.lines[target.line])
         and service.amount.account == :amount(target)
         and service.quantity.account == :quantity(target)

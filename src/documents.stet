@@ -130,6 +130,7 @@ pub data OrderLine {
   price: Price?,
   amount: Number?,
   adjustments: Number,  // Its charges less its discounts, for working out a missing amount.
+  is_closed: Bool = false,
 }
 
 // Why an order's next change, and any after it, haven't been applied.

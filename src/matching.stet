@@ -118,13 +118,22 @@ fn check_terms(line: Line, ordered: OrderLine) {
 pub fn match_lines(order: Order, invoice: Bill) -> List<Int> {
   claim if succeeds {
     result.size == invoice.lines.size and every at, line in invoice.lines {
-      belongs_to(line, order, result[at]) and keeps_terms(line, order.lines[result[at]])
+      belongs_to(line, order, result[at])
+        and not order.lines[result[at]].is_closed
+        and keeps_terms(line, order.lines[result[at]])
     }
   }
 
   var positions = List<Int>()
   for line in invoice.lines {
     at = find_order_line(order, line)
+    if order.lines[at].is_closed {
+      fail Hold {
+        figure: "line {line.id}",
+        problem: "order {order.id} line {order.lines[at].id} is closed",
+      }
+    }
+
     check_terms(line, order.lines[at])
     positions.push(at)
   }

@@ -32,8 +32,20 @@ fn contradicts(listed: OrderLine, line: OrderLine) -> Bool {
 
 // New lines go last, so that a line has the same position in every version.
 fn put_line(edit lines: List<OrderLine>, listed: OrderLine) {
-  at = lines.find_where(line => line.id == listed.id) else return lines.push(listed)
-  lines[at] = OrderLine { ..listed, item: lines[at].item, unit: lines[at].unit else listed.unit }
+  match lines.find_where(line => line.id == listed.id) {
+    some(at) => lines[at] = changed(lines[at], listed)
+    none => lines.push(added(listed))
+  }
+}
+
+fn changed(line: OrderLine, listed: OrderLine) -> OrderLine {
+  if listed.is_closed { return OrderLine { ..line, is_closed: true } }
+  OrderLine { ..listed, item: line.item, unit: line.unit else listed.unit }
+}
+
+// A line that's closed from the start was never ordered, so it adds nothing to the order's value.
+fn added(listed: OrderLine) -> OrderLine {
+  OrderLine { ..listed, amount: if listed.is_closed { Number(0) } else { listed.amount } }
 }
 
 // Lines are rounded as the client's invoices are, so one for just what was ordered fits exactly.

@@ -5,8 +5,8 @@ import ./files { Source }
 import ./records { BadRecord }
 import ./rules
 import ./samples {
-  Row, also_called, cancellation, change, credit_note, days, delivered, invoice, valid,
-  with_item_id, worth,
+  Row, also_called, cancellation, change, credit_note, days, delivered, for_order_line, invoice,
+  status, valid, with_item_id, worth,
 }
 import ./ubl
 
@@ -157,6 +157,7 @@ test "an order is held for its first change that's missing or contradicts it" {
     change(2, [row]).replace("EUR", "USD"),
     change(2, [row]).replace("EUR", "USD").replace("DocumentCurrencyCode", "Other"),
     change(2, [row]).replace("HUR", "DAY"),
+    change(2, [Row { extra: status("2") }]).replace("HUR", "DAY"),
     with_item_id(change(2, [row]), "TAX"),
   )
   expect listed(filed + [contradiction], [hour("I1")])
@@ -243,4 +244,47 @@ test "a change's dates replace the order's, if it has any" {
   ]
   drafts = [hour("I1", days(4, 5)), hour("I2", days(18, 25)), hour("I3", days(5, 20))]
   expect listed(filed, drafts) == [outside(4), outside(21), "sent"]
+}
+
+test "a line is closed until a later change lists it, and can still be credited" {
+  audit = Row { id: "2", item: "Audit" }
+  closing = status(each("2", "Cancelled"))
+  filed = [
+    order_of([Row {}, audit]),
+    invoice("I1", [Row { hours: 4 }, Row { ..audit, hours: 5 }]),
+    change(1, [Row { hours: 0, extra: closing }, Row { ..audit, hours: 0, extra: closing }]),
+    change(2, [Row { hours: 12, extra: status(each("", "1", "3")) }]),
+  ]
+  drafts = [
+    credit_note("C1", "I1", [Row { ..audit, hours: 1 }]),
+    invoice("I2", [Row { item: "Audit", hours: each(1, 0), rate: 90 }]),
+    invoice("I3", [Row { hours: 9 }]),
+    invoice("I4", [Row { hours: 8 }]),
+    invoice("I5", [Row { rate: 90 }, audit]),
+  ]
+  expect listed(filed, drafts) == [
+    "sent",
+    "line 1: order PO-1 line 2 is closed",
+    "order PO-1 line 1 amount: needs 900.00, but 800.00 of 1200.00 is left",
+    "sent",
+    "line 1 price: is 90.00, but order line 1 says 100.00",
+  ]
+  expect value_of(filed) == "2200"
+}
+
+test "closing a line that was never ordered adds nothing to the order" {
+  audit = Row { id: "2", item: "Audit" }
+  filed = [order_of([Row {}]), change(1, [Row { ..audit, extra: status("2") }])]
+  expect listed(filed, [invoice("I1", [audit])]) == ["line 2: order PO-1 line 2 is closed"]
+  expect value_of(filed) == "1000"
+}
+
+test "a draft's line is matched among closed lines too" {
+  filed = [order_of([Row {}]), change(1, [Row { extra: status("2") }, Row { id: "2" }])]
+  expect listed(filed, [hour("I1"), invoice("I2", [Row { extra: for_order_line("2") }])])
+    == ["line 1: order PO-1 has several lines for Advice", "sent"]
+}
+
+test "only a change closes a line" {
+  expect listed([order_of([Row { extra: status("2") }])], [hour("I1")]) == ["sent"]
 }

@@ -104,6 +104,8 @@ pub fn order(id: Str, rows: [Row], discount: Int = 0, extra: Str = "") -> Text {
   document("Order", id, "BuyerCustomerParty", discount, body)
 }
 
+pub fn status(code: Str) -> Text { cbc("LineStatusCode", code) }
+
 // Totals that give an order's value.
 pub fn worth(value: Int) -> Text {
   cac("AnticipatedMonetaryTotal", euros("TaxExclusiveAmount", value))

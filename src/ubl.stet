@@ -113,7 +113,7 @@ fn read_change(root: Element) -> Change {
   named = optional_text(root, "DocumentCurrencyCode") else first_currency(root)
   currency = named else ""  // Then it has no amounts to read.
   lines =
-    read_each(root, "OrderLine", line => read_order_line(required(line, "LineItem"), currency))
+    read_each(root, "OrderLine", line => read_changed_line(required(line, "LineItem"), currency))
   if not lines.is_empty() { check_line_ids(root, lines.map(line => line.id)) }
   (value, adjustments) = read_order_value(root, currency)
   Change {
@@ -199,6 +199,11 @@ fn read_order_line(line: Element, currency: Str) -> OrderLine {
     amount: stated,
     adjustments: if stated is none { read_line_adjustments(line, currency) } else { Number(0) },
   }
+}
+
+fn read_changed_line(line: Element, currency: Str) -> OrderLine {
+  is_closed = optional_text(line, "LineStatusCode") is some("2" | "Cancelled")
+  OrderLine { ..read_order_line(line, currency), is_closed }
 }
 
 fn check_line_ids(root: Element, ids: [Text]) {
