@@ -49,12 +49,13 @@ pub spec fn Service.has_all_days(self, invoice: Bill, line: Line) -> Bool {
   }
 }
 
-// Its quantity counts too, unless it's in another unit than the order line's.
+// Its quantity counts too, unless it's in another unit than the order line had from the start.
 pub spec fn Service.counts_against_its_line(self, line: Line, order: Order?) -> Bool {
   at = @order_line else return true
   unit = order?.lines.get(at.line)?.unit
+  has_late_unit = order?.lines.get(at.line)?.has_late_unit == true
   @amount.account == :amount(at)
-    and if line.unit is none or unit is none or line.unit == unit {
+    and if has_late_unit or line.unit is none or unit is none or line.unit == unit {
       @quantity.account == :quantity(at)
     }
 }
@@ -129,9 +130,13 @@ fn id_of(order: read Order?, target: OrderLineRef?) -> Text? {
 fn accounts_for(order: read Order?, line: Line, target: OrderLineRef?) -> (Account, Account) {
   at = target else return (:unordered, :unordered)
 
-  // An earlier bill's days can't be added to an order's hours.
-  has_other_unit =
-    line.unit is some(ours) and order?.lines[at.line].unit is some(theirs) and ours != theirs
+  // An earlier bill's days can't be added to an order's hours. But they did count while the line
+  // had no unit, and a change mustn't undo that.
+  has_other_unit = line.unit is some(ours)
+    and order?.lines[at.line] is some(ordered)
+    and ordered.unit is some(theirs)
+    and ours != theirs
+    and not ordered.has_late_unit
   (:amount(at), if has_other_unit { :unordered } else { :quantity(at) })
 }
 

@@ -131,6 +131,8 @@ pub data OrderLine {
   amount: Number?,
   adjustments: Number,  // Its charges less its discounts, for working out a missing amount.
   is_closed: Bool = false,
+  since: Int = 0,               // The first version of the order that has this line.
+  has_late_unit: Bool = false,  // It had no unit until a change gave it one.
 }
 
 // Why an order's next change, and any after it, haven't been applied.

@@ -76,7 +76,7 @@ pub spec fn keeps_terms(line: Line, ordered: OrderLine) -> Bool {
     }
 }
 
-pub fn find_order_line(order: Order, line: Line) -> Int {
+fn find_order_line(order: Order, line: Line) -> Int {
   claim if succeeds { belongs_to(line, order, result) }
 
   figure = "line {line.id}"
@@ -92,6 +92,19 @@ pub fn find_order_line(order: Order, line: Line) -> Int {
   }
 
   at
+}
+
+// A line that has been sent keeps its order line when a change adds another for the same item.
+pub fn find_sent_line(order: Order, line: Line) -> Int {
+  if line.order_line is none
+      and order.lines.find_where(ordered => ordered.item.is_same(line.item)) is some(first) {
+    since = order.lines[first].since
+    has_rival =
+      order.lines[first + 1..].any(other => other.since == since and other.item.is_same(line.item))
+    if not has_rival { return first }
+  }
+
+  find_order_line(order, line)
 }
 
 fn check_terms(line: Line, ordered: OrderLine) {

@@ -8,7 +8,7 @@ pub fn apply(edit order: Order, change: Change) {
   if order.obstacle is not none { return }
 
   order.version += 1
-  for listed in change.lines { put_line(edit order.lines, listed) }
+  for listed in change.lines { put_line(edit order.lines, listed, order.version) }
   if change.value is not none { order.value = change.value }
   if not change.dates.is_empty() { order.dates = change.dates }
 }
@@ -31,21 +31,27 @@ fn contradicts(listed: OrderLine, line: OrderLine) -> Bool {
 }
 
 // New lines go last, so that a line has the same position in every version.
-fn put_line(edit lines: List<OrderLine>, listed: OrderLine) {
+fn put_line(edit lines: List<OrderLine>, listed: OrderLine, version: Int) {
   match lines.find_where(line => line.id == listed.id) {
     some(at) => lines[at] = changed(lines[at], listed)
-    none => lines.push(added(listed))
+    none => lines.push(added(listed, version))
   }
 }
 
 fn changed(line: OrderLine, listed: OrderLine) -> OrderLine {
   if listed.is_closed { return OrderLine { ..line, is_closed: true } }
-  OrderLine { ..listed, item: line.item, unit: line.unit else listed.unit }
+  OrderLine {
+    ..listed,
+    item: line.item,
+    unit: line.unit else listed.unit,
+    since: line.since,
+    has_late_unit: line.has_late_unit or line.unit is none and listed.unit is not none,
+  }
 }
 
 // A line that's closed from the start was never ordered, so it adds nothing to the order's value.
-fn added(listed: OrderLine) -> OrderLine {
-  OrderLine { ..listed, amount: if listed.is_closed { Number(0) } else { listed.amount } }
+fn added(listed: OrderLine, since: Int) -> OrderLine {
+  OrderLine { ..listed, amount: if listed.is_closed { Number(0) } else { listed.amount }, since }
 }
 
 // Lines are rounded as the client's invoices are, so one for just what was ordered fits exactly.

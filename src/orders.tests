@@ -288,3 +288,47 @@ test "a draft's line is matched among closed lines too" {
 test "only a change closes a line" {
   expect listed([order_of([Row { extra: status("2") }])], [hour("I1")]) == ["sent"]
 }
+
+test "a sent line keeps its order line when a change adds another for its item" {
+  dearer = Row { id: "2", rate: 110 }
+  first: List<Text> = each(
+    [order_of([Row {}]), change(1, [])],
+    [order_of([Row { id: "9", item: "Audit" }]), change(1, [Row {}])],
+  )
+  filed = first + [invoice("I1", [Row { hours: 8 }]), change(2, [dearer, Row {}])]
+  drafts = [
+    invoice("I2", [Row { hours: 3, extra: for_order_line("1") }]),
+    invoice("I3", [Row { hours: 1, rate: 110 }]),
+    invoice("I4", [
+      Row { hours: 2, extra: for_order_line("1") },
+      Row { ..dearer, extra: for_order_line("2") },
+    ]),
+  ]
+  expect listed(filed, drafts) == [
+    "order PO-1 line 1 amount: needs 300.00, but 200.00 of 1000.00 is left",
+    "line 1: order PO-1 has several lines for Advice",
+    "sent",
+  ]
+}
+
+test "a sent line fits no order line if the earliest version with its item has several" {
+  audits = ["2", "3"].map(id => Row { id, item: "Audit" })
+  filed = [order_of([Row {}]), change(1, audits), invoice("I1", [Row { item: "Audit" }])]
+  (_, warnings) = records.open_books(sources(filed), [])
+  expect warnings == [
+    "2.xml: line 1: order PO-1 has several lines for Audit, so it counts only against the order's total",
+  ]
+}
+
+test "a sent quantity keeps counting when a change gives its order line a unit" {
+  filed = [
+    order_of([Row {}]).replace("unitCode", "other"),
+    invoice("I1", [Row { hours: 8, rate: 10 }]).replace("HUR", "DAY"),
+    change(1, [Row {}]),
+    change(2, [Row {}]),
+  ]
+  expect listed(filed, [invoice("I2", [Row { hours: 3 }]), hour("I3").replace("HUR", "DAY")]) == [
+    "order PO-1 line 1 quantity: needs 3, but 2 of 10 is left",
+    "line 1 unit: is DAY, but order line 1 says HUR",
+  ]
+}
