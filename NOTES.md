@@ -8,6 +8,8 @@
 - Should a change's discount or charge on the whole order count if its totals give no value? It
   doesn't: a value from the lines keeps the first order's.
 - May one cancellation name several orders, as UBL allows? It's unreadable, so it stops the run.
+- Should a sent note keep freeing a line once a change shows that it names the wrong order line? It
+  stops, by rule 3. A later note's days, which were kept only as the line's last, are then freed.
 
 ## Rules that must always hold
 1. Nothing is sent with a figure that's off, even by a cent, from what exact decimal arithmetic and
@@ -97,7 +99,10 @@ Changes and cancellations:
 - Earlier bills keep counting, even past a lowered limit. A sent line that names no order line is
   matched in the earliest version of the order that has any line for its item. A draft's is matched
   among all of today's lines, open or closed.
-- A credit note isn't held for a cancellation, a change, a closed line or the order's dates. It meets
+- Where a line is matched by its item to an order line that a change added, a credit that names
+  another order line frees none of it. But that doesn't decide between two lines that a credit fits,
+  and a sent note's charge stays on the line, with a warning. Else a change could free something.
+ancellation, a change, a closed line or the order's dates. It meets
   the changed limits, even of a cancelled order, and frees hours at the price that was billed.
 
 Periods:

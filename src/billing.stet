@@ -8,7 +8,8 @@ pub data Service {
   line: Text,
   item: Item,
   order_line: OrderLineRef?,
-  order_line_id: Text?,  // Whether the line names it, or was matched to it by its item.
+  order_line_id: Text?,        // Whether the line names it, or was matched to it by its item.
+  is_matched_by_change: Bool,  // It was matched by its item, to a line that a change added.
   amount: Entry,
   quantity: Entry,
   days: List<Period>,
@@ -97,6 +98,7 @@ pub fn Billed.new(
       item: line.item,
       order_line: targets[at],
       order_line_id: line.order_line else id_of(order, targets[at]),
+      is_matched_by_change: line.order_line is none and is_added(order, targets[at]),
       amount: Entry { account: amount, figure: line.amount },
       quantity: Entry { account: quantity, figure: line.quantity },
       days: days_billed(invoice, line),
@@ -125,6 +127,10 @@ pub fn Billed.uncredited(self) -> Billed {
 
 fn id_of(order: read Order?, target: OrderLineRef?) -> Text? {
   order?.lines.get((try target).line)?.id
+}
+
+fn is_added(order: read Order?, target: OrderLineRef?) -> Bool {
+  target is some(at) and order?.lines.get(at.line) is some(ordered) and ordered.since > 0
 }
 
 fn accounts_for(order: read Order?, line: Line, target: OrderLineRef?) -> (Account, Account) {

@@ -39,11 +39,18 @@ fn differs(ours: Text?, theirs: Text?) -> Bool {
   ours is not none and theirs is not none and ours != theirs
 }
 
+fn names_other_order_line(credit: Line, sent: [Billed], target: Target) -> Bool {
+  differs(credit.order_line, sent[target.invoice].services[target.line].order_line_id)
+}
+
+// This leaves out what's only known from a change to the order. If that could rule out one of two
+// lines, filing the change would free the other.
 fn contradicts(note: Bill, credit: Line, sent: Billed, at: Int) -> Bool {
   billed = sent.invoice.lines[at]
+  service = sent.services[at]
   if credit.item.has_other_id(billed.item)
       or differs(credit.order else note.order, sent.invoice.order)
-      or differs(credit.order_line, sent.services[at].order_line_id) {
+      or not service.is_matched_by_change and differs(credit.order_line, service.order_line_id) {
     return true
   }
 
@@ -69,15 +76,22 @@ spec fn agrees(ours: Text?, theirs: Text?) -> Bool {
 }
 
 // The credit gives the line's number or its item, and no other item number, order or order line.
+// But a change to the order doesn't take a charge off its line, which would free its days.
 pub spec fn can_credit(note: Bill, credit: Line, sent: [Billed], target: Target) -> Bool {
   billed = sent.get(target.invoice) else return false
   line = billed.invoice.lines.get(target.line) else return false
   names_line = any reference in credit.references { reference.lines.has(line.id) }
+  service = billed.services[target.line]
   is_for(note, credit, billed)
     and (names_line or credit.item.is_same(line.item))
     and not credit.item.has_other_id(line.item)
     and agrees(credit.order else note.order, billed.invoice.order)
-    and agrees(credit.order_line, billed.services[target.line].order_line_id)
+    and (agrees(credit.order_line, service.order_line_id)
+      or service.is_matched_by_change and credit.amount.value() < 0)
+}
+
+fn no_match(credit: Line) -> Hold {
+  Hold { figure: "line {credit.id}", problem: "matches no invoice line" }
 }
 
 // Fails unless just one line fits. `positions` finds an invoice in `sent` by its number.
@@ -108,9 +122,14 @@ pub fn find_target(sent: [Billed], positions: Map<Text, Int>, note: Bill, credit
     }
   }
 
+  if not credit.amount.is_negative()
+      and found.all(target => names_other_order_line(credit, sent, target)) {
+    fail no_match(credit)
+  }
+
   match found {
     [only] => only
-    [] => fail Hold { figure, problem: "matches no invoice line" }
+    [] => fail no_match(credit)
     else => fail Hold { figure, problem: "could credit any of {found.size} invoice lines" }
   }
 }
@@ -119,9 +138,9 @@ pub fn find_target(sent: [Billed], positions: Map<Text, Int>, note: Bill, credit
 pub data Placed { target: Target, line: Line }
 
 // `off_lines` is the part of the note's total that belongs to no invoice line, such as a discount.
-// There's a doubt for each line that couldn't be placed. `candidates` has the invoices that each of
-// the note's lines may be for, placed or not. `charged` has those that it may charge for something,
-// with no line to put that on.
+// There's a doubt for each line that doesn't fit just one. `candidates` has the invoices that each
+// of the note's lines may be for, placed or not. `charged` has those that it may charge for
+// something, with no line to put that on.
 pub data Placement {
   lines: List<Placed>,
   off_lines: Number,
@@ -166,6 +185,7 @@ pub fn place(sent: [Billed], positions: Map<Text, Int>, note: Bill) -> Placement
       continue
     }
 
+    if names_other_order_line(line, sent, target) { doubts.push(no_match(line)) }
     lines.push(Placed { target, line })
     candidates.push([target.invoice])
     off_lines = off_lines.minus(line.amount)

@@ -332,3 +332,37 @@ test "a sent quantity keeps counting when a change gives its order line a unit" 
     "line 1 unit: is DAY, but order line 1 says HUR",
   ]
 }
+
+test "a change doesn't settle which line a sent note credits" {
+  audit = Row { id: "2", item: "Audit", hours: 1 }
+  named = Row { ..audit, id: "1", extra: days(4, 4) + for_order_line("1") }
+  filed = [
+    order_of([Row {}]),
+    invoice("I1", [named, audit]),
+    credit_note("C1", "I1", [named]),
+    each(change(1, []), change(1, [audit])),
+  ]
+  expect listed(filed, [invoice("I2", [named])])
+    == ["line 1 period: 2027-01-04 is already billed on invoice I1 line 1"]
+}
+
+test "a note for another order line than a change added frees nothing, but its charge stands" {
+  audit = Row { item: "Audit", hours: 1, extra: days(4, 4) }
+  misfit = Row { ..audit, extra: for_order_line("1") }
+  filed = [order_of([Row {}]), invoice("I1", [audit]), change(1, [Row { id: "2", item: "Audit" }])]
+  charge = Row { ..misfit, id: "2", hours: -1 }
+  notes: List<Text> = each(
+    [credit_note("C1", "I1", [misfit])],
+    [credit_note("C1", "I1", [audit]), credit_note("C2", "I1", [charge])],
+  )
+  drafts = [
+    credit_note("C3", "I1", [misfit]),
+    credit_note("C4", "I1", [audit, charge]),
+    invoice("I2", [audit]),
+  ]
+  expect listed(filed + notes, drafts) == [
+    "line 1: matches no invoice line",
+    "line 2: matches no invoice line",
+    "line 1 period: 2027-01-04 is already billed on invoice I1 line 1",
+  ]
+}
