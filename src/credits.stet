@@ -78,6 +78,13 @@ spec fn agrees(ours: Text?, theirs: Text?) -> Bool {
 // The credit gives the line's number or its item, and no other item number, order or order line.
 // But a change to the order doesn't take a charge off its line, which would free its days.
 pub spec fn can_credit(note: Bill, credit: Line, sent: [Billed], target: Target) -> Bool {
+  is_candidate(note, credit, sent, target)
+    and (credit.amount.value() < 0
+      or agrees(credit.order_line, sent[target.invoice].services[target.line].order_line_id))
+}
+
+// The same, apart from what's only known from a change.
+spec fn is_candidate(note: Bill, credit: Line, sent: [Billed], target: Target) -> Bool {
   billed = sent.get(target.invoice) else return false
   line = billed.invoice.lines.get(target.line) else return false
   names_line = any reference in credit.references { reference.lines.has(line.id) }
@@ -86,8 +93,7 @@ pub spec fn can_credit(note: Bill, credit: Line, sent: [Billed], target: Target)
     and (names_line or credit.item.is_same(line.item))
     and not credit.item.has_other_id(line.item)
     and agrees(credit.order else note.order, billed.invoice.order)
-    and (agrees(credit.order_line, service.order_line_id)
-      or service.is_matched_by_change and credit.amount.value() < 0)
+    and (service.is_matched_by_change or agrees(credit.order_line, service.order_line_id))
 }
 
 fn no_match(credit: Line) -> Hold {
@@ -105,6 +111,8 @@ pub fn find_target(sent: [Billed], positions: Map<Text, Int>, note: Bill, credit
 
   var found = List<Target>()
   for id in named {
+    invariant every target in found { is_candidate(note, credit, sent, target) }
+
     at = positions.get(id) else fail Hold { figure, problem: "invoice {id} isn't in the records" }
     invoice = sent[at].invoice
     if not sent[at].client.is_same(note.client) {
@@ -116,6 +124,8 @@ pub fn find_target(sent: [Billed], positions: Map<Text, Int>, note: Bill, credit
     }
 
     for line, billed in invoice.lines {
+      invariant every target in found { is_candidate(note, credit, sent, target) }
+
       if may_mean(note, credit, invoice, billed) and not contradicts(note, credit, sent[at], line) {
         found.push(Target { invoice: at, line })
       }
