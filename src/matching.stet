@@ -3,6 +3,7 @@ import time { Date }
 import ./billing
 import ./documents { Bill, Client, Line, Order, OrderLine }
 import ./hold { Hold }
+import ./orders { has_no_later_line, keeps_lines }
 import ./period { covers }
 
 // Two clients may use the same order number.
@@ -94,8 +95,32 @@ fn find_order_line(order: Order, line: Line) -> Int {
   at
 }
 
-// A line that has been sent keeps its order line when a change adds another for the same item.
+// A sent line that doesn't name its order line gets the first for its item, unless another dates
+// from the same version.
+pub spec fn was_billed_on(line: Line, order: Order, at: Int) -> Bool {
+  ordered = order.lines.get(at) else return false
+  if line.order_line is some(id) {
+    return ordered.id == id and every other in order.lines[..at] { other.id != id }
+  }
+
+  ordered.item.is_same(line.item) and every other, rival in order.lines {
+    if other != at and rival.item.is_same(line.item) { other > at and rival.since != ordered.since }
+  }
+}
+
+// The harm to rule out is a change that makes room on an order line by taking a sent line off it.
+pub proof fn sent_lines_stay(line: Line, before: Order, after: Order, at: Int) {
+  require keeps_lines(before.lines, after.lines, before.version + 1)
+  require has_no_later_line(before)
+  claim if was_billed_on(line, before, at) { was_billed_on(line, after, at) }
+}
+
 pub fn find_sent_line(order: Order, line: Line) -> Int {
+  claim if succeeds { was_billed_on(line, order, result) }
+  claim if fails {
+    every at in 0..order.lines.size { not was_billed_on(line, order, at) }
+  }
+
   if line.order_line is none
       and order.lines.find_where(ordered => ordered.item.is_same(line.item)) is some(first) {
     since = order.lines[first].since

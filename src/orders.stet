@@ -2,8 +2,65 @@
 import ./documents { Change, Obstacle, Order, OrderLine }
 import ./number { Number, Rounding }
 
+// Each line keeps its position and all that a sent line is matched or counted by, and any others
+// date from `version`.
+pub spec fn keeps_lines(before: [OrderLine], after: [OrderLine], version: Int) -> Bool {
+  after.size >= before.size and every at, now in after {
+    if before.get(at) is some(line) { is_same_line(line, now) } else { now.since == version }
+  }
+}
+
+spec fn is_same_line(before: OrderLine, after: OrderLine) -> Bool {
+  after.id == before.id
+    and after.item == before.item
+    and after.since == before.since
+    and (before.unit is none or after.unit == before.unit)
+    and if before.unit is none or before.has_late_unit { after.unit is none or after.has_late_unit }
+}
+
+pub spec fn has_no_later_line(order: Order) -> Bool {
+  every line in order.lines { line.since <= order.version }
+}
+
+spec fn is_as_listed(line: OrderLine, listed: OrderLine) -> Bool {
+  line.id == listed.id
+    and line.is_closed == listed.is_closed
+    and if not listed.is_closed {
+      line.quantity == listed.quantity
+        and line.price == listed.price
+        and line.amount == listed.amount
+    }
+}
+
 // The order mustn't have been completed yet, or a value from its lines would pass for a stated one.
 pub fn apply(edit order: Order, change: Change) {
+  claim keeps_lines((old order).lines, order.lines, (old order).version + 1)
+  claim if has_no_later_line(old order) { has_no_later_line(order) }
+  claim order.id == (old order).id
+    and order.client == (old order).client
+    and order.currency == (old order).currency
+    and order.is_cancelled == (old order).is_cancelled
+
+  // A change that's left out leaves an obstacle, which no later one clears.
+  claim if (old order).obstacle is not none { order.obstacle == (old order).obstacle }
+  claim if order.obstacle is not none { order == Order { ..old order, obstacle: order.obstacle } }
+  claim if order.obstacle is none {
+    order.version == (old order).version + 1 == change.sequence.value()
+      and order.value == (change.value else (old order).value)
+      and order.dates == if change.dates.is_empty() { (old order).dates } else { change.dates }
+  }
+
+  // Each line is as the change last lists it, or else as it was.
+  claim every at, listed in change.lines {
+    if order.obstacle is none and change.lines[at + 1..].all(later => later.id != listed.id) {
+      any line in order.lines { is_as_listed(line, listed) }
+    }
+  }
+
+  claim every at, line in (old order).lines {
+    order.lines[at] == line or any listed in change.lines { listed.id == line.id }
+  }
+
   if order.obstacle is none { order.obstacle = obstacle_to(change, order) }
   if order.obstacle is not none { return }
 
@@ -32,6 +89,10 @@ fn contradicts(listed: OrderLine, line: OrderLine) -> Bool {
 
 // New lines go last, so that a line has the same position in every version.
 fn put_line(edit lines: List<OrderLine>, listed: OrderLine, version: Int) {
+  claim keeps_lines(old lines, lines, version)
+  claim any line in lines { is_as_listed(line, listed) }
+  claim every at, line in old lines { lines[at] == line or line.id == listed.id }
+
   match lines.find_where(line => line.id == listed.id) {
     some(at) => lines[at] = changed(lines[at], listed)
     none => lines.push(added(listed, version))
