@@ -2,7 +2,7 @@
 import random
 import time { Date }
 import ./ledger { OrderLineRef }
-import ./model { Credit, Invoice, Line, Model, Refusal, rates }
+import ./model { Credit, Invoice, Line, Model, Ordered, Refusal, rates }
 import ./records
 import ./samples { Row }
 import ./ubl
@@ -10,6 +10,7 @@ import ./ubl
 // There are few of everything, so that documents often meet.
 type Pick = Int where 0 <= it <= 1
 type Halves = Int where -4 <= it <= 8
+type Hours = Int where 0 <= it <= 8
 type Day = Int where 1 <= it <= 16
 
 table Off | percent: Int {
@@ -33,8 +34,28 @@ type Refunds = List<Refund> where 1 <= it.size <= 3
 
 data Job { client: Pick, order: Pick, works: Works, off: Off }
 
+type Fate = applied | after_gap | contradictory | cancellation
+type Thousands = Int where 0 <= it <= 30
+
+// A change to one line. `valid_from` gives the order 10 days.
+data Amendment {
+  client: Pick,
+  order: Pick,
+  fate: Fate,
+  item: Pick,
+  hours: Hours,
+  is_dearer: Bool,
+  is_closed: Bool,
+  value: Thousands?,
+  valid_from: Day?,
+}
+
 // A `record` is an invoice that went out unchecked.
-type Step = record(Job) | bill(Job) | credit(invoice: u8, refunds: Refunds, discount: Discount)
+type Step =
+  | amend(Amendment)
+  | record(Job)
+  | bill(Job)
+  | credit(invoice: u8, refunds: Refunds, discount: Discount)
 
 type Steps = List<Step> where it.size <= 6
 type Runs = List<Steps> where it.size <= 4
@@ -60,13 +81,40 @@ fn row_for(at: Int, line: Line, extra: Str = "") -> Row {
   }
 }
 
+fn amend(edit desk: Model, amendment: Amendment) -> Text {
+  Amendment { client, fate, item, is_closed, valid_from, .. } = amendment
+  id = "PO-{amendment.order}"
+  edit order = desk.orders[client][amendment.order]
+  if fate is :cancellation {
+    order.is_cancelled = true
+    return for_client(samples.cancellation(id), client)
+  }
+
+  halves = 2 * amendment.hours
+  rate = rates[item] + if amendment.is_dearer { 1000 } else { 0 }
+  value = amendment.value.map(thousands => 1000 * thousands)
+  days = valid_from.map(first => List.filled_by(10, later => first + later)) else []
+  order.last_sequence += if fate is :after_gap { 2 } else { 1 }
+  order.change(item, Ordered { halves, rate, is_closed }, value, days, is_sound: fate is :applied)
+
+  row = row_for(
+    item,
+    Line { item, halves, rate },
+    samples.status(if is_closed { "2" } else { "3" }),
+  )
+  totals = value.map(samples.worth) else ""
+  dates = valid_from.map(first => samples.valid(first, first + 9)) else ""
+  text = for_client(samples.change(order.last_sequence, [row], totals + dates, id), client)
+  if fate is :contradictory { text.replace("HUR", "DAY") } else { text }
+}
+
 // These two return the document, and the model's reason to hold it.
 fn bill(edit desk: Model, id: Str, job: Job, is_draft: Bool) -> (Text, Refusal?) {
   Job { client, order, works, off } = job
   lines = works.map(work => Line {
     item: work.item,
     halves: work.halves,
-    rate: rates[work.item],
+    rate: desk.orders[client][order].lines[work.item].rate,
     percent_off: work.off.percent,
     days: List.filled_by(work.more_days + 1, later => work.first_day + later),
   })
@@ -183,9 +231,15 @@ fn compare_with_model(runs: [Steps], backdates: Bool = false) -> List<(Text, Ref
     var drafts = List<Source>(), expected = List<(Text, Bool)>()
     before = copy desk
     year = if backdates { 2027 - run } else { 2027 }
-    for at, step in steps.sorted_by(step => (step is not :record(_), step is :bill(_))) {
+    for at, step in steps.sorted_by(
+      step => (step is not :amend(_) | :record(_), step is :bill(_))
+    ) {
       id = "{run}-{at}"
       (text, refusal) = match step {
+        :amend(amendment) => {
+          filed.push(source(id, amend(edit desk, amendment)))
+          continue
+        }
         :record(job) => {
           (sent, misfit) = bill(edit desk, id, job, is_draft: false)
           if misfit is none { filed.push(source(id, sent)) }
@@ -315,10 +369,33 @@ fn likely_runs(edit rng: random.Rng) -> List<Steps> {
   }))
 }
 
+fn amended_runs(edit rng: random.Rng) -> List<Steps> {
+  var runs = List<Steps>()
+  for steps in likely_runs(edit rng) {
+    runs.push(steps)
+    runs.push([
+      :amend(Amendment {
+        client: rng.below(4) / 3,
+        order: rng.below(4) / 3,
+        fate: if rng.chance(0.85) { :applied } else { Fate.all[1 + rng.below(3)] },
+        item: rng.below(2),
+        hours: rng.below(9),
+        is_dearer: rng.chance(0.3),
+        is_closed: rng.chance(0.2),
+        value: if rng.chance(0.4) { rng.below(31) } else { none },
+        valid_from: if rng.chance(0.2) { 1 + rng.below(8) } else { none },
+      }),
+    ])
+  }
+
+  runs
+}
+
 test "longer runs agree with the model, and meet each of its reasons to hold" {
   set_time_limit(120s)
   var rng = random.new(1), seen = Set<(Text, Refusal?)>()
   for _ in 0..150 { seen.extend(compare_with_model(likely_runs(edit rng))) }
+  for _ in 0..60 { seen.extend(compare_with_model(amended_runs(edit rng))) }
 
   for kind in ["invoice", "note", "note for two"] { expect seen.has((kind, none)) }
   for refusal in Refusal.all { expect seen.any(outcome => outcome.1 == refusal) }

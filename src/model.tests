@@ -2,10 +2,32 @@
 // hours, which the rates and percentages in batch.tests keep exact, and uses none of the program's
 // code.
 
-// Each order allows 4 hours of each item, but its discount leaves too little money for them all.
+// Each order starts with 4 hours of each item, but its discount leaves too little money for them
+// all.
 pub const rates: List<Int> = [2000, 3000]
 pub const ordered_halves = 8
 pub const order_discount = 7000
+
+pub data Ordered { halves: Int = ordered_halves, rate: Int, is_closed: Bool = false }
+
+// An order as last changed. `last_sequence` counts changes that are missing or weren't applied too.
+pub data Order {
+  lines: List<Ordered> = rates.map(rate => Ordered { rate }),
+  value: Int = rates.sum() * ordered_halves / 2 - order_discount,
+  days: List<Int> = [],
+  last_sequence: Int = 0,
+  is_stuck: Bool = false,
+  is_cancelled: Bool = false,
+}
+
+// `is_sound` is false for a change that follows a gap or contradicts the order.
+pub fn Order.change(edit self, item: Int, line: Ordered, value: Int?, days: [Int], is_sound: Bool) {
+  @is_stuck = @is_stuck or not is_sound
+  if @is_stuck { return }
+  if line.is_closed { @lines[item].is_closed = true } else { @lines[item] = line }
+  @value = value else @value
+  if not days.is_empty() { @days = days }
+}
 
 pub data Line { item: Int, halves: Int, rate: Int, percent_off: Int = 0, days: List<Int> = [] }
 
@@ -58,8 +80,16 @@ pub type Refusal =
   | deep_discount
   | line_below_zero
   | total_below_zero
+  | cancelled
+  | stuck
+  | closed
+  | outside_dates
 
-pub data Model { invoices: List<Invoice> = [] }
+// `orders` has two for each client.
+pub data Model {
+  orders: List<List<Order>> = List.filled(2, List.filled(2, Order {})),
+  invoices: List<Invoice> = [],
+}
 
 pub fn Model.total_used(self, client: Int, order: Int) -> Int {
   @invoices.sum(invoice => if (invoice.client, invoice.order) == (client, order) {
@@ -75,22 +105,38 @@ pub fn Model.lines_on(self, client: Int, order: Int, item: Int) -> List<Open> {
     .flat_map(invoice => invoice.lines.filter(open => open.line.item == item))
 }
 
-// Takes the state on if it breaks no limit, and bills no day twice.
-fn Model.adopt(edit self, take after: Model) -> Refusal? {
+// Takes the state on if it bills no day twice, and breaks no limit on a figure that rises or that
+// `draft` draws on. A change may have left the others overdrawn.
+fn Model.adopt(edit self, take after: Model, draft: Invoice? = none) -> Refusal? {
   for client in 0..2 {
-    for item, rate in rates {
+    for item in 0..rates.size {
       both = after.lines_on(client, 0, item) + after.lines_on(client, 1, item)
       days = both.flat_map(open => open.days)
       if Set.of(days).size < days.size { return :repeat }
       for order in 0..2 {
-        lines = after.lines_on(client, order, item)
-        if lines.sum(open => open.amount) > ordered_halves * rate / 2 { return :over_amount }
-        if lines.sum(open => open.halves) > ordered_halves { return :over_hours }
+        Ordered { halves: most, rate, .. } = @orders[client][order].lines[item]
+        was = @lines_on(client, order, item)
+        now = after.lines_on(client, order, item)
+        is_drawn = draft is not none and now.size > was.size
+        amount = now.sum(open => open.amount)
+        halves = now.sum(open => open.halves)
+        if amount > most * rate / 2 and (is_drawn or amount > was.sum(open => open.amount)) {
+          return :over_amount
+        }
+
+        if halves > most and (is_drawn or halves > was.sum(open => open.halves)) {
+          return :over_hours
+        }
       }
     }
 
-    most = rates.sum() * ordered_halves / 2 - order_discount
-    if [0, 1].any(order => after.total_used(client, order) > most) { return :over_total }
+    for order in 0..2 {
+      total = after.total_used(client, order)
+      is_drawn = draft?.client == client and draft?.order == order
+      if total > @orders[client][order].value and (is_drawn or total > @total_used(client, order)) {
+        return :over_total
+      }
+    }
   }
 
   self = after
@@ -98,6 +144,16 @@ fn Model.adopt(edit self, take after: Model) -> Refusal? {
 }
 
 pub fn Model.bill(edit self, take invoice: Invoice) -> Refusal? {
+  order = @orders[invoice.client][invoice.order]
+  if order.is_cancelled { return :cancelled }
+  if order.is_stuck { return :stuck }
+  for open in invoice.lines {
+    if order.lines[open.line.item].is_closed { return :closed }
+    if not order.days.is_empty() and open.days.any(day => not order.days.has(day)) {
+      return :outside_dates
+    }
+  }
+
   if invoice.total < 0 { return :frees_order }
   for item in 0..rates.size {
     lines = invoice.lines.filter(open => open.line.item == item)
@@ -120,12 +176,12 @@ pub fn Model.bill(edit self, take invoice: Invoice) -> Refusal? {
     }
   }
 
-  @record(invoice)
+  @adopt(Model { ..self, invoices: @invoices + [invoice] }, invoice)
 }
 
 // An invoice that has already gone out counts even if it's negative.
 pub fn Model.record(edit self, take invoice: Invoice) -> Refusal? {
-  @adopt(Model { invoices: @invoices + [invoice] })
+  @adopt(Model { ..self, invoices: @invoices + [invoice] })
 }
 
 // It bills a day that was freed of `work`, and one that `work` never had.

@@ -1,7 +1,11 @@
 // Follows an order from the records to the list.
+import random
 import ./batch
+import ./books { Books }
 import ./fields { Unreadable }
 import ./files { Source }
+import ./ledger { Account, OrderLineRef }
+import ./period
 import ./records { BadRecord }
 import ./rules
 import ./samples {
@@ -365,4 +369,74 @@ test "a note for another order line than a change added frees nothing, but its c
     "line 2: matches no invoice line",
     "line 1 period: 2027-01-04 is already billed on invoice I1 line 1",
   ]
+}
+
+// Lines with few enough items, order lines and days that they often meet.
+fn random_rows(edit rng: random.Rng, fewest_hours: Int) -> List<Row> {
+  first = rng.below(4)
+  List.filled_by(1 + rng.below(2), at => {
+    day = 1 + rng.below(3)
+    Row {
+      id: "{first + at}",
+      item: "Item {rng.below(3)}",
+      hours: fewest_hours + rng.below(5),
+      extra: days(day, day + rng.below(2))
+        + for_order_line(if rng.chance(0.3) { "{rng.below(5)}" } else { "" })
+        + status(if rng.chance(0.2) { "2" } else { "" }),
+    }
+  })
+}
+
+fn in_any_unit(edit rng: random.Rng, source: Str) -> Text {
+  match rng.below(6) {
+    0 => source.replace("HUR", "DAY")
+    1 | 2 => source.replace("unitCode", "other")
+    else => source
+  }
+}
+
+fn expect_nothing_freed(before: Books, after: Books) {
+  var accounts: List<Account> = [:total(0)]
+  for line in 0..before.orders[0].lines.size {
+    at = OrderLineRef { order: 0, line }
+    accounts.extend([:amount(at), :quantity(at)])
+  }
+
+  for account in accounts {
+    expect not before.ledger.used(account).exceeds(after.ledger.used(account))
+  }
+
+  for position, billed in before.invoices {
+    for at, service in billed.services {
+      expect period.without_all(service.days, after.invoices[position].services[at].days) == []
+    }
+  }
+}
+
+test "filing a change or a cancellation frees nothing, and the files' order doesn't matter" {
+  set_time_limit(120s)
+  var rng = random.new(1)
+  for _ in 0..300 {
+    var filed: List<Text> = [order_of(random_rows(edit rng, 10))]
+    for n in 0..3 { filed.push(invoice("I{n}", random_rows(edit rng, -1))) }
+    for n in 0..4 {
+      filed.push(credit_note("C{n}", "I{rng.below(3)}", random_rows(edit rng, -1)))
+    }
+
+    filed = filed.map(source => in_any_unit(edit rng, source))
+
+    var news = [1, 2, 3].map(sequence => change(sequence, random_rows(edit rng, 0)))
+    news.push(cancellation())
+    rng.shuffle(edit news)
+    drafts = ["I7", "I8", "I9"].map(id => invoice(id, random_rows(edit rng, 1)))
+    for source in news {
+      (before, _) = records.open_books(sources(filed), [])
+      filed.push(in_any_unit(edit rng, source))
+      expect_nothing_freed(before, records.open_books(sources(filed), []).0)
+
+      list = listed(filed, drafts)
+      rng.shuffle(edit filed)
+      expect listed(filed, drafts) == list
+    }
+  }
 }
