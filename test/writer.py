@@ -78,6 +78,15 @@ def order(number, client, lines, value, limits_hours=False):
                     *(cac("OrderLine", item) for item in items))
 
 
+def change(sequence, number, *terms, **options):
+    """A change that lists what `order` would, given the same arguments."""
+    own_id = cbc("ID", number)
+    reference = cbc("SequenceNumberID", sequence) + cac("OrderReference", own_id)
+    return (order(number, *terms, **options).replace(own_id, reference, 1)
+            .replace("<Order ", "<OrderChange ").replace("</Order>", "</OrderChange>")
+            .replace(":Order-2", ":OrderChange-2"))
+
+
 def bill(root, number, client, refers_to, lines, rule=CENTS, percent_off=0, errors={}):
     """Returns the XML and the right value of each figure. `errors` is added to those it names."""
     figures = {}
