@@ -231,6 +231,18 @@ test "a value from totals stays until other totals replace it" {
   expect value_of([first, change(1, top_up, of_lines, discount: 50)]) == "1450"
 }
 
+test "a topped-up line is still held to the order's stated value, to the cent" {
+  stated = samples.order("PO-1", [Row {}])
+  expect listed([stated, change(1, [Row { hours: 20 }])], [invoice("I1", [Row { hours: 11 }])])
+    == ["order PO-1 total: needs 1100.00, but 1000.00 of 1000.00 is left"]
+
+  rows = [Row { hours: 15 }]
+  filed = [stated, change(1, rows, worth(1500)), change(2, [Row { hours: 20 }])]
+  over = invoice("I2", rows, discount: -7).replace(">7<", ">0.01<").replace(">1507<", ">1500.01<")
+  expect listed(filed, [over, invoice("I3", rows)])
+    == ["order PO-1 total: needs 1500.01, but 1500.00 of 1500.00 is left", "sent"]
+}
+
 test "a value from the lines is worked out again" {
   first = samples.order("PO-1", [Row {}, Row { id: "2", item: "Audit" }], discount: 50)
     .replace("AnticipatedMonetaryTotal", "Other")
