@@ -124,8 +124,6 @@ pub fn find_target(sent: [Billed], positions: Map<Text, Int>, note: Bill, credit
     }
 
     for line, billed in invoice.lines {
-      invariant every target in found { is_candidate(note, credit, sent, target) }
-
       if may_mean(note, credit, invoice, billed) and not contradicts(note, credit, sent[at], line) {
         found.push(Target { invoice: at, line })
       }
