@@ -1,15 +1,14 @@
 # Notes
 
 ## Open questions
-- Does an order line without a unit take the one that a change gives it? It does, so drafts and later
-  changes have to keep to it. Sent bills in any unit still count against that line's quantity.
-- What does it mean to close a line that the order never had? It's added as closed and worth
-  nothing, since it has no old figures.
-- Should a change's discount or charge on the whole order count if its totals give no value? It
-  doesn't: a value from the lines keeps the first order's.
-- May one cancellation name several orders, as UBL allows? It's unreadable, so it stops the run.
-- Should a sent note keep freeing a line once a change shows that it names the wrong order line? It
-  stops, by rule 3. A later note's days, which were kept only as the line's last, are then freed.
+- Which line is which, when a version renumbers or rewords them? The item is trusted ahead of the
+  number, as under "Versions" below, so that what's been billed follows its work.
+- May a draft use a line number that an earlier version gave to other work? It's held if it would
+  count on that other line once it's filed, since rule 2 outranks meeting just the latest version.
+- Does what was billed on a line that the latest version leaves out use up that version's value? It
+  does, even if the value is just the sum of the remaining lines.
+- What if a version changes the currency of an order that's been billed? The sent invoice no longer
+  fits its order, so the run stops.
 
 ## Rules that must always hold
 1. Nothing is sent with a figure that's off, even by a cent, from what exact decimal arithmetic and
@@ -29,8 +28,9 @@
 10. No invoice is sent that goes past its order as last changed, or that bills a cancelled order, a
     closed line or a day outside the order's dates.
 11. No change or cancellation lowers what counts as billed on an order line or an order, or frees a
-    billed day.
+    billed day. README.md has the one exception, for a sent note that names the wrong order line.
 12. The list is the same however the records' files are named or ordered.
+13. No invoice is sent at a price, or for a day, that only an earlier version of its order allowed.
 
 ## Other rules
 The list:
@@ -42,8 +42,8 @@ The list:
 - An Invoice with a credit note's type code is unreadable, and so is a CreditNote with any other.
 - An invoice's checks run in this order: its rounding rule, a number that's already been sent, its
   lines, its discounts and charges, tax groups, totals, finding the order, its cancellation, its
-  changes, its value, each line's order line, whether that's closed and its terms, the order's
-  dates, periods, and what's left of each order line and of the order.
+  changes, its value, each line's order line, whether that's closed and its terms, earlier versions'
+  lines, the order's dates, periods, and what's left of each order line and of the order.
 
 Figures:
 - Quantity times price is rounded once, and then each discount or charge is rounded by itself.
@@ -79,6 +79,25 @@ Orders:
   The hold shows the line's earliest day outside. A period without both dates is ignored. One with
   both is unreadable if either isn't a date, or if it ends before it starts.
 
+Versions:
+- Orders with one number are versions of one order if they're for the same client, directly or by
+  way of another version. The order is known by the identifiers of them all.
+- Every draft, whatever its date, meets the version with the latest `IssueDate`, without a warning.
+  It takes no line, total or `ValidityPeriod` from an earlier one. A cancellation is still final.
+- Versions that differ only in their date are copies. If two differ otherwise, the run stops if they
+  have the same date, if either has no valid date, or if the order has any `OrderChange`.
+- Each of a version's lines continues at most one earlier line, even one that had been left out. It
+  takes the first with its number and item, or else its item and price, or its item, or its number.
+  What's been billed on that line keeps counting, though not a quantity in another unit. A line that
+  once had no unit counts them all.
+- A sent line is matched in the last version up to its invoice's date that has its order line, or
+  just one for its item, or else in the first after. Where its order line's number has stood for its
+  own item, only those versions count. A draft invoice is held if that gives another line than the
+  latest version does.
+- What's billed on a line that's left out counts against the order's total, without a warning. It
+  can be credited, though not to below zero, and the line has no upper limit.
+- Where a sent line was matched by its item, a credit may give any number that its order line has had.
+
 Changes and cancellations:
 - Each names its order by `OrderReference/ID` and `BuyerCustomerParty`. If the number isn't on file
   there's a warning. If it is, the run stops unless the client fits exactly one such order.
@@ -87,8 +106,8 @@ Changes and cancellations:
   sequence number stop the run. Every draft, whatever its date, meets the order as last changed.
 - A change may have no lines. Without a `DocumentCurrencyCode`, it's in the currency of its amounts.
 - A change's line is read as an order's. It replaces the quantity, price and amount of the line with
-  its `ID`, even those that it leaves out. That line keeps its item and any unit. A new `ID` adds a
-  line, and unlisted lines stay.
+  its `ID`, even those that it leaves out. That line keeps its item and any unit, or takes the
+  change's if it had none. A new `ID` adds a line, and unlisted lines stay.
 - A `LineStatusCode` of `2` or `Cancelled` instead closes the line at its old figures, until a later
   change lists it without that code. The code isn't read on an `Order`.
 - A value that a change's totals give, as an order's would, is the whole order's. Otherwise a value
@@ -97,12 +116,13 @@ Changes and cancellations:
   first change that's missing, or that contradicts the order's currency or a line's unit or item
   number, even in closing it. That change and later ones aren't applied.
 - Earlier bills keep counting, even past a lowered limit. A sent line that names no order line is
-  matched in the earliest version of the order that has any line for its item. A draft's is matched
+  matched in the order as it stood when it first had any line for its item. A draft's is matched
   among all of today's lines, open or closed.
-- Where a line is matched by its item to an order line that a change added, a credit that names
-  another order line frees none of it. But that doesn't decide between two lines that a credit fits,
-  and a sent note's charge stays on the line, with a warning. Else a change could free something.
-ancellation, a change, a closed line or the order's dates. It meets
+- Where a line is matched by its item to an order line that a change or a later version added, a
+  credit that names another order line frees none of it. But that doesn't decide between two lines
+  that a credit fits, and a sent note's charge stays on the line, with a warning. Else a change could
+  free something.
+- A credit note isn't held for a cancellation, a change, a closed line or the order's dates. It meets
   the changed limits, even of a cancelled order, and frees hours at the price that was billed.
 
 Periods:
@@ -157,9 +177,8 @@ Records:
 - Invoices, and then credit notes, are booked by date and number. A line that repeats several sent
   invoices is shown with the first of them.
 - What has been sent counts at the figures that it states, right or wrong. A copy counts once.
-- The run stops at a record that's unreadable, at two versions of one document, and at a sent
-  invoice whose order number is on file but whose client or currency doesn't fit exactly one such
-  order.
+- The run stops at a record that's unreadable, at two versions of one bill, and at a sent invoice
+  whose order number is on file but whose client or currency doesn't fit exactly one such order.
 - There's a warning for a sent invoice without a known order, for a line that fits no order line (it
   counts against the order's total), and for any part of a credit that can't be placed or is more
   than was billed. That part frees nothing, but it has been paid back, so a draft can't credit it
