@@ -63,6 +63,13 @@ fn Books.send_credit_note(edit self, note: Bill, step: Positive) {
       }
   }
 
+  // No line, even a negative one, names another order line than its invoice line's.
+  claim if succeeds {
+    placed.lines.map(own => own.line) == note.lines and every own in placed.lines {
+      credits.keeps_order_line(own.line, old @invoices, own.target)
+    }
+  }
+
   claim if succeeds {
     every refund in refunded {
       freeing.keeps_its_tax(note, refund, (old @invoices)[refund.invoice].invoice)

@@ -79,8 +79,13 @@ spec fn agrees(ours: Text?, theirs: Text?) -> Bool {
 // But a change to the order doesn't take a charge off its line, which would free its days.
 pub spec fn can_credit(note: Bill, credit: Line, sent: [Billed], target: Target) -> Bool {
   is_candidate(note, credit, sent, target)
-    and (credit.amount.value() < 0
-      or agrees(credit.order_line, sent[target.invoice].services[target.line].order_line_id))
+    and (credit.amount.value() < 0 or keeps_order_line(credit, sent, target))
+}
+
+// The credit names no other order line than its invoice line's.
+pub spec fn keeps_order_line(credit: Line, sent: [Billed], target: Target) -> Bool {
+  service = sent.get(target.invoice)?.services.get(target.line) else return false
+  agrees(credit.order_line, service.order_line_id)
 }
 
 // The same, apart from what's only known from a change.
@@ -176,6 +181,7 @@ pub fn place(sent: [Billed], positions: Map<Text, Int>, note: Bill) -> Placement
     result.lines.map(placed => placed.line) == note.lines
       and result.stated_total() == note.totals.before_tax.value()
       and result.charged.is_empty()
+      and every placed in result.lines { keeps_order_line(placed.line, sent, placed.target) }
   }
 
   var lines = List<Placed>(), doubts = List<Hold>(), off_lines = copy note.totals.before_tax
