@@ -1,39 +1,17 @@
 // Follows an order from the records to the list.
 import random
-import ./batch
 import ./books { Books }
 import ./fields { Unreadable }
-import ./files { Source }
 import ./ledger { Account, OrderLineRef }
 import ./period
-import ./records { BadRecord }
+import ./records
 import ./rules
+import ./runs { for_bolt, hour, listed, order_of, outside, sources, stop_for }
 import ./samples {
   Row, also_called, cancellation, change, credit_note, days, delivered, for_order_line, invoice,
   status, valid, with_item_id, worth,
 }
 import ./ubl
-
-fn sources(texts: [Text]) -> List<Source> {
-  List.filled_by(texts.size, at => Source {
-    name: "{at}.xml",
-    contents: :document(ubl.parse(texts[at])),
-  })
-}
-
-// What becomes of each draft, in the list's order.
-fn listed(filed: [Text], drafts: [Text]) -> List<Text> {
-  supplied = rules.parse(samples.euro_rules)
-  var (desk, _) = records.open_books(sources(filed), supplied)
-  batch.review(edit desk, sources(drafts), supplied)
-    .map(verdict => verdict.hold?.text() else "sent")
-}
-
-fn hour(id: Str, extra: Str = "") -> Text { invoice(id, [Row { hours: 1 }], extra: extra) }
-
-fn outside(day: Int, line: Str = "1") -> Text {
-  "line {line} period: 2027-01-{day.zero_pad(2)} is outside the dates of order PO-1"
-}
 
 fn dated(periods: Str) -> Text {
   order = samples.order("PO-1", [Row {}], extra: valid(20, 25) + valid(5, 9) + valid(10, 15))
@@ -81,18 +59,11 @@ test "free work and credits can be outside the order's dates" {
   expect listed(filed, drafts) == ["sent", "sent"]
 }
 
-// An order that leaves its value to be worked out from its lines.
-fn order_of(rows: [Row], extra: Str = "") -> Text {
-  samples.order("PO-1", rows, extra: extra).replace("AnticipatedMonetaryTotal", "Other")
-}
-
 test "a cancelled order can be credited, but not billed" {
   filed = [cancellation(), order_of([Row {}]), invoice("I1", [Row { hours: 5 }]), cancellation()]
   expect listed(filed, [credit_note("C1", "I1", [Row { hours: 2 }]), hour("I2")])
     == ["sent", "order PO-1: is cancelled"]
 }
-
-fn for_bolt(source: Str) -> Text { source.replace("Acme", "Bolt") }
 
 test "a client alters only its own order" {
   filed = [
@@ -103,11 +74,6 @@ test "a client alters only its own order" {
     for_bolt(change(1, [Row { hours: 0 }])),
   ]
   expect listed(filed, [hour("I1"), for_bolt(hour("I2"))]) == ["sent", "order PO-1: is cancelled"]
-}
-
-fn stop_for(filed: [Text]) -> Text? {
-  _ = listed(filed, []) catch BadRecord(record) { return "{record.file}: {record.problem}" }
-  none
 }
 
 test "the run stops unless the client fits exactly one order with that number" {
