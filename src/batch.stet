@@ -65,7 +65,7 @@ pub fn review(edit desk: Books, take sources: List<Source>, supplied: [Rule]) ->
     Source { name: file, contents } = take source
     match take contents {
       :document(:bill(bill)) => drafts.push(Draft { file, bill })
-      :document(:order(order)) => verdicts.push(stray_order(file, order.id))
+      :document(:order(version)) => verdicts.push(stray_order(file, version.order.id))
       :document(:change(change)) => verdicts.push(stray_order(file, change.order.id))
       :document(:cancellation(order)) => verdicts.push(stray_order(file, order.id))
       :unreadable(problem) =>

@@ -156,6 +156,9 @@ pub data Order {
   is_cancelled: Bool = false,
 }
 
+// An Order as it was sent. Its date only ranks it among others with its number.
+pub data Version { order: Order, issued: Date? }
+
 // Two clients may use the same order number.
 pub data OrderReference { id: Text, client: Client }
 
@@ -170,4 +173,4 @@ pub data Change {
   dates: List<Period>,
 }
 
-pub type Document = bill(Bill) | order(Order) | change(Change) | cancellation(OrderReference)
+pub type Document = bill(Bill) | order(Version) | change(Change) | cancellation(OrderReference)

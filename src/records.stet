@@ -1,29 +1,65 @@
 // Opens the books from the orders and the bills that have already been sent.
 import big
 import ./books { Books }
-import ./documents { Bill, Change, Client, Kind, Order, OrderReference }
+import ./documents { Bill, Change, Client, Kind, Order, OrderReference, Version }
 import ./files { Source }
 import ./matching
 import ./number { Rounding }
 import ./orders
 import ./rules { Rule }
+import ./versions
 
 // Without this record no balance could be trusted, so it stops the run.
 pub data BadRecord { file: Text, problem: Text }
 
 data Filed<T> { file: Text, document: T }
 
+// One order's versions and their copies.
+type Filing = List<Filed<Version>>
+
 data Records {
-  orders: Map<Text, List<Filed<Order>>> = Map(),
+  orders: Map<Text, List<Filing>> = Map(),
   changes: List<Filed<Change>> = [],
   cancellations: List<Filed<OrderReference>> = [],
   bills: Map<(Kind, Text), Filed<Bill>> = Map(),
 }
 
+fn differs(file: Str, earlier: Str) -> BadRecord {
+  BadRecord { file, problem: "{earlier} has the same number, but differs" }
+}
+
 // A second copy counts once, but nothing says which of two versions is right.
 fn check_is_copy<T: Equal>(earlier: Filed<T>, file: Str, document: T) {
-  if earlier.document != document {
-    fail BadRecord { file, problem: "{earlier.file} has the same number, but differs" }
+  if earlier.document != document { fail differs(file, earlier.file) }
+}
+
+// A version may share an identifier with each of two that share none. It joins them, so that it
+// doesn't matter which file comes first.
+fn add_version(edit namesakes: List<Filing>, take filed: Filed<Version>) {
+  client = filed.document.order.client
+  var joined: Filing = []
+  while namesakes.find_where(filing => is_for(filing, client)) is some(at) {
+    joined.append(namesakes.remove(at))
+  }
+
+  joined.push(filed)
+  namesakes.push(joined)
+}
+
+fn is_for(filing: Filing, client: Client) -> Bool {
+  filing.any(filed => filed.document.order.client.is_same(client))
+}
+
+fn current_order(filing: Filing) -> Order {
+  versions.current(filing.map(filed => filed.document)) catch clash {
+    fail differs(filing[clash.second].file, filing[clash.first].file)
+  }
+}
+
+// Nothing says which version of an order includes a change.
+fn check_has_one_version(filing: Filing) {
+  for filed in filing[1..] {
+    if filed.document.order != filing[0].document.order { fail differs(filed.file, filing[0].file) }
   }
 }
 
@@ -31,14 +67,9 @@ fn Records.add(edit self, take source: Source) {
   Source { name: file, contents } = take source
   match take contents {
     :unreadable(problem) => fail BadRecord { file, problem }
-    :document(:order(order)) => {
-      edit namesakes = @orders.get_or_insert(order.id, [])
-      if namesakes.first_where(filed => filed.document.client.is_same(order.client))
-          is some(earlier) {
-        return check_is_copy(earlier, file, order)
-      }
-
-      namesakes.push(Filed { file, document: order })
+    :document(:order(version)) => {
+      edit namesakes = @orders.get_or_insert(version.order.id, [])
+      add_version(edit namesakes, Filed { file, document: version })
     }
     :document(:change(change)) => @changes.push(Filed { file, document: change })
     :document(:cancellation(order)) => @cancellations.push(Filed { file, document: order })
@@ -80,11 +111,17 @@ fn find_named(
   }
 }
 
-fn apply_changes(edit stated: List<Order>, changes: [Filed<Change>], edit warnings: List<Text>) {
+fn apply_changes(
+  edit stated: List<Order>,
+  filings: [Filing],
+  changes: [Filed<Change>],
+  edit warnings: List<Text>,
+) {
   // For each order's position and sequence number, where its first copy is in `changes`.
   var distinct = Map<(Int, big.Nat), Int>()
   for position, Filed { file, document: change } in changes {
     at = find_named(stated, file, change.order, edit warnings) else continue
+    check_has_one_version(filings[at])
     check_is_copy(changes[distinct.get_or_insert((at, change.sequence), position)], file, change)
   }
 
@@ -96,8 +133,9 @@ fn apply_changes(edit stated: List<Order>, changes: [Filed<Change>], edit warnin
 }
 
 fn Records.current_orders(self, supplied: [Rule], edit warnings: List<Text>) -> List<Order> {
-  var stated = @orders.values().flat_map(namesakes => namesakes.map(filed => filed.document))
-  apply_changes(edit stated, @changes, edit warnings)
+  filings = @orders.values().flat_map(namesakes => namesakes)
+  var stated = filings.map(current_order)
+  apply_changes(edit stated, filings, @changes, edit warnings)
   for Filed { file, document: named } in @cancellations {
     at = find_named(stated, file, named, edit warnings) else continue
     stated[at].is_cancelled = true

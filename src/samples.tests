@@ -182,5 +182,5 @@ pub fn as_bill(source: Str) -> Bill {
 
 pub fn as_order(source: Str) -> Order {
   :order(found) = ubl.parse(source) else panic("the sample is an order")
-  orders.completed(found, Rounding.finest())
+  orders.completed(found.order, Rounding.finest())
 }

@@ -2,7 +2,7 @@
 import big
 import ./documents {
   Adjustment, Bill, Change, Client, Document, Item, Kind, Line, Order, OrderLine, OrderReference,
-  Price, Reference, TaxCategory, TaxGroup, TaxedAdjustment, Totals,
+  Price, Reference, TaxCategory, TaxGroup, TaxedAdjustment, Totals, Version,
 }
 import ./fields {
   Unreadable, amount, find, optional_amount, optional_date, optional_number, optional_text,
@@ -24,7 +24,7 @@ pub fn parse(source: [u8]) -> Document {
   match root.name {
     "Invoice" => :bill(read_bill(root, :invoice))
     "CreditNote" => :bill(read_bill(root, :credit_note))
-    "Order" => :order(read_order(root))
+    "Order" => :order(read_version(root))
     "OrderChange" => :change(read_change(root))
     "OrderCancellation" => :cancellation(read_order_reference(root))
     else => fail unreadable(root, "isn't an Invoice, a CreditNote or an Order")
@@ -90,6 +90,12 @@ fn read_order_number(invoice: Element) -> Text? {
 fn read_own_order(parent: Element, below: Str = "") -> Text? {
   id = try optional_text(parent, "{below}OrderReference/ID")
   if id == "NA" { none } else { id }
+}
+
+// An order with just one version needs no date, so a bad one doesn't make it unreadable.
+fn read_version(root: Element) -> Version {
+  issued = optional_date(root, "IssueDate") catch _ { none }
+  Version { order: read_order(root), issued }
 }
 
 fn read_order(root: Element) -> Order {

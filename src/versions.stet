@@ -1,0 +1,70 @@
+// Makes one order of the versions that a client has sent under its number.
+import time { Date }
+import ./documents { Client, Order, Version }
+
+// The positions of two versions that differ, with nothing to say which is the later.
+pub data Clash { first: Int, second: Int }
+
+spec fn is_before(ours: Date?, theirs: Date?) -> Bool {
+  ours is some(early) and theirs is some(late) and early < late
+}
+
+spec fn can_be_ranked(versions: [Version]) -> Bool {
+  every at, one in versions {
+    every other in versions[..at] {
+      one.order == other.order
+        or is_before(one.issued, other.issued)
+        or is_before(other.issued, one.issued)
+    }
+  }
+}
+
+// Every other version is a copy of this one, or is older.
+spec fn is_latest(version: Version, versions: [Version]) -> Bool {
+  every other in versions {
+    other.order == version.order or is_before(other.issued, version.issued)
+  }
+}
+
+// All that a draft has to keep to is as `stated` has it.
+spec fn has_terms_of(order: Order, stated: Order) -> Bool {
+  order == Order { ..stated, client: order.client }
+}
+
+pub fn current(versions: [Version]) -> Order {
+  require not versions.is_empty()
+  claim succeeds == can_be_ranked(versions)
+  claim if succeeds {
+    any version in versions {
+      is_latest(version, versions) and has_terms_of(result, version.order)
+    }
+  }
+
+  check_dates(versions)
+  if versions.all(version => version.order == versions[0].order) { return versions[0].order }
+
+  by_date = versions.sorted_by(date_of)
+  var order = copy by_date[by_date.size - 1].order
+
+  // Sent bills and a cancellation may know the client only as an earlier version did.
+  order.client = Client {
+    keys: Set.of(by_date.flat_map(version => version.order.client.keys)).keys(),
+  }
+
+  order
+}
+
+fn date_of(version: Version) -> Date {
+  version.issued else panic("where any versions differ, they all have dates")
+}
+
+fn check_dates(versions: [Version]) {
+  claim succeeds == can_be_ranked(versions)
+
+  for second, one in versions {
+    for first, other in versions[..second] {
+      is_ranked = one.issued is some(ours) and other.issued is some(theirs) and ours != theirs
+      if not is_ranked and one.order != other.order { fail Clash { first, second } }
+    }
+  }
+}

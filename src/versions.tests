@@ -1,0 +1,136 @@
+// Follows an order that's sent again from the records to the list.
+import ./runs { for_bolt, hour, listed, order_of, outside, stop_for }
+import ./samples {
+  Row, also_called, cancellation, change, credit_note, days, for_order_line, invoice, valid, worth,
+}
+
+fn dated(source: Str, date: Str) -> Text { source.replace("2027-02-01", date) }
+
+// It's issued in January, ahead of the sample bills.
+fn version(day: Int, rows: [Row], extra: Str = "") -> Text {
+  dated(order_of(rows, extra), "2027-01-{day.zero_pad(2)}")
+}
+
+fn undated(rows: [Row]) -> Text {
+  source = order_of(rows)
+  each(
+    source.replace("IssueDate", "Other"),
+    dated(source, ""),
+    dated(source, "2027-02-30"),
+    dated(source, "2027-03-01</cbc:IssueDate><cbc:IssueDate>2027-03-02"),
+  )
+}
+
+fn short(line: Str, needed: Int, left: Int, limit: Int) -> Text {
+  "order PO-1 line {line} amount: needs {needed}.00, but {left}.00 of {limit}.00 is left"
+}
+
+const audit = Row { id: "2", item: "Audit" }
+
+test "a later version's hours count, less what's been billed" {
+  filed = [version(9, [Row { hours: 20 }]), version(1, [Row {}]), invoice("I1", [Row {}])]
+  expect listed(filed, [invoice("I2", [Row {}]), hour("I3")]) == ["sent", short("1", 100, 0, 2000)]
+}
+
+test "a version can go back to an earlier one's terms, even for a draft that's older" {
+  filed = [
+    version(1, [Row {}]),
+    dated(order_of([Row {}]), "2027-04-30"),
+    version(9, [Row { hours: 30 }]),
+  ]
+  expect listed(filed, [invoice("I1", [Row { hours: 11 }]), invoice("I2", [Row {}])])
+    == [short("1", 1100, 1000, 1000), "sent"]
+}
+
+test "an invoice meets the new price and dates, and a credit the billed price" {
+  dearer = Row { hours: 1, rate: 110 }
+  filed = [
+    version(1, [Row { hours: 40 }], valid(1, 20)),
+    version(15, [Row { hours: 40, rate: 110 }], valid(2, 30)),
+    invoice("I1", [Row { hours: 5 }], extra: days(2, 10)),
+  ]
+  drafts = [
+    credit_note("C1", "I1", [Row { hours: 1 }]),
+    hour("I2", days(21, 30)),
+    invoice("I3", [dearer], extra: days(21, 31)),
+    invoice("I4", [dearer], extra: days(1, 1)),
+    invoice("I5", [dearer], extra: days(21, 30)),
+  ]
+  expect listed(filed, drafts) == [
+    "sent",
+    "line 1 price: is 100.00, but order line 1 says 110.00",
+    outside(31),
+    outside(1),
+    "sent",
+  ]
+}
+
+test "a version takes no line, total or dates from an earlier one" {
+  rows = [Row {}, Row { id: "3", item: "Training", hours: 5 }]
+  filed = [version(1, [Row {}, audit], valid(1, 10) + worth(500)), version(20, rows)]
+  drafts = [
+    invoice("I1", [Row { item: "Audit", hours: 1, extra: for_order_line("2") }]),
+    invoice("I2", [audit]),
+    invoice("I3", rows, extra: days(11, 31)),
+  ]
+  expect listed(filed, drafts)
+    == ["line 1: order PO-1 has no line 2", "line 2: order PO-1 has no line for Audit", "sent"]
+}
+
+test "a later version doesn't undo a cancellation, or touch another client's order" {
+  filed = [
+    version(10, [Row {}]),
+    dated(cancellation(), "2027-01-15"),
+    version(20, [Row { hours: 20 }]),
+    for_bolt(version(1, [Row { hours: 5 }])),
+  ]
+  drafts = [
+    hour("I1"),
+    for_bolt(invoice("I2", [Row { hours: 6 }])),
+    for_bolt(invoice("I3", [Row { hours: 5 }])),
+  ]
+  expect listed(filed, drafts) == ["order PO-1: is cancelled", short("1", 600, 500, 500), "sent"]
+}
+
+fn differs(file: Int, from: Int) -> Text {
+  "{file}.xml: {from}.xml has the same number, but differs"
+}
+
+test "two versions of one day stop the run, even if there's a later one" {
+  rival = dated(order_of([Row { hours: 30 }]), each("2027-01-09", "2027-01-09+01:00"))
+  expect stop_for([version(each(1, 20), [Row {}]), version(9, [Row { hours: 20 }]), rival])
+    == differs(2, 1)
+}
+
+test "a version without a valid date stops the run, even if it has a dated copy" {
+  rows = [Row { hours: 20 }]
+  expect stop_for([version(1, [Row {}]), undated(rows)]) == differs(1, 0)
+  expect stop_for([version(9, rows), undated(rows), version(1, [Row {}])]) == differs(2, 1)
+}
+
+test "versions stop the run if their own order has any change" {
+  filed = [version(1, [Row {}]), version(9, [Row { hours: 20 }]), for_bolt(order_of([Row {}]))]
+  news = change(each(1, 2), [Row { hours: 15 }])
+  expect stop_for(filed + [news, cancellation()]) == differs(1, 0)
+  expect stop_for(filed + [for_bolt(news)]) is none
+}
+
+test "copies need no date, and can be changed" {
+  filed = [undated([Row {}]), change(1, [Row { hours: 15 }])]
+  copies: List<Text> = each([], [version(1, [Row {}]), version(9, [Row {}])])
+  expect listed(filed + copies, [invoice("I1", [Row { hours: 16 }])])
+    == [short("1", 1600, 1500, 1500)]
+}
+
+test "an order is known by every version's names, in any order of the files" {
+  var filed: List<Text> = [
+    version(1, [Row {}]),
+    also_called(version(2, [Row { hours: 15 }]), "Bolt"),
+    for_bolt(version(3, [Row { hours: 20 }])),
+  ]
+  filed.swap(0, each(0..3))
+  filed.swap(1, each(1..3))
+  drafts = [for_bolt(invoice("I2", [Row { hours: 11 }]))]
+  expect listed(filed + [invoice("I1", [Row {}])], drafts) == [short("1", 1100, 1000, 2000)]
+  expect listed(filed + [cancellation()], drafts) == ["order PO-1: is cancelled"]
+}
