@@ -139,7 +139,7 @@ fn accounts_for(order: read Order?, line: Line, target: OrderLineRef?) -> (Accou
   // An earlier bill's days can't be added to an order's hours. But they did count while the line
   // had no unit, and a change mustn't undo that.
   has_other_unit = line.unit is some(ours)
-    and order?.lines[at.line] is some(ordered)
+    and order?.lines.get(at.line) is some(ordered)
     and ordered.unit is some(theirs)
     and ours != theirs
     and not ordered.has_late_unit

@@ -121,6 +121,9 @@ pub Rank is Ordered
 
 pub fn Bill.rank(self) -> Rank { Rank { issued: @issued, size: @id.size, id: @id } }
 
+// How one version of an order that's been sent again had a line.
+pub data Listing { issued: Date, id: Text, item: Item }
+
 // An order needn't fix all of these. A line for expenses may have just an amount.
 pub data OrderLine {
   id: Text,
@@ -131,8 +134,9 @@ pub data OrderLine {
   amount: Number?,
   adjustments: Number,  // Its charges less its discounts, for working out a missing amount.
   is_closed: Bool = false,
-  since: Int = 0,               // The first version of the order that has this line.
-  has_late_unit: Bool = false,  // It had no unit until a change gave it one.
+  since: Int = 0,                // The first version of the order that has this line.
+  has_late_unit: Bool = false,   // It had no unit until a change or a version gave it one.
+  listings: List<Listing> = [],  // Empty unless the order has versions that differ.
 }
 
 // Why an order's next change, and any after it, haven't been applied.
@@ -154,6 +158,17 @@ pub data Order {
   version: Int = 0,  // The number of the last change that's been applied.
   obstacle: Obstacle? = none,
   is_cancelled: Bool = false,
+  // Only earlier versions have these, so they just take sent lines.
+  left_out: List<OrderLine> = [],
+}
+
+// The lines that were left out have the positions after the others.
+pub fn Order.line(self, at: Int) -> read OrderLine? {
+  if at < @lines.size { @lines.get(at) } else { @left_out.get(at - @lines.size) }
+}
+
+pub fn Order.has_versions(self) -> Bool {
+  @lines.first() is some(line) and not line.listings.is_empty()
 }
 
 // An Order as it was sent. Its date only ranks it among others with its number.

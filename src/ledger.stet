@@ -1,7 +1,7 @@
 // How much of each order has been billed and not credited.
 import ./number { Number }
 
-// Positions in the list of orders, and in that order's lines.
+// Positions in the list of orders, and in that order's lines, as `Order.line` takes them.
 pub data OrderLineRef { order: Int, line: Int }
 
 // Something that an order may limit. `unordered` takes what was billed without a known order.

@@ -40,11 +40,15 @@ pub spec fn is_ordered_rebate(orders: [Order], account: Account) -> Bool {
 fn account_name(orders: [Order], account: Account) -> Text {
   match account {
     :total(order) => "order {orders[order].id} total"
-    :amount(at) => "order {orders[at.order].id} line {orders[at.order].lines[at.line].id} amount"
-    :quantity(at) =>
-      "order {orders[at.order].id} line {orders[at.order].lines[at.line].id} quantity"
+    :amount(at) => "{line_name(orders[at.order], at.line)} amount"
+    :quantity(at) => "{line_name(orders[at.order], at.line)} quantity"
     :unordered => "no order"
   }
+}
+
+fn line_name(order: Order, at: Int) -> Text {
+  line = order.line(at) else panic("an account is for a line that its order has had")
+  "order {order.id} line {line.id}"
 }
 
 fn shown(account: Account, figure: Number) -> Text {

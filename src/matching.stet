@@ -3,6 +3,7 @@ import time { Date }
 import ./billing
 import ./documents { Bill, Client, Line, Order, OrderLine }
 import ./hold { Hold }
+import ./lineage
 import ./orders { has_no_later_line, keeps_lines }
 import ./period { covers }
 
@@ -130,6 +131,11 @@ pub fn find_sent_line(order: Order, line: Line) -> Int {
   }
 
   find_order_line(order, line)
+}
+
+pub fn find_recorded_line(order: Order, invoice: Bill, line: Line) -> Int {
+  if not order.has_versions() { return find_sent_line(order, line) }
+  lineage.find_line(order, line, invoice.issued) else find_order_line(order, line)
 }
 
 fn check_terms(line: Line, ordered: OrderLine) {

@@ -1,6 +1,7 @@
 // Makes one order of the versions that a client has sent under its number.
 import time { Date }
-import ./documents { Client, Order, Version }
+import ./documents { Client, Order, OrderLine, Version }
+import ./lineage
 
 // The positions of two versions that differ, with nothing to say which is the later.
 pub data Clash { first: Int, second: Int }
@@ -28,7 +29,9 @@ spec fn is_latest(version: Version, versions: [Version]) -> Bool {
 
 // All that a draft has to keep to is as `stated` has it.
 spec fn has_terms_of(order: Order, stated: Order) -> Bool {
-  order == Order { ..stated, client: order.client }
+  order == Order { ..stated, client: order.client, lines: order.lines, left_out: order.left_out }
+    and order.lines.size == stated.lines.size
+    and lineage.starts_with(order.lines, stated.lines)
 }
 
 pub fn current(versions: [Version]) -> Order {
@@ -43,8 +46,15 @@ pub fn current(versions: [Version]) -> Order {
   check_dates(versions)
   if versions.all(version => version.order == versions[0].order) { return versions[0].order }
 
-  by_date = versions.sorted_by(date_of)
+  var by_date = versions.sorted_by(date_of), lines = List<OrderLine>()
+  by_date.dedup_by(date_of)
+  for at, version in by_date {
+    lines = lineage.follow(lines, version.order.lines, date_of(version), at)
+  }
+
   var order = copy by_date[by_date.size - 1].order
+  order.left_out = lines.split_off(order.lines.size)
+  order.lines = lines
 
   // Sent bills and a cancellation may know the client only as an earlier version did.
   order.client = Client {

@@ -1,14 +1,16 @@
 // Follows an order that's sent again from the records to the list.
-import ./runs { for_bolt, hour, listed, order_of, outside, stop_for }
+import ./records
+import ./runs { for_bolt, hour, listed, order_of, outside, sources, stop_for }
 import ./samples {
-  Row, also_called, cancellation, change, credit_note, days, for_order_line, invoice, valid, worth,
+  Row, also_called, cancellation, change, credit_note, days, for_order_line, invoice, valid,
+  with_item_id, worth,
 }
 
 fn dated(source: Str, date: Str) -> Text { source.replace("2027-02-01", date) }
 
 // It's issued in January, ahead of the sample bills.
 fn version(day: Int, rows: [Row], extra: Str = "") -> Text {
-  dated(order_of(rows, extra), "2027-01-{day.zero_pad(2)}")
+  dated(order_of(rows), "2027-01-{day.zero_pad(2)}").replace("</Order>", "{extra}</Order>")
 }
 
 fn undated(rows: [Row]) -> Text {
@@ -133,4 +135,118 @@ test "an order is known by every version's names, in any order of the files" {
   drafts = [for_bolt(invoice("I2", [Row { hours: 11 }]))]
   expect listed(filed + [invoice("I1", [Row {}])], drafts) == [short("1", 1100, 1000, 2000)]
   expect listed(filed + [cancellation()], drafts) == ["order PO-1: is cancelled"]
+}
+
+fn on_line(id: Str, row: Row = Row {}) -> Row { Row { ..row, extra: for_order_line(id) } }
+
+fn warnings_for(filed: [Text]) -> List<Text> { records.open_books(sources(filed), []).1 }
+
+// Four hours of advice have been billed on line 1. Returns the lines of `rows` that they count on.
+fn billed_on(rows: [Row]) -> Text {
+  filed = [
+    version(1, [Row {}, audit]),
+    version(9, rows, worth(9000)),
+    dated(
+      invoice("I1", [on_line(each("", "1"), Row { hours: 4 })]),
+      each("2026-12-31", "2027-01-05", "2027-02-01"),
+    ),
+  ]
+  expect warnings_for(filed) == []
+  rows
+    .filter(row => listed(filed, [invoice("I2", [on_line(row.id, row)])]) != ["sent"])
+    .map(row => row.id)
+    .join(" ")
+}
+
+test "what's been billed follows its line into a later version" {
+  dearer = Row { id: "3", rate: 110 }
+  (rows, expected): (List<Row>, Text) = each(
+    ([dearer, Row {}, audit], "1"),
+    ([Row { rate: 110 }, Row { id: "3" }, audit], "1"),
+    ([Row { item: "Counsel" }, audit], "1"),
+    ([dearer, audit], "3"),
+    ([dearer, Row { id: "4" }, audit], "4"),
+    ([Row { ..audit, id: "1" }, Row { id: "2" }], "2"),
+    ([Row { item: "Training" }, audit, dearer], "3"),
+    ([audit], ""),
+  )
+  expect billed_on(rows) == expected
+}
+
+test "a reworded line goes by the numbers of its invoice's day" {
+  (date, expected): (Text, List<Text>) = each(
+    ("2027-01-08", [short("2", 100, 0, 1000), "sent"]),
+    ("2027-01-09", ["sent", short("1", 1000, 0, 1000)]),
+  )
+  filed = [
+    version(1, [Row {}, audit]),
+    version(9, [Row { ..audit, id: "1" }, Row { id: "2" }]),
+    dated(invoice("I1", [on_line("1", Row { item: "January's work" })]), date),
+  ]
+  expect listed(filed, [hour("I2"), invoice("I3", [audit])]) == expected
+}
+
+test "what's billed on a line that's left out uses up the total, and no other line" {
+  dearer = Row { id: "2", rate: 110 }
+  filed = [
+    version(1, [Row {}]),
+    version(9, [Row {}, dearer]),
+    version(20, [dearer]),
+    dated(invoice("I1", [on_line(each("", "1"), Row { hours: 4 })]), "2027-01-05"),
+  ]
+  expect warnings_for(filed) == []
+  expect listed(filed, [invoice("I2", [dearer])])
+    == ["order PO-1 total: needs 1100.00, but 700.00 of 1100.00 is left"]
+}
+
+test "a line that comes back has what was billed on it" {
+  id = each("1", "3")
+  filed = [
+    version(1, [Row {}, audit]),
+    version(9, [audit]),
+    version(20, [audit, Row { id }]),
+    invoice("I1", [on_line("1")]),
+  ]
+  expect listed(filed, [hour("I2")]) == [short(id, 100, 0, 1000)]
+}
+
+test "a line that's left out can be credited, but not to below zero" {
+  filed = [
+    version(1, [Row {}, audit]),
+    version(9, [Row {}]),
+    invoice("I1", [Row {}, audit]),
+    invoice("I2", [Row { ..audit, hours: -6 }]),
+  ]
+  drafts = [5, 4].map(hours => credit_note("C{9 - hours}", "I1", [Row { ..audit, hours }]))
+  expect listed(filed, drafts)
+    == ["order PO-1 line 2 amount: gives back 500.00, but 400.00 is billed", "sent"]
+}
+
+test "a sent line that fits no line of any version still gets its warning" {
+  audits = ["2", "3"].map(id => Row { id, item: "Audit" })
+  filed = [version(1, [Row {}]), version(9, audits), invoice("I1", [Row { item: "Audit" }])]
+  expect warnings_for(filed) == [
+    "2.xml: line 1: order PO-1 has several lines for Audit, so it counts only against the order's total",
+  ]
+}
+
+test "a line's money keeps counting under another unit or item number" {
+  filed = [
+    with_item_id(version(1, [Row { hours: 80 }]), "ANN"),
+    with_item_id(version(9, [Row { rate: 800 }]), "BEN").replace("HUR", "DAY"),
+    with_item_id(invoice("I1", [Row { hours: 40 }]), "ANN"),
+  ]
+  drafts = [6, 5].map(hours => invoice("I{9 - hours}", [Row { hours, rate: 800 }]))
+  expect listed(filed, drafts.map(draft => draft.replace("HUR", "DAY")))
+    == [short("1", 4800, 4000, 8000), "sent"]
+}
+
+test "a sent quantity keeps counting when a version gives its order line a unit" {
+  filed = [
+    version(1, [Row {}]).replace("unitCode", "other"),
+    version(9, [Row {}]),
+    invoice("I1", [Row { hours: 8, rate: 10 }]).replace("HUR", "DAY"),
+  ]
+  expect listed(filed, [invoice("I2", [Row { hours: 3 }])])
+    == ["order PO-1 line 1 quantity: needs 3, but 2 of 10 is left"]
 }

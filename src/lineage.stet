@@ -1,0 +1,102 @@
+// Follows an order's lines from one version to the next, so that what's been billed stays on them.
+import time { Date }
+import ./documents { Line, Listing, Order, OrderLine }
+
+// What a line may share with the one that it continues, from the strongest sign to the weakest.
+type Likeness = number_and_item | item_and_price | item | number
+
+fn are_alike(ours: OrderLine, theirs: OrderLine, likeness: Likeness) -> Bool {
+  match likeness {
+    :number_and_item => ours.id == theirs.id and ours.item.is_same(theirs.item)
+    :item_and_price => ours.item.is_same(theirs.item)
+      and ours.price is some(our)
+      and theirs.price is some(their)
+      and our.is_same(their)
+    :item => ours.item.is_same(theirs.item)
+    :number => ours.id == theirs.id
+  }
+}
+
+// Returns the position in `earlier` that each of `stated` continues, and the positions left over.
+fn pair(earlier: [OrderLine], stated: [OrderLine]) -> (List<Int?>, List<Int>) {
+  var origins = List<Int?>.filled(stated.size, none), rest = List.filled_by(earlier.size, at => at)
+  for likeness in Likeness.all {
+    for at, line in stated {
+      if origins[at] is not none { continue }
+      found = rest.find_where(other => are_alike(line, earlier[other], likeness)) else continue
+      origins[at] = rest.remove(found)
+    }
+  }
+
+  (origins, rest)
+}
+
+// The first of `lines` are those that are stated, with nothing added but their past.
+pub spec fn starts_with(lines: [OrderLine], stated: [OrderLine]) -> Bool {
+  lines.size >= stated.size and every at, line in stated {
+    OrderLine { since, has_late_unit, listings, .. } = lines[at]
+    lines[at] == OrderLine { ..line, since, has_late_unit, listings }
+  }
+}
+
+// Returns a version's lines with their past, and then the earlier lines that it leaves out.
+pub fn follow(
+  earlier: [OrderLine],
+  stated: [OrderLine],
+  issued: Date,
+  version: Int,
+) -> List<OrderLine> {
+  claim starts_with(result, stated)
+
+  (origins, left_out) = pair(earlier, stated)
+  var lines = List<OrderLine>()
+  for at, line in stated {
+    listing = Listing { issued, id: line.id, item: line.item }
+    lines.push(match origins[at] {
+      some(origin) => continued(earlier[origin], line, listing)
+      none => OrderLine { ..line, since: version, listings: [listing] }
+    })
+  }
+
+  lines + left_out.map(at => earlier[at])
+}
+
+fn continued(before: OrderLine, line: OrderLine, listing: Listing) -> OrderLine {
+  OrderLine {
+    ..line,
+    since: before.since,
+    has_late_unit: before.has_late_unit or before.unit is none and line.unit is not none,
+    listings: before.listings + [listing],
+  }
+}
+
+// A bill's line fits the order line at `at`, as the version of `issued` had it.
+data Fit { at: Int, issued: Date, has_item: Bool }
+
+fn fits_for(order: Order, line: Line) -> List<Fit> {
+  var fits = List<Fit>(), at = 0
+  while order.line(at) is some(ordered) {
+    for Listing { issued, id, item } in ordered.listings {
+      is_fit = if line.order_line is some(named) { id == named } else { item.is_same(line.item) }
+      if is_fit {
+        fits.push(Fit { at, issued, has_item: item.is_same(line.item) })
+      }
+    }
+
+    at += 1
+  }
+
+  fits
+}
+
+// The position of the order line that a line of an invoice of `billed` counts against once it's
+// sent. The item is trusted ahead of the date, since a version may be filed well after it's issued.
+pub fn find_line(order: Order, line: Line, billed: Date) -> Int? {
+  var fits = fits_for(order, line), per_version = Map<Date, Int>()
+  if fits.any(fit => fit.has_item) { fits.retain(fit => fit.has_item) }
+  for fit in fits { per_version.increment(fit.issued) }
+  fits.retain(fit => per_version[fit.issued] == 1)
+
+  fits.filter(fit => fit.issued <= billed).max_by(fit => fit.issued)?.at
+    else fits.min_by(fit => fit.issued)?.at
+}
