@@ -141,11 +141,12 @@ fn Books.send_invoice(edit self, invoice: Bill) {
   order = matching.find_order(@orders, invoice)
   matching.check_can_be_billed(@orders[order])
 
-  targets: List<OrderLineRef?> =
-    matching.match_lines(@orders[order], invoice).map(line => some(OrderLineRef { order, line }))
+  matched = matching.match_lines(@orders[order], invoice)
+  matching.check_versions(@orders[order], invoice, matched)
   matching.check_dates(@orders[order], invoice)
 
   // A repeat often exhausts the order too, and then it's the cause.
+  targets: List<OrderLineRef?> = matched.map(line => some(OrderLineRef { order, line }))
   draft = Billed(invoice, @orders[order], targets, :total(order))
   services.check_against_sent(draft, @invoices)
   services.check_own_lines(invoice)

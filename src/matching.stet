@@ -185,6 +185,19 @@ pub fn match_lines(order: Order, invoice: Bill) -> List<Int> {
   positions
 }
 
+// A line that would count elsewhere once it's filed could use the same room again and again.
+pub fn check_versions(order: Order, invoice: Bill, positions: [Int]) {
+  if not order.has_versions() { return }
+  for at, line in invoice.lines {
+    if find_recorded_line(order, invoice, line) != positions[at] {
+      fail Hold {
+        figure: "line {line.id}",
+        problem: "fits another line in an earlier version of order {order.id}",
+      }
+    }
+  }
+}
+
 pub spec fn keeps_to_dates(invoice: Bill, order: Order) -> Bool {
   order.dates.is_empty() or every line in invoice.lines {
     days = if line.periods.size > 0 { line.periods } else { invoice.periods }

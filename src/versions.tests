@@ -250,3 +250,17 @@ test "a sent quantity keeps counting when a version gives its order line a unit"
   expect listed(filed, [invoice("I2", [Row { hours: 3 }])])
     == ["order PO-1 line 1 quantity: needs 3, but 2 of 10 is left"]
 }
+
+test "a draft is held if it would count on another line once it's filed" {
+  held = "line 1: fits another line in an earlier version of order PO-1"
+  (item, date, expected): (Text, Text, Text) = each(
+    ("Advice", "2027-01-08", held),
+    ("Advice", "2027-01-09", held),
+    ("January's work", "2027-01-08", held),
+    ("January's work", "2027-01-09", "sent"),
+    ("Audit", "2027-01-08", "sent"),
+  )
+  moved: List<Row> = each([], [Row { id: "2", rate: 110 }])
+  filed = [version(1, [Row {}, audit]), version(9, [Row { ..audit, id: "1" }] + moved)]
+  expect listed(filed, [dated(invoice("I1", [on_line("1", Row { item })]), date)]) == [expected]
+}
