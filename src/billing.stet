@@ -8,8 +8,8 @@ pub data Service {
   line: Text,
   item: Item,
   order_line: OrderLineRef?,
-  order_line_id: Text?,        // Whether the line names it, or was matched to it by its item.
-  is_matched_by_change: Bool,  // It was matched by its item, to a line that a change added.
+  order_line_ids: List<Text>,  // The one that the line names, or else each that its match has had.
+  is_matched_by_change: Bool,  // It was matched by its item, to a line that the order gained later.
   amount: Entry,
   quantity: Entry,
   days: List<Period>,
@@ -62,9 +62,12 @@ pub spec fn Service.counts_against_its_line(self, line: Line, order: Order?) -> 
 }
 
 spec fn Service.knows_its_order_line(self, line: Line, order: Order?) -> Bool {
-  if line.order_line is not none { return @order_line_id == line.order_line }
+  if line.order_line is some(named) { return @order_line_ids == [named] }
   at = @order_line else return true
-  @order_line_id == order?.lines.get(at.line)?.id
+  ordered = order?.line(at.line) else return @order_line_ids.is_empty()
+  @order_line_ids.has(ordered.id) and every id in @order_line_ids {
+    id == ordered.id or any listing in ordered.listings { listing.id == id }
+  }
 }
 
 pub fn Billed.new(
@@ -97,7 +100,7 @@ pub fn Billed.new(
       line: line.id,
       item: line.item,
       order_line: targets[at],
-      order_line_id: line.order_line else id_of(order, targets[at]),
+      order_line_ids: if line.order_line is some(id) { [id] } else { ids_of(order, targets[at]) },
       is_matched_by_change: line.order_line is none and is_added(order, targets[at]),
       amount: Entry { account: amount, figure: line.amount },
       quantity: Entry { account: quantity, figure: line.quantity },
@@ -125,12 +128,17 @@ pub fn Billed.uncredited(self) -> Billed {
   whole
 }
 
-fn id_of(order: read Order?, target: OrderLineRef?) -> Text? {
-  order?.lines.get((try target).line)?.id
+// A later version may renumber a line, and a credit note may date from before or after that.
+fn ids_of(order: read Order?, target: OrderLineRef?) -> List<Text> {
+  at = target else return []
+  ordered = order?.line(at.line) else return []
+  var ids: List<Text> = [ordered.id]
+  for listing in ordered.listings { ids.push_unique(listing.id) }
+  ids
 }
 
 fn is_added(order: read Order?, target: OrderLineRef?) -> Bool {
-  target is some(at) and order?.lines.get(at.line) is some(ordered) and ordered.since > 0
+  target is some(at) and order?.line(at.line) is some(ordered) and ordered.since > 0
 }
 
 fn accounts_for(order: read Order?, line: Line, target: OrderLineRef?) -> (Account, Account) {

@@ -1,5 +1,5 @@
 // Works out which invoice line a credit note's line credits.
-import ./billing { Billed }
+import ./billing { Billed, Service }
 import ./documents { Bill, Line }
 import ./hold { Hold }
 import ./number { Number }
@@ -39,8 +39,13 @@ fn differs(ours: Text?, theirs: Text?) -> Bool {
   ours is not none and theirs is not none and ours != theirs
 }
 
+fn is_off_line(credit: Line, service: Service) -> Bool {
+  known = service.order_line_ids
+  credit.order_line is some(id) and not known.is_empty() and not known.has(id)
+}
+
 fn names_other_order_line(credit: Line, sent: [Billed], target: Target) -> Bool {
-  differs(credit.order_line, sent[target.invoice].services[target.line].order_line_id)
+  is_off_line(credit, sent[target.invoice].services[target.line])
 }
 
 // This leaves out what's only known from a change to the order. If that could rule out one of two
@@ -50,7 +55,7 @@ fn contradicts(note: Bill, credit: Line, sent: Billed, at: Int) -> Bool {
   service = sent.services[at]
   if credit.item.has_other_id(billed.item)
       or differs(credit.order else note.order, sent.invoice.order)
-      or not service.is_matched_by_change and differs(credit.order_line, service.order_line_id) {
+      or not service.is_matched_by_change and is_off_line(credit, service) {
     return true
   }
 
@@ -85,7 +90,9 @@ pub spec fn can_credit(note: Bill, credit: Line, sent: [Billed], target: Target)
 // The credit names no other order line than its invoice line's.
 pub spec fn keeps_order_line(credit: Line, sent: [Billed], target: Target) -> Bool {
   service = sent.get(target.invoice)?.services.get(target.line) else return false
-  agrees(credit.order_line, service.order_line_id)
+  if credit.order_line is some(id) {
+    service.order_line_ids.is_empty() or service.order_line_ids.has(id)
+  }
 }
 
 // The same, apart from what's only known from a change.
@@ -98,7 +105,7 @@ spec fn is_candidate(note: Bill, credit: Line, sent: [Billed], target: Target) -
     and (names_line or credit.item.is_same(line.item))
     and not credit.item.has_other_id(line.item)
     and agrees(credit.order else note.order, billed.invoice.order)
-    and (service.is_matched_by_change or agrees(credit.order_line, service.order_line_id))
+    and (service.is_matched_by_change or keeps_order_line(credit, sent, target))
 }
 
 fn no_match(credit: Line) -> Hold {

@@ -264,3 +264,45 @@ test "a draft is held if it would count on another line once it's filed" {
   filed = [version(1, [Row {}, audit]), version(9, [Row { ..audit, id: "1" }] + moved)]
   expect listed(filed, [dated(invoice("I1", [on_line("1", Row { item })]), date)]) == [expected]
 }
+
+test "a credit may give a renumbered line's old number or its new one, but no other" {
+  filed = [
+    version(1, [Row {}, audit]),
+    version(9, [Row { id: "3" }, audit]),
+    invoice("I1", [Row {}]),
+  ]
+  note = credit_note("C1", "I1", [on_line(each("1", "3"))])
+  again = invoice("I2", [Row {}])
+  expect listed(filed, [note, again]) == ["sent", "sent"]
+  expect listed(filed + [note], [again]) == ["sent"]
+
+  misfit = on_line("2", Row { id: "2", hours: each(1, -1) })
+  expect listed(filed, [credit_note("C1", "I1", [Row { hours: 5 }, misfit])])
+    == ["line 2: matches no invoice line"]
+}
+
+test "leaving a line out doesn't let a note for another line free it" {
+  work = Row { hours: 1, extra: days(4, 4) }
+  filed = [
+    version(1, [Row {}, audit]),
+    version(9, [audit]),
+    invoice("I1", [work]),
+    credit_note("C1", "I1", [on_line("2", work)]),
+    samples.order("PO-2", [Row {}]),
+  ]
+  expect listed(filed, [invoice("I2", [work], "PO-2")])
+    == ["line 1 period: 2027-01-04 is already billed on invoice I1 line 1"]
+}
+
+test "a version that adds a line doesn't settle which line a sent note credits" {
+  unordered = Row { ..audit, hours: 1 }
+  named = Row { ..unordered, id: "1", extra: days(4, 4) + for_order_line("1") }
+  filed = [
+    version(1, [Row {}]),
+    version(9, [Row {}, audit]),
+    invoice("I1", [named, unordered]),
+    credit_note("C1", "I1", [named]),
+  ]
+  expect listed(filed, [invoice("I2", [named])])
+    == ["line 1 period: 2027-01-04 is already billed on invoice I1 line 1"]
+}
