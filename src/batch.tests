@@ -50,9 +50,23 @@ data Amendment {
   valid_from: Day?,
 }
 
+// The whole order again, with the same hours of each item. Its lines are numbered from `first_id`.
+data Reissue {
+  client: Pick,
+  order: Pick,
+  hours: Hours,
+  is_dearer: Bool,
+  left_out: Pick?,
+  first_id: Pick,
+  is_reversed: Bool,
+  value: Thousands?,
+  valid_from: Day?,
+}
+
 // A `record` is an invoice that went out unchecked.
 type Step =
   | amend(Amendment)
+  | resend(Reissue)
   | record(Job)
   | bill(Job)
   | credit(invoice: u8, refunds: Refunds, discount: Discount)
@@ -81,7 +95,8 @@ fn row_for(at: Int, line: Line, extra: Str = "") -> Row {
   }
 }
 
-fn amend(edit desk: Model, amendment: Amendment) -> Text {
+// These two return none where the order would have both versions and changes, which stops the run.
+fn amend(edit desk: Model, amendment: Amendment) -> Text? {
   Amendment { client, fate, item, is_closed, valid_from, .. } = amendment
   id = "PO-{amendment.order}"
   edit order = desk.orders[client][amendment.order]
@@ -89,6 +104,8 @@ fn amend(edit desk: Model, amendment: Amendment) -> Text {
     order.is_cancelled = true
     return for_client(samples.cancellation(id), client)
   }
+
+  if order.times_resent > 0 { return none }
 
   halves = 2 * amendment.hours
   rate = rates[item] + if amendment.is_dearer { 1000 } else { 0 }
@@ -106,6 +123,38 @@ fn amend(edit desk: Model, amendment: Amendment) -> Text {
   dates = valid_from.map(first => samples.valid(first, first + 9)) else ""
   text = for_client(samples.change(order.last_sequence, [row], totals + dates, id), client)
   if fate is :contradictory { text.replace("HUR", "DAY") } else { text }
+}
+
+fn resend(edit desk: Model, reissue: Reissue) -> Text? {
+  Reissue { client, left_out, valid_from, .. } = reissue
+  edit order = desk.orders[client][reissue.order]
+  if order.last_sequence > 0 { return none }
+
+  lines = [0, 1].map(item => Ordered {
+    halves: 2 * reissue.hours,
+    rate: rates[item] + if reissue.is_dearer { 1000 } else { 0 },
+    is_left_out: left_out == item,
+  })
+
+  value = reissue.value.map(thousands => 1000 * thousands)
+  days = valid_from.map(first => List.filled_by(10, later => first + later)) else []
+  order.resend(lines, value, days)
+
+  var rows = List<Row>()
+  for item in if reissue.is_reversed { [1, 0] } else { [0, 1] } {
+    Ordered { halves, rate, is_left_out, .. } = lines[item]
+    if not is_left_out {
+      rows.push(row_for(reissue.first_id + rows.size, Line { item, halves, rate }))
+    }
+  }
+
+  totals = value.map(samples.worth) else ""
+  dates = valid_from.map(first => samples.valid(first, first + 9)) else ""
+  text = samples.order("PO-{reissue.order}", rows)
+    .replace("AnticipatedMonetaryTotal", "Other")
+    .replace("</Order>", "{totals}{dates}</Order>")
+    .replace("2027-02-01", "{2027 + order.times_resent}-02-01")
+  for_client(text, client)
 }
 
 // These two return the document, and the model's reason to hold it.
@@ -182,7 +231,9 @@ fn expect_same_balances(books: Books, desk: Model) {
     expect "{books.ledger.used(:total(position))}" == "{desk.total_used(client, number)}"
     for item in 0..rates.size {
       lines = desk.lines_on(client, number, item)
-      at = OrderLineRef { order: position, line: item }
+      line = (order.lines + order.left_out).find_where(line => line.item.name == "Item {item}")
+        else panic("the first version has every item")
+      at = OrderLineRef { order: position, line }
       expect "{books.ledger.used(:amount(at))}" == "{lines.sum(open => open.amount)}"
       expect "{books.ledger.used(:quantity(at))}" == "{F64(lines.sum(open => open.halves)) / 2.0}"
     }
@@ -232,12 +283,16 @@ fn compare_with_model(runs: [Steps], backdates: Bool = false) -> List<(Text, Ref
     before = copy desk
     year = if backdates { 2027 - run } else { 2027 }
     for at, step in steps.sorted_by(
-      step => (step is not :amend(_) | :record(_), step is :bill(_))
+      step => (step is :bill(_) | :credit(_, _, _), step is :bill(_))
     ) {
       id = "{run}-{at}"
       (text, refusal) = match step {
         :amend(amendment) => {
-          filed.push(source(id, amend(edit desk, amendment)))
+          if amend(edit desk, amendment) is some(news) { filed.push(source(id, news)) }
+          continue
+        }
+        :resend(reissue) => {
+          if resend(edit desk, reissue) is some(news) { filed.push(source(id, news)) }
           continue
         }
         :record(job) => {
@@ -391,11 +446,34 @@ fn amended_runs(edit rng: random.Rng) -> List<Steps> {
   runs
 }
 
+fn resent_runs(edit rng: random.Rng) -> List<Steps> {
+  var runs = List<Steps>()
+  for steps in likely_runs(edit rng) {
+    runs.push(steps)
+    runs.push([
+      :resend(Reissue {
+        client: rng.below(4) / 3,
+        order: rng.below(4) / 3,
+        hours: rng.below(9),
+        is_dearer: rng.chance(0.3),
+        left_out: if rng.chance(0.3) { rng.below(2) } else { none },
+        first_id: rng.below(2),
+        is_reversed: rng.chance(0.3),
+        value: if rng.chance(0.4) { rng.below(31) } else { none },
+        valid_from: if rng.chance(0.2) { 1 + rng.below(8) } else { none },
+      }),
+    ])
+  }
+
+  runs
+}
+
 test "longer runs agree with the model, and meet each of its reasons to hold" {
   set_time_limit(120s)
   var rng = random.new(1), seen = Set<(Text, Refusal?)>()
   for _ in 0..150 { seen.extend(compare_with_model(likely_runs(edit rng))) }
   for _ in 0..60 { seen.extend(compare_with_model(amended_runs(edit rng))) }
+  for _ in 0..60 { seen.extend(compare_with_model(resent_runs(edit rng))) }
 
   for kind in ["invoice", "note", "note for two"] { expect seen.has((kind, none)) }
   for refusal in Refusal.all { expect seen.any(outcome => outcome.1 == refusal) }

@@ -8,7 +8,12 @@ pub const rates: List<Int> = [2000, 3000]
 pub const ordered_halves = 8
 pub const order_discount = 7000
 
-pub data Ordered { halves: Int = ordered_halves, rate: Int, is_closed: Bool = false }
+pub data Ordered {
+  halves: Int = ordered_halves,
+  rate: Int,
+  is_closed: Bool = false,
+  is_left_out: Bool = false,
+}
 
 // An order as last changed. `last_sequence` counts changes that are missing or weren't applied too.
 pub data Order {
@@ -18,6 +23,16 @@ pub data Order {
   last_sequence: Int = 0,
   is_stuck: Bool = false,
   is_cancelled: Bool = false,
+  times_resent: Int = 0,
+}
+
+// It's a whole order, but a cancellation is final.
+pub fn Order.resend(edit self, lines: [Ordered], value: Int?, days: [Int]) {
+  @lines = lines
+  @value =
+    value else lines.sum(line => if line.is_left_out { 0 } else { line.halves * line.rate / 2 })
+  @days = days
+  @times_resent += 1
 }
 
 // `is_sound` is false for a change that follows a gap or contradicts the order.
@@ -83,6 +98,7 @@ pub type Refusal =
   | cancelled
   | stuck
   | closed
+  | left_out
   | outside_dates
 
 // `orders` has two for each client.
@@ -114,7 +130,8 @@ fn Model.adopt(edit self, take after: Model, draft: Invoice? = none) -> Refusal?
       days = both.flat_map(open => open.days)
       if Set.of(days).size < days.size { return :repeat }
       for order in 0..2 {
-        Ordered { halves: most, rate, .. } = @orders[client][order].lines[item]
+        Ordered { halves: most, rate, is_left_out, .. } = @orders[client][order].lines[item]
+        if is_left_out { continue }
         was = @lines_on(client, order, item)
         now = after.lines_on(client, order, item)
         is_drawn = draft is not none and now.size > was.size
@@ -148,6 +165,7 @@ pub fn Model.bill(edit self, take invoice: Invoice) -> Refusal? {
   if order.is_cancelled { return :cancelled }
   if order.is_stuck { return :stuck }
   for open in invoice.lines {
+    if order.lines[open.line.item].is_left_out { return :left_out }
     if order.lines[open.line.item].is_closed { return :closed }
     if not order.days.is_empty() and open.days.any(day => not order.days.has(day)) {
       return :outside_dates

@@ -1,5 +1,8 @@
 // Follows an order that's sent again from the records to the list.
+import random
+import ./batch
 import ./records
+import ./rules
 import ./runs { for_bolt, hour, listed, order_of, outside, sources, stop_for }
 import ./samples {
   Row, also_called, cancellation, change, credit_note, days, for_order_line, invoice, valid,
@@ -305,4 +308,44 @@ test "a version that adds a line doesn't settle which line a sent note credits" 
   ]
   expect listed(filed, [invoice("I2", [named])])
     == ["line 1 period: 2027-01-04 is already billed on invoice I1 line 1"]
+}
+
+// Lines with few enough numbers and items that versions often reuse them for other work.
+fn random_lines(edit rng: random.Rng) -> List<Row> {
+  first = rng.below(3)
+  List.filled_by(1 + rng.below(3), at => Row {
+    id: "{first + at}",
+    item: "Item {rng.below(3)}",
+    hours: 1 + rng.below(4),
+    rate: 100 + 10 * rng.below(2),
+  })
+}
+
+test "a draft that's sent counts the same once it's filed, in any order of the files" (seed: u32) {
+  var rng = random.new(seed), filed = List<Text>()
+  for day in 1..=4 {
+    rows = random_lines(edit rng)
+    filed.push(version(2 * day, rows, worth(9000)))
+    drafts = List.filled_by(4, n => {
+      row = rows[rng.below(rows.size)]
+      item: Text = if rng.chance(0.3) { "Item {rng.below(4)}" } else { row.item }
+      line = on_line(if rng.chance(0.6) { row.id } else { "" }, Row { ..row, item, hours: 1 })
+      dated(invoice("I{day}{n}", [line]), "2027-01-0{1 + rng.below(9)}")
+    })
+
+    supplied = rules.parse(samples.euro_rules)
+    var (desk, _) = records.open_books(sources(filed), supplied)
+    verdicts = batch.review(edit desk, sources(drafts), supplied)
+    for at, draft in drafts {
+      if verdicts.any(verdict => verdict.file == "{at}.xml" and verdict.hold is none) {
+        filed.push(draft)
+      }
+    }
+
+    rng.shuffle(edit filed)
+    (reopened, warnings) = records.open_books(sources(filed), supplied)
+    expect warnings == [] and reopened.orders == desk.orders
+    expect reopened.invoices.sorted_by(billed => billed.invoice.rank())
+      == desk.invoices.sorted_by(billed => billed.invoice.rank())
+  }
 }
