@@ -46,19 +46,38 @@ pub fn current(versions: [Version]) -> Order {
   check_dates(versions)
   if versions.all(version => version.order == versions[0].order) { return versions[0].order }
 
-  var by_date = versions.sorted_by(date_of), lines = List<OrderLine>()
-  by_date.dedup_by(date_of)
-  for at, version in by_date {
+  merged(by_date(versions))
+}
+
+fn by_date(versions: [Version]) -> List<Version> {
+  proved require can_be_ranked(versions) and not versions.is_empty()
+  claim result.last() is some(last) and versions.has(last) and is_latest(last, versions)
+
+  sorted = versions.sorted_by(date_of)
+  spec last = sorted[sorted.size - 1]
+  prove every other in versions { date_of(other) <= date_of(last) }
+  sorted
+}
+
+// The last version, with what's needed of the others to count the bills that were sent under them.
+fn merged(history: [Version]) -> Order {
+  claim history.last() is some(last) and has_terms_of(result, last.order)
+
+  var order = copy history[history.size - 1].order, lines = List<OrderLine>()
+  for at, version in history {
+    invariant if at == history.size { lineage.starts_with(lines, order.lines) }
+
+    // Copies of one day count once.
+    if history.get(at + 1) is some(next) and next.issued == version.issued { continue }
     lines = lineage.follow(lines, version.order.lines, date_of(version), at)
   }
 
-  var order = copy by_date[by_date.size - 1].order
   order.left_out = lines.split_off(order.lines.size)
   order.lines = lines
 
   // Sent bills and a cancellation may know the client only as an earlier version did.
   order.client = Client {
-    keys: Set.of(by_date.flat_map(version => version.order.client.keys)).keys(),
+    keys: Set.of(history.flat_map(version => version.order.client.keys)).keys(),
   }
 
   order
