@@ -349,6 +349,21 @@ test "a note for another order line than a change added frees nothing, but its c
   ]
 }
 
+test "a change frees a day that was kept only as the last that a misplaced note had left" {
+  audit = Row { item: "Audit", hours: 1 }
+  filed = [
+    order_of([Row {}]),
+    samples.order("PO-2", [audit]),
+    invoice("I1", [Row { ..audit, hours: 3, extra: days(4, 5) }]),
+    credit_note("C1", "I1", [Row { ..audit, extra: days(4, 4) + for_order_line("1") }]),
+    credit_note("C2", "I1", [Row { ..audit, extra: days(5, 5) }]),
+  ]
+  drafts = [invoice("I2", [Row { ..audit, extra: days(5, 5) }], "PO-2")]
+  expect listed(filed, drafts)
+    == ["line 1 period: 2027-01-05 is already billed on invoice I1 line 1"]
+  expect listed(filed + [change(1, [Row { ..audit, id: "2" }])], drafts) == ["sent"]
+}
+
 // Lines with few enough items, order lines and days that they often meet.
 fn random_rows(edit rng: random.Rng, fewest_hours: Int) -> List<Row> {
   first = rng.below(4)
