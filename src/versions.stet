@@ -65,8 +65,6 @@ fn merged(history: [Version]) -> Order {
 
   var order = copy history[history.size - 1].order, lines = List<OrderLine>()
   for at, version in history {
-    invariant if at == history.size { lineage.starts_with(lines, order.lines) }
-
     // Copies of one day count once.
     if history.get(at + 1) is some(next) and next.issued == version.issued { continue }
     lines = lineage.follow(lines, version.order.lines, date_of(version), at)
