@@ -176,6 +176,61 @@ test "what's been billed follows its line into a later version" {
   expect billed_on(rows) == expected
 }
 
+test "a used-up line stays used up when a version adds a line above it" {
+  senior = Row { id: "2", rate: 150 }
+  junior = Row { id: "3", hours: 40 }
+  filed = [
+    version(1, [Row { ..senior, id: "1" }, Row { ..junior, id: "2" }]),
+    dated(invoice("I1", [on_line("1", senior)]), "2027-01-05"),
+    version(9, [Row { item: "Workshop", hours: 1, rate: 500 }, senior, junior]),
+  ]
+  drafts = [senior, junior].map(row => invoice("I{row.id}", [on_line(row.id, row)]))
+  expect listed(filed, drafts) == [short("2", 1500, 0, 1500), "sent"]
+}
+
+test "the number decides between lines for one item where the price doesn't" {
+  (other, rows, left): (Int, List<Row>, Int) = each(
+    (100, [Row { id: "2", hours: 20 }, Row {}], 0),
+    (150, [Row { id: "2", rate: 160 }, Row { rate: 110 }], 100),
+  )
+  filed = [
+    version(1, [Row {}, Row { id: "2", rate: other }]),
+    dated(invoice("I1", [on_line("1")]), "2027-01-05"),
+    version(9, rows),
+  ]
+  expect listed(filed, [invoice("I2", [on_line("1", Row { ..rows[1], hours: 1 })])])
+    == [short("1", rows[1].rate, left, rows[1].amount())]
+}
+
+fn was_billed(line: Str, fate: Str) -> Text {
+  "order PO-1 line {line}: was billed, but the latest version {fate}"
+}
+
+test "a billed line that's both reworded and renumbered gets a warning" {
+  annual = Row { id: "20", item: "Annual audit" }
+  filed = [
+    version(1, [Row {}, audit]),
+    dated(invoice("I1", [on_line("2", audit)]), "2027-01-05"),
+    version(9, [Row { id: "10" }, annual]),
+  ]
+  expect listed(filed, [invoice("I2", [on_line("20", annual)])]) == ["sent"]
+  expect warnings_for(filed) == [was_billed("2", "leaves it out")]
+}
+
+test "a billed line that goes from days to hours gets a warning" {
+  filed = [
+    version(1, [Row { rate: 800 }]).replace("HUR", "DAY"),
+    dated(invoice("I1", [Row { rate: 800 }]), "2027-01-05").replace("HUR", "DAY"),
+    version(9, [Row { hours: 80, rate: 120 }]),
+  ]
+  drafts = [
+    invoice("I2", [Row { hours: 13, rate: 120 }]),
+    invoice("I3", [Row { hours: 1, rate: 120 }]),
+  ]
+  expect listed(filed, drafts) == ["sent", short("1", 120, 40, 9600)]
+  expect warnings_for(filed) == [was_billed("1", "changes its unit")]
+}
+
 test "a reworded line goes by the numbers of its invoice's day" {
   (date, expected): (Text, List<Text>) = each(
     ("2027-01-08", [short("2", 100, 0, 1000), "sent"]),
