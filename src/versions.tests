@@ -404,3 +404,73 @@ test "a draft that's sent counts the same once it's filed, in any order of the f
       == desk.invoices.sorted_by(billed => billed.invoice.rank())
   }
 }
+
+test "each item and rate keeps its billed hours, however lines are added and moved" (seed: u32) {
+  var rng = random.new(seed), filed = List<Text>(), rows = List<Row>()
+  var work = List.filled_by(6, n => Row { item: "Item {n % 2}", rate: 100 + 10 * (n / 2) })
+  rng.shuffle(edit work)
+
+  // Each version adds two lines, and then an invoice bills an hour of every line that it has.
+  for day in 1..=3 {
+    rows = work[..2 * day]
+    var numbers = List.filled_by(rows.size, at => at + 1)
+    rng.shuffle(edit numbers)
+    for at, number in numbers { rows[at].id = "{number}" }
+    filed.push(version(day, rows.sorted_by(row => row.id[..])))
+    billed = rows.map(row => on_line(row.id, Row { ..row, hours: 1 }))
+    filed.push(dated(invoice("I{day}", billed), "2027-01-0{day}"))
+  }
+
+  drafts = List.filled_by(6, at => invoice("D{at}", [on_line(rows[at].id, rows[at])]))
+  for at, verdict in listed(filed, drafts) {
+    Row { id, rate, .. } = rows[at]
+    hours_billed = 3 - at / 2
+    expect verdict == short(id, 10 * rate, (10 - hours_billed) * rate, 10 * rate)
+  }
+}
+
+fn in_unit(source: Str, unit: Str) -> Text {
+  if unit.is_empty() { source.replace("unitCode", "other") } else { source.replace("HUR", unit) }
+}
+
+test "each billed line that's left out or in another unit gets one warning, and no other does" {
+  rows = [Row {}, audit]
+  times_billed = [each(0..3), each(0..3)]
+  is_kept = [each(true, false), each(true, false)]
+  unit = each("HUR", "DAY")
+
+  var filed: List<Text> = [version(1, rows)], expected = List<Text>()
+  var latest: List<Row> = [Row { id: "3", item: "Training" }]
+  for at, row in rows {
+    for n in 0..times_billed[at] { filed.push(invoice("I{at}{n}", [row])) }
+    if is_kept[at] { latest.push(Row { ..row, id: "{row.id}0" }) }
+    if times_billed[at] == 0 { continue }
+    if not is_kept[at] {
+      expected.push(was_billed(row.id, "leaves it out"))
+    } else if unit == "DAY" {
+      expected.push(was_billed("{row.id}0", "changes its unit"))
+    }
+  }
+
+  expect warnings_for(filed + [in_unit(version(9, latest), unit)]) == expected
+}
+
+fn warns_of_unit(first: Str, billed: Str, latest: Str) -> Bool {
+  filed = [
+    in_unit(version(1, [Row {}]), first),
+    in_unit(hour("I1"), billed),
+    in_unit(version(9, [Row { hours: 20 }]), latest),
+  ]
+  not warnings_for(filed).is_empty()
+}
+
+test warns_of_unit {
+  "DAY", "DAY", "HUR" => true
+  "DAY", "", "HUR"    => true
+  "", "DAY", "HUR"    => true
+  "DAY", "HUR", "HUR" => false
+  "HUR", "DAY", "HUR" => false
+  "DAY", "DAY", ""    => false
+  "", "HUR", "HUR"    => false
+  "", "", "HUR"       => false
+}
