@@ -1,8 +1,6 @@
 # Notes
 
 ## Open questions
-- Which line is which, when a version renumbers or rewords them? The item is trusted ahead of the
-  number, as under "Versions" below, so that what's been billed follows its work.
 - May a draft use a line number that an earlier version gave to other work? It's held if it would
   count on that other line once it's filed, since rule 2 outranks meeting just the latest version.
 - Does what was billed on a line that the latest version leaves out use up that version's value? It
@@ -87,9 +85,9 @@ Versions:
 - Versions that differ only in their date are copies. If two differ otherwise, the run stops if they
   have the same date, if either has no valid date, or if the order has any `OrderChange`.
 - Each of a version's lines continues at most one earlier line, even one that had been left out. It
-  takes the first with its number and item, or else its item and price, or its item, or its number.
-  What's been billed on that line keeps counting, though not a quantity in another unit. A line that
-  once had no unit counts them all.
+  takes the first with its number, item and price, or else its item and price, its number and item,
+  its item, or its number. A missing price matches none. What's been billed on that line keeps
+  counting, though not a quantity in another unit. A line that once had no unit counts them all.
 - A sent line is matched in the last version up to its invoice's date that has its order line, or
   just one for its item, or else in the first after. Where its order line's number has stood for its
   own item, only those versions count. A draft invoice is held if that gives another line than the

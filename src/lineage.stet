@@ -3,18 +3,23 @@ import time { Date }
 import ./documents { Line, Listing, Order, OrderLine }
 
 // What a line may share with the one that it continues, from the strongest sign to the weakest.
-type Likeness = number_and_item | item_and_price | item | number
+type Likeness = number_item_and_price | item_and_price | number_and_item | item | number
 
 fn are_alike(ours: OrderLine, theirs: OrderLine, likeness: Likeness) -> Bool {
   match likeness {
+    :number_item_and_price => ours.id == theirs.id and share_item_and_price(ours, theirs)
+    :item_and_price => share_item_and_price(ours, theirs)
     :number_and_item => ours.id == theirs.id and ours.item.is_same(theirs.item)
-    :item_and_price => ours.item.is_same(theirs.item)
-      and ours.price is some(our)
-      and theirs.price is some(their)
-      and our.is_same(their)
     :item => ours.item.is_same(theirs.item)
     :number => ours.id == theirs.id
   }
+}
+
+fn share_item_and_price(ours: OrderLine, theirs: OrderLine) -> Bool {
+  ours.item.is_same(theirs.item)
+    and ours.price is some(our)
+    and theirs.price is some(their)
+    and our.is_same(their)
 }
 
 // Returns the position in `earlier` that each of `stated` continues, and the positions left over.

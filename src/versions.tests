@@ -165,7 +165,6 @@ test "what's been billed follows its line into a later version" {
   dearer = Row { id: "3", rate: 110 }
   (rows, expected): (List<Row>, Text) = each(
     ([dearer, Row {}, audit], "1"),
-    ([Row { rate: 110 }, Row { id: "3" }, audit], "1"),
     ([Row { item: "Counsel" }, audit], "1"),
     ([dearer, audit], "3"),
     ([dearer, Row { id: "4" }, audit], "4"),
@@ -174,6 +173,24 @@ test "what's been billed follows its line into a later version" {
     ([audit], ""),
   )
   expect billed_on(rows) == expected
+}
+
+test "what's been billed follows its rate, unless it named its number after that was reused" {
+  (named, date) = (each("", "1"), each("2026-12-31", "2027-01-05", "2027-02-01"))
+  rows = [Row { rate: 110 }, Row { id: "3" }, audit]
+  filed = [
+    version(1, [Row {}, audit]),
+    version(9, rows, worth(9000)),
+    dated(invoice("I0", [on_line(named, Row { hours: 4 })]), date),
+  ]
+  expected: List<Text> = if named == "1" and date == "2027-02-01" {
+    [short("1", 1100, 700, 1100), "sent", "sent"]
+  } else {
+    ["sent", "sent", short("3", 1000, 600, 1000)]
+  }
+
+  expect warnings_for(filed) == []
+  expect listed(filed, rows.map(row => invoice("I{row.id}", [on_line(row.id, row)]))) == expected
 }
 
 test "a used-up line stays used up when a version adds a line above it" {
