@@ -92,8 +92,11 @@ Versions:
   just one for its item, or else in the first after. Where its order line's number has stood for its
   own item, only those versions count. A draft invoice is held if that gives another line than the
   latest version does.
-- What's billed on a line that's left out counts against the order's total, without a warning. It
-  can be credited, though not to below zero, and the line has no upper limit.
+- What's billed on a line that's left out counts against the order's total. It can be credited,
+  though not to below zero, and the line has no upper limit.
+- There's one warning for each order line that a sent invoice billed, credited since or not, and that
+  the latest version leaves out or has in another unit. It gives the line's last number. A unit hasn't
+  changed if the latest version has none, has the sent line's, or has every earlier version's.
 - Where a sent line was matched by its item, a credit may give any number that its order line has had.
 
 Changes and cancellations:

@@ -330,7 +330,8 @@ fn compare_with_model(runs: [Steps], backdates: Bool = false) -> List<(Text, Ref
     }
 
     (reopened, warnings) = records.open_books(filed.reversed(), supplied)
-    expect warnings.is_empty()
+    expect warnings.size == desk.lines_lost()
+    expect warnings.all(warning => warning.ends_with("but the latest version leaves it out"))
     expect_same_balances(reopened, desk)
   }
 

@@ -122,7 +122,7 @@ pub Rank is Ordered
 pub fn Bill.rank(self) -> Rank { Rank { issued: @issued, size: @id.size, id: @id } }
 
 // How one version of an order that's been sent again had a line.
-pub data Listing { issued: Date, id: Text, item: Item }
+pub data Listing { issued: Date, id: Text, item: Item, unit: Text? }
 
 // An order needn't fix all of these. A line for expenses may have just an amount.
 pub data OrderLine {
@@ -165,6 +165,11 @@ pub data Order {
 // The lines that were left out have the positions after the others.
 pub fn Order.line(self, at: Int) -> read OrderLine? {
   if at < @lines.size { @lines.get(at) } else { @left_out.get(at - @lines.size) }
+}
+
+pub fn Order.line_title(self, at: Int) -> Text {
+  line = @line(at) else panic("a bill counts on a line that its order has had")
+  "order {@id} line {line.id}"
 }
 
 pub fn Order.has_versions(self) -> Bool {

@@ -40,15 +40,10 @@ pub spec fn is_ordered_rebate(orders: [Order], account: Account) -> Bool {
 fn account_name(orders: [Order], account: Account) -> Text {
   match account {
     :total(order) => "order {orders[order].id} total"
-    :amount(at) => "{line_name(orders[at.order], at.line)} amount"
-    :quantity(at) => "{line_name(orders[at.order], at.line)} quantity"
+    :amount(at) => "{orders[at.order].line_title(at.line)} amount"
+    :quantity(at) => "{orders[at.order].line_title(at.line)} quantity"
     :unordered => "no order"
   }
-}
-
-fn line_name(order: Order, at: Int) -> Text {
-  line = order.line(at) else panic("an account is for a line that its order has had")
-  "order {order.id} line {line.id}"
 }
 
 fn shown(account: Account, figure: Number) -> Text {

@@ -56,7 +56,7 @@ pub fn follow(
   (origins, left_out) = pair(earlier, stated)
   var lines = List<OrderLine>()
   for at, line in stated {
-    listing = Listing { issued, id: line.id, item: line.item }
+    listing = Listing { issued, id: line.id, item: line.item, unit: line.unit }
     lines.push(match origins[at] {
       some(origin) => continued(earlier[origin], line, listing)
       none => OrderLine { ..line, since: version, listings: [listing] }
@@ -81,7 +81,7 @@ data Fit { at: Int, issued: Date, has_item: Bool }
 fn fits_for(order: Order, line: Line) -> List<Fit> {
   var fits = List<Fit>(), at = 0
   while order.line(at) is some(ordered) {
-    for Listing { issued, id, item } in ordered.listings {
+    for Listing { issued, id, item, .. } in ordered.listings {
       is_fit = if line.order_line is some(named) { id == named } else { item.is_same(line.item) }
       if is_fit {
         fits.push(Fit { at, issued, has_item: item.is_same(line.item) })
@@ -104,4 +104,15 @@ pub fn find_line(order: Order, line: Line, billed: Date) -> Int? {
 
   fits.filter(fit => fit.issued <= billed).max_by(fit => fit.issued)?.at
     else fits.min_by(fit => fit.issued)?.at
+}
+
+// What the latest version does to the order line at `at` that may let `sent` be billed again.
+pub fn how_lost(order: Order, at: Int, sent: Line) -> Str? {
+  ordered = order.lines.get(at) else return "leaves it out"
+  latest = try ordered.unit
+
+  // A version without a unit took the bill's, and a bill without one may be in any version's.
+  had_other_unit =
+    ordered.listings.any(listing => (listing.unit else sent.unit) is some(unit) and unit != latest)
+  if had_other_unit and sent.unit != latest { "changes its unit" } else { none }
 }

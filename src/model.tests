@@ -121,6 +121,20 @@ pub fn Model.lines_on(self, client: Int, order: Int, item: Int) -> List<Open> {
     .flat_map(invoice => invoice.lines.filter(open => open.line.item == item))
 }
 
+// How many order lines have been billed, and then left out.
+pub fn Model.lines_lost(self) -> Int {
+  var lost = 0
+  for client, own in @orders {
+    for number, order in own {
+      for item, line in order.lines {
+        if line.is_left_out and not @lines_on(client, number, item).is_empty() { lost += 1 }
+      }
+    }
+  }
+
+  lost
+}
+
 // Takes the state on if it bills no day twice, and breaks no limit on a figure that rises or that
 // `draft` draws on. A change may have left the others overdrawn.
 fn Model.adopt(edit self, take after: Model, draft: Invoice? = none) -> Refusal? {

@@ -3,6 +3,8 @@ import big
 import ./books { Books }
 import ./documents { Bill, Change, Client, Kind, Order, OrderReference, Version }
 import ./files { Source }
+import ./ledger { OrderLineRef }
+import ./lineage
 import ./matching
 import ./number { Rounding }
 import ./orders
@@ -144,6 +146,21 @@ fn Records.current_orders(self, supplied: [Rule], edit warnings: List<Text>) -> 
   stated.map(order => orders.completed(order, rounding_for(supplied, order.client, order.currency)))
 }
 
+// The records can't say whether such work is on the order again, so the desk has to look.
+fn warn_of_lost_lines(opened: Books, edit warnings: List<Text>) {
+  var warned = Set<OrderLineRef>()
+  for billed in opened.invoices {
+    for position, service in billed.services {
+      at = service.order_line else continue
+      order = opened.orders[at.order]
+      how = lineage.how_lost(order, at.line, billed.invoice.lines[position]) else continue
+      if warned.add(at) {
+        warnings.push("{order.line_title(at.line)}: was billed, but the latest version {how}")
+      }
+    }
+  }
+}
+
 // Also returns a warning for each thing that couldn't be counted in full.
 pub fn open_books(take sources: List<Source>, supplied: [Rule]) -> (Books, List<Text>) {
   var records = Records {}, warnings = List<Text>()
@@ -166,6 +183,8 @@ pub fn open_books(take sources: List<Source>, supplied: [Rule]) -> (Books, List<
       warnings.push("{file}: {doubt}, so it counts only against the order's total")
     }
   }
+
+  warn_of_lost_lines(opened, edit warnings)
 
   for sent in records.numbers_of(:credit_note) {
     Filed { file, document: note } = records.bills[(:credit_note, sent)]

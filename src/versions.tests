@@ -154,7 +154,8 @@ fn billed_on(rows: [Row]) -> Text {
       each("2026-12-31", "2027-01-05", "2027-02-01"),
     ),
   ]
-  expect warnings_for(filed) == []
+  warnings: List<Text> = if rows == [audit] { [was_billed("1", "leaves it out")] } else { [] }
+  expect warnings_for(filed) == warnings
   rows
     .filter(row => listed(filed, [invoice("I2", [on_line(row.id, row)])]) != ["sent"])
     .map(row => row.id)
@@ -269,7 +270,7 @@ test "what's billed on a line that's left out uses up the total, and no other li
     version(20, [dearer]),
     dated(invoice("I1", [on_line(each("", "1"), Row { hours: 4 })]), "2027-01-05"),
   ]
-  expect warnings_for(filed) == []
+  expect warnings_for(filed) == [was_billed("1", "leaves it out")]
   expect listed(filed, [invoice("I2", [dearer])])
     == ["order PO-1 total: needs 1100.00, but 700.00 of 1100.00 is left"]
 }
@@ -416,7 +417,11 @@ test "a draft that's sent counts the same once it's filed, in any order of the f
 
     rng.shuffle(edit filed)
     (reopened, warnings) = records.open_books(sources(filed), supplied)
-    expect warnings == [] and reopened.orders == desk.orders
+    order = desk.orders[0]
+    lost = Set.of(desk.invoices.filter_map(billed => billed.services[0].order_line?.line))
+      .filter_map(at => order.left_out.get(at - order.lines.size)?.id)
+    expect warnings.sorted() == lost.map(id => was_billed(id, "leaves it out")).sorted()
+    expect reopened.orders == desk.orders
     expect reopened.invoices.sorted_by(billed => billed.invoice.rank())
       == desk.invoices.sorted_by(billed => billed.invoice.rank())
   }
