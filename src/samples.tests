@@ -1,10 +1,18 @@
-// Writes small UBL documents for tests. They're in whole euros without tax, and they add up.
+// Writes small UBL documents for tests. They're in whole euros, and they add up.
 import ./documents { Bill, Order }
 import ./number { Rounding }
 import ./orders
 import ./ubl
 
 pub const euro_rules = `[{"currency": "EUR", "mode": "half_up", "step": 0.01, "tax": "per_group"}]`
+
+// What's taxed has to come to whole hundreds.
+pub table Tax | code: Str | percent: Int {
+  outside     | "O"       | 0
+  zero        | "Z"       | 0
+  reduced     | "S"       | 7
+  standard    | "S"       | 19
+}
 
 // A line. `extra` is more XML to put in it.
 pub data Row {
@@ -14,6 +22,7 @@ pub data Row {
   halves: Int = 0,  // Half hours, on top of the whole ones.
   rate: Int = 100,
   discount: Int = 0,  // A charge if it's negative.
+  tax: Tax = :outside,
   extra: Text = "",
 }
 
@@ -51,8 +60,9 @@ pub fn with_item_id(source: Str, id: Str) -> Text {
   source.replace("</cac:Item>", cac("SellersItemIdentification", cbc("ID", id)) + "</cac:Item>")
 }
 
-fn untaxed(tag: Str) -> Text {
-  cac(tag, cbc("ID", "O") + cac("TaxScheme", cbc("ID", "VAT")))
+fn Tax.xml(self, tag: Str) -> Text {
+  rate = if self is :outside { "" } else { cbc("Percent", "{@percent}") }
+  cac(tag, cbc("ID", @code) + rate + cac("TaxScheme", cbc("ID", "VAT")))
 }
 
 fn adjustment(discount: Int, category: Str = "") -> Text {
@@ -70,11 +80,18 @@ fn Row.xml(self, quantity_tag: Str) -> Text {
     + euros("LineExtensionAmount", @amount())
     + adjustment(@discount)
     + @extra
-    + cac("Item", cbc("Name", @item) + untaxed("ClassifiedTaxCategory"))
+    + cac("Item", cbc("Name", @item) + @tax.xml("ClassifiedTaxCategory"))
     + cac("Price", euros("PriceAmount", @rate))
 }
 
-fn document(root: Str, id: Str, party_tag: Str, discount: Int, body: Str) -> Text {
+fn document(
+  root: Str,
+  id: Str,
+  party_tag: Str,
+  discount: Int,
+  body: Str,
+  tax: Tax = :outside,
+) -> Text {
   prefix = "urn:oasis:names:specification:ubl:schema:xsd:"
   "<{root} xmlns='{prefix}{root}-2' xmlns:cac='{prefix}CommonAggregateComponents-2'"
     + " xmlns:cbc='{prefix}CommonBasicComponents-2'>"
@@ -82,17 +99,17 @@ fn document(root: Str, id: Str, party_tag: Str, discount: Int, body: Str) -> Tex
     + cbc("IssueDate", "2027-02-01")
     + cbc("DocumentCurrencyCode", "EUR")
     + cac(party_tag, cac("Party", cac("PartyName", cbc("Name", "Acme"))))
-    + adjustment(discount, untaxed("TaxCategory"))
+    + adjustment(discount, tax.xml("TaxCategory"))
     + "{body}</{root}>"
 }
 
-fn totals(rows: [Row], discount: Int) -> Text {
+fn totals(rows: [Row], discount: Int, tax: Int = 0) -> Text {
   lines = rows.sum(row => row.amount())
   euros("LineExtensionAmount", lines)
     + euros(if discount < 0 { "ChargeTotalAmount" } else { "AllowanceTotalAmount" }, discount.abs())
-    + ["TaxExclusiveAmount", "TaxInclusiveAmount", "PayableAmount"]
-      .map(name => euros(name, lines - discount))
-      .join("")
+    + euros("TaxExclusiveAmount", lines - discount)
+    + euros("TaxInclusiveAmount", lines - discount + tax)
+    + euros("PayableAmount", lines - discount + tax)
 }
 
 fn order_lines(rows: [Row]) -> Text {
@@ -132,11 +149,21 @@ pub fn also_called(source: Str, name: Str) -> Text {
   source.replace("Acme", "Acme</cbc:Name></cac:PartyName><cac:PartyName><cbc:Name>{name}")
 }
 
-fn bill_body(root: Str, quantity_tag: Str, rows: [Row], discount: Int) -> Text {
-  taxable = euros("TaxableAmount", rows.sum(row => row.amount()) - discount)
-  no_tax = euros("TaxAmount", 0)
-  cac("TaxTotal", no_tax + cac("TaxSubtotal", taxable + no_tax + untaxed("TaxCategory")))
-    + cac("LegalMonetaryTotal", totals(rows, discount))
+fn bill_body(root: Str, quantity_tag: Str, rows: [Row], discount: Int, discount_tax: Tax) -> Text {
+  var subtotals = "", all_tax = 0
+  for tax in Tax.all {
+    own = rows.filter(row => row.tax == tax)
+    off = if tax == discount_tax { discount } else { 0 }
+    if own.is_empty() and off == 0 { continue }
+    taxable = own.sum(row => row.amount()) - off
+    due = taxable * tax.percent / 100
+    figures = euros("TaxableAmount", taxable) + euros("TaxAmount", due)
+    subtotals.add(cac("TaxSubtotal", figures + tax.xml("TaxCategory")))
+    all_tax += due
+  }
+
+  cac("TaxTotal", euros("TaxAmount", all_tax) + subtotals)
+    + cac("LegalMonetaryTotal", totals(rows, discount, all_tax))
     + rows.map(row => cac("{root}Line", row.xml(quantity_tag))).join("")
 }
 
@@ -146,9 +173,12 @@ pub fn invoice(
   order_id: Str = "PO-1",
   discount: Int = 0,
   extra: Str = "",
+  discount_tax: Tax = :outside,
 ) -> Text {
-  body = extra + for_order(order_id) + bill_body("Invoice", "InvoicedQuantity", rows, discount)
-  document("Invoice", id, "AccountingCustomerParty", discount, body)
+  body = extra
+    + for_order(order_id)
+    + bill_body("Invoice", "InvoicedQuantity", rows, discount, discount_tax)
+  document("Invoice", id, "AccountingCustomerParty", discount, body, discount_tax)
 }
 
 pub fn crediting(invoice_id: Str, line: Str = "") -> Text {
@@ -159,9 +189,16 @@ pub fn crediting(invoice_id: Str, line: Str = "") -> Text {
   )
 }
 
-pub fn credit_note(id: Str, invoice_id: Str, rows: [Row], discount: Int = 0) -> Text {
-  body = crediting(invoice_id) + bill_body("CreditNote", "CreditedQuantity", rows, discount)
-  document("CreditNote", id, "AccountingCustomerParty", discount, body)
+pub fn credit_note(
+  id: Str,
+  invoice_id: Str,
+  rows: [Row],
+  discount: Int = 0,
+  discount_tax: Tax = :outside,
+) -> Text {
+  body = crediting(invoice_id)
+    + bill_body("CreditNote", "CreditedQuantity", rows, discount, discount_tax)
+  document("CreditNote", id, "AccountingCustomerParty", discount, body, discount_tax)
 }
 
 // Puts a bill for 100 euros in another tax category.
