@@ -1,6 +1,6 @@
 // What an invoice has left to credit, from the records to the list.
 import ./runs { listed, order_of }
-import ./samples { Row, credit_note, crediting, invoice, worth }
+import ./samples { Row, Tax, credit_note, crediting, invoice, worth }
 
 const advice = Row { tax: :standard }
 const design = Row { id: "2", item: "Design", tax: :zero }
@@ -40,4 +40,80 @@ test "a charge can't be credited at a higher rate than it was billed" {
     credit_note("C5", "I2", [advice], -500, :zero),
   ]
   expect listed(filed, drafts) == [over("I2 VAT S 19% taxable", 1500, 1000), "sent"]
+}
+
+// Invoices I0 and I1 each have a line for each kind of tax, which is named after it.
+type Pick = Int where 0 <= it <= 1
+type Hundreds = Int where -3 <= it <= 9
+
+data TaxedSum { hundreds: Hundreds, tax: Tax }
+data TaxedRow { invoice: Pick, line: Tax, hours: Hundreds, other_tax: Tax? }
+type TaxedRows = List<TaxedRow> where 1 <= it.size <= 2
+
+data TaxedNote { is_draft: Bool, rows: TaxedRows, charge: TaxedSum? }
+type TaxedNotes = List<TaxedNote> where it.size <= 4
+
+fn TaxedRow.tax(self) -> Tax { @other_tax else @line }
+
+fn TaxedNote.xml(self, id: Str) -> Text {
+  rows = List.filled_by(@rows.size, at => Row {
+    id: "{at}",
+    item: @rows[at].line.name,
+    hours: @rows[at].hours,
+    tax: @rows[at].tax(),
+    extra: crediting("I{@rows[at].invoice}"),
+  })
+
+  credit_note(id, "I0", rows, -100 * (@charge?.hundreds else 0), @charge?.tax else :outside)
+}
+
+// The most that it can have given back of I0 under one tax. Nothing says which of two invoices a
+// discount or a charge is for.
+fn TaxedNote.credited(self, tax: Tax) -> Int {
+  own = @rows.filter(row => row.invoice == 0)
+  if own.is_empty() { return 0 }
+  lines = own.sum(row => if row.tax() == tax { 100 * row.hours } else { 0 })
+  rest = if @charge is some(charge) and charge.tax == tax { 100 * charge.hundreds } else { 0 }
+  lines + if own.size == @rows.size { rest } else { max(rest, 0) }
+}
+
+test "a tax category can be credited to what's left of it, and no further" (
+  off: TaxedSum,
+  notes: TaxedNotes,
+) {
+  tax = each(Tax.zero, :reduced, :standard)
+
+  // A large untaxed line keeps the invoice's total from being the limit.
+  rows = Tax.all.map(own => Row {
+    id: own.name,
+    item: own.name,
+    hours: if own is :outside { 900 } else { 10 },
+    tax: own,
+  })
+
+  var filed: List<Text> = [order_of(rows)], drafts = List<Text>()
+  for id in ["I0", "I1"] {
+    filed.push(invoice(id, rows, discount: 100 * off.hundreds, discount_tax: off.tax))
+  }
+
+  var left = 1000 - if off.tax == tax { 100 * off.hundreds } else { 0 }
+  for at, note in notes.sorted_by(note => note.is_draft) {
+    if note.is_draft {
+      drafts.push(note.xml("C{at}"))
+      if listed(filed, drafts).last() != "sent" { continue }
+      expect note.credited(tax) <= max(left, 0)
+    } else {
+      filed.push(note.xml("C{at}"))
+    }
+
+    left -= note.credited(tax)
+  }
+
+  // A charge on the whole note gives money back without needing room on a line.
+  most = max(left, 0)
+  no_hours = [Row { ..rows[0], hours: 0 }]
+  drafts.push(credit_note("C8", "I0", no_hours, -most - 100, tax))
+  drafts.push(credit_note("C9", "I0", no_hours, -most, tax))
+  expect listed(filed, drafts).last_items(2)
+    == [over("I0 VAT {tax.code} {tax.percent}% taxable", most + 100, left), "sent"]
 }
