@@ -29,6 +29,7 @@
     billed day. README.md has the one exception, for a sent note that names the wrong order line.
 12. The list is the same however the records' files are named or ordered.
 13. No invoice is sent at a price, or for a day, that only an earlier version of its order allowed.
+14. No note is sent that credits more in a tax category and rate than its invoice has left to credit.
 
 ## Other rules
 The list:
@@ -171,8 +172,13 @@ Credit notes:
   that fits. One that only lowers it is sent even if the order stays overdrawn.
 - A draft that's dated ahead of a sent note for the same invoice is held if the order of the two
   changes what's freed.
-- Last, a draft is held if it lowers the amount billed on an order line, or else on an order's
+- Then a draft is held if it lowers the amount billed on an order line, or else on an order's
   total, to below zero. A rebate's order line isn't exempt, and quantities aren't checked for this.
+- Last, a draft is held if it credits a positive amount in a tax category and rate, and that's more
+  than its invoice has left there. Every bill counts by its own lines, discounts and charges, each as
+  it was taxed, whatever its `TaxSubtotal` says. A sent note counts even if it frees nothing, unless
+  it's to another client or in another currency. Where it may be for several invoices, a credit counts
+  for them all, and a charge for none.
 
 Records:
 - Invoices, and then credit notes, are booked by date and number. A line that repeats several sent

@@ -135,10 +135,16 @@ fn check_categories(bill: Bill) {
   for group in bill.tax_groups { check_has_one_group(bill, group.category) }
 }
 
-fn taxable_in(bill: Bill, category: TaxCategory) -> Number {
+pub fn taxable_in(bill: Bill, category: TaxCategory) -> Number {
   claim result.value() == formulas.taxable_in(bill, category)
 
-  var sum = lines_in(bill, category)
+  lines_in(bill, category).plus(adjustments_in(bill, category))
+}
+
+pub fn adjustments_in(bill: Bill, category: TaxCategory) -> Number {
+  claim result.value() == formulas.adjustments_in(bill, category)
+
+  var sum = Number(0)
   for taxed in bill.adjustments {
     if taxed.category == category { sum = sum.plus(taxed.adjustment.signed_amount()) }
   }

@@ -3,8 +3,8 @@ part crediting
 
 import ./arithmetic
 import ./billing { Billed }
-import ./credits
-import ./documents { Bill, Kind, Order }
+import ./credits { Portion }
+import ./documents { Bill, Kind, Order, TaxGroup }
 import ./formulas
 import ./freeing
 import ./hold { Hold }
@@ -21,9 +21,9 @@ pub type Books {
   pub readonly orders: List<Order>,
   pub readonly ledger: Ledger = Ledger(),
   pub readonly invoices: List<Billed> = [],
-  positions: Map<Text, Int> = Map(),        // Where each number is in `invoices`.
-  history: Map<Int, List<Refund>> = Map(),  // The credits on each invoice, as they were booked.
-  given_back: Map<Int, Number> = Map(),     // For each invoice, even by credits that freed nothing.
+  positions: Map<Text, Int> = Map(),         // Where each number is in `invoices`.
+  history: Map<Int, List<Refund>> = Map(),   // The credits on each invoice, as they were booked.
+  given_back: Map<Portion, Number> = Map(),  // Even by credits that freed nothing.
   numbers: Set<(Kind, Text)> = Set(),
 }
   // What's used of an order is just what's still billed on the invoices that have been sent.

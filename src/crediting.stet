@@ -76,6 +76,12 @@ fn Books.send_credit_note(edit self, note: Bill, step: Positive) {
     }
   }
 
+  claim if succeeds {
+    every refund in refunded {
+      keeps_within_taxable(note, refund, (old @invoices)[refund.invoice].invoice, old @given_back)
+    }
+  }
+
   placement = credits.place(@invoices, @positions, note)
   if placement.doubts.first() is some(doubt) { fail doubt }
 
@@ -85,8 +91,10 @@ fn Books.send_credit_note(edit self, note: Bill, step: Positive) {
   outcomes = parts.map(refund => checked_outcome(refund, @invoices[refund.invoice]))
   for refund in parts { check_tax(note, refund, @invoices[refund.invoice].invoice) }
 
-  given_back = placement.given_back(note)
-  for invoice, amount in given_back { @check_is_owed(invoice, amount) }
+  given_back = placement.given_back(note, @invoices)
+  for portion, amount in given_back {
+    if portion.category is none { @check_is_owed(portion, amount) }
+  }
 
   for refund in parts {
     sent = @history.get(refund.invoice) else continue
@@ -96,6 +104,10 @@ fn Books.send_credit_note(edit self, note: Bill, step: Positive) {
   changes = @changes_for(outcomes)
   limits.check_rises(@orders, @ledger, changes)
   limits.check_falls(@orders, @ledger, changes)
+  for refund in parts {
+    check_taxable(note, refund, @invoices[refund.invoice].invoice, @given_back)
+  }
+
   @post_credit_note(note, parts, outcomes, changes)
   add_given_back(edit @given_back, given_back)
 }
@@ -121,16 +133,42 @@ fn check_tax(note: Bill, refund: Refund, invoice: Bill) {
 }
 
 // A sent note may have given back more than it freed, and that can't be given back again.
-fn Books.check_is_owed(self, invoice: Int, amount: Number) {
-  billed = @invoices[invoice]
-  left = billed.invoice.totals.before_tax.minus(@given_back.get(invoice) else Number(0))
+fn Books.check_is_owed(self, whole: Portion, amount: Number) {
+  billed = @invoices[whole.invoice]
+  left = billed.invoice.totals.before_tax.minus(@given_back.get(whole) else Number(0))
   if amount.is_positive() { check_is_part(billed.total_figure(), amount, left) }
 }
 
-fn add_given_back(edit totals: Map<Int, Number>, amounts: Map<Int, Number>) {
-  for invoice, amount in amounts {
-    totals[invoice] = (totals.get(invoice) else Number(0)).plus(amount)
+// In each tax category, it gives back no more than the invoice billed there, less the earlier
+// notes.
+spec fn keeps_within_taxable(
+  note: Bill,
+  refund: Refund,
+  invoice: Bill,
+  given_back: Map<Portion, Number>,
+) -> Bool {
+  every group in note.tax_groups {
+    category = group.category
+    earlier = given_back.get(Portion { invoice: refund.invoice, category })?.value() else 0
+    refund.stated_in(note, category) <= max(formulas.taxable_in(invoice, category) - earlier, 0)
   }
+}
+
+fn check_taxable(note: Bill, refund: Refund, invoice: Bill, given_back: Map<Portion, Number>) {
+  claim succeeds == keeps_within_taxable(note, refund, invoice, given_back)
+
+  for TaxGroup { category, .. } in note.tax_groups {
+    credited = refund.taxable_in(note, category)
+    earlier = given_back.get(Portion { invoice: refund.invoice, category }) else Number(0)
+    left = arithmetic.taxable_in(invoice, category).minus(earlier)
+    if credited.is_positive() {
+      check_is_part("{invoice.title()} {category} taxable amount", credited, left)
+    }
+  }
+}
+
+fn add_given_back(edit totals: Map<Portion, Number>, amounts: Map<Portion, Number>) {
+  for portion, amount in amounts { number.add_at(edit totals, portion, amount) }
 }
 
 spec fn is_plain_credit(refund: Refund, before: Billed, after: Billed) -> Bool {
@@ -172,7 +210,7 @@ pub fn Books.record_credit_note(edit self, note: Bill, step: Positive) -> List<H
   parts = refunds.split(note, placement, step)
   outcomes = parts.map(refund => refund.outcome(@invoices[refund.invoice]))
   @post_credit_note(note, parts, outcomes, @changes_for(outcomes))
-  add_given_back(edit @given_back, placement.given_back(note))
+  add_given_back(edit @given_back, placement.given_back(note, @invoices))
 
   var doubts = placement.doubts + outcomes.flat_map(outcome => outcome.doubts)
   if parts.size > 1 and not placement.off_lines.is_zero() { doubts.push(unshared_adjustments()) }

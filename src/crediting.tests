@@ -1,5 +1,5 @@
 // What an invoice has left to credit, from the records to the list.
-import ./runs { listed, order_of }
+import ./runs { for_bolt, listed, order_of }
 import ./samples { Row, Tax, credit_note, crediting, invoice, worth }
 
 const advice = Row { tax: :standard }
@@ -40,6 +40,33 @@ test "a charge can't be credited at a higher rate than it was billed" {
     credit_note("C5", "I2", [advice], -500, :zero),
   ]
   expect listed(filed, drafts) == [over("I2 VAT S 19% taxable", 1500, 1000), "sent"]
+}
+
+test "a sent note that fits no line uses up a tax category, unless it's another client's" {
+  goodwill = credit_note("C1", "I1", [Row { ..advice, item: "Goodwill", hours: 1 }])
+  filed = [roomy_order(), discounted_invoice()]
+  draft = credit_note("C2", "I1", [Row { ..advice, hours: 8 }])
+  expect listed(filed + [goodwill], [draft]) == [over("I1 VAT S 19% taxable", 800, 700)]
+  expect listed(filed + [for_bolt(goodwill)], [draft]) == ["sent"]
+}
+
+test "a charge to another client makes no room in a tax category" {
+  charge = for_bolt(credit_note("C1", "I1", [Row { ..advice, hours: -2 }]))
+  expect listed([roomy_order(), discounted_invoice(), charge], [credit_note("C2", "I1", [advice])])
+    == [over("I1 VAT S 19% taxable", 1000, 800)]
+}
+
+test "a tax category is checked last" {
+  filed = [roomy_order(), discounted_invoice(), invoice("I2", [Row { ..advice, hours: -1 }])]
+  expect listed(filed, [credit_note("C1", "I1", [advice])])
+    == ["order PO-1 line 1 amount: gives back 1000.00, but 900.00 is billed"]
+}
+
+test "a rate is the same however it's written" {
+  sent = credit_note("C1", "I1", [Row { ..advice, hours: 6 }]).replace(">19<", ">19.00<")
+  draft = credit_note("C2", "I1", [Row { ..advice, hours: 3 }]).replace(">19<", ">+019.0<")
+  expect listed([roomy_order(), discounted_invoice(), sent], [draft])
+    == [over("I1 VAT S 19% taxable", 300, 200)]
 }
 
 // Invoices I0 and I1 each have a line for each kind of tax, which is named after it.

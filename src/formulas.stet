@@ -73,7 +73,11 @@ pub spec fn has_one_group_per_category(bill: Bill) -> Bool {
 }
 
 pub spec fn taxable_in(bill: Bill, category: TaxCategory) -> Int {
-  lines_in(bill, category) + bill.adjustments.sum(taxed => if taxed.category == category {
+  lines_in(bill, category) + adjustments_in(bill, category)
+}
+
+pub spec fn adjustments_in(bill: Bill, category: TaxCategory) -> Int {
+  bill.adjustments.sum(taxed => if taxed.category == category {
     signed(taxed.adjustment)
   } else {
     0

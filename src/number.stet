@@ -71,6 +71,13 @@ pub fn total(numbers: [Number]) -> Number {
   sum
 }
 
+pub fn add_at<K: Key + Copy>(edit sums: Map<K, Number>, key: K, amount: Number) {
+  from key
+
+  edit sum = sums.get_or_insert(key, Number(0))
+  sum = sum.plus(amount)
+}
+
 // Rounds to a multiple of `step`, such as 0.01.
 pub data Rounding { step: Positive, mode: Round }
 

@@ -1,9 +1,11 @@
 // Works out what a credit note frees on one invoice.
+import ./arithmetic
 import ./billing { Billed, Service }
 import ./credit_formulas { cost_of, is_work, names_day, quantity_of }
 import ./credits { Placed, Placement }
 import ./discounts
-import ./documents { Bill, Line, Rank }
+import ./documents { Bill, Line, Rank, TaxCategory }
+import ./formulas
 import ./freeing
 import ./hold { Hold }
 import ./number { Number, Positive }
@@ -81,6 +83,27 @@ pub spec fn Refund.stated_lines(self, at: Int) -> [Line] {
 // What it says that it gives back in all, before tax.
 pub spec fn Refund.stated_total(self) -> Int {
   @lines.sum(placed => placed.line.amount.value()) + @off_lines.value()
+}
+
+// What it says that it gives back in one tax category, if all of the note's discounts and charges
+// are for this invoice.
+pub spec fn Refund.stated_in(self, note: Bill, category: TaxCategory) -> Int {
+  @lines.sum(placed => if placed.line.category == category {
+    placed.line.amount.value()
+  } else {
+    0
+  }) + formulas.adjustments_in(note, category)
+}
+
+pub fn Refund.taxable_in(self, note: Bill, category: TaxCategory) -> Number {
+  claim result.value() == @stated_in(note, category)
+
+  var sum = Number(0)
+  for placed in @lines {
+    if placed.line.category == category { sum = sum.plus(placed.line.amount) }
+  }
+
+  sum.plus(arithmetic.adjustments_in(note, category))
 }
 
 pub fn Refund.amounts(self, billed: Billed) -> List<Number> {
