@@ -1,5 +1,6 @@
 // Which documents are for one client.
-import ./runs { hour, listed, order_of }
+import ./rules { Rule }
+import ./runs { hour, listed, order_of, stop_for }
 import ./samples { Row, credit_note, days, invoice }
 
 // An element at `path` in a client's details.
@@ -49,4 +50,75 @@ test "three clients that are each number 1000 are told apart" {
     "sent",
     "sent",
   ]
+}
+
+const names: List<Text> = ["Party/PartyName/Name", "Party/PartyLegalEntity/RegistrationName"]
+
+data Known { path: Text, scheme: Text, client: Client }
+
+// Each way for a document to know its client by `value`, and by nothing else.
+fn ways_to_give(value: Str) -> List<Known> {
+  identifiers: List<Text> = [
+    account,
+    endpoint,
+    party_id,
+    tax_id,
+    "Party/PartyLegalEntity/CompanyID",
+  ]
+  var ways = List<Known>()
+  for path in names + identifiers {
+    for scheme in ["", "0184", "0106"] {
+      bill = samples.as_bill(for_client(hour("I1"), "", element(path, value, scheme)))
+      ways.push(Known { path: copy path, scheme, client: bill.client })
+    }
+  }
+
+  ways
+}
+
+test "digits alone match only their own kind, wherever they're given" {
+  ways = ways_to_give(each("1000", " 0\n", "7300010000001730001000000173", "١٠٠٠"))
+  for ours in ways {
+    for theirs in ways {
+      is_one_kind = if names.has(ours.path) or names.has(theirs.path) {
+        names.has(ours.path) and names.has(theirs.path)
+      } else if ours.scheme.is_empty() or theirs.scheme.is_empty() {
+        ours.path == theirs.path
+      } else {
+        ours.scheme == theirs.scheme
+      }
+
+      expect ours.client.is_same(theirs.client) == is_one_kind
+    }
+  }
+}
+
+test "anything else matches in any element, and other digits in none" {
+  (first, second, expected) = each(
+    ("DE1", "de1", true),
+    ("10-00", "10-00", true),
+    ("10 00", "10  00", true),
+    ("1000", "01000", false),
+  )
+  others = ways_to_give(second)
+  for ours in ways_to_give(first) {
+    expect others.all(theirs => ours.client.is_same(theirs.client) == expected)
+  }
+}
+
+test "a rounding rule's client is any kind of identifier" {
+  rule = Rule { ..rules.parse(samples.euro_rules)[0], client: "1000" }
+  for known in ways_to_give("1000") { expect rules.rule_for([rule], known.client, "EUR") == rule }
+}
+
+test "a blank scheme is none, and its case doesn't matter" {
+  filed = [for_client(order_of([Row {}]), "Acme", element(party_id, "1000", "GLN"))]
+  draft = for_client(hour("I1"), "Acme Ltd", element(party_id, "1000", each(" ", " gln")))
+  expect listed(filed, [draft]) == ["sent"]
+}
+
+test "a copy may give an identifier in another element, unless it's digits alone" {
+  (source, value) = (each(order_of([Row {}]), hour("I1")), each("DE1", "1000"))
+  filed = [party_id, endpoint].map(path => for_client(source, "Acme", element(path, value)))
+  expect (stop_for(filed) is none) == (value == "DE1")
 }
