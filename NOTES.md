@@ -30,6 +30,8 @@
 12. The list is the same however the records' files are named or ordered.
 13. No invoice is sent at a price, or for a day, that only an earlier version of its order allowed.
 14. No note is sent that credits more in a tax category and rate than its invoice has left to credit.
+15. Two clients are never taken for one just because different kinds of identifier have the same
+    digits.
 
 ## Other rules
 The list:
@@ -61,6 +63,10 @@ Figures:
 Orders:
 - Two documents are for the same client if they share a name or an identifier, ignoring case and how
   words are spaced. An invoice is also known by its order's.
+- An identifier of digits alone matches only one of its kind: with the same `schemeID` if both give
+  one, and otherwise in the same element. It matches no name, but a rounding rule's `client` matches
+  any. The two `CompanyID`s are different elements. A `schemeID` ignores case, and a blank one is none.
+- Two records that give such an identifier in different elements or schemes aren't copies.
 - An invoice is for one order, and is held without one. A line goes to the order line that it names,
   or else to the only one for its item. Items compare by the seller's item number if both have one,
   and otherwise by name.

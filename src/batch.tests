@@ -226,7 +226,7 @@ fn source(name: Str, text: Str) -> Source { Source { name, contents: :document(u
 
 fn expect_same_balances(books: Books, desk: Model) {
   for position, order in books.orders {
-    client = if order.client.keys.has("client 0") { 0 } else { 1 }
+    client = if order.client.identifiers[0].key == "client 0" { 0 } else { 1 }
     number = if order.id == "PO-0" { 0 } else { 1 }
     expect "{books.ledger.used(:total(position))}" == "{desk.total_used(client, number)}"
     for item in 0..rates.size {

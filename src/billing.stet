@@ -83,7 +83,7 @@ pub fn Billed.new(
 
   claim result.total.account == account
     and result.total.value() == (old invoice).totals.before_tax.value()
-  claim every key in (old invoice).client.keys { result.client.keys.has(key) }
+  claim every own in (old invoice).client.identifiers { result.client.identifiers.has(own) }
   claim every at, service in result.services {
     service.order_line == targets[at]
       and service.counts_against_its_line((old invoice).lines[at], order)
@@ -109,7 +109,7 @@ pub fn Billed.new(
   }
 
   var client = copy invoice.client
-  if order is some(known) { client.keys.extend(known.client.keys) }
+  if order is some(known) { client.identifiers.extend(known.client.identifiers) }
   total = Entry { account, figure: invoice.totals.before_tax }
   Billed { invoice, client, services, total }
 }

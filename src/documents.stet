@@ -8,11 +8,34 @@ import ./period { Period }
 // A name without its differences of case or spacing.
 pub fn name_key(name: Str) -> Text { unicode.name_key(unicode.words(name).join(" ")) }
 
+// Where an identifier was given: the path to its element, and any schemeID.
+pub data IdKind { element: Text, scheme: Text? }
+
+fn IdKind.is_same(self, other: IdKind) -> Bool {
+  if @scheme is some(ours) and other.scheme is some(theirs) {
+    ours == theirs
+  } else {
+    @element == other.element
+  }
+}
+
+// A client's name or identifier. Only an identifier of digits alone has a `kind`, since unrelated
+// registers give out the same numbers.
+pub data Identifier { key: Text, kind: IdKind? = none }
+
+fn Identifier.is_same(self, other: Identifier) -> Bool {
+  if @key != other.key { return false }
+  if @kind is some(ours) and other.kind is some(theirs) { return ours.is_same(theirs) }
+  @kind is none and other.kind is none
+}
+
 // A client's orders and our invoices seldom carry the same set of identifiers, so a client is known
 // by every one that a document gives, including its name.
-pub data Client { keys: List<Text> }
+pub data Client { identifiers: List<Identifier> }
 
-pub fn Client.is_same(self, other: Client) -> Bool { @keys.any(key => other.keys.has(key)) }
+pub fn Client.is_same(self, other: Client) -> Bool {
+  @identifiers.any(ours => other.identifiers.any(theirs => ours.is_same(theirs)))
+}
 
 // `id` is the seller's.
 pub data Item { id: Text?, name: Text, name_key: Text }

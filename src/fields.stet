@@ -56,19 +56,23 @@ pub fn text(parent: Element, path: Str) -> Text {
   optional_text(parent, path) else fail unreadable(parent, "has no {path}")
 }
 
-// Unlike the others, this follows every repeat along the path.
-pub fn all_texts(parent: Element, path: Str) -> List<Text> {
+// Unlike the others, this follows every repeat along the path. It leaves out empty elements.
+pub fn find_all(parent: Element, path: Str) -> List<Element> {
   (name, below) = path.cut('/')
-  var texts = List<Text>()
+  var found = List<Element>()
   for child in parent.children {
     if not is_named(child, name) { continue }
     match below {
-      some(rest) => texts.append(all_texts(child, rest))
-      none => if not child.text.is_empty() { texts.push(child.text) }
+      some(rest) => found.append(find_all(child, rest))
+      none => if not child.text.is_empty() { found.push(child) }
     }
   }
 
-  texts
+  found
+}
+
+pub fn all_texts(parent: Element, path: Str) -> List<Text> {
+  find_all(parent, path).map(element => element.text)
 }
 
 pub fn as_number(element: Element) -> Number {

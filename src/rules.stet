@@ -33,7 +33,8 @@ pub fn parse(source: [u8]) -> List<Rule> { json.decode_strict<List<Rule>>(source
 
 fn Rule.applies_to(self, client: Client, currency: Str) -> Bool {
   if @currency is some(only) and only != currency { return false }
-  client.keys.has(documents.name_key(@client else return true))
+  key = documents.name_key(@client else return true)
+  client.identifiers.any(identifier => identifier.key == key)
 }
 
 pub fn rule_for(rules: [Rule], client: Client, currency: Str) -> Rule? {

@@ -1,3 +1,4 @@
+import ./documents { Identifier }
 import ./samples { Row }
 
 const supplied = """
@@ -9,7 +10,8 @@ const supplied = """
   """
 
 fn chosen(client: Str, currency: Str) -> Text? {
-  rule = try rule_for(parse(supplied), Client { keys: ["123", client] }, currency)
+  identifiers: List<Identifier> = [Identifier { key: "123" }, Identifier { key: client }]
+  rule = try rule_for(parse(supplied), Client { identifiers }, currency)
   "{rule.mode} {rule.step}"
 }
 

@@ -1,8 +1,10 @@
 // Turns UBL 2 files into documents.
 import big
+import unicode
 import ./documents {
-  Adjustment, Bill, Change, Client, Document, Item, Kind, Line, Order, OrderLine, OrderReference,
-  Price, Reference, TaxCategory, TaxGroup, TaxedAdjustment, Totals, Version,
+  Adjustment, Bill, Change, Client, Document, IdKind, Identifier, Item, Kind, Line, Order,
+  OrderLine, OrderReference, Price, Reference, TaxCategory, TaxGroup, TaxedAdjustment, Totals,
+  Version,
 }
 import ./fields {
   Unreadable, amount, find, optional_amount, optional_date, optional_number, optional_text,
@@ -291,9 +293,23 @@ const client_identifiers: List<Text> = [
 ]
 
 fn read_client(party: Element) -> Client {
-  identifiers = client_identifiers.flat_map(path => fields.all_texts(party, path))
+  identifiers = client_identifiers.flat_map(
+    path => fields.find_all(party, path).map(element => read_identifier(element, path))
+  )
   if identifiers.is_empty() { fail unreadable(party, "has no name or identifier") }
-  Client { keys: identifiers.map(identifier => documents.name_key(identifier)) }
+  Client { identifiers }
+}
+
+fn read_identifier(element: Element, path: Str) -> Identifier {
+  key = documents.name_key(element.text)
+  is_name = element.name is "Name" | "RegistrationName"
+  if is_name or not key.chars.all(unicode.is_digit) { return Identifier { key } }
+
+  scheme = documents.name_key(element.attribute("schemeID") else "")
+  Identifier {
+    key,
+    kind: IdKind { element: path, scheme: if scheme.is_empty() { none } else { scheme } },
+  }
 }
 
 fn read_item(item: Element) -> Item {

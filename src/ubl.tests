@@ -5,7 +5,7 @@ const discounted: Str = embed "../testdata/discounted.xml"
 test "an invoice is read" {
   bill = samples.as_bill(discounted)
   expect bill.title() == "invoice INV-1" and bill.currency == "EUR"
-  expect bill.client.keys == ["7300010000001", "acme"]
+  expect bill.client.identifiers.map(known => known.key) == ["7300010000001", "acme"]
   expect "{bill.periods[0]}" == "2027-01-01 to 2027-01-31"
   expect bill.lines.map(line => "{line.quantity}") == ["7.5", "2.333333333333333", "5"]
   expect bill.tax_groups.map(group => "{group.category}") == ["VAT S 19%", "VAT S 7%"]

@@ -75,7 +75,7 @@ fn merged(history: [Version]) -> Order {
 
   // Sent bills and a cancellation may know the client only as an earlier version did.
   order.client = Client {
-    keys: Set.of(history.flat_map(version => version.order.client.keys)).keys(),
+    identifiers: Set.of(history.flat_map(version => version.order.client.identifiers)).keys(),
   }
 
   order
