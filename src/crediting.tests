@@ -1,6 +1,6 @@
 // What an invoice has left to credit, from the records to the list.
 import ./runs { for_bolt, listed, order_of }
-import ./samples { Row, Tax, credit_note, crediting, invoice, worth }
+import ./samples { Row, Tax, credit_note, crediting, days, delivered, invoice, worth }
 
 const advice = Row { tax: :standard }
 const design = Row { id: "2", item: "Design", tax: :zero }
@@ -143,4 +143,35 @@ test "a tax category can be credited to what's left of it, and no further" (
   drafts.push(credit_note("C9", "I0", no_hours, -most, tax))
   expect listed(filed, drafts).last_items(2)
     == [over("I0 VAT {tax.code} {tax.percent}% taxable", most + 100, left), "sent"]
+}
+
+// Advice and design for 1000.00 each, dated only by their delivery.
+fn delivered_invoice(id: Str) -> Text {
+  invoice(id, [advice, Row { ..design, tax: :standard }], extra: delivered(31))
+}
+
+test "a sent credit for other days frees nothing, but its line can't be paid back again" {
+  other = Row { ..design, tax: :standard }
+  first_line = crediting("I1", "1")
+  filed = [
+    order_of([advice, other].map(row => Row { ..row, hours: 20 })),
+    delivered_invoice("I1"),
+    delivered_invoice("I2"),
+    credit_note("C1", "I1", [Row { ..advice, extra: days(5, 9) + first_line }]),
+    credit_note("C2", "I2", [Row { ..advice, hours: 4, extra: days(5, 9) }]),
+  ]
+  drafts = [
+    credit_note("C3", "I1", [Row { ..advice, extra: first_line }]),
+    credit_note("C4", "I1", [other]),
+    credit_note("C5", "I2", [Row { ..advice, hours: 7 }]),
+    credit_note("C6", "I2", [Row { ..advice, hours: 6 }]),
+    invoice("I3", [Row { ..advice, hours: 7 }]),
+  ]
+  expect listed(filed, drafts) == [
+    over("I1 line 1", 1000, 0),
+    "sent",
+    over("I2 line 1", 700, 600),
+    "sent",
+    "order PO-1 line 1 amount: needs 700.00, but 600.00 of 2000.00 is left",
+  ]
 }
