@@ -1,6 +1,8 @@
 // What an invoice has left to credit, from the records to the list.
 import ./runs { for_bolt, listed, order_of }
-import ./samples { Row, Tax, credit_note, crediting, days, delivered, invoice, worth }
+import ./samples {
+  Row, Tax, credit_note, crediting, days, delivered, for_order, for_order_line, invoice, worth,
+}
 
 const advice = Row { tax: :standard }
 const design = Row { id: "2", item: "Design", tax: :zero }
@@ -174,4 +176,60 @@ test "a sent credit for other days frees nothing, but its line can't be paid bac
     "sent",
     "order PO-1 line 1 amount: needs 700.00, but 600.00 of 2000.00 is left",
   ]
+}
+
+// How a sent note says that it's for the advice, and what else it says that doesn't fit.
+type Pointer = item | number | number_on_note | item_and_unknown_number
+type Misfit = other_days | other_order_line | other_order
+
+data SentCredit { hours: Hundreds, pointer: Pointer, misfit: Misfit? }
+type SentCredits = List<SentCredit> where it.size <= 4
+
+fn SentCredit.xml(self, id: Str) -> Text {
+  var row = Row { ..advice, hours: @hours }, references = crediting("I1")
+  if @pointer is :number | :number_on_note { row.item = "Refund" }
+  match @pointer {
+    :item => {}
+    :number => row.extra = crediting("I1", "1")
+    :number_on_note => references = crediting("I1", "1")
+    :item_and_unknown_number => row.extra = crediting("I1", "9")
+  }
+
+  match @misfit {
+    none => {}
+    some(:other_days) => row.extra += days(5, 9)
+    some(:other_order_line) => row.extra += for_order_line("2")
+    some(:other_order) => references += for_order("PO-2")
+  }
+
+  credit_note(id, "I1", [row]).replace(crediting("I1"), references)
+}
+
+fn SentCredit.is_stray_charge(self) -> Bool {
+  @hours < 0 and not (@misfit is none and @pointer is :item | :number)
+}
+
+test "a line can be credited to what sent notes left of it, and no further" (sent: SentCredits) {
+  // A large line keeps the invoice's total from being the limit.
+  other = Row { ..design, hours: 100, tax: :standard }
+  var filed: List<Text> = [
+    order_of([advice, other]),
+    invoice("I1", [advice, other], extra: delivered(31)),
+  ]
+  for at, credit in sent { filed.push(credit.xml("C{at}")) }
+
+  left = max(10 - sent.sum(credit => credit.hours), 0)
+  verdicts = listed(filed, [
+    credit_note("C7", "I1", [Row { ..other, hours: 101 }]),
+    credit_note("C8", "I1", [Row { ..advice, hours: left + 1 }]),
+    credit_note("C9", "I1", [Row { ..advice, hours: left }]),
+  ])
+  expect verdicts[0] == over("I1 line 2", 10100, 10000)
+
+  // A charge that fits no line isn't billed on this one, so there may be less to credit.
+  if sent.any(credit => credit.is_stray_charge()) {
+    expect verdicts[1].starts_with("invoice I1 line 1 amount")
+  } else {
+    expect verdicts[1..] == [over("I1 line 1", 100 * left + 100, 100 * left), "sent"]
+  }
 }
