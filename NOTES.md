@@ -29,7 +29,8 @@
     billed day. README.md has the one exception, for a sent note that names the wrong order line.
 12. The list is the same however the records' files are named or ordered.
 13. No invoice is sent at a price, or for a day, that only an earlier version of its order allowed.
-14. No note is sent that credits more in a tax category and rate than its invoice has left to credit.
+14. No note is sent that credits more of a line, or in a tax category and rate, than its invoice has
+    left to credit.
 15. Two clients are never taken for one just because different kinds of identifier have the same
     digits.
 
@@ -155,7 +156,7 @@ Credit notes:
   item on the invoices named. Its own period, order line and item number mustn't contradict that,
   and nor must its order, or else the note's. An order numbered NA is none.
 - A note's lines for the same invoice line are netted, and a negative one's days stay billed.
-- Crediting all that's left of a line frees its quantity and all of its days.
+- Crediting all that's still billed of a line frees its quantity and all of its days.
 - A partial credit frees quantity only if it's at the billed price and unit, and gives back that
   price less at most its share of the line's discounts. Otherwise it's a price correction, and frees
   only money. With the quantity, it frees just the days in its line's own period, and none if that
@@ -196,6 +197,11 @@ Records:
   counts against the order's total), and for any part of a credit that can't be placed or is more
   than was billed. That part frees nothing, but it has been paid back, so a draft can't credit it
   again on any invoice that it may be for.
+- Such a part also lowers what's left to credit on the line that it names, or else the only one for
+  its item, as far as zero. A number that the invoice lacks names no line. If nothing else fits, a line
+  that's listed on the whole note counts as one for its item. The part lowers none if it points to no
+  single line, or is to another client or in another currency.
+- Such parts for one line are netted, but never leave more to credit than is still billed.
 - A sent note whose net credit on a line is negative charges for it again, with all of its days. A
   charge that fits no line counts against the order's total, for each invoice that it may be for.
 - A symbolic link inside a folder is read as a document, so one to a folder is unreadable. So is one

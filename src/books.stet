@@ -3,7 +3,7 @@ part crediting
 
 import ./arithmetic
 import ./billing { Billed }
-import ./credits { Portion }
+import ./credits { Placement, Portion, Target }
 import ./documents { Bill, Kind, Order, TaxGroup }
 import ./formulas
 import ./freeing
@@ -24,6 +24,7 @@ pub type Books {
   positions: Map<Text, Int> = Map(),         // Where each number is in `invoices`.
   history: Map<Int, List<Refund>> = Map(),   // The credits on each invoice, as they were booked.
   given_back: Map<Portion, Number> = Map(),  // Even by credits that freed nothing.
+  unfreed: Map<Target, Number> = Map(),      // Given back for a line, without coming off it.
   numbers: Set<(Kind, Text)> = Set(),
 }
   // What's used of an order is just what's still billed on the invoices that have been sent.

@@ -78,6 +78,12 @@ fn Books.send_credit_note(edit self, note: Bill, step: Positive) {
 
   claim if succeeds {
     every refund in refunded {
+      keeps_within_lines(refund, (old @invoices)[refund.invoice], old @unfreed)
+    }
+  }
+
+  claim if succeeds {
+    every refund in refunded {
       keeps_within_taxable(note, refund, (old @invoices)[refund.invoice].invoice, old @given_back)
     }
   }
@@ -88,7 +94,7 @@ fn Books.send_credit_note(edit self, note: Bill, step: Positive) {
   parts = refunds.split(note, placement, step)
   if parts.size > 1 and not note.adjustments.is_empty() { fail unshared_adjustments() }
 
-  outcomes = parts.map(refund => checked_outcome(refund, @invoices[refund.invoice]))
+  outcomes = parts.map(refund => checked_outcome(refund, @invoices[refund.invoice], @unfreed))
   for refund in parts { check_tax(note, refund, @invoices[refund.invoice].invoice) }
 
   given_back = placement.given_back(note, @invoices)
@@ -177,7 +183,26 @@ spec fn is_plain_credit(refund: Refund, before: Billed, after: Billed) -> Bool {
   }
 }
 
-fn checked_outcome(refund: Refund, billed: Billed) -> Outcome {
+// No line's credit goes past what's still billed of it, less what was given back without freeing
+// it. For a rebate, those are all negative.
+spec fn keeps_within_lines(refund: Refund, billed: Billed, unfreed: Map<Target, Number>) -> Bool {
+  every line, service in billed.services {
+    credited = refund.stated_for(line)
+    earlier = unfreed.get(Target { invoice: refund.invoice, line })?.value() else 0
+    left = service.amount.value() - earlier
+    min(left, 0) <= credited <= max(left, 0)
+  }
+}
+
+// What a sent note didn't free can bring this nearer to zero, but not past it or further away.
+fn left_to_credit(billed: Number, unfreed: Number) -> Number {
+  left = billed.minus(unfreed)
+  (low, high) = if billed.is_negative() { (billed, Number(0)) } else { (Number(0), billed) }
+  if low.exceeds(left) { low } else if left.exceeds(high) { high } else { left }
+}
+
+fn checked_outcome(refund: Refund, billed: Billed, unfreed: Map<Target, Number>) -> Outcome {
+  claim if succeeds { keeps_within_lines(refund, billed, unfreed) }
   claim if succeeds {
     result.invoice == refund.invoice
       and freeing.frees_only_what_it_credits(refund, billed, result.after)
@@ -186,7 +211,9 @@ fn checked_outcome(refund: Refund, billed: Billed) -> Outcome {
 
   amounts = refund.amounts(billed)
   for at, amount in amounts {
-    check_is_part(billed.line_figure(at), amount, billed.services[at].amount.figure)
+    earlier = unfreed.get(Target { invoice: refund.invoice, line: at }) else Number(0)
+    left = left_to_credit(billed.services[at].amount.figure, earlier)
+    check_is_part(billed.line_figure(at), amount, left)
   }
 
   check_is_part(
@@ -209,12 +236,35 @@ pub fn Books.record_credit_note(edit self, note: Bill, step: Positive) -> List<H
   placement = credits.place(@invoices, @positions, note)
   parts = refunds.split(note, placement, step)
   outcomes = parts.map(refund => refund.outcome(@invoices[refund.invoice]))
+  add_unfreed(edit @unfreed, placement, parts, @invoices)
   @post_credit_note(note, parts, outcomes, @changes_for(outcomes))
   add_given_back(edit @given_back, placement.given_back(note, @invoices))
 
   var doubts = placement.doubts + outcomes.flat_map(outcome => outcome.doubts)
   if parts.size > 1 and not placement.off_lines.is_zero() { doubts.push(unshared_adjustments()) }
   doubts
+}
+
+// Adds the credits that don't fit their line, and any that go past what's still billed of it.
+fn add_unfreed(
+  edit unfreed: Map<Target, Number>,
+  placement: Placement,
+  parts: [Refund],
+  sent: [Billed],
+) {
+  for misfit in placement.misfits {
+    number.add_at(edit unfreed, misfit.target, misfit.line.amount)
+  }
+
+  for refund in parts {
+    billed = sent[refund.invoice]
+    for line, amount in refund.amounts(billed) {
+      excess = amount.minus(billed.services[line].amount.creditable())
+      if excess.is_positive() {
+        number.add_at(edit unfreed, Target { invoice: refund.invoice, line }, excess)
+      }
+    }
+  }
 }
 
 spec fn net_change(invoices: [Billed], outcomes: [Outcome], account: Account) -> Int {

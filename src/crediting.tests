@@ -233,3 +233,49 @@ test "a line can be credited to what sent notes left of it, and no further" (sen
     expect verdicts[1..] == [over("I1 line 1", 100 * left + 100, 100 * left), "sent"]
   }
 }
+
+test "a sent credit lowers no line unless it points to just one of its own client's" {
+  rows = [advice, design, Row { ..design, id: "3" }, Row { ..advice, id: "4", item: "Audit" }]
+  misfit = Row { ..advice, extra: days(5, 9) }
+  sent = each(
+    credit_note("C1", "I1", [design]),
+    credit_note("C1", "I1", [Row { ..advice, item: "Goodwill" }]),
+    credit_note("C1", "I1", [Row { ..advice, extra: crediting("I1", "1") + crediting("I1", "2") }]),
+    credit_note("C1", "I1", [Row { ..advice, extra: crediting("I1") + crediting("I2") }]),
+    for_bolt(credit_note("C1", "I1", [misfit])),
+    credit_note("C1", "I1", [misfit]).replace("EUR", "USD"),
+  )
+  filed = [roomy_order(), invoice("I1", rows, extra: delivered(31)), invoice("I2", rows), sent]
+  row = rows[each(0..4)]
+  draft = credit_note("C2", "I1", [Row { ..row, extra: crediting("I1", row.id) }])
+  expect listed(filed, [draft]) == ["sent"]
+}
+
+test "the line that a sent credit names outranks its item" {
+  sent = credit_note("C1", "I1", [Row { ..advice, extra: days(5, 9) + crediting("I1", "2") }])
+  drafts = [
+    credit_note("C2", "I1", [Row { ..design, tax: :standard }]),
+    credit_note("C3", "I1", [advice]),
+  ]
+  expect listed([roomy_order(), delivered_invoice("I1"), sent], drafts)
+    == [over("I1 line 2", 1000, 0), "sent"]
+}
+
+test "a sent charge for other days undoes such a credit, but adds nothing to the line" {
+  (charged, left) = each((1, 700), (4, 1000), (9, 1000))
+  filed = [
+    roomy_order(),
+    delivered_invoice("I1"),
+    credit_note("C1", "I1", [Row { ..advice, hours: 4, extra: days(5, 9) }]),
+    credit_note(each("C0", "C2"), "I1", [Row { ..advice, hours: -charged, extra: days(5, 9) }]),
+  ]
+  expect listed(filed, [credit_note("C3", "I1", [Row { ..advice, hours: 11 }])])
+    == [over("I1 line 1", 1100, left)]
+}
+
+test "a negative line isn't reversed twice either" {
+  rows = [advice, Row { ..design, hours: -2 }]
+  sent = credit_note("C1", "I1", [Row { ..design, hours: -1, extra: for_order_line("9") }])
+  expect listed([roomy_order(), invoice("I1", rows), sent], [credit_note("C2", "I1", rows)])
+    == [over("I1 line 2", -200, -100)]
+}

@@ -154,17 +154,42 @@ pub fn find_target(sent: [Billed], positions: Map<Text, Int>, note: Bill, credit
   }
 }
 
+// The line that a credit names, or else the only one for its item, whatever else the credit says.
+fn pointed_to(sent: [Billed], invoices: [Int], note: Bill, credit: Line) -> Target? {
+  var meant: Target? = none, hinted = List<Target>()
+  for at in invoices {
+    invoice = sent[at].invoice
+    for line, billed in invoice.lines {
+      if may_mean(note, credit, invoice, billed) {
+        if meant is not none { return none }
+        meant = Target { invoice: at, line }
+      } else if credit.item.is_same(billed.item) or lists_line(note, invoice, billed) {
+        hinted.push(Target { invoice: at, line })
+      }
+    }
+  }
+
+  if meant is none and hinted is [only] { only } else { meant }
+}
+
+fn lists_line(note: Bill, invoice: Bill, billed: Line) -> Bool {
+  note.references.any(
+    reference => reference.invoice == invoice.id and reference.lines.has(billed.id)
+  )
+}
+
 // A credit note's line, and the invoice line that it credits.
 pub data Placed { target: Target, line: Line }
 
 // `off_lines` is the part of the note's total that belongs to no invoice line, such as a discount.
-// There's a doubt for each line that doesn't fit just one. `candidates` has the invoices that each
-// of the note's lines may be for, placed or not. `charged` has those that it may charge for
-// something, with no line to put that on.
+// There's a doubt for each line that doesn't fit just one, and `misfits` has those of them that
+// still point to one. `candidates` has the invoices that each of the note's lines may be for,
+// placed or not. `charged` has those that it may charge for something, with no line to put that on.
 pub data Placement {
   lines: List<Placed>,
   off_lines: Number,
   doubts: List<Hold>,
+  misfits: List<Placed>,
   candidates: List<List<Int>>,
   charged: List<Int>,
 }
@@ -192,14 +217,17 @@ pub fn place(sent: [Billed], positions: Map<Text, Int>, note: Bill) -> Placement
   }
 
   var lines = List<Placed>(), doubts = List<Hold>(), off_lines = copy note.totals.before_tax
-  var candidates = List<List<Int>>(), charged = List<Int>()
+  var misfits = List<Placed>(), candidates = List<List<Int>>(), charged = List<Int>()
   for line in note.lines {
     target = find_target(sent, positions, note, line) catch doubt {
       doubts.push(doubt)
       candidates.push(invoices_named(note, line).filter_map(id => positions.get(id)))
-      if line.amount.is_negative() or note.totals.before_tax.is_negative() {
-        charged.append(own_invoices(sent, positions, note, line))
+      own = own_invoices(sent, positions, note, line)
+      if pointed_to(sent, own, note, line) is some(meant) {
+        misfits.push(Placed { target: meant, line })
       }
+
+      if line.amount.is_negative() or note.totals.before_tax.is_negative() { charged.append(own) }
 
       // What it credits can't be freed, but what it charges still comes off the rest.
       if line.amount.is_positive() { off_lines = off_lines.minus(line.amount) }
@@ -213,7 +241,7 @@ pub fn place(sent: [Billed], positions: Map<Text, Int>, note: Bill) -> Placement
   }
 
   if not off_lines.is_negative() { charged.clear() }
-  Placement { lines, off_lines, doubts, candidates, charged }
+  Placement { lines, off_lines, doubts, misfits, candidates, charged }
 }
 
 fn own_invoices(sent: [Billed], positions: Map<Text, Int>, note: Bill, credit: Line) -> List<Int> {
