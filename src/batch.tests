@@ -10,7 +10,7 @@ import ./ubl
 // There are few of everything, so that documents often meet.
 type Pick = Int where 0 <= it <= 1
 type Halves = Int where -4 <= it <= 8
-type Hours = Int where 0 <= it <= 8
+type Hours = Int where -2 <= it <= 8
 type Day = Int where 1 <= it <= 16
 
 table Off | percent: Int {
@@ -435,7 +435,7 @@ fn amended_runs(edit rng: random.Rng) -> List<Steps> {
         order: rng.below(4) / 3,
         fate: if rng.chance(0.85) { :applied } else { Fate.all[1 + rng.below(3)] },
         item: rng.below(2),
-        hours: rng.below(9),
+        hours: rng.below(11) - 2,
         is_dearer: rng.chance(0.3),
         is_closed: rng.chance(0.2),
         value: if rng.chance(0.4) { rng.below(31) } else { none },
@@ -455,7 +455,7 @@ fn resent_runs(edit rng: random.Rng) -> List<Steps> {
       :resend(Reissue {
         client: rng.below(4) / 3,
         order: rng.below(4) / 3,
-        hours: rng.below(9),
+        hours: rng.below(11) - 2,
         is_dearer: rng.chance(0.3),
         left_out: if rng.chance(0.3) { rng.below(2) } else { none },
         first_id: rng.below(2),

@@ -51,6 +51,14 @@ spec fn frees_nothing(before: Books, after: Books) -> Bool {
   }
 }
 
+// No amount has risen to above zero on a rebate's line.
+spec fn keeps_rebates(before: Books, after: Books) -> Bool {
+  every account: Account {
+    sum_for(after.ledger.entries, account) <= sum_for(before.ledger.entries, account)
+      or not limits.charges_for_rebate(after.orders, after.ledger.entries, account)
+  }
+}
+
 // Books a draft as sent, or fails with the reason to hold it.
 pub fn Books.send(edit self, bill: Bill, rule: Rule) {
   claim if succeeds { formulas.adds_up(bill, rule) }
@@ -61,6 +69,7 @@ pub fn Books.send(edit self, bill: Bill, rule: Rule) {
 
   claim if fails { identical(self, old self) }
   claim overdraws_nothing(old self, self)
+  claim keeps_rebates(old self, self)
   claim if bill.kind is :invoice { frees_nothing(old self, self) }
   claim if bill.kind is :credit_note { gives_back_only_what_is_billed(old self, self) }
 

@@ -16,6 +16,8 @@ fn limit_of(orders: [Order], account: Account) -> Number? {
 // This doesn't call `limit_of`, so that a slip there can't hide from the claims.
 pub spec fn is_within_limit(orders: [Order], entries: [Entry], account: Account) -> Bool {
   used = sum_for(entries, account)
+  if charges_for_rebate(orders, entries, account) { return false }
+  if used <= 0 and is_ordered_rebate(orders, account) { return true }
   match account {
     :total(at) => if orders.get(at)?.value is some(value) { used <= value.value() }
     :amount(at) => if orders.get(at.order)?.lines.get(at.line)?.amount is some(amount) {
@@ -35,6 +37,13 @@ pub spec fn is_ordered_rebate(orders: [Order], account: Account) -> Bool {
       orders.get(at.order)?.lines.get(at.line)?.amount is some(amount) and amount.value() < 0
     :total(_) | :unordered => false
   }
+}
+
+// A rebate's line that a later version leaves out is still no place for a charge.
+pub spec fn charges_for_rebate(orders: [Order], entries: [Entry], account: Account) -> Bool {
+  :amount(at) = account else return false
+  ordered = orders.get(at.order)?.line(at.line)?.amount else return false
+  ordered.value() < 0 and sum_for(entries, account) > 0
 }
 
 fn account_name(orders: [Order], account: Account) -> Text {

@@ -8,6 +8,7 @@ pub const rates: List<Int> = [2000, 3000]
 pub const ordered_halves = 8
 pub const order_discount = 7000
 
+// With negative hours, it's a rebate.
 pub data Ordered {
   halves: Int = ordered_halves,
   rate: Int,
@@ -28,7 +29,10 @@ pub data Order {
 
 // It's a whole order, but a cancellation is final.
 pub fn Order.resend(edit self, lines: [Ordered], value: Int?, days: [Int]) {
-  @lines = lines
+  for item, line in lines {
+    if line.is_left_out { @lines[item].is_left_out = true } else { @lines[item] = line }
+  }
+
   @value =
     value else lines.sum(line => if line.is_left_out { 0 } else { line.halves * line.rate / 2 })
   @days = days
@@ -145,17 +149,18 @@ fn Model.adopt(edit self, take after: Model, draft: Invoice? = none) -> Refusal?
       if Set.of(days).size < days.size { return :repeat }
       for order in 0..2 {
         Ordered { halves: most, rate, is_left_out, .. } = @orders[client][order].lines[item]
-        if is_left_out { continue }
+        if is_left_out and most >= 0 { continue }
         was = @lines_on(client, order, item)
         now = after.lines_on(client, order, item)
         is_drawn = draft is not none and now.size > was.size
         amount = now.sum(open => open.amount)
         halves = now.sum(open => open.halves)
-        if amount > most * rate / 2 and (is_drawn or amount > was.sum(open => open.amount)) {
+        if amount > max(most, 0) * rate / 2 and (is_drawn or amount > was.sum(open => open.amount)) {
           return :over_amount
         }
 
-        if halves > most and (is_drawn or halves > was.sum(open => open.halves)) {
+        if is_left_out { continue }
+        if halves > max(most, 0) and (is_drawn or halves > was.sum(open => open.halves)) {
           return :over_hours
         }
       }
@@ -188,6 +193,7 @@ pub fn Model.bill(edit self, take invoice: Invoice) -> Refusal? {
 
   if invoice.total < 0 { return :frees_order }
   for item in 0..rates.size {
+    if order.lines[item].halves < 0 { continue }
     lines = invoice.lines.filter(open => open.line.item == item)
     if lines.sum(open => open.amount) < 0 or lines.sum(open => open.halves) < 0 {
       return :frees_order
