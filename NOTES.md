@@ -12,7 +12,8 @@
 1. Nothing is sent with a figure that's off, even by a cent, from what exact decimal arithmetic and
    the supplied rounding rule give.
 2. No draft is sent that would take its order, or a line of it, past what was ordered, counting
-   earlier bills, credit notes and the drafts ahead of it in the list.
+   earlier bills, credit notes and the drafts ahead of it in the list. Less rebate than was ordered
+   isn't past its line.
 3. A credit note frees only the lines and amounts that it credits, and never more than was billed.
    It frees lines, hours and days only with the money that it gives back for them. One that's sent
    is booked in full, and counts the same once it's in the records.
@@ -33,6 +34,7 @@
     left to credit.
 15. Two clients are never taken for one just because different kinds of identifier have the same
     digits.
+16. No draft is sent that raises the amount billed on a rebate's order line above zero.
 
 ## Other rules
 The list:
@@ -81,6 +83,8 @@ Orders:
   or if its total before tax is negative, whether or not the order limits that figure. Each is
   checked just ahead of what's left of it. An order line whose amount, stated or worked out, is
   negative is exempt, but the total never is.
+- On such a rebate's line, a negative amount or quantity lets the balance rise as far as zero. Above
+  that, the hold shows what's left of the figure as ordered. The order's total still applies.
 - Every day that a draft invoice bills has to be in a `ValidityPeriod` of its order, if that has any.
   The hold shows the line's earliest day outside. A period without both dates is ignored. One with
   both is unreadable if either isn't a date, or if it ends before it starts.
@@ -101,7 +105,7 @@ Versions:
   own item, only those versions count. A draft invoice is held if that gives another line than the
   latest version does.
 - What's billed on a line that's left out counts against the order's total. It can be credited,
-  though not to below zero, and the line has no upper limit.
+  though not to below zero, and the line has no upper limit, except zero for a rebate's amount.
 - There's one warning for each order line that a sent invoice billed, credited since or not, and that
   the latest version leaves out or has in another unit. It gives the line's last number. A unit hasn't
   changed if the latest version has none, has the sent line's, or has every earlier version's.

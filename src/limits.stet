@@ -7,10 +7,22 @@ import ./number { Number }
 fn limit_of(orders: [Order], account: Account) -> Number? {
   match account {
     :total(order) => orders.get(order)?.value
-    :amount(at) => orders.get(at.order)?.lines.get(at.line)?.amount
+    :amount(at) => amount_limit(try orders.get(at.order), at.line)
     :quantity(at) => orders.get(at.order)?.lines.get(at.line)?.quantity
     :unordered => none
   }
+}
+
+// A line that's been left out has no limit, unless it's a rebate.
+fn amount_limit(order: Order, at: Int) -> Number? {
+  amount = try order.line(at)?.amount
+  if at < order.lines.size or amount.is_negative() { amount } else { none }
+}
+
+fn is_rebate(orders: [Order], account: Account) -> Bool {
+  account is :amount(at) | :quantity(at)
+    and limit_of(orders, :amount(at)) is some(ordered)
+    and ordered.is_negative()
 }
 
 // This doesn't call `limit_of`, so that a slip there can't hide from the claims.
@@ -30,20 +42,17 @@ pub spec fn is_within_limit(orders: [Order], entries: [Entry], account: Account)
   }
 }
 
-// The order itself has a negative amount for this line.
+// The order itself has a negative amount for this line, or had when it last listed it.
 pub spec fn is_ordered_rebate(orders: [Order], account: Account) -> Bool {
   match account {
     :amount(at) | :quantity(at) =>
-      orders.get(at.order)?.lines.get(at.line)?.amount is some(amount) and amount.value() < 0
+      orders.get(at.order)?.line(at.line)?.amount is some(amount) and amount.value() < 0
     :total(_) | :unordered => false
   }
 }
 
-// A rebate's line that a later version leaves out is still no place for a charge.
 pub spec fn charges_for_rebate(orders: [Order], entries: [Entry], account: Account) -> Bool {
-  :amount(at) = account else return false
-  ordered = orders.get(at.order)?.line(at.line)?.amount else return false
-  ordered.value() < 0 and sum_for(entries, account) > 0
+  account is :amount(_) and is_ordered_rebate(orders, account) and sum_for(entries, account) > 0
 }
 
 fn account_name(orders: [Order], account: Account) -> Text {
@@ -81,13 +90,7 @@ pub fn check_invoice(orders: [Order], billed: Ledger, entries: [Entry]) {
 
 // Only a credit note may free an order, since only a note is held to the rules for credits.
 fn check_frees_nothing(orders: [Order], account: Account, needed: Number) {
-  if not needed.is_negative() { return }
-  if account is :amount(at) | :quantity(at)
-      and limit_of(orders, :amount(at)) is some(ordered)
-      and ordered.is_negative() {
-    return
-  }
-
+  if not needed.is_negative() or is_rebate(orders, account) { return }
   fail Hold {
     figure: account_name(orders, account),
     problem: "would fall by {shown(account, Number(0).minus(needed))}, which takes a credit note",
@@ -145,7 +148,12 @@ fn check_is_billed(orders: [Order], billed: Ledger, net: Ledger, account: Accoun
 
 fn check_account(orders: [Order], billed: Ledger, account: Account, needed: Number) {
   limit = limit_of(orders, account) else return
-  left = limit.minus(billed.used(account))
+  used = billed.used(account)
+
+  // Less rebate than was ordered isn't past the order.
+  if is_rebate(orders, account) and not used.plus(needed).is_positive() { return }
+
+  left = limit.minus(used)
   if needed.exceeds(left) {
     fail Hold {
       figure: account_name(orders, account),

@@ -42,3 +42,41 @@ test "an ordered rebate can be billed in halves, but not as a charge" {
   expect listed([order_with(rows)], drafts)
     == ["order PO-1 line 2 amount: needs 50.00, but -100.00 of -100.00 is left", "sent", "sent"]
 }
+
+test "half of an invoice and its rebate can be reversed, and then the rest" {
+  rows = work_and_rebate()
+  drafts = [
+    credit_note("C1", "I1", rows.map(half_of)),
+    credit_note("C2", "I1", rows.map(half_of)),
+    invoice("I2", rows),
+  ]
+  expect listed([order_with(rows), invoice("I1", rows)], drafts) == ["sent", "sent", "sent"]
+}
+
+test "less rebate still has to fit the order's total" {
+  expect listed([order_with([Row {}, rebate])], [invoice("I1", [Row {}, half_of(rebate)])])
+    == ["order PO-1 total: needs 950.00, but 900.00 of 900.00 is left"]
+}
+
+fn verdict_for(ordered: Row, billed: Row) -> Text {
+  listed([order_of([Row {}, ordered])], [invoice("I1", [Row { hours: 5 }, billed])])[0]
+}
+
+test "a quantity may rise to zero only if it's negative, and a rebate's" {
+  as_unit = Row { ..rebate, hours: 1, rate: -100 }
+  fee = Row { ..rebate, rate: -100 }
+  expect verdict_for(rebate, Row { ..rebate, hours: 1, discount: 200 })
+    == "order PO-1 line 2 quantity: needs 1, but -1 of -1 is left"
+  expect verdict_for(as_unit, Row { ..as_unit, hours: 2 })
+    == "order PO-1 line 2 quantity: needs 2, but 1 of 1 is left"
+  expect verdict_for(fee, Row { ..fee, hours: 0 })
+    == "order PO-1 line 2 quantity: needs 0, but -1 of -1 is left"
+}
+
+test "a rebate that's been charged back can't be reversed too, even once it's left out" {
+  rows = [Row {}, rebate]
+  later: List<Text> = each([], [order_of([Row { hours: 20 }]).replace("2027-02-01", "2027-03-01")])
+  filed = [order_with(rows), invoice("I1", rows), invoice("I2", [Row { ..rebate, hours: 1 }])]
+  expect listed(filed + later, [credit_note("C1", "I1", rows)])
+    == ["order PO-1 line 2 amount: needs 100.00, but -100.00 of -100.00 is left"]
+}

@@ -155,7 +155,8 @@ fn Model.adopt(edit self, take after: Model, draft: Invoice? = none) -> Refusal?
         is_drawn = draft is not none and now.size > was.size
         amount = now.sum(open => open.amount)
         halves = now.sum(open => open.halves)
-        if amount > max(most, 0) * rate / 2 and (is_drawn or amount > was.sum(open => open.amount)) {
+        if amount > max(most, 0) * rate / 2
+            and (is_drawn or amount > was.sum(open => open.amount)) {
           return :over_amount
         }
 

@@ -117,14 +117,16 @@ fn added(listed: OrderLine, since: Int) -> OrderLine {
 
 // Lines are rounded as the client's invoices are, so one for just what was ordered fits exactly.
 pub fn completed(take order: Order, rounding: Rounding) -> Order {
-  for edit line in order.lines {
-    if line.amount is none and line.quantity is some(quantity) and line.price is some(price) {
-      line.amount = quantity.scaled(price.amount, price.per, rounding).plus(line.adjustments)
-    }
-  }
-
+  for edit line in order.lines { complete_line(edit line, rounding) }
+  for edit line in order.left_out { complete_line(edit line, rounding) }
   if order.value is none { order.value = total_of(order.lines)?.plus(order.adjustments) }
   order
+}
+
+fn complete_line(edit line: OrderLine, rounding: Rounding) {
+  if line.amount is none and line.quantity is some(quantity) and line.price is some(price) {
+    line.amount = quantity.scaled(price.amount, price.per, rounding).plus(line.adjustments)
+  }
 }
 
 fn total_of(lines: [OrderLine]) -> Number? {
