@@ -7,6 +7,10 @@
   does, even if the value is just the sum of the remaining lines.
 - What if a version changes the currency of an order that's been billed? The sent invoice no longer
   fits its order, so the run stops.
+- Should a sent line's price help to find its order line? It doesn't. So an invoice that kept an old
+  number after a version's date counts on the line that has that number now, if that's for its item.
+- Has a sent note with too deep a discount paid its lines back in full? It hasn't: each line has that
+  whole discount left to credit, within what's left of its tax category and its invoice.
 
 ## Rules that must always hold
 1. Nothing is sent with a figure that's off, even by a cent, from what exact decimal arithmetic and

@@ -1,4 +1,5 @@
 # Reviews
+Bugs 2, 4, 7, 8, 9 and 10 have since been put right, within the limits that README.md gives.
 
 ## 2027-01-08, at 01ba52a
 Tried on the built program:
