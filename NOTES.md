@@ -1,17 +1,5 @@
 # Notes
 
-## Open questions
-- May a draft use a line number that an earlier version gave to other work? It's held if it would
-  count on that other line once it's filed, since rule 2 outranks meeting just the latest version.
-- Does what was billed on a line that the latest version leaves out use up that version's value? It
-  does, even if the value is just the sum of the remaining lines.
-- What if a version changes the currency of an order that's been billed? The sent invoice no longer
-  fits its order, so the run stops.
-- Should a sent line's price help to find its order line? It doesn't. So an invoice that kept an old
-  number after a version's date counts on the line that has that number now, if that's for its item.
-- Has a sent note with too deep a discount paid its lines back in full? It hasn't: each line has that
-  whole discount left to credit, within what's left of its tax category and its invoice.
-
 ## Rules that must always hold
 1. Nothing is sent with a figure that's off, even by a cent, from what exact decimal arithmetic and
    the supplied rounding rule give.
@@ -106,10 +94,12 @@ Versions:
   counting, though not a quantity in another unit. A line that once had no unit counts them all.
 - A sent line is matched in the last version up to its invoice's date that has its order line, or
   just one for its item, or else in the first after. Where its order line's number has stood for its
-  own item, only those versions count. A draft invoice is held if that gives another line than the
-  latest version does.
-- What's billed on a line that's left out counts against the order's total. It can be credited,
-  though not to below zero, and the line has no upper limit, except zero for a rebate's amount.
+  own item, only those versions count. Its price isn't compared. A draft invoice is held if that gives
+  another line than the latest version does.
+- What's billed on a line that's left out counts against the order's total, even one that's just the
+  sum of the remaining lines. It can be credited, though not to below zero, and the line has no upper
+  limit, except zero for a rebate's amount.
+- The run stops if the latest version isn't in the currency of an invoice that's been sent for it.
 - There's one warning for each order line that a sent invoice billed, credited since or not, and that
   the latest version leaves out or has in another unit. It gives the line's last number. A unit hasn't
   changed if the latest version has none, has the sent line's, or has every earlier version's.
@@ -172,8 +162,8 @@ Credit notes:
 - A note's discount on the whole document, less its charges, can't exceed its lines' share of the
   invoice's, which is spread over the lines in its tax category. The exception is a note that clears
   every line and the total. Otherwise a draft is held, and a sent note gets a warning and has the
-  whole discount taken off each line. A negative line that can't be placed counts as such a
-  discount.
+  whole discount taken off each line, which then has that much left to credit. A negative line that
+  can't be placed counts as such a discount.
 - So a fee that's kept back as a discount on the whole note is held. As a discount on a line it's
   sent, and the note frees its money but no hours or days.
 - To allow for rounding, quantity times price is rounded down, and a share of a discount is rounded
