@@ -279,3 +279,82 @@ test "a negative line isn't reversed twice either" {
   expect listed([roomy_order(), invoice("I1", rows), sent], [credit_note("C2", "I1", rows)])
     == [over("I1 line 2", -200, -100)]
 }
+
+test "a sent note to another client lowers its invoice's total, but no line or tax category" {
+  rows = [advice, design]
+  note = credit_note("C1", "I1", [Row { ..advice, hours: 4 }])
+  filed = [order_of(rows), invoice("I1", rows), each(for_bolt(note), note.replace("EUR", "USD"))]
+  drafts = [
+    credit_note("C2", "I1", [advice]),
+    credit_note("C3", "I1", [Row { ..design, hours: 7 }]),
+    credit_note("C4", "I1", [Row { ..design, hours: 6 }]),
+  ]
+  expect listed(filed, drafts)
+    == ["sent", "invoice I1 total: credits 700.00, but 600.00 is left to credit", "sent"]
+}
+
+test "what a sent note credited beyond a line counts against it once it's charged for again" {
+  rows = [advice, Row { ..design, tax: :standard }]
+  filed = [
+    order_of(rows),
+    invoice("I2", rows),
+    credit_note("C5", "I2", [Row { ..advice, hours: 12 }]),
+    credit_note("C6", "I2", [Row { ..advice, hours: -5 }]),
+  ]
+  drafts = [
+    credit_note("C7", "I2", [Row { ..advice, hours: 4 }]),
+    credit_note("C8", "I2", [Row { ..advice, hours: 3 }]),
+  ]
+  expect listed(filed, drafts) == [over("I2 line 1", 400, 300), "sent"]
+}
+
+test "a total meets what's still billed ahead of the lines' tax, and what's been paid back after" {
+  goodwill = credit_note("C1", "I1", [Row { ..advice, item: "Goodwill", hours: 4 }])
+  filed = [roomy_order(), invoice("I1", [advice]), goodwill]
+  mistaxed = [Row { ..advice, tax: :reduced }]
+  drafts = [
+    credit_note("C2", "I1", mistaxed, -100, :standard),
+    credit_note("C3", "I1", mistaxed),
+    credit_note("C4", "I1", [advice]),
+  ]
+  expect listed(filed, drafts) == [
+    "invoice I1 total: credits 1100.00, but 1000.00 is left to credit",
+    "line 1 tax category: is VAT S 7%, but invoice I1 line 1 says VAT S 19%",
+    "invoice I1 total: credits 1000.00, but 600.00 is left to credit",
+  ]
+}
+
+test "a note is held for its lines' places, then their amounts, its discount and their tax" {
+  half = Row { ..design, hours: 5, tax: :standard }
+  filed = [
+    order_of([advice, design]),
+    invoice("I1", [advice]),
+    invoice("I2", [Row { ..half, id: "1" }, half]),
+  ]
+  fair = Row { ..advice, extra: crediting("I1", "1") }
+  mistaxed = Row { ..fair, tax: :reduced }
+  too_much = Row { ..mistaxed, hours: 11 }
+  vague = Row { ..half, hours: 1, extra: crediting("I2") }
+  drafts = [
+    credit_note("C1", "I1", [too_much, vague], 100, :reduced),
+    credit_note(
+      "C2",
+      "I1",
+      [too_much, Row { ..vague, extra: crediting("I2", "1") }],
+      100,
+      :reduced,
+    ),
+    credit_note("C3", "I1", [too_much], 100, :reduced),
+    credit_note("C4", "I1", [mistaxed], 100, :reduced),
+    credit_note("C5", "I1", [mistaxed]),
+    credit_note("C6", "I1", [fair]),
+  ]
+  expect listed(filed, drafts) == [
+    "line 2: could credit any of 2 invoice lines",
+    "discounts and charges: could belong to any of several invoices",
+    over("I1 line 1", 1100, 1000),
+    "discounts: take off 100.00, but these lines had at most 0.00 off on invoice I1",
+    "line 1 tax category: is VAT S 7%, but invoice I1 line 1 says VAT S 19%",
+    "sent",
+  ]
+}
