@@ -3,8 +3,9 @@ part crediting
 
 import ./arithmetic
 import ./billing { Billed }
-import ./credits { Placement, Portion, Target }
-import ./documents { Bill, Kind, Order, TaxGroup }
+import ./creditable { Creditable, PaidBack }
+import ./credits { Placement }
+import ./documents { Bill, Kind, Order }
 import ./formulas
 import ./freeing
 import ./hold { Hold }
@@ -21,10 +22,9 @@ pub type Books {
   pub readonly orders: List<Order>,
   pub readonly ledger: Ledger = Ledger(),
   pub readonly invoices: List<Billed> = [],
-  positions: Map<Text, Int> = Map(),         // Where each number is in `invoices`.
-  history: Map<Int, List<Refund>> = Map(),   // The credits on each invoice, as they were booked.
-  given_back: Map<Portion, Number> = Map(),  // Even by credits that freed nothing.
-  unfreed: Map<Target, Number> = Map(),      // Given back for a line, without coming off it.
+  positions: Map<Text, Int> = Map(),        // Where each number is in `invoices`.
+  history: Map<Int, List<Refund>> = Map(),  // The credits on each invoice, as they were booked.
+  paid_back: List<PaidBack> = [],           // One for each of `invoices`.
   numbers: Set<(Kind, Text)> = Set(),
 }
   // What's used of an order is just what's still billed on the invoices that have been sent.
@@ -32,6 +32,7 @@ pub type Books {
     sum_for(@ledger.entries, account) == @invoices.sum(billed => billed.drawn(account))
   }
   claim credits.is_index_of(@positions, @invoices)
+  claim @paid_back.size == @invoices.size
 
 pub fn Books.new(take orders: List<Order>) -> Books { Books { orders } }
 
@@ -205,5 +206,6 @@ fn Books.post_invoice(edit self, take billed: Billed, entries: [Entry]) {
   _ = @numbers.add((:invoice, billed.invoice.id))
   @positions[billed.invoice.id] = @invoices.size
   @invoices.push(billed)
+  @paid_back.push(PaidBack())
   @ledger.post_all(entries)
 }

@@ -1,20 +1,6 @@
 // How credit notes change the books.
 part of books
 
-// `left` is negative for a rebate, and then so is its credit.
-fn check_is_part(figure: Str, credited: Number, left: Number) {
-  claim succeeds == (0 <= credited.value() <= left.value() or left.value() <= credited.value() <= 0)
-
-  is_too_high = credited.is_positive() and credited.exceeds(left)
-  is_too_low = credited.is_negative() and left.exceeds(credited)
-  if is_too_high or is_too_low {
-    fail Hold {
-      figure,
-      problem: "credits {credited.as_money()}, but {left.as_money()} is left to credit",
-    }
-  }
-}
-
 fn unshared_adjustments() -> Hold {
   Hold { figure: "discounts and charges", problem: "could belong to any of several invoices" }
 }
@@ -76,15 +62,14 @@ fn Books.send_credit_note(edit self, note: Bill, step: Positive) {
     }
   }
 
+  // It credits no more than each invoice has left.
   claim if succeeds {
     every refund in refunded {
-      keeps_within_lines(refund, (old @invoices)[refund.invoice], old @unfreed)
-    }
-  }
-
-  claim if succeeds {
-    every refund in refunded {
-      keeps_within_taxable(note, refund, (old @invoices)[refund.invoice].invoice, old @given_back)
+      billed = (old @invoices)[refund.invoice]
+      paid_back = (old @paid_back)[refund.invoice]
+      creditable.keeps_within_lines(refund, billed, paid_back)
+        and creditable.keeps_within_total(refund, billed, paid_back)
+        and creditable.keeps_within_taxable(note, refund, billed, paid_back)
     }
   }
 
@@ -94,14 +79,9 @@ fn Books.send_credit_note(edit self, note: Bill, step: Positive) {
   parts = refunds.split(note, placement, step)
   if parts.size > 1 and not note.adjustments.is_empty() { fail unshared_adjustments() }
 
-  outcomes = parts.map(refund => checked_outcome(refund, @invoices[refund.invoice], @unfreed))
+  outcomes = parts.map(refund => checked_outcome(refund, @left_to_credit(refund.invoice)))
   for refund in parts { check_tax(note, refund, @invoices[refund.invoice].invoice) }
-
-  given_back = placement.given_back(note, @invoices)
-  for portion, amount in given_back {
-    if portion.category is none { @check_is_owed(portion, amount) }
-  }
-
+  for refund in parts { @left_to_credit(refund.invoice).check_total(refund) }
   for refund in parts {
     sent = @history.get(refund.invoice) else continue
     refunds.check_date(refund, sent, @invoices[refund.invoice])
@@ -110,12 +90,13 @@ fn Books.send_credit_note(edit self, note: Bill, step: Positive) {
   changes = @changes_for(outcomes)
   limits.check_rises(@orders, @ledger, changes)
   limits.check_falls(@orders, @ledger, changes)
-  for refund in parts {
-    check_taxable(note, refund, @invoices[refund.invoice].invoice, @given_back)
-  }
+  for refund in parts { @left_to_credit(refund.invoice).check_taxable(note, refund) }
 
-  @post_credit_note(note, parts, outcomes, changes)
-  add_given_back(edit @given_back, given_back)
+  @post_credit_note(note, placement, parts, outcomes, changes)
+}
+
+fn Books.left_to_credit(self, invoice: Int) -> Creditable {
+  Creditable { billed: @invoices[invoice], paid_back: @paid_back[invoice] }
 }
 
 fn check_tax(note: Bill, refund: Refund, invoice: Bill) {
@@ -138,91 +119,27 @@ fn check_tax(note: Bill, refund: Refund, invoice: Bill) {
   }
 }
 
-// A sent note may have given back more than it freed, and that can't be given back again.
-fn Books.check_is_owed(self, whole: Portion, amount: Number) {
-  billed = @invoices[whole.invoice]
-  left = billed.invoice.totals.before_tax.minus(@given_back.get(whole) else Number(0))
-  if amount.is_positive() { check_is_part(billed.total_figure(), amount, left) }
-}
-
-// In each tax category, it gives back no more than the invoice billed there, less the earlier
-// notes.
-spec fn keeps_within_taxable(
-  note: Bill,
-  refund: Refund,
-  invoice: Bill,
-  given_back: Map<Portion, Number>,
-) -> Bool {
-  every group in note.tax_groups {
-    category = group.category
-    earlier = given_back.get(Portion { invoice: refund.invoice, category })?.value() else 0
-    refund.stated_in(note, category) <= max(formulas.taxable_in(invoice, category) - earlier, 0)
-  }
-}
-
-fn check_taxable(note: Bill, refund: Refund, invoice: Bill, given_back: Map<Portion, Number>) {
-  claim succeeds == keeps_within_taxable(note, refund, invoice, given_back)
-
-  for TaxGroup { category, .. } in note.tax_groups {
-    credited = refund.taxable_in(note, category)
-    earlier = given_back.get(Portion { invoice: refund.invoice, category }) else Number(0)
-    left = arithmetic.taxable_in(invoice, category).minus(earlier)
-    if credited.is_positive() {
-      check_is_part("{invoice.title()} {category} taxable amount", credited, left)
-    }
-  }
-}
-
-fn add_given_back(edit totals: Map<Portion, Number>, amounts: Map<Portion, Number>) {
-  for portion, amount in amounts { number.add_at(edit totals, portion, amount) }
-}
-
 spec fn is_plain_credit(refund: Refund, before: Billed, after: Billed) -> Bool {
   freeing.is_booked_in_full(refund, before, after) and every at, service in before.services {
     not freeing.is_charged_again(service, after.services[at])
   }
 }
 
-// No line's credit goes past what's still billed of it, less what was given back without freeing
-// it. For a rebate, those are all negative.
-spec fn keeps_within_lines(refund: Refund, billed: Billed, unfreed: Map<Target, Number>) -> Bool {
-  every line, service in billed.services {
-    credited = refund.stated_for(line)
-    earlier = unfreed.get(Target { invoice: refund.invoice, line })?.value() else 0
-    left = service.amount.value() - earlier
-    min(left, 0) <= credited <= max(left, 0)
+fn checked_outcome(refund: Refund, left: Creditable) -> Outcome {
+  claim if succeeds {
+    creditable.keeps_within_lines(refund, left.billed, left.paid_back)
   }
-}
 
-// What a sent note didn't free can bring this nearer to zero, but not past it or further away.
-fn left_to_credit(billed: Number, unfreed: Number) -> Number {
-  left = billed.minus(unfreed)
-  (low, high) = if billed.is_negative() { (billed, Number(0)) } else { (Number(0), billed) }
-  if low.exceeds(left) { low } else if left.exceeds(high) { high } else { left }
-}
-
-fn checked_outcome(refund: Refund, billed: Billed, unfreed: Map<Target, Number>) -> Outcome {
-  claim if succeeds { keeps_within_lines(refund, billed, unfreed) }
   claim if succeeds {
     result.invoice == refund.invoice
-      and freeing.frees_only_what_it_credits(refund, billed, result.after)
-      and is_plain_credit(refund, billed, result.after)
+      and freeing.frees_only_what_it_credits(refund, left.billed, result.after)
+      and is_plain_credit(refund, left.billed, result.after)
   }
 
-  amounts = refund.amounts(billed)
-  for at, amount in amounts {
-    earlier = unfreed.get(Target { invoice: refund.invoice, line: at }) else Number(0)
-    left = left_to_credit(billed.services[at].amount.figure, earlier)
-    check_is_part(billed.line_figure(at), amount, left)
-  }
+  left.check_lines(refund)
+  left.check_still_billed(refund)
 
-  check_is_part(
-    billed.total_figure(),
-    number.total(amounts).plus(refund.off_lines),
-    billed.total.figure,
-  )
-
-  outcome = refund.outcome(billed)
+  outcome = refund.outcome(left.billed)
   if outcome.doubts.first() is some(doubt) { fail doubt }
   outcome
 }
@@ -236,35 +153,11 @@ pub fn Books.record_credit_note(edit self, note: Bill, step: Positive) -> List<H
   placement = credits.place(@invoices, @positions, note)
   parts = refunds.split(note, placement, step)
   outcomes = parts.map(refund => refund.outcome(@invoices[refund.invoice]))
-  add_unfreed(edit @unfreed, placement, parts, @invoices)
-  @post_credit_note(note, parts, outcomes, @changes_for(outcomes))
-  add_given_back(edit @given_back, placement.given_back(note, @invoices))
+  @post_credit_note(note, placement, parts, outcomes, @changes_for(outcomes))
 
   var doubts = placement.doubts + outcomes.flat_map(outcome => outcome.doubts)
   if parts.size > 1 and not placement.off_lines.is_zero() { doubts.push(unshared_adjustments()) }
   doubts
-}
-
-// Adds the credits that don't fit their line, and any that go past what's still billed of it.
-fn add_unfreed(
-  edit unfreed: Map<Target, Number>,
-  placement: Placement,
-  parts: [Refund],
-  sent: [Billed],
-) {
-  for misfit in placement.misfits {
-    number.add_at(edit unfreed, misfit.target, misfit.line.amount)
-  }
-
-  for refund in parts {
-    billed = sent[refund.invoice]
-    for line, amount in refund.amounts(billed) {
-      excess = amount.minus(billed.services[line].amount.creditable())
-      if excess.is_positive() {
-        number.add_at(edit unfreed, Target { invoice: refund.invoice, line }, excess)
-      }
-    }
-  }
 }
 
 spec fn net_change(invoices: [Billed], outcomes: [Outcome], account: Account) -> Int {
@@ -291,6 +184,7 @@ fn Books.changes_for(self, outcomes: [Outcome]) -> List<Entry> {
 fn Books.post_credit_note(
   edit self,
   note: Bill,
+  placement: Placement,
   parts: [Refund],
   outcomes: [Outcome],
   changes: [Entry],
@@ -312,6 +206,7 @@ fn Books.post_credit_note(
 
   _ = @numbers.add((:credit_note, note.id))
   for refund in parts { @history.get_or_insert(refund.invoice, []).push(refund) }
+  creditable.count_note(edit @paid_back, @invoices, note, placement, parts)
   @ledger.post_all(changes)
   replace_invoices(edit @invoices, outcomes)
 }

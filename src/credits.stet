@@ -1,6 +1,6 @@
 // Works out which invoice line a credit note's line credits.
 import ./billing { Billed, Service }
-import ./documents { Bill, Line, TaxCategory }
+import ./documents { Bill, Line }
 import ./hold { Hold }
 import ./number { Number }
 import ./period
@@ -257,42 +257,6 @@ fn own_invoices(sent: [Billed], positions: Map<Text, Int>, note: Bill, credit: L
   found
 }
 
-fn is_own(note: Bill, billed: Billed) -> Bool {
+pub fn is_own(note: Bill, billed: Billed) -> Bool {
   billed.client.is_same(note.client) and billed.invoice.currency == note.currency
-}
-
-// A sent invoice's total before tax, or just the part of it that's in one tax category.
-pub data Portion { invoice: Int, category: TaxCategory? }
-
-// The most that the note can have given back for each invoice, whether or not that frees anything.
-pub fn Placement.given_back(self, note: Bill, sent: [Billed]) -> Map<Portion, Number> {
-  var amounts = Map<Portion, Number>(), invoices = Set<Int>()
-  for at, line in note.lines {
-    add_to_each(edit amounts, @candidates[at], none, line.amount)
-    add_to_each(edit amounts, @candidates[at], line.category, line.amount)
-    invoices.extend(@candidates[at])
-  }
-
-  rest = note.totals.before_tax.minus(number.total(note.lines.map(line => line.amount)))
-  add_to_each(edit amounts, invoices.keys(), none, rest)
-  for category, adjustments in note.adjustments.group_by(taxed => taxed.category) {
-    net = number.total(adjustments.map(taxed => taxed.adjustment.signed_amount()))
-    add_to_each(edit amounts, invoices.keys(), category, net)
-  }
-
-  amounts.retain((portion, _) => portion.category is none or is_own(note, sent[portion.invoice]))
-  amounts
-}
-
-// Where it could be for any of several, a credit counts for them all, and a charge for none.
-fn add_to_each(
-  edit amounts: Map<Portion, Number>,
-  invoices: [Int],
-  category: TaxCategory?,
-  amount: Number,
-) {
-  share = if invoices.size > 1 and amount.is_negative() { Number(0) } else { amount }
-  for invoice in invoices {
-    number.add_at(edit amounts, Portion { invoice, category: copy category }, share)
-  }
 }

@@ -20,7 +20,7 @@ pub fn Entry.reversed(self) -> Entry {
   Entry { account: @account, figure: Number(0).minus(@figure) }
 }
 
-pub fn Entry.creditable(self) -> Number {
+pub fn Entry.releasable(self) -> Number {
   if @figure.is_positive() { @figure } else { Number(0) }
 }
 
@@ -31,7 +31,7 @@ pub fn Entry.release(edit self, credited: Number) -> Number {
   claim result.value() == min(credited.value(), max((old self).value(), 0))
   claim @value() == (old self).value() - result.value() and @account == old @account
 
-  most = @creditable()
+  most = @releasable()
   freed = if credited.exceeds(most) { most } else { credited }
   @figure = @figure.minus(freed)
   freed

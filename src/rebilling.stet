@@ -185,7 +185,7 @@ fn quantity_now(billed: Billed, work: Service, days: [Period]) -> Number {
 
   var sum = Number(0)
   for service in billed.services {
-    if bills_again(service, work, days) { sum = sum.plus(service.quantity.creditable()) }
+    if bills_again(service, work, days) { sum = sum.plus(service.quantity.releasable()) }
   }
 
   sum
@@ -201,7 +201,7 @@ fn quantity_at_first(billed: Billed, work: Service, days: [Period], unit: Text?)
 
     service = billed.services[at]
     if line.unit != unit {
-      if bills_again(service, work, days) { sum = sum.plus(service.quantity.creditable()) }
+      if bills_again(service, work, days) { sum = sum.plus(service.quantity.releasable()) }
     } else if service.is_same(work)
         and line.quantity.is_positive()
         and period.is_within(billing.days_billed(billed.invoice, line), days) {

@@ -95,6 +95,14 @@ pub spec fn Refund.stated_in(self, note: Bill, category: TaxCategory) -> Int {
   }) + formulas.adjustments_in(note, category)
 }
 
+pub fn Refund.total(self) -> Number {
+  claim result.value() == @stated_total()
+
+  var sum = Number(0)
+  for placed in @lines { sum = sum.plus(placed.line.amount) }
+  sum.plus(@off_lines)
+}
+
 pub fn Refund.taxable_in(self, note: Bill, category: TaxCategory) -> Number {
   claim result.value() == @stated_in(note, category)
 
@@ -189,9 +197,9 @@ fn Refund.amounts_within(self, billed: Billed) -> (List<Number>, List<Hold>) {
 
   var amounts = @amounts(billed), doubts = List<Hold>()
   for at, service in billed.services {
-    if amounts[at].exceeds(service.amount.creditable()) {
+    if amounts[at].exceeds(service.amount.releasable()) {
       doubts.push(too_much(billed.line_figure(at)))
-      amounts[at] = service.amount.creditable()
+      amounts[at] = service.amount.releasable()
     }
   }
 
