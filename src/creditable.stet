@@ -2,8 +2,8 @@
 // be less than is still billed, since a sent note may have paid back more than it freed.
 import ./arithmetic
 import ./billing { Billed }
-import ./credits { Placement }
-import ./documents { Bill, TaxCategory, TaxGroup }
+import ./credits { Invoices, Placed, Placement, Unplaced }
+import ./documents { Bill, Line, TaxCategory, TaxGroup }
 import ./formulas
 import ./hold { Hold }
 import ./number { Number }
@@ -129,72 +129,73 @@ pub fn count_note(
   placement: Placement,
   parts: [Refund],
 ) {
-  count_sums(edit paid_back, sent, note, placement)
-  count_unfreed(edit paid_back, sent, placement, parts)
+  count_sums(edit paid_back, note, placement)
+  count_unfreed(edit paid_back, sent, note, placement, parts)
 }
 
-fn count_sums(edit paid_back: [PaidBack], sent: [Billed], note: Bill, placement: Placement) {
-  var invoices = Set<Int>()
-  for at, line in note.lines {
-    add_to_totals(edit paid_back, placement.candidates[at], line.amount)
-    add_to_category(
-      edit paid_back,
-      sent,
-      note,
-      placement.candidates[at],
-      line.category,
-      line.amount,
-    )
-    invoices.extend(placement.candidates[at])
+fn count_sums(edit paid_back: [PaidBack], note: Bill, placement: Placement) {
+  var own = Set<Int>(), foreign = Set<Int>()
+  for Placed { target, line } in placement.lines {
+    add_line(edit paid_back, Invoices { own: [target.invoice] }, line)
+    _ = own.add(target.invoice)
   }
 
+  for Unplaced { invoices, line } in placement.unplaced {
+    add_line(edit paid_back, invoices, line)
+    own.extend(invoices.own)
+    foreign.extend(invoices.foreign)
+  }
+
+  // What's on no line could be for any of the lines' invoices.
+  all = Invoices { own: own.keys(), foreign: foreign.keys() }
   rest = note.totals.before_tax.minus(number.total(note.lines.map(line => line.amount)))
-  add_to_totals(edit paid_back, invoices.keys(), rest)
+  add_to_totals(edit paid_back, all, rest)
   for category, adjustments in note.adjustments.group_by(taxed => taxed.category) {
     net = number.total(adjustments.map(taxed => taxed.adjustment.signed_amount()))
-    add_to_category(edit paid_back, sent, note, invoices.keys(), category, net)
+    add_to_category(edit paid_back, all, category, net)
   }
 }
 
-// The money has gone out for these invoices, even if it went to the wrong client.
-fn add_to_totals(edit paid_back: [PaidBack], invoices: [Int], amount: Number) {
-  if not counts_for_each(invoices, amount) { return }
-  for at in invoices { paid_back[at].total = paid_back[at].total.plus(amount) }
+fn add_line(edit paid_back: [PaidBack], invoices: Invoices, line: Line) {
+  add_to_totals(edit paid_back, invoices, line.amount)
+  add_to_category(edit paid_back, invoices, line.category, line.amount)
 }
 
-// A note to another client, or in another currency, corrects none of an invoice's tax.
+// The money has gone out for an invoice even if it went to another client, or in another currency.
+fn add_to_totals(edit paid_back: [PaidBack], invoices: Invoices, amount: Number) {
+  if not counts_for_each(invoices, amount) { return }
+  for at in invoices.own + invoices.foreign {
+    paid_back[at].total = paid_back[at].total.plus(amount)
+  }
+}
+
+// A note corrects none of a foreign invoice's tax.
 fn add_to_category(
   edit paid_back: [PaidBack],
-  sent: [Billed],
-  note: Bill,
-  invoices: [Int],
+  invoices: Invoices,
   category: TaxCategory,
   amount: Number,
 ) {
   if not counts_for_each(invoices, amount) { return }
-  for at in invoices {
-    if credits.is_own(note, sent[at]) {
-      number.add_at(edit paid_back[at].taxable, category, amount)
-    }
-  }
+  for at in invoices.own { number.add_at(edit paid_back[at].taxable, category, amount) }
 }
 
-// Where it could be for any of several invoices, a credit counts for them all, and a charge for
-// none.
-fn counts_for_each(invoices: [Int], amount: Number) -> Bool {
-  invoices.size == 1 or amount.is_positive()
+// Where it could be for any of several, a credit counts for them all, and a charge for none.
+fn counts_for_each(invoices: Invoices, amount: Number) -> Bool {
+  invoices.own.size + invoices.foreign.size == 1 or amount.is_positive()
 }
 
 // Adds the credits that don't fit their line, and any that go past what's still billed of it.
 fn count_unfreed(
   edit paid_back: [PaidBack],
   sent: [Billed],
+  note: Bill,
   placement: Placement,
   parts: [Refund],
 ) {
-  for misfit in placement.misfits {
-    target = misfit.target
-    number.add_at(edit paid_back[target.invoice].unfreed, target.line, misfit.line.amount)
+  for stray in placement.unplaced {
+    target = stray.points_to(sent, note) else continue
+    number.add_at(edit paid_back[target.invoice].unfreed, target.line, stray.line.amount)
   }
 
   for refund in parts {

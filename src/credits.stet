@@ -76,6 +76,10 @@ spec fn is_for(note: Bill, credit: Line, billed: Billed) -> Bool {
   names_invoice and billed.client.is_same(note.client) and billed.invoice.currency == note.currency
 }
 
+spec fn is_for_each(note: Bill, credit: Line, sent: [Billed], invoices: [Int]) -> Bool {
+  every at in invoices { 0 <= at < sent.size and is_for(note, credit, sent[at]) }
+}
+
 spec fn agrees(ours: Text?, theirs: Text?) -> Bool {
   ours is none or theirs is none or ours == theirs
 }
@@ -108,33 +112,65 @@ spec fn is_candidate(note: Bill, credit: Line, sent: [Billed], target: Target) -
     and (service.is_matched_by_change or keeps_order_line(credit, sent, target))
 }
 
-fn no_match(credit: Line) -> Hold {
-  Hold { figure: "line {credit.id}", problem: "matches no invoice line" }
+fn doubt_about(credit: Line, problem: Str) -> Hold { Hold { figure: "line {credit.id}", problem } }
+
+fn no_match(credit: Line) -> Hold { doubt_about(credit, "matches no invoice line") }
+
+// Positions in the list of sent invoices. A note's `own` are for its client and in its currency,
+// and it can free or charge only those.
+pub data Invoices { own: List<Int> = [], foreign: List<Int> = [] }
+
+// The invoices that a credit names. The problem is that it names none, or else is with the first
+// that's foreign or isn't in the records.
+data Lookup { invoices: Invoices, problem: Text? }
+
+// `positions` finds an invoice in `sent` by its number.
+fn look_up(sent: [Billed], positions: Map<Text, Int>, note: Bill, credit: Line) -> Lookup {
+  proved require is_index_of(positions, sent)
+  claim is_for_each(note, credit, sent, result.invoices.own)
+
+  named = invoices_named(note, credit)
+  if named.is_empty() {
+    return Lookup { invoices: Invoices {}, problem: "names no invoice" }
+  }
+
+  var own = List<Int>(), foreign = List<Int>(), problem: Text? = none
+  for id in named {
+    match positions.get(id) {
+      some(at) if is_own(note, sent[at]) => own.push(at)
+      some(at) => {
+        foreign.push(at)
+        if problem is none { problem = why_foreign(note, sent[at]) }
+      }
+      none => if problem is none { problem = "invoice {id} isn't in the records" }
+    }
+  }
+
+  Lookup { invoices: Invoices { own, foreign }, problem }
 }
 
-// Fails unless just one line fits. `positions` finds an invoice in `sent` by its number.
-pub fn find_target(sent: [Billed], positions: Map<Text, Int>, note: Bill, credit: Line) -> Target {
-  proved require is_index_of(positions, sent)
+fn is_own(note: Bill, billed: Billed) -> Bool {
+  billed.client.is_same(note.client) and billed.invoice.currency == note.currency
+}
+
+fn why_foreign(note: Bill, billed: Billed) -> Text {
+  invoice = billed.invoice
+  if not billed.client.is_same(note.client) { return "invoice {invoice.id} is another client's" }
+  "invoice {invoice.id} is in {invoice.currency}, not {note.currency}"
+}
+
+// Fails unless just one line fits.
+fn find_target(sent: [Billed], named: Lookup, note: Bill, credit: Line) -> Target {
+  proved require is_for_each(note, credit, sent, named.invoices.own)
   claim if succeeds { can_credit(note, credit, sent, result) }
 
-  figure = "line {credit.id}"
-  named = invoices_named(note, credit)
-  if named.is_empty() { fail Hold { figure, problem: "names no invoice" } }
+  if named.problem is some(problem) { fail doubt_about(credit, problem) }
 
   var found = List<Target>()
-  for id in named {
+  for at in named.invoices.own {
     invariant every target in found { is_candidate(note, credit, sent, target) }
 
-    at = positions.get(id) else fail Hold { figure, problem: "invoice {id} isn't in the records" }
     invoice = sent[at].invoice
-    if not sent[at].client.is_same(note.client) {
-      fail Hold { figure, problem: "invoice {id} is another client's" }
-    }
-
-    if invoice.currency != note.currency {
-      fail Hold { figure, problem: "invoice {id} is in {invoice.currency}, not {note.currency}" }
-    }
-
     for line, billed in invoice.lines {
       if may_mean(note, credit, invoice, billed) and not contradicts(note, credit, sent[at], line) {
         found.push(Target { invoice: at, line })
@@ -150,48 +186,23 @@ pub fn find_target(sent: [Billed], positions: Map<Text, Int>, note: Bill, credit
   match found {
     [only] => only
     [] => fail no_match(credit)
-    else => fail Hold { figure, problem: "could credit any of {found.size} invoice lines" }
+    else => fail doubt_about(credit, "could credit any of {found.size} invoice lines")
   }
-}
-
-// The line that a credit names, or else the only one for its item, whatever else the credit says.
-fn pointed_to(sent: [Billed], invoices: [Int], note: Bill, credit: Line) -> Target? {
-  var meant: Target? = none, hinted = List<Target>()
-  for at in invoices {
-    invoice = sent[at].invoice
-    for line, billed in invoice.lines {
-      if may_mean(note, credit, invoice, billed) {
-        if meant is not none { return none }
-        meant = Target { invoice: at, line }
-      } else if credit.item.is_same(billed.item) or lists_line(note, invoice, billed) {
-        hinted.push(Target { invoice: at, line })
-      }
-    }
-  }
-
-  if meant is none and hinted is [only] { only } else { meant }
-}
-
-fn lists_line(note: Bill, invoice: Bill, billed: Line) -> Bool {
-  note.references.any(
-    reference => reference.invoice == invoice.id and reference.lines.has(billed.id)
-  )
 }
 
 // A credit note's line, and the invoice line that it credits.
 pub data Placed { target: Target, line: Line }
 
+// A credit note's line that doesn't fit just one invoice line, and the invoices that it names.
+pub data Unplaced { invoices: Invoices, line: Line }
+
 // `off_lines` is the part of the note's total that belongs to no invoice line, such as a discount.
-// There's a doubt for each line that doesn't fit just one, and `misfits` has those of them that
-// still point to one. `candidates` has the invoices that each of the note's lines may be for,
-// placed or not. `charged` has those that it may charge for something, with no line to put that on.
+// There's a doubt for each unplaced line, and for each charge that names another order line.
 pub data Placement {
   lines: List<Placed>,
+  unplaced: List<Unplaced>,
   off_lines: Number,
   doubts: List<Hold>,
-  misfits: List<Placed>,
-  candidates: List<List<Int>>,
-  charged: List<Int>,
 }
 
 pub spec fn Placement.stated_total(self) -> Int {
@@ -204,30 +215,25 @@ pub fn place(sent: [Billed], positions: Map<Text, Int>, note: Bill) -> Placement
     note.lines.has(placed.line) and can_credit(note, placed.line, sent, placed.target)
   }
 
-  claim every at in result.charged {
-    0 <= at < sent.size and any credit in note.lines { is_for(note, credit, sent[at]) }
+  claim every stray in result.unplaced {
+    note.lines.has(stray.line) and is_for_each(note, stray.line, sent, stray.invoices.own)
   }
 
   claim result.stated_total() <= note.totals.before_tax.value()
   claim if result.doubts.is_empty() {
     result.lines.map(placed => placed.line) == note.lines
       and result.stated_total() == note.totals.before_tax.value()
-      and result.charged.is_empty()
+      and result.unplaced.is_empty()
       and every placed in result.lines { keeps_order_line(placed.line, sent, placed.target) }
   }
 
-  var lines = List<Placed>(), doubts = List<Hold>(), off_lines = copy note.totals.before_tax
-  var misfits = List<Placed>(), candidates = List<List<Int>>(), charged = List<Int>()
+  var lines = List<Placed>(), unplaced = List<Unplaced>(), doubts = List<Hold>()
+  var off_lines = copy note.totals.before_tax
   for line in note.lines {
-    target = find_target(sent, positions, note, line) catch doubt {
+    named = look_up(sent, positions, note, line)
+    target = find_target(sent, named, note, line) catch doubt {
       doubts.push(doubt)
-      candidates.push(invoices_named(note, line).filter_map(id => positions.get(id)))
-      own = own_invoices(sent, positions, note, line)
-      if pointed_to(sent, own, note, line) is some(meant) {
-        misfits.push(Placed { target: meant, line })
-      }
-
-      if line.amount.is_negative() or note.totals.before_tax.is_negative() { charged.append(own) }
+      unplaced.push(Unplaced { invoices: named.invoices, line })
 
       // What it credits can't be freed, but what it charges still comes off the rest.
       if line.amount.is_positive() { off_lines = off_lines.minus(line.amount) }
@@ -236,27 +242,32 @@ pub fn place(sent: [Billed], positions: Map<Text, Int>, note: Bill) -> Placement
 
     if names_other_order_line(line, sent, target) { doubts.push(no_match(line)) }
     lines.push(Placed { target, line })
-    candidates.push([target.invoice])
     off_lines = off_lines.minus(line.amount)
   }
 
-  if not off_lines.is_negative() { charged.clear() }
-  Placement { lines, off_lines, doubts, misfits, candidates, charged }
+  Placement { lines, unplaced, off_lines, doubts }
 }
 
-fn own_invoices(sent: [Billed], positions: Map<Text, Int>, note: Bill, credit: Line) -> List<Int> {
-  proved require is_index_of(positions, sent)
-  claim every at in result { 0 <= at < sent.size and is_for(note, credit, sent[at]) }
-
-  var found = List<Int>()
-  for id in invoices_named(note, credit) {
-    at = positions.get(id) else continue
-    if is_own(note, sent[at]) { found.push(at) }
+// The line that it names, or else the only one for its item, whatever else it says.
+pub fn Unplaced.points_to(self, sent: [Billed], note: Bill) -> Target? {
+  var meant: Target? = none, hinted = List<Target>()
+  for at in @invoices.own {
+    invoice = sent[at].invoice
+    for line, billed in invoice.lines {
+      if may_mean(note, @line, invoice, billed) {
+        if meant is not none { return none }
+        meant = Target { invoice: at, line }
+      } else if @line.item.is_same(billed.item) or lists_line(note, invoice, billed) {
+        hinted.push(Target { invoice: at, line })
+      }
+    }
   }
 
-  found
+  if meant is none and hinted is [only] { only } else { meant }
 }
 
-pub fn is_own(note: Bill, billed: Billed) -> Bool {
-  billed.client.is_same(note.client) and billed.invoice.currency == note.currency
+fn lists_line(note: Bill, invoice: Bill, billed: Line) -> Bool {
+  note.references.any(
+    reference => reference.invoice == invoice.id and reference.lines.has(billed.id)
+  )
 }

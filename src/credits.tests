@@ -8,9 +8,8 @@ fn placed(source: Str) -> Text {
   ]
   sent = [Billed(samples.as_bill(samples.invoice("A", rows)), none, [none, none, none])]
   note = samples.as_bill(source)
-  target = find_target(sent, Map.of_pairs([("A", 0)]), note, note.lines[0]) catch reason {
-    return reason.problem
-  }
+  named = look_up(sent, Map.of_pairs([("A", 0)]), note, note.lines[0])
+  target = find_target(sent, named, note, note.lines[0]) catch reason { return reason.problem }
 
   rows[target.line].id
 }
@@ -35,6 +34,14 @@ test "the invoice has to be this client's, in this currency" {
   expect placed(source.replace("Acme", "Bolt")) == "invoice A is another client's"
   expect placed(source.replace("EUR", "USD")) == "invoice A is in EUR, not USD"
   expect placed(credit_note("C", "", [Row {}])) == "names no invoice"
+}
+
+test "of two named invoices that a note can't credit, the first is shown" {
+  (extra, expected): (Text, Text) = each(
+    (crediting("A") + crediting("B"), "invoice A is in EUR, not USD"),
+    (crediting("B") + crediting("A"), "invoice B isn't in the records"),
+  )
+  expect placed(credit_note("C", "A", [Row { extra }]).replace("EUR", "USD")) == expected
 }
 
 test "lines that the note itself lists narrow the choice" {

@@ -17,6 +17,7 @@ pub data Refund { note: Rank, invoice: Int, lines: List<Placed>, off_lines: Numb
 
 // Makes a refund for each invoice that the note credits, or may charge.
 pub fn split(note: Bill, placement: Placement, step: Positive) -> List<Refund> {
+  spec charged = invoices_charged(note, placement)
   claim every at, refund in result {
     every other in result[..at] { other.invoice != refund.invoice }
   }
@@ -25,13 +26,13 @@ pub fn split(note: Bill, placement: Placement, step: Positive) -> List<Refund> {
     any refund in result { refund.invoice == placed.target.invoice }
   }
 
-  claim every at in placement.charged {
+  claim every at in charged {
     any refund in result { refund.invoice == at }
   }
 
   claim every refund in result {
     refund.lines == placement.lines.filter(placed => placed.target.invoice == refund.invoice)
-      and (refund.lines.size > 0 or placement.charged.has(refund.invoice))
+      and (refund.lines.size > 0 or charged.has(refund.invoice))
       and refund.step == step
       and refund.off_lines.value()
         == if result.size == 1 {
@@ -43,7 +44,7 @@ pub fn split(note: Bill, placement: Placement, step: Positive) -> List<Refund> {
 
   claim if result is [only] { only.stated_total() == placement.stated_total() }
 
-  invoices = invoices_in(placement)
+  invoices = invoices_in(placement, invoices_charged(note, placement))
 
   // Whichever invoice a discount belongs to, taking it off each one never frees too much.
   is_stray_charge = invoices.size > 1 and placement.off_lines.is_positive()
@@ -56,18 +57,34 @@ pub fn split(note: Bill, placement: Placement, step: Positive) -> List<Refund> {
   })
 }
 
-fn invoices_in(placement: Placement) -> List<Int> {
+// The invoices that the note may charge for something, with no line to put that on.
+fn invoices_charged(note: Bill, placement: Placement) -> List<Int> {
+  claim every at in result {
+    any stray in placement.unplaced { stray.invoices.own.has(at) }
+  }
+
+  if not placement.off_lines.is_negative() { return [] }
+  var charged = List<Int>()
+  for stray in placement.unplaced {
+    if stray.line.amount.is_negative() or note.totals.before_tax.is_negative() {
+      charged.extend(stray.invoices.own)
+    }
+  }
+
+  charged
+}
+
+fn invoices_in(placement: Placement, charged: [Int]) -> List<Int> {
   claim every at, invoice in result { not result[..at].has(invoice) }
   claim every placed in placement.lines { result.has(placed.target.invoice) }
-  claim every invoice in placement.charged { result.has(invoice) }
+  claim every invoice in charged { result.has(invoice) }
   claim every invoice in result {
-    placement.charged.has(invoice)
-      or any placed in placement.lines { placed.target.invoice == invoice }
+    charged.has(invoice) or any placed in placement.lines { placed.target.invoice == invoice }
   }
 
   var invoices = List<Int>()
   for placed in placement.lines { invoices.push_unique(placed.target.invoice) }
-  for invoice in placement.charged { invoices.push_unique(invoice) }
+  for invoice in charged { invoices.push_unique(invoice) }
   invoices
 }
 
