@@ -9,7 +9,7 @@ pub data Service {
   item: Item,
   order_line: OrderLineRef?,
   order_line_ids: List<Text>,  // The one that the line names, or else each that its match has had.
-  is_matched_by_change: Bool,  // It was matched by its item, to a line that the order gained later.
+  is_matched_to_added_line: Bool,  // By its item, to one that a change or a later version added.
   amount: Entry,
   quantity: Entry,
   days: List<Period>,
@@ -101,7 +101,7 @@ pub fn Billed.new(
       item: line.item,
       order_line: targets[at],
       order_line_ids: if line.order_line is some(id) { [id] } else { ids_of(order, targets[at]) },
-      is_matched_by_change: line.order_line is none and is_added(order, targets[at]),
+      is_matched_to_added_line: line.order_line is none and is_added(order, targets[at]),
       amount: Entry { account: amount, figure: line.amount },
       quantity: Entry { account: quantity, figure: line.quantity },
       days: days_billed(invoice, line),
@@ -138,7 +138,9 @@ fn ids_of(order: read Order?, target: OrderLineRef?) -> List<Text> {
 }
 
 fn is_added(order: read Order?, target: OrderLineRef?) -> Bool {
-  target is some(at) and order?.line(at.line) is some(ordered) and ordered.since > 0
+  target is some(at)
+    and order?.line(at.line) is some(ordered)
+    and ordered.origin is not :first_order
 }
 
 fn accounts_for(order: read Order?, line: Line, target: OrderLineRef?) -> (Account, Account) {

@@ -183,7 +183,7 @@ pub fn Books.record_invoice(edit self, invoice: Bill, order: Int?) -> List<Hold>
   if order is some(known) {
     total = :total(known)
     for at, line in invoice.lines {
-      ordered = matching.find_recorded_line(@orders[known], invoice, line) catch doubt {
+      ordered = matching.find_sent_line(@orders[known], invoice, line) catch doubt {
         doubts.push(doubt)
         continue
       }

@@ -48,14 +48,14 @@ fn names_other_order_line(credit: Line, sent: [Billed], target: Target) -> Bool 
   is_off_line(credit, sent[target.invoice].services[target.line])
 }
 
-// This leaves out what's only known from a change to the order. If that could rule out one of two
-// lines, filing the change would free the other.
+// This leaves out an order line that's only known from a change or a later version. If that could
+// rule out one of two invoice lines, filing it would free the other.
 fn contradicts(note: Bill, credit: Line, sent: Billed, at: Int) -> Bool {
   billed = sent.invoice.lines[at]
   service = sent.services[at]
   if credit.item.has_other_id(billed.item)
       or differs(credit.order else note.order, sent.invoice.order)
-      or not service.is_matched_by_change and is_off_line(credit, service) {
+      or not service.is_matched_to_added_line and is_off_line(credit, service) {
     return true
   }
 
@@ -85,7 +85,7 @@ spec fn agrees(ours: Text?, theirs: Text?) -> Bool {
 }
 
 // The credit gives the line's number or its item, and no other item number, order or order line.
-// But a change to the order doesn't take a charge off its line, which would free its days.
+// But no change or later version takes a charge off its line, which would free its days.
 pub spec fn can_credit(note: Bill, credit: Line, sent: [Billed], target: Target) -> Bool {
   is_candidate(note, credit, sent, target)
     and (credit.amount.value() < 0 or keeps_order_line(credit, sent, target))
@@ -99,7 +99,7 @@ pub spec fn keeps_order_line(credit: Line, sent: [Billed], target: Target) -> Bo
   }
 }
 
-// The same, apart from what's only known from a change.
+// The same, apart from what's only known from a change or a later version.
 spec fn is_candidate(note: Bill, credit: Line, sent: [Billed], target: Target) -> Bool {
   billed = sent.get(target.invoice) else return false
   line = billed.invoice.lines.get(target.line) else return false
@@ -109,7 +109,7 @@ spec fn is_candidate(note: Bill, credit: Line, sent: [Billed], target: Target) -
     and (names_line or credit.item.is_same(line.item))
     and not credit.item.has_other_id(line.item)
     and agrees(credit.order else note.order, billed.invoice.order)
-    and (service.is_matched_by_change or keeps_order_line(credit, sent, target))
+    and (service.is_matched_to_added_line or keeps_order_line(credit, sent, target))
 }
 
 fn doubt_about(credit: Line, problem: Str) -> Hold { Hold { figure: "line {credit.id}", problem } }

@@ -147,6 +147,9 @@ pub fn Bill.rank(self) -> Rank { Rank { issued: @issued, size: @id.size, id: @id
 // How one version of an order that's been sent again had a line.
 pub data Listing { issued: Date, id: Text, item: Item, unit: Text? }
 
+// The document that first gave an order one of its lines.
+pub type Origin = first_order | change(sequence: Int) | later_version
+
 // An order needn't fix all of these. A line for expenses may have just an amount.
 pub data OrderLine {
   id: Text,
@@ -157,7 +160,7 @@ pub data OrderLine {
   amount: Number?,
   adjustments: Number,  // Its charges less its discounts, for working out a missing amount.
   is_closed: Bool = false,
-  since: Int = 0,                // The first version of the order that has this line.
+  origin: Origin = :first_order,
   has_late_unit: Bool = false,   // It had no unit until a change or a version gave it one.
   listings: List<Listing> = [],  // Empty unless the order has versions that differ.
 }
@@ -178,7 +181,7 @@ pub data Order {
   value: Number?,
   adjustments: Number,
   dates: List<Period>,
-  version: Int = 0,  // The number of the last change that's been applied.
+  changes_applied: Int = 0,
   obstacle: Obstacle? = none,
   is_cancelled: Bool = false,
   // Only earlier versions have these, so they just take sent lines.
@@ -199,7 +202,8 @@ pub fn Order.has_versions(self) -> Bool {
   @lines.first() is some(line) and not line.listings.is_empty()
 }
 
-// An Order as it was sent. Its date only ranks it among others with its number.
+// A whole Order as it was sent. Its date only ranks it among others with its number. An OrderChange
+// makes no new version, and no order has both changes and versions that differ.
 pub data Version { order: Order, issued: Date? }
 
 // Two clients may use the same order number.
@@ -212,7 +216,7 @@ pub data Change {
   currency: Text?,
   lines: List<OrderLine>,
   value: Number?,
-  adjustments: Number,  // Without a value, these only tell two versions apart.
+  adjustments: Number,  // Without a value, these only tell whether two changes are copies.
   dates: List<Period>,
 }
 

@@ -51,7 +51,7 @@ pub spec fn is_same_line(before: Service, after: Service) -> Bool {
   after.item == before.item
     and after.order_line == before.order_line
     and after.order_line_ids == before.order_line_ids
-    and after.is_matched_by_change == before.is_matched_by_change
+    and after.is_matched_to_added_line == before.is_matched_to_added_line
     and after.amount.account == before.amount.account
     and after.quantity.account == before.quantity.account
 }

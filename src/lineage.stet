@@ -1,6 +1,6 @@
 // Follows an order's lines from one version to the next, so that what's been billed stays on them.
 import time { Date }
-import ./documents { Line, Listing, Order, OrderLine }
+import ./documents { Line, Listing, Order, OrderLine, Origin }
 
 // What a line may share with the one that it continues, from the strongest sign to the weakest.
 type Likeness = number_item_and_price | item_and_price | number_and_item | item | number
@@ -24,23 +24,24 @@ fn share_item_and_price(ours: OrderLine, theirs: OrderLine) -> Bool {
 
 // Returns the position in `earlier` that each of `stated` continues, and the positions left over.
 fn pair(earlier: [OrderLine], stated: [OrderLine]) -> (List<Int?>, List<Int>) {
-  var origins = List<Int?>.filled(stated.size, none), rest = List.filled_by(earlier.size, at => at)
+  var forerunners = List<Int?>.filled(stated.size, none)
+  var rest = List.filled_by(earlier.size, at => at)
   for likeness in Likeness.all {
     for at, line in stated {
-      if origins[at] is not none { continue }
+      if forerunners[at] is not none { continue }
       found = rest.find_where(other => are_alike(line, earlier[other], likeness)) else continue
-      origins[at] = rest.remove(found)
+      forerunners[at] = rest.remove(found)
     }
   }
 
-  (origins, rest)
+  (forerunners, rest)
 }
 
 // The first of `lines` are those that are stated, with nothing added but their past.
 pub spec fn starts_with(lines: [OrderLine], stated: [OrderLine]) -> Bool {
   lines.size >= stated.size and every at, line in stated {
-    OrderLine { since, has_late_unit, listings, .. } = lines[at]
-    lines[at] == OrderLine { ..line, since, has_late_unit, listings }
+    OrderLine { origin, has_late_unit, listings, .. } = lines[at]
+    lines[at] == OrderLine { ..line, origin, has_late_unit, listings }
   }
 }
 
@@ -49,17 +50,17 @@ pub fn follow(
   earlier: [OrderLine],
   stated: [OrderLine],
   issued: Date,
-  version: Int,
+  origin: Origin,
 ) -> List<OrderLine> {
   claim starts_with(result, stated)
 
-  (origins, left_out) = pair(earlier, stated)
+  (forerunners, left_out) = pair(earlier, stated)
   var lines = List<OrderLine>()
   for at, line in stated {
     listing = Listing { issued, id: line.id, item: line.item, unit: line.unit }
-    lines.push(match origins[at] {
-      some(origin) => continued(earlier[origin], line, listing)
-      none => OrderLine { ..line, since: version, listings: [listing] }
+    lines.push(match forerunners[at] {
+      some(before) => continued(earlier[before], line, listing)
+      none => OrderLine { ..line, origin, listings: [listing] }
     })
   }
 
@@ -69,7 +70,7 @@ pub fn follow(
 fn continued(before: OrderLine, line: OrderLine, listing: Listing) -> OrderLine {
   OrderLine {
     ..line,
-    since: before.since,
+    origin: before.origin,
     has_late_unit: before.has_late_unit or before.unit is none and line.unit is not none,
     listings: before.listings + [listing],
   }
@@ -96,7 +97,7 @@ fn fits_for(order: Order, line: Line) -> List<Fit> {
 
 // The position of the order line that a line of an invoice of `billed` counts against once it's
 // sent. The item is trusted ahead of the date, since a version may be filed well after it's issued.
-pub fn find_line(order: Order, line: Line, billed: Date) -> Int? {
+pub fn find_across_versions(order: Order, line: Line, billed: Date) -> Int? {
   var fits = fits_for(order, line), per_version = Map<Date, Int>()
   if fits.any(fit => fit.has_item) { fits.retain(fit => fit.has_item) }
   for fit in fits { per_version.increment(fit.issued) }

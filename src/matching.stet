@@ -56,7 +56,7 @@ pub fn check_can_be_billed(order: Order) {
   figure = "order {order.id}"
   if order.is_cancelled { fail Hold { figure, problem: "is cancelled" } }
   if order.obstacle is some(obstacle) {
-    fail Hold { figure, problem: "change {order.version + 1} {obstacle.problem}" }
+    fail Hold { figure, problem: "change {order.changes_applied + 1} {obstacle.problem}" }
   }
 
   if order.value is none { fail Hold { figure, problem: "states no value before tax" } }
@@ -78,7 +78,7 @@ pub spec fn keeps_terms(line: Line, ordered: OrderLine) -> Bool {
     }
 }
 
-fn find_order_line(order: Order, line: Line) -> Int {
+fn find_current_line(order: Order, line: Line) -> Int {
   claim if succeeds { belongs_to(line, order, result) }
 
   figure = "line {line.id}"
@@ -96,8 +96,8 @@ fn find_order_line(order: Order, line: Line) -> Int {
   at
 }
 
-// A sent line that doesn't name its order line gets the first for its item, unless another dates
-// from the same version.
+// A sent line that doesn't name its order line gets the first for its item, unless another came
+// in the same document.
 pub spec fn was_billed_on(line: Line, order: Order, at: Int) -> Bool {
   ordered = order.lines.get(at) else return false
   if line.order_line is some(id) {
@@ -105,18 +105,21 @@ pub spec fn was_billed_on(line: Line, order: Order, at: Int) -> Bool {
   }
 
   ordered.item.is_same(line.item) and every other, rival in order.lines {
-    if other != at and rival.item.is_same(line.item) { other > at and rival.since != ordered.since }
+    if other != at and rival.item.is_same(line.item) {
+      other > at and rival.origin != ordered.origin
+    }
   }
 }
 
 // The harm to rule out is a change that makes room on an order line by taking a sent line off it.
 pub proof fn sent_lines_stay(line: Line, before: Order, after: Order, at: Int) {
-  require keeps_lines(before.lines, after.lines, before.version + 1)
+  require keeps_lines(before.lines, after.lines, before.changes_applied + 1)
   require has_no_later_line(before)
   claim if was_billed_on(line, before, at) { was_billed_on(line, after, at) }
 }
 
-pub fn find_sent_line(order: Order, line: Line) -> Int {
+// Matches a sent line in the order as it stood when it first had a line for it.
+fn find_across_changes(order: Order, line: Line) -> Int {
   claim if succeeds { was_billed_on(line, order, result) }
   claim if fails {
     every at in 0..order.lines.size { not was_billed_on(line, order, at) }
@@ -124,18 +127,20 @@ pub fn find_sent_line(order: Order, line: Line) -> Int {
 
   if line.order_line is none
       and order.lines.find_where(ordered => ordered.item.is_same(line.item)) is some(first) {
-    since = order.lines[first].since
-    has_rival =
-      order.lines[first + 1..].any(other => other.since == since and other.item.is_same(line.item))
+    origin = order.lines[first].origin
+    has_rival = order.lines[first + 1..].any(
+      other => other.origin == origin and other.item.is_same(line.item)
+    )
     if not has_rival { return first }
   }
 
-  find_order_line(order, line)
+  find_current_line(order, line)
 }
 
-pub fn find_recorded_line(order: Order, invoice: Bill, line: Line) -> Int {
-  if not order.has_versions() { return find_sent_line(order, line) }
-  lineage.find_line(order, line, invoice.issued) else find_order_line(order, line)
+// The order line that an invoice's line counts against once it has been sent.
+pub fn find_sent_line(order: Order, invoice: Bill, line: Line) -> Int {
+  if not order.has_versions() { return find_across_changes(order, line) }
+  lineage.find_across_versions(order, line, invoice.issued) else find_current_line(order, line)
 }
 
 fn check_terms(line: Line, ordered: OrderLine) {
@@ -170,7 +175,7 @@ pub fn match_lines(order: Order, invoice: Bill) -> List<Int> {
 
   var positions = List<Int>()
   for line in invoice.lines {
-    at = find_order_line(order, line)
+    at = find_current_line(order, line)
     if order.lines[at].is_closed {
       fail Hold {
         figure: "line {line.id}",
@@ -189,7 +194,7 @@ pub fn match_lines(order: Order, invoice: Bill) -> List<Int> {
 pub fn check_versions(order: Order, invoice: Bill, positions: [Int]) {
   if not order.has_versions() { return }
   for at, line in invoice.lines {
-    if find_recorded_line(order, invoice, line) != positions[at] {
+    if find_sent_line(order, invoice, line) != positions[at] {
       fail Hold {
         figure: "line {line.id}",
         problem: "fits another line in an earlier version of order {order.id}",

@@ -3,23 +3,29 @@ import ./documents { Change, Obstacle, Order, OrderLine }
 import ./number { Number, Rounding }
 
 // Each line keeps its position and all that a sent line is matched or counted by, and any others
-// date from `version`.
-pub spec fn keeps_lines(before: [OrderLine], after: [OrderLine], version: Int) -> Bool {
+// come from change number `sequence`.
+pub spec fn keeps_lines(before: [OrderLine], after: [OrderLine], sequence: Int) -> Bool {
   after.size >= before.size and every at, now in after {
-    if before.get(at) is some(line) { is_same_line(line, now) } else { now.since == version }
+    if before.get(at) is some(line) {
+      is_same_line(line, now)
+    } else {
+      now.origin == :change(sequence)
+    }
   }
 }
 
 spec fn is_same_line(before: OrderLine, after: OrderLine) -> Bool {
   after.id == before.id
     and after.item == before.item
-    and after.since == before.since
+    and after.origin == before.origin
     and (before.unit is none or after.unit == before.unit)
     and if before.unit is none or before.has_late_unit { after.unit is none or after.has_late_unit }
 }
 
 pub spec fn has_no_later_line(order: Order) -> Bool {
-  every line in order.lines { line.since <= order.version }
+  every line in order.lines {
+    if line.origin is :change(sequence) { sequence <= order.changes_applied }
+  }
 }
 
 spec fn is_as_listed(line: OrderLine, listed: OrderLine) -> Bool {
@@ -34,7 +40,7 @@ spec fn is_as_listed(line: OrderLine, listed: OrderLine) -> Bool {
 
 // The order mustn't have been completed yet, or a value from its lines would pass for a stated one.
 pub fn apply(edit order: Order, change: Change) {
-  claim keeps_lines((old order).lines, order.lines, (old order).version + 1)
+  claim keeps_lines((old order).lines, order.lines, (old order).changes_applied + 1)
   claim if has_no_later_line(old order) { has_no_later_line(order) }
   claim order.id == (old order).id
     and order.client == (old order).client
@@ -45,7 +51,7 @@ pub fn apply(edit order: Order, change: Change) {
   claim if (old order).obstacle is not none { order.obstacle == (old order).obstacle }
   claim if order.obstacle is not none { order == Order { ..old order, obstacle: order.obstacle } }
   claim if order.obstacle is none {
-    order.version == (old order).version + 1 == change.sequence.value()
+    order.changes_applied == (old order).changes_applied + 1 == change.sequence.value()
       and order.value == (change.value else (old order).value)
       and order.dates == if change.dates.is_empty() { (old order).dates } else { change.dates }
   }
@@ -64,14 +70,14 @@ pub fn apply(edit order: Order, change: Change) {
   if order.obstacle is none { order.obstacle = obstacle_to(change, order) }
   if order.obstacle is not none { return }
 
-  order.version += 1
-  for listed in change.lines { put_line(edit order.lines, listed, order.version) }
+  order.changes_applied += 1
+  for listed in change.lines { put_line(edit order.lines, listed, order.changes_applied) }
   if change.value is not none { order.value = change.value }
   if not change.dates.is_empty() { order.dates = change.dates }
 }
 
 fn obstacle_to(change: Change, order: Order) -> Obstacle? {
-  if change.sequence.to_u64() != u64(order.version + 1) { return :missing }
+  if change.sequence.to_u64() != u64(order.changes_applied + 1) { return :missing }
   if change.currency is some(currency) and currency != order.currency { return :contradiction }
   for listed in change.lines {
     if order.lines.any(line => line.id == listed.id and contradicts(listed, line)) {
@@ -87,15 +93,15 @@ fn contradicts(listed: OrderLine, line: OrderLine) -> Bool {
     or listed.unit is some(new) and line.unit is some(agreed) and new != agreed
 }
 
-// New lines go last, so that a line has the same position in every version.
-fn put_line(edit lines: List<OrderLine>, listed: OrderLine, version: Int) {
-  claim keeps_lines(old lines, lines, version)
+// New lines go last, so that no change moves a line.
+fn put_line(edit lines: List<OrderLine>, listed: OrderLine, sequence: Int) {
+  claim keeps_lines(old lines, lines, sequence)
   claim any line in lines { is_as_listed(line, listed) }
   claim every at, line in old lines { lines[at] == line or line.id == listed.id }
 
   match lines.find_where(line => line.id == listed.id) {
     some(at) => lines[at] = changed(lines[at], listed)
-    none => lines.push(added(listed, version))
+    none => lines.push(added(listed, sequence))
   }
 }
 
@@ -105,14 +111,18 @@ fn changed(line: OrderLine, listed: OrderLine) -> OrderLine {
     ..listed,
     item: line.item,
     unit: line.unit else listed.unit,
-    since: line.since,
+    origin: line.origin,
     has_late_unit: line.has_late_unit or line.unit is none and listed.unit is not none,
   }
 }
 
 // A line that's closed from the start was never ordered, so it adds nothing to the order's value.
-fn added(listed: OrderLine, since: Int) -> OrderLine {
-  OrderLine { ..listed, amount: if listed.is_closed { Number(0) } else { listed.amount }, since }
+fn added(listed: OrderLine, sequence: Int) -> OrderLine {
+  OrderLine {
+    ..listed,
+    amount: if listed.is_closed { Number(0) } else { listed.amount },
+    origin: :change(sequence),
+  }
 }
 
 // Lines are rounded as the client's invoices are, so one for just what was ordered fits exactly.

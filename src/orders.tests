@@ -100,7 +100,7 @@ test "changes apply by sequence, whatever their own numbers and dates, and a cop
     == ["sent", "order PO-1 line 1 amount: needs 100.00, but 0.00 of 2000.00 is left"]
 }
 
-test "two versions of a change stop the run, even if neither would be applied" {
+test "two changes that differ under one number stop the run, even if neither would be applied" {
   sequence = each(1, 3)
   other = each(change(sequence, [Row { hours: 30 }]), change(sequence, [Row {}], valid(1, 2)))
   expect stop_for([order_of([Row {}]), change(sequence, [Row {}]), other, cancellation()])
@@ -293,7 +293,7 @@ test "a sent line keeps its order line when a change adds another for its item" 
   ]
 }
 
-test "a sent line fits no order line if the earliest version with its item has several" {
+test "a sent line fits no order line if the change that adds its item adds several" {
   audits = ["2", "3"].map(id => Row { id, item: "Audit" })
   filed = [order_of([Row {}]), change(1, audits), invoice("I1", [Row { item: "Audit" }])]
   (_, warnings) = records.open_books(sources(filed), [])

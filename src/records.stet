@@ -30,7 +30,7 @@ fn differs(file: Str, earlier: Str) -> BadRecord {
   BadRecord { file, problem: "{earlier} has the same number, but differs" }
 }
 
-// A second copy counts once, but nothing says which of two versions is right.
+// A second copy counts once, but nothing says which of two that differ is right.
 fn check_is_copy<T: Equal>(earlier: Filed<T>, file: Str, document: T) {
   if earlier.document != document { fail differs(file, earlier.file) }
 }

@@ -1,6 +1,6 @@
 // Makes one order of the versions that a client has sent under its number.
 import time { Date }
-import ./documents { Client, Order, OrderLine, Version }
+import ./documents { Client, Order, OrderLine, Origin, Version }
 import ./lineage
 
 // The positions of two versions that differ, with nothing to say which is the later.
@@ -67,7 +67,11 @@ fn merged(history: [Version]) -> Order {
   for at, version in history {
     // Copies of one day count once.
     if history.get(at + 1) is some(next) and next.issued == version.issued { continue }
-    lines = lineage.follow(lines, version.order.lines, date_of(version), at)
+
+    // A first version that has such a copy isn't at 0, so it passes for a later one. README.md
+    // gives that as a limit.
+    origin: Origin = if at == 0 { :first_order } else { :later_version }
+    lines = lineage.follow(lines, version.order.lines, date_of(version), origin)
   }
 
   order.left_out = lines.split_off(order.lines.size)

@@ -383,6 +383,22 @@ test "a version that adds a line doesn't settle which line a sent note credits" 
     == ["line 1 period: 2027-01-04 is already billed on invoice I1 line 1"]
 }
 
+test "a line that a change or a version adds takes what was billed, and credits that name it" {
+  filed = [
+    version(1, [Row {}]),
+    invoice("I1", [Row { item: "Audit" }]),
+    each(change(1, [audit]), dated(order_of([Row {}, audit]), "2027-03-01")),
+  ]
+  credit = Row { item: "Audit", hours: 4 }
+  drafts = [
+    credit_note("C1", "I1", [on_line("1", credit)]),
+    credit_note("C2", "I1", [on_line("2", credit)]),
+    invoice("I2", [Row { ..audit, hours: 5 }]),
+  ]
+  expect listed(filed, drafts)
+    == ["line 1: matches no invoice line", "sent", short("2", 500, 400, 1000)]
+}
+
 // Lines with few enough numbers and items that versions often reuse them for other work.
 fn random_lines(edit rng: random.Rng) -> List<Row> {
   first = rng.below(3)
