@@ -1,6 +1,7 @@
 // Compares whole runs with the model in model.tests.
 import random
 import time { Date }
+import ./documents { LinePosition, Order }
 import ./ledger { OrderLineRef }
 import ./model { Credit, Invoice, Line, Model, Ordered, Refusal, rates }
 import ./records
@@ -224,6 +225,13 @@ fn credit_for(desk: Model, chosen: Int, refund: Refund) -> Credit {
 
 fn source(name: Str, text: Str) -> Source { Source { name, contents: :document(ubl.parse(text)) } }
 
+fn line_for(order: Order, item: Int) -> LinePosition {
+  name = "Item {item}"
+  if order.lines.find_where(line => line.item.name == name) is some(at) { return :current(at) }
+  at = order.left_out.find_where(line => line.item.name == name)
+  :left_out(at else panic("the first version has every item"))
+}
+
 fn expect_same_balances(books: Books, desk: Model) {
   for position, order in books.orders {
     client = if order.client.identifiers[0].key == "client 0" { 0 } else { 1 }
@@ -231,9 +239,7 @@ fn expect_same_balances(books: Books, desk: Model) {
     expect "{books.ledger.used(:total(position))}" == "{desk.total_used(client, number)}"
     for item in 0..rates.size {
       lines = desk.lines_on(client, number, item)
-      line = (order.lines + order.left_out).find_where(line => line.item.name == "Item {item}")
-        else panic("the first version has every item")
-      at = OrderLineRef { order: position, line }
+      at = OrderLineRef { order: position, line: line_for(order, item) }
       expect "{books.ledger.used(:amount(at))}" == "{lines.sum(open => open.amount)}"
       expect "{books.ledger.used(:quantity(at))}" == "{F64(lines.sum(open => open.halves)) / 2.0}"
     }

@@ -50,15 +50,17 @@ pub spec fn Service.has_all_days(self, invoice: Bill, line: Line) -> Bool {
   }
 }
 
-// Its quantity counts too, unless it's in another unit than the order line had from the start.
+// Its quantity counts too, unless it's in another unit than a current line had from the start.
 pub spec fn Service.counts_against_its_line(self, line: Line, order: Order?) -> Bool {
   at = @order_line else return true
-  unit = order?.lines.get(at.line)?.unit
-  has_late_unit = order?.lines.get(at.line)?.has_late_unit == true
-  @amount.account == :amount(at)
-    and if has_late_unit or line.unit is none or unit is none or line.unit == unit {
-      @quantity.account == :quantity(at)
-    }
+  if @amount.account != :amount(at) { return false }
+
+  :current(index) = at.line else return @quantity.account == :quantity(at)
+  unit = order?.lines.get(index)?.unit
+  has_late_unit = order?.lines.get(index)?.has_late_unit == true
+  if has_late_unit or line.unit is none or unit is none or line.unit == unit {
+    @quantity.account == :quantity(at)
+  }
 }
 
 spec fn Service.knows_its_order_line(self, line: Line, order: Order?) -> Bool {
@@ -95,6 +97,10 @@ pub fn Billed.new(
 
   var services = List<Service>()
   for at, line in invoice.lines {
+    invariant every done, service in services {
+      service.knows_its_order_line(invoice.lines[done], order)
+    }
+
     (amount, quantity) = accounts_for(order, line, targets[at])
     services.push(Service {
       line: line.id,
@@ -145,11 +151,12 @@ fn is_added(order: read Order?, target: OrderLineRef?) -> Bool {
 
 fn accounts_for(order: read Order?, line: Line, target: OrderLineRef?) -> (Account, Account) {
   at = target else return (:unordered, :unordered)
+  if at.line is :left_out(_) { return (:amount(at), :quantity(at)) }  // It limits no quantity.
 
   // An earlier bill's days can't be added to an order's hours. But they did count while the line
-  // had no unit, and a change mustn't undo that.
+  // had no unit, and a change or a version mustn't undo that.
   has_other_unit = line.unit is some(ours)
-    and order?.lines.get(at.line) is some(ordered)
+    and order?.line(at.line) is some(ordered)
     and ordered.unit is some(theirs)
     and ours != theirs
     and not ordered.has_late_unit

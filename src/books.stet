@@ -97,9 +97,10 @@ spec fn draws_on(sent: Billed, orders: [Order]) -> Bool {
       line = sent.invoice.lines[at]
       service.order_line is some(target)
         and target.order == position
-        and matching.belongs_to(line, order, target.line)
-        and not order.lines[target.line].is_closed
-        and matching.keeps_terms(line, order.lines[target.line])
+        and target.line is :current(ordered)
+        and matching.belongs_to(line, order, ordered)
+        and not order.lines[ordered].is_closed
+        and matching.keeps_terms(line, order.lines[ordered])
         and service.amount.account == :amount(target)
         and service.quantity.account == :quantity(target)
     }
@@ -157,7 +158,8 @@ fn Books.send_invoice(edit self, invoice: Bill) {
   matching.check_dates(@orders[order], invoice)
 
   // A repeat often exhausts the order too, and then it's the cause.
-  targets: List<OrderLineRef?> = matched.map(line => some(OrderLineRef { order, line }))
+  targets: List<OrderLineRef?> =
+    matched.map(line => some(OrderLineRef { order, line: :current(line) }))
   draft = Billed(invoice, @orders[order], targets, :total(order))
   services.check_against_sent(draft, @invoices)
   services.check_own_lines(invoice)

@@ -139,7 +139,7 @@ fn exhausted_books(discount: Int = 0) -> Books {
 
 // PO-1's total, and its first line's amount and quantity.
 fn Books.used(self) -> Text {
-  first = OrderLineRef { order: 0, line: 0 }
+  first = OrderLineRef { order: 0, line: :current(0) }
   "{@ledger.used(:total(0))} {@ledger.used(:amount(first))} {@ledger.used(:quantity(first))}"
 }
 

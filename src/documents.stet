@@ -188,12 +188,17 @@ pub data Order {
   left_out: List<OrderLine> = [],
 }
 
-// The lines that were left out have the positions after the others.
-pub fn Order.line(self, at: Int) -> read OrderLine? {
-  if at < @lines.size { @lines.get(at) } else { @left_out.get(at - @lines.size) }
+// An index in an order's `lines`, or in its `left_out`.
+pub type LinePosition = current(Int) | left_out(Int)
+
+pub fn Order.line(self, at: LinePosition) -> read OrderLine? {
+  match at {
+    :current(index) => @lines.get(index)
+    :left_out(index) => @left_out.get(index)
+  }
 }
 
-pub fn Order.line_title(self, at: Int) -> Text {
+pub fn Order.line_title(self, at: LinePosition) -> Text {
   line = @line(at) else panic("a bill counts on a line that its order has had")
   "order {@id} line {line.id}"
 }

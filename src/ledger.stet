@@ -1,8 +1,9 @@
 // How much of each order has been billed and not credited.
+import ./documents { LinePosition }
 import ./number { Number }
 
-// Positions in the list of orders, and in that order's lines, as `Order.line` takes them.
-pub data OrderLineRef { order: Int, line: Int }
+// Positions in the list of orders, and in that order.
+pub data OrderLineRef { order: Int, line: LinePosition }
 
 // Something that an order may limit. `unordered` takes what was billed without a known order.
 pub type Account = total(order: Int) | amount(OrderLineRef) | quantity(OrderLineRef) | unordered

@@ -4,19 +4,18 @@ import ./hold { Hold }
 import ./ledger { Account, Entry, Ledger, sum_for }
 import ./number { Number }
 
+// A line that's been left out has no limit, except on a rebate's amount.
 fn limit_of(orders: [Order], account: Account) -> Number? {
   match account {
     :total(order) => orders.get(order)?.value
-    :amount(at) => amount_limit(try orders.get(at.order), at.line)
-    :quantity(at) => orders.get(at.order)?.lines.get(at.line)?.quantity
+    :amount(at) => {
+      amount = try orders.get(at.order)?.line(at.line)?.amount
+      if at.line is :left_out(_) and not amount.is_negative() { none } else { amount }
+    }
+    :quantity(at) if at.line is :left_out(_) => none
+    :quantity(at) => orders.get(at.order)?.line(at.line)?.quantity
     :unordered => none
   }
-}
-
-// A line that's been left out has no limit, unless it's a rebate.
-fn amount_limit(order: Order, at: Int) -> Number? {
-  amount = try order.line(at)?.amount
-  if at < order.lines.size or amount.is_negative() { amount } else { none }
 }
 
 fn is_rebate(orders: [Order], account: Account) -> Bool {
@@ -32,10 +31,12 @@ pub spec fn is_within_limit(orders: [Order], entries: [Entry], account: Account)
   if used <= 0 and is_ordered_rebate(orders, account) { return true }
   match account {
     :total(at) => if orders.get(at)?.value is some(value) { used <= value.value() }
-    :amount(at) => if orders.get(at.order)?.lines.get(at.line)?.amount is some(amount) {
+    :amount(at) => if at.line is :current(line)
+        and orders.get(at.order)?.lines.get(line)?.amount is some(amount) {
       used <= amount.value()
     }
-    :quantity(at) => if orders.get(at.order)?.lines.get(at.line)?.quantity is some(quantity) {
+    :quantity(at) => if at.line is :current(line)
+        and orders.get(at.order)?.lines.get(line)?.quantity is some(quantity) {
       used <= quantity.value()
     }
     :unordered => true

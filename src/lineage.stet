@@ -1,6 +1,6 @@
 // Follows an order's lines from one version to the next, so that what's been billed stays on them.
 import time { Date }
-import ./documents { Line, Listing, Order, OrderLine, Origin }
+import ./documents { Line, LinePosition, Listing, Order, OrderLine, Origin }
 
 // What a line may share with the one that it continues, from the strongest sign to the weakest.
 type Likeness = number_item_and_price | item_and_price | number_and_item | item | number
@@ -77,27 +77,27 @@ fn continued(before: OrderLine, line: OrderLine, listing: Listing) -> OrderLine 
 }
 
 // A bill's line fits the order line at `at`, as the version of `issued` had it.
-data Fit { at: Int, issued: Date, has_item: Bool }
+data Fit { at: LinePosition, issued: Date, has_item: Bool }
 
 fn fits_for(order: Order, line: Line) -> List<Fit> {
-  var fits = List<Fit>(), at = 0
-  while order.line(at) is some(ordered) {
-    for Listing { issued, id, item, .. } in ordered.listings {
-      is_fit = if line.order_line is some(named) { id == named } else { item.is_same(line.item) }
-      if is_fit {
-        fits.push(Fit { at, issued, has_item: item.is_same(line.item) })
-      }
-    }
-
-    at += 1
-  }
-
+  var fits = List<Fit>()
+  for at, ordered in order.lines { add_fits(edit fits, :current(at), ordered, line) }
+  for at, ordered in order.left_out { add_fits(edit fits, :left_out(at), ordered, line) }
   fits
+}
+
+fn add_fits(edit fits: List<Fit>, at: LinePosition, ordered: OrderLine, line: Line) {
+  for Listing { issued, id, item, .. } in ordered.listings {
+    is_fit = if line.order_line is some(named) { id == named } else { item.is_same(line.item) }
+    if is_fit {
+      fits.push(Fit { at, issued, has_item: item.is_same(line.item) })
+    }
+  }
 }
 
 // The position of the order line that a line of an invoice of `billed` counts against once it's
 // sent. The item is trusted ahead of the date, since a version may be filed well after it's issued.
-pub fn find_across_versions(order: Order, line: Line, billed: Date) -> Int? {
+pub fn find_across_versions(order: Order, line: Line, billed: Date) -> LinePosition? {
   var fits = fits_for(order, line), per_version = Map<Date, Int>()
   if fits.any(fit => fit.has_item) { fits.retain(fit => fit.has_item) }
   for fit in fits { per_version.increment(fit.issued) }
@@ -108,8 +108,9 @@ pub fn find_across_versions(order: Order, line: Line, billed: Date) -> Int? {
 }
 
 // What the latest version does to the order line at `at` that may let `sent` be billed again.
-pub fn how_lost(order: Order, at: Int, sent: Line) -> Str? {
-  ordered = order.lines.get(at) else return "leaves it out"
+pub fn how_lost(order: Order, at: LinePosition, sent: Line) -> Str? {
+  :current(index) = at else return "leaves it out"
+  ordered = order.lines[index]
   latest = try ordered.unit
 
   // A version without a unit took the bill's, and a bill without one may be in any version's.

@@ -1,7 +1,7 @@
 // Matches an invoice and its lines to an order.
 import time { Date }
 import ./billing
-import ./documents { Bill, Client, Line, Order, OrderLine }
+import ./documents { Bill, Client, Line, LinePosition, Order, OrderLine }
 import ./hold { Hold }
 import ./lineage
 import ./orders { has_no_later_line, keeps_lines }
@@ -138,9 +138,10 @@ fn find_across_changes(order: Order, line: Line) -> Int {
 }
 
 // The order line that an invoice's line counts against once it has been sent.
-pub fn find_sent_line(order: Order, invoice: Bill, line: Line) -> Int {
-  if not order.has_versions() { return find_across_changes(order, line) }
-  lineage.find_across_versions(order, line, invoice.issued) else find_current_line(order, line)
+pub fn find_sent_line(order: Order, invoice: Bill, line: Line) -> LinePosition {
+  if not order.has_versions() { return :current(find_across_changes(order, line)) }
+  lineage.find_across_versions(order, line, invoice.issued)
+    else :current(find_current_line(order, line))
 }
 
 fn check_terms(line: Line, ordered: OrderLine) {
@@ -194,7 +195,7 @@ pub fn match_lines(order: Order, invoice: Bill) -> List<Int> {
 pub fn check_versions(order: Order, invoice: Bill, positions: [Int]) {
   if not order.has_versions() { return }
   for at, line in invoice.lines {
-    if find_sent_line(order, invoice, line) != positions[at] {
+    if find_sent_line(order, invoice, line) != :current(positions[at]) {
       fail Hold {
         figure: "line {line.id}",
         problem: "fits another line in an earlier version of order {order.id}",

@@ -391,7 +391,7 @@ fn in_any_unit(edit rng: random.Rng, source: Str) -> Text {
 fn expect_nothing_freed(before: Books, after: Books) {
   var accounts: List<Account> = [:total(0)]
   for line in 0..before.orders[0].lines.size {
-    at = OrderLineRef { order: 0, line }
+    at = OrderLineRef { order: 0, line: :current(line) }
     accounts.extend([:amount(at), :quantity(at)])
   }
 

@@ -4,7 +4,8 @@ import ./samples { Row, days, delivered, invoice, with_item_id }
 // Each line is for the order line that its item's name starts with.
 fn billed(source: Str) -> Billed {
   bill = samples.as_bill(source)
-  targets = bill.lines.map(line => some(OrderLineRef { order: 0, line: line.item.name[0] }))
+  targets =
+    bill.lines.map(line => some(OrderLineRef { order: 0, line: :current(line.item.name[0]) }))
   Billed(bill, none, targets)
 }
 

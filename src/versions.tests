@@ -275,6 +275,27 @@ test "what's billed on a line that's left out uses up the total, and no other li
     == ["order PO-1 total: needs 1100.00, but 700.00 of 1100.00 is left"]
 }
 
+test "a credit for a line that's left out makes room in the total, but not for its old work" {
+  filed = [
+    version(1, [Row {}, audit]),
+    dated(invoice("I1", [on_line("1", Row { hours: 6 })]), "2027-01-05"),
+    version(9, [Row { ..audit, id: "1" }]),
+  ]
+  drafts = [
+    credit_note("C1", "I1", [Row { hours: 2 }]),
+    invoice("I2", [on_line("1", Row { hours: 1 })]),
+    invoice("I3", [on_line("1", Row { ..audit, hours: 7 })]),
+    invoice("I4", [on_line("1", Row { ..audit, hours: 6 })]),
+  ]
+  expect warnings_for(filed) == [was_billed("1", "leaves it out")]
+  expect listed(filed, drafts) == [
+    "sent",
+    "line 1: fits another line in an earlier version of order PO-1",
+    "order PO-1 total: needs 700.00, but 600.00 of 1000.00 is left",
+    "sent",
+  ]
+}
+
 test "a line that comes back has what was billed on it" {
   id = each("1", "3")
   filed = [
@@ -435,7 +456,7 @@ test "a draft that's sent counts the same once it's filed, in any order of the f
     (reopened, warnings) = records.open_books(sources(filed), supplied)
     order = desk.orders[0]
     lost = Set.of(desk.invoices.filter_map(billed => billed.services[0].order_line?.line))
-      .filter_map(at => order.left_out.get(at - order.lines.size)?.id)
+      .filter_map(at => if at is :left_out(index) { some(order.left_out[index].id) } else { none })
     expect warnings.sorted() == lost.map(id => was_billed(id, "leaves it out")).sorted()
     expect reopened.orders == desk.orders
     expect reopened.invoices.sorted_by(billed => billed.invoice.rank())
