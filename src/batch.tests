@@ -151,9 +151,7 @@ fn resend(edit desk: Model, reissue: Reissue) -> Text? {
 
   totals = value.map(samples.worth) else ""
   dates = valid_from.map(first => samples.valid(first, first + 9)) else ""
-  text = samples.order("PO-{reissue.order}", rows)
-    .replace("AnticipatedMonetaryTotal", "Other")
-    .replace("</Order>", "{totals}{dates}</Order>")
+  text = samples.order_of(rows, totals + dates, "PO-{reissue.order}")
     .replace("2027-02-01", "{2027 + order.times_resent}-02-01")
   for_client(text, client)
 }

@@ -1,6 +1,6 @@
 import ./samples {
   Row, also_called, between, credit_note, crediting, days, delivered, for_order, for_order_line,
-  invoice,
+  invoice, order_of, without,
 }
 
 // 10 hours of advice and 10 of audit at 100.00, less a discount.
@@ -43,9 +43,7 @@ test "an order line can't borrow from another" {
 
 test "a negative line can't free hours or money, even where the order sets no limit" {
   source = samples.order("PO-1", [Row {}], discount: -4000)
-    .replace("LineExtension", "Other")
-    .replace("cac:Price>", "cac:Other>")
-  var books = Books([samples.as_order(source)])
+  var books = Books([samples.as_order(without(source, ["LineExtensionAmount", "Price"]))])
   expect books.offer(invoice("I1", [Row {}])) == "sent"
   expect books.offer(invoice("I2", [Row { hours: -10, discount: -1000 }]))
     == "order PO-1 line 1 quantity: would fall by 10, which takes a credit note"
@@ -714,10 +712,7 @@ test "an invoice that fits two clients' orders is held" {
 }
 
 test "an order without a value has no room" {
-  source = samples.order("PO-1", [Row {}])
-    .replace("Total", "Sum")
-    .replace("LineExtension", "Other")
-    .replace("Quantity", "Other")
+  source = without(order_of([Row {}]), ["LineExtensionAmount", "Quantity"])
   var books = Books([samples.as_order(source)])
   expect books.offer(invoice("A", [Row {}])) == "order PO-1: states no value before tax"
 }
@@ -731,9 +726,7 @@ test "an earlier bill in another unit counts by its amount" {
 
 test "an order line without limits leaves only the order's total" {
   source = samples.order("PO-1", [Row {}, Row { id: "2", item: "Audit" }])
-    .replace("LineExtension", "Other")
-    .replace("Quantity", "Other")
-  var books = Books([samples.as_order(source)])
+  var books = Books([samples.as_order(without(source, ["LineExtensionAmount", "Quantity"]))])
   expect books.offer(invoice("A", [Row { hours: 21 }])).starts_with("order PO-1 total")
   expect books.offer(invoice("A", [Row { hours: 20 }])) == "sent"
 }

@@ -1,15 +1,14 @@
 // What an invoice has left to credit, from the records to the list.
-import ./runs { for_bolt, listed, order_of }
+import ./runs { for_bolt, listed }
 import ./samples {
-  Row, Tax, credit_note, crediting, days, delivered, for_order, for_order_line, invoice, worth,
+  Row, Tax, credit_note, crediting, days, delivered, for_order, for_order_line, invoice, order_of,
+  worth,
 }
 
 const advice = Row { tax: :standard }
 const design = Row { id: "2", item: "Design", tax: :zero }
 
-fn roomy_order() -> Text {
-  order_of([advice, design]).replace("</Order>", "{worth(9000)}</Order>")
-}
+fn roomy_order() -> Text { order_of([advice, design], worth(9000)) }
 
 fn over(figure: Str, credited: Int, left: Int) -> Text {
   "invoice {figure} amount: credits {credited}.00, but {left}.00 is left to credit"

@@ -1,7 +1,7 @@
 // Which documents are for one client.
 import ./rules { Rule }
-import ./runs { hour, listed, order_of, stop_for }
-import ./samples { Row, credit_note, days, invoice }
+import ./runs { hour, listed, stop_for }
+import ./samples { Row, credit_note, days, invoice, order_of }
 
 // An element at `path` in a client's details.
 fn element(path: Str, value: Str, scheme: Str = "") -> Text {

@@ -1,6 +1,6 @@
 // Ordered rebates, from the records to the list.
-import ./runs { listed, order_of }
-import ./samples { Row, credit_note, days, invoice }
+import ./runs { listed }
+import ./samples { Row, credit_note, days, invoice, order_of, without }
 
 const rebate = Row { id: "2", item: "Rebate", hours: -1 }
 
@@ -9,11 +9,7 @@ fn half_of(row: Row) -> Row { Row { ..row, hours: 0, halves: row.hours } }
 // The order may give a rebate's amount, its quantity and price, or all three.
 fn order_with(rows: [Row]) -> Text {
   source = order_of(rows)
-  each(
-    source,
-    source.replace("LineExtension", "Other"),
-    source.replace("Quantity", "Other").replace("cac:Price>", "cac:Other>"),
-  )
+  each(source, without(source, ["LineExtensionAmount"]), without(source, ["Quantity", "Price"]))
 }
 
 fn work_and_rebate() -> List<Row> {

@@ -1,5 +1,5 @@
 import server/scenarios { CommandResult, run_command, write_file }
-import ./samples { Row, euro_rules, invoice }
+import ./samples { Row, euro_rules, invoice, without }
 
 const discounted: Str = embed "../testdata/discounted.xml"
 const arguments = "--rules rules.json --records records drafts"
@@ -195,14 +195,11 @@ test "records that no rule covers are still booked" with scenarios {
 test "what was ordered can be billed, though the order leaves its amounts to be worked out"
     with scenarios {
   with_desk(() => {
-    order = samples.order("PO-1", [Row { hours: 7, halves: 1 }])
-      .replace(">100<", ">100.03<")
-      .replace("LineExtensionAmount", "Other")
-      .replace("TaxExclusiveAmount", "Other")
+    order = samples.order("PO-1", [Row { hours: 7, halves: 1 }]).replace(">100<", ">100.03<")
     draft = invoice("INV-1", [Row { hours: 7, halves: 1 }])
       .replace(">100<", ">100.03<")
       .replace(">750<", ">750.23<")
-    write_file("records/order.xml", order)
+    write_file("records/order.xml", without(order, ["LineExtensionAmount", "TaxExclusiveAmount"]))
     write_file("drafts/a.xml", draft)
     expect run_command(arguments).stdout.starts_with("SEND  invoice INV-1  750.23 EUR")
   })

@@ -6,10 +6,10 @@ import ./ledger { Account, OrderLineRef }
 import ./period
 import ./records
 import ./rules
-import ./runs { for_bolt, hour, listed, order_of, outside, sources, stop_for }
+import ./runs { for_bolt, hour, listed, outside, sources, stop_for }
 import ./samples {
   Row, also_called, cancellation, change, credit_note, days, delivered, for_order_line, invoice,
-  status, valid, with_item_id, worth,
+  order_of, status, valid, with_item_id, without, worth,
 }
 import ./ubl
 
@@ -30,8 +30,8 @@ test dated {
 
 test "an order's period needs both of its dates" {
   half = each(
-    valid(5, 9).replace("StartDate", "Other"),
-    valid(5, 9).replace("EndDate", "Other"),
+    without(valid(5, 9), ["StartDate"]),
+    without(valid(5, 9), ["EndDate"]),
     valid(5, 9).replace("2027-01-05", ""),
   )
   expect listed([samples.order("PO-1", [Row {}], extra: half)], [hour("I1", days(1, 31))])
@@ -125,7 +125,7 @@ test "an order is held for its first change that's missing or contradicts it" {
   filed = [with_item_id(order_of([Row {}]), "ADV"), change(1, [row]), change(4, [row])]
   contradiction = each(
     change(2, [row]).replace("EUR", "USD"),
-    change(2, [row]).replace("EUR", "USD").replace("DocumentCurrencyCode", "Other"),
+    without(change(2, [row]), ["DocumentCurrencyCode"]).replace("EUR", "USD"),
     change(2, [row]).replace("HUR", "DAY"),
     change(2, [Row { extra: status("2") }]).replace("HUR", "DAY"),
     with_item_id(change(2, [row]), "TAX"),
@@ -176,9 +176,7 @@ fn current(filed: [Text]) -> Order {
 }
 
 test "a changed line keeps its item and unit, but none of its figures" {
-  bare = change(1, [Row { item: "Counsel", hours: 20 }])
-    .replace("Quantity", "Other")
-    .replace("cac:Price>", "cac:Other>")
+  bare = without(change(1, [Row { item: "Counsel", hours: 20 }]), ["Quantity", "Price"])
   line = current([order_of([Row {}]), with_item_id(bare, "ADV")]).lines[0]
   expect line.item.name == "Advice" and line.item.id is none and line.unit == "HUR"
   expect line.quantity is none and line.price is none and line.amount?.text() == "2000"
@@ -210,19 +208,18 @@ test "a topped-up line is still held to the order's stated value, to the cent" {
 }
 
 test "a value from the lines is worked out again" {
-  first = samples.order("PO-1", [Row {}, Row { id: "2", item: "Audit" }], discount: 50)
-    .replace("AnticipatedMonetaryTotal", "Other")
-  cut = change(1, [Row { hours: 5, discount: 7 }, Row { id: "3", item: "Tax", hours: 1 }])
-    .replace("LineExtensionAmount", "Other")
+  first = order_of([Row {}, Row { id: "2", item: "Audit" }], discount: 50)
+  rows = [Row { hours: 5, discount: 7 }, Row { id: "3", item: "Tax", hours: 1 }]
+  cut = without(change(1, rows), ["LineExtensionAmount"])
   expect value_of([first, cut]) == "1543"
-  expect value_of([first, cut.replace("Quantity", "Other")]) is none
+  expect value_of([first, without(cut, ["Quantity"])]) is none
 }
 
 test "a change's dates replace the order's, if it has any" {
   filed = [
     order_of([Row {}], valid(1, 10)),
-    change(1, [], valid(5, 20)).replace("DocumentCurrencyCode", "Other"),
-    change(2, [Row { hours: 50 }], each("", valid(1, 31).replace("StartDate", "Other"))),
+    without(change(1, [], valid(5, 20)), ["DocumentCurrencyCode"]),
+    change(2, [Row { hours: 50 }], each("", without(valid(1, 31), ["StartDate"]))),
   ]
   drafts = [hour("I1", days(4, 5)), hour("I2", days(18, 25)), hour("I3", days(5, 20))]
   expect listed(filed, drafts) == [outside(4), outside(21), "sent"]

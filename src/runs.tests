@@ -26,11 +26,6 @@ pub fn stop_for(filed: [Text]) -> Text? {
   none
 }
 
-// An order that leaves its value to be worked out from its lines.
-pub fn order_of(rows: [Row], extra: Str = "") -> Text {
-  samples.order("PO-1", rows, extra: extra).replace("AnticipatedMonetaryTotal", "Other")
-}
-
 pub fn hour(id: Str, extra: Str = "") -> Text { invoice(id, [Row { hours: 1 }], extra: extra) }
 
 pub fn for_bolt(source: Str) -> Text { source.replace("Acme", "Bolt") }

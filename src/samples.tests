@@ -116,9 +116,14 @@ fn order_lines(rows: [Row]) -> Text {
   rows.map(row => cac("OrderLine", cac("LineItem", row.xml("Quantity")))).join("")
 }
 
+// An order that leaves its value to be worked out from its lines, unless `extra` has totals.
+pub fn order_of(rows: [Row], extra: Str = "", id: Str = "PO-1", discount: Int = 0) -> Text {
+  document("Order", id, "BuyerCustomerParty", discount, extra + order_lines(rows))
+}
+
+// An order that states all of its totals.
 pub fn order(id: Str, rows: [Row], discount: Int = 0, extra: Str = "") -> Text {
-  body = extra + cac("AnticipatedMonetaryTotal", totals(rows, discount)) + order_lines(rows)
-  document("Order", id, "BuyerCustomerParty", discount, body)
+  order_of(rows, extra + cac("AnticipatedMonetaryTotal", totals(rows, discount)), id, discount)
 }
 
 pub fn status(code: Str) -> Text { cbc("LineStatusCode", code) }
@@ -140,8 +145,8 @@ pub fn change(
 }
 
 pub fn cancellation(order_id: Str = "PO-1") -> Text {
-  document("OrderCancellation", "END", "BuyerCustomerParty", 0, for_order(order_id))
-    .replace(cbc("DocumentCurrencyCode", "EUR"), "")
+  source = document("OrderCancellation", "END", "BuyerCustomerParty", 0, for_order(order_id))
+  without(source, ["DocumentCurrencyCode"])
 }
 
 // Gives Acme a second name.
@@ -210,6 +215,23 @@ pub fn with_tax(source: Str, code: Str, percent: Int?) -> Text {
     .replace(euros("TaxAmount", 0), euros("TaxAmount", tax))
     .replace(euros("TaxInclusiveAmount", 100), euros("TaxInclusiveAmount", 100 + tax))
     .replace(euros("PayableAmount", 100), euros("PayableAmount", 100 + tax))
+}
+
+// Removes every element with one of these names. Each name has to be there.
+pub fn without(source: Str, names: [Text]) -> Text {
+  var rest: Text = source
+  for name in names {
+    tag = if rest.contains("</cac:{name}>") { "cac:{name}" } else { "cbc:{name}" }
+    rest = without_tag(rest, tag) else panic("the sample has the element that's left out")
+  }
+
+  rest
+}
+
+fn without_tag(source: Str, tag: Str) -> Text? {
+  (head, some(tail)) = source.cut_text("</{tag}>") else return none
+  start = try (head.find_bytes("<{tag}>") else head.find_bytes("<{tag} "))
+  head[..start] + (without_tag(tail, tag) else tail)
 }
 
 pub fn as_bill(source: Str) -> Bill {

@@ -1,4 +1,4 @@
-import ./samples { Row }
+import ./samples { Row, order_of, without }
 
 const discounted: Str = embed "../testdata/discounted.xml"
 
@@ -12,17 +12,18 @@ test "an invoice is read" {
   expect "{bill.totals.tax} {bill.totals.payable}" == "176.04 1043.43"
 }
 
-fn refusal(written: Str, instead: Str) -> Text {
-  _ = parse(discounted.replace(written, instead)) catch e { return e.reason }
+fn refusal_of(source: Str) -> Text {
+  _ = parse(source) catch e { return e.reason }
   "accepted"
 }
+
+fn refusal(written: Str, instead: Str) -> Text { refusal_of(discounted.replace(written, instead)) }
 
 test refusal {
   "xsd:Invoice-2", "xsd:Order-2"   => "Invoice at XML line 3 isn't in its UBL 2 namespace"
   "CommonBasicComponents", "Other" => "Invoice at XML line 3 has no DocumentCurrencyCode"
   "INV-1", ""                      => "Invoice at XML line 3 has no ID"
   "INV-1", "1</cbc:ID><cbc:ID>2"   => "Invoice at XML line 3 has more than one ID"
-  "cac:InvoiceLine", "cac:Other"   => "Invoice at XML line 3 has no lines"
   "ID>3<", "ID>1<"                 => "Invoice at XML line 3 has two lines numbered 1"
   "SEK", "EUR"                     => "Invoice at XML line 3 needs exactly one TaxTotal in EUR"
   `EUR">1043`, `USD">1043`         => "PayableAmount at XML line 57 is in USD, not EUR"
@@ -69,11 +70,11 @@ test "no type code is read both as a charge and as a credit" {
 test "an order's value is worked out from what it states" {
   var source = samples.order("PO-1", [Row {}, Row { id: "2", hours: 3 }], discount: 50)
   for left_out in ["TaxExclusiveAmount", "AnticipatedMonetaryTotal", "LineExtensionAmount"] {
-    source = source.replace(left_out, "Other")
+    source = without(source, [left_out])
     expect samples.as_order(source).value?.text() == "1250"
   }
 
-  expect samples.as_order(source.replace("Quantity", "Other")).value is none
+  expect samples.as_order(without(source, ["Quantity"])).value is none
 }
 
 test "an invoice is for one order" {
@@ -84,15 +85,24 @@ test "an invoice is for one order" {
 
 test "nothing that a check needs is assumed" {
   name = each("IssueDate", "LegalMonetaryTotal", "PayableAmount", "PriceAmount", "InvoicedQuantity")
-  expect refusal(name, "Other").ends_with("has no {name}")
+  expect refusal_of(without(discounted, [name])).ends_with("has no {name}")
   expect refusal(` currencyID="EUR">1043`, ">1043").ends_with("has no currencyID")
-  expect refusal("cac:Party>", "cac:Other>").ends_with("has no name or identifier")
+  expect refusal_of(without(discounted, ["InvoiceLine"])) == "Invoice at XML line 3 has no lines"
+  expect refusal_of(without(discounted, ["Party"])).ends_with("has no name or identifier")
   expect refusal("Invoice", "Reminder").ends_with("isn't an Invoice, a CreditNote or an Order")
+}
+
+test "an element that isn't read is passed over, with all that's in it" {
+  unread = "<cac:AdditionalDocumentReference><cbc:ID>2</cbc:ID></cac:AdditionalDocumentReference>"
+  expect samples.as_bill(samples.invoice("A", [Row { extra: unread }], extra: unread))
+    == samples.as_bill(samples.invoice("A", [Row {}]))
+  expect samples.as_order(order_of([Row { extra: unread }], unread))
+    == samples.as_order(order_of([Row {}]))
 }
 
 test "a period with one date is that day" {
   (left_out, day) = each(("StartDate", "2027-01-31"), ("EndDate", "2027-01-01"))
-  expect "{samples.as_bill(discounted.replace(left_out, "Other")).periods[0]}" == day
+  expect "{samples.as_bill(without(discounted, [left_out])).periods[0]}" == day
 }
 
 test "a delivery date is read only where it's an invoice's period" {
@@ -112,16 +122,14 @@ test "a delivery date is read only where it's an invoice's period" {
 
 test "an order's discount counts when only its totals show it" {
   source = samples.order("PO-1", [Row {}], discount: 50)
-    .replace("TaxExclusiveAmount", "Other")
-    .replace("AllowanceCharge", "Other")
-  expect samples.as_order(source).value?.text() == "950"
+  order = samples.as_order(without(source, ["TaxExclusiveAmount", "AllowanceCharge"]))
+  expect order.value?.text() == "950"
 }
 
 test "so does its charge" {
   source = samples.order("PO-1", [Row {}], discount: -50)
-    .replace("TaxExclusiveAmount", "Other")
-    .replace("AllowanceCharge", "Other")
-  expect samples.as_order(source).value?.text() == "1050"
+  order = samples.as_order(without(source, ["TaxExclusiveAmount", "AllowanceCharge"]))
+  expect order.value?.text() == "1050"
 }
 
 // An order for 1000 with a discount of 200 and a charge of 50. It has no TaxExclusiveAmount.
@@ -130,21 +138,18 @@ fn value_without(left_out: [Text]) -> Text? {
     + "<cbc:Amount currencyID='EUR'>50</cbc:Amount></cac:AllowanceCharge>"
   total = "<cbc:ChargeTotalAmount currencyID='EUR'>50</cbc:ChargeTotalAmount>"
   end = "</cac:AnticipatedMonetaryTotal>"
-  var source = samples.order("PO-1", [Row {}], discount: 200)
-    .replace(end, total + end + charge)
-    .replace("TaxExclusiveAmount", "Other")
-  for name in left_out { source = source.replace(name, "Other") }
-  samples.as_order(source).value?.text()
+  source = samples.order("PO-1", [Row {}], 200, extra: charge).replace(end, total + end)
+  samples.as_order(without(source, left_out + ["TaxExclusiveAmount"])).value?.text()
 }
 
 expect value_without(["AllowanceTotalAmount"]) == "850"
 
 test "an order is worth the same whichever totals it leaves out" {
-  left_out: List<Text> = [
-    each("AllowanceTotalAmount", "Nothing"),
-    each("ChargeTotalAmount", "Nothing"),
-    each("LineExtensionAmount", "Nothing"),
-  ]
+  var left_out = List<Text>()
+  for name in ["AllowanceTotalAmount", "ChargeTotalAmount", "LineExtensionAmount"] {
+    if each(true, false) { left_out.push(name) }
+  }
+
   expect value_without(left_out) == "850"
 }
 

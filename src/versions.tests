@@ -3,23 +3,23 @@ import random
 import ./batch
 import ./records
 import ./rules
-import ./runs { for_bolt, hour, listed, order_of, outside, sources, stop_for }
+import ./runs { for_bolt, hour, listed, outside, sources, stop_for }
 import ./samples {
-  Row, also_called, cancellation, change, credit_note, days, for_order_line, invoice, valid,
-  with_item_id, worth,
+  Row, also_called, cancellation, change, credit_note, days, for_order_line, invoice, order_of,
+  valid, with_item_id, without, worth,
 }
 
 fn dated(source: Str, date: Str) -> Text { source.replace("2027-02-01", date) }
 
 // It's issued in January, ahead of the sample bills.
 fn version(day: Int, rows: [Row], extra: Str = "") -> Text {
-  dated(order_of(rows), "2027-01-{day.zero_pad(2)}").replace("</Order>", "{extra}</Order>")
+  dated(order_of(rows, extra), "2027-01-{day.zero_pad(2)}")
 }
 
 fn undated(rows: [Row]) -> Text {
   source = order_of(rows)
   each(
-    source.replace("IssueDate", "Other"),
+    without(source, ["IssueDate"]),
     dated(source, ""),
     dated(source, "2027-02-30"),
     dated(source, "2027-03-01</cbc:IssueDate><cbc:IssueDate>2027-03-02"),
