@@ -5,7 +5,7 @@ import ./documents { LinePosition, Order }
 import ./ledger { OrderLineRef }
 import ./model { Credit, Invoice, Line, Model, Ordered, Refusal, rates }
 import ./records
-import ./samples { Row }
+import ./samples { Row, dated, for_client, in_unit }
 import ./ubl
 
 // There are few of everything, so that documents often meet.
@@ -75,8 +75,8 @@ type Step =
 type Steps = List<Step> where it.size <= 6
 type Runs = List<Steps> where it.size <= 4
 
-// Both clients use the same order numbers.
-fn for_client(text: Str, client: Int) -> Text { text.replace("Acme", "Client {client}") }
+// Both use the same order numbers.
+const clients: List<Text> = ["Client 0", "Client 1"]
 
 fn row_for(at: Int, line: Line, extra: Str = "") -> Row {
   period = if line.days.first() is some(first) {
@@ -103,7 +103,7 @@ fn amend(edit desk: Model, amendment: Amendment) -> Text? {
   edit order = desk.orders[client][amendment.order]
   if fate is :cancellation {
     order.is_cancelled = true
-    return for_client(samples.cancellation(id), client)
+    return for_client(samples.cancellation(id), clients[client])
   }
 
   if order.times_resent > 0 { return none }
@@ -122,8 +122,8 @@ fn amend(edit desk: Model, amendment: Amendment) -> Text? {
   )
   totals = value.map(samples.worth) else ""
   dates = valid_from.map(first => samples.valid(first, first + 9)) else ""
-  text = for_client(samples.change(order.last_sequence, [row], totals + dates, id), client)
-  if fate is :contradictory { text.replace("HUR", "DAY") } else { text }
+  text = for_client(samples.change(order.last_sequence, [row], totals + dates, id), clients[client])
+  if fate is :contradictory { in_unit(text, "DAY") } else { text }
 }
 
 fn resend(edit desk: Model, reissue: Reissue) -> Text? {
@@ -151,9 +151,11 @@ fn resend(edit desk: Model, reissue: Reissue) -> Text? {
 
   totals = value.map(samples.worth) else ""
   dates = valid_from.map(first => samples.valid(first, first + 9)) else ""
-  text = samples.order_of(rows, totals + dates, "PO-{reissue.order}")
-    .replace("2027-02-01", "{2027 + order.times_resent}-02-01")
-  for_client(text, client)
+  text = dated(
+    samples.order_of(rows, totals + dates, "PO-{reissue.order}"),
+    "{2027 + order.times_resent}-02-01",
+  )
+  for_client(text, clients[client])
 }
 
 // These two return the document, and the model's reason to hold it.
@@ -171,7 +173,10 @@ fn bill(edit desk: Model, id: Str, job: Job, is_draft: Bool) -> (Text, Refusal?)
   invoice = Invoice(id, client, order, lines, if gross > 0 { off.percent } else { 0 })
   rows = List.filled_by(lines.size, at => row_for(at, lines[at]))
   text = samples.invoice(id, rows, "PO-{order}", gross - invoice.total)
-  (for_client(text, client), if is_draft { desk.bill(invoice) } else { desk.record(invoice) })
+  (
+    for_client(text, clients[client]),
+    if is_draft { desk.bill(invoice) } else { desk.record(invoice) },
+  )
 }
 
 fn credit(
@@ -196,7 +201,7 @@ fn credit(
     :rest => credited - first.total
   }
 
-  text = for_client(samples.credit_note(id, first.id, rows, off), first.client)
+  text = for_client(samples.credit_note(id, first.id, rows, off), clients[first.client])
   (text, desk.credit(first.client, credits, off))
 }
 
@@ -278,7 +283,9 @@ fn compare_with_model(runs: [Steps], backdates: Bool = false) -> List<(Text, Ref
   var filed = List<Source>(), desk = Model {}, seen = List<(Text, Refusal?)>()
   for client in 0..2 {
     for id in ["PO-0", "PO-1"] {
-      filed.push(source(id, for_client(samples.order(id, ordered, model.order_discount), client)))
+      filed.push(
+        source(id, for_client(samples.order(id, ordered, model.order_discount), clients[client]))
+      )
     }
   }
 
@@ -311,7 +318,7 @@ fn compare_with_model(runs: [Steps], backdates: Bool = false) -> List<(Text, Ref
         }
       }
 
-      drafts.push(source(id, text.replace("2027-02-01", "{year}-02-01")))
+      drafts.push(source(id, dated(text, "{year}-02-01")))
       expected.push((id, refusal is none))
       seen.push((kind_of(step, desk), refusal))
       expect desk.invoices.all(invoice => invoice.is_fair())

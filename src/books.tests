@@ -1,6 +1,6 @@
 import ./samples {
-  Row, also_called, between, credit_note, crediting, days, delivered, for_order, for_order_line,
-  invoice, order_of, without,
+  Row, also_called, between, credit_note, crediting, dated, days, delivered, for_client, for_order,
+  for_order_line, in_unit, invoice, order_of, without,
 }
 
 // 10 hours of advice and 10 of audit at 100.00, less a discount.
@@ -229,19 +229,18 @@ test "of two lines that have to be split, the first is shown" {
 }
 
 test "hours that were credited can't be billed again as days" {
-  var books =
-    Books([samples.as_order(samples.order("PO-1", [Row {}]).replace("unitCode", "other"))])
+  var books = Books([samples.as_order(in_unit(samples.order("PO-1", [Row {}]), ""))])
   rows = [Row { hours: 2, extra: days(1, 9) }]
   expect books.offer(invoice("A", [Row { extra: days(1, 10) }])) == "sent"
   expect books.offer(credit_note("C", "A", rows)) == "sent"
-  expect books.offer(invoice("B", rows).replace("HUR", "DAY"))
+  expect books.offer(in_unit(invoice("B", rows), "DAY"))
     == "line 1 unit: has to be that of invoice A line 1, whose days it bills again"
 }
 
 // An invoice has billed 10 hours for January 1 to 10, and 50 of `unit` for the last day. Of those,
 // 2 hours have been credited with January 1 to 5, and `credited` of the other line.
 fn books_with_unit(unit: Str, credited: Int) -> Books {
-  ordered = samples.order("PO-1", [Row { hours: 400 }]).replace("unitCode", "other")
+  ordered = in_unit(samples.order("PO-1", [Row { hours: 400 }]), "")
   var books = Books([samples.as_order(ordered)])
   rows = [Row {}, Row { id: "2", hours: 50, extra: days(10, 10) }]
   var bill = samples.as_bill(invoice("A", rows, extra: days(1, 10)))
@@ -437,8 +436,6 @@ test "the last note for an invoice carries the rest of its discount" {
   expect books.used() == "0 0 0"
 }
 
-fn dated(source: Str, day: Str) -> Text { source.replace("2027-02-01", day) }
-
 test "a note can't be dated ahead of one that decides what it frees" {
   (discount, first, second) = each(
     (
@@ -632,7 +629,7 @@ test "a sent note's charge uses up the order, even if it fits no line" {
 
 test "a sent note's charge isn't put on another client's invoice" {
   var books = exhausted_books()
-  note = credit_note("C", "A", [Row { hours: -1 }]).replace("Acme", "Bolt")
+  note = for_client(credit_note("C", "A", [Row { hours: -1 }]), "Bolt")
   expect books.file(note).size == 1 and books.used() == "2000 1000 10"
 }
 
@@ -688,25 +685,24 @@ test "an order links two names for one client" {
   var books = Books([samples.as_order(also_called(samples.order("PO-1", [Row {}]), "ACM"))])
   rows = [Row { hours: 1, extra: days(4, 4) }]
   expect books.offer(invoice("A", rows)) == "sent"
-  expect books.offer(invoice("B", rows).replace("Acme", "ACM")).starts_with("line 1 period")
-  expect books.offer(credit_note("C", "A", rows).replace("Acme", "ACM")) == "sent"
+  expect books.offer(for_client(invoice("B", rows), "ACM")).starts_with("line 1 period")
+  expect books.offer(for_client(credit_note("C", "A", rows), "ACM")) == "sent"
 }
 
 test "a line break in a client's name doesn't make it a new client" {
   wrapped = "Acme\n    Ltd"
   var books = Books([
-    samples.as_order(samples.order("PO-1", [Row {}]).replace("Acme", "Acme Ltd")),
-    samples.as_order(samples.order("PO-2", [Row {}]).replace("Acme", wrapped)),
+    samples.as_order(for_client(samples.order("PO-1", [Row {}]), "Acme Ltd")),
+    samples.as_order(for_client(samples.order("PO-2", [Row {}]), wrapped)),
   ])
   rows = [Row { extra: days(4, 4) }]
-  expect books.offer(invoice("A", rows).replace("Acme", "Acme Ltd")) == "sent"
-  expect books.offer(invoice("B", rows, "PO-2").replace("Acme", wrapped))
-    .starts_with("line 1 period")
+  expect books.offer(for_client(invoice("A", rows), "Acme Ltd")) == "sent"
+  expect books.offer(for_client(invoice("B", rows, "PO-2"), wrapped)).starts_with("line 1 period")
 }
 
 test "an invoice that fits two clients' orders is held" {
   source = samples.order("PO-1", [Row {}])
-  var books = Books([samples.as_order(source), samples.as_order(source.replace("Acme", "Bolt"))])
+  var books = Books([samples.as_order(source), samples.as_order(for_client(source, "Bolt"))])
   expect books.offer(also_called(invoice("A", [Row {}]), "Bolt"))
     == "order PO-1: fits more than one order in the records"
 }
@@ -719,7 +715,7 @@ test "an order without a value has no room" {
 
 test "an earlier bill in another unit counts by its amount" {
   var books = books_with_order()
-  source = invoice("A", [Row { hours: 1, rate: 800 }]).replace("HUR", "DAY")
+  source = in_unit(invoice("A", [Row { hours: 1, rate: 800 }]), "DAY")
   expect books.record_invoice(samples.as_bill(source), order: 0).is_empty()
   expect books.used() == "800 800 0"
 }

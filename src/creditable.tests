@@ -1,8 +1,8 @@
 // What an invoice has left to credit, from the records to the list.
-import ./runs { for_bolt, listed }
+import ./runs { listed }
 import ./samples {
-  Row, Tax, credit_note, crediting, days, delivered, for_order, for_order_line, invoice, order_of,
-  worth,
+  Row, Tax, credit_note, crediting, days, delivered, for_client, for_order, for_order_line, invoice,
+  order_of, worth,
 }
 
 const advice = Row { tax: :standard }
@@ -48,11 +48,11 @@ test "a sent note that fits no line uses up a tax category, unless it's another 
   filed = [roomy_order(), discounted_invoice()]
   draft = credit_note("C2", "I1", [Row { ..advice, hours: 8 }])
   expect listed(filed + [goodwill], [draft]) == [over("I1 VAT S 19% taxable", 800, 700)]
-  expect listed(filed + [for_bolt(goodwill)], [draft]) == ["sent"]
+  expect listed(filed + [for_client(goodwill, "Bolt")], [draft]) == ["sent"]
 }
 
 test "a charge to another client makes no room in a tax category" {
-  charge = for_bolt(credit_note("C1", "I1", [Row { ..advice, hours: -2 }]))
+  charge = for_client(credit_note("C1", "I1", [Row { ..advice, hours: -2 }]), "Bolt")
   expect listed([roomy_order(), discounted_invoice(), charge], [credit_note("C2", "I1", [advice])])
     == [over("I1 VAT S 19% taxable", 1000, 800)]
 }
@@ -241,7 +241,7 @@ test "a sent credit lowers no line unless it points to just one of its own clien
     credit_note("C1", "I1", [Row { ..advice, item: "Goodwill" }]),
     credit_note("C1", "I1", [Row { ..advice, extra: crediting("I1", "1") + crediting("I1", "2") }]),
     credit_note("C1", "I1", [Row { ..advice, extra: crediting("I1") + crediting("I2") }]),
-    for_bolt(credit_note("C1", "I1", [misfit])),
+    for_client(credit_note("C1", "I1", [misfit]), "Bolt"),
     credit_note("C1", "I1", [misfit]).replace("EUR", "USD"),
   )
   filed = [roomy_order(), invoice("I1", rows, extra: delivered(31)), invoice("I2", rows), sent]
@@ -282,7 +282,11 @@ test "a negative line isn't reversed twice either" {
 test "a sent note to another client lowers its invoice's total, but no line or tax category" {
   rows = [advice, design]
   note = credit_note("C1", "I1", [Row { ..advice, hours: 4 }])
-  filed = [order_of(rows), invoice("I1", rows), each(for_bolt(note), note.replace("EUR", "USD"))]
+  filed = [
+    order_of(rows),
+    invoice("I1", rows),
+    each(for_client(note, "Bolt"), note.replace("EUR", "USD")),
+  ]
   drafts = [
     credit_note("C2", "I1", [advice]),
     credit_note("C3", "I1", [Row { ..design, hours: 7 }]),

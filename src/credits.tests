@@ -1,4 +1,6 @@
-import ./samples { Row, credit_note, crediting, days, for_order, for_order_line, with_item_id }
+import ./samples {
+  Row, credit_note, crediting, days, for_client, for_order, for_order_line, with_item_id,
+}
 
 fn placed(source: Str) -> Text {
   rows = [
@@ -31,7 +33,7 @@ test placed_row {
 
 test "the invoice has to be this client's, in this currency" {
   source = credit_note("C", "A", [Row { item: "Audit" }])
-  expect placed(source.replace("Acme", "Bolt")) == "invoice A is another client's"
+  expect placed(for_client(source, "Bolt")) == "invoice A is another client's"
   expect placed(source.replace("EUR", "USD")) == "invoice A is in EUR, not USD"
   expect placed(credit_note("C", "", [Row {}])) == "names no invoice"
 }

@@ -1,7 +1,7 @@
 // Which documents are for one client.
 import ./rules { Rule }
 import ./runs { hour, listed, stop_for }
-import ./samples { Row, credit_note, days, invoice, order_of }
+import ./samples { Row, credit_note, days, for_client, invoice, order_of }
 
 // An element at `path` in a client's details.
 fn element(path: Str, value: Str, scheme: Str = "") -> Text {
@@ -12,10 +12,6 @@ fn element(path: Str, value: Str, scheme: Str = "") -> Text {
 
   attribute = if scheme.is_empty() { "" } else { " schemeID='{scheme}'" }
   "<cbc:{name}{attribute}>{value}</cbc:{name}>"
-}
-
-fn for_client(source: Str, name: Str, identifiers: Str) -> Text {
-  source.replace("Acme", name).replace("<cac:Party>", "{identifiers}<cac:Party>")
 }
 
 const account = "SupplierAssignedAccountID"

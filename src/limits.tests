@@ -1,6 +1,6 @@
 // Ordered rebates, from the records to the list.
 import ./runs { listed }
-import ./samples { Row, credit_note, days, invoice, order_of, without }
+import ./samples { Row, credit_note, dated, days, invoice, order_of, without }
 
 const rebate = Row { id: "2", item: "Rebate", hours: -1 }
 
@@ -71,7 +71,7 @@ test "a quantity may rise to zero only if it's negative, and a rebate's" {
 
 test "a rebate that's been charged back can't be reversed too, even once it's left out" {
   rows = [Row {}, rebate]
-  later: List<Text> = each([], [order_of([Row { hours: 20 }]).replace("2027-02-01", "2027-03-01")])
+  later: List<Text> = each([], [dated(order_of([Row { hours: 20 }]), "2027-03-01")])
   filed = [order_with(rows), invoice("I1", rows), invoice("I2", [Row { ..rebate, hours: 1 }])]
   expect listed(filed + later, [credit_note("C1", "I1", rows)])
     == ["order PO-1 line 2 amount: needs 100.00, but -100.00 of -100.00 is left"]

@@ -1,5 +1,5 @@
 import server/scenarios { CommandResult, run_command, write_file }
-import ./samples { Row, euro_rules, invoice, without }
+import ./samples { Row, euro_rules, for_client, invoice, without }
 
 const discounted: Str = embed "../testdata/discounted.xml"
 const arguments = "--rules rules.json --records records drafts"
@@ -117,7 +117,7 @@ test "a record that leaves a balance in doubt stops the run" with scenarios {
       "records/order.xml has the same number, but differs",
     ),
     (invoice("INV-0", [Row {}]).replace("EUR", "USD"), "order PO-1: is in EUR, not USD"),
-    (invoice("INV-0", [Row {}]).replace("Acme", "Acme Ltd"), "order PO-1: is another client's"),
+    (for_client(invoice("INV-0", [Row {}]), "Acme Ltd"), "order PO-1: is another client's"),
   )
   with_desk(() => {
     write_file("records/x.xml", record)

@@ -1,9 +1,9 @@
-import ./samples { Row, for_order_line, invoice, with_item_id }
+import ./samples { Row, for_client, for_order_line, in_unit, invoice, with_item_id }
 
 fn matched(source: Str) -> Text {
   rows = [Row { id: "A", item: "Audit" }, Row { id: "B" }, Row { id: "C", item: "Audit" }]
   orders = [
-    samples.as_order(samples.order("PO-1", [Row {}]).replace("Acme", "Bolt")),
+    samples.as_order(for_client(samples.order("PO-1", [Row {}]), "Bolt")),
     samples.as_order(samples.order("PO-1", rows)),
     samples.as_order(with_item_id(samples.order("PO-2", [Row {}]), "ADV")),
   ]
@@ -26,8 +26,8 @@ test matched_row {
 
 test "the order has to be this client's, in this currency" {
   source = invoice("1", [Row {}])
-  expect matched(source.replace("Acme", "bolt")) == "1"
-  expect matched(source.replace("Acme", "Cog")) == "order PO-1: is another client's"
+  expect matched(for_client(source, "bolt")) == "1"
+  expect matched(for_client(source, "Cog")) == "order PO-1: is another client's"
   expect matched(source.replace("EUR", "USD")) == "order PO-1: is in EUR, not USD"
   expect matched(source.replace("PO-1", "PO-3")) == "order PO-3: isn't in the records"
   expect matched(source.replace("PO-1", "")) == "order: none is named"
@@ -46,5 +46,5 @@ test "prices are compared for one unit" {
   expect matched(source) == "B"
   expect matched(source.replace(">800<", ">800.01<"))
     == "line 1 price: is 800.01 per 8, but order line B says 100.00"
-  expect matched(source.replace("HUR", "DAY")) == "line 1 unit: is DAY, but order line B says HUR"
+  expect matched(in_unit(source, "DAY")) == "line 1 unit: is DAY, but order line B says HUR"
 }

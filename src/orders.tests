@@ -6,19 +6,19 @@ import ./ledger { Account, OrderLineRef }
 import ./period
 import ./records
 import ./rules
-import ./runs { for_bolt, hour, listed, outside, sources, stop_for }
+import ./runs { hour, listed, outside, sources, stop_for }
 import ./samples {
-  Row, also_called, cancellation, change, credit_note, days, delivered, for_order_line, invoice,
-  order_of, status, valid, with_item_id, without, worth,
+  Row, also_called, cancellation, change, credit_note, dated, days, delivered, for_client,
+  for_order_line, in_unit, invoice, order_of, status, valid, with_item_id, without, worth,
 }
 import ./ubl
 
-fn dated(periods: Str) -> Text {
+fn verdict_on_days(periods: Str) -> Text {
   order = samples.order("PO-1", [Row {}], extra: valid(20, 25) + valid(5, 9) + valid(10, 15))
   listed([order], [hour("I1", periods)])[0]
 }
 
-test dated {
+test verdict_on_days {
   days(5, 15) + days(20, 25) => "sent"
   ""                         => "sent"
   days(4, 5)                 => outside(4)
@@ -68,19 +68,20 @@ test "a cancelled order can be credited, but not billed" {
 test "a client alters only its own order" {
   filed = [
     order_of([Row {}]),
-    for_bolt(order_of([Row {}])),
-    for_bolt(cancellation()),
+    for_client(order_of([Row {}]), "Bolt"),
+    for_client(cancellation(), "Bolt"),
     change(1, []),
-    for_bolt(change(1, [Row { hours: 0 }])),
+    for_client(change(1, [Row { hours: 0 }]), "Bolt"),
   ]
-  expect listed(filed, [hour("I1"), for_bolt(hour("I2"))]) == ["sent", "order PO-1: is cancelled"]
+  expect listed(filed, [hour("I1"), for_client(hour("I2"), "Bolt")])
+    == ["sent", "order PO-1: is cancelled"]
 }
 
 test "the run stops unless the client fits exactly one order with that number" {
-  filed = [order_of([Row {}]), for_bolt(order_of([Row {}]))]
+  filed = [order_of([Row {}]), for_client(order_of([Row {}]), "Bolt")]
   source = each(cancellation(), change(1, []))
   (misfit, problem) = each(
-    (source.replace("Acme", "Cog"), "is another client's"),
+    (for_client(source, "Cog"), "is another client's"),
     (also_called(source, "Bolt"), "fits more than one order in the records"),
   )
   expect stop_for(filed + [misfit]) == "2.xml: order PO-1: {problem}"
@@ -88,7 +89,7 @@ test "the run stops unless the client fits exactly one order with that number" {
 
 test "changes apply by sequence, whatever their own numbers and dates, and a copy counts once" {
   last = change(2, [Row { hours: 20 }])
-  redated = last.replace("2027-02-01", each("2020-01-01", "2030-01-01", "")).replace("CHANGE", "")
+  redated = dated(last, each("2020-01-01", "2030-01-01", "")).replace("CHANGE", "")
   filed = [
     redated,
     order_of([Row {}]),
@@ -126,8 +127,8 @@ test "an order is held for its first change that's missing or contradicts it" {
   contradiction = each(
     change(2, [row]).replace("EUR", "USD"),
     without(change(2, [row]), ["DocumentCurrencyCode"]).replace("EUR", "USD"),
-    change(2, [row]).replace("HUR", "DAY"),
-    change(2, [Row { extra: status("2") }]).replace("HUR", "DAY"),
+    in_unit(change(2, [row]), "DAY"),
+    in_unit(change(2, [Row { extra: status("2") }]), "DAY"),
     with_item_id(change(2, [row]), "TAX"),
   )
   expect listed(filed + [contradiction], [hour("I1")])
@@ -149,7 +150,7 @@ test "a credit meets the limits of just the changes that were applied" {
   note = credit_note("C1", "I1", [rebate])
   top_up = change(2, [Row {}], worth(1000))
   expect listed(filed + [top_up, cancellation()], [note]) == ["sent"]
-  unapplied: List<Text> = each([], [top_up.replace("HUR", "DAY")])
+  unapplied: List<Text> = each([], [in_unit(top_up, "DAY")])
   expect listed(filed + unapplied + [change(3, [], worth(1000))], [note])
     == ["order PO-1 total: needs 200.00, but 100.00 of 900.00 is left"]
 }
@@ -301,12 +302,12 @@ test "a sent line fits no order line if the change that adds its item adds sever
 
 test "a sent quantity keeps counting when a change gives its order line a unit" {
   filed = [
-    order_of([Row {}]).replace("unitCode", "other"),
-    invoice("I1", [Row { hours: 8, rate: 10 }]).replace("HUR", "DAY"),
+    in_unit(order_of([Row {}]), ""),
+    in_unit(invoice("I1", [Row { hours: 8, rate: 10 }]), "DAY"),
     change(1, [Row {}]),
     change(2, [Row {}]),
   ]
-  expect listed(filed, [invoice("I2", [Row { hours: 3 }]), hour("I3").replace("HUR", "DAY")]) == [
+  expect listed(filed, [invoice("I2", [Row { hours: 3 }]), in_unit(hour("I3"), "DAY")]) == [
     "order PO-1 line 1 quantity: needs 3, but 2 of 10 is left",
     "line 1 unit: is DAY, but order line 1 says HUR",
   ]
@@ -377,11 +378,11 @@ fn random_rows(edit rng: random.Rng, fewest_hours: Int) -> List<Row> {
   })
 }
 
-fn in_any_unit(edit rng: random.Rng, source: Str) -> Text {
+fn random_unit(edit rng: random.Rng) -> Text {
   match rng.below(6) {
-    0 => source.replace("HUR", "DAY")
-    1 | 2 => source.replace("unitCode", "other")
-    else => source
+    0 => "DAY"
+    1 | 2 => ""
+    else => "HUR"
   }
 }
 
@@ -413,7 +414,7 @@ test "filing a change or a cancellation frees nothing, and the files' order does
       filed.push(credit_note("C{n}", "I{rng.below(3)}", random_rows(edit rng, -1)))
     }
 
-    filed = filed.map(source => in_any_unit(edit rng, source))
+    filed = filed.map(source => in_unit(source, random_unit(edit rng)))
 
     var news = [1, 2, 3].map(sequence => change(sequence, random_rows(edit rng, 0)))
     news.push(cancellation())
@@ -421,7 +422,7 @@ test "filing a change or a cancellation frees nothing, and the files' order does
     drafts = ["I7", "I8", "I9"].map(id => invoice(id, random_rows(edit rng, 1)))
     for source in news {
       (before, _) = records.open_books(sources(filed), [])
-      filed.push(in_any_unit(edit rng, source))
+      filed.push(in_unit(source, random_unit(edit rng)))
       expect_nothing_freed(before, records.open_books(sources(filed), []).0)
 
       list = listed(filed, drafts)

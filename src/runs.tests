@@ -28,8 +28,6 @@ pub fn stop_for(filed: [Text]) -> Text? {
 
 pub fn hour(id: Str, extra: Str = "") -> Text { invoice(id, [Row { hours: 1 }], extra: extra) }
 
-pub fn for_bolt(source: Str) -> Text { source.replace("Acme", "Bolt") }
-
 pub fn outside(day: Int, line: Str = "1") -> Text {
   "line {line} period: 2027-01-{day.zero_pad(2)} is outside the dates of order PO-1"
 }

@@ -149,6 +149,22 @@ pub fn cancellation(order_id: Str = "PO-1") -> Text {
   without(source, ["DocumentCurrencyCode"])
 }
 
+// Gives a document another IssueDate than February 1, 2027.
+pub fn dated(source: Str, date: Str) -> Text {
+  source.replace(cbc("IssueDate", "2027-02-01"), cbc("IssueDate", date))
+}
+
+// Puts a document's hours in another unit, or in none if `unit` is empty.
+pub fn in_unit(source: Str, unit: Str) -> Text {
+  attribute = if unit.is_empty() { "" } else { " unitCode='{unit}'" }
+  source.replace(" unitCode='HUR'", attribute)
+}
+
+// Gives a document another client than Acme. `identifiers` is more XML for the client's details.
+pub fn for_client(source: Str, name: Str, identifiers: Str = "") -> Text {
+  source.replace("Acme", name).replace("<cac:Party>", "{identifiers}<cac:Party>")
+}
+
 // Gives Acme a second name.
 pub fn also_called(source: Str, name: Str) -> Text {
   source.replace("Acme", "Acme</cbc:Name></cac:PartyName><cac:PartyName><cbc:Name>{name}")

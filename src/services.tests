@@ -1,5 +1,5 @@
 import ./ledger { OrderLineRef }
-import ./samples { Row, days, delivered, invoice, with_item_id }
+import ./samples { Row, days, delivered, for_client, invoice, with_item_id }
 
 // Each line is for the order line that its item's name starts with.
 fn billed(source: Str) -> Billed {
@@ -35,7 +35,7 @@ test "only the same service for the same client is a repeat" {
   repeat = invoice("B", [Row {}], extra: days(10, 20))
   expect clash(repeat.replace("Advice", "Advice in January")) is not none
   expect clash(repeat.replace("Advice", "Training")) is none
-  expect clash(repeat.replace("Acme", "Bolt")) is none
+  expect clash(for_client(repeat, "Bolt")) is none
   expect clash(with_item_id(repeat, "ADV-2")) is none
   expect clash(invoice("B", [Row { hours: -1 }], extra: days(10, 20))) is none
 }

@@ -3,13 +3,11 @@ import random
 import ./batch
 import ./records
 import ./rules
-import ./runs { for_bolt, hour, listed, outside, sources, stop_for }
+import ./runs { hour, listed, outside, sources, stop_for }
 import ./samples {
-  Row, also_called, cancellation, change, credit_note, days, for_order_line, invoice, order_of,
-  valid, with_item_id, without, worth,
+  Row, also_called, cancellation, change, credit_note, dated, days, for_client, for_order_line,
+  in_unit, invoice, order_of, valid, with_item_id, without, worth,
 }
-
-fn dated(source: Str, date: Str) -> Text { source.replace("2027-02-01", date) }
 
 // It's issued in January, ahead of the sample bills.
 fn version(day: Int, rows: [Row], extra: Str = "") -> Text {
@@ -87,12 +85,12 @@ test "a later version doesn't undo a cancellation, or touch another client's ord
     version(10, [Row {}]),
     dated(cancellation(), "2027-01-15"),
     version(20, [Row { hours: 20 }]),
-    for_bolt(version(1, [Row { hours: 5 }])),
+    for_client(version(1, [Row { hours: 5 }]), "Bolt"),
   ]
   drafts = [
     hour("I1"),
-    for_bolt(invoice("I2", [Row { hours: 6 }])),
-    for_bolt(invoice("I3", [Row { hours: 5 }])),
+    for_client(invoice("I2", [Row { hours: 6 }]), "Bolt"),
+    for_client(invoice("I3", [Row { hours: 5 }]), "Bolt"),
   ]
   expect listed(filed, drafts) == ["order PO-1: is cancelled", short("1", 600, 500, 500), "sent"]
 }
@@ -114,10 +112,14 @@ test "a version without a valid date stops the run, even if it has a dated copy"
 }
 
 test "versions stop the run if their own order has any change" {
-  filed = [version(1, [Row {}]), version(9, [Row { hours: 20 }]), for_bolt(order_of([Row {}]))]
+  filed = [
+    version(1, [Row {}]),
+    version(9, [Row { hours: 20 }]),
+    for_client(order_of([Row {}]), "Bolt"),
+  ]
   news = change(each(1, 2), [Row { hours: 15 }])
   expect stop_for(filed + [news, cancellation()]) == differs(1, 0)
-  expect stop_for(filed + [for_bolt(news)]) is none
+  expect stop_for(filed + [for_client(news, "Bolt")]) is none
 }
 
 test "copies need no date, and can be changed" {
@@ -131,11 +133,11 @@ test "an order is known by every version's names, in any order of the files" {
   var filed: List<Text> = [
     version(1, [Row {}]),
     also_called(version(2, [Row { hours: 15 }]), "Bolt"),
-    for_bolt(version(3, [Row { hours: 20 }])),
+    for_client(version(3, [Row { hours: 20 }]), "Bolt"),
   ]
   filed.swap(0, each(0..3))
   filed.swap(1, each(1..3))
-  drafts = [for_bolt(invoice("I2", [Row { hours: 11 }]))]
+  drafts = [for_client(invoice("I2", [Row { hours: 11 }]), "Bolt")]
   expect listed(filed + [invoice("I1", [Row {}])], drafts) == [short("1", 1100, 1000, 2000)]
   expect listed(filed + [cancellation()], drafts) == ["order PO-1: is cancelled"]
 }
@@ -237,8 +239,8 @@ test "a billed line that's both reworded and renumbered gets a warning" {
 
 test "a billed line that goes from days to hours gets a warning" {
   filed = [
-    version(1, [Row { rate: 800 }]).replace("HUR", "DAY"),
-    dated(invoice("I1", [Row { rate: 800 }]), "2027-01-05").replace("HUR", "DAY"),
+    in_unit(version(1, [Row { rate: 800 }]), "DAY"),
+    in_unit(dated(invoice("I1", [Row { rate: 800 }]), "2027-01-05"), "DAY"),
     version(9, [Row { hours: 80, rate: 120 }]),
   ]
   drafts = [
@@ -330,19 +332,19 @@ test "a sent line that fits no line of any version still gets its warning" {
 test "a line's money keeps counting under another unit or item number" {
   filed = [
     with_item_id(version(1, [Row { hours: 80 }]), "ANN"),
-    with_item_id(version(9, [Row { rate: 800 }]), "BEN").replace("HUR", "DAY"),
+    in_unit(with_item_id(version(9, [Row { rate: 800 }]), "BEN"), "DAY"),
     with_item_id(invoice("I1", [Row { hours: 40 }]), "ANN"),
   ]
   drafts = [6, 5].map(hours => invoice("I{9 - hours}", [Row { hours, rate: 800 }]))
-  expect listed(filed, drafts.map(draft => draft.replace("HUR", "DAY")))
+  expect listed(filed, drafts.map(draft => in_unit(draft, "DAY")))
     == [short("1", 4800, 4000, 8000), "sent"]
 }
 
 test "a sent quantity keeps counting when a version gives its order line a unit" {
   filed = [
-    version(1, [Row {}]).replace("unitCode", "other"),
+    in_unit(version(1, [Row {}]), ""),
     version(9, [Row {}]),
-    invoice("I1", [Row { hours: 8, rate: 10 }]).replace("HUR", "DAY"),
+    in_unit(invoice("I1", [Row { hours: 8, rate: 10 }]), "DAY"),
   ]
   expect listed(filed, [invoice("I2", [Row { hours: 3 }])])
     == ["order PO-1 line 1 quantity: needs 3, but 2 of 10 is left"]
@@ -486,10 +488,6 @@ test "each item and rate keeps its billed hours, however lines are added and mov
     hours_billed = 3 - at / 2
     expect verdict == short(id, 10 * rate, (10 - hours_billed) * rate, 10 * rate)
   }
-}
-
-fn in_unit(source: Str, unit: Str) -> Text {
-  if unit.is_empty() { source.replace("unitCode", "other") } else { source.replace("HUR", unit) }
 }
 
 test "each billed line that's left out or in another unit gets one warning, and no other does" {
