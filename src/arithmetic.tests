@@ -1,4 +1,4 @@
-import ./samples { Row }
+import ./samples { Row, Tax }
 
 const discounted: Str = embed "../testdata/discounted.xml"
 const in_cents = `"mode": "half_up", "step": 0.01, "tax": "per_group"`
@@ -68,8 +68,8 @@ test "an invoice has VAT only under a code that charges it" {
   code = each("S", "Z", "E", "AE", "K", "G", "O", "L", "AA")
   percent: Int? = each(none, some(0), some(19), some(-5))
   rate = percent else 0
-  rows = [Row { hours: 1 }]
-  source = samples.with_tax(samples.invoice("A", rows), code, percent)
+  rows = [Row { hours: 1, tax: Tax { code, percent } }]
+  source = samples.invoice("A", rows)
   expect verdict(source) == match code {
     "S" if rate <= 0 => "VAT S {rate}% rate: should be above 0%"
     "S" | "L" | "AA" => "right"
@@ -77,7 +77,7 @@ test "an invoice has VAT only under a code that charges it" {
   }
 
   expect verdict(source.replace("VAT", "GST")) == "right"
-  expect verdict(samples.with_tax(samples.credit_note("C", "A", rows), code, percent)) == "right"
+  expect verdict(samples.credit_note("C", "A", rows)) == "right"
 }
 
 test "a group's rate is checked just ahead of its taxable amount" {

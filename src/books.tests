@@ -1,6 +1,6 @@
 import ./samples {
-  Row, also_called, between, credit_note, crediting, dated, days, delivered, for_client, for_order,
-  for_order_line, in_unit, invoice, order_of, without,
+  Row, Tax, also_called, between, credit_note, crediting, dated, days, delivered, exempt,
+  for_client, for_order, for_order_line, in_unit, invoice, order_of, without,
 }
 
 // 10 hours of advice and 10 of audit at 100.00, less a discount.
@@ -366,24 +366,21 @@ test "a credit has to give back the invoice's discount" {
 
 test "an invoice whose tax code contradicts its rate is held, but can be credited" {
   var books = books_with_order()
-  rows = [Row { hours: 1 }]
-  sent = samples.as_bill(samples.with_tax(invoice("I1", rows), "AE", 19))
-  expect books.record_invoice(sent, order: 0).is_empty()
-  expect books.offer(samples.with_tax(credit_note("C1", "I1", rows), "AE", 19)) == "sent"
-  expect books.offer(samples.with_tax(invoice("I2", rows), "S", none))
-    == "VAT S 0% rate: should be above 0%"
-  expect books.offer(samples.with_tax(invoice("I3", rows), "AE", 19))
-    == "VAT AE 19% rate: should be 0%"
-  expect books.offer(samples.with_tax(invoice("I4", rows), "AE", 0)) == "sent"
+  wrong = [Row { hours: 1, tax: Tax { code: "AE", percent: 19 } }]
+  no_rate = [Row { hours: 1, tax: Tax { code: "S", percent: none } }]
+  right = [Row { hours: 1, tax: Tax { code: "AE", percent: 0 } }]
+  expect books.record_invoice(samples.as_bill(invoice("I1", wrong)), order: 0).is_empty()
+  expect books.offer(credit_note("C1", "I1", wrong)) == "sent"
+  expect books.offer(invoice("I2", no_rate)) == "VAT S 0% rate: should be above 0%"
+  expect books.offer(invoice("I3", wrong)) == "VAT AE 19% rate: should be 0%"
+  expect books.offer(invoice("I4", right)) == "sent"
 }
 
 test "a credit has to give back the tax that was charged" {
   var books = exhausted_books(discount: 200)
-  note = credit_note("C", "A", [Row {}], discount: 100)
-  exempt = note.replace("<cbc:ID>O<", "<cbc:ID>E<")
-  expect books.offer(exempt)
+  expect books.offer(credit_note("C", "A", [Row { tax: exempt }], 100, exempt))
     == "line 1 tax category: is VAT E 0%, but invoice A line 1 says VAT O 0%"
-  expect books.offer(note) == "sent"
+  expect books.offer(credit_note("C", "A", [Row {}], discount: 100)) == "sent"
 }
 
 test "so does a charge on the whole note" {
@@ -479,9 +476,8 @@ test "a rebate can't be passed off as a discount, and stay on the order" {
 
 test "a discount belongs to the lines in its tax category" {
   var books = books_with_order()
-  source = invoice("A", [Row {}, Row { id: "2", item: "Audit" }], discount: 100)
-  category = "Audit</cbc:Name><cac:ClassifiedTaxCategory><cbc:ID>"
-  bill = samples.as_bill(source.replace(category + "O", category + "E"))
+  rows = [Row {}, Row { id: "2", item: "Audit", tax: exempt }]
+  bill = samples.as_bill(invoice("A", rows, discount: 100))
   expect books.record_invoice(bill, order: 0).is_empty()
   expect books.offer(credit_note("C", "A", [Row { item: "Audit" }], discount: 1))
     .starts_with("discounts")

@@ -2,11 +2,11 @@
 import ./runs { listed }
 import ./samples {
   Row, Tax, credit_note, crediting, days, delivered, for_client, for_order, for_order_line, invoice,
-  order_of, worth,
+  order_of, reduced_rate, standard_rate, untaxed, worth, zero_rate,
 }
 
-const advice = Row { tax: :standard }
-const design = Row { id: "2", item: "Design", tax: :zero }
+const advice = Row { tax: standard_rate }
+const design = Row { id: "2", item: "Design", tax: zero_rate }
 
 fn roomy_order() -> Text { order_of([advice, design], worth(9000)) }
 
@@ -15,13 +15,13 @@ fn over(figure: Str, credited: Int, left: Int) -> Text {
 }
 
 fn discounted_invoice() -> Text {
-  invoice("I1", [advice, Row { ..design, hours: 2 }], discount: 200, discount_tax: :standard)
+  invoice("I1", [advice, Row { ..design, hours: 2 }], discount: 200, discount_tax: standard_rate)
 }
 
 test "a note can't leave out the discount in its tax category" {
   drafts = [
     credit_note("C1", "I1", [advice]),
-    credit_note("C2", "I1", [advice], 200, :standard),
+    credit_note("C2", "I1", [advice], 200, standard_rate),
     credit_note("C3", "I1", [Row { ..design, hours: 2 }]),
   ]
   expect listed([roomy_order(), discounted_invoice()], drafts)
@@ -35,10 +35,10 @@ test "sent notes and the drafts ahead use up a tax category" {
 }
 
 test "a charge can't be credited at a higher rate than it was billed" {
-  filed = [roomy_order(), invoice("I2", [advice], discount: -500, discount_tax: :zero)]
+  filed = [roomy_order(), invoice("I2", [advice], discount: -500, discount_tax: zero_rate)]
   drafts = [
-    credit_note("C4", "I2", [advice], -500, :standard),
-    credit_note("C5", "I2", [advice], -500, :zero),
+    credit_note("C4", "I2", [advice], -500, standard_rate),
+    credit_note("C5", "I2", [advice], -500, zero_rate),
   ]
   expect listed(filed, drafts) == [over("I2 VAT S 19% taxable", 1500, 1000), "sent"]
 }
@@ -70,38 +70,49 @@ test "a rate is the same however it's written" {
     == [over("I1 VAT S 19% taxable", 300, 200)]
 }
 
-// Invoices I0 and I1 each have a line for each kind of tax, which is named after it.
+// Invoices I0 and I1 each have a line for each of these, which is named after it.
+type Band = outside | zero | reduced | standard
+
+fn Band.tax(self) -> Tax {
+  match self {
+    :outside => untaxed
+    :zero => zero_rate
+    :reduced => reduced_rate
+    :standard => standard_rate
+  }
+}
+
 type Pick = Int where 0 <= it <= 1
 type Hundreds = Int where -3 <= it <= 9
 
-data TaxedSum { hundreds: Hundreds, tax: Tax }
-data TaxedRow { invoice: Pick, line: Tax, hours: Hundreds, other_tax: Tax? }
+data TaxedSum { hundreds: Hundreds, band: Band }
+data TaxedRow { invoice: Pick, line: Band, hours: Hundreds, other_band: Band? }
 type TaxedRows = List<TaxedRow> where 1 <= it.size <= 2
 
 data TaxedNote { is_draft: Bool, rows: TaxedRows, charge: TaxedSum? }
 type TaxedNotes = List<TaxedNote> where it.size <= 4
 
-fn TaxedRow.tax(self) -> Tax { @other_tax else @line }
+fn TaxedRow.band(self) -> Band { @other_band else @line }
 
 fn TaxedNote.xml(self, id: Str) -> Text {
   rows = List.filled_by(@rows.size, at => Row {
     id: "{at}",
     item: @rows[at].line.name,
     hours: @rows[at].hours,
-    tax: @rows[at].tax(),
+    tax: @rows[at].band().tax(),
     extra: crediting("I{@rows[at].invoice}"),
   })
 
-  credit_note(id, "I0", rows, -100 * (@charge?.hundreds else 0), @charge?.tax else :outside)
+  credit_note(id, "I0", rows, -100 * (@charge?.hundreds else 0), @charge?.band.tax() else untaxed)
 }
 
 // The most that it can have given back of I0 under one tax. Nothing says which of two invoices a
 // discount or a charge is for.
-fn TaxedNote.credited(self, tax: Tax) -> Int {
+fn TaxedNote.credited(self, band: Band) -> Int {
   own = @rows.filter(row => row.invoice == 0)
   if own.is_empty() { return 0 }
-  lines = own.sum(row => if row.tax() == tax { 100 * row.hours } else { 0 })
-  rest = if @charge is some(charge) and charge.tax == tax { 100 * charge.hundreds } else { 0 }
+  lines = own.sum(row => if row.band() == band { 100 * row.hours } else { 0 })
+  rest = if @charge is some(charge) and charge.band == band { 100 * charge.hundreds } else { 0 }
   lines + if own.size == @rows.size { rest } else { max(rest, 0) }
 }
 
@@ -109,50 +120,51 @@ test "a tax category can be credited to what's left of it, and no further" (
   off: TaxedSum,
   notes: TaxedNotes,
 ) {
-  tax = each(Tax.zero, :reduced, :standard)
+  band = each(Band.zero, :reduced, :standard)
 
   // A large untaxed line keeps the invoice's total from being the limit.
-  rows = Tax.all.map(own => Row {
+  rows = Band.all.map(own => Row {
     id: own.name,
     item: own.name,
     hours: if own is :outside { 900 } else { 10 },
-    tax: own,
+    tax: own.tax(),
   })
 
   var filed: List<Text> = [order_of(rows)], drafts = List<Text>()
   for id in ["I0", "I1"] {
-    filed.push(invoice(id, rows, discount: 100 * off.hundreds, discount_tax: off.tax))
+    filed.push(invoice(id, rows, discount: 100 * off.hundreds, discount_tax: off.band.tax()))
   }
 
-  var left = 1000 - if off.tax == tax { 100 * off.hundreds } else { 0 }
+  var left = 1000 - if off.band == band { 100 * off.hundreds } else { 0 }
   for at, note in notes.sorted_by(note => note.is_draft) {
     if note.is_draft {
       drafts.push(note.xml("C{at}"))
       if listed(filed, drafts).last() != "sent" { continue }
-      expect note.credited(tax) <= max(left, 0)
+      expect note.credited(band) <= max(left, 0)
     } else {
       filed.push(note.xml("C{at}"))
     }
 
-    left -= note.credited(tax)
+    left -= note.credited(band)
   }
 
   // A charge on the whole note gives money back without needing room on a line.
   most = max(left, 0)
+  tax = band.tax()
   no_hours = [Row { ..rows[0], hours: 0 }]
   drafts.push(credit_note("C8", "I0", no_hours, -most - 100, tax))
   drafts.push(credit_note("C9", "I0", no_hours, -most, tax))
   expect listed(filed, drafts).last_items(2)
-    == [over("I0 VAT {tax.code} {tax.percent}% taxable", most + 100, left), "sent"]
+    == [over("I0 VAT {tax.code} {tax.percent else 0}% taxable", most + 100, left), "sent"]
 }
 
 // Advice and design for 1000.00 each, dated only by their delivery.
 fn delivered_invoice(id: Str) -> Text {
-  invoice(id, [advice, Row { ..design, tax: :standard }], extra: delivered(31))
+  invoice(id, [advice, Row { ..design, tax: standard_rate }], extra: delivered(31))
 }
 
 test "a sent credit for other days frees nothing, but its line can't be paid back again" {
-  other = Row { ..design, tax: :standard }
+  other = Row { ..design, tax: standard_rate }
   first_line = crediting("I1", "1")
   filed = [
     order_of([advice, other].map(row => Row { ..row, hours: 20 })),
@@ -210,7 +222,7 @@ fn SentCredit.is_stray_charge(self) -> Bool {
 
 test "a line can be credited to what sent notes left of it, and no further" (sent: SentCredits) {
   // A large line keeps the invoice's total from being the limit.
-  other = Row { ..design, hours: 100, tax: :standard }
+  other = Row { ..design, hours: 100, tax: standard_rate }
   var filed: List<Text> = [
     order_of([advice, other]),
     invoice("I1", [advice, other], extra: delivered(31)),
@@ -253,7 +265,7 @@ test "a sent credit lowers no line unless it points to just one of its own clien
 test "the line that a sent credit names outranks its item" {
   sent = credit_note("C1", "I1", [Row { ..advice, extra: days(5, 9) + crediting("I1", "2") }])
   drafts = [
-    credit_note("C2", "I1", [Row { ..design, tax: :standard }]),
+    credit_note("C2", "I1", [Row { ..design, tax: standard_rate }]),
     credit_note("C3", "I1", [advice]),
   ]
   expect listed([roomy_order(), delivered_invoice("I1"), sent], drafts)
@@ -297,7 +309,7 @@ test "a sent note to another client lowers its invoice's total, but no line or t
 }
 
 test "what a sent note credited beyond a line counts against it once it's charged for again" {
-  rows = [advice, Row { ..design, tax: :standard }]
+  rows = [advice, Row { ..design, tax: standard_rate }]
   filed = [
     order_of(rows),
     invoice("I2", rows),
@@ -314,9 +326,9 @@ test "what a sent note credited beyond a line counts against it once it's charge
 test "a total meets what's still billed ahead of the lines' tax, and what's been paid back after" {
   goodwill = credit_note("C1", "I1", [Row { ..advice, item: "Goodwill", hours: 4 }])
   filed = [roomy_order(), invoice("I1", [advice]), goodwill]
-  mistaxed = [Row { ..advice, tax: :reduced }]
+  mistaxed = [Row { ..advice, tax: reduced_rate }]
   drafts = [
-    credit_note("C2", "I1", mistaxed, -100, :standard),
+    credit_note("C2", "I1", mistaxed, -100, standard_rate),
     credit_note("C3", "I1", mistaxed),
     credit_note("C4", "I1", [advice]),
   ]
@@ -328,27 +340,27 @@ test "a total meets what's still billed ahead of the lines' tax, and what's been
 }
 
 test "a note is held for its lines' places, then their amounts, its discount and their tax" {
-  half = Row { ..design, hours: 5, tax: :standard }
+  half = Row { ..design, hours: 5, tax: standard_rate }
   filed = [
     order_of([advice, design]),
     invoice("I1", [advice]),
     invoice("I2", [Row { ..half, id: "1" }, half]),
   ]
   fair = Row { ..advice, extra: crediting("I1", "1") }
-  mistaxed = Row { ..fair, tax: :reduced }
+  mistaxed = Row { ..fair, tax: reduced_rate }
   too_much = Row { ..mistaxed, hours: 11 }
   vague = Row { ..half, hours: 1, extra: crediting("I2") }
   drafts = [
-    credit_note("C1", "I1", [too_much, vague], 100, :reduced),
+    credit_note("C1", "I1", [too_much, vague], 100, reduced_rate),
     credit_note(
       "C2",
       "I1",
       [too_much, Row { ..vague, extra: crediting("I2", "1") }],
       100,
-      :reduced,
+      reduced_rate,
     ),
-    credit_note("C3", "I1", [too_much], 100, :reduced),
-    credit_note("C4", "I1", [mistaxed], 100, :reduced),
+    credit_note("C3", "I1", [too_much], 100, reduced_rate),
+    credit_note("C4", "I1", [mistaxed], 100, reduced_rate),
     credit_note("C5", "I1", [mistaxed]),
     credit_note("C6", "I1", [fair]),
   ]

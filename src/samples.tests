@@ -7,12 +7,13 @@ import ./ubl
 pub const euro_rules = `[{"currency": "EUR", "mode": "half_up", "step": 0.01, "tax": "per_group"}]`
 
 // What's taxed has to come to whole hundreds.
-pub table Tax | code: Str | percent: Int {
-  outside     | "O"       | 0
-  zero        | "Z"       | 0
-  reduced     | "S"       | 7
-  standard    | "S"       | 19
-}
+pub data Tax { code: Text, percent: Int? }
+
+pub const untaxed = Tax { code: "O", percent: none }
+pub const zero_rate = Tax { code: "Z", percent: 0 }
+pub const exempt = Tax { code: "E", percent: none }
+pub const reduced_rate = Tax { code: "S", percent: 7 }
+pub const standard_rate = Tax { code: "S", percent: 19 }
 
 // A line. `extra` is more XML to put in it.
 pub data Row {
@@ -22,7 +23,7 @@ pub data Row {
   halves: Int = 0,  // Half hours, on top of the whole ones.
   rate: Int = 100,
   discount: Int = 0,  // A charge if it's negative.
-  tax: Tax = :outside,
+  tax: Tax = untaxed,
   extra: Text = "",
 }
 
@@ -61,7 +62,7 @@ pub fn with_item_id(source: Str, id: Str) -> Text {
 }
 
 fn Tax.xml(self, tag: Str) -> Text {
-  rate = if self is :outside { "" } else { cbc("Percent", "{@percent}") }
+  rate = if @percent is some(percent) { cbc("Percent", "{percent}") } else { "" }
   cac(tag, cbc("ID", @code) + rate + cac("TaxScheme", cbc("ID", "VAT")))
 }
 
@@ -90,7 +91,7 @@ fn document(
   party_tag: Str,
   discount: Int,
   body: Str,
-  tax: Tax = :outside,
+  tax: Tax = untaxed,
 ) -> Text {
   prefix = "urn:oasis:names:specification:ubl:schema:xsd:"
   "<{root} xmlns='{prefix}{root}-2' xmlns:cac='{prefix}CommonAggregateComponents-2'"
@@ -172,12 +173,12 @@ pub fn also_called(source: Str, name: Str) -> Text {
 
 fn bill_body(root: Str, quantity_tag: Str, rows: [Row], discount: Int, discount_tax: Tax) -> Text {
   var subtotals = "", all_tax = 0
-  for tax in Tax.all {
+  for tax in Set.of(rows.map(row => row.tax) + [discount_tax]) {
     own = rows.filter(row => row.tax == tax)
     off = if tax == discount_tax { discount } else { 0 }
     if own.is_empty() and off == 0 { continue }
     taxable = own.sum(row => row.amount()) - off
-    due = taxable * tax.percent / 100
+    due = taxable * (tax.percent else 0) / 100
     figures = euros("TaxableAmount", taxable) + euros("TaxAmount", due)
     subtotals.add(cac("TaxSubtotal", figures + tax.xml("TaxCategory")))
     all_tax += due
@@ -194,7 +195,7 @@ pub fn invoice(
   order_id: Str = "PO-1",
   discount: Int = 0,
   extra: Str = "",
-  discount_tax: Tax = :outside,
+  discount_tax: Tax = untaxed,
 ) -> Text {
   body = extra
     + for_order(order_id)
@@ -215,22 +216,11 @@ pub fn credit_note(
   invoice_id: Str,
   rows: [Row],
   discount: Int = 0,
-  discount_tax: Tax = :outside,
+  discount_tax: Tax = untaxed,
 ) -> Text {
   body = crediting(invoice_id)
     + bill_body("CreditNote", "CreditedQuantity", rows, discount, discount_tax)
   document("CreditNote", id, "AccountingCustomerParty", discount, body, discount_tax)
-}
-
-// Puts a bill for 100 euros in another tax category.
-pub fn with_tax(source: Str, code: Str, percent: Int?) -> Text {
-  tax = percent else 0
-  rate = if percent is none { "" } else { cbc("Percent", "{tax}") }
-  source
-    .replace(cbc("ID", "O"), cbc("ID", code) + rate)
-    .replace(euros("TaxAmount", 0), euros("TaxAmount", tax))
-    .replace(euros("TaxInclusiveAmount", 100), euros("TaxInclusiveAmount", 100 + tax))
-    .replace(euros("PayableAmount", 100), euros("PayableAmount", 100 + tax))
 }
 
 // Removes every element with one of these names. Each name has to be there.
