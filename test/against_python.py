@@ -3,16 +3,13 @@
 negative line would free the order, and a copy with one figure a cent off has to be held for that
 figure."""
 import itertools
-import json
-import os
 import random
 import re
-import subprocess
 from decimal import Decimal
 
-from writer import Line, bill, order, save
+from command import preflight
+from writer import MODES, Line, bill, order, save
 
-MODES = ["half_up", "half_down", "half_even", "up", "down", "ceiling", "floor"]
 STEPS = [("0.01", "0.01"), ("0.01", "0.05"), ("1", "1"), ("0.001", "0.01")]
 rng = random.Random(1)
 
@@ -47,9 +44,7 @@ for n, (mode, (step, payable_step), tax, _) in enumerate(
             if value < 0:
                 falls.setdefault(f"R{n}", (f"line {at} {kind}", -value))
 
-save("rules.json", json.dumps(rules))
-command = [os.environ["PROGRAM"], "--rules", "rules.json", "--records", "records", "drafts"]
-run = subprocess.run(command, capture_output=True, text=True)
+run = preflight(rules)
 assert (run.returncode, run.stderr) == (1, ""), run.stderr
 holds = re.findall(r"HOLD  invoice (\S+) .*\n +(.*): is (.*), should be (.*)", run.stdout)
 for number, name, stated, right in holds:

@@ -2,17 +2,14 @@
 """Writes orders that give just quantities and prices, under every rounding rule. An invoice for all
 of one has to be sent, and has to leave nothing of the order's total or of its first line."""
 import itertools
-import json
-import os
 import random
 import re
-import subprocess
 from dataclasses import replace
 from decimal import Decimal
 
-from writer import Line, bill, order, save
+from command import preflight
+from writer import MODES, Line, bill, order, save
 
-MODES = ["half_up", "half_down", "half_even", "up", "down", "ceiling", "floor"]
 rng = random.Random(1)
 
 rules, expected = [], {}
@@ -35,9 +32,7 @@ for n, (mode, step, _) in enumerate(itertools.product(MODES, ["0.01", "0.05", "1
     expected[f"A{n}"] = ("total", figures["total before tax"], figures["total before tax"])
     expected[f"C{n}"] = ("line 1 amount", 0, figures["line 1 amount"])
 
-save("rules.json", json.dumps(rules))
-command = [os.environ["PROGRAM"], "--rules", "rules.json", "--records", "records", "drafts"]
-run = subprocess.run(command, capture_output=True, text=True)
+run = preflight(rules)
 assert (run.returncode, run.stderr) == (1, ""), run.stderr
 holds = re.findall(r"HOLD  invoice (\S+) .*\n +order PO-1 (.*): .* but (.*) of (.*) is", run.stdout)
 for number, name, left, limit in holds:

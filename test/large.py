@@ -1,10 +1,8 @@
 #!/usr/bin/env python3
 """Checks a month's drafts for 400 clients against four years of bills, and one very long invoice."""
-import json
-import os
-import subprocess
 from decimal import Decimal
 
+from command import preflight
 from writer import CENTS, Line, bill, order, save
 
 CLIENTS, MONTHS = 400, 50
@@ -30,10 +28,8 @@ save("records/long-order.xml", order("PO-L", "Long", work(0, 5000), 10_000_000))
 save("records/long.xml", bill("Invoice", "L0", "Long", "PO-L", work(0, 5000))[0])
 save("drafts/long.xml", bill("Invoice", "L1", "Long", "PO-L", work(0, 5000))[0])
 save("drafts/long-credit.xml", bill("CreditNote", "CL", "Long", "L0", work(0, 5000))[0])
-save("rules.json", json.dumps([CENTS]))
 
-command = [os.environ["PROGRAM"], "--rules", "rules.json", "--records", "records", "drafts"]
-run = subprocess.run(command, capture_output=True, text=True)
+run = preflight([CENTS])
 assert (run.returncode, run.stderr) == (1, ""), run.stderr
 assert run.stdout.count("total: needs 5000.00, but 0.00 of 250000.00 is left") == 200
 assert run.stdout.endswith("\n202 to send, 200 to hold\n")

@@ -1,10 +1,8 @@
 #!/usr/bin/env python3
 """Follows 400 orders through 25 top-ups each, and a very long one through a change to each line."""
-import json
-import os
-import subprocess
 from decimal import Decimal
 
+from command import preflight
 from writer import CENTS, Line, bill, change, order, save
 
 CLIENTS, CHANGES = 400, 25
@@ -28,10 +26,8 @@ save("records/long-change.xml",
      change(1, "PO-L", "Long", work(2, 5000), 1_000_000, limits_hours=True))
 save("records/long.xml", bill("Invoice", "L0", "Long", "PO-L", work(1, 5000))[0])
 save("drafts/long.xml", bill("Invoice", "L1", "Long", "PO-L", work(1, 5000))[0])
-save("rules.json", json.dumps([CENTS]))
 
-command = [os.environ["PROGRAM"], "--rules", "rules.json", "--records", "records", "drafts"]
-run = subprocess.run(command, capture_output=True, text=True)
+run = preflight([CENTS])
 assert (run.returncode, run.stderr) == (1, ""), run.stderr
 assert run.stdout.count("line 1 amount: needs 2600.00, but 2500.00 of 2500.00 is left") == 200
 assert run.stdout.endswith("\n201 to send, 200 to hold\n")

@@ -1,12 +1,10 @@
 #!/usr/bin/env python3
 """Follows 400 orders through 25 versions each, one through 2,000, and a very long one whose lines
 are all renumbered."""
-import json
-import os
-import subprocess
 from datetime import date, timedelta
 from decimal import Decimal
 
+from command import preflight
 from writer import CENTS, Line, bill, order, save
 
 CLIENTS, VERSIONS = 400, 25
@@ -38,10 +36,8 @@ save("records/long-1.xml", version(1, "Long", work(1, 5000), 500_000))
 save("records/long-2.xml", version(2, "Long", work(2, 5000)[::-1], 1_000_000))
 save("records/long.xml", bill("Invoice", "L0", "Long", "PO-1", work(1, 5000))[0])
 save("drafts/long.xml", bill("Invoice", "L1", "Long", "PO-1", work(1, 5000))[0])
-save("rules.json", json.dumps([CENTS]))
 
-command = [os.environ["PROGRAM"], "--rules", "rules.json", "--records", "records", "drafts"]
-run = subprocess.run(command, capture_output=True, text=True)
+run = preflight([CENTS])
 assert (run.returncode, run.stderr) == (1, ""), run.stderr
 assert run.stdout.count("line 1 amount: needs 2500.00, but 2400.00 of 2500.00 is left") == 200
 assert run.stdout.endswith("\n202 to send, 200 to hold\n")

@@ -3,18 +3,15 @@
 against an order that has no others left. On the invoice's own terms that has to be sent, however
 the figures were rounded. With a discount that's one point deeper, it mustn't be."""
 import itertools
-import json
-import os
 import random
 import re
-import subprocess
 from dataclasses import replace
 from decimal import Decimal
 from pathlib import Path
 
-from writer import Line, bill, order, save
+from command import preflight
+from writer import MODES, Line, bill, order, save
 
-MODES = ["half_up", "half_down", "half_even", "up", "down", "ceiling", "floor"]
 STEPS = ["0.01", "0.05", "1"]
 CASES = ["fair"] * 30 + ["deeper on a line", "deeper on the note"] * 5
 rng = random.Random(1)
@@ -29,9 +26,8 @@ def random_line(n, step):
                 rate=Decimal(rng.choice(["8.1", "19"])))
 
 
-def run(folder):
-    command = [os.environ["PROGRAM"], "--rules", "rules.json", "--records", "records", folder]
-    result = subprocess.run(command, capture_output=True, text=True)
+def run(rules):
+    result = preflight(rules)
     assert result.returncode == 1, result.stderr
     rows = re.findall(r"(?:SEND|HOLD)  \D+ ([CB]\d+) .*\n(?: +(.*?):)?", result.stdout)
     return dict(rows), set(re.findall(r"^warning: records/(C\d+)\.xml", result.stderr, re.M))
@@ -57,10 +53,9 @@ for n, (mode, step, case) in enumerate(itertools.product(MODES, STEPS, CASES)):
     notes[f"C{n}"] = "discounts" if case == "deeper on the note" else ""
     invoices[f"B{n}"] = "" if case == "fair" else "order PO-1 line 1 quantity"
 
-save("rules.json", json.dumps(rules))
-assert run("drafts") == (notes | invoices, set())
+assert run(rules) == (notes | invoices, set())
 
 # The notes free the same hours from the records, even those that shouldn't have gone out.
 for number in notes:
     Path(f"drafts/{number}.xml").rename(f"records/{number}.xml")
-assert run("drafts") == (invoices, {number for number, hold in notes.items() if hold})
+assert run(rules) == (invoices, {number for number, hold in notes.items() if hold})

@@ -7,6 +7,7 @@ from pathlib import Path
 
 decimal.getcontext().prec = 200
 PREFIX = "urn:oasis:names:specification:ubl:schema:xsd:"
+MODES = ["half_up", "half_down", "half_even", "up", "down", "ceiling", "floor"]
 CENTS = {"mode": "half_up", "step": "0.01", "tax": "per_group"}
 
 
