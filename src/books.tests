@@ -1,81 +1,63 @@
+import ./sample_books {
+  balances, books_with_order, exhausted_books, file_invoice, file_note, offer,
+}
 import ./samples {
   Row, Tax, also_called, between, credit_note, crediting, dated, days, delivered, exempt,
   for_client, for_order, for_order_line, in_unit, invoice, order_of, without,
 }
 
-// 10 hours of advice and 10 of audit at 100.00, less a discount.
-fn books_with_order(discount: Int = 0) -> Books {
-  rows = [Row {}, Row { id: "2", item: "Audit" }]
-  Books(["PO-1", "PO-2"].map(id => samples.as_order(samples.order(id, rows, discount))))
-}
-
-fn Books.offer(edit self, source: Str) -> Text {
-  supplied = rules.parse(samples.euro_rules)
-  bill = samples.as_bill(source)
-  @send(bill, supplied[0]) catch reason { return "{reason}" }
-  "sent"
-}
-
-// Books a credit note that went out unchecked.
-fn Books.file(edit self, source: Str) -> List<Hold> {
-  @record_credit_note(samples.as_bill(source), rules.parse(samples.euro_rules)[0].step)
-}
-
-// Books an invoice that went out unchecked.
-fn Books.file_invoice(edit self, id: Str, rows: [Row], order: Int = 0) {
-  _ = @record_invoice(samples.as_bill(invoice(id, rows, @orders[order].id)), order)
-}
-
 test "an order can be used up exactly, but not by a cent more" {
   var books = books_with_order(discount: 500)
-  expect books.offer(invoice("A", [Row {}])) == "sent"
+  expect offer(edit books, invoice("A", [Row {}])) == "sent"
   rest = invoice("B", [Row { item: "Audit" }], discount: 500)
   over = rest.replace("500</cbc:A", "499.99</cbc:A").replace("500<", "500.01<")
-  expect books.offer(over) == "order PO-1 total: needs 500.01, but 500.00 of 1500.00 is left"
-  expect books.offer(rest) == "sent"
+  expect offer(edit books, over) == "order PO-1 total: needs 500.01, but 500.00 of 1500.00 is left"
+  expect offer(edit books, rest) == "sent"
 }
 
 test "an order line can't borrow from another" {
   var books = books_with_order()
-  expect books.offer(invoice("A", [Row { hours: 6 }, Row { id: "2", hours: 5 }]))
+  expect offer(edit books, invoice("A", [Row { hours: 6 }, Row { id: "2", hours: 5 }]))
     == "order PO-1 line 1 amount: needs 1100.00, but 1000.00 of 1000.00 is left"
 }
 
 test "a negative line can't free hours or money, even where the order sets no limit" {
   source = samples.order("PO-1", [Row {}], discount: -4000)
   var books = Books([samples.as_order(without(source, ["LineExtensionAmount", "Price"]))])
-  expect books.offer(invoice("I1", [Row {}])) == "sent"
-  expect books.offer(invoice("I2", [Row { hours: -10, discount: -1000 }]))
+  expect offer(edit books, invoice("I1", [Row {}])) == "sent"
+  expect offer(edit books, invoice("I2", [Row { hours: -10, discount: -1000 }]))
     == "order PO-1 line 1 quantity: would fall by 10, which takes a credit note"
-  expect books.offer(invoice("I3", [Row { hours: -2 }]))
+  expect offer(edit books, invoice("I3", [Row { hours: -2 }]))
     == "order PO-1 line 1 amount: would fall by 200.00, which takes a credit note"
-  expect books.offer(invoice("I4", [Row {}]))
+  expect offer(edit books, invoice("I4", [Row {}]))
     == "order PO-1 line 1 quantity: needs 10, but 0 of 10 is left"
 }
 
 test "a rebate that was ordered is sent, but no total below zero is" {
   rebate = Row { id: "2", item: "Rebate", hours: -1, rate: 200 }
   var books = Books([samples.as_order(samples.order("PO-1", [Row {}, rebate]))])
-  expect books.offer(invoice("I1", [rebate]))
+  expect offer(edit books, invoice("I1", [rebate]))
     == "order PO-1 total: would fall by 200.00, which takes a credit note"
-  expect books.offer(invoice("I1", [Row { hours: 8 }, Row { id: "3", hours: -2 }, rebate]))
+  expect offer(edit books, invoice("I1", [Row { hours: 8 }, Row { id: "3", hours: -2 }, rebate]))
     == "sent"
-  expect books.offer(invoice("I2", [Row { hours: 1 }], discount: 500))
+  expect offer(edit books, invoice("I2", [Row { hours: 1 }], discount: 500))
     == "order PO-1 total: would fall by 400.00, which takes a credit note"
-  expect books.offer(invoice("I3", [Row { hours: 1 }, Row { id: "2", hours: -1 }])) == "sent"
+  expect offer(edit books, invoice("I3", [Row { hours: 1 }, Row { id: "2", hours: -1 }])) == "sent"
 }
 
 test "a figure's fall is checked just ahead of what's left of it" {
   var books = books_with_order()
   falls = Row { hours: -1 }
   too_much = Row { id: "2", item: "Audit", hours: 11 }
-  expect books.offer(invoice("A", [falls, too_much])).starts_with("order PO-1 line 1 amount: would")
-  expect books.offer(invoice("A", [too_much, falls])).starts_with("order PO-1 line 2 amount: needs")
-  expect books.offer(invoice("A", [Row { ..falls, discount: -1200 }]))
+  expect offer(edit books, invoice("A", [falls, too_much]))
+    .starts_with("order PO-1 line 1 amount: would")
+  expect offer(edit books, invoice("A", [too_much, falls]))
+    .starts_with("order PO-1 line 2 amount: needs")
+  expect offer(edit books, invoice("A", [Row { ..falls, discount: -1200 }]))
     .starts_with("order PO-1 line 1 amount: needs")
 
-  books.file_invoice("A", [Row { hours: 30 }])
-  expect books.offer(invoice("B", [falls])).starts_with("order PO-1 line 1 amount: would")
+  file_invoice(edit books, "A", [Row { hours: 30 }])
+  expect offer(edit books, invoice("B", [falls])).starts_with("order PO-1 line 1 amount: would")
 }
 
 test "an earlier bill counts even if it was wrong" {
@@ -83,23 +65,23 @@ test "an earlier bill counts even if it was wrong" {
   rows = [Row { rate: 10 }, Row { id: "2", extra: for_order_line("9") }]
   doubts = books.record_invoice(samples.as_bill(invoice("A", rows)), order: 0)
   expect doubts.map(doubt => "{doubt}") == ["line 2: order PO-1 has no line 9"]
-  expect books.offer(invoice("B", [Row { hours: 1 }]))
+  expect offer(edit books, invoice("B", [Row { hours: 1 }]))
     == "order PO-1 line 1 quantity: needs 1, but 0 of 10 is left"
-  expect books.offer(invoice("B", [Row { item: "Audit" }]))
+  expect offer(edit books, invoice("B", [Row { item: "Audit" }]))
     == "order PO-1 total: needs 1000.00, but 900.00 of 2000.00 is left"
 }
 
 test "a number is used once" {
   var books = books_with_order()
-  expect books.offer(invoice("A", [Row { hours: 1 }])) == "sent"
-  expect books.offer(invoice("A", [Row { hours: 1 }])) == "number: A has already been used"
+  expect offer(edit books, invoice("A", [Row { hours: 1 }])) == "sent"
+  expect offer(edit books, invoice("A", [Row { hours: 1 }])) == "number: A has already been used"
 }
 
 test "a new order doesn't make old days billable" {
   var books = books_with_order()
   rows = [Row { extra: days(4, 4) }]
-  expect books.offer(invoice("A", rows)) == "sent"
-  expect books.offer(invoice("B", rows, each("PO-1", "PO-2")))
+  expect offer(edit books, invoice("A", rows)) == "sent"
+  expect offer(edit books, invoice("B", rows, each("PO-1", "PO-2")))
     == "line 1 period: 2027-01-04 is already billed on invoice A line 1"
 }
 
@@ -108,47 +90,37 @@ test "work that's dated only by its delivery is billed once" {
   rows = [Row { hours: 1 }]
   sent = samples.as_bill(invoice("I1", rows, extra: delivered(20)))
   expect books.record_invoice(sent, order: 0).is_empty()
-  expect books.offer(invoice("I2", rows, extra: delivered(20)))
+  expect offer(edit books, invoice("I2", rows, extra: delivered(20)))
     == "line 1 period: 2027-01-20 is already billed on invoice I1 line 1"
-  expect books.offer(invoice("I3", rows, extra: delivered(21))) == "sent"
-  expect books.offer(invoice("I4", rows, extra: days(1, 2) + delivered(20))) == "sent"
-  expect books.offer(invoice("I5", [Row { hours: 1, extra: days(9, 9) }], extra: delivered(20)))
-    == "sent"
-  expect books.offer(invoice("I6", rows, extra: days(21, 25)))
+  expect offer(edit books, invoice("I3", rows, extra: delivered(21))) == "sent"
+  expect offer(edit books, invoice("I4", rows, extra: days(1, 2) + delivered(20))) == "sent"
+  expect offer(
+    edit books,
+    invoice("I5", [Row { hours: 1, extra: days(9, 9) }], extra: delivered(20)),
+  ) == "sent"
+  expect offer(edit books, invoice("I6", rows, extra: days(21, 25)))
     == "line 1 period: 2027-01-21 is already billed on invoice I3 line 1"
 }
 
 test "a credit frees the day of a delivery, unless it names other days" {
   var books = books_with_order()
-  expect books.offer(invoice("A", [Row {}], extra: delivered(20))) == "sent"
-  expect books.offer(credit_note("C", "A", [Row { extra: days(18, 19) }]))
+  expect offer(edit books, invoice("A", [Row {}], extra: delivered(20))) == "sent"
+  expect offer(edit books, credit_note("C", "A", [Row { extra: days(18, 19) }]))
     == "line 1: matches no invoice line"
-  expect books.offer(credit_note("C", "A", [Row {}])) == "sent"
-  expect books.offer(invoice("B", [Row {}], extra: delivered(20))) == "sent"
-}
-
-// Invoice A has used up PO-1, for January 1 to 10.
-fn exhausted_books(discount: Int = 0) -> Books {
-  var books = books_with_order(discount)
-  rows = [Row {}, Row { id: "2", item: "Audit" }]
-  expect books.offer(invoice("A", rows, discount: discount, extra: days(1, 10))) == "sent"
-  books
-}
-
-// PO-1's total, and its first line's amount and quantity.
-fn Books.used(self) -> Text {
-  first = OrderLineRef { order: 0, line: :current(0) }
-  "{@ledger.used(:total(0))} {@ledger.used(:amount(first))} {@ledger.used(:quantity(first))}"
+  expect offer(edit books, credit_note("C", "A", [Row {}])) == "sent"
+  expect offer(edit books, invoice("B", [Row {}], extra: delivered(20))) == "sent"
 }
 
 test "a full credit frees its own line, and no other" {
   var books = exhausted_books()
-  expect books.offer(credit_note("C", "A", [each(Row {}, Row { hours: 1, rate: 1000 })])) == "sent"
-  expect books.used() == "1000 0 0"
+  expect offer(edit books, credit_note("C", "A", [each(Row {}, Row { hours: 1, rate: 1000 })]))
+    == "sent"
+  expect balances(books) == "1000 0 0"
   audit = [Row { item: "Audit", hours: 1 }]
-  expect books.offer(invoice("B", audit)).starts_with("order PO-1 line 2 amount")
-  expect books.offer(invoice("B", audit, "PO-2", extra: days(1, 1))).starts_with("line 1 period")
-  expect books.offer(invoice("B", [Row {}], extra: days(1, 10))) == "sent"
+  expect offer(edit books, invoice("B", audit)).starts_with("order PO-1 line 2 amount")
+  expect offer(edit books, invoice("B", audit, "PO-2", extra: days(1, 1)))
+    .starts_with("line 1 period")
+  expect offer(edit books, invoice("B", [Row {}], extra: days(1, 10))) == "sent"
 }
 
 test "a credit that says it's for something else doesn't free the advice" {
@@ -159,30 +131,31 @@ test "a credit that says it's for something else doesn't free the advice" {
     credit_note("C", "A", [Row {}]).replace(crediting("A"), for_order("PO-2") + crediting("A")),
     credit_note("C", "A", [Row { item: "Late fee", extra: of_debit_note }]),
   )
-  expect books.offer(note) == "line 1: matches no invoice line"
-  expect books.file(note).size == 1 and books.used() == "2000 1000 10"
+  expect offer(edit books, note) == "line 1: matches no invoice line"
+  expect file_note(edit books, note).size == 1 and balances(books) == "2000 1000 10"
 }
 
 test "a partial credit frees its hours and the days that it names" {
   var books = exhausted_books()
-  expect books.offer(credit_note("C", "A", [Row { hours: 3, extra: days(4, 6) }])) == "sent"
-  expect books.offer(invoice("B", [Row { hours: 3, extra: days(4, 7) }]))
+  expect offer(edit books, credit_note("C", "A", [Row { hours: 3, extra: days(4, 6) }])) == "sent"
+  expect offer(edit books, invoice("B", [Row { hours: 3, extra: days(4, 7) }]))
     .contains("2027-01-07 is already")
-  expect books.offer(invoice("B", [Row { hours: 4, extra: days(4, 6) }])).ends_with("room for 3")
-  expect books.offer(invoice("B", [Row { hours: 4 }])).contains("300.00 of 1000.00 is left")
-  expect books.offer(invoice("B", [Row { hours: 3, extra: days(4, 6) }])) == "sent"
+  expect offer(edit books, invoice("B", [Row { hours: 4, extra: days(4, 6) }]))
+    .ends_with("room for 3")
+  expect offer(edit books, invoice("B", [Row { hours: 4 }])).contains("300.00 of 1000.00 is left")
+  expect offer(edit books, invoice("B", [Row { hours: 3, extra: days(4, 6) }])) == "sent"
 }
 
 test "the days that a partial credit frees have room for just its hours" {
   var books = exhausted_books()
-  expect books.offer(credit_note("C", "A", [Row { hours: 2, extra: days(1, 9) }])) == "sent"
-  expect books.offer(invoice("B", [Row { hours: 9, extra: days(1, 9) }], "PO-2"))
+  expect offer(edit books, credit_note("C", "A", [Row { hours: 2, extra: days(1, 9) }])) == "sent"
+  expect offer(edit books, invoice("B", [Row { hours: 9, extra: days(1, 9) }], "PO-2"))
     == "line 1 period: needs 9 on days of invoice A line 1, but its credits leave room for 2"
 
-  expect books.offer(invoice("B", [Row { hours: 1, extra: days(1, 4) }], "PO-2")) == "sent"
-  expect books.offer(invoice("D", [Row { hours: 2, extra: days(5, 9) }], "PO-2"))
+  expect offer(edit books, invoice("B", [Row { hours: 1, extra: days(1, 4) }], "PO-2")) == "sent"
+  expect offer(edit books, invoice("D", [Row { hours: 2, extra: days(5, 9) }], "PO-2"))
     .ends_with("room for 1")
-  expect books.offer(invoice("D", [Row { hours: 1, extra: days(5, 9) }], "PO-2")) == "sent"
+  expect offer(edit books, invoice("D", [Row { hours: 1, extra: days(5, 9) }], "PO-2")) == "sent"
 }
 
 // Invoice I1 has billed 150 hours of advice and 20 of audit, for January 1 to February 15. A note
@@ -191,8 +164,8 @@ fn books_after_credit(rows: [Row]) -> Books {
   ordered = [Row { hours: 400 }, Row { id: "2", item: "Audit", hours: 100 }]
   var books = Books([samples.as_order(samples.order("PO-1", ordered))])
   billed = [Row { hours: 150 }, Row { id: "2", item: "Audit", hours: 20 }]
-  expect books.offer(invoice("I1", billed, extra: between("01-01", "02-15"))) == "sent"
-  expect books.offer(credit_note("C1", "I1", rows)) == "sent"
+  expect offer(edit books, invoice("I1", billed, extra: between("01-01", "02-15"))) == "sent"
+  expect offer(edit books, credit_note("C1", "I1", rows)) == "sent"
   books
 }
 
@@ -204,20 +177,21 @@ test "a line that bills freed days together with new ones has to be split" {
     between("02-15", "02-16"),
     between("02-03", "02-03") + between("03-01", "03-05"),
   )
-  expect books.offer(invoice("I2", [Row { hours: each(100, 1) }], extra: period))
+  expect offer(edit books, invoice("I2", [Row { hours: each(100, 1) }], extra: period))
     == "line 1 period: is only partly within invoice I1 line 1, so split it"
 
   rest = Row { id: "2", hours: 50, extra: between("02-16", "02-28") }
-  expect books.offer(invoice("I3", [hour, rest])) == "sent"
+  expect offer(edit books, invoice("I3", [hour, rest])) == "sent"
 }
 
 test "a day that's still billed is shown ahead of a split, and a full credit needs none" {
   audit = Row { id: "2", item: "Audit", hours: 20 }
   var books = books_after_credit([Row { hours: 1, extra: between("02-01", "02-15") }, audit])
-  expect books.offer(invoice("I2", [Row { hours: 1, extra: between("01-31", "02-28") }]))
+  expect offer(edit books, invoice("I2", [Row { hours: 1, extra: between("01-31", "02-28") }]))
     == "line 1 period: 2027-01-31 is already billed on invoice I1 line 1"
-  expect books.offer(invoice("I3", [Row { ..audit, hours: 30, extra: between("02-01", "02-28") }]))
-    == "sent"
+  expect offer(edit books, invoice("I3", [
+    Row { ..audit, hours: 30, extra: between("02-01", "02-28") },
+  ])) == "sent"
 }
 
 test "of two lines that have to be split, the first is shown" {
@@ -225,15 +199,16 @@ test "of two lines that have to be split, the first is shown" {
   rows = [Row { hours: 1, extra: freed }, Row { id: "2", item: "Audit", hours: 1, extra: freed }]
   var books = books_after_credit(rows)
   draft = invoice("I2", [Row { item: "Audit" }, Row { id: "2" }], extra: between("02-01", "02-28"))
-  expect books.offer(draft) == "line 1 period: is only partly within invoice I1 line 2, so split it"
+  expect offer(edit books, draft)
+    == "line 1 period: is only partly within invoice I1 line 2, so split it"
 }
 
 test "hours that were credited can't be billed again as days" {
   var books = Books([samples.as_order(in_unit(samples.order("PO-1", [Row {}]), ""))])
   rows = [Row { hours: 2, extra: days(1, 9) }]
-  expect books.offer(invoice("A", [Row { extra: days(1, 10) }])) == "sent"
-  expect books.offer(credit_note("C", "A", rows)) == "sent"
-  expect books.offer(in_unit(invoice("B", rows), "DAY"))
+  expect offer(edit books, invoice("A", [Row { extra: days(1, 10) }])) == "sent"
+  expect offer(edit books, credit_note("C", "A", rows)) == "sent"
+  expect offer(edit books, in_unit(invoice("B", rows), "DAY"))
     == "line 1 unit: has to be that of invoice A line 1, whose days it bills again"
 }
 
@@ -258,7 +233,7 @@ fn books_with_unit(unit: Str, credited: Int) -> Books {
 
 test "kilometres that were credited make no room for hours" {
   var books = books_with_unit("KMT", credited: 50)
-  expect books.offer(invoice("B", [Row { hours: 52, extra: days(1, 5) }]))
+  expect offer(edit books, invoice("B", [Row { hours: 52, extra: days(1, 5) }]))
     == "line 1 period: needs 52 on days of invoice A line 1, but its credits leave room for 2"
 }
 
@@ -268,26 +243,26 @@ test "freed days have room for just the hours credited, whatever else was" (cred
   unit = each("HUR", "DAY", "KMT")
   var books = books_with_unit(unit, credited)
   hours = if unit == "HUR" { 2 + credited } else { 2 }
-  expect books.offer(invoice("B", [Row { hours, halves: 1, extra: days(1, 5) }]))
+  expect offer(edit books, invoice("B", [Row { hours, halves: 1, extra: days(1, 5) }]))
     .ends_with("room for {hours}")
-  expect books.offer(invoice("B", [Row { hours, extra: days(1, 5) }])) == "sent"
+  expect offer(edit books, invoice("B", [Row { hours, extra: days(1, 5) }])) == "sent"
 }
 
 test "a timesheet's rows make room together" {
   var books = books_with_order()
   rows = [Row { hours: 5 }, Row { id: "2", hours: 5 }]
-  expect books.offer(invoice("A", rows, extra: days(1, 10))) == "sent"
+  expect offer(edit books, invoice("A", rows, extra: days(1, 10))) == "sent"
   credited = rows.map(row => Row { ..row, hours: 2, extra: days(1, 2) + crediting("A", row.id) })
-  expect books.offer(credit_note("C", "A", credited)) == "sent"
-  expect books.offer(invoice("B", [Row { hours: 5 }], "PO-2", extra: days(1, 2)))
+  expect offer(edit books, credit_note("C", "A", credited)) == "sent"
+  expect offer(edit books, invoice("B", [Row { hours: 5 }], "PO-2", extra: days(1, 2)))
     .ends_with("room for 4")
-  expect books.offer(invoice("B", [Row { hours: 4 }], "PO-2", extra: days(1, 2))) == "sent"
+  expect offer(edit books, invoice("B", [Row { hours: 4 }], "PO-2", extra: days(1, 2))) == "sent"
 }
 
 test "a price correction frees money, but no hours" {
   var books = exhausted_books()
-  expect books.offer(credit_note("C", "A", [Row { rate: 10 }])) == "sent"
-  expect books.used() == "1900 900 10"
+  expect offer(edit books, credit_note("C", "A", [Row { rate: 10 }])) == "sent"
+  expect balances(books) == "1900 900 10"
 }
 
 // What's used after a credit for 10 hours that were billed with a discount. It has to be the same
@@ -298,10 +273,10 @@ fn after_credit(discount: Int, rows: [Row]) -> Text {
     .is_empty()
   var filed = copy books
   note = credit_note("C", "A", rows)
-  expect books.offer(note) == "sent"
-    and filed.file(note).is_empty()
-    and filed.used() == books.used()
-  books.used()
+  expect offer(edit books, note) == "sent"
+    and file_note(edit filed, note).is_empty()
+    and balances(filed) == balances(books)
+  balances(books)
 }
 
 // Hours are freed only with the money that they were billed at.
@@ -325,8 +300,8 @@ test after_credit {
 
 test "a sent credit is judged by its stated amount" {
   var books = exhausted_books()
-  expect books.file(credit_note("C", "A", [Row {}]).replace(">1000<", ">10<")).is_empty()
-  expect books.used() == "1990 990 10"
+  expect file_note(edit books, credit_note("C", "A", [Row {}]).replace(">1000<", ">10<")).is_empty()
+  expect balances(books) == "1990 990 10"
 }
 
 test "a small credit doesn't open the period again" {
@@ -340,28 +315,28 @@ test "a small credit doesn't open the period again" {
     [Row { hours: 1, extra: days(1, 5) }, Row { id: "2", hours: 1, extra: days(6, 10) }],
     [Row {}, Row { id: "2", hours: -9 }],
   )
-  expect books.offer(credit_note("C", "A", rows)) == "sent"
-  expect books.offer(invoice("B", [Row { extra: days(10, 10) }], "PO-2"))
+  expect offer(edit books, credit_note("C", "A", rows)) == "sent"
+  expect offer(edit books, invoice("B", [Row { extra: days(10, 10) }], "PO-2"))
     .starts_with("line 1 period")
 }
 
 test "nothing can be credited twice" {
   var books = exhausted_books()
   rows = [Row { hours: 6 }]
-  expect books.offer(credit_note("C", "A", rows)) == "sent"
-  expect books.offer(credit_note("C", "A", rows)) == "number: C has already been used"
-  expect books.offer(credit_note("D", "A", rows))
+  expect offer(edit books, credit_note("C", "A", rows)) == "sent"
+  expect offer(edit books, credit_note("C", "A", rows)) == "number: C has already been used"
+  expect offer(edit books, credit_note("D", "A", rows))
     == "invoice A line 1 amount: credits 600.00, but 400.00 is left to credit"
-  expect books.offer(credit_note("D", "A", [Row { hours: -1 }])).contains("credits -100.00")
+  expect offer(edit books, credit_note("D", "A", [Row { hours: -1 }])).contains("credits -100.00")
 }
 
 test "a credit has to give back the invoice's discount" {
   var books = exhausted_books(discount: 200)
   rows = [Row {}, Row { id: "2", item: "Audit" }]
-  expect books.offer(credit_note("C", "A", rows))
+  expect offer(edit books, credit_note("C", "A", rows))
     == "invoice A total: credits 2000.00, but 1800.00 is left to credit"
-  expect books.offer(credit_note("C", "A", [Row {}], discount: 100)) == "sent"
-  expect books.used() == "900 0 0"
+  expect offer(edit books, credit_note("C", "A", [Row {}], discount: 100)) == "sent"
+  expect balances(books) == "900 0 0"
 }
 
 test "an invoice whose tax code contradicts its rate is held, but can be credited" {
@@ -370,17 +345,17 @@ test "an invoice whose tax code contradicts its rate is held, but can be credite
   no_rate = [Row { hours: 1, tax: Tax { code: "S", percent: none } }]
   right = [Row { hours: 1, tax: Tax { code: "AE", percent: 0 } }]
   expect books.record_invoice(samples.as_bill(invoice("I1", wrong)), order: 0).is_empty()
-  expect books.offer(credit_note("C1", "I1", wrong)) == "sent"
-  expect books.offer(invoice("I2", no_rate)) == "VAT S 0% rate: should be above 0%"
-  expect books.offer(invoice("I3", wrong)) == "VAT AE 19% rate: should be 0%"
-  expect books.offer(invoice("I4", right)) == "sent"
+  expect offer(edit books, credit_note("C1", "I1", wrong)) == "sent"
+  expect offer(edit books, invoice("I2", no_rate)) == "VAT S 0% rate: should be above 0%"
+  expect offer(edit books, invoice("I3", wrong)) == "VAT AE 19% rate: should be 0%"
+  expect offer(edit books, invoice("I4", right)) == "sent"
 }
 
 test "a credit has to give back the tax that was charged" {
   var books = exhausted_books(discount: 200)
-  expect books.offer(credit_note("C", "A", [Row { tax: exempt }], 100, exempt))
+  expect offer(edit books, credit_note("C", "A", [Row { tax: exempt }], 100, exempt))
     == "line 1 tax category: is VAT E 0%, but invoice A line 1 says VAT O 0%"
-  expect books.offer(credit_note("C", "A", [Row {}], discount: 100)) == "sent"
+  expect offer(edit books, credit_note("C", "A", [Row {}], discount: 100)) == "sent"
 }
 
 test "so does a charge on the whole note" {
@@ -395,12 +370,12 @@ test "so does a charge on the whole note" {
 
 test "a note that's worth nothing frees nothing" {
   var books = books_with_order()
-  expect books.offer(invoice("A", [Row {}], extra: days(1, 31))) == "sent"
+  expect offer(edit books, invoice("A", [Row {}], extra: days(1, 31))) == "sent"
   note = credit_note("C", "A", [Row {}], discount: 1000)
-  expect books.offer(note)
+  expect offer(edit books, note)
     == "discounts: take off 1000.00, but these lines had at most 0.00 off on invoice A"
-  expect books.file(note).size == 1 and books.used() == "1000 1000 10"
-  expect books.offer(invoice("B", [Row {}], each("PO-1", "PO-2"), extra: days(1, 31)))
+  expect file_note(edit books, note).size == 1 and balances(books) == "1000 1000 10"
+  expect offer(edit books, invoice("B", [Row {}], each("PO-1", "PO-2"), extra: days(1, 31)))
     .starts_with("line 1 period")
 }
 
@@ -408,9 +383,9 @@ test "a note that's worth nothing frees nothing" {
 fn with_discounts(on_invoice: Int, on_note: Int) -> (Bool, Text) {
   var books = exhausted_books(on_invoice), filed = exhausted_books(on_invoice)
   note = credit_note("C", "A", [Row {}], on_note)
-  is_sent = books.offer(note) == "sent"
-  expect filed.file(note).is_empty() == is_sent
-  (is_sent, filed.used())
+  is_sent = offer(edit books, note) == "sent"
+  expect file_note(edit filed, note).is_empty() == is_sent
+  (is_sent, balances(filed))
 }
 
 test with_discounts {
@@ -425,12 +400,12 @@ test with_discounts {
 
 test "the last note for an invoice carries the rest of its discount" {
   var books = exhausted_books(discount: 200)
-  expect books.offer(credit_note("C", "A", [Row { item: "Audit" }])) == "sent"
-  expect books.offer(credit_note("D", "A", [Row {}], discount: 201)).starts_with("discounts")
-  expect books.offer(credit_note("D", "A", [Row { hours: 9 }], discount: 100))
+  expect offer(edit books, credit_note("C", "A", [Row { item: "Audit" }])) == "sent"
+  expect offer(edit books, credit_note("D", "A", [Row {}], discount: 201)).starts_with("discounts")
+  expect offer(edit books, credit_note("D", "A", [Row { hours: 9 }], discount: 100))
     .starts_with("discounts")
-  expect books.offer(credit_note("D", "A", [Row {}], discount: 200)) == "sent"
-  expect books.used() == "0 0 0"
+  expect offer(edit books, credit_note("D", "A", [Row {}], discount: 200)) == "sent"
+  expect balances(books) == "0 0 0"
 }
 
 test "a note can't be dated ahead of one that decides what it frees" {
@@ -447,31 +422,32 @@ test "a note can't be dated ahead of one that decides what it frees" {
     ),
   )
   var books = exhausted_books(discount)
-  expect books.offer(first) == "sent"
-  expect books.offer(dated(second, "2027-01-31"))
+  expect offer(edit books, first) == "sent"
+  expect offer(edit books, dated(second, "2027-01-31"))
     == "date: has to follow credit note C of 2027-02-01, since their order decides what they free"
-  expect books.offer(second) == "sent"
+  expect offer(edit books, second) == "sent"
 }
 
 test "a note can't be dated ahead of the charge that it credits" {
   var books = exhausted_books()
-  expect books.file(credit_note("C", "A", [Row { hours: -1 }])).is_empty()
+  expect file_note(edit books, credit_note("C", "A", [Row { hours: -1 }])).is_empty()
   note = credit_note("D", "A", [Row { hours: 11 }])
-  expect books.offer(dated(note, "2027-01-31")).starts_with("date") and books.offer(note) == "sent"
+  expect offer(edit books, dated(note, "2027-01-31")).starts_with("date")
+    and offer(edit books, note) == "sent"
 }
 
 test "a note can be dated ahead of one that makes no difference to it" {
   var books = exhausted_books()
-  expect books.offer(credit_note("C", "A", [Row { hours: 1, extra: days(1, 5) }])) == "sent"
-  expect books.offer(dated(credit_note("D", "A", [Row { hours: 9 }]), "2027-01-31")) == "sent"
-  expect books.used() == "1000 0 0"
+  expect offer(edit books, credit_note("C", "A", [Row { hours: 1, extra: days(1, 5) }])) == "sent"
+  expect offer(edit books, dated(credit_note("D", "A", [Row { hours: 9 }]), "2027-01-31")) == "sent"
+  expect balances(books) == "1000 0 0"
 }
 
 test "a rebate can't be passed off as a discount, and stay on the order" {
   var books = books_with_order()
-  expect books.offer(invoice("A", [Row {}, Row { id: "2", hours: -2 }])) == "sent"
+  expect offer(edit books, invoice("A", [Row {}, Row { id: "2", hours: -2 }])) == "sent"
   note = credit_note("C", "A", [Row { extra: crediting("A", "1") }], discount: 200)
-  expect books.offer(note).starts_with("discounts")
+  expect offer(edit books, note).starts_with("discounts")
 }
 
 test "a discount belongs to the lines in its tax category" {
@@ -479,44 +455,45 @@ test "a discount belongs to the lines in its tax category" {
   rows = [Row {}, Row { id: "2", item: "Audit", tax: exempt }]
   bill = samples.as_bill(invoice("A", rows, discount: 100))
   expect books.record_invoice(bill, order: 0).is_empty()
-  expect books.offer(credit_note("C", "A", [Row { item: "Audit" }], discount: 1))
+  expect offer(edit books, credit_note("C", "A", [Row { item: "Audit" }], discount: 1))
     .starts_with("discounts")
-  expect books.offer(credit_note("C", "A", [Row {}], discount: 100)) == "sent"
+  expect offer(edit books, credit_note("C", "A", [Row {}], discount: 100)) == "sent"
 }
 
 test "an invoice with a rebate can be credited in full" {
   var books = books_with_order()
   rows = [Row {}, Row { id: "2", hours: -2 }]
-  expect books.offer(invoice("A", rows)) == "sent" and books.used() == "800 800 8"
+  expect offer(edit books, invoice("A", rows)) == "sent" and balances(books) == "800 800 8"
   reversed = rows.map(row => Row { ..row, extra: crediting("A", row.id) })
-  expect books.offer(credit_note("C", "A", reversed)) == "sent" and books.used() == "0 0 0"
+  expect offer(edit books, credit_note("C", "A", reversed)) == "sent" and balances(books) == "0 0 0"
 }
 
 test "crediting a rebate can't overdraw its order line" {
   var books = books_with_order()
   rows = [Row {}, Row { id: "2", hours: -2 }, Row { id: "3", item: "Audit", hours: 5 }]
-  expect books.offer(invoice("A", rows)) == "sent"
+  expect offer(edit books, invoice("A", rows)) == "sent"
   note = credit_note("C", "A", rows[1..].map(row => Row { ..row, extra: crediting("A", row.id) }))
   var with_room = copy books
-  expect with_room.offer(note) == "sent" and with_room.used() == "1000 1000 10"
+  expect offer(edit with_room, note) == "sent" and balances(with_room) == "1000 1000 10"
 
-  expect books.offer(invoice("B", [Row { hours: 2 }])) == "sent"
-  expect books.offer(note) == "order PO-1 line 1 amount: needs 200.00, but 0.00 of 1000.00 is left"
-  expect books.used() == "1500 1000 10"
+  expect offer(edit books, invoice("B", [Row { hours: 2 }])) == "sent"
+  expect offer(edit books, note)
+    == "order PO-1 line 1 amount: needs 200.00, but 0.00 of 1000.00 is left"
+  expect balances(books) == "1500 1000 10"
 }
 
 test "crediting a rebate can't overdraw its order" {
   var books = books_with_order(discount: 1200)
   rebate = [Row { item: "Audit", hours: -2 }]
-  books.file_invoice("A", rebate)
-  expect books.offer(invoice("B", [Row {}])) == "sent"
-  expect books.offer(credit_note("C", "A", rebate))
+  file_invoice(edit books, "A", rebate)
+  expect offer(edit books, invoice("B", [Row {}])) == "sent"
+  expect offer(edit books, credit_note("C", "A", rebate))
     == "order PO-1 total: needs 200.00, but 0.00 of 800.00 is left"
 }
 
 test "a note that charges for an hour again needs room for it" {
   var books = exhausted_books()
-  expect books.offer(credit_note("C", "A", [Row { hours: -1 }, Row { id: "2", rate: 20 }]))
+  expect offer(edit books, credit_note("C", "A", [Row { hours: -1 }, Row { id: "2", rate: 20 }]))
     == "order PO-1 line 1 quantity: needs 1, but 0 of 10 is left"
 }
 
@@ -524,44 +501,46 @@ test "an order that's overdrawn can be credited" {
   var books = books_with_order()
   expect books.record_invoice(samples.as_bill(invoice("A", [Row { hours: 30 }])), order: 0)
     .is_empty()
-  expect books.offer(credit_note("C", "A", [Row { hours: 1 }])) == "sent"
-  expect books.used() == "2900 2900 29"
+  expect offer(edit books, credit_note("C", "A", [Row { hours: 1 }])) == "sent"
+  expect balances(books) == "2900 2900 29"
 }
 
 test "work that a negative invoice paid back can't be credited as well" {
   var books = books_with_order()
-  books.file_invoice("I1", [Row {}])
-  books.file_invoice("I2", [Row { hours: -10 }])
-  expect books.offer(credit_note("C1", "I1", [Row {}]))
+  file_invoice(edit books, "I1", [Row {}])
+  file_invoice(edit books, "I2", [Row { hours: -10 }])
+  expect offer(edit books, credit_note("C1", "I1", [Row {}]))
     == "order PO-1 line 1 amount: gives back 1000.00, but 0.00 is billed"
 
-  books.file_invoice("I3", [Row {}], order: 1)
-  books.file_invoice("I4", [Row { hours: -2 }], order: 1)
-  expect books.offer(credit_note("C2", "I3", [Row { hours: 8 }])) == "sent"
-  expect books.offer(credit_note("C3", "I3", [Row { hours: 1 }]))
+  file_invoice(edit books, "I3", [Row {}], order: 1)
+  file_invoice(edit books, "I4", [Row { hours: -2 }], order: 1)
+  expect offer(edit books, credit_note("C2", "I3", [Row { hours: 8 }])) == "sent"
+  expect offer(edit books, credit_note("C3", "I3", [Row { hours: 1 }]))
     == "order PO-2 line 1 amount: gives back 100.00, but 0.00 is billed"
 }
 
 test "nor can what it paid back on no order line, though any line is shown first" {
   var books = books_with_order()
-  books.file_invoice("I1", [Row {}])
-  books.file_invoice("I2", [Row { item: "Goodwill on I1", hours: -3 }])
-  expect books.offer(credit_note("C1", "I1", [Row {}]))
+  file_invoice(edit books, "I1", [Row {}])
+  file_invoice(edit books, "I2", [Row { item: "Goodwill on I1", hours: -3 }])
+  expect offer(edit books, credit_note("C1", "I1", [Row {}]))
     == "order PO-1 total: gives back 1000.00, but 700.00 is billed"
 
-  books.file_invoice("I3", [Row {}, Row { id: "2", item: "Audit" }], order: 1)
-  books.file_invoice("I4", [Row { hours: -11 }], order: 1)
-  expect books.offer(credit_note("C1", "I1", [Row {}, Row { id: "2", extra: crediting("I3") }]))
-    == "order PO-2 line 1 amount: gives back 1000.00, but -100.00 is billed"
+  file_invoice(edit books, "I3", [Row {}, Row { id: "2", item: "Audit" }], order: 1)
+  file_invoice(edit books, "I4", [Row { hours: -11 }], order: 1)
+  expect offer(edit books, credit_note("C1", "I1", [
+    Row {},
+    Row { id: "2", extra: crediting("I3") },
+  ])) == "order PO-2 line 1 amount: gives back 1000.00, but -100.00 is billed"
 }
 
 test "a note isn't held for what it leaves alone or raises, for hours, or without an order" {
   var books = books_with_order()
-  books.file_invoice("A", [Row {}, Row { id: "2", item: "Audit", hours: -2 }])
-  books.file_invoice("B", [Row { hours: -10, rate: 10 }])
-  expect books.offer(credit_note("C", "A", [Row { hours: 1 }])) == "sent"
-  expect books.offer(credit_note("D", "B", [Row { hours: -1, rate: 10 }])) == "sent"
-  expect books.offer(credit_note("E", "A", [
+  file_invoice(edit books, "A", [Row {}, Row { id: "2", item: "Audit", hours: -2 }])
+  file_invoice(edit books, "B", [Row { hours: -10, rate: 10 }])
+  expect offer(edit books, credit_note("C", "A", [Row { hours: 1 }])) == "sent"
+  expect offer(edit books, credit_note("D", "B", [Row { hours: -1, rate: 10 }])) == "sent"
+  expect offer(edit books, credit_note("E", "A", [
     Row { hours: 2 },
     Row { id: "2", item: "Audit", hours: -1 },
   ])) == "sent"
@@ -570,27 +549,28 @@ test "a note isn't held for what it leaves alone or raises, for hours, or withou
     _ = books.record_invoice(samples.as_bill(invoice(id, [Row { hours }], "PO-0")), none)
   }
 
-  expect books.offer(credit_note("F", "X", [Row {}])) == "sent"
+  expect offer(edit books, credit_note("F", "X", [Row {}])) == "sent"
 }
 
 test "a note for two invoices frees each one's own order" {
   var books = exhausted_books()
-  expect books.offer(invoice("B", [Row {}], "PO-2")) == "sent"
+  expect offer(edit books, invoice("B", [Row {}], "PO-2")) == "sent"
   rows = [Row { hours: 1 }, Row { id: "2", hours: 4, extra: crediting("B") }]
-  expect books.offer(credit_note("C", "A", rows, discount: 50)).starts_with("discounts and charges")
-  expect books.offer(credit_note("C", "A", rows)) == "sent"
-  expect books.used() == "1900 900 9" and books.ledger.used(:total(1)).text() == "600"
+  expect offer(edit books, credit_note("C", "A", rows, discount: 50))
+    .starts_with("discounts and charges")
+  expect offer(edit books, credit_note("C", "A", rows)) == "sent"
+  expect balances(books) == "1900 900 9" and books.ledger.used(:total(1)).text() == "600"
 
-  doubts = books.file(credit_note("D", "A", rows, discount: 50))
+  doubts = file_note(edit books, credit_note("D", "A", rows, discount: 50))
   expect doubts.map(doubt => doubt.figure) == ["discounts", "discounts", "discounts and charges"]
-  expect books.used() == "1850 850 9" and books.ledger.used(:total(1)).text() == "250"
+  expect balances(books) == "1850 850 9" and books.ledger.used(:total(1)).text() == "250"
 }
 
 // What's used after a credit note that went out unchecked, and how many doubts it raises.
 fn after_sent_credit(rows: [Row]) -> (Text, Int) {
   var books = exhausted_books()
-  doubts = books.file(credit_note("C", "A", rows))
-  (books.used(), doubts.size)
+  doubts = file_note(edit books, credit_note("C", "A", rows))
+  (balances(books), doubts.size)
 }
 
 test after_sent_credit {
@@ -603,30 +583,31 @@ test after_sent_credit {
 test "what a sent note gave back can't be credited again, even if it freed nothing" {
   var books = exhausted_books()
   rows: List<Row> = each([Row { item: "Goodwill", hours: 15 }], [Row { hours: 15 }])
-  expect books.file(credit_note("C", "A", rows)).size == 1
-  expect books.offer(credit_note("D", "A", [Row { item: "Audit" }]))
+  expect file_note(edit books, credit_note("C", "A", rows)).size == 1
+  expect offer(edit books, credit_note("D", "A", [Row { item: "Audit" }]))
     == "invoice A total: credits 1000.00, but 500.00 is left to credit"
-  expect books.offer(credit_note("D", "A", [Row { item: "Audit", hours: 5 }])) == "sent"
+  expect offer(edit books, credit_note("D", "A", [Row { item: "Audit", hours: 5 }])) == "sent"
 }
 
 test "a sent note's charge uses up the order, even if it fits no line" {
   var books = exhausted_books()
-  expect books.offer(credit_note("C", "A", [Row {}])) == "sent"
-  expect not books.file(credit_note("D", "A", [Row { item: "Reversal of C", hours: -10 }]))
-    .is_empty()
-  expect books.offer(invoice("B", [Row {}]))
+  expect offer(edit books, credit_note("C", "A", [Row {}])) == "sent"
+  expect not file_note(edit books, credit_note("D", "A", [
+    Row { item: "Reversal of C", hours: -10 },
+  ])).is_empty()
+  expect offer(edit books, invoice("B", [Row {}]))
     == "order PO-1 total: needs 1000.00, but 0.00 of 2000.00 is left"
 
   // A later note can give the charge back, but not an earlier one.
   refund = credit_note("E", "A", [Row { hours: 0 }], discount: -2000)
-  expect books.offer(dated(refund, "2027-01-31")).starts_with("date")
-  expect books.offer(refund) == "sent"
+  expect offer(edit books, dated(refund, "2027-01-31")).starts_with("date")
+  expect offer(edit books, refund) == "sent"
 }
 
 test "a sent note's charge isn't put on another client's invoice" {
   var books = exhausted_books()
   note = for_client(credit_note("C", "A", [Row { hours: -1 }]), "Bolt")
-  expect books.file(note).size == 1 and books.used() == "2000 1000 10"
+  expect file_note(edit books, note).size == 1 and balances(books) == "2000 1000 10"
 }
 
 test "a note's lines for one invoice line are netted, as a draft and as a record" {
@@ -637,52 +618,53 @@ test "a note's lines for one invoice line are netted, as a draft and as a record
   ]
   note = credit_note("C", "A", each(both, both.reversed()))
   var books = books_with_order()
-  expect books.offer(invoice("A", rows)) == "sent"
+  expect offer(edit books, invoice("A", rows)) == "sent"
   var filed = copy books
-  expect books.offer(note) == "sent" and books.used() == "800 800 8"
-  expect filed.file(note).is_empty() and filed.used() == "800 800 8"
+  expect offer(edit books, note) == "sent" and balances(books) == "800 800 8"
+  expect file_note(edit filed, note).is_empty() and balances(filed) == "800 800 8"
 }
 
 test "a negative line doesn't bring back days that an earlier note freed" {
   var books = exhausted_books()
-  expect books.offer(credit_note("C", "A", [Row { hours: 3, extra: days(4, 6) }])) == "sent"
-  expect books.offer(credit_note("D", "A", [Row { hours: 2 }, Row { id: "2", hours: -1 }]))
+  expect offer(edit books, credit_note("C", "A", [Row { hours: 3, extra: days(4, 6) }])) == "sent"
+  expect offer(edit books, credit_note("D", "A", [Row { hours: 2 }, Row { id: "2", hours: -1 }]))
     == "sent"
-  expect books.offer(invoice("B", [Row { hours: 3, extra: days(4, 6) }])) == "sent"
+  expect offer(edit books, invoice("B", [Row { hours: 3, extra: days(4, 6) }])) == "sent"
 }
 
 test "the days that a negative line names stay billed" {
   var books = exhausted_books()
   rows = [Row { extra: days(1, 10) }, Row { id: "2", hours: -7, extra: days(1, 7) }]
-  expect books.offer(credit_note("C", "A", rows)) == "sent" and books.used() == "1700 700 7"
-  expect books.offer(invoice("B", [Row { hours: 3, extra: days(7, 10) }]))
+  expect offer(edit books, credit_note("C", "A", rows)) == "sent"
+    and balances(books) == "1700 700 7"
+  expect offer(edit books, invoice("B", [Row { hours: 3, extra: days(7, 10) }]))
     .contains("2027-01-07 is already")
-  expect books.offer(invoice("B", [Row { hours: 3, extra: days(8, 10) }])) == "sent"
+  expect offer(edit books, invoice("B", [Row { hours: 3, extra: days(8, 10) }])) == "sent"
 }
 
 test "a sent note that charges for a line again bills its days again" {
   var books = exhausted_books()
-  expect books.offer(credit_note("C", "A", [Row {}])) == "sent"
-  expect books.file(credit_note("D", "A", [Row { hours: -1 }])).is_empty()
-  expect books.used() == "1100 100 1"
-  expect books.offer(invoice("B", [Row { hours: 1, extra: days(3, 3) }]))
+  expect offer(edit books, credit_note("C", "A", [Row {}])) == "sent"
+  expect file_note(edit books, credit_note("D", "A", [Row { hours: -1 }])).is_empty()
+  expect balances(books) == "1100 100 1"
+  expect offer(edit books, invoice("B", [Row { hours: 1, extra: days(3, 3) }]))
     .starts_with("line 1 period")
 }
 
 test "a sent note that gives back more than its invoice's total gets a warning" {
   var books = exhausted_books(discount: 200)
   note = credit_note("C", "A", [Row {}, Row { id: "2", item: "Audit" }])
-  expect books.file(note).map(doubt => "{doubt}")
+  expect file_note(edit books, note).map(doubt => "{doubt}")
     == ["invoice A total: credits more than is still billed"]
-  expect books.used() == "0 0 0"
+  expect balances(books) == "0 0 0"
 }
 
 test "an order links two names for one client" {
   var books = Books([samples.as_order(also_called(samples.order("PO-1", [Row {}]), "ACM"))])
   rows = [Row { hours: 1, extra: days(4, 4) }]
-  expect books.offer(invoice("A", rows)) == "sent"
-  expect books.offer(for_client(invoice("B", rows), "ACM")).starts_with("line 1 period")
-  expect books.offer(for_client(credit_note("C", "A", rows), "ACM")) == "sent"
+  expect offer(edit books, invoice("A", rows)) == "sent"
+  expect offer(edit books, for_client(invoice("B", rows), "ACM")).starts_with("line 1 period")
+  expect offer(edit books, for_client(credit_note("C", "A", rows), "ACM")) == "sent"
 }
 
 test "a line break in a client's name doesn't make it a new client" {
@@ -692,35 +674,36 @@ test "a line break in a client's name doesn't make it a new client" {
     samples.as_order(for_client(samples.order("PO-2", [Row {}]), wrapped)),
   ])
   rows = [Row { extra: days(4, 4) }]
-  expect books.offer(for_client(invoice("A", rows), "Acme Ltd")) == "sent"
-  expect books.offer(for_client(invoice("B", rows, "PO-2"), wrapped)).starts_with("line 1 period")
+  expect offer(edit books, for_client(invoice("A", rows), "Acme Ltd")) == "sent"
+  expect offer(edit books, for_client(invoice("B", rows, "PO-2"), wrapped))
+    .starts_with("line 1 period")
 }
 
 test "an invoice that fits two clients' orders is held" {
   source = samples.order("PO-1", [Row {}])
   var books = Books([samples.as_order(source), samples.as_order(for_client(source, "Bolt"))])
-  expect books.offer(also_called(invoice("A", [Row {}]), "Bolt"))
+  expect offer(edit books, also_called(invoice("A", [Row {}]), "Bolt"))
     == "order PO-1: fits more than one order in the records"
 }
 
 test "an order without a value has no room" {
   source = without(order_of([Row {}]), ["LineExtensionAmount", "Quantity"])
   var books = Books([samples.as_order(source)])
-  expect books.offer(invoice("A", [Row {}])) == "order PO-1: states no value before tax"
+  expect offer(edit books, invoice("A", [Row {}])) == "order PO-1: states no value before tax"
 }
 
 test "an earlier bill in another unit counts by its amount" {
   var books = books_with_order()
   source = in_unit(invoice("A", [Row { hours: 1, rate: 800 }]), "DAY")
   expect books.record_invoice(samples.as_bill(source), order: 0).is_empty()
-  expect books.used() == "800 800 0"
+  expect balances(books) == "800 800 0"
 }
 
 test "an order line without limits leaves only the order's total" {
   source = samples.order("PO-1", [Row {}, Row { id: "2", item: "Audit" }])
   var books = Books([samples.as_order(without(source, ["LineExtensionAmount", "Quantity"]))])
-  expect books.offer(invoice("A", [Row { hours: 21 }])).starts_with("order PO-1 total")
-  expect books.offer(invoice("A", [Row { hours: 20 }])) == "sent"
+  expect offer(edit books, invoice("A", [Row { hours: 21 }])).starts_with("order PO-1 total")
+  expect offer(edit books, invoice("A", [Row { hours: 20 }])) == "sent"
 }
 
 // Notes that went out unchecked can say anything. Each of these names invoice A or B, or both.
@@ -746,7 +729,7 @@ fn SentNote.given_back(self, is_for_b: Bool) -> Int {
 // Invoices A and B have used up PO-1 and PO-2, and then the notes were sent.
 fn books_after(notes: [SentNote]) -> Books {
   var books = exhausted_books()
-  expect books.offer(invoice("B", [Row {}, Row { id: "2", item: "Audit" }], "PO-2")) == "sent"
+  expect offer(edit books, invoice("B", [Row {}, Row { id: "2", item: "Audit" }], "PO-2")) == "sent"
   for number, note in notes {
     rows = List.filled_by(note.rows.size, at => Row {
       id: "{at}",
@@ -755,7 +738,7 @@ fn books_after(notes: [SentNote]) -> Books {
       extra: crediting(if note.rows[at].is_for_b { "B" } else { "A" }),
     })
 
-    _ = books.file(credit_note("C{number}", "A", rows, note.discount * 100))
+    _ = file_note(edit books, credit_note("C{number}", "A", rows, note.discount * 100))
   }
 
   books
@@ -768,10 +751,10 @@ test "no draft gives back more than is left of an invoice" (notes: SentNotes) {
   // A charge on the whole note gives money back without needing room on a line. The draft's number
   // puts it after the sent notes.
   draft = credit_note("C9", "A", [Row { hours: 0 }], discount: -max(left, 0) - 1)
-  expect books.offer(draft).starts_with("invoice A total")
+  expect offer(edit books, draft).starts_with("invoice A total")
 
   if left > 0 and notes.all(note => note.rows.all(row => not row.is_for_b)) {
-    expect books.offer(credit_note("C9", "A", [Row { hours: 0 }], discount: -left)) == "sent"
+    expect offer(edit books, credit_note("C9", "A", [Row { hours: 0 }], discount: -left)) == "sent"
   }
 }
 
