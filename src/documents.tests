@@ -1,7 +1,9 @@
 // Which documents are for one client.
+import ./books { Books }
 import ./rules { Rule }
 import ./runs { hour, listed, stop_for }
-import ./samples { Row, credit_note, days, for_client, invoice, order_of }
+import ./sample_books { offer }
+import ./samples { Row, also_called, credit_note, days, for_client, invoice, order_of }
 
 // An element at `path` in a client's details.
 fn element(path: Str, value: Str, scheme: Str = "") -> Text {
@@ -117,4 +119,24 @@ test "a copy may give an identifier in another element, unless it's digits alone
   (source, value) = (each(order_of([Row {}]), hour("I1")), each("DE1", "1000"))
   filed = [party_id, endpoint].map(path => for_client(source, "Acme", element(path, value)))
   expect (stop_for(filed) is none) == (value == "DE1")
+}
+
+test "an order links two names for one client" {
+  var books = Books([samples.as_order(also_called(samples.order("PO-1", [Row {}]), "ACM"))])
+  rows = [Row { hours: 1, extra: days(4, 4) }]
+  expect offer(edit books, invoice("A", rows)) == "sent"
+  expect offer(edit books, for_client(invoice("B", rows), "ACM")).starts_with("line 1 period")
+  expect offer(edit books, for_client(credit_note("C", "A", rows), "ACM")) == "sent"
+}
+
+test "a line break in a client's name doesn't make it a new client" {
+  wrapped = "Acme\n    Ltd"
+  var books = Books([
+    samples.as_order(for_client(samples.order("PO-1", [Row {}]), "Acme Ltd")),
+    samples.as_order(for_client(samples.order("PO-2", [Row {}]), wrapped)),
+  ])
+  rows = [Row { extra: days(4, 4) }]
+  expect offer(edit books, for_client(invoice("A", rows), "Acme Ltd")) == "sent"
+  expect offer(edit books, for_client(invoice("B", rows, "PO-2"), wrapped))
+    .starts_with("line 1 period")
 }

@@ -1,4 +1,8 @@
-import ./samples { Row, for_client, for_order_line, in_unit, invoice, with_item_id }
+import ./books { Books }
+import ./sample_books { offer }
+import ./samples {
+  Row, also_called, for_client, for_order_line, in_unit, invoice, order_of, with_item_id, without,
+}
 
 fn matched(source: Str) -> Text {
   rows = [Row { id: "A", item: "Audit" }, Row { id: "B" }, Row { id: "C", item: "Audit" }]
@@ -47,4 +51,17 @@ test "prices are compared for one unit" {
   expect matched(source.replace(">800<", ">800.01<"))
     == "line 1 price: is 800.01 per 8, but order line B says 100.00"
   expect matched(in_unit(source, "DAY")) == "line 1 unit: is DAY, but order line B says HUR"
+}
+
+test "an invoice that fits two clients' orders is held" {
+  source = samples.order("PO-1", [Row {}])
+  var books = Books([samples.as_order(source), samples.as_order(for_client(source, "Bolt"))])
+  expect offer(edit books, also_called(invoice("A", [Row {}]), "Bolt"))
+    == "order PO-1: fits more than one order in the records"
+}
+
+test "an order without a value has no room" {
+  source = without(order_of([Row {}]), ["LineExtensionAmount", "Quantity"])
+  var books = Books([samples.as_order(source)])
+  expect offer(edit books, invoice("A", [Row {}])) == "order PO-1: states no value before tax"
 }

@@ -1,4 +1,5 @@
 import ./ledger { OrderLineRef }
+import ./sample_books { books_with_order, offer }
 import ./samples { Row, days, delivered, for_client, invoice, with_item_id }
 
 // Each line is for the order line that its item's name starts with.
@@ -67,4 +68,29 @@ test "work is a repeat on just the days that date it, however they're written" (
 
   source = invoice("B", [Row { extra: on_line }], extra: on_invoice)
   expect (clash(source) is not none) == worked.any(day => day >= 10)
+}
+
+test "a new order doesn't make old days billable" {
+  var books = books_with_order()
+  rows = [Row { extra: days(4, 4) }]
+  expect offer(edit books, invoice("A", rows)) == "sent"
+  expect offer(edit books, invoice("B", rows, each("PO-1", "PO-2")))
+    == "line 1 period: 2027-01-04 is already billed on invoice A line 1"
+}
+
+test "work that's dated only by its delivery is billed once" {
+  var books = books_with_order()
+  rows = [Row { hours: 1 }]
+  sent = samples.as_bill(invoice("I1", rows, extra: delivered(20)))
+  expect books.record_invoice(sent, order: 0).is_empty()
+  expect offer(edit books, invoice("I2", rows, extra: delivered(20)))
+    == "line 1 period: 2027-01-20 is already billed on invoice I1 line 1"
+  expect offer(edit books, invoice("I3", rows, extra: delivered(21))) == "sent"
+  expect offer(edit books, invoice("I4", rows, extra: days(1, 2) + delivered(20))) == "sent"
+  expect offer(
+    edit books,
+    invoice("I5", [Row { hours: 1, extra: days(9, 9) }], extra: delivered(20)),
+  ) == "sent"
+  expect offer(edit books, invoice("I6", rows, extra: days(21, 25)))
+    == "line 1 period: 2027-01-21 is already billed on invoice I3 line 1"
 }
