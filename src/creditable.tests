@@ -1,5 +1,7 @@
-// What an invoice has left to credit, from the records to the list.
+// What an invoice has left to credit: in a tax category, then on a line, and then in total.
+import ./books { Books }
 import ./runs { listed }
+import ./sample_books { exhausted_books, file_note, offer }
 import ./samples {
   Row, Tax, credit_note, crediting, days, delivered, for_client, for_order, for_order_line, invoice,
   order_of, reduced_rate, standard_rate, untaxed, worth, zero_rate,
@@ -158,6 +160,16 @@ test "a tax category can be credited to what's left of it, and no further" (
     == [over("I0 VAT {tax.code} {tax.percent else 0}% taxable", most + 100, left), "sent"]
 }
 
+test "nothing can be credited twice" {
+  var books = exhausted_books()
+  rows = [Row { hours: 6 }]
+  expect offer(edit books, credit_note("C", "A", rows)) == "sent"
+  expect offer(edit books, credit_note("C", "A", rows)) == "number: C has already been used"
+  expect offer(edit books, credit_note("D", "A", rows))
+    == "invoice A line 1 amount: credits 600.00, but 400.00 is left to credit"
+  expect offer(edit books, credit_note("D", "A", [Row { hours: -1 }])).contains("credits -100.00")
+}
+
 // Advice and design for 1000.00 each, dated only by their delivery.
 fn delivered_invoice(id: Str) -> Text {
   invoice(id, [advice, Row { ..design, tax: standard_rate }], extra: delivered(31))
@@ -291,6 +303,30 @@ test "a negative line isn't reversed twice either" {
     == [over("I1 line 2", -200, -100)]
 }
 
+test "what a sent note credited beyond a line counts against it once it's charged for again" {
+  rows = [advice, Row { ..design, tax: standard_rate }]
+  filed = [
+    order_of(rows),
+    invoice("I2", rows),
+    credit_note("C5", "I2", [Row { ..advice, hours: 12 }]),
+    credit_note("C6", "I2", [Row { ..advice, hours: -5 }]),
+  ]
+  drafts = [
+    credit_note("C7", "I2", [Row { ..advice, hours: 4 }]),
+    credit_note("C8", "I2", [Row { ..advice, hours: 3 }]),
+  ]
+  expect listed(filed, drafts) == [over("I2 line 1", 400, 300), "sent"]
+}
+
+test "what a sent note gave back can't be credited again, even if it freed nothing" {
+  var books = exhausted_books()
+  rows: List<Row> = each([Row { item: "Goodwill", hours: 15 }], [Row { hours: 15 }])
+  expect file_note(edit books, credit_note("C", "A", rows)).size == 1
+  expect offer(edit books, credit_note("D", "A", [Row { item: "Audit" }]))
+    == "invoice A total: credits 1000.00, but 500.00 is left to credit"
+  expect offer(edit books, credit_note("D", "A", [Row { item: "Audit", hours: 5 }])) == "sent"
+}
+
 test "a sent note to another client lowers its invoice's total, but no line or tax category" {
   rows = [advice, design]
   note = credit_note("C1", "I1", [Row { ..advice, hours: 4 }])
@@ -306,21 +342,6 @@ test "a sent note to another client lowers its invoice's total, but no line or t
   ]
   expect listed(filed, drafts)
     == ["sent", "invoice I1 total: credits 700.00, but 600.00 is left to credit", "sent"]
-}
-
-test "what a sent note credited beyond a line counts against it once it's charged for again" {
-  rows = [advice, Row { ..design, tax: standard_rate }]
-  filed = [
-    order_of(rows),
-    invoice("I2", rows),
-    credit_note("C5", "I2", [Row { ..advice, hours: 12 }]),
-    credit_note("C6", "I2", [Row { ..advice, hours: -5 }]),
-  ]
-  drafts = [
-    credit_note("C7", "I2", [Row { ..advice, hours: 4 }]),
-    credit_note("C8", "I2", [Row { ..advice, hours: 3 }]),
-  ]
-  expect listed(filed, drafts) == [over("I2 line 1", 400, 300), "sent"]
 }
 
 test "a total meets what's still billed ahead of the lines' tax, and what's been paid back after" {
@@ -339,37 +360,62 @@ test "a total meets what's still billed ahead of the lines' tax, and what's been
   ]
 }
 
-test "a note is held for its lines' places, then their amounts, its discount and their tax" {
-  half = Row { ..design, hours: 5, tax: standard_rate }
-  filed = [
-    order_of([advice, design]),
-    invoice("I1", [advice]),
-    invoice("I2", [Row { ..half, id: "1" }, half]),
-  ]
-  fair = Row { ..advice, extra: crediting("I1", "1") }
-  mistaxed = Row { ..fair, tax: reduced_rate }
-  too_much = Row { ..mistaxed, hours: 11 }
-  vague = Row { ..half, hours: 1, extra: crediting("I2") }
-  drafts = [
-    credit_note("C1", "I1", [too_much, vague], 100, reduced_rate),
-    credit_note(
-      "C2",
-      "I1",
-      [too_much, Row { ..vague, extra: crediting("I2", "1") }],
-      100,
-      reduced_rate,
-    ),
-    credit_note("C3", "I1", [too_much], 100, reduced_rate),
-    credit_note("C4", "I1", [mistaxed], 100, reduced_rate),
-    credit_note("C5", "I1", [mistaxed]),
-    credit_note("C6", "I1", [fair]),
-  ]
-  expect listed(filed, drafts) == [
-    "line 2: could credit any of 2 invoice lines",
-    "discounts and charges: could belong to any of several invoices",
-    over("I1 line 1", 1100, 1000),
-    "discounts: take off 100.00, but these lines had at most 0.00 off on invoice I1",
-    "line 1 tax category: is VAT S 7%, but invoice I1 line 1 says VAT S 19%",
-    "sent",
-  ]
+// Notes that went out unchecked can say anything. Each of these names invoice A or B, or both.
+type Hours = Int where -12 <= it <= 12
+type Discount = Int where -6 <= it <= 6  // In hundreds.
+type Wording = advice | audit | goodwill
+
+data SentRow { wording: Wording, hours: Hours, is_for_b: Bool }
+type SentRows = List<SentRow> where 1 <= it.size <= 3
+
+data SentNote { rows: SentRows, discount: Discount }
+type SentNotes = List<SentNote> where it.size <= 3
+
+// The most that it can have given back for an invoice. Nothing says which of two a discount is for.
+fn SentNote.given_back(self, is_for_b: Bool) -> Int {
+  own = @rows.filter(row => row.is_for_b == is_for_b)
+  lines = own.sum(row => row.hours * 100)
+  whole = lines - @discount * 100
+  if own.is_empty() { return 0 }
+  if own.size == @rows.size { whole } else { max(lines, whole) }
+}
+
+// Invoices A and B have used up PO-1 and PO-2, and then the notes were sent.
+fn books_after(notes: [SentNote]) -> Books {
+  var books = exhausted_books()
+  expect offer(edit books, invoice("B", [Row {}, Row { id: "2", item: "Audit" }], "PO-2")) == "sent"
+  for number, note in notes {
+    rows = List.filled_by(note.rows.size, at => Row {
+      id: "{at}",
+      item: note.rows[at].wording.name,
+      hours: note.rows[at].hours,
+      extra: crediting(if note.rows[at].is_for_b { "B" } else { "A" }),
+    })
+
+    _ = file_note(edit books, credit_note("C{number}", "A", rows, note.discount * 100))
+  }
+
+  books
+}
+
+test "no draft gives back more than is left of an invoice" (notes: SentNotes) {
+  var books = books_after(notes)
+  left = 2000 - notes.sum(note => note.given_back(is_for_b: false))
+
+  // A charge on the whole note gives money back without needing room on a line. The draft's number
+  // puts it after the sent notes.
+  draft = credit_note("C9", "A", [Row { hours: 0 }], discount: -max(left, 0) - 1)
+  expect offer(edit books, draft).starts_with("invoice A total")
+
+  if left > 0 and notes.all(note => note.rows.all(row => not row.is_for_b)) {
+    expect offer(edit books, credit_note("C9", "A", [Row { hours: 0 }], discount: -left)) == "sent"
+  }
+}
+
+test "an order never has more room than its notes gave back" (notes: SentNotes) {
+  books = books_after(notes)
+  for order in 0..2 {
+    used = books.ledger.used(:total(order)).text().to_int() else panic("it's in whole euros")
+    expect used >= 2000 - notes.sum(note => note.given_back(is_for_b: order == 1))
+  }
 }

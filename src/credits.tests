@@ -1,5 +1,7 @@
+import ./sample_books { balances, books_with_order, exhausted_books, file_note, offer }
 import ./samples {
-  Row, credit_note, crediting, days, for_client, for_order, for_order_line, with_item_id,
+  Row, credit_note, crediting, days, delivered, for_client, for_order, for_order_line, invoice,
+  with_item_id,
 }
 
 fn placed(source: Str) -> Text {
@@ -77,4 +79,25 @@ test "a line's own order outranks the note's, and NA is no order" {
   extra = "<cac:OrderLineReference>{for_order(on_line)}</cac:OrderLineReference>"
   source = credit_note("C", "A", [Row { item: "Audit", extra }])
   expect placed(source.replace(crediting("A"), for_order(on_note) + crediting("A"))) == expected
+}
+
+test "a credit that says it's for something else doesn't free the advice" {
+  var books = exhausted_books()
+  of_debit_note = crediting("DN-1", "1").replace("InvoiceDocument", "DebitNoteDocument")
+  note = each(
+    credit_note("C", "A", [Row { extra: for_order_line("2") }]),
+    credit_note("C", "A", [Row {}]).replace(crediting("A"), for_order("PO-2") + crediting("A")),
+    credit_note("C", "A", [Row { item: "Late fee", extra: of_debit_note }]),
+  )
+  expect offer(edit books, note) == "line 1: matches no invoice line"
+  expect file_note(edit books, note).size == 1 and balances(books) == "2000 1000 10"
+}
+
+test "a credit frees the day of a delivery, unless it names other days" {
+  var books = books_with_order()
+  expect offer(edit books, invoice("A", [Row {}], extra: delivered(20))) == "sent"
+  expect offer(edit books, credit_note("C", "A", [Row { extra: days(18, 19) }]))
+    == "line 1: matches no invoice line"
+  expect offer(edit books, credit_note("C", "A", [Row {}])) == "sent"
+  expect offer(edit books, invoice("B", [Row {}], extra: delivered(20))) == "sent"
 }
