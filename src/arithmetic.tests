@@ -10,12 +10,12 @@ fn verdict(source: Str, rule: Str = in_cents) -> Text {
   "right"
 }
 
-fn with_change(written: Str, instead: Str) -> Text { verdict(discounted.replace(written, instead)) }
+fn with_figure(written: Str, instead: Str) -> Text { verdict(discounted.replace(written, instead)) }
 
 expect verdict(discounted) == "right"
 
 // Each figure in turn is a cent off.
-test with_change {
+test with_figure {
   "100.03", "100.04"   => "line 1 price: is 100.04, should be 100.03"
   "75.02", "75.03"     => "line 1 discount 1: is 75.03, should be 75.02"
   "675.21", "675.20"   => "line 1 amount: is 675.20, should be 675.21"
@@ -37,8 +37,8 @@ test with_change {
 }
 
 test "a fraction of a cent is reported" {
-  expect with_change("4.80", "4.801") == "line 3 charge 1: is 4.801, should be 4.80"
-  expect with_change("100.02", "100.025") == "prepaid amount: is 100.025, should be 100.03"
+  expect with_figure("4.80", "4.801") == "line 3 charge 1: is 4.801, should be 4.80"
+  expect with_figure("100.02", "100.025") == "prepaid amount: is 100.025, should be 100.03"
 }
 
 // Line 1's price is 19.97 off 120.00.
@@ -52,7 +52,7 @@ fn with_price_discount(percent: Str, has_base: Bool) -> Text {
   verdict(if has_base { source } else { source.replace(base, "") })
 }
 
-test "a discount on the price is recomputed too" {
+test "a discount on a price is recomputed" {
   has_base = each(true, false)
   expect with_price_discount("16.64", has_base) == "right"
   expect with_price_discount("16.65", has_base)
@@ -60,8 +60,8 @@ test "a discount on the price is recomputed too" {
 }
 
 test "each tax category needs exactly one subtotal" {
-  expect with_change(">7.00<", ">5<") == "VAT S 7% subtotal: is missing"
-  expect with_change(">7.00<", ">19<") == "VAT S 19% subtotal: is given 2 times"
+  expect with_figure(">7.00<", ">5<") == "VAT S 7% subtotal: is missing"
+  expect with_figure(">7.00<", ">19<") == "VAT S 19% subtotal: is given 2 times"
 }
 
 test "an invoice has VAT only under a code that charges it" {
@@ -97,7 +97,7 @@ test "of two mistakes, the one that feeds the other is reported" {
   expect verdict(source).starts_with("line 2 amount")
 }
 
-test "the rule decides what's right" {
+test "the rounding rule decides which figures are right" {
   expect verdict(discounted, in_cents.replace("half_up", "half_even"))
     == "line 1 amount: is 675.21, should be 675.20"
   expect verdict(discounted, in_cents.replace("0.01", "1"))

@@ -12,7 +12,7 @@ test "an earlier bill counts even if it was wrong" {
     == "order PO-1 total: needs 1000.00, but 900.00 of 2000.00 is left"
 }
 
-test "a number is used once" {
+test "an invoice's number is used once" {
   var books = books_with_order()
   expect offer(edit books, invoice("A", [Row { hours: 1 }])) == "sent"
   expect offer(edit books, invoice("A", [Row { hours: 1 }])) == "number: A has already been used"

@@ -59,13 +59,13 @@ test "a charge to another client makes no room in a tax category" {
     == [over("I1 VAT S 19% taxable", 1000, 800)]
 }
 
-test "a tax category is checked last" {
+test "what's left of a tax category is checked after the order's balances" {
   filed = [roomy_order(), discounted_invoice(), invoice("I2", [Row { ..advice, hours: -1 }])]
   expect listed(filed, [credit_note("C1", "I1", [advice])])
     == ["order PO-1 line 1 amount: gives back 1000.00, but 900.00 is billed"]
 }
 
-test "a rate is the same however it's written" {
+test "a tax rate is the same however it's written" {
   sent = credit_note("C1", "I1", [Row { ..advice, hours: 6 }]).replace(">19<", ">19.00<")
   draft = credit_note("C2", "I1", [Row { ..advice, hours: 3 }]).replace(">19<", ">+019.0<")
   expect listed([roomy_order(), discounted_invoice(), sent], [draft])
@@ -284,7 +284,7 @@ test "the line that a sent credit names outranks its item" {
     == [over("I1 line 2", 1000, 0), "sent"]
 }
 
-test "a sent charge for other days undoes such a credit, but adds nothing to the line" {
+test "a sent charge and credit for other days are netted, but add nothing to their line" {
   (charged, left) = each((1, 700), (4, 1000), (9, 1000))
   filed = [
     roomy_order(),
@@ -296,7 +296,7 @@ test "a sent charge for other days undoes such a credit, but adds nothing to the
     == [over("I1 line 1", 1100, left)]
 }
 
-test "a negative line isn't reversed twice either" {
+test "a negative line that a sent note reversed without freeing it can't be reversed again" {
   rows = [advice, Row { ..design, hours: -2 }]
   sent = credit_note("C1", "I1", [Row { ..design, hours: -1, extra: for_order_line("9") }])
   expect listed([roomy_order(), invoice("I1", rows), sent], [credit_note("C2", "I1", rows)])

@@ -50,7 +50,7 @@ test "a credit has to give back the tax that was charged" {
   expect offer(edit books, credit_note("C", "A", [Row {}], discount: 100)) == "sent"
 }
 
-test "so does a charge on the whole note" {
+test "a charge on a whole note needs a tax category that its invoice had" {
   var books = exhausted_books()
   var note = samples.as_bill(credit_note("C", "A", [Row { hours: 0 }], discount: -100))
   note.adjustments[0].category.code = "E"
@@ -87,13 +87,13 @@ test "a note for two invoices frees each one's own order" {
 }
 
 // What's used after a credit note that went out unchecked, and how many doubts it raises.
-fn after_sent_credit(rows: [Row]) -> (Text, Int) {
+fn balances_after_sent_note(rows: [Row]) -> (Text, Int) {
   var books = exhausted_books()
   doubts = file_note(edit books, credit_note("C", "A", rows))
   (balances(books), doubts.size)
 }
 
-test after_sent_credit {
+test balances_after_sent_note {
   [Row { hours: 15 }]                                         => ("1000 0 0", 1)
   [Row { item: "Goodwill" }]                                  => ("2000 1000 10", 1)
   [Row { hours: 2 }, Row { id: "2", item: "Goodwill" }]       => ("1800 800 8", 1)

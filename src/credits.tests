@@ -33,7 +33,7 @@ test placed_row {
   Row { extra: crediting("B", "1") } => "invoice B isn't in the records"
 }
 
-test "the invoice has to be this client's, in this currency" {
+test "a note's invoice has to be its client's, and in its currency" {
   source = credit_note("C", "A", [Row { item: "Audit" }])
   expect placed(for_client(source, "Bolt")) == "invoice A is another client's"
   expect placed(source.replace("EUR", "USD")) == "invoice A is in EUR, not USD"
@@ -48,7 +48,7 @@ test "of two named invoices that a note can't credit, the first is shown" {
   expect placed(credit_note("C", "A", [Row { extra }]).replace("EUR", "USD")) == expected
 }
 
-test "lines that the note itself lists narrow the choice" {
+test "the lines that a whole note lists narrow down which one it credits" {
   expect placed(credit_note("C", "A", [Row {}]).replace(crediting("A"), crediting("A", "2"))) == "2"
 }
 
@@ -81,7 +81,7 @@ test "a line's own order outranks the note's, and NA is no order" {
   expect placed(source.replace(crediting("A"), for_order(on_note) + crediting("A"))) == expected
 }
 
-test "a credit that says it's for something else doesn't free the advice" {
+test "a credit for another order, order line or kind of document frees no line" {
   var books = exhausted_books()
   of_debit_note = crediting("DN-1", "1").replace("InvoiceDocument", "DebitNoteDocument")
   note = each(

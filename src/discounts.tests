@@ -23,7 +23,7 @@ test "a note that's worth nothing frees nothing" {
 }
 
 // Whether a note for the advice is sent, and what's used if it's filed anyway.
-fn with_discounts(on_invoice: Int, on_note: Int) -> (Bool, Text) {
+fn credit_with_discounts(on_invoice: Int, on_note: Int) -> (Bool, Text) {
   var books = exhausted_books(on_invoice), filed = exhausted_books(on_invoice)
   note = credit_note("C", "A", [Row {}], on_note)
   is_sent = offer(edit books, note) == "sent"
@@ -31,7 +31,7 @@ fn with_discounts(on_invoice: Int, on_note: Int) -> (Bool, Text) {
   (is_sent, balances(filed))
 }
 
-test with_discounts {
+test credit_with_discounts {
   0, 1       => (false, "1001 1 10")
   0, -1      => (true, "999 0 0")
   200, 0     => (true, "800 0 0")

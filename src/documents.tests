@@ -91,7 +91,7 @@ test "digits alone match only their own kind, wherever they're given" {
   }
 }
 
-test "anything else matches in any element, and other digits in none" {
+test "an identifier that isn't just digits matches in any element, and a leading zero counts" {
   (first, second, expected) = each(
     ("DE1", "de1", true),
     ("10-00", "10-00", true),
@@ -109,7 +109,7 @@ test "a rounding rule's client is any kind of identifier" {
   for known in ways_to_give("1000") { expect rules.rule_for([rule], known.client, "EUR") == rule }
 }
 
-test "a blank scheme is none, and its case doesn't matter" {
+test "an identifier's blank scheme is none, and a scheme's case doesn't matter" {
   filed = [for_client(order_of([Row {}]), "Acme", element(party_id, "1000", "GLN"))]
   draft = for_client(hour("I1"), "Acme Ltd", element(party_id, "1000", each(" ", " gln")))
   expect listed(filed, [draft]) == ["sent"]

@@ -105,7 +105,7 @@ test "work that a negative invoice paid back can't be credited as well" {
     == "order PO-2 line 1 amount: gives back 100.00, but 0.00 is billed"
 }
 
-test "nor can what it paid back on no order line, though any line is shown first" {
+test "a note can't take an order's total below zero, though a line that falls so is shown first" {
   var books = books_with_order()
   file_invoice(edit books, "I1", [Row {}])
   file_invoice(edit books, "I2", [Row { item: "Goodwill on I1", hours: -3 }])

@@ -216,7 +216,7 @@ test "a repeat is shown with the earliest invoice, whatever the files are called
   })
 }
 
-test "word of an unknown order gets a warning, and among the drafts it's a stray" with scenarios {
+test "a change or cancellation for no known order is warned of, or held as a draft" with scenarios {
   source = each(samples.cancellation("PO-9"), samples.change(1, [Row {}], order_id: "PO-9"))
   with_desk(() => {
     write_file("records/x.xml", source)

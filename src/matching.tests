@@ -28,7 +28,7 @@ test matched_row {
   Row { rate: 99 }                                  => "line 1 price: is 99.00, but order line B says 100.00"
 }
 
-test "the order has to be this client's, in this currency" {
+test "an invoice's order has to be its client's, and in its currency" {
   source = invoice("1", [Row {}])
   expect matched(for_client(source, "bolt")) == "1"
   expect matched(for_client(source, "Cog")) == "order PO-1: is another client's"

@@ -108,18 +108,18 @@ test "two changes that differ under one number stop the run, even if neither wou
     == "2.xml: 1.xml has the same number, but differs"
 }
 
-fn numbered(sequence: Str) -> Text {
+fn verdict_after_change(sequence: Str) -> Text {
   source = change(1, []).replace("NumberID>1<", "NumberID>{sequence}<")
   listed([order_of([Row {}]), source], [hour("I1")])[0] catch Unreadable(_) { "unreadable" }
 }
 
-test numbered {
+test verdict_after_change {
   "001"                  => "sent"
   "2"                    => "order PO-1: change 1 isn't in the records"
   "18446744073709551617" => "order PO-1: change 1 isn't in the records"
 }
 
-expect numbered(each("", "0", "-1", "1.5", "1_0", "one")) == "unreadable"
+expect verdict_after_change(each("", "0", "-1", "1.5", "1_0", "one")) == "unreadable"
 
 test "an order is held for its first change that's missing or contradicts it" {
   row = Row { hours: 20 }

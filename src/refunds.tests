@@ -33,7 +33,7 @@ test "a price correction frees money, but no hours" {
 
 // What's used after a credit for 10 hours that were billed with a discount. It has to be the same
 // for a draft and a record.
-fn after_credit(discount: Int, rows: [Row]) -> Text {
+fn balances_after_credit(discount: Int, rows: [Row]) -> Text {
   var books = books_with_order()
   expect books.record_invoice(samples.as_bill(invoice("A", [Row { discount }])), order: 0)
     .is_empty()
@@ -46,7 +46,7 @@ fn after_credit(discount: Int, rows: [Row]) -> Text {
 }
 
 // Hours are freed only with the money that they were billed at.
-test after_credit {
+test balances_after_credit {
   0, [Row { discount: 990 }]                         => "990 990 10"
   0, [Row { hours: 5, discount: 1 }]                 => "501 501 10"
   0, [Row { hours: 5, discount: -1 }]                => "499 499 5"

@@ -9,13 +9,13 @@ const supplied = """
   ]
   """
 
-fn chosen(client: Str, currency: Str) -> Text? {
+fn chosen_rule(client: Str, currency: Str) -> Text? {
   identifiers: List<Identifier> = [Identifier { key: "123" }, Identifier { key: client }]
   rule = try rule_for(parse(supplied), Client { identifiers }, currency)
   "{rule.mode} {rule.step}"
 }
 
-test chosen {
+test chosen_rule {
   "acme", "EUR"  => "half_even 0.01"
   "acme", "JPY"  => "down 1"
   "other", "EUR" => "half_up 0.01"

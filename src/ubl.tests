@@ -126,7 +126,7 @@ test "an order's discount counts when only its totals show it" {
   expect order.value?.text() == "950"
 }
 
-test "so does its charge" {
+test "an order's charge counts when only its totals show it" {
   source = samples.order("PO-1", [Row {}], discount: -50)
   order = samples.as_order(without(source, ["TaxExclusiveAmount", "AllowanceCharge"]))
   expect order.value?.text() == "1050"

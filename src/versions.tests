@@ -122,7 +122,7 @@ test "versions stop the run if their own order has any change" {
   expect stop_for(filed + [for_client(news, "Bolt")]) is none
 }
 
-test "copies need no date, and can be changed" {
+test "copies of an order need no date, and it can still be changed" {
   filed = [undated([Row {}]), change(1, [Row { hours: 15 }])]
   copies: List<Text> = each([], [version(1, [Row {}]), version(9, [Row {}])])
   expect listed(filed + copies, [invoice("I1", [Row { hours: 16 }])])
