@@ -1,7 +1,8 @@
 // Billing days again after a partial credit.
 import ./books { Books }
+import ./runs { listed }
 import ./sample_books { books_with_order, exhausted_books, offer }
-import ./samples { Row, between, credit_note, crediting, days, in_unit, invoice }
+import ./samples { Row, between, credit_note, crediting, days, in_unit, invoice, order_of }
 
 test "the days that a partial credit frees have room for just its hours" {
   var books = exhausted_books()
@@ -13,6 +14,25 @@ test "the days that a partial credit frees have room for just its hours" {
   expect offer(edit books, invoice("D", [Row { hours: 2, extra: days(5, 9) }], "PO-2"))
     .ends_with("room for 1")
   expect offer(edit books, invoice("D", [Row { hours: 1, extra: days(5, 9) }], "PO-2")) == "sent"
+}
+
+test "hours that were credited can be billed again, but not those whose price was corrected" {
+  audit = Row { id: "2", item: "Audit" }
+  filed = [order_of([Row {}, audit]), invoice("I1", [Row {}, audit], extra: days(1, 31))]
+  drafts = [
+    credit_note("C1", "I1", [Row { hours: 2, extra: days(5, 6) }]),
+    credit_note("C2", "I1", [Row { ..audit, rate: 20 }]),
+    invoice("I2", [Row { hours: 3 }], extra: days(5, 6)),
+    invoice("I3", [Row { hours: 2 }], extra: days(5, 6)),
+    invoice("I4", [Row { ..audit, hours: 1 }]),
+  ]
+  expect listed(filed, drafts) == [
+    "sent",
+    "sent",
+    "line 1 period: needs 3 on days of invoice I1 line 1, but its credits leave room for 2",
+    "sent",
+    "order PO-1 line 2 quantity: needs 1, but 0 of 10 is left",
+  ]
 }
 
 // Invoice I1 has billed 150 hours of advice and 20 of audit, for January 1 to February 15. A note

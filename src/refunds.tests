@@ -1,6 +1,7 @@
 // Which hours and days a credit note frees, and when its date matters.
+import ./runs { listed }
 import ./sample_books { balances, books_with_order, exhausted_books, file_note, offer }
-import ./samples { Row, credit_note, crediting, dated, days, invoice }
+import ./samples { Row, credit_note, crediting, dated, days, invoice, order_of }
 
 test "a full credit frees its own line, and no other" {
   var books = exhausted_books()
@@ -168,4 +169,19 @@ test "a note can be dated ahead of one that makes no difference to it" {
   expect offer(edit books, credit_note("C", "A", [Row { hours: 1, extra: days(1, 5) }])) == "sent"
   expect offer(edit books, dated(credit_note("D", "A", [Row { hours: 9 }]), "2027-01-31")) == "sent"
   expect balances(books) == "1000 0 0"
+}
+
+test "a note in the records keeps its number, and its place ahead of a backdated draft" {
+  rows = [Row {}, Row { id: "2", item: "Audit" }]
+  filed = [order_of(rows), invoice("I1", rows, discount: 200), credit_note("C1", "I1", rows[1..])]
+  drafts = [
+    dated(credit_note("C1", "I1", [Row { hours: 1 }]), "2027-01-30"),
+    dated(credit_note("C2", "I1", [Row {}], discount: 200), "2027-01-31"),
+    credit_note("C3", "I1", [Row {}], discount: 200),
+  ]
+  expect listed(filed, drafts) == [
+    "number: C1 has already been used",
+    "date: has to follow credit note C1 of 2027-02-01, since their order decides what they free",
+    "sent",
+  ]
 }
