@@ -82,6 +82,12 @@ fn Books.send_credit_note(edit self, note: Bill, step: Positive) {
   outcomes = parts.map(refund => checked_outcome(refund, @left_to_credit(refund.invoice)))
   for refund in parts { check_tax(note, refund, @invoices[refund.invoice].invoice) }
   for refund in parts { @left_to_credit(refund.invoice).check_total(refund) }
+
+  // Without this step, the proof needs a long search.
+  prove every refund in parts {
+    creditable.keeps_within_total(refund, @invoices[refund.invoice], @paid_back[refund.invoice])
+  }
+
   for refund in parts {
     sent = @history.get(refund.invoice) else continue
     refunds.check_date(refund, sent, @invoices[refund.invoice])
